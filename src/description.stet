@@ -1,0 +1,191 @@
+// Reads the text that describes a format. README.md has the language.
+import scan { Scanner }
+import ./format { Alphabet, Field, Format, LineRule, Range, Repeat, Step }
+import ./formula { Formula, Lookup, name_letters }
+
+// `at` is a byte offset in the description.
+pub data Mistake { at: Size, message: Text }
+
+const max_nesting = 200
+const keywords: List<Text> = ["repeat", "as", "word", "min", "max", "sum"]
+
+// The whole description, or a repeat whose closing brace hasn't been read yet.
+data Block { repeat: Repeat?, at: Size, first_field: Size, steps: List<Step> = [] }
+
+data Parser {
+  fields: List<Field> = [],
+  rules: List<LineRule> = [],
+  blocks: List<Block>,
+  // The fields outside any repeat that has ended. Each has one current value, or one list.
+  in_scope: List<Size> = [],
+}
+
+pub fn parse(bytes: [u8]) -> Format {
+  text = bytes.utf8() else fail Mistake { at: 0, message: "the description isn't UTF-8" }
+  var parser = Parser { blocks: [Block { repeat: none, at: 0, first_field: 0 }] }, start = 0
+  for line in text.split('\n') {
+    var input = scan.new(line, scan.Comments { line: "#" })
+    parser.read_line(edit input, start) catch e {
+      match e {
+        scan.ParseError(error) => fail Mistake { at: start + error.offset, message: error.message }
+        TooDeep(_) => fail Mistake { at: start, message: "this formula is nested too deeply" }
+      }
+    }
+
+    start += line.size + 1
+  }
+
+  block = parser.block()
+  if block.repeat is not none {
+    fail Mistake { at: block.at, message: "this repeat has no }" }
+  }
+
+  if parser.rules.is_empty() { fail Mistake { at: 0, message: "no line is described yet" } }
+  Format { fields: parser.fields, rules: parser.rules, steps: block.steps }
+}
+
+fn Parser.block(self) -> edit Block { @blocks[@blocks.size - 1] }
+
+fn Parser.read_line(edit self, edit input: Scanner, start: Size) {
+  if input.skip_to_token() is none { return }
+  is_first_in_repeat = @block().repeat is not none and @block().steps.is_empty()
+  if is_first_in_repeat and not begins_with_field(input) {
+    fail input.error("a repeat has to begin with a line of values")
+  }
+
+  if input.eat_token("}") {
+    @close_repeat(input)
+  } else if input.eat_keyword("repeat", name_letters) {
+    @open_repeat(edit input, start)
+  } else {
+    @read_fields(edit input)
+  }
+
+  input.expect_end()
+}
+
+fn begins_with_field(take input: Scanner) -> Bool {
+  word = input.eat_word(name_letters)
+  not word.is_empty() and not keywords.has(word)
+}
+
+fn Parser.open_repeat(edit self, edit input: Scanner, start: Size) {
+  if @blocks.size > max_nesting { fail input.error("this repeat is nested too deeply") }
+  count = @read_formula(edit input)
+  label = if input.eat_keyword("as", name_letters) { read_name(edit input) } else { "item" }
+  input.expect_token("\{")
+  repeat = Repeat { count, label, first_rule: @rules.size, end_rule: @rules.size, body: [] }
+  @blocks.push(Block { repeat, at: start, first_field: @fields.size })
+}
+
+fn Parser.close_repeat(edit self, input: Scanner) {
+  some(Block { repeat: some(repeat), first_field, steps, .. }) =
+    @blocks.pop() else fail input.error_at(input.offset() - 1, "there's no repeat to end")
+
+  @in_scope.retain(field => field < first_field)
+  @block().steps.push(:repeat(Repeat { ..repeat, end_rule: @rules.size, body: steps }))
+}
+
+fn Parser.read_fields(edit self, edit input: Scanner) {
+  var fields = List<Size>()
+  loop {
+    field = @read_field(edit input)
+    is_list = field.count is not none
+    fields.push(@fields.size)
+    @in_scope.push(@fields.size)
+    @fields.push(field)
+    if not input.eat_token(",") { break }
+    if is_list { fail input.error("a list has to be last on its line") }
+  }
+
+  @block().steps.push(:line(@rules.size))
+  @rules.push(LineRule { fields })
+}
+
+// Reads `name[count] "meaning": word [letters] low..high`, of which most parts are optional.
+fn Parser.read_field(self, edit input: Scanner) -> Field {
+  name = read_name(edit input)
+  if @fields.any(field => field.name == name) {
+    fail input.error_at(input.offset() - name.size, "the name {name} is already used")
+  }
+
+  var count: Formula? = none, meaning = "", alphabet: Alphabet? = none
+  if input.eat_token("[") {
+    count = @read_formula(edit input)
+    input.expect_token("]")
+  }
+
+  if input.eat_token(`"`) {
+    meaning = input.eat_until('"')
+    input.expect_token(`"`)
+  }
+
+  input.expect_token(":")
+  if input.eat_keyword("word", name_letters) { alphabet = read_alphabet(edit input) }
+  Field { name, meaning, rule: @rules.size, count, alphabet, range: @read_range(edit input) }
+}
+
+fn Parser.read_range(self, edit input: Scanner) -> Range {
+  _ = input.skip_to_token()
+  start = input.offset()
+  low = @read_formula(edit input)
+  if not input.eat_token("..") { return :exactly(low) }
+  high = @read_formula(edit input)
+  if low.term is :constant(a) and high.term is :constant(b) and a.compare(b) > 0 {
+    fail input.error_at(start, "this range is empty")
+  }
+
+  :between(low, high)
+}
+
+fn read_name(edit input: Scanner) -> Text {
+  name = input.eat_word(name_letters)
+  start = input.offset() - name.size
+  if name.is_empty() or name[0].is_digit() { fail input.error_at(start, "expected a name") }
+  if keywords.has(name) { fail input.error_at(start, "{name} can't be a name") }
+  name
+}
+
+// Reads letters and ranges of them, as in [a-z?]. A backslash makes the next one a plain letter.
+fn read_alphabet(edit input: Scanner) -> Alphabet {
+  input.expect_token("[")
+  start = input.offset() - 1
+  var letters = Set<u8>()
+  loop {
+    first = read_letter(edit input)
+    is_range = not input.rest.starts_with("-]") and input.eat("-")
+    last = if is_range { read_letter(edit input) } else { first }
+    if last < first { fail input.error_at(start, "a range of letters is backward") }
+    for letter in first..=last { _ = letters.add(letter) }
+    if input.eat("]") { return Alphabet { text: input.text_since(start), letters } }
+  }
+}
+
+fn read_letter(edit input: Scanner) -> u8 {
+  is_escaped = input.eat(`\`)
+  letter = input.peek_byte() else fail input.error("expected ]")
+  if letter is not '!'..='~' or (letter == ']' and not is_escaped) {
+    fail input.error("expected a visible ASCII character")
+  }
+
+  _ = input.next()
+  letter
+}
+
+fn Parser.read_formula(self, edit input: Scanner) -> Formula {
+  formula.parse(edit input, (name, is_sum) => {
+    if is_sum { :refused("only a promise can use sum") } else { @current_number(name) }
+  })
+}
+
+fn Parser.current_number(self, name: Str) -> Lookup {
+  index = @fields.find_where(field => field.name == name)
+    else return :refused("{name} isn't the name of an earlier value")
+
+  if @fields[index].alphabet is not none { return :refused("{name} is a word, not a number") }
+  if @fields[index].count is not none or not @in_scope.has(index) {
+    return :refused("{name} has many values here")
+  }
+
+  :field(index)
+}

@@ -1,0 +1,55 @@
+// Returns the message, after the rest of the line that it points at.
+fn mistake(text: Str) -> Text {
+  _ = parse(text) catch e { return "{text[e.at..].cut('\n').0} <- {e.message}" }
+  "none"
+}
+
+test "lines, lists, words and repeats are read" {
+  read = parse("""
+    # A comment.
+    n "the number of rows": 1..10, m: 1..n
+    repeat n as row \{  # Another.
+      cells: word [.#a-c-] m
+      a[m - 1]: -5..5
+    }
+    """)
+  expect [0, 1, 2].map(rule => read.rule_text(rule)) == ["n m", "cells", "a[m - 1]"]
+  expect read.fields[0].meaning == "the number of rows" and read.fields[3].range.text() == "-5..5"
+  expect read.fields[2].alphabet?.letters == Set.of(".#abc-".bytes)
+  expect read.steps is [:line(0), :repeat(Repeat { first_rule: 1, end_rule: 3, .. })]
+}
+
+test "a name has to stand for one earlier number" {
+  expect mistake("n: 1..m") == "m <- m isn't the name of an earlier value"
+  expect mistake("n: 1..n") == "n <- n isn't the name of an earlier value"
+  expect mistake("a[2]: 1\nb: a") == "a <- a has many values here"
+  expect mistake("repeat 2 \{\nx: 1\n}\ny: x") == "x <- x has many values here"
+  expect mistake("s: word [a] 1\nb: s") == "s <- s is a word, not a number"
+  expect mistake("n: 1\nn: 2") == "n: 2 <- the name n is already used"
+}
+
+test "other mistakes are pointed out" {
+  expect mistake("# nothing") == "# nothing <- no line is described yet"
+  expect mistake("n: 5..1") == "5..1 <- this range is empty"
+  expect mistake("a[2]: 1, b: 1") == " b: 1 <- a list has to be last on its line"
+  expect mistake("n: 1\nrepeat n \{\nx: 1") == "repeat n \{ <- this repeat has no }"
+  expect mistake("n: 1\n}") == "} <- there's no repeat to end"
+  expect mistake("repeat 1 \{\n}") == "} <- a repeat has to begin with a line of values"
+  expect mistake("s: word [z-a] 1") == "[z-a] 1 <- a range of letters is backward"
+  expect mistake("s: word [] 1") == "] 1 <- expected a visible ASCII character"
+  expect mistake("n: 1..5 6") != "none"
+}
+
+test "a damaged description is read or refused at a place inside it" (
+  at: u8,
+  cut: u8,
+  added: Text,
+) {
+  sample = "n \"é\": 1..2^9\nrepeat n-1 as e \{\n s: word [a-z] n, a[n]: 0..min(n,3)\n}\n".bytes
+  start = Int(at) % sample.size
+  text = concat([sample[..start], added, sample[min(start + cut % 4, sample.size)..]])
+  _ = parse(text) catch e {
+    expect e.at <= text.size
+    return
+  }
+}

@@ -1,0 +1,47 @@
+// What a description says about a test file. description.stet reads one from its text.
+import ./formula { Formula }
+
+// Fields and line rules are numbered in the order that they're written.
+pub data Format { fields: List<Field>, rules: List<LineRule>, steps: List<Step> }
+
+pub type Step = line(rule: Size) | repeat(Repeat)
+
+// The fields of one line. Only the last can be a list.
+pub data LineRule { fields: List<Size> }
+
+// One time through the body is a *pass*. The body has the rules from `first_rule` up to
+// `end_rule`, and begins with a line, so `first_rule` identifies the repeat.
+pub data Repeat { count: Formula, label: Text, first_rule: Size, end_rule: Size, body: List<Step> }
+
+pub data Field {
+  name: Text,
+  meaning: Text,
+  rule: Size,
+  // It's a list of this many values, or else a single one.
+  count: Formula?,
+  // It's a word of these letters, or else a number.
+  alphabet: Alphabet?,
+  // This limits a number's value, or a word's length.
+  range: Range,
+}
+
+pub data Alphabet { text: Text, letters: Set<u8> }
+
+pub type Range = exactly(Formula) | between(low: Formula, high: Formula)
+
+pub fn Range.text(self) -> Text {
+  match self {
+    :exactly(formula) => formula.text
+    :between(low, high) => "{low.text}..{high.text}"
+  }
+}
+
+// Returns the names on a line, as in "n m" or "a[n]".
+pub fn Format.rule_text(self, rule: Size) -> Text {
+  names = @rules[rule].fields.map(index => {
+    field = @fields[index]
+    if field.count is some(count) { "{field.name}[{count.text}]" } else { field.name }
+  })
+
+  names.join(" ")
+}
