@@ -131,3 +131,23 @@ pub fn Number.decimal(self) -> Text { @to_integer().decimal() }
 pub fn Number.brief(self) -> Text {
   if @to_integer().magnitude.bit_length() <= 128 { @decimal() } else { "a very long number" }
 }
+
+pub type Fit = not_a_number | below(Number) | inside(Number) | above(Number)
+
+// Reads a word as a number and places it in a range. A bound that's none doesn't limit it.
+pub fn fit(word: [u8], low: Number?, high: Number?) -> Fit {
+  spec is_below = low is some(bound) and written_value(word) < bound.value()
+  spec is_above = high is some(bound) and written_value(word) > bound.value()
+  claim (result is :inside(_)) == (is_plain_number(word) and not is_below and not is_above)
+  claim match result {
+    :not_a_number => not is_plain_number(word)
+    :below(n) => is_below and n.value() == written_value(word)
+    :inside(n) => n.value() == written_value(word)
+    :above(n) => is_above and n.value() == written_value(word)
+  }
+
+  n = parse(word) else return :not_a_number
+  if low is some(bound) and n.compare(bound) < 0 { return :below(n) }
+  if high is some(bound) and n.compare(bound) > 0 { return :above(n) }
+  :inside(n)
+}

@@ -1,0 +1,74 @@
+import ./description
+
+const cases = """
+  t: 1..3
+  repeat t as case \{
+    n: 1..5
+    a[n]: -10^30..10^30
+    repeat n - 1 as road \{
+      u: 1..n, v: 1..n
+    }
+  }
+  """
+
+// Returns each problem as "line: marked text: message".
+fn problems(described: Str, text: Str) -> List<Text> {
+  check(description.parse(described), text).problems.map(problem => {
+    line = text[..problem.span.start].count("\n") + 1
+    "{line}: {excerpt(text, problem.span)}: {problem.message}"
+  })
+}
+
+test "a test that fits has no problems" {
+  expect problems(cases, "2\n1\n-7\n3\n1 2 3\n1 2\n3 1\n").is_empty()
+  expect problems("n: 0..1\na[n]: 1\ns: word [a] 0..1", "0\n\n\n").is_empty()
+}
+
+test "a range is exact far past a machine word" {
+  limit = "1" + "0".repeat(30)
+  expect problems(cases, "1\n2\n{limit} -{limit}\n1 2\n").is_empty()
+  expect problems(cases, "1\n1\n{limit[..30]}1\n")
+    == ["3: {limit[..24]}…: a should be at most 10^30, not {limit[..24]}…"]
+  expect problems("x: 0..9", "18446744073709551617\n").size == 1
+}
+
+test "a bound uses the value from its own case" {
+  expect problems(cases, "2\n3\n1 1 1\n1 3\n1 2\n2\n1 1\n0 3\n")
+    == ["8: 0: u should be at least 1, not 0", "8: 3: v should be at most n = 2, not 3"]
+}
+
+test "too few and too many values are marked" {
+  expect problems(cases, "1\n2\n7\n1\n")
+    == ["3: : a should have n = 2 values, not 1", "4: : v is missing"]
+  expect problems(cases, "1\n2\n7 8 9\n1 2 3 4\n")
+    == ["3: 9: a should have n = 2 values, not 3", "4: 3 4: this line should have only u v"]
+}
+
+test "too few and too many lines are reported once" {
+  expect problems(cases, "") == ["1: : the line with t is missing"]
+  expect problems(cases, "2\n3\n1 1 1\n1 2\n") == ["5: : road should appear n - 1 = 2 times, not 1"]
+  expect problems(cases, "1\n1\n1\n\n") == ["4: \n: the test should end here, but has 1 line more"]
+}
+
+test "a count that's misspelled, negative or huge is never valid" {
+  expect problems(cases, "01\n1\n1\n") == ["1: 01: t should be a plain whole number, not 01"]
+  expect problems("n: -1..10^30\nrepeat n \{\nx: 1\n}", each("-1\n", "{"9".repeat(25)}\n1\n")).size
+    == 1
+}
+
+test "spacing is checked without hiding the values" {
+  expect problems("a: 1, b: 1", "1\t2") == [
+    "1: \t: a tab isn't allowed",
+    "1: 2: b should be 1, not 2",
+    "1: : the last line has no line break",
+  ]
+}
+
+test "a word's letters and length are checked" {
+  expect problems("m: 1..9\ns: word [.#] m", "3\n.x\n")
+    == ["2: .x: s should have m = 3 letters, not 2", "2: x: s can only have [.#]"]
+}
+
+test "a bound that has no answer is a problem" {
+  expect problems("n: 0..1, x: 0..1/n", "0 0\n") == ["1: 0: 1/n divides by zero"]
+}

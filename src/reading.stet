@@ -1,0 +1,53 @@
+// What the checker found in a test: what each line and value is, and what's wrong.
+import ./formula { Formula, Variable }
+import ./number { Number }
+
+// Byte offsets in the test. An empty span marks a place where something is missing.
+pub data Span { start: Size, end: Size }
+
+// `span` is the offender, and `related` has the values that it conflicts with.
+pub data Problem { span: Span, message: Text, related: List<Span> = [] }
+
+// A value is `unread` if it's missing or misspelled, and then a problem says so.
+pub type Content = number(Number) | word | unread
+
+pub data Value { span: Span, pass: Size, content: Content }
+
+// The span leaves out the line break. A line that has no place in the format has no rule.
+pub data Line { span: Span, rule: Size? = none, pass: Size = 0 }
+
+// One time through a repeat. Passes are kept in the order that they begin, so those inside a pass
+// come straight after it. Pass 0 is the whole file.
+pub data Pass { parent: Size, label: Text, number: Size }
+
+pub data Reading {
+  lines: List<Line>,
+  passes: List<Pass>,
+  // The values of each field, in order.
+  columns: List<List<Value>>,
+  // These are in the order of the text.
+  problems: List<Problem> = [],
+}
+
+pub fn Reading.is_valid(self) -> Bool { @problems.is_empty() }
+
+pub fn Value.number(self) -> Number? {
+  if @content is :number(n) { n } else { none }
+}
+
+// Returns the last value of a field that begins at or before an offset.
+pub fn Reading.value_before(self, field: Size, offset: Size) -> read Value? {
+  @columns[field].get(@columns[field].partition_point(value => value.span.start <= offset) - 1)
+}
+
+// Returns where the latest values of a formula's variables are.
+pub fn Reading.sources(self, formula: Formula) -> List<Span> {
+  formula.variables().filter_map(variable => @columns[variable.field].last()?.span)
+}
+
+// Returns the start of a value, for a message.
+pub fn excerpt(text: [u8], span: Span) -> Text {
+  max_bytes = 24
+  word = text[span.start..span.end]
+  if word.size <= max_bytes { word.utf8_lossy() } else { "{word[..max_bytes].utf8_lossy()}…" }
+}
