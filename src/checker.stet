@@ -2,6 +2,7 @@
 import ./format { Alphabet, Field, Format, Range, Repeat, Step }
 import ./formula { Formula, NoAnswer }
 import ./number { Number }
+import ./promises
 import ./reading { Content, Line, Pass, Problem, Reading, Span, Value, excerpt }
 import ./spacing
 
@@ -34,7 +35,7 @@ pub fn check(format: Format, text: [u8]) -> Reading {
 fn walk(format: Format, text: [u8]) -> Reading {
   reading = Reading {
     lines: split_lines(text),
-    passes: [Pass { parent: 0, label: "", number: 1 }],
+    passes: [Pass { parent: 0, label: "", number: 1, first_line: 0 }],
     columns: List.filled(format.fields.size, List<Value>()),
   }
 
@@ -78,9 +79,9 @@ fn Walk.here(self) -> Span {
 }
 
 fn Walk.evaluate(edit self, formula: Formula, place: Span) -> Number? {
-  formula.evaluate(variable => (try @reading.columns[variable.field].last()).number()) catch e {
+  @reading.evaluate(formula, @pass) catch e {
     if e is not :unread_value {
-      @report(place, "{formula.text} {e.reason}", @reading.sources(formula))
+      @report(place, "{formula.text} {e.reason}", @reading.sources(formula, @pass))
     }
 
     return none
@@ -92,6 +93,8 @@ fn Walk.read_steps(edit self, format: Format, steps: [Step]) {
     match step {
       :line(rule) => @read_line(format, rule)
       :repeat(repeat) => @read_repeat(format, repeat)
+      :promise(promise) =>
+        @reading.problems.append(promises.breaches(promise, @reading, @text, @pass))
     }
   }
 }
@@ -103,7 +106,13 @@ fn Walk.read_repeat(edit self, format: Format, repeat: Repeat) {
   while @has_another_pass(declared, found) {
     found += 1
     @pass = @reading.passes.size
-    @reading.passes.push(Pass { parent, label: repeat.label, number: found })
+    @reading.passes.push(Pass {
+      parent,
+      label: repeat.label,
+      number: found,
+      first_line: @next_line,
+    })
+
     @read_steps(format, repeat.body)
   }
 
@@ -115,7 +124,7 @@ fn Walk.read_repeat(edit self, format: Format, repeat: Repeat) {
 
   if wanted != :small(found) and not @has_stopped {
     message = "{repeat.label} should appear {repeat.count.with_answer(wanted)} times, not {found}"
-    @report(@here(), message, @reading.sources(repeat.count))
+    @report(@here(), message, @reading.sources(repeat.count, @pass))
     @has_stopped = @next_line == @reading.lines.size
   }
 }
@@ -196,7 +205,7 @@ fn Walk.read_list(
     }
 
     message = "{field.name} should have {count.with_answer(wanted)} values, not {words.size}"
-    @report(Span { start, end: line_end.end }, message, @reading.sources(count))
+    @report(Span { start, end: line_end.end }, message, @reading.sources(count, @pass))
   }
 
   bounds = @bounds(field.range, words.first() else return)

@@ -1,13 +1,19 @@
 // Reads the text that describes a format. README.md has the language.
 import scan { Scanner }
-import ./format { Alphabet, Field, Format, LineRule, Range, Repeat, Step }
+import ./format {
+  Alphabet, Comparison, Field, Format, LineRule, Promise, PromiseKind, Range, Relation, Repeat,
+  Step,
+}
 import ./formula { Formula, Lookup, name_letters }
 
 // `at` is a byte offset in the description.
 pub data Mistake { at: Size, message: Text }
 
 const max_nesting = 200
-const keywords: List<Text> = ["repeat", "as", "word", "min", "max", "sum"]
+
+const keywords: List<Text> = [
+  "repeat", "as", "word", "min", "max", "sum", "promise", "distinct", "sorted", "increasing",
+]
 
 // The whole description, or a repeat whose closing brace hasn't been read yet.
 data Block { repeat: Repeat?, at: Size, first_field: Size, steps: List<Step> = [] }
@@ -57,6 +63,8 @@ fn Parser.read_line(edit self, edit input: Scanner, start: Size) {
     @close_repeat(input)
   } else if input.eat_keyword("repeat", name_letters) {
     @open_repeat(edit input, start)
+  } else if input.eat_keyword("promise", name_letters) {
+    @read_promise(edit input)
   } else {
     @read_fields(edit input)
   }
@@ -178,14 +186,83 @@ fn Parser.read_formula(self, edit input: Scanner) -> Formula {
   })
 }
 
-fn Parser.current_number(self, name: Str) -> Lookup {
+fn Parser.find_field(self, name: Str, needs_numbers: Bool) -> Lookup {
   index = @fields.find_where(field => field.name == name)
     else return :refused("{name} isn't the name of an earlier value")
 
-  if @fields[index].alphabet is not none { return :refused("{name} is a word, not a number") }
-  if @fields[index].count is not none or not @in_scope.has(index) {
+  is_word = @fields[index].alphabet is not none
+  if needs_numbers and is_word { :refused("{name} is a word, not a number") } else { :field(index) }
+}
+
+fn Parser.current_number(self, name: Str) -> Lookup {
+  found = @find_field(name, needs_numbers: true)
+  if found is :field(index) and (@fields[index].count is not none or not @in_scope.has(index)) {
     return :refused("{name} has many values here")
   }
 
-  :field(index)
+  found
+}
+
+// Finds a field whose values a promise can cover, which is one from the promise's own block.
+fn Parser.covered_field(self, name: Str, needs_numbers: Bool) -> Lookup {
+  found = @find_field(name, needs_numbers)
+  if found is :field(index) and index < @block().first_field {
+    return :refused("{name} is outside this repeat")
+  }
+
+  found
+}
+
+fn Parser.read_promise(edit self, edit input: Scanner) {
+  _ = input.skip_to_token()
+  start = input.offset()
+  kind = @read_promise_kind(edit input)
+  @block().steps.push(:promise(Promise { text: formula.text_since(input, start), kind }))
+}
+
+fn Parser.read_promise_kind(self, edit input: Scanner) -> PromiseKind {
+  if input.eat_keyword("distinct", name_letters) {
+    var fields: List<Size> = [@read_column(edit input, needs_numbers: false)]
+    while input.skip_to_token() is not none {
+      fields.push(@read_column(edit input, needs_numbers: false))
+    }
+
+    if fields.size > 1 { @expect_one_line(input, fields) }
+    return :distinct(fields)
+  }
+
+  is_strict = input.eat_keyword("increasing", name_letters)
+  if is_strict or input.eat_keyword("sorted", name_letters) {
+    return :ordered(@read_column(edit input, needs_numbers: true), is_strict)
+  }
+
+  left = @read_side(edit input)
+  for relation in Relation.all {
+    if input.eat_token(relation.symbol) {
+      return :comparison(Comparison { left, relation, right: @read_side(edit input) })
+    }
+  }
+
+  fail input.error("expected <, <=, =, !=, >= or >")
+}
+
+fn Parser.read_side(self, edit input: Scanner) -> Formula {
+  formula.parse(edit input, (name, is_sum) => {
+    if is_sum { @covered_field(name, needs_numbers: true) } else { @current_number(name) }
+  })
+}
+
+fn Parser.read_column(self, edit input: Scanner, needs_numbers: Bool) -> Size {
+  name = read_name(edit input)
+  match @covered_field(name, needs_numbers) {
+    :field(index) => index
+    :refused(reason) => fail input.error_at(input.offset() - name.size, reason)
+  }
+}
+
+fn Parser.expect_one_line(self, input: Scanner, fields: [Size]) {
+  rule = @fields[fields[0]].rule
+  if fields.any(index => @fields[index].rule != rule or @fields[index].count is not none) {
+    fail input.error("these have to be single values on one line")
+  }
 }

@@ -53,3 +53,14 @@ test "a damaged description is read or refused at a place inside it" (
     return
   }
 }
+
+test "a promise has to be about values that it can cover" {
+  expect mistake("n: 1\nrepeat n \{\nx: 1\npromise distinct n\n}")
+    == "n <- n is outside this repeat"
+  expect mistake("x: 1\ny: 1\npromise distinct x y")
+    == " <- these have to be single values on one line"
+  expect mistake("s: word [a] 1\npromise sorted s") == "s <- s is a word, not a number"
+  expect mistake("a[2]: 1\npromise a < 2") == "a < 2 <- a has many values here"
+  expect mistake("a[2]: 1\nb: sum(a)") == "sum(a) <- only a promise can use sum"
+  expect mistake("n: 1\npromise n") == " <- expected <, <=, =, !=, >= or >"
+}

@@ -1,10 +1,11 @@
 // What a description says about a test file. description.stet reads one from its text.
 import ./formula { Formula }
+import ./number { Number }
 
 // Fields and line rules are numbered in the order that they're written.
 pub data Format { fields: List<Field>, rules: List<LineRule>, steps: List<Step> }
 
-pub type Step = line(rule: Size) | repeat(Repeat)
+pub type Step = line(rule: Size) | repeat(Repeat) | promise(Promise)
 
 // The fields of one line. Only the last can be a list.
 pub data LineRule { fields: List<Size> }
@@ -28,6 +29,40 @@ pub data Field {
 pub data Alphabet { text: Text, letters: Set<u8> }
 
 pub type Range = exactly(Formula) | between(low: Formula, high: Formula)
+
+// `text` is the promise as the setter wrote it.
+pub data Promise { text: Text, kind: PromiseKind }
+
+pub type PromiseKind =
+  | distinct(fields: List<Size>)
+  | ordered(field: Size, is_strict: Bool)
+  | comparison(Comparison)
+
+pub data Comparison { left: Formula, relation: Relation, right: Formula }
+
+// A symbol comes before any that it begins with, so that they can be tried in order.
+pub table Relation | symbol: Str | if_less: Bool | if_equal: Bool | if_greater: Bool {
+  at_most          | "<="        | true          | true           | false
+  below            | "<"         | true          | false          | false
+  at_least         | ">="        | false         | true           | true
+  above            | ">"         | false         | false          | true
+  equal            | "="         | false         | true           | false
+  unequal          | "!="        | true          | false          | true
+}
+
+pub fn Relation.holds(self, left: Number, right: Number) -> Bool {
+  claim result == match self {
+    :at_most => left.value() <= right.value()
+    :below => left.value() < right.value()
+    :at_least => left.value() >= right.value()
+    :above => left.value() > right.value()
+    :equal => left.value() == right.value()
+    :unequal => left.value() != right.value()
+  }
+
+  order = left.compare(right)
+  if order < 0 { @if_less } else if order == 0 { @if_equal } else { @if_greater }
+}
 
 pub fn Range.text(self) -> Text {
   match self {

@@ -22,7 +22,6 @@ pub table NoAnswer | reason: Str {
 }
 
 pub const name_letters = ascii_set_where(c => c is 'a'..='z' | 'A'..='Z' | '0'..='9' | '_')
-const digits = ascii_set("0123456789")
 
 fn apply(operator: Operator, left: Number, right: Number) -> Number {
   match operator {
@@ -165,8 +164,8 @@ fn combined(
   input: Scanner,
   start: Size,
   operator: Operator,
-  left: Formula,
-  right: Formula,
+  take left: Formula,
+  take right: Formula,
 ) -> Formula {
   text = text_since(input, start)
   if left.term is :constant(a) and right.term is :constant(b) {
@@ -178,4 +177,4 @@ fn combined(
 }
 
 // Looking for the next operator may have skipped a comment, which isn't part of the formula.
-fn text_since(input: Scanner, start: Size) -> Text { input.text_since(start).cut('#').0.trim() }
+pub fn text_since(input: Scanner, start: Size) -> Text { input.text_since(start).cut('#').0.trim() }

@@ -18,7 +18,7 @@ pub data Line { span: Span, rule: Size? = none, pass: Size = 0 }
 
 // One time through a repeat. Passes are kept in the order that they begin, so those inside a pass
 // come straight after it. Pass 0 is the whole file.
-pub data Pass { parent: Size, label: Text, number: Size }
+pub data Pass { parent: Size, label: Text, number: Size, first_line: Size }
 
 pub data Reading {
   lines: List<Line>,
@@ -27,6 +27,10 @@ pub data Reading {
   columns: List<List<Value>>,
   // These are in the order of the text.
   problems: List<Problem> = [],
+}
+
+pub fn Span.joined(self, other: Span) -> Span {
+  Span { start: min(@start, other.start), end: max(@end, other.end) }
 }
 
 pub fn Reading.is_valid(self) -> Bool { @problems.is_empty() }
@@ -40,9 +44,38 @@ pub fn Reading.value_before(self, field: Size, offset: Size) -> read Value? {
   @columns[field].get(@columns[field].partition_point(value => value.span.start <= offset) - 1)
 }
 
-// Returns where the latest values of a formula's variables are.
-pub fn Reading.sources(self, formula: Formula) -> List<Span> {
-  formula.variables().filter_map(variable => @columns[variable.field].last()?.span)
+// Returns a field's values from a pass that's still being read.
+pub fn Reading.values_in(self, field: Size, pass: Size) -> [Value] {
+  @columns[field][@columns[field].partition_point(value => value.pass < pass)..]
+}
+
+// Returns the values that a variable stands for, in a pass that's still being read.
+fn Reading.values_of(self, variable: Variable, pass: Size) -> [Value] {
+  if variable.is_sum {
+    @values_in(variable.field, pass)
+  } else {
+    @columns[variable.field].last_items(1)
+  }
+}
+
+// Works out a formula from what has been read so far.
+pub fn Reading.evaluate(self, formula: Formula, pass: Size) -> Number {
+  formula.evaluate(variable => {
+    var total = Number.small(0)
+    for value in @values_of(variable, pass) { total = total.plus(try value.number()) }
+    total
+  })
+}
+
+// Returns where the values are that `evaluate` uses.
+pub fn Reading.sources(self, formula: Formula, pass: Size) -> List<Span> {
+  formula.variables().flat_map(variable => @values_of(variable, pass).map(value => value.span))
+}
+
+// Returns the place where a pass begins.
+pub fn Reading.start_of(self, pass: Size) -> Span {
+  start = @lines.get(@passes[pass].first_line)?.span.start else 0
+  Span { start, end: start }
 }
 
 // Returns the start of a value, for a message.

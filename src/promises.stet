@@ -1,0 +1,100 @@
+// Finds the values that break a promise. A promise covers what has been read so far in one pass.
+//
+// A value that couldn't be read is left out. It has a problem of its own, so the test is invalid
+// whatever is found here.
+import ./format { Comparison, Promise }
+import ./number { Number }
+import ./reading { Problem, Reading, Span, Value, excerpt }
+import ./sequences
+
+pub fn breaches(promise: Promise, reading: Reading, text: [u8], pass: Size) -> List<Problem> {
+  match promise.kind {
+    :distinct(fields) =>
+      repeated_rows(promise, fields.map(field => reading.values_in(field, pass)), text)
+    :ordered(field, is_strict) =>
+      out_of_order(promise, reading.values_in(field, pass), is_strict, text)
+    :comparison(comparison) => failed_comparison(promise, comparison, reading, pass)
+  }
+}
+
+fn broken(promise: Promise, span: Span, detail: Str, take related: List<Span>) -> Problem {
+  Problem { span, message: "{promise.text}: {detail}", related }
+}
+
+// The columns are from one line, so each has a value for every row. A number has only one
+// spelling, so equal values have equal bytes.
+fn repeated_rows(promise: Promise, columns: [[Value]], text: [u8]) -> List<Problem> {
+  var spans = List<Span>(), keys = List<List<u8>>()
+  for row in 0..columns[0].size {
+    if columns.any(column => column[row].content is :unread) { continue }
+    var key = List<u8>(), span = columns[0][row].span
+    for column in columns {
+      key.extend(text[column[row].span.start..column[row].span.end])
+      key.push(' ')
+      span = span.joined(column[row].span)
+    }
+
+    spans.push(span)
+    keys.push(key)
+  }
+
+  sequences.duplicates(keys).map(clash => {
+    span = spans[clash.later]
+    broken(promise, span, "{excerpt(text, span)} has appeared before", [spans[clash.earlier]])
+  })
+}
+
+fn out_of_order(promise: Promise, values: [Value], is_strict: Bool, text: [u8]) -> List<Problem> {
+  spans = values.filter_map(value => if value.content is :number(_) { value.span } else { none })
+  sequences.descents(values.filter_map(value => value.number()), is_strict).map(clash => {
+    (earlier, later) = (spans[clash.earlier], spans[clash.later])
+    broken(promise, later, "{excerpt(text, later)} comes after {excerpt(text, earlier)}", [earlier])
+  })
+}
+
+fn failed_comparison(
+  promise: Promise,
+  comparison: Comparison,
+  reading: Reading,
+  pass: Size,
+) -> List<Problem> {
+  (left, right) = (
+    reading.evaluate(comparison.left, pass),
+    reading.evaluate(comparison.right, pass),
+  ) catch e {
+    if e is :unread_value { return [] }
+    return [blame_latest(promise, "it {e.reason}", comparison, reading, pass)]
+  }
+
+  if comparison.relation.holds(left, right) { return [] }
+  detail = "{left.brief()} {comparison.relation.symbol} {right.brief()} is false"
+  var problem = blame_latest(promise, detail, comparison, reading, pass)
+  if tipping_value(comparison, right, reading, pass) is some(span) { problem.span = span }
+  [problem]
+}
+
+// Points at the last of the values that a comparison uses, and relates it to them all.
+fn blame_latest(
+  promise: Promise,
+  detail: Str,
+  comparison: Comparison,
+  reading: Reading,
+  pass: Size,
+) -> Problem {
+  spans = reading.sources(comparison.left, pass) + reading.sources(comparison.right, pass)
+  span = spans.max_by(source => source.start) else reading.start_of(pass)
+  broken(promise, span, detail, spans)
+}
+
+// For a limit on a sum, returns the value that first takes the total past it.
+fn tipping_value(comparison: Comparison, limit: Number, reading: Reading, pass: Size) -> Span? {
+  :variable(variable) = comparison.left.term else return none
+  if not variable.is_sum or comparison.relation is not :below | :at_most { return none }
+  var total = Number.small(0)
+  for value in reading.values_in(variable.field, pass) {
+    total = total.plus(try value.number())
+    if not comparison.relation.holds(total, limit) { return value.span }
+  }
+
+  none
+}

@@ -1,0 +1,66 @@
+import ./checker
+import ./description
+
+// Returns the text with the offenders of the first problem in <>, those it's related to in (),
+// and then every message.
+fn marked(described: Str, text: Str) -> Text {
+  problems = checker.check(description.parse(described), text).problems
+  first = problems.first() else return "valid"
+  var out = ""
+  for at in 0..text.size {
+    others = first.related.filter(span => span != first.span)
+    if first.span.end == at and at > first.span.start { out.add(">") }
+    if others.any(span => span.end == at) { out.add(")") }
+    if others.any(span => span.start == at) { out.add("(") }
+    if first.span.start == at { out.add("<") }
+    out.add(text[at..at + 1])
+  }
+
+  out + problems.map(problem => problem.message).join("\n")
+}
+
+test "a duplicate points at itself and at its first appearance" {
+  list = "a[4]: 0..10^30\npromise distinct a"
+  expect marked(list, "1 2 3 4\n") == "valid"
+  expect marked(list, "5 7 6 7\n") == "5 (7) 6 <7>\ndistinct a: 7 has appeared before"
+  expect marked(list, "0 18446744073709551616 1 18446744073709551617\n") == "valid"
+}
+
+test "rows are distinct if any of their values differ" {
+  points = "repeat 3 \{\nx: 1..99, y: word [0-9] 1..2\n}\npromise distinct x y"
+  expect marked(points, "1 11\n11 1\n1 1\n") == "valid"
+  expect marked(points, "1 2\n2 1\n1 2\n")
+    == "(1 2)\n2 1\n<1 2>\ndistinct x y: 1 2 has appeared before"
+}
+
+test "a promise inside a repeat covers one pass, and one after it covers them all" {
+  expect marked("repeat 2 \{\na[2]: 1..9\npromise distinct a\n}", "1 2\n2 1\n") == "valid"
+  expect marked("repeat 2 \{\na[2]: 1..9\n}\npromise distinct a", "1 2\n3 1\n")
+    .starts_with("(1) 2\n3 <1>\n")
+}
+
+test "sorted allows a tie, and increasing doesn't" {
+  expect marked("a[3]: 1..9\npromise sorted a", "1 2 2\n") == "valid"
+  expect marked("a[3]: 1..9\npromise sorted a", "1 3 2\n") == "1 (3) <2>\nsorted a: 2 comes after 3"
+  expect marked("a[3]: 1..9\npromise increasing a", "1 2 2\n").starts_with("1 (2) <2>\n")
+}
+
+test "each relation compares both ways" (a: i8, b: i8) {
+  (symbol, holds) =
+    each(("<", a < b), ("<=", a <= b), ("=", a == b), ("!=", a != b), (">=", a >= b), (">", a > b))
+  expect (marked("a: -200..200, b: -200..200\npromise a {symbol} b", "{a} {b}\n") == "valid")
+    == holds
+}
+
+test "a comparison points at the values that it uses" {
+  expect marked("n: 1..9, k: 1, m: 1..9\npromise n*m <= 20", "5 1 5\n")
+    == "(5) 1 <5>\nn*m <= 20: 25 <= 20 is false"
+  expect marked("n: 0..9\npromise 1/n = 0", "0\n") == "<0>\n1/n = 0: it divides by zero"
+}
+
+test "a limit on a sum points at the value that passes it" {
+  total = "repeat 3 \{\nn: 1..9\n}\npromise sum(n) <= 10"
+  expect marked(total, "5\n4\n1\n") == "valid"
+  expect marked(total, "5\n6\n1\n") == "(5)\n<6>\n(1)\nsum(n) <= 10: 12 <= 10 is false"
+  expect marked(total, "5\nx\n9\n") == "5\n<x>\n9\nn should be a plain whole number, not x"
+}
