@@ -2,7 +2,7 @@
 import scan { Scanner }
 import ./format {
   Alphabet, Comparison, Field, Format, LineRule, Promise, PromiseKind, Range, Relation, Repeat,
-  Step,
+  Step, Vertices,
 }
 import ./formula { Formula, Lookup, name_letters }
 
@@ -13,6 +13,7 @@ const max_nesting = 200
 
 const keywords: List<Text> = [
   "repeat", "as", "word", "min", "max", "sum", "promise", "distinct", "sorted", "increasing",
+  "tree", "connected", "simple", "acyclic", "on",
 ]
 
 // The whole description, or a repeat whose closing brace hasn't been read yet.
@@ -236,6 +237,10 @@ fn Parser.read_promise_kind(self, edit input: Scanner) -> PromiseKind {
     return :ordered(@read_column(edit input, needs_numbers: true), is_strict)
   }
 
+  for shape in ["tree", "connected", "simple", "acyclic"] {
+    if input.eat_keyword(shape, name_letters) { return @read_graph(edit input, shape) }
+  }
+
   left = @read_side(edit input)
   for relation in Relation.all {
     if input.eat_token(relation.symbol) {
@@ -244,6 +249,22 @@ fn Parser.read_promise_kind(self, edit input: Scanner) -> PromiseKind {
   }
 
   fail input.error("expected <, <=, =, !=, >= or >")
+}
+
+// Reads `u v`, and for a shape that has to know all the vertices, `on 1..n`.
+fn Parser.read_graph(self, edit input: Scanner, shape: Str) -> PromiseKind {
+  from = @read_column(edit input, needs_numbers: true)
+  to = @read_column(edit input, needs_numbers: true)
+  @expect_one_line(input, [from, to])
+  if shape == "simple" { return :graph(from, to, :simple) }
+  if shape == "acyclic" { return :graph(from, to, :acyclic) }
+
+  if input.eat_keyword("on", name_letters) and @read_range(edit input) is :between(low, high) {
+    vertices = Vertices { low, high }
+    return :graph(from, to, if shape == "tree" { :tree(vertices) } else { :connected(vertices) })
+  }
+
+  fail input.error("expected the vertices, as in: on 1..n")
 }
 
 fn Parser.read_side(self, edit input: Scanner) -> Formula {

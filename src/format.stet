@@ -37,6 +37,10 @@ pub type PromiseKind =
   | distinct(fields: List<Size>)
   | ordered(field: Size, is_strict: Bool)
   | comparison(Comparison)
+  | graph(from: Size, to: Size, shape: Shape)
+
+pub type Shape = tree(Vertices) | connected(Vertices) | simple | acyclic
+pub data Vertices { low: Formula, high: Formula }
 
 pub data Comparison { left: Formula, relation: Relation, right: Formula }
 

@@ -2,7 +2,8 @@
 //
 // A value that couldn't be read is left out. It has a problem of its own, so the test is invalid
 // whatever is found here.
-import ./format { Comparison, Promise }
+import ./format { Comparison, Promise, Shape, Vertices }
+import ./graphs { Edges }
 import ./number { Number }
 import ./reading { Problem, Reading, Span, Value, excerpt }
 import ./sequences
@@ -13,6 +14,10 @@ pub fn breaches(promise: Promise, reading: Reading, text: [u8], pass: Size) -> L
       repeated_rows(promise, fields.map(field => reading.values_in(field, pass)), text)
     :ordered(field, is_strict) =>
       out_of_order(promise, reading.values_in(field, pass), is_strict, text)
+    :graph(from, to, shape) => {
+      written = WrittenGraph.new(reading.values_in(from, pass), reading.values_in(to, pass), text)
+      misshapen(promise, shape, written, reading, pass)
+    }
     :comparison(comparison) => failed_comparison(promise, comparison, reading, pass)
   }
 }
@@ -97,4 +102,95 @@ fn tipping_value(comparison: Comparison, limit: Number, reading: Reading, pass: 
   }
 
   none
+}
+
+// `spans` says where each of the `edges` is.
+data WrittenGraph { edges: Edges, spans: List<Span>, from: [Value], to: [Value], text: [u8] }
+
+fn WrittenGraph.new(from: [Value], to: [Value], text: [u8]) -> WrittenGraph {
+  var edges = Edges.new(), spans = List<Span>()
+  for row, first in from {
+    if first.content is :number(a) and to[row].content is :number(b) {
+      edges.add(a, b)
+      spans.push(first.span.joined(to[row].span))
+    }
+  }
+
+  WrittenGraph { edges, spans, from, to, text }
+}
+
+fn WrittenGraph.blame(self, promise: Promise, edge: Size, detail: Str, others: [Size]) -> Problem {
+  span = @spans[edge]
+  broken(promise, span, "edge {excerpt(@text, span)} {detail}", others.map(other => @spans[other]))
+}
+
+fn misshapen(
+  promise: Promise,
+  shape: Shape,
+  written: WrittenGraph,
+  reading: Reading,
+  pass: Size,
+) -> List<Problem> {
+  match shape {
+    :tree(vertices) =>
+      cycles(promise, written) + unconnected(promise, vertices, written, reading, pass)
+    :connected(vertices) => unconnected(promise, vertices, written, reading, pass)
+    :simple => {
+      loops = written.edges.loops().map(edge => written.blame(promise, edge, "is a loop", []))
+      loops
+        + written.edges.parallel_edges()
+          .map(clash => written.blame(promise, clash.later, "has appeared before", [clash.earlier]))
+    }
+    :acyclic => {
+      var cycle = written.edges.directed_cycle() else return []
+      last = cycle.pop() else panic("a cycle has an edge")
+      [written.blame(promise, last, "closes a cycle", cycle)]
+    }
+  }
+}
+
+// Tracing a cycle takes a search of the graph, so only the first is traced.
+fn cycles(promise: Promise, written: WrittenGraph) -> List<Problem> {
+  closing = written.edges.closing_edges()
+  closing.map(edge => {
+    others: List<Size> = if edge == closing[0] { written.edges.cycle_closed_by(edge) } else { [] }
+    written.blame(promise, edge, "closes a cycle", others)
+  })
+}
+
+fn unconnected(
+  promise: Promise,
+  vertices: Vertices,
+  written: WrittenGraph,
+  reading: Reading,
+  pass: Size,
+) -> List<Problem> {
+  sources = reading.sources(vertices.low, pass) + reading.sources(vertices.high, pass)
+  count_span = sources.last() else reading.start_of(pass)
+  (low, high) = (
+    reading.evaluate(vertices.low, pass),
+    reading.evaluate(vertices.high, pass),
+  ) catch e {
+    return if e is :unread_value { [] } else { [broken(promise, count_span, "it {e.reason}", [])] }
+  }
+
+  var strangers = List<Problem>()
+  for column in [written.from, written.to] {
+    for value in column {
+      if value.content is :number(n) and (n.compare(low) < 0 or n.compare(high) > 0) {
+        strangers.push(
+          broken(promise, value.span, "{excerpt(written.text, value.span)} isn't a vertex", sources)
+        )
+      }
+    }
+  }
+
+  // An edge that couldn't be read may be the one that joins the parts.
+  if not strangers.is_empty() or written.spans.size < written.from.size { return strangers }
+  if low != high and written.edges.untouched_vertex(low, high) is some(vertex) {
+    return [broken(promise, count_span, "vertex {vertex.brief()} has no edge", [])]
+  }
+
+  edge = written.edges.detached_edge() else return []
+  [written.blame(promise, edge, "has no path to the first edge", [0])]
 }

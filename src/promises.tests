@@ -64,3 +64,38 @@ test "a limit on a sum points at the value that passes it" {
   expect marked(total, "5\n6\n1\n") == "(5)\n<6>\n(1)\nsum(n) <= 10: 12 <= 10 is false"
   expect marked(total, "5\nx\n9\n") == "5\n<x>\n9\nn should be a plain whole number, not x"
 }
+
+fn graph_format(promise: Str) -> Text {
+  "n: 1..10^30, m: 0..9\nrepeat m \{\nu: 0..10^30, v: 0..10^30\n}\npromise {promise}"
+}
+
+test "a tree's cycle is blamed on the edge that closes it" {
+  tree = graph_format("tree u v on 1..n")
+  expect marked(tree, each("1 0\n", "3 2\n3 1\n2 3\n")) == "valid"
+  expect marked(tree, "4 4\n1 2\n2 4\n3 2\n1 3\n")
+    == "4 4\n(1 2)\n2 4\n(3 2)\n<1 3>\ntree u v on 1..n: edge 1 3 closes a cycle"
+  expect marked(tree, "1 1\n1 1\n").starts_with("1 1\n<1 1>\n")
+}
+
+test "a graph in pieces is blamed on a vertex or an edge that's cut off" {
+  connected = graph_format("connected u v on 1..n")
+  expect marked(connected, "3 3\n1 2\n2 3\n3 1\n") == "valid"
+  expect marked(connected, "3 1\n1 3\n")
+    == "<3> 1\n1 3\nconnected u v on 1..n: vertex 2 has no edge"
+  expect marked(connected, "4 2\n1 2\n3 4\n").starts_with("4 2\n(1 2)\n<3 4>\n")
+  expect marked(connected, "2 1\n0 1\n") == "(2) 1\n<0> 1\nconnected u v on 1..n: 0 isn't a vertex"
+  expect marked(connected, "{"9".repeat(25)} 1\n1 2\n").ends_with("vertex 3 has no edge")
+}
+
+test "a simple graph has no loop, and no edge twice in either direction" {
+  simple = graph_format("simple u v")
+  expect marked(simple, "3 3\n1 2\n2 3\n3 1\n") == "valid"
+  expect marked(simple, "3 1\n2 2\n") == "3 1\n<2 2>\nsimple u v: edge 2 2 is a loop"
+  expect marked(simple, "3 2\n1 2\n2 1\n").starts_with("3 2\n(1 2)\n<2 1>\n")
+}
+
+test "an acyclic graph's edges have directions" {
+  acyclic = graph_format("acyclic u v")
+  expect marked(acyclic, "3 3\n1 2\n2 3\n1 3\n") == "valid"
+  expect marked(acyclic, "3 3\n2 3\n1 2\n3 1\n").starts_with("3 3\n(2 3)\n(1 2)\n<3 1>\n")
+}
