@@ -1,6 +1,7 @@
 // Walks a test and its format side by side.
-import ./format { Alphabet, Field, Format, Range, Repeat, Step }
+import ./format { Alphabet, Field, Format, Promise, Range, Repeat, Step }
 import ./formula { Formula, NoAnswer }
+import ./limits { End }
 import ./number { Number }
 import ./promises
 import ./reading { Content, Line, Pass, Problem, Reading, Span, Value, excerpt }
@@ -93,9 +94,15 @@ fn Walk.read_steps(edit self, format: Format, steps: [Step]) {
     match step {
       :line(rule) => @read_line(format, rule)
       :repeat(repeat) => @read_repeat(format, repeat)
-      :promise(promise) =>
-        @reading.problems.append(promises.breaches(promise, @reading, @text, @pass))
+      :promise(promise) => @check_promise(promise)
     }
+  }
+}
+
+fn Walk.check_promise(edit self, promise: Promise) {
+  @reading.problems.append(promises.breaches(promise, @reading, @text, @pass))
+  if promises.is_tight(promise, @reading, @pass) {
+    _ = @reading.reached.add(:promise(promise.number))
   }
 }
 
@@ -229,7 +236,25 @@ fn Walk.read_value(edit self, field: Field, index: Size, span: Span, bounds: Bou
     @read_number(field, span, bounds)
   }
 
-  @reading.columns[index].push(Value { span, pass: @pass, content })
+  value = Value { span, pass: @pass, content }
+  if field.range is :between(low, high) {
+    size: Number? = if content is :word {
+      Number.small(span.end - span.start)
+    } else {
+      value.number()
+    }
+
+    if size is some(n) and size == bounds.low { @note_reached(index, :low, low, n) }
+    if size is some(n) and size == bounds.high { @note_reached(index, :high, high, n) }
+  }
+
+  @reading.columns[index].push(value)
+}
+
+fn Walk.note_reached(edit self, field: Size, end: End, bound: Formula, n: Number) {
+  for part, formula in limits.parts(bound, end) {
+    if @evaluate(formula, @here()) == n { _ = @reading.reached.add(:bound(field, end, part)) }
+  }
 }
 
 fn Walk.read_number(edit self, field: Field, span: Span, bounds: Bounds) -> Content {

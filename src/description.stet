@@ -22,6 +22,7 @@ data Block { repeat: Repeat?, at: Size, first_field: Size, steps: List<Step> = [
 data Parser {
   fields: List<Field> = [],
   rules: List<LineRule> = [],
+  promise_count: Size = 0,
   blocks: List<Block>,
   // The fields outside any repeat that has ended. Each has one current value, or one list.
   in_scope: List<Size> = [],
@@ -218,7 +219,9 @@ fn Parser.read_promise(edit self, edit input: Scanner) {
   _ = input.skip_to_token()
   start = input.offset()
   kind = @read_promise_kind(edit input)
-  @block().steps.push(:promise(Promise { text: formula.text_since(input, start), kind }))
+  text = formula.text_since(input, start)
+  @block().steps.push(:promise(Promise { number: @promise_count, text, kind }))
+  @promise_count += 1
 }
 
 fn Parser.read_promise_kind(self, edit input: Scanner) -> PromiseKind {

@@ -30,8 +30,8 @@ pub data Alphabet { text: Text, letters: Set<u8> }
 
 pub type Range = exactly(Formula) | between(low: Formula, high: Formula)
 
-// `text` is the promise as the setter wrote it.
-pub data Promise { text: Text, kind: PromiseKind }
+// `text` is the promise as the setter wrote it, and `number` is its position among them all.
+pub data Promise { number: Size, text: Text, kind: PromiseKind }
 
 pub type PromiseKind =
   | distinct(fields: List<Size>)

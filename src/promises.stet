@@ -4,6 +4,7 @@
 // whatever is found here.
 import ./format { Comparison, Promise, Shape, Vertices }
 import ./graphs { Edges }
+import ./limits
 import ./number { Number }
 import ./reading { Problem, Reading, Span, Value, excerpt }
 import ./sequences
@@ -20,6 +21,14 @@ pub fn breaches(promise: Promise, reading: Reading, text: [u8], pass: Size) -> L
     }
     :comparison(comparison) => failed_comparison(promise, comparison, reading, pass)
   }
+}
+
+// Returns whether the promise is an inequality that holds with nothing to spare.
+pub fn is_tight(promise: Promise, reading: Reading, pass: Size) -> Bool {
+  :comparison(comparison) = promise.kind else return false
+  left = reading.evaluate(comparison.left, pass) catch _ { return false }
+  right = reading.evaluate(comparison.right, pass) catch _ { return false }
+  limits.is_tight(comparison.relation, left, right)
 }
 
 fn broken(promise: Promise, span: Span, detail: Str, take related: List<Span>) -> Problem {

@@ -1,5 +1,6 @@
 // What the checker found in a test: what each line and value is, and what's wrong.
 import ./formula { Formula, Variable }
+import ./limits { Limit, Verdict }
 import ./number { Number }
 
 // Byte offsets in the test. An empty span marks a place where something is missing.
@@ -27,6 +28,7 @@ pub data Reading {
   columns: List<List<Value>>,
   // These are in the order of the text.
   problems: List<Problem> = [],
+  reached: Set<Limit> = Set(),
 }
 
 pub fn Span.joined(self, other: Span) -> Span {
@@ -34,6 +36,10 @@ pub fn Span.joined(self, other: Span) -> Span {
 }
 
 pub fn Reading.is_valid(self) -> Bool { @problems.is_empty() }
+
+pub fn Reading.verdict(self) -> Verdict {
+  Verdict { problem_count: @problems.size, reached: @reached }
+}
 
 pub fn Value.number(self) -> Number? {
   if @content is :number(n) { n } else { none }

@@ -1,0 +1,79 @@
+// The limits that a description states, and which tests reach them.
+import ./format { Format, Promise, Step }
+import ./formula { Formula }
+import ./number { Number }
+
+pub table End | joined_by: formula.Operator {
+  low         | :larger
+  high        | :smaller
+}
+
+// A bound such as `min(10^5, n*n)` states a limit for each of its parts.
+pub type Limit = bound(field: Size, end: End, part: Size) | promise(number: Size)
+
+// `text` says what a test would have to do to reach the limit, as in "n = 10^5".
+pub data StatedLimit { limit: Limit, text: Text }
+
+pub fn parts(bound: Formula, end: End) -> List<Formula> { bound.split_at(end.joined_by) }
+
+pub fn stated(format: Format) -> List<StatedLimit> {
+  var found = List<StatedLimit>()
+  for index, field in format.fields {
+    :between(low, high) = field.range else continue
+    name = if field.alphabet is none { field.name } else { "|{field.name}|" }
+    for end in End.all {
+      for part, bound in parts(if end is :low { low } else { high }, end) {
+        found.push(StatedLimit { limit: :bound(index, end, part), text: "{name} = {bound.text}" })
+      }
+    }
+  }
+
+  found + promised(format.steps)
+}
+
+fn promised(steps: [Step]) -> List<StatedLimit> {
+  steps.flat_map(step => match step {
+    :line(_) => []
+    :repeat(repeat) => promised(repeat.body)
+    :promise(promise) => if limit_of(promise) is some(limit) { [limit] } else { [] }
+  })
+}
+
+fn limit_of(promise: Promise) -> StatedLimit? {
+  :comparison(comparison) = promise.kind else return none
+  (left, right) = (comparison.left.text, comparison.right.text)
+  text = match comparison.relation {
+    :at_most | :at_least => "{left} = {right}"
+    :below => "{left} + 1 = {right}"
+    :above => "{left} = {right} + 1"
+    :equal | :unequal => return none
+  }
+
+  StatedLimit { limit: :promise(promise.number), text }
+}
+
+// Returns whether an inequality holds with nothing to spare.
+pub fn is_tight(relation: format.Relation, left: Number, right: Number) -> Bool {
+  match relation {
+    :at_most | :at_least => left == right
+    :below => left.plus(:small(1)) == right
+    :above => left == right.plus(:small(1))
+    :equal | :unequal => false
+  }
+}
+
+// What's kept of a test's check, whether or not it's open.
+pub data Verdict { problem_count: Size, reached: Set<Limit> }
+
+// Returns the first test that reaches a limit. An invalid test reaches none.
+pub fn first_to_reach(limit: Limit, verdicts: [Verdict]) -> Size? {
+  claim if result is some(at) {
+    at < verdicts.size and verdicts[at].problem_count == 0 and verdicts[at].reached.has(limit)
+  }
+
+  claim if result is none {
+    every verdict in verdicts { verdict.problem_count > 0 or not verdict.reached.has(limit) }
+  }
+
+  verdicts.find_where(verdict => verdict.problem_count == 0 and verdict.reached.has(limit))
+}
