@@ -1,0 +1,253 @@
+// A text with a caret and an undo history. It's kept as bytes, so that opening a file never hides
+// or repairs anything in it.
+//
+// The caret can rest after the last line break. That row isn't a line until something is typed on
+// it, and then it gets a line break of its own.
+import ./spacing
+import ./splice { Splice }
+
+// The large parts are frozen, because the interface copies its state for each key.
+pub type Buffer {
+  pub readonly text: Frozen<List<u8>>,
+  pub readonly caret: Size = 0,
+  // The start of the text, and the offset after each line break.
+  row_starts: Frozen<List<Size>>,
+  // The column that Up and Down aim for, while they pass through shorter lines.
+  goal_column: Size? = none,
+  past: List<Frozen<Revert>> = [],
+  future: List<Frozen<Revert>> = [],
+}
+
+// The splices are applied last first.
+data Revert { splices: List<Splice>, caret: Size }
+
+pub type Motion =
+  | left
+  | right
+  | rows(Int)
+  | line_start
+  | line_end
+  | text_start
+  | text_end
+  | next_value
+  | previous_value
+
+pub type Typing = insert(List<u8>) | line_break | backspace | delete
+
+// If the change adds or removes lines, `line` is the first of them. The others keep their meaning.
+pub data Change { splice: Splice, caret: Size, line: Size }
+
+pub fn Buffer.new(take text: List<u8>) -> Buffer {
+  Buffer { row_starts: Frozen.of(find_rows(text)), text: Frozen.of(text) }
+}
+
+fn find_rows(text: [u8]) -> List<Size> {
+  var starts: List<Size> = [0]
+  for at, byte in text {
+    if byte == '\n' { starts.push(at + 1) }
+  }
+
+  starts
+}
+
+pub fn Buffer.bytes(self) -> [u8] { @text.value }
+
+pub fn Buffer.row_count(self) -> Size { @row_starts.size }
+
+pub fn Buffer.line_count(self) -> Size { @row_count() - Int(@is_past_last_line(@bytes().size)) }
+
+fn Buffer.is_past_last_line(self, at: Size) -> Bool { at == @bytes().size and @is_row_start(at) }
+
+fn Buffer.is_row_start(self, at: Size) -> Bool { at == 0 or @bytes()[at - 1] == '\n' }
+
+fn Buffer.is_row_end(self, at: Size) -> Bool { at == @bytes().size or @bytes()[at] == '\n' }
+
+pub fn Buffer.row_at(self, at: Size) -> Size {
+  @row_starts.partition_point(start => start <= at) - 1
+}
+
+// A row that's past the end begins at the end of the text.
+pub fn Buffer.row_start(self, row: Size) -> Size { @row_starts.get(row) else @bytes().size }
+
+pub fn Buffer.row_end(self, row: Size) -> Size {
+  if @row_starts.get(row + 1) is some(next) { next - 1 } else { @bytes().size }
+}
+
+// Each character takes one column, and so does a byte that isn't part of one.
+pub fn Buffer.next_char(self, at: Size) -> Size {
+  if @bytes().decode_char(at) is some((_, size)) { at + size } else { min(at + 1, @bytes().size) }
+}
+
+fn Buffer.previous_char(self, at: Size) -> Size {
+  for size in 2..=min(4, at) {
+    if @next_char(at - size) == at { return at - size }
+  }
+
+  max(at - 1, 0)
+}
+
+pub fn Buffer.column(self) -> Size {
+  var column = 0, at = @row_start(@row_at(@caret))
+  while at < @caret {
+    at = @next_char(at)
+    column += 1
+  }
+
+  column
+}
+
+// Returns the offset of a column, or the end of a row that's shorter.
+pub fn Buffer.offset_of(self, row: Size, column: Size) -> Size {
+  end = @row_end(row)
+  var at = @row_start(row)
+  for _ in 0..column {
+    if at == end { break }
+    at = @next_char(at)
+  }
+
+  at
+}
+
+pub fn Buffer.place_caret(edit self, at: Size) {
+  require at <= @bytes().size
+
+  @caret = at
+  @goal_column = none
+}
+
+pub fn Buffer.move(edit self, motion: Motion) {
+  row = @row_at(@caret)
+  column = @goal_column else @column()
+  @place_caret(match motion {
+    :left => @previous_char(@caret)
+    :right => @next_char(@caret)
+    :rows(count) => @offset_of((row + count).clamp(0, @row_count() - 1), column)
+    :line_start => @row_start(row)
+    :line_end => @row_end(row)
+    :text_start => 0
+    :text_end => @bytes().size
+    :next_value => @next_value()
+    :previous_value => @previous_value()
+  })
+
+  if motion is :rows(_) { @goal_column = column }
+}
+
+fn Buffer.is_value_start(self, at: Size) -> Bool {
+  not spacing.is_gap(@bytes()[at])
+    and not @is_row_end(at)
+    and (@is_row_start(at) or spacing.is_gap(@bytes()[at - 1]))
+}
+
+fn Buffer.next_value(self) -> Size {
+  for at in @caret + 1..@bytes().size {
+    if @is_value_start(at) { return at }
+  }
+
+  @caret
+}
+
+fn Buffer.previous_value(self) -> Size {
+  for at in reverse 0..@caret {
+    if @is_value_start(at) { return at }
+  }
+
+  @caret
+}
+
+// Returns what a key would do. It may only move the caret.
+pub fn Buffer.change_for(self, typing: Typing) -> Change {
+  match typing {
+    :insert(bytes) => @insertion(bytes)
+    :line_break if @bytes()[@caret..] == "\n".bytes => @only_move(@caret + 1)
+    :line_break => @insertion("\n")
+    :backspace => @removal(@previous_char(@caret), @caret)
+    :delete => @removal(@caret, @next_char(@caret))
+  }
+}
+
+fn Buffer.only_move(self, caret: Size) -> Change {
+  Change { splice: Splice { start: caret, end: caret }, caret, line: @row_at(caret) }
+}
+
+fn Buffer.insertion(self, bytes: [u8]) -> Change {
+  var added = copy bytes
+  is_new_line = @is_past_last_line(@caret)
+  if is_new_line and not added.is_empty() and not added.ends_with("\n") { added.push('\n') }
+  goes_above = is_new_line or (@is_row_start(@caret) and not @is_row_end(@caret))
+  Change {
+    splice: Splice { start: @caret, end: @caret, added },
+    caret: @caret + bytes.size,
+    line: @row_at(@caret) + Int(not goes_above),
+  }
+}
+
+fn Buffer.removal(self, start: Size, end: Size) -> Change {
+  // The last line keeps its line break.
+  if @bytes()[start..] == "\n".bytes and not @is_row_start(start) { return @only_move(start) }
+
+  // When two lines are joined, a blank one is what goes. If both are blank, it's the caret's.
+  is_upper_removed =
+    @is_row_start(start) and (@caret == start or not @is_row_end(end) or @is_past_last_line(end))
+  Change {
+    splice: Splice { start, end },
+    caret: start,
+    line: @row_at(start) + Int(not is_upper_removed),
+  }
+}
+
+// Returns the change that removes the lines from `first` up to `end`.
+pub fn Buffer.line_removal(self, first: Size, end: Size) -> Change {
+  start = @row_start(first)
+  Change { splice: Splice { start, end: @row_start(end) }, caret: start, line: first }
+}
+
+// Returns the change that puts a copy of those lines after them.
+pub fn Buffer.line_copy(self, first: Size, end: Size) -> Change {
+  at = @row_start(end)
+  lead = if @is_row_start(at) { "" } else { "\n" }
+  added = concat([lead, @bytes()[@row_start(first)..at]])
+  Change { splice: Splice { start: at, end: at, added }, caret: at + lead.size, line: end }
+}
+
+pub fn Change.is_only_a_move(self) -> Bool {
+  @splice.start == @splice.end and @splice.added.is_empty()
+}
+
+pub fn Buffer.apply(edit self, change: Change) {
+  if not change.is_only_a_move() {
+    @past.push(Frozen.of(@run(Revert { splices: [change.splice], caret: change.caret })))
+    @future.clear()
+  }
+
+  @place_caret(change.caret)
+}
+
+// Adds to the last change, so that one undo takes both back. The caret stays with its text.
+pub fn Buffer.amend(edit self, splice: Splice) {
+  require splice.end <= @caret
+
+  caret = @caret + splice.added.size - (splice.end - splice.start)
+  revert = @run(Revert { splices: [splice], caret })
+  @past[@past.size - 1].edit_value(last => last.splices.extend(revert.splices))
+}
+
+pub fn Buffer.undo(edit self) {
+  revert = @past.pop() else return
+  @future.push(Frozen.of(@run(revert.value)))
+}
+
+pub fn Buffer.redo(edit self) {
+  revert = @future.pop() else return
+  @past.push(Frozen.of(@run(revert.value)))
+}
+
+// Returns what takes it back.
+fn Buffer.run(edit self, revert: Revert) -> Revert {
+  var text = copy @bytes(), inverse = Revert { splices: [], caret: @caret }
+  for _, splice in reverse revert.splices { inverse.splices.push(splice.apply(edit text)) }
+  @row_starts = Frozen.of(find_rows(text))
+  @text = Frozen.of(text)
+  @place_caret(revert.caret)
+  inverse
+}

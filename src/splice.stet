@@ -1,0 +1,19 @@
+// The one way that a text is changed.
+
+// Replaces the bytes from `start` up to `end`.
+pub data Splice { start: Size, end: Size, added: List<u8> = [] } where start <= end
+
+// Returns the splice that takes this one back.
+pub fn Splice.apply(self, edit text: List<u8>) -> Splice {
+  require @end <= text.size
+  claim text == (old text)[..@start] + @added + (old text)[@end..]
+  claim result.end <= text.size
+  claim old text == text[..result.start] + result.added + text[result.end..]
+
+  inverse = Splice { start: @start, end: @start + @added.size, added: copy text[@start..@end] }
+  tail = text.split_off(@end)
+  text.truncate(@start)
+  text.extend(@added)
+  text.extend(tail)
+  inverse
+}
