@@ -4,14 +4,18 @@ import ./formula { Formula, NoAnswer }
 import ./limits { End }
 import ./number { Number }
 import ./promises
-import ./reading { Content, Line, Pass, Problem, Reading, Span, Value, excerpt }
+import ./reading {
+  Content, Counted, Group, Line, Pass, Problem, Reading, Role, Span, Value, excerpt,
+}
 import ./spacing
 
 type Walk {
   text: [u8],
+  roles: [Role],
   reading: Reading,
   next_line: Size = 0,
   pass: Size = 0,
+  depth: Size = 0,
   // The text has run out, or a count can't be read. That has been reported, and what follows from
   // it needn't be.
   has_stopped: Bool = false,
@@ -20,10 +24,11 @@ type Walk {
 // A range, worked out for one place in the test. A bound is none if it has no answer.
 data Bounds { low: Number?, high: Number? }
 
-pub fn check(format: Format, text: [u8]) -> Reading {
+// With no roles, this reads the test as a judge would, by its counts alone.
+pub fn check(format: Format, text: [u8], roles: [Role] = []) -> Reading {
   claim if result.is_valid() { spacing.is_clean(text) }
 
-  var reading = walk(format, text)
+  var reading = walk(format, text, roles)
   for (at, flaw) in spacing.flaws(text) {
     start = if flaw is :unended_line { at + 1 } else { at }
     reading.problems.push(Problem { span: Span { start, end: at + 1 }, message: flaw.message })
@@ -33,14 +38,12 @@ pub fn check(format: Format, text: [u8]) -> Reading {
   reading
 }
 
-fn walk(format: Format, text: [u8]) -> Reading {
-  reading = Reading {
-    lines: split_lines(text),
-    passes: [Pass { parent: 0, label: "", number: 1, first_line: 0 }],
-    columns: List.filled(format.fields.size, List<Value>()),
-  }
-
-  var state = Walk { text, reading }
+fn walk(format: Format, text: [u8], roles: [Role]) -> Reading {
+  lines = split_lines(text)
+  whole = Pass { parent: 0, label: "", number: 1, first_line: 0, end_line: lines.size }
+  columns = List.filled(format.fields.size, List<Value>())
+  var state = Walk { text, roles, reading: Reading { lines, passes: [whole], columns } }
+  state.skip_strays()
   state.read_steps(format, format.steps)
   state.report_extra_lines()
   take state.reading
@@ -106,53 +109,107 @@ fn Walk.check_promise(edit self, promise: Promise) {
   }
 }
 
+// Returns none if there's no more to read.
+fn Walk.next_role(self) -> Role? {
+  if @has_stopped or @next_line == @reading.lines.size { return none }
+  @roles.get(@next_line) else :open
+}
+
 fn Walk.read_repeat(edit self, format: Format, repeat: Repeat) {
   declared = @evaluate(repeat.count, @here())
-  parent = @pass
+  (parent, first_line) = (@pass, @next_line)
   var found = 0
-  while @has_another_pass(declared, found) {
+  @depth += 1
+  while @has_another_pass(repeat, declared, found) {
     found += 1
-    @pass = @reading.passes.size
+    pass = @reading.passes.size
+    @pass = pass
     @reading.passes.push(Pass {
       parent,
       label: repeat.label,
       number: found,
       first_line: @next_line,
+      end_line: @next_line,
     })
 
     @read_steps(format, repeat.body)
+    @reading.passes[pass].end_line = @next_line
   }
 
+  @depth -= 1
   @pass = parent
+  if @has_stopped and found == 0 { return }
+  @note_group(:passes(repeat.first_rule, @depth), first_line, found, repeat.count, declared)
   wanted = declared else {
-    @has_stopped = true
+    if @next_role() is not some(:line(_)) { @has_stopped = true }
     return
   }
 
   if wanted != :small(found) and not @has_stopped {
     message = "{repeat.label} should appear {repeat.count.with_answer(wanted)} times, not {found}"
     @report(@here(), message, @reading.sources(repeat.count, @pass))
-    @has_stopped = @next_line == @reading.lines.size
+    if wanted.compare(:small(found)) > 0 { @note_gap() }
   }
 }
 
-fn Walk.has_another_pass(self, declared: Number?, found: Size) -> Bool {
-  if @has_stopped or @next_line == @reading.lines.size { return false }
-  declared is some(wanted) and wanted.compare(:small(found)) > 0
+fn Walk.has_another_pass(self, repeat: Repeat, declared: Number?, found: Size) -> Bool {
+  role = @next_role() else return false
+  match role {
+    :line(rule) => repeat.first_rule <= rule < repeat.end_rule
+    :added(first_rule) if first_rule == repeat.first_rule => true
+    else => declared is some(wanted) and wanted.compare(:small(found)) > 0
+  }
+}
+
+fn Walk.note_group(
+  edit self,
+  counted: Counted,
+  first_line: Size,
+  found: Size,
+  count: Formula,
+  declared: Number?,
+) {
+  source = if count.offset_field() is some(field) {
+    @reading.columns[field].last()?.span
+  } else {
+    none
+  }
+
+  @reading.groups.push(Group { counted, first_line, end_line: @next_line, found, declared, source })
+}
+
+fn Walk.note_gap(edit self) {
+  @reading.gaps.push(@next_line)
+  if @next_line == @reading.lines.size { @has_stopped = true }
+}
+
+fn Walk.report_misfit(edit self, span: Span, take message: Text, take related: List<Span> = []) {
+  @reading.misfits += 1
+  @report(span, message, related)
+}
+
+fn Walk.skip_strays(edit self) {
+  while @next_role() is some(:stray) {
+    @reading.lines[@next_line].role = :stray
+    @report_misfit(@reading.lines[@next_line].span, "no line belongs here")
+    @next_line += 1
+  }
 }
 
 fn Walk.report_extra_lines(edit self) {
-  if @has_stopped or @next_line == @reading.lines.size { return }
-  extra = (@reading.lines.size - @next_line).with_noun("line", "lines")
+  extra = @reading.lines.size - @next_line
+  @reading.misfits += extra
+  if @has_stopped or extra == 0 { return }
   span = Span { start: @here().start, end: @text.size }
-  @report(span, "the test should end here, but has {extra} more")
+  @report(span, "the test should end here, but has {extra.with_noun("line", "lines")} more")
 }
 
 fn Walk.read_line(edit self, format: Format, rule: Size) {
-  if @has_stopped or @next_line == @reading.lines.size { return @miss_line(format, rule) }
+  role = @next_role() else return @miss_line(format, rule)
+  if role is :line(other) and other != rule { return @miss_line(format, rule) }
 
   line = @reading.lines[@next_line].span
-  @reading.lines[@next_line] = Line { span: line, rule, pass: @pass }
+  @reading.lines[@next_line] = Line { span: line, role: :line(rule), pass: @pass }
   words = split_words(@text, line)
   line_end = Span { start: line.end, end: line.end }
   fields = format.rules[rule].fields
@@ -164,30 +221,42 @@ fn Walk.read_line(edit self, format: Format, rule: Size) {
       used = words.size
     } else if words.get(used) is some(word) {
       @read_value(field, index, word, @bounds(field.range, word))
+      @note_letters(field, index, word.end - word.start)
       used += 1
     } else if field.alphabet is not none and fields.size == 1 {
       // An empty line is an empty word.
       @read_value(field, index, line_end, @bounds(field.range, line_end))
+      @note_letters(field, index, 0)
     } else {
-      if used == position { @report(line_end, "{field.name} is missing") }
+      if used == position { @report_misfit(line_end, "{field.name} is missing") }
       @miss_value(index, line_end)
+      @note_letters(field, index, 0)
     }
   }
 
   if used < words.size {
     span = Span { start: words[used].start, end: words[words.size - 1].end }
-    @report(span, "this line should have only {format.rule_text(rule)}")
+    @report_misfit(span, "this line should have only {format.rule_text(rule)}")
   }
 
   @next_line += 1
+  @skip_strays()
+}
+
+// A word's letters are counted only if it has to have an exact length.
+fn Walk.note_letters(edit self, field: Field, index: Size, found: Size) {
+  if field.alphabet is not none and field.range is :exactly(length) {
+    declared = @reading.evaluate(length, @pass) catch _ { return }
+    @note_group(:items(index), @next_line, found, length, declared)
+  }
 }
 
 fn Walk.miss_line(edit self, format: Format, rule: Size) {
   if not @has_stopped {
-    @report(@here(), "the line with {format.rule_text(rule)} is missing")
+    @report_misfit(@here(), "the line with {format.rule_text(rule)} is missing")
+    @note_gap()
   }
 
-  @has_stopped = true
   for index in format.rules[rule].fields { @miss_value(index, @here()) }
 }
 
@@ -204,7 +273,9 @@ fn Walk.read_list(
   words: [Span],
   line_end: Span,
 ) {
-  if @evaluate(count, line_end) is some(wanted) and wanted != :small(words.size) {
+  declared = @evaluate(count, line_end)
+  @note_group(:items(index), @next_line, words.size, count, declared)
+  if declared is some(wanted) and wanted != :small(words.size) {
     start = if wanted is :small(n) and words.get(n) is some(extra) {
       extra.start
     } else {
@@ -212,7 +283,7 @@ fn Walk.read_list(
     }
 
     message = "{field.name} should have {count.with_answer(wanted)} values, not {words.size}"
-    @report(Span { start, end: line_end.end }, message, @reading.sources(count, @pass))
+    @report_misfit(Span { start, end: line_end.end }, message, @reading.sources(count, @pass))
   }
 
   bounds = @bounds(field.range, words.first() else return)

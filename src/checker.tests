@@ -12,8 +12,8 @@ const cases = """
   """
 
 // Returns each problem as "line: marked text: message".
-fn problems(described: Str, text: Str) -> List<Text> {
-  check(description.parse(described), text).problems.map(problem => {
+fn problems(described: Str, text: Str, roles: [Role] = []) -> List<Text> {
+  check(description.parse(described), text, roles).problems.map(problem => {
     line = text[..problem.span.start].count("\n") + 1
     "{line}: {excerpt(text, problem.span)}: {problem.message}"
   })
@@ -71,4 +71,20 @@ test "a word's letters and length are checked" {
 
 test "a bound that has no answer is a problem" {
   expect problems("n: 0..1, x: 0..1/n", "0 0\n") == ["1: 0: 1/n divides by zero"]
+}
+
+test "lines that have roles keep them when a count is wrong" {
+  text = "2\n3\n1 1 1\n1 2\n1\n7\n"
+  roles: List<Role> = [:line(0), :line(1), :line(2), :line(3), :line(1), :line(2)]
+  expect problems(cases, text, roles) == ["5: : road should appear n - 1 = 2 times, not 1"]
+  expect problems(cases, text).size > 1
+}
+
+test "an added line makes a pass, and a stray or a missing one doesn't move the rest" {
+  expect problems(cases, "1\n1\n7\n1 1\n", [:line(0), :line(1), :line(2), :added(3)])
+    == ["5: : road should appear n - 1 = 0 times, not 1"]
+  expect problems(cases, "1\n1\nx\n7\n", [:line(0), :line(1), :stray, :line(2)])
+    == ["3: x: no line belongs here"]
+  expect problems(cases, "1\n2\n1 2\n", [:line(0), :line(1), :line(3)])
+    == ["3: : the line with a[n] is missing"]
 }

@@ -52,6 +52,16 @@ pub fn Formula.variables(self) -> List<Variable> {
   }
 }
 
+// Returns the field, if the formula is one value give or take a constant, as `n - 1` is.
+pub fn Formula.offset_field(self) -> Size? {
+  match @term {
+    :variable(variable) => variable.field
+    :operation(:plus | :minus, left, right) if right.term is :constant(_) => left.offset_field()
+    :operation(:plus, left, right) if left.term is :constant(_) => right.offset_field()
+    else => none
+  }
+}
+
 // Returns the arguments of a `min` or a `max`, or else the whole formula.
 pub fn Formula.split_at(self, operator: Operator) -> List<Formula> {
   if @term is :operation(found, left, right) and found == operator {

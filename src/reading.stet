@@ -14,21 +14,58 @@ pub type Content = number(Number) | word | unread
 
 pub data Value { span: Span, pass: Size, content: Content }
 
-// The span leaves out the line break. A line that has no place in the format has no rule.
-pub data Line { span: Span, rule: Size? = none, pass: Size = 0 }
+// What a line is. The editor carries these across an edit, so that one wrong count doesn't change
+// the meaning of every line after it.
+pub type Role =
+  // It's whatever the counts in the test call for next.
+  | open
+  | line(rule: Size)
+  // It's in a new pass of the repeat that begins with this rule.
+  | added(first_rule: Size)
+  // It was put where the format has no place for a line.
+  | stray
+
+// The span leaves out the line break. The role stays `open` if the checker didn't get this far.
+pub data Line { span: Span, role: Role = :open, pass: Size = 0 }
 
 // One time through a repeat. Passes are kept in the order that they begin, so those inside a pass
 // come straight after it. Pass 0 is the whole file.
-pub data Pass { parent: Size, label: Text, number: Size, first_line: Size }
+pub data Pass { parent: Size, label: Text, number: Size, first_line: Size, end_line: Size }
+
+// The passes of a repeat, or the values of a list or the letters of a word.
+pub type Counted = passes(first_rule: Size, depth: Size) | items(field: Size)
+
+// Some things whose number is declared. If the count is a value of the test, give or take a
+// constant, then `source` is that value.
+pub data Group {
+  counted: Counted,
+  first_line: Size,
+  end_line: Size,
+  found: Size,
+  declared: Number?,
+  source: Span?,
+}
 
 pub data Reading {
   lines: List<Line>,
   passes: List<Pass>,
   // The values of each field, in order.
   columns: List<List<Value>>,
+  groups: List<Group> = [],
   // These are in the order of the text.
   problems: List<Problem> = [],
   reached: Set<Limit> = Set(),
+  // The lines that something is missing above.
+  gaps: List<Size> = [],
+  // How many lines are missing, have no place, or have the wrong number of values.
+  misfits: Size = 0,
+}
+
+pub fn Group.is_in_step(self) -> Bool { @declared == :small(@found) }
+
+// Returns whether every line and value has a place, and every place is filled.
+pub fn Reading.is_lined_up(self) -> Bool {
+  @misfits == 0 and @groups.all(group => group.counted is :items(_) or group.is_in_step())
 }
 
 pub fn Span.joined(self, other: Span) -> Span {
