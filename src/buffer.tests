@@ -49,9 +49,12 @@ test "a copy of a line that has no line break is a line of its own" {
 
 type Action = key(Typing) | go_to(i8) | cut_line | copy_line
 
+// Copying a line and joining it to its copy doubles it, so a long run would fill the memory.
+type Actions = List<Action> where it.size <= 30
+
 test "undo goes back through every text, and redo comes forward again" (
   start: List<u8>,
-  actions: List<Action>,
+  actions: Actions,
 ) {
   var buffer = Buffer.new(start), texts: List<List<u8>> = [start]
   for action in actions {

@@ -61,11 +61,13 @@ pub data Reading {
   misfits: Size = 0,
 }
 
+pub fn Reading.roles(self) -> List<Role> { @lines.map(line => line.role) }
+
 pub fn Group.is_in_step(self) -> Bool { @declared == :small(@found) }
 
-// Returns whether every line and value has a place, and every place is filled.
+// Returns whether every line and value has a place, and every count is right.
 pub fn Reading.is_lined_up(self) -> Bool {
-  @misfits == 0 and @groups.all(group => group.counted is :items(_) or group.is_in_step())
+  @misfits == 0 and @groups.all(group => group.is_in_step())
 }
 
 pub fn Span.joined(self, other: Span) -> Span {

@@ -1,0 +1,65 @@
+// Decides what a new line is, and which counts an edit should change.
+import ./number
+import ./reading { Group, Reading, Role }
+import ./splice { Splice }
+
+// Returns what a line could be if it were inserted above line `at`, the likeliest first. That's a
+// line which is missing there, or else a new pass of the innermost repeat. Between two repeats, it
+// joins the one that the caret was in.
+pub fn roles_for_new_line(reading: Reading, at: Size, caret_line: Size) -> List<Role> {
+  var repeats = List<((Int, Bool), Role)>()
+  for group in reading.groups {
+    :passes(first_rule, depth) = group.counted else continue
+    begins_pass =
+      group.first_line <= at < group.end_line and reading.lines[at].role == :line(first_rule)
+    if begins_pass or at == group.end_line {
+      has_caret = group.first_line <= caret_line < group.end_line
+      repeats.push(((-depth, not has_caret), :added(first_rule)))
+    }
+  }
+
+  var roles = repeats.sorted_by(repeat => repeat.0).map(repeat => repeat.1)
+  if reading.gaps.has(at) { roles.insert(0, :open) }
+  if not roles.is_empty() { return roles }
+  if reading.lines.get(at) is some(line) and line.role is not :open { [:stray] } else { [:open] }
+}
+
+// Where an edit was: its first byte, and the line that it changed or the first that it added or
+// removed.
+pub data Place { start: Size, line: Size, changes_lines: Bool }
+
+// A count follows only if it was right before the edit, and wasn't itself edited. So one that was
+// typed ahead of its values is left for them to catch up with.
+fn follows(before: Group, after: Group, place: Place) -> Bool {
+  before.is_in_step()
+    and after.found != before.found
+    and after.declared == before.declared
+    and after.source == before.source
+    and (after.source is some(span) and span.end <= place.start)
+}
+
+fn is_touched(group: Group, place: Place) -> Bool {
+  match group.counted {
+    :passes(_, _) => place.changes_lines and group.first_line <= place.line <= group.end_line
+    :items(_) => not place.changes_lines and group.first_line == place.line
+  }
+}
+
+// Returns the splices that bring counts back in step, last first. `text` is what `after` read.
+pub fn corrections(before: Reading, after: Reading, text: [u8], place: Place) -> List<Splice> {
+  var splices = List<Splice>()
+  for was in before.groups.filter(group => is_touched(group, place)) {
+    now = after.groups.first_where(
+      group => group.counted == was.counted and group.first_line == was.first_line
+    ) else continue
+    if follows(was, now, place) and now.source is some(span) {
+      count = number.parse(text[span.start..span.end]) else panic("a declared count is a number")
+      corrected = count.plus(:small(now.found - was.found)).decimal()
+      splices.push(Splice { start: span.start, end: span.end, added: copy corrected.bytes })
+    }
+  }
+
+  splices.sort_by(splice => -splice.start)
+  splices.dedup_by(splice => splice.start)
+  splices
+}

@@ -1,0 +1,156 @@
+// A test that's being edited. It's checked after each change, and its counts follow its values.
+import ./buffer { Buffer, Change, Motion, Typing }
+import ./checker
+import ./counts { Place }
+import ./format { Format }
+import ./reading { Reading, Role }
+
+pub type Sheet {
+  pub readonly format: Frozen<Format>,
+  pub readonly buffer: Buffer,
+  pub readonly reading: Frozen<Reading>,
+  // The text has been empty or lined up, and its lines have been followed since. Otherwise what
+  // looks like a count may not be one, so none is changed.
+  knows_roles: Bool,
+}
+  // How a text was typed has no bearing on whether it's valid.
+  claim @reading.is_valid() == checker.check(@format.value, @buffer.bytes()).is_valid()
+
+pub fn Sheet.new(format: Frozen<Format>, take buffer: Buffer) -> Sheet {
+  reading = checker.check(format.value, buffer.bytes())
+  knows_roles = reading.is_lined_up() or buffer.bytes().is_empty()
+  Sheet { format, buffer, reading: Frozen.of(reading), knows_roles }
+}
+
+// Both have read the same text: `plain` by its counts alone, and `guided` by the roles that its
+// lines had. The roles are kept unless the counts make more sense of it.
+fn Sheet.or_with_roles(take plain: Sheet, take guided: Reading) -> Sheet {
+  if plain.reading.is_valid() or guided.is_valid() { return plain }
+  if plain.reading.misfits < guided.misfits { return plain }
+
+  // Where lines look alike, a wrong count can line up by chance.
+  if plain.knows_roles and plain.reading.problems.size <= guided.problems.size { return plain }
+  Sheet { ..plain, reading: Frozen.of(guided), knows_roles: true }
+}
+
+pub fn Sheet.move(edit self, motion: Motion) { @buffer.move(motion) }
+
+pub fn Sheet.place_caret(edit self, at: Size) { @buffer.place_caret(at) }
+
+pub fn Sheet.undo(edit self) {
+  var buffer = @buffer
+  buffer.undo()
+  self = Sheet.new(@format, buffer)
+}
+
+pub fn Sheet.redo(edit self) {
+  var buffer = @buffer
+  buffer.redo()
+  self = Sheet.new(@format, buffer)
+}
+
+// Like the edits below, this returns the lines on which it changed a count.
+pub fn Sheet.press(edit self, typing: Typing) -> List<Size> {
+  @apply(@buffer.change_for(typing), [])
+}
+
+pub fn Sheet.remove_line(edit self) -> List<Size> {
+  (first, end) = @caret_pass() else @caret_line()
+  @apply(@buffer.line_removal(first, end), [])
+}
+
+pub fn Sheet.copy_line(edit self) -> List<Size> {
+  if @caret_pass() is some((first, end)) {
+    return @apply(@buffer.line_copy(first, end), @reading.lines[first..end].map(line => line.role))
+  }
+
+  (first, end) = @caret_line()
+  @apply(@buffer.line_copy(first, end), [])
+}
+
+fn Sheet.caret_line(self) -> (Size, Size) {
+  row = @buffer.row_at(@buffer.caret)
+  (row, row + 1)
+}
+
+// Returns the lines of the pass that the caret's line begins, such as a whole test case.
+fn Sheet.caret_pass(self) -> (Size, Size)? {
+  row = @buffer.row_at(@buffer.caret)
+  line = try @reading.lines.get(row)
+  pass = @reading.passes[line.pass]
+  if not @knows_roles or line.pass == 0 or pass.first_line != row { return none }
+  (row, pass.end_line)
+}
+
+// `new_roles` is for the lines that the change adds. If it's empty, their place decides.
+fn Sheet.apply(edit self, change: Change, new_roles: [Role]) -> List<Size> {
+  if change.is_only_a_move() {
+    @place_caret(change.caret)
+    return []
+  }
+
+  var buffer = copy @buffer
+  buffer.apply(change)
+  plain = Sheet.new(@format, buffer)
+  if not @knows_roles or @is_whole_paste(buffer) or @is_same_layout(plain) {
+    self = plain
+    return []
+  }
+
+  guided = @read_after(change, buffer, new_roles)
+  changes_lines = buffer.line_count() != @buffer.line_count()
+  line = if changes_lines { change.line } else { buffer.row_at(change.splice.start) }
+  place = Place { start: change.splice.start, line, changes_lines }
+  corrections = counts.corrections(@reading.value, guided, buffer.bytes(), place)
+  if corrections.is_empty() {
+    self = Sheet.or_with_roles(plain, guided)
+    return []
+  }
+
+  for correction in corrections { buffer.amend(correction) }
+  self = Sheet.with_roles(@format, buffer, guided.roles())
+  corrections.map(correction => plain.buffer.row_at(correction.start))
+}
+
+fn Sheet.with_roles(format: Frozen<Format>, buffer: Buffer, roles: [Role]) -> Sheet {
+  plain = Sheet.new(format, buffer)
+  if plain.knows_roles and plain.reading.roles() == roles { return plain }
+  Sheet.or_with_roles(plain, checker.check(format.value, buffer.bytes(), roles))
+}
+
+// Most keys leave every count right and every line in its role, and then one reading is enough.
+fn Sheet.is_same_layout(self, plain: Sheet) -> Bool {
+  plain.knows_roles and plain.reading.roles() == @reading.roles()
+}
+
+// Lines that are pasted into an empty test are no better known than those of a file just opened.
+fn Sheet.is_whole_paste(self, changed: Buffer) -> Bool {
+  @buffer.bytes().is_empty() and changed.line_count() > 1
+}
+
+// Reads the changed text, with each line that was there before in its old role.
+fn Sheet.read_after(self, change: Change, changed: Buffer, new_roles: [Role]) -> Reading {
+  roles = @reading.roles()
+  added = changed.line_count() - @buffer.line_count()
+  at = min(change.line, roles.size)
+  if added <= 0 or not new_roles.is_empty() {
+    kept_from = min(at + max(-added, 0), roles.size)
+    return checker.check(
+      @format.value,
+      changed.bytes(),
+      roles[..at] + new_roles + roles[kept_from..],
+    )
+  }
+
+  // One new line may be blank so far, but several can show which role fits them.
+  choices = counts.roles_for_new_line(@reading.value, at, @buffer.row_at(@buffer.caret))
+  readings = choices.first_items(if added == 1 { 1 } else { choices.size }).map(role => {
+    checker.check(
+      @format.value,
+      changed.bytes(),
+      roles[..at] + List.filled(added, role) + roles[at..],
+    )
+  })
+
+  readings.min_by(reading => reading.misfits) else panic("a new line has some role")
+}

@@ -1,0 +1,183 @@
+import ./description
+
+const cases = """
+  t: 1..9
+  repeat t \{
+    n: 1..20, k: 0..9
+    repeat n - 1 \{
+      u: 1..n, v: 1..n
+    }
+  }
+  """
+
+const list = "n: 0..20\na[n]: 1..99"
+const weighted = "repeat 2 \{\nn: 1..9\na[n]: 1..9\nrepeat n - 1 \{\nu: 1..n, v: 1..n\n}\n}"
+
+// In these tests, | is the caret.
+fn opened(described: Str, marked: Str) -> Sheet {
+  var sheet = Sheet.new(
+    Frozen.of(description.parse(described)),
+    Buffer.new(copy marked.replace("|", "").bytes),
+  )
+  sheet.place_caret(marked.find('|') else panic("there's no caret"))
+  sheet
+}
+
+// Capitals stand for keys: Backspace, X for Delete, Kill a line, Copy it, Undo, Redo, Down and End.
+fn Sheet.type_keys(edit self, keys: Str) {
+  for key in keys.bytes {
+    match key {
+      'B' => _ = @press(:backspace)
+      'X' => _ = @press(:delete)
+      'K' => _ = @remove_line()
+      'C' => _ = @copy_line()
+      'U' => @undo()
+      'R' => @redo()
+      'D' => @move(:rows(1))
+      'E' => @move(:line_end)
+      '\n' => _ = @press(:line_break)
+      else => _ = @press(:insert([key]))
+    }
+  }
+}
+
+fn Sheet.marked(self) -> Text {
+  (text, caret) = (@buffer.bytes(), @buffer.caret)
+  "{text[..caret].utf8_lossy()}|{text[caret..].utf8_lossy()}"
+}
+
+fn typed(described: Str, marked: Str, keys: Str) -> Text {
+  var sheet = opened(described, marked)
+  sheet.type_keys(keys)
+  sheet.marked()
+}
+
+fn pasted(described: Str, marked: Str, text: Str) -> Text {
+  var sheet = opened(described, marked)
+  _ = sheet.press(:insert(copy text.bytes))
+  sheet.marked()
+}
+
+test "a list's count follows its values, and the caret stays with its text" {
+  expect typed(list, "9\n1 2 3 4 5 6 7 8 9|\n", " 10") == "10\n1 2 3 4 5 6 7 8 9 10|\n"
+  expect typed(list, "1\n5|\n", "B") == "0\n|\n"
+  expect typed(list, "2\n5| 6\n", "B7") == "2\n7| 6\n"
+  expect typed("k: 0..9, a[k]: 1..9", "0|\n", " 4 5") == "2 4 5|\n"
+}
+
+test "a word's length follows its letters" {
+  expect typed("n: 1..9\ns: word [a-z] n", "1\na|\n", "bc") == "3\nabc|\n"
+  expect typed("n: 1..9\ns: word [a-z] n", "1\na|\n", "Bb") == "1\nb|\n"
+}
+
+test "a new line joins its own case, even where the next case looks the same" {
+  expect typed(cases, "2\n2 0\n1 2|\n1 0\n", "\n2 3") == "2\n3 0\n1 2\n2 3|\n1 0\n"
+  expect typed(cases, "2\n1 0|\n1 0\n", "\n1 2") == "2\n2 0\n1 2|\n1 0\n"
+  expect typed(cases, "1\n2 0\n1 2|\n", "\n2 3\n") == "1\n3 0\n1 2\n2 3\n|"
+}
+
+test "a line that's removed lowers its count" {
+  expect typed(cases, "2\n3 0\n1 2\n2 |3\n1 0\n", "K") == "2\n2 0\n1 2\n|1 0\n"
+  expect typed(cases, "2\n3 0\n1 2\n2 3|\n1 0\n", "BBBB") == "2\n2 0\n1 2|\n1 0\n"
+
+  // Without its new count, this would happen to line up as three other cases.
+  expect typed(cases, "3\n2 0\n|1 2\n2 0\n1 1\n1 0\n", "K") == "3\n1 0\n|2 0\n1 1\n1 0\n"
+}
+
+test "the first line of a case stands for the whole case" {
+  expect typed(cases, "2\n|2 0\n1 2\n1 5\n", "K") == "1\n|1 5\n"
+  expect typed(cases, "2\n|2 0\n1 2\n1 5\n", "C") == "3\n2 0\n1 2\n|2 0\n1 2\n1 5\n"
+}
+
+test "between two repeats, a new line joins the one that the caret is in" {
+  two = "n: 0..9, m: 0..9\nrepeat n \{\nx: 1..9\n}\nrepeat m \{\ny: 1..9\n}"
+  expect typed(two, "1 1\n5|\n6\n", "\n") == "2 1\n5\n|\n6\n"
+  expect typed(two, "1 1\n5\n|6\n", "\n") == "1 2\n5\n\n|6\n"
+}
+
+test "a count that's typed first waits for its values" {
+  expect typed(cases, "|", "2\n3 0\n1 2\n1 3\n1 0\n") == "2\n3 0\n1 2\n1 3\n1 0\n|"
+  expect typed(list, "|1\n5\n", "X3DE 6 7") == "3\n5 6 7|\n"
+  expect typed(cases, "2\n|2 0\n1 2\n1 0\n", "X3DE\n1 3") == "2\n3 0\n1 2\n1 3|\n1 0\n"
+}
+
+test "a count of two things changes once, and the other is marked until it catches up" {
+  var sheet = opened(weighted, "2\n5 5|\n1 2\n1\n7\n")
+  sheet.type_keys(" 5")
+  expect sheet.reading.problems.map(problem => problem.message)
+    == ["item should appear n - 1 = 2 times, not 1"]
+  sheet.type_keys("DE\n1 3")
+  expect sheet.marked() == "3\n5 5 5\n1 2\n1 3|\n1\n7\n" and sheet.reading.is_valid()
+}
+
+test "splitting a list's line or editing a count changes no count" {
+  expect typed(list, "2\n5| 6\n", "\n") == "2\n5\n| 6\n"
+  expect typed(list, "2\n|5 6\n", "\n") == "2\n\n|5 6\n"
+  expect typed("k: 0..9, a[k]: 1..9", "|1 1\n", "X") == "| 1\n"
+}
+
+test "a test that was opened out of line is left to be mended by hand" {
+  expect typed(cases, "2\n3 0\n1 2|\n1 0\n", "\n1 3") == "2\n3 0\n1 2\n1 3|\n1 0\n"
+  expect typed(cases, "2\n3 0\n1 2|\n1 0\n", "\n1 3\n1 4") == "2\n4 0\n1 2\n1 3\n1 4|\n1 0\n"
+}
+
+test "pasted lines are counted as what they fit" {
+  expect pasted(cases, "1\n1 0\n|", "1 2\n1 3\n") == "1\n3 0\n1 2\n1 3\n|"
+  nested = "t: 1..9\nrepeat t \{\nn: 0..9\nrepeat n \{\nx: 1, y: 1\n}\n}"
+  expect pasted(nested, "1\n0\n|", "1\n1 1\n0\n") == "3\n0\n1\n1 1\n0\n|"
+}
+
+test "one undo takes back an edit and its count" {
+  expect typed(list, "9\n1 2 3 4 5 6 7 8 9 |\n", "1U") == "9\n1 2 3 4 5 6 7 8 9 |\n"
+  expect typed(list, "9\n1 2 3 4 5 6 7 8 9 |\n", "1UR") == "10\n1 2 3 4 5 6 7 8 9 1|\n"
+}
+
+type Key = u8 where it < 16
+
+// The keys keep to few digits, so that counts and values often coincide.
+test "no keys make a test valid unless its text is, and undo brings it all back" (keys: List<Key>) {
+  (described, start) = each(
+    (cases, "2\n2 0\n1 2|\n1 0\n"),
+    (weighted, "2\n5 5|\n1 2\n1\n7\n"),
+    (weighted, "|"),
+    (
+      "n: 0..3, s: word [12] n\nrepeat n \{\nk: 0..3, a[k]: 0..3\nrepeat k + 1 \{\nw: word [1] k\n}\n}",
+      "1 2|\n0\n\n",
+    ),
+  )
+
+  var sheet = opened(described, start)
+  for key in keys {
+    sheet.type_keys("0112 \n\nBBXKCUDER"[key..key + 1])
+    expect sheet.reading.is_valid()
+      == checker.check(sheet.format.value, sheet.buffer.bytes()).is_valid()
+    expect sheet.reading.lines.size == sheet.buffer.line_count()
+  }
+
+  sheet.type_keys("U".repeat(keys.size))
+  expect sheet.buffer.bytes() == start.replace("|", "").bytes
+}
+
+test "adding and removing edges anywhere changes only their own case's count" (
+  steps: List<(Bool, u8, u8)>,
+) {
+  var model: List<List<Text>> = [[], ["1 1"], []], sheet = opened(cases, "|3\n1 0\n2 0\n1 1\n1 0\n")
+  for (is_added, which, place) in steps {
+    case = Int(which) % model.size
+    header = 1 + model[..case].sum(edges => edges.size + 1)
+    if is_added {
+      at = Int(place) % (model[case].size + 1)
+      sheet.place_caret(sheet.buffer.row_end(header + at))
+      sheet.type_keys("\n{place} 1")
+      model[case].insert(at, "{place} 1")
+    } else if not model[case].is_empty() {
+      at = Int(place) % model[case].size
+      sheet.place_caret(sheet.buffer.row_start(header + 1 + at))
+      sheet.type_keys("K")
+      _ = model[case].remove(at)
+    }
+
+    wanted = model.map(edges => "{edges.size + 1} 0\n" + edges.map(edge => "{edge}\n").join(""))
+    expect sheet.buffer.bytes().utf8_lossy() == "3\n" + wanted.join("")
+  }
+}
