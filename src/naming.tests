@@ -1,0 +1,50 @@
+import ./checker
+import ./description
+
+const cases = """
+  repeat 2 as case \{
+    n "cities": 1..10^5, s: word [a-z] n
+    a[n] "heights": 0..n*n
+    repeat n - 1 as road \{
+      u: 1..n, v: u + 1..n
+    }
+  }
+  """
+
+// | is the caret.
+fn named(marked: Str) -> Text {
+  caret = marked.find('|') else panic("there's no caret")
+  read = description.parse(cases)
+  found =
+    value_at(read, checker.check(read, marked.replace("|", "")), marked[..caret].count("\n"), caret)
+  naming = found else return "nothing"
+  "{naming.name}; {naming.meaning}; {naming.allowed}; {naming.place}"
+}
+
+test "a value is named from either end of it" {
+  expect named(each("|12 ab\n", "1|2 ab\n", "12| ab\n")) == "n; cities; 1..10^5; case 1"
+  expect named("2 |ab\n") == "s; ; [a-z], length n = 2; case 1"
+}
+
+test "a range is worked out from the caret's own case" {
+  expect named("1 a\n0|\n3 abc\n1 2 3\n1 2\n2 3\n") == "a[1]; heights; 0..n*n = 0..1; case 1"
+  expect named("1 a\n0\n3 abc\n1 2 |3\n1 2\n2 3\n") == "a[3]; heights; 0..n*n = 0..9; case 2"
+  expect named("1 a\n0\n3 abc\n1 2 3\n1 2|\n2 3\n") == "v; ; u + 1..n = 2..3; case 2, road 1"
+}
+
+test "the value that's about to be typed is named" {
+  expect named("2 |\n").starts_with("s;") and named("2|\n").starts_with("n;")
+  expect named("2 ab\n5 |\n").starts_with("a[2];") and named("2 ab\n|\n").starts_with("a[1];")
+  expect named("x ab\n|5\n") == "a[1]; heights; 0..n*n; case 1"
+}
+
+test "what has no place has no name" {
+  expect named(each("2 ab |c\n", "1 a\n0\n1 a\n0\n|7\n", "1 a\n|")) == "nothing"
+}
+
+test "the margin names each line, and numbers each pass once" {
+  read = description.parse(cases)
+  checked = checker.check(read, "2 ab\n1 2\n1 2\n")
+  expect [0, 1, 2, 3].map(row => line_note(read, checked, row))
+    == ["n s · case 1", "a[n]", "u v · road 1", ""]
+}
