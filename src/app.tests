@@ -1,0 +1,57 @@
+fn with_tests(described: Str, texts: [Str]) -> App {
+  tests = List.filled_by(
+    texts.size,
+    at => File.new("{at + 1}.in", copy texts[at].bytes, is_on_disk: true),
+  )
+  App.new(File.new("format.txt", copy described.bytes, is_on_disk: true), tests)
+}
+
+fn App.problem_counts(self) -> List<Size> {
+  if @judged is some(judged) { judged.verdicts.map(verdict => verdict.problem_count) } else { [] }
+}
+
+const list = "n: 1..3\na[n]: 1..9\n"
+
+test "every test is judged at the start, and the open one after each key" {
+  var app = with_tests(list, ["1\n5\n", "2\n0 10\n"])
+  expect app.problem_counts() == [0, 2] and app.open_file().name == "1.in"
+  app.run(:press(:insert(['x'])))
+  expect app.problem_counts() == [1, 2] and app.open_file().is_changed
+  app.run(:undo)
+  expect app.problem_counts() == [0, 2] and not app.open_file().is_changed
+}
+
+test "a test keeps its text and its undo history while another is open" {
+  var app = with_tests(list, ["1\n5\n", "1\n6\n"])
+  for command in [Command.click(1, 9), :press(:insert([' ', '9']))] { app.run(command) }
+  expect app.notice == "Updated the count on line 1."
+  app.open_test(1)
+  app.open_test(0)
+  expect app.open_file().buffer.bytes() == "2\n5 9\n".bytes
+  app.run(:undo)
+  expect app.open_file().buffer.bytes() == "1\n5\n".bytes
+}
+
+test "a limit is lost when the test that reached it becomes invalid" {
+  var app = with_tests(list, ["1\n9\n", "1\n5\n"])
+  expect app.coverage() == [("n = 1", 0), ("n = 3", none), ("a = 1", none), ("a = 9", 0)]
+  app.run(:press(:insert([' '])))
+  expect app.coverage() == [("n = 1", 1), ("n = 3", none), ("a = 1", none), ("a = 9", none)]
+}
+
+test "the caret goes from problem to problem, and round again" {
+  var app = with_tests(list, ["3\n0 5 10\n"])
+  for wanted in [2, 6, 2] {
+    app.run(:next_problem)
+    expect app.open_file().buffer.caret == wanted
+  }
+}
+
+test "nothing is judged or opened under a description that has a mistake" {
+  var app = with_tests("n: 1..m\n", ["1\n"])
+  expect app.judged is none and app.open is none
+  app.run(:next_problem)
+  expect app.open_file().buffer.caret == 6
+  for command in [Command.press(:delete), :press(:insert(['9']))] { app.run(command) }
+  expect app.mistake is none and app.judged is none
+}
