@@ -27,6 +27,12 @@ fn File.set_buffer(edit self, take buffer: Buffer) {
   @buffer = buffer
 }
 
+fn File.mark_saved(edit self) {
+  @original = @buffer.text
+  @is_on_disk = true
+  @is_changed = false
+}
+
 // The format that's in force, and a verdict for each test.
 pub data Judged { format: Frozen<Format>, limits: List<StatedLimit>, verdicts: List<Verdict> }
 
@@ -166,6 +172,25 @@ fn App.run_on_description(edit self, command: Command) {
 
   @description.set_buffer(buffer)
   @find_mistake()
+}
+
+pub fn App.clean_open_test(edit self) {
+  @change_test(sheet => {
+    sheet.clean()
+    []
+  })
+}
+
+// Records that the open file has been written. A description takes effect then.
+pub fn App.mark_saved(edit self) {
+  @notice = "Saved {@open_file().name}."
+  if @open is some(open) { return @tests[open.index].mark_saved() }
+  @description.mark_saved()
+  @adopt_description()
+}
+
+pub fn App.changed_files(self) -> List<File> {
+  ([@description] + @tests).filter(file => file.is_changed)
 }
 
 // Returns each stated limit, and the first test that reaches it.

@@ -210,6 +210,19 @@ pub fn Buffer.line_copy(self, first: Size, end: Size) -> Change {
   Change { splice: Splice { start: at, end: at, added }, caret: at + lead.size, line: end }
 }
 
+// Replaces the whole text, and keeps the caret near its row and column.
+pub fn Buffer.replace_text(edit self, text: [u8]) {
+  if text == @bytes() { return }
+  (row, column) = (@row_at(@caret), @column())
+  @apply(Change {
+    splice: Splice { start: 0, end: @bytes().size, added: copy text },
+    caret: 0,
+    line: 0,
+  })
+
+  @place_caret(@offset_of(row, column))
+}
+
 pub fn Change.is_only_a_move(self) -> Bool {
   @splice.start == @splice.end and @splice.added.is_empty()
 }

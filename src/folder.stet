@@ -1,6 +1,8 @@
 // A problem's folder, which has its description and a file for each test.
+import file_changes { Snapshot }
 import io
 import ./app { App, File }
+import ./spacing
 
 pub const description_name = "format.txt"
 pub const test_ending = ".in"
@@ -25,6 +27,49 @@ pub fn load(folder: Path) -> App {
 
 fn read(folder: Path, name: Str) -> File {
   File.new(name, io.read("{folder}/{name}"), is_on_disk: true)
+}
+
+// Saves the open file. Unless it's told to `overwrite`, this fails with `changed` if the file on
+// disk is no longer the one that was opened.
+pub fn save(folder: Path, edit app: App, overwrite: Bool) {
+  app.clean_open_test()
+  file = app.open_file()
+  path: Path = "{folder}/{file.name}"
+  io.make_folders(folder)
+  known = if overwrite {
+    file_changes.snapshot(path)
+  } else {
+    Snapshot { bytes: if file.is_on_disk { file.original.value } else { none } }
+  }
+
+  if app.open is none {
+    known.replace_if_unchanged(path, file.buffer.bytes())
+  } else {
+    write_test(path, known, file.buffer.bytes())
+  }
+
+  app.mark_saved()
+}
+
+// The editor has cleaned the text already, where the user can see it. Cleaning is repeated here so
+// that no caller can write a test without it.
+fn write_test(path: Path, known: Snapshot, text: [u8]) {
+  claim before Snapshot.replace_if_unchanged(_, _, written, _) { spacing.is_clean(written) }
+
+  known.replace_if_unchanged(path, spacing.cleaned(text))
+}
+
+// Writes a file's unsaved text beside it, under a name that's free, and returns that name.
+pub fn rescue(folder: Path, file: File) -> Text {
+  io.make_folders(folder)
+  var name = "{file.name}.unsaved", attempt = 1
+  while io.exists("{folder}/{name}") {
+    attempt += 1
+    name = "{file.name}.unsaved{attempt}"
+  }
+
+  io.save_new("{folder}/{name}", file.buffer.bytes())
+  name
 }
 
 const digits = ascii_set("0123456789")

@@ -6,6 +6,7 @@ import io
 import screen_io { ScreenIo }
 import terminal
 import extra/term_ui as ui
+import ./app { App }
 import ./folder
 import ./view { State }
 
@@ -18,10 +19,10 @@ Options is cli.Cli { folder as "FOLDER" }
 const time_to_stop = 5s
 
 // Takes over the terminal, runs the view until it ends, and then puts the terminal back.
-fn run_on_screen(edit state: State) -> ui.Ending {
+fn run_on_screen(edit state: State, path: Path) -> ui.Ending {
   (ending, received) = terminal.full_screen(time_to_stop, screen => with ScreenIo = screen.io() {
     ui.run(edit state, (edit draft, edit provider) => with ui.View = edit provider {
-      view.show(edit draft)
+      view.show(edit draft, path)
     })
   })
 
@@ -30,16 +31,29 @@ fn run_on_screen(edit state: State) -> ui.Ending {
   ending
 }
 
+// When the editor is stopped with no chance to ask, unsaved work goes beside the files, not over
+// them.
+fn rescue_changes(app: App, path: Path) {
+  for file in app.changed_files() {
+    name = folder.rescue(path, file) catch e {
+      Log.line("casepad: the changes to {file.name} are lost: {e}")
+      continue
+    }
+
+    Log.line("casepad: the changes to {file.name} are in {name}")
+  }
+}
+
 fn main() -> u8 {
   options = cli.read<Options>("casepad") catch e { return cli.report(e) }
   path = options.folder.path()
   var state = State { app: folder.load(path) catch e { return io.report(1, "casepad: {e}") } }
-  ending = run_on_screen(edit state) catch e {
+  ending = run_on_screen(edit state, path) catch e {
+    rescue_changes(state.app, path)
     return io.report(1, "casepad: can't use the terminal: {e}")
   }
 
-  match ending {
-    :quit => 0
-    :interrupted => 130  // as a shell reports Ctrl-C
-  }
+  if ending is :quit { return 0 }
+  rescue_changes(state.app, path)
+  1
 }

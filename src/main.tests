@@ -19,17 +19,17 @@ test "Ctrl-Q quits, and the terminal is put back" {
   expect Stdout.out.contains("format.txt")
 }
 
-test "Ctrl-C isn't a success" {
-  run_as_written()
-  Stdin.after(1s, "\x03")
-  expect main() == 130
-}
-
-test "the terminal is put back after SIGTERM" {
+test "after a signal, the terminal is put back and unsaved work is kept beside its file" {
   run_as_written()  // If the signal were lost, the program would rightly keep running.
-  Signals.after(1s, :term)
+  Fs.files["p/format.txt"] = copy "n: 1..99\n".bytes
+  Fs.files["p/1.in"] = copy "5\n".bytes
+  Fs.files["p/1.in.unsaved"] = copy "older".bytes
+  Stdin.after(1s, "4")
+  Signals.after(2s, :term)
   _ = main()
   expect Terminal.mode is :normal and Signals.exit_signal == :term
+  expect Fs.files["p/1.in"] == "5\n" and Fs.files["p/1.in.unsaved"] == "older"
+  expect Fs.files["p/1.in.unsaved2"] == "45\n"
 }
 
 test "it says so if there's no terminal" {

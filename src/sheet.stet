@@ -4,6 +4,7 @@ import ./checker
 import ./counts { Place }
 import ./format { Format }
 import ./reading { Reading, Role }
+import ./spacing
 
 pub type Sheet {
   pub readonly format: Frozen<Format>,
@@ -47,6 +48,27 @@ pub fn Sheet.redo(edit self) {
   var buffer = @buffer
   buffer.redo()
   self = Sheet.new(@format, buffer)
+}
+
+const byte_order_mark = "\u{feff}"
+
+// Mends the spacing, and drops blank lines from after the end of the test. No value changes.
+pub fn Sheet.clean(edit self) {
+  var text = spacing.cleaned(@buffer.bytes().strip_prefix(byte_order_mark) else @buffer.bytes())
+  roles: List<Role> = if @knows_roles { @reading.roles() } else { [] }
+  reading = checker.check(@format.value, text, roles)
+  for _, line in reverse reading.lines {
+    if line.role is :line(_) or line.span.end > line.span.start { break }
+    text.truncate(line.span.start)
+  }
+
+  var buffer = copy @buffer
+  buffer.replace_text(text)
+  self = if @knows_roles {
+    Sheet.with_roles(@format, buffer, roles)
+  } else {
+    Sheet.new(@format, buffer)
+  }
 }
 
 // Like the edits below, this returns the lines on which it changed a count.

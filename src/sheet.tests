@@ -181,3 +181,15 @@ test "adding and removing edges anywhere changes only their own case's count" (
     expect sheet.buffer.bytes().utf8_lossy() == "3\n" + wanted.join("")
   }
 }
+
+fn cleaned(described: Str, marked: Str) -> Text {
+  var sheet = opened(described, marked)
+  sheet.clean()
+  sheet.marked()
+}
+
+test "cleaning mends the spacing and the end of a test, and keeps a blank line that's a list" {
+  expect cleaned(list, "\u{feff}2 \r\n 5\t6|\r\n\r\n \n") == "2\n5 6|\n"
+  expect cleaned(list, "|0\n\n\n") == "|0\n\n"
+  expect cleaned(list, "|1\n007\n\n8") == "|1\n007\n\n8\n"
+}

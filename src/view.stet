@@ -3,12 +3,13 @@ import extra/term_ui as ui
 import extra/tui { Run, Style }
 import ./app { App }
 import ./buffer { Buffer }
+import ./dialogs { Dialog }
 import ./keys
 import ./naming { Naming }
 import ./pane { Marks, Scroll }
 import ./reading { Problem }
 
-pub data State { app: App, scroll: Scroll = Scroll {} }
+pub data State { app: App, scroll: Scroll = Scroll {}, dialog: Dialog? = none }
 
 const problem_rows = 3
 
@@ -17,14 +18,18 @@ const bad = Style { color: :red }
 const muted = Style { dim: true }
 
 // This runs again after every key, so the app is changed only inside a handler.
-pub fn show(edit state: State) {
+pub fn show(edit state: State, path: Path) {
   named = caret_value(state.app)
   ui.panel(title(state.app), width: :fill, height: :fill, () => editor(edit state, named))
   caret_line(state.app, named)
   state.app.with_problems(problems => problem_list(state.app, problems))
   ui.label(state.app.notice, style: Style { color: :yellow })
-  if ui.is_pressed(:char('q'), mods: :ctrl) { ui.quit() }
+  if is_control('s') { state.dialog = dialogs.save(edit state.app, path) }
+  if is_control('q') or is_control('c') { state.dialog = dialogs.quit(state.app) }
+  if state.dialog is some(dialog) { state.dialog = dialogs.show(dialog, edit state.app, path) }
 }
+
+fn is_control(letter: Char) -> Bool { ui.is_pressed(:char(letter), mods: :ctrl) }
 
 fn title(app: App) -> Text {
   file = app.open_file()

@@ -1,8 +1,13 @@
 // A Session runs the view with no terminal.
+import system { FakeDisk }
 import ./app { File }
+
+with Fs, Disk, FileInfo, FileControl = FakeDisk.new()
 
 const down = "\x1b[B"
 const end = "\x1b[F"
+const save = "\x13"
+const quit = "\x11"
 
 const tree = """
   n "cities": 1..4
@@ -20,6 +25,7 @@ fn Screen.new(tests: [Str], size: (Int, Int) = (80, 24)) -> Screen {
     at => File.new("{at + 1}.in", copy tests[at].bytes, is_on_disk: true),
   )
   app = App.new(File.new("format.txt", copy tree.bytes, is_on_disk: true), files)
+  for file in [app.description] + app.tests { Fs.files["p/{file.name}"] = file.original.value }
   var screen = Screen { state: State { app }, session: ui.Session.new(size) }
   _ = screen.after("")
   screen
@@ -29,7 +35,7 @@ fn Screen.new(tests: [Str], size: (Int, Int) = (80, 24)) -> Screen {
 fn Screen.after(edit self, keys: Str) -> Text {
   @session.send_keys(keys)
   edit state = @state
-  @session.render((edit provider) => with ui.View = edit provider { show(edit state) }).text()
+  @session.render((edit provider) => with ui.View = edit provider { show(edit state, "p") }).text()
 }
 
 fn Screen.open_text(self) -> Text { @state.app.open_file().buffer.bytes().utf8_lossy() }
@@ -67,4 +73,55 @@ test "a click puts the caret on a value" {
 test "a screen of any size can be drawn" (columns: u8, rows: u8) {
   var screen = Screen.new(["3\n1 1\n9 2 2\n\n"], (Int(columns), Int(rows)))
   _ = screen.after("{down}{end}")
+}
+
+test "saving cleans a test, on the screen as on the disk" {
+  var screen = Screen.new(["2 \r\n1\t2\r\n\r\n"])
+  expect not screen.after("").contains("Valid")
+  shown = screen.after(save)
+  expect shown.contains("✓ Valid")
+    and shown.contains("Saved 1.in.")
+    and not shown.contains("not saved")
+  expect Fs.files["p/1.in"] == "2\n1 2\n" and screen.open_text() == "2\n1 2\n"
+}
+
+test "an invalid test is saved only after a yes" {
+  var screen = Screen.new(["1\n"])
+  expect screen.after("9{save}").contains("1.in isn't valid")
+  expect screen.after("7n").contains("(not saved)") and Fs.files["p/1.in"] == "1\n"
+  expect not screen.after("{save}y").contains("Valid") and Fs.files["p/1.in"] == "91\n"
+}
+
+test "someone else's change is overwritten only after a yes" {
+  var screen = Screen.new(["1\n"])
+  Fs.files["p/1.in"] = copy "theirs".bytes
+  expect screen.after(save).contains("has changed on disk")
+  _ = screen.after("n")
+  expect Fs.files["p/1.in"] == "theirs"
+  expect screen.after("{save}y").contains("Saved") and Fs.files["p/1.in"] == "1\n"
+}
+
+test "a save that fails says so, and the changes are still unsaved" {
+  var screen = Screen.new(["1\n"])
+  Fs.free_bytes = 0
+  shown = screen.after("{end}\r1 2{save}")
+  expect shown.contains("Not saved:")
+    and shown.contains("(not saved)")
+    and Fs.files["p/1.in"] == "1\n"
+}
+
+test "quitting asks first if there are changes" {
+  var screen = Screen.new(["1\n"])
+  expect screen.after("9" + each(quit, "\x03")).contains("lose the changes to 1.in?")
+  _ = screen.after("n")
+  expect not screen.session.has_quit()
+  _ = screen.after("{quit}y")
+  expect screen.session.has_quit() and Fs.files["p/1.in"] == "1\n"
+}
+
+test "a description is saved only without a mistake" {
+  var screen = Screen.new([])
+  expect screen.after("?{save}").contains("Not saved: the description has a mistake.")
+  expect Fs.files["p/format.txt"] == tree
+  expect screen.after("\x1a#\r{save}").contains("Saved format.txt.")
 }
