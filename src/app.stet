@@ -8,6 +8,8 @@ import ./limits { StatedLimit, Verdict }
 import ./reading { Problem, Span }
 import ./sheet { Sheet }
 
+pub const needs_description = "Write and save the description first."
+
 pub type File {
   pub readonly name: Text,
   pub readonly buffer: Buffer,
@@ -88,17 +90,34 @@ fn App.adopt_description(edit self) {
   }
 }
 
-pub fn App.open_description(edit self) { @open = none }
+pub fn App.open_description(edit self) {
+  @open = none
+  @notice = ""
+}
 
 pub fn App.open_test(edit self, index: Size) {
   require index < @tests.size
 
   judged = @judged else {
-    @notice = "Write and save the description first."
+    @notice = needs_description
     return
   }
 
+  @notice = if @description.is_changed {
+    "Tests are checked against the saved description."
+  } else {
+    ""
+  }
+
   @open = OpenTest { index, sheet: Sheet.new(judged.format, @tests[index].buffer) }
+}
+
+// Adds an empty test, and opens it.
+pub fn App.add_test(edit self, name: Str) {
+  edit judged = @judged else panic("a test is added only under a format")
+  judged.verdicts.push(checker.check(judged.format.value, []).verdict())
+  @tests.push(File.new(name, [], is_on_disk: false))
+  @open_test(@tests.size - 1)
 }
 
 pub fn App.open_file(self) -> read File {

@@ -1,9 +1,18 @@
 // The questions that the editor asks. Each function returns the dialog that's open after it.
 import extra/term_ui as ui
-import ./app { App }
+import extra/tui { Style }
+import ./app { App, needs_description }
 import ./folder
+import ./sidebar
 
-pub type Dialog = save_invalid | overwrite | discard
+pub type Dialog =
+  | confirm(Question)
+  | name_test(typed: Text, complaint: Text)
+  | choose_file(selected: Size)
+
+pub type Question = save_invalid | overwrite | discard
+
+const max_list_rows = 16
 
 pub fn save(edit app: App, path: Path) -> Dialog? {
   if app.open is none and app.mistake is not none {
@@ -16,13 +25,13 @@ pub fn save(edit app: App, path: Path) -> Dialog? {
   if app.with_problems(problems => problems.is_empty()) {
     write(edit app, path)
   } else {
-    :save_invalid
+    :confirm(:save_invalid)
   }
 }
 
 fn write(edit app: App, path: Path, overwrite: Bool = false) -> Dialog? {
   folder.save(path, edit app, overwrite) catch e {
-    if e.reason is :changed { return :overwrite }
+    if e.reason is :changed { return :confirm(:overwrite) }
     app.notice = "Not saved: {e}"
   }
 
@@ -30,22 +39,65 @@ fn write(edit app: App, path: Path, overwrite: Bool = false) -> Dialog? {
 }
 
 pub fn quit(app: App) -> Dialog? {
-  if not app.changed_files().is_empty() { return :discard }
+  if not app.changed_files().is_empty() { return :confirm(:discard) }
   ui.quit()
   none
 }
 
+pub fn new_test(edit app: App) -> Dialog? {
+  if app.judged is not none { return :name_test(folder.suggested_name(app), "") }
+  app.notice = needs_description
+  none
+}
+
 pub fn show(dialog: Dialog, edit app: App, path: Path) -> Dialog? {
+  match dialog {
+    :confirm(question) => confirm(question, edit app, path)
+    :name_test(typed, complaint) => name_test(typed, complaint, edit app)
+    :choose_file(selected) => choose_file(selected, edit app)
+  }
+}
+
+fn name_test(take typed: Text, take complaint: Text, edit app: App) -> Dialog? {
+  var is_entered = false, is_closed = false
+  ui.dialog("new", "Name of the new test", () => {
+    is_entered = ui.text_input("name", edit typed)
+    ui.text(complaint, style: Style { color: :red })
+    is_closed = is_canceled()
+  })
+
+  if is_closed { return none }
+  if not is_entered { return :name_test(typed, complaint) }
+  app.add_test(folder.new_test_name(app, typed) catch e { return :name_test(typed, e.message) })
+  none
+}
+
+fn choose_file(selected: Size, edit app: App) -> Dialog? {
+  count = sidebar.entry_count(app)
+  var chosen = selected, is_entered = false, is_closed = false
+  ui.dialog("open", "Open", height: :fixed(min(count, max_list_rows) + 2), () => {
+    chosen = ui.list("files", count, selected, at => sidebar.entry(app, at))
+    is_entered = ui.is_pressed(:enter)
+    is_closed = is_canceled()
+  })
+
+  if is_closed { return none }
+  if not is_entered { return :choose_file(chosen) }
+  if chosen == 0 { app.open_description() } else { app.open_test(chosen - 1) }
+  none
+}
+
+fn confirm(question: Question, edit app: App, path: Path) -> Dialog? {
   name = app.open_file().name
-  question = match dialog {
+  text = match question {
     :save_invalid => "{name} isn't valid. Save it anyway?"
     :overwrite => "{name} has changed on disk since it was opened. Overwrite it?"
     :discard =>
       "Quit, and lose the changes to {app.changed_files().map(file => file.name).join(", ")}?"
   }
 
-  if not (ask(dialog.name, question) else return dialog) { return none }
-  match dialog {
+  if not (ask(question.name, text) else return :confirm(question)) { return none }
+  match question {
     :save_invalid => write(edit app, path)
     :overwrite => write(edit app, path, overwrite: true)
     :discard => {

@@ -4,8 +4,8 @@ import io
 import ./app { App, File }
 import ./spacing
 
-pub const description_name = "format.txt"
-pub const test_ending = ".in"
+const description_name = "format.txt"
+const test_ending = ".in"
 
 // A new problem begins with this, which shows most of the language.
 const sample_description: [u8] = embed "sample-format.txt"
@@ -74,4 +74,32 @@ pub fn rescue(folder: Path, file: File) -> Text {
 
 const digits = ascii_set("0123456789")
 
-pub fn leading_number(name: Str) -> Int? { name[..name.bytes.skip(0, digits)].parse_digits(10) }
+fn leading_number(name: Str) -> Int? { name[..name.bytes.skip(0, digits)].parse_digits(10) }
+
+// Returns the lowest number that no test's name begins with, as in "03".
+pub fn suggested_name(app: App) -> Text {
+  taken = Set.of(app.tests.filter_map(file => leading_number(file.name)))
+  var number = 1
+  while taken.has(number) { number += 1 }
+  number.zero_pad(2)
+}
+
+pub table BadName | message: Str {
+  odd_characters  | "Use letters, digits, dots, - and _, with a letter or a digit first."
+  taken           | "There's already a test with that name."
+}
+
+const name_characters =
+  ascii_set_where(c => c is 'a'..='z' | 'A'..='Z' | '0'..='9' | '.' | '-' | '_')
+
+// Returns the file name for a new test, with or without its ending typed.
+pub fn new_test_name(app: App, typed: Str) -> Text {
+  begins_well = typed.get(0) is some(first) and (first.is_letter() or first.is_digit())
+  if not begins_well or typed.bytes.skip(0, name_characters) < typed.size {
+    fail BadName.odd_characters
+  }
+
+  name = typed.trim_suffix(test_ending) + test_ending
+  if app.tests.any(file => file.name == name) { fail BadName.taken }
+  name
+}

@@ -8,10 +8,12 @@ import ./keys
 import ./naming { Naming }
 import ./pane { Marks, Scroll }
 import ./reading { Problem }
+import ./sidebar
 
 pub data State { app: App, scroll: Scroll = Scroll {}, dialog: Dialog? = none }
 
 const problem_rows = 3
+const min_columns_for_sidebar = 60
 
 const good = Style { color: :green }
 const bad = Style { color: :red }
@@ -20,11 +22,17 @@ const muted = Style { dim: true }
 // This runs again after every key, so the app is changed only inside a handler.
 pub fn show(edit state: State, path: Path) {
   named = caret_value(state.app)
-  ui.panel(title(state.app), width: :fill, height: :fill, () => editor(edit state, named))
+  ui.with_size((columns, _) => ui.row(height: :fill, () => {
+    ui.panel(title(state.app), width: :fill, height: :fill, () => editor(edit state, named))
+    if columns >= min_columns_for_sidebar { sidebar.show(state.app) }
+  }))
+
   caret_line(state.app, named)
   state.app.with_problems(problems => problem_list(state.app, problems))
   ui.label(state.app.notice, style: Style { color: :yellow })
   if is_control('s') { state.dialog = dialogs.save(edit state.app, path) }
+  if is_control('n') { state.dialog = dialogs.new_test(edit state.app) }
+  if is_control('o') { state.dialog = :choose_file(sidebar.open_entry(state.app)) }
   if is_control('q') or is_control('c') { state.dialog = dialogs.quit(state.app) }
   if state.dialog is some(dialog) { state.dialog = dialogs.show(dialog, edit state.app, path) }
 }

@@ -8,6 +8,9 @@ const down = "\x1b[B"
 const end = "\x1b[F"
 const save = "\x13"
 const quit = "\x11"
+const new = "\x0e"
+const open = "\x0f"
+const up = "\x1b[A"
 
 const tree = """
   n "cities": 1..4
@@ -124,4 +127,26 @@ test "a description is saved only without a mistake" {
   expect screen.after("?{save}").contains("Not saved: the description has a mistake.")
   expect Fs.files["p/format.txt"] == tree
   expect screen.after("\x1a#\r{save}").contains("Saved format.txt.")
+}
+
+test "a new test gets the next free number, and is a file once it's saved" {
+  var screen = Screen.new(["1\n"])
+  expect screen.after("{new}\r").contains("✗ 02.in *") and not Fs.files.has("p/02.in")
+  expect screen.after("2\r1 2{save}").contains("✓ 02.in") and Fs.files["p/02.in"] == "2\n1 2\n"
+}
+
+test "a new test can't take another's name, or leave the folder" {
+  var screen = Screen.new(["1\n"])
+  expect screen.after("{new}\x7f\x7f1\r").contains("already a test")
+  expect screen.after("/../x\r").contains("Use letters")
+  _ = screen.after("\x03")
+  expect screen.state.dialog is none and screen.state.app.tests.size == 1
+}
+
+test "saving the description judges every test again" {
+  var screen = Screen.new(["1\n", "5\n1 2\n1 3\n1 4\n1 5\n"])
+  expect screen.after("").contains("✗ 2.in")
+  expect screen.after("{open}{up}\r{end}0").contains("✗ 2.in")
+  expect screen.after("{open}{down}\r").contains("checked against the saved description")
+  expect screen.after("{open}{up}\r{save}").contains("✓ 2.in")
 }
