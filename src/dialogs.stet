@@ -9,10 +9,13 @@ pub type Dialog =
   | confirm(Question)
   | name_test(typed: Text, complaint: Text)
   | choose_file(selected: Size)
+  | limits
+  | help
 
 pub type Question = save_invalid | overwrite | discard
 
 const max_list_rows = 16
+const help_text: Str = embed "help.txt"
 
 pub fn save(edit app: App, path: Path) -> Dialog? {
   if app.open is none and app.mistake is not none {
@@ -55,6 +58,8 @@ pub fn show(dialog: Dialog, edit app: App, path: Path) -> Dialog? {
     :confirm(question) => confirm(question, edit app, path)
     :name_test(typed, complaint) => name_test(typed, complaint, edit app)
     :choose_file(selected) => choose_file(selected, edit app)
+    :limits => limits(app)
+    :help => help()
   }
 }
 
@@ -85,6 +90,44 @@ fn choose_file(selected: Size, edit app: App) -> Dialog? {
   if not is_entered { return :choose_file(chosen) }
   if chosen == 0 { app.open_description() } else { app.open_test(chosen - 1) }
   none
+}
+
+fn limits(app: App) -> Dialog? {
+  coverage = app.coverage()
+  reached = coverage.count(((_, test)) => test is not none)
+  var is_closed = false
+  title = "Limits that a valid test reaches: {reached} of {coverage.size}"
+  ui.dialog(
+    "limits",
+    title,
+    width: :fixed(64),
+    height: :fixed(min(coverage.size, max_list_rows) + 2),
+    () => {
+      ui.scroll_list("rows", coverage.size, at => ui.row(gap: 2, () => {
+        (text, test) = coverage[at]
+        ui.label(text, width: :fill)
+        if test is some(index) {
+          ui.label(app.tests[index].name, style: Style { color: :green })
+        } else {
+          ui.label("not reached", style: Style { color: :yellow })
+        }
+      }))
+
+      is_closed = is_canceled() or ui.is_pressed(:enter)
+    },
+  )
+
+  if is_closed { none } else { :limits }
+}
+
+fn help() -> Dialog? {
+  var is_closed = false
+  ui.dialog("help", "Help (Esc closes it)", width: :fit, () => {
+    for line in help_text.lines() { ui.label(line) }
+    is_closed = is_canceled() or ui.is_pressed(:enter)
+  })
+
+  if is_closed { none } else { :help }
 }
 
 fn confirm(question: Question, edit app: App, path: Path) -> Dialog? {

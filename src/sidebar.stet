@@ -1,4 +1,4 @@
-// The list of files, with each test's verdict.
+// The list of files with each test's verdict, and the limits that no test reaches.
 import extra/term_ui as ui
 import extra/tui { Run, Style }
 import ./app { App }
@@ -32,6 +32,7 @@ fn verdict_mark(app: App, test: Size) -> Run {
 pub fn show(app: App) {
   ui.column(width: :fixed(width), height: :fill, () => {
     ui.panel("Files", height: :fill, () => ui.with_size((_, rows) => files(app, rows)))
+    if app.judged is not none { unreached_limits(app) }
   })
 }
 
@@ -42,4 +43,15 @@ fn files(app: App, rows: Size) {
   for at in first..min(first + rows, entry_count(app)) {
     entry(app, at, is_highlighted: at == open)
   }
+}
+
+fn unreached_limits(app: App) {
+  unreached = app.coverage().filter(((_, test)) => test is none)
+  ui.panel("Not reached: {unreached.size}", height: :fill, () => {
+    if unreached.is_empty() {
+      ui.text("Every limit is reached.", style: Style { color: :green })
+    }
+
+    for (text, _) in unreached { ui.label(text, style: Style { color: :yellow }) }
+  })
 }

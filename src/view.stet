@@ -29,15 +29,28 @@ pub fn show(edit state: State, path: Path) {
 
   caret_line(state.app, named)
   state.app.with_problems(problems => problem_list(state.app, problems))
-  ui.label(state.app.notice, style: Style { color: :yellow })
+  status_line(state.app)
   if is_control('s') { state.dialog = dialogs.save(edit state.app, path) }
   if is_control('n') { state.dialog = dialogs.new_test(edit state.app) }
   if is_control('o') { state.dialog = :choose_file(sidebar.open_entry(state.app)) }
+  if is_control('t') { state.dialog = :limits }
+  if is_control('g') or ui.is_pressed(:function(1)) { state.dialog = :help }
   if is_control('q') or is_control('c') { state.dialog = dialogs.quit(state.app) }
   if state.dialog is some(dialog) { state.dialog = dialogs.show(dialog, edit state.app, path) }
 }
 
 fn is_control(letter: Char) -> Bool { ui.is_pressed(:char(letter), mods: :ctrl) }
+
+fn status_line(app: App) {
+  if not app.notice.is_empty() {
+    return ui.label(" {app.notice}", style: Style { color: :yellow })
+  }
+
+  ui.label(
+    " ^G help  ^S save  ^N new test  ^O open  ^E next problem  ^T limits  ^Q quit",
+    style: muted,
+  )
+}
 
 fn title(app: App) -> Text {
   file = app.open_file()

@@ -1,6 +1,7 @@
 // A Session runs the view with no terminal.
 import system { FakeDisk }
 import ./app { File }
+import ./checker
 
 with Fs, Disk, FileInfo, FileControl = FakeDisk.new()
 
@@ -149,4 +150,65 @@ test "saving the description judges every test again" {
   expect screen.after("{open}{up}\r{end}0").contains("✗ 2.in")
   expect screen.after("{open}{down}\r").contains("checked against the saved description")
   expect screen.after("{open}{up}\r{save}").contains("✓ 2.in")
+}
+
+test "a limit leaves the list as soon as a valid test reaches it" {
+  var screen = Screen.new(["1\n", "2\n1 2\n"])
+  expect screen.after("").contains("Not reached: 3") and screen.after("").contains("n = 4")
+  expect screen.after("{end}\r2 1\r3 1\r4 4").contains("Not reached: 4")
+  shown = screen.after("\x7f1")
+  expect shown.contains("Not reached: 1")
+    and shown.contains("n = 1")
+    and not shown.contains("n = 4")
+  expect screen.after("\x14").lines().any(line => line.contains("v = n") and line.contains("2.in"))
+}
+
+test "the help fits a small terminal, and keys don't reach the text behind it" {
+  var screen = Screen.new(["1\n"])
+  expect screen.after("\x07").contains("A comment begins with #.")
+  _ = screen.after("5\r")
+  expect screen.state.dialog is none and screen.open_text() == "1\n"
+}
+
+const any_key: List<Text> = [
+  "1",
+  "2",
+  " ",
+  "y",
+  "\r",
+  "\x7f",
+  "\t",
+  "\x04",
+  "\x05",
+  "\x07",
+  "\x0b",
+  "\x14",
+  "\x19",
+  "\x1a",
+  "\x03",
+  save,
+  new,
+  open,
+  up,
+  down,
+  end,
+]
+
+type Choices = List<u8> where it.size <= 40
+
+test "whatever keys are pressed, each verdict is that of its test as it stands" (choices: Choices) {
+  var screen = Screen.new(["1\n", "3\n1 2\n"])
+  for choice in choices {
+    _ = screen.after(any_key[choice % any_key.size])
+    app = screen.state.app
+    judged = app.judged else panic("the description was valid")
+    for at, file in app.tests {
+      fresh = checker.check(judged.format.value, file.buffer.bytes())
+      expect (judged.verdicts[at].problem_count == 0) == fresh.is_valid()
+      if fresh.is_valid() { expect judged.verdicts[at].reached == fresh.reached }
+      if file.is_on_disk and not file.is_changed {
+        expect Fs.files["p/{file.name}"] == file.buffer.bytes()
+      }
+    }
+  }
 }
