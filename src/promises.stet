@@ -141,8 +141,11 @@ fn misshapen(
   pass: Size,
 ) -> List<Problem> {
   match shape {
-    :tree(vertices) =>
-      cycles(promise, written) + unconnected(promise, vertices, written, reading, pass)
+    // A misplaced edge also cuts something off, but the edge is what has to be mended.
+    :tree(vertices) => {
+      found = cycles(promise, written)
+      if found.is_empty() { unconnected(promise, vertices, written, reading, pass) } else { found }
+    }
     :connected(vertices) => unconnected(promise, vertices, written, reading, pass)
     :simple => {
       loops = written.edges.loops().map(edge => written.blame(promise, edge, "is a loop", []))

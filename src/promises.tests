@@ -74,6 +74,9 @@ test "a tree's cycle is blamed on the edge that closes it" {
   expect marked(tree, each("1 0\n", "3 2\n3 1\n2 3\n")) == "valid"
   expect marked(tree, "4 4\n1 2\n2 4\n3 2\n1 3\n")
     == "4 4\n(1 2)\n2 4\n(3 2)\n<1 3>\ntree u v on 1..n: edge 1 3 closes a cycle"
+  expect marked(tree, "3 2\n1 2\n2 1\n")
+    == "3 2\n(1 2)\n<2 1>\ntree u v on 1..n: edge 2 1 closes a cycle"
+  expect marked(tree, "3 1\n1 2\n").ends_with("vertex 3 has no edge")
   expect marked(tree, "1 1\n1 1\n").starts_with("1 1\n<1 1>\n")
 }
 

@@ -29,9 +29,11 @@ fn verdict_mark(app: App, test: Size) -> Run {
   }
 }
 
-pub fn show(app: App) {
+// The files take up to half of the height, and the limits get the rest.
+pub fn show(app: App, rows: Size) {
+  file_rows = min(entry_count(app), max(rows / 2 - 2, 1))
   ui.column(width: :fixed(width), height: :fill, () => {
-    ui.panel("Files", height: :fill, () => ui.with_size((_, rows) => files(app, rows)))
+    ui.panel("Files", height: :fixed(file_rows + 2), () => files(app, file_rows))
     if app.judged is not none { unreached_limits(app) }
   })
 }

@@ -22,9 +22,9 @@ const muted = Style { dim: true }
 // This runs again after every key, so the app is changed only inside a handler.
 pub fn show(edit state: State, path: Path) {
   named = caret_value(state.app)
-  ui.with_size((columns, _) => ui.row(height: :fill, () => {
+  ui.with_size((columns, rows) => ui.row(height: :fill, () => {
     ui.panel(title(state.app), width: :fill, height: :fill, () => editor(edit state, named))
-    if columns >= min_columns_for_sidebar { sidebar.show(state.app) }
+    if columns >= min_columns_for_sidebar { sidebar.show(state.app, rows) }
   }))
 
   caret_line(state.app, named)
