@@ -357,11 +357,10 @@ fn Walk.read_word(
     @report(span, "{field.name} should have {wanted} letters, not {word.size}")
   }
 
-  for at, letter in word {
-    if not alphabet.letters.has(letter) {
-      start = span.start + at
-      @report(Span { start, end: start + 1 }, "{field.name} can only have {alphabet.text}")
-    }
+  // Only the first is reported, since a large grid in the wrong letters has millions.
+  if word.find_where(letter => not alphabet.letters.has(letter)) is some(at) {
+    start = span.start + at
+    @report(Span { start, end: start + 1 }, "{field.name} can only have {alphabet.text}")
   }
 
   :word

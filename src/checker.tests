@@ -67,6 +67,7 @@ test "spacing is checked without hiding the values" {
 test "a word's letters and length are checked" {
   expect problems("m: 1..9\ns: word [.#] m", "3\n.x\n")
     == ["2: .x: s should have m = 3 letters, not 2", "2: x: s can only have [.#]"]
+  expect problems("s: word [.#] 3", "x.y\n") == ["1: x: s can only have [.#]"]
 }
 
 test "a bound that has no answer is a problem" {

@@ -6,7 +6,7 @@ import big { Integer, Nat }
 pub type Number = small(Int) | large(Large)
 pub type Large = Integer where it.to_int() is none
 
-// A power is refused above this size, which is about five million digits, since `2^n` for a
+// A power is refused above this size, which is millions of digits, since `2^n` for a
 // mistyped n would use up the machine's memory.
 const max_power_bits = 1 << 24
 
@@ -119,9 +119,17 @@ pub fn Number.divided_by(self, divisor: Number) -> Number? {
 
 // Returns none if the exponent is negative, or the result is too large to work out.
 pub fn Number.to_the(self, exponent: Number) -> Number? {
-  :small(n) = exponent else return none
+  if exponent.compare(:small(0)) < 0 { return none }
   base = @to_integer()
-  if n < 0 or n > max_power_bits / max(base.magnitude.bit_length(), 1) { return none }
+  bits = base.magnitude.bit_length()
+
+  // The powers of -1, 0 and 1 repeat, so no exponent is too large for them.
+  if bits <= 1 and exponent != :small(0) {
+    return if exponent.to_integer().magnitude.is_odd() { self } else { @times(self) }
+  }
+
+  :small(n) = exponent else return none
+  if n > max_power_bits / max(bits, 1) { return none }
   from_integer(base.pow(n))
 }
 

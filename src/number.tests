@@ -38,3 +38,12 @@ test "division rounds down, and what has no answer is none" {
   expect number("7").divided_by(:small(0)) is none
   expect number("2").to_the(each(number("-1"), number("1000000000000"))) is none
 }
+
+test "-1, 0 and 1 can be raised to any power" {
+  (even, odd) = (number("1" + "0".repeat(30)), number("9".repeat(30)))
+  expect [-1, 0, 1].map(base => Number.small(base).to_the(even))
+    == [number("1"), number("0"), number("1")]
+  expect [-1, 0, 1].map(base => Number.small(base).to_the(odd))
+    == [number("-1"), number("0"), number("1")]
+  expect number("0").to_the(:small(0)) == :small(1)
+}
