@@ -52,6 +52,18 @@ pub type App {
   pub readonly open: OpenTest? = none,
   pub notice: Text = "",
 }
+  // The mark beside a test is never out of date.
+  claim if @judged is some(judged) {
+    judged.verdicts.size == @tests.size and every at in 0..@tests.size {
+      (judged.verdicts[at].problem_count == 0)
+        == checker.check(judged.format.value, @tests[at].buffer.bytes()).is_valid()
+    }
+  }
+  claim if @open is some(open) {
+    open.index < @tests.size
+      and @judged is some(judged)
+      and identical(open.sheet.format, judged.format)
+  }
 
 pub type Command =
   | move(Motion)

@@ -2,6 +2,7 @@
 //
 // Edits the test inputs of a contest problem, and checks them against its description.
 import cli
+import file_changes
 import io
 import screen_io { ScreenIo }
 import terminal
@@ -14,6 +15,17 @@ import ./view { State }
 data Options { folder: cli.File }
 
 Options is cli.Cli { folder as "FOLDER" }
+
+// Files are read, replaced if nobody else has changed them, or created. None is ever removed.
+claim never uses files except [
+  io.list,
+  io.read,
+  io.exists,
+  io.make_folders,
+  io.save_new,
+  file_changes.snapshot,
+  file_changes.Snapshot.replace_if_unchanged,
+]
 
 // How long the program has to finish after a signal such as SIGTERM.
 const time_to_stop = 5s
