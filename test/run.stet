@@ -1,7 +1,7 @@
 // Types into the built program, PROGRAM, on a terminal of its own, and checks what it draws.
-//
-// Keep this to starting, a key or two and quitting. Test whole screens with a ui.Session.
+// It starts a new problem from the sample description, and writes its first test.
 import exec
+import io
 import net
 import settings
 import tasks
@@ -29,9 +29,14 @@ fn main() {
   terminal = Exec.stream(child, :input) else panic("it has no terminal")
   var screen = tui.Pane.new(80, 24, 0)
   wait_for(terminal, edit screen, "No mistakes")
+  terminal.add("\x13".bytes)
+  wait_for(terminal, edit screen, "Not reached: 11")
+  terminal.add("\x0e\r1\r1\r0 7\r1 2\x13".bytes)
+  wait_for(terminal, edit screen, "Saved 01.in.")
   terminal.add("\x11".bytes)
 
   // Read to the end, since it can't end while the terminal's buffer is full.
   while tasks.limit_waits(10s, () => terminal.next()) is not none {}
   if not exec.wait_for_end(child) is :exited(0) { panic("it didn't end cleanly") }
+  if io.read_text("problem/01.in") != "1\n2\n0 7\n1 2\n" { panic("it saved the wrong test") }
 }

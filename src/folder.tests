@@ -1,0 +1,39 @@
+import system { FakeDisk }
+import tasks
+
+with Fs, Disk, FileInfo, FileControl = FakeDisk.new()
+
+fn make_problem() {
+  io.make_folders("p")
+  io.save("p/format.txt", "n: 1..99\n")
+  io.save("p/1.in", "5\n")
+}
+
+fn edited(digit: u8) -> App {
+  var app = load("p")
+  app.run(:press(:insert([digit])))
+  app
+}
+
+test "if two editors save a test at once, one is told that it has changed" {
+  make_problem()
+  editors = [edited('1'), edited('2')]
+  saved = tasks.map(editors, editor => {
+    var app = copy editor
+    save("p", edit app, overwrite: false) catch io.Error { reason: :changed, .. } { return false }
+    true
+  })
+
+  expect saved.count(is_saved => is_saved) == 1
+  expect io.read_text("p/1.in") == if saved[0] { "15\n" } else { "25\n" }
+}
+
+test "a power cut during a save leaves the old test or the new, and the new if it said Saved" {
+  make_problem()
+  var app = edited('1')
+  Disk.power_loss_after = Disk.changes_tried + each(0..12)
+  save("p", edit app, overwrite: false) catch _ {}
+  Disk.restart(each(0..10))
+  text = io.read_text("p/1.in")
+  expect text == "15\n" or (text == "5\n" and app.open_file().is_changed)
+}

@@ -1,0 +1,73 @@
+#!/usr/bin/env python3
+"""Runs the built program, $PROGRAM, on a test of the largest size and on a terminal that hangs up."""
+import fcntl
+import os
+import pty
+import select
+import struct
+import subprocess
+import termios
+from pathlib import Path
+
+END, SAVE, NEW, UNDO, QUIT = "\x1b[F", "\x13", "\x0e", "\x1a", "\x11"
+
+TREE = """n: 1..2*10^5
+repeat n - 1 {
+  u: 1..n, v: 1..n, w: -10^30..10^30
+}
+promise tree u v on 1..n
+promise distinct w
+"""
+
+
+class Editor:
+    def __init__(self, folder, test):
+        os.mkdir(folder)
+        Path(folder, "format.txt").write_text(TREE)
+        Path(folder, "1.in").write_text(test)
+        self.keyboard, terminal = pty.openpty()
+        fcntl.ioctl(terminal, termios.TIOCSWINSZ, struct.pack("4H", 24, 100, 0, 0))
+        self.program = subprocess.Popen(
+            [os.environ["PROGRAM"], folder], stdin=terminal, stdout=terminal, stderr=terminal
+        )
+        os.close(terminal)
+
+    def press(self, keys, expected):
+        os.write(self.keyboard, keys.encode())
+        drawn = b""
+        while expected.encode() not in drawn:
+            assert select.select([self.keyboard], [], [], 60)[0], (expected, drawn)
+            drawn += os.read(self.keyboard, 65536)
+
+
+def pasted(text):
+    return f"\x1b[200~{text}\x1b[201~"
+
+
+def largest_test():
+    edges = [f"{v - 1} {v} {10**30 - v}\n" for v in range(2, 200_000)]
+    editor = Editor("large", "199999\n" + "".join(edges))
+    editor.press("", "Valid")
+
+    # This edge makes the last one close a cycle through every vertex.
+    editor.press(END + pasted("\n1 199999 0"), "edge 199998 199999 closes a cycle")
+    editor.press(UNDO + pasted("\n1 200000 0"), "Valid")
+    editor.press(SAVE + QUIT, "\x1b[?1049l")
+    assert editor.program.wait(60) == 0
+    assert Path("large/1.in").read_text() == "200000\n1 200000 0\n" + "".join(edges)
+
+
+def hangup():
+    editor = Editor("hangup", "1\n")
+    editor.press("", "Valid")
+    editor.press(f"{END}\r1 2 3{NEW}\r1", "02.in")
+    editor.press(QUIT, "lose the changes")
+    os.close(editor.keyboard)
+    assert editor.program.wait(60) != 0
+    assert Path("hangup/1.in").read_text() == "1\n"
+    assert Path("hangup/1.in.unsaved").read_text() == "2\n1 2 3\n"
+    assert Path("hangup/02.in.unsaved").read_text() == "1\n"
+
+
+largest_test()
+hangup()
