@@ -50,7 +50,7 @@ line, and the test is valid.
 | `promise acyclic u v` | No cycle, with each edge leading from `u` to `v` |
 | `promise l <= r` | Also `<`, `=`, `!=`, `>=` and `>`. Here a formula may use `sum(a)` |
 
-Formulas have `+ - * / ^`, brackets, `min(a, b)`, `max(a, b)`, numbers such as `2e5` or `200_000`,
+Formulas have `+ - * / ^`, parentheses, `min(a, b)`, `max(a, b)`, numbers such as `2e5` or `200_000`,
 and the names of earlier values. Division rounds down. Each name is declared once. A promise inside a
 repeat covers one time through it, and a promise after it covers them all. `#` begins a comment.
 
@@ -61,7 +61,7 @@ was right before the edit. So you can also type a count first, and then fill in 
 
 - A word is accepted as a number just if it's plainly spelled, and it's then placed below, inside or
   above its bounds exactly, at any size. Adding, subtracting, multiplying and comparing are exact.
-  Working out a formula from those, and division and powers, are only tested.
+  Division, powers and working out each value's bounds from its formulas are only tested.
 - A test that's marked valid has no tab, carriage return or stray space, and its last line is ended.
 - The mark beside each test always agrees with a fresh check of its text under the description in
   force, however that text was typed.
@@ -71,7 +71,7 @@ was right before the edit. So you can also type a count first, and then fill in 
   in order. That it never joins or splits values is only tested.
 - A limit is credited only to a test that has no problems. Noticing that a value is at a limit is
   only tested.
-- The program never calls anything that removes a file.
+- The program reaches files only through calls that list, read, create or replace them.
 
 ## What's only tested
 

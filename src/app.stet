@@ -59,8 +59,10 @@ pub type App {
         == checker.check(judged.format.value, @tests[at].buffer.bytes()).is_valid()
     }
   }
+  // The open test's problems are about that same text, under that same format.
   claim if @open is some(open) {
     open.index < @tests.size
+      and open.sheet.buffer.bytes() == @tests[open.index].buffer.bytes()
       and @judged is some(judged)
       and identical(open.sheet.format, judged.format)
   }

@@ -16,7 +16,7 @@ data Options { folder: cli.File }
 
 Options is cli.Cli { folder as "FOLDER" }
 
-// Files are read, replaced if nobody else has changed them, or created. None is ever removed.
+// Files are only listed, read, created or replaced.
 claim never uses files except [
   io.list,
   io.read,
