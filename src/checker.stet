@@ -72,6 +72,10 @@ fn split_words(text: [u8], line: Span) -> List<Span> {
   words
 }
 
+fn plural(count: Number) -> Str {
+  if count == :small(1) { "" } else { "s" }
+}
+
 fn Walk.report(edit self, span: Span, take message: Text, take related: List<Span> = []) {
   @reading.problems.push(Problem { span, message, related })
 }
@@ -146,7 +150,7 @@ fn Walk.read_repeat(edit self, format: Format, repeat: Repeat) {
   }
 
   if wanted != :small(found) and not @has_stopped {
-    message = "{repeat.label} should appear {repeat.count.with_answer(wanted)} times, not {found}"
+    message = "{repeat.label} should appear {repeat.count.with_answer(wanted)} time{plural(wanted)}, not {found}"
     @report(@here(), message, @reading.sources(repeat.count, @pass))
     if wanted.compare(:small(found)) > 0 { @note_gap() }
   }
@@ -282,7 +286,8 @@ fn Walk.read_list(
       line_end.start
     }
 
-    message = "{field.name} should have {count.with_answer(wanted)} values, not {words.size}"
+    message =
+      "{field.name} should have {count.with_answer(wanted)} value{plural(wanted)}, not {words.size}"
     @report_misfit(Span { start, end: line_end.end }, message, @reading.sources(count, @pass))
   }
 
@@ -354,7 +359,7 @@ fn Walk.read_word(
   length = Number.small(word.size)
   if bounds.starts_above(length) or (bounds.high is some(high) and length.compare(high) > 0) {
     wanted = bounds.text(field.range, length)
-    @report(span, "{field.name} should have {wanted} letters, not {word.size}")
+    @report(span, "the length of {field.name} should be {wanted}, not {word.size}")
   }
 
   // Only the first is reported, since a large grid in the wrong letters has millions.

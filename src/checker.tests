@@ -45,6 +45,7 @@ test "too few and too many values are marked" {
 }
 
 test "too few and too many lines are reported once" {
+  expect problems(cases, "1\n") == ["2: : case should appear t = 1 time, not 0"]
   expect problems(cases, "") == ["1: : the line with t is missing"]
   expect problems(cases, "2\n3\n1 1 1\n1 2\n") == ["5: : road should appear n - 1 = 2 times, not 1"]
   expect problems(cases, "1\n1\n1\n\n") == ["4: \n: the test should end here, but has 1 line more"]
@@ -66,7 +67,7 @@ test "spacing is checked without hiding the values" {
 
 test "a word's letters and length are checked" {
   expect problems("m: 1..9\ns: word [.#] m", "3\n.x\n")
-    == ["2: .x: s should have m = 3 letters, not 2", "2: x: s can only have [.#]"]
+    == ["2: .x: the length of s should be m = 3, not 2", "2: x: s can only have [.#]"]
   expect problems("s: word [.#] 3", "x.y\n") == ["1: x: s can only have [.#]"]
 }
 
