@@ -193,3 +193,8 @@ test "cleaning mends the spacing and the end of a test, and keeps a blank line t
   expect cleaned(list, "|0\n\n\n") == "|0\n\n"
   expect cleaned(list, "|1\n007\n\n8") == "|1\n007\n\n8\n"
 }
+
+test "cleaning ends a last line that has only a gap, since it may be an empty list" {
+  expect cleaned(list, each("|0\n ", "|0\r\n\r")) == "|0\n\n"
+  expect cleaned(list, "|1\n5\n ") == "|1\n5\n"
+}

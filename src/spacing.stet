@@ -75,6 +75,6 @@ pub fn cleaned(text: [u8]) -> List<u8> {
     is_after_gap = false
   }
 
-  if out.last() is some(last) and last != '\n' { out.push('\n') }
+  if text.last() is some(last) and last != '\n' { out.push('\n') }
   out
 }
