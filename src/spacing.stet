@@ -1,4 +1,5 @@
 // The spaces and line breaks of a test file, whatever its values are.
+part proofs/spacing
 
 // The bytes that people leave between the values of a line. Only the first belongs there.
 pub fn is_gap(byte: u8) -> Bool { byte == ' ' or byte == '\t' or byte == '\r' }
@@ -19,6 +20,21 @@ spec fn is_clean_at(text: [u8], at: Int) -> Bool {
 // line is ended.
 pub spec fn is_clean(text: [u8]) -> Bool {
   every at in 0..text.size { is_clean_at(text, at) }
+}
+
+// A line break ends a line, so none begins after the last.
+pub spec fn lines(text: [u8]) -> List<List<u8>> {
+  parts = text.parts('\n')
+  if text.last() is some(last) and last != '\n' { parts } else { parts[..parts.size - 1] }
+}
+
+spec fn pieces(line: [u8]) -> List<List<u8>> { line.split_where(byte => is_gap(byte)) }
+
+pub spec fn words(line: [u8]) -> List<List<u8>> { pieces(line).filter(piece => piece.size > 0) }
+
+// What a reader sees in a text, apart from its spacing.
+pub spec fn words_by_line(text: [u8]) -> List<List<List<u8>>> {
+  lines(text).map(line => words(line))
 }
 
 pub table Flaw    | message: Str {
@@ -61,10 +77,23 @@ pub fn flaws(text: [u8]) -> List<(Size, Flaw)> {
 pub fn cleaned(text: [u8]) -> List<u8> {
   claim is_clean(result)
   claim result.filter(byte => is_visible(byte)) == text.filter(byte => is_visible(byte))
+  claim words_by_line(result) == words_by_line(text)
+  claim if is_clean(text) { result == text }
 
   var out = List<u8>(), is_after_gap = false
-  for byte in text {
+  for at, byte in text {
+    invariant rows(out + pending(is_after_gap) + text[at..]) == rows(text)
+    invariant is_after_gap == (at > 0 and is_gap(text[at - 1]))
+    invariant if not is_after_gap { out.last() == text[..at].last() }
+    invariant if is_clean(text) { out + pending(is_after_gap) == text[..at] }
+
+    proof if is_gap(byte) or byte == '\n' { gap_before_blank(out, text[at..]) }
+    proof if out.is_empty() or out[out.size - 1] == '\n' { gap_at_line_start(out, text[at..]) }
+    prove out + text[at..] == out + [byte] + text[at + 1..]
+    prove out + [' '] + text[at..] == out + [' '] + [byte] + text[at + 1..]
     if is_gap(byte) {
+      proof rows_around_gap(out, byte, text[at + 1..])
+      proof rows_around_gap(out, ' ', text[at + 1..])
       is_after_gap = true
       continue
     }
@@ -75,6 +104,8 @@ pub fn cleaned(text: [u8]) -> List<u8> {
     is_after_gap = false
   }
 
+  proof gap_before_blank(out, [])
+  proof ending_keeps_words(text, out)
   if text.last() is some(last) and last != '\n' { out.push('\n') }
   out
 }

@@ -1,0 +1,139 @@
+// How a text's lines and words change as it's put together.
+part of spacing
+
+pub proof fn words_around_gap(left: [u8], gap: u8, right: [u8]) {
+  require is_gap(gap)
+  claim words(left + [gap] + right) == words(left) + words(right)
+
+  pieces_around_gap(left, gap, right)
+}
+
+proof fn pieces_around_gap(left: [u8], gap: u8, right: [u8]) {
+  require is_gap(gap)
+  decreases left.size
+  claim pieces(left + [gap] + right) == pieces(left) + pieces(right)
+
+  whole = left + [gap] + right
+  if left.find_where(byte => is_gap(byte)) is some(at) {
+    prove whole.find_where(byte => is_gap(byte)) == at
+    prove whole[at + 1..] == left[at + 1..] + [gap] + right
+    pieces_around_gap(left[at + 1..], gap, right)
+  } else {
+    prove whole.find_where(byte => is_gap(byte)) == left.size
+    prove whole[left.size + 1..] == right
+  }
+}
+
+pub proof fn one_word(word: [u8]) {
+  require every byte in word { not is_gap(byte) }
+  claim words(word) == if word.is_empty() { [] } else { [word] }
+}
+
+// The words between each two line breaks. Unlike `lines`, this keeps the row after the last one.
+spec fn rows(text: [u8]) -> List<List<List<u8>>> { text.parts('\n').map(line => words(line)) }
+
+proof fn rows_around_break(above: [u8], below: [u8]) {
+  claim rows(above + ['\n'] + below) == rows(above) + rows(below)
+
+  parts_join(above, '\n', below)
+}
+
+// Cleaning may drop or change a gap, or add one beside another or at the end of a line.
+proof fn rows_around_gap(left: [u8], gap: u8, right: [u8]) {
+  require is_gap(gap)
+  claim rows(left + [gap] + right) == glued(rows(left), rows(right))
+
+  parts_glued(left, [gap] + right)
+  parts_glued([gap], right)
+  parts_one([gap], '\n')
+  words_around_gap(left.parts('\n')[left.parts('\n').size - 1], gap, right.parts('\n')[0])
+}
+
+// Joins two lists of rows, with the last of one and the first of the other as one row.
+spec fn glued<T: Exact>(above: List<List<T>>, below: List<List<T>>) -> List<List<T>> {
+  if above.is_empty() or below.is_empty() { return above + below }
+  above[..above.size - 1] + [above[above.size - 1] + below[0]] + below[1..]
+}
+
+proof fn parts_glued(left: [u8], right: [u8]) {
+  decreases left.size
+  claim (left + right).parts('\n') == glued(left.parts('\n'), right.parts('\n'))
+
+  end = left.find_or_end('\n')
+  if end < left.size {
+    prove left + right == left[..end] + ['\n'] + (left[end + 1..] + right)
+    parts_join(left[..end], '\n', left[end + 1..] + right)
+    parts_glued(left[end + 1..], right)
+  } else {
+    parts_one(left, '\n')
+    prove (left + right).find_or_end('\n') == left.size + right.find_or_end('\n')
+  }
+}
+
+proof fn gap_at_line_start(left: [u8], right: [u8]) {
+  require left.is_empty() or left[left.size - 1] == '\n'
+  claim rows(left + [' '] + right) == rows(left + right)
+
+  prove rows([]) == [[]]
+
+  rows_around_gap([], ' ', right)
+  prove rows([' '] + right) == rows(right)
+  if not left.is_empty() {
+    above = left[..left.size - 1]
+    prove left + [' '] + right == above + ['\n'] + ([' '] + right)
+    prove left + right == above + ['\n'] + right
+    rows_around_break(above, [' '] + right)
+    rows_around_break(above, right)
+  }
+}
+
+proof fn gap_before_blank(left: [u8], right: [u8]) {
+  require right.is_empty() or right[0] == '\n' or is_gap(right[0])
+  claim rows(left + [' '] + right) == rows(left + right)
+
+  prove rows([]) == [[]]
+
+  rows_around_gap(left, ' ', right)
+  if right.first() is some(next) {
+    prove right == [] + [next] + right[1..]
+    prove left + right == left + [next] + right[1..]
+    if next == '\n' {
+      rows_around_break([], right[1..])
+      rows_around_break(left, right[1..])
+    } else {
+      rows_around_gap([], next, right[1..])
+      rows_around_gap(left, next, right[1..])
+    }
+  }
+}
+
+// A gap that cleaning has read, and hasn't yet written or dropped.
+spec fn pending(is_after_gap: Bool) -> [u8] {
+  if is_after_gap { [' '] } else { [] }
+}
+
+proof fn ending_keeps_words(text: [u8], out: [u8]) {
+  require rows(out) == rows(text)
+  claim if text.last() is some(last) and last != '\n' {
+    words_by_line(out + ['\n']) == words_by_line(text)
+  } else if out.last() == text.last() {
+    words_by_line(out) == words_by_line(text)
+  } else {
+    true
+  }
+
+  rows_and_lines(text)
+  rows_and_lines(out)
+  rows_and_lines(out + ['\n'])
+  rows_around_break(out, [])
+  prove rows([]) == [[]]
+}
+
+proof fn rows_and_lines(text: [u8]) {
+  claim words_by_line(text)
+    == if text.last() is some(last) and last != '\n' {
+      rows(text)
+    } else {
+      rows(text)[..rows(text).size - 1]
+    }
+}
