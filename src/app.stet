@@ -208,6 +208,11 @@ fn App.run_on_description(edit self, command: Command) {
 }
 
 pub fn App.clean_open_test(edit self) {
+  claim if old @open is not none {
+    @open is not none
+      and sheet.is_clean_copy((old self).open_file().buffer.bytes(), @open_file().buffer.bytes())
+  }
+
   @change_test(sheet => {
     sheet.clean()
     []

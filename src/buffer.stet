@@ -212,6 +212,8 @@ pub fn Buffer.line_copy(self, first: Size, end: Size) -> Change {
 
 // Replaces the whole text, and keeps the caret near its row and column.
 pub fn Buffer.replace_text(edit self, text: [u8]) {
+  claim @bytes() == text
+
   if text == @bytes() { return }
   (row, column) = (@row_at(@caret), @column())
   @apply(Change {

@@ -2,6 +2,7 @@
 import file_changes { Snapshot }
 import io
 import ./app { App, File }
+import ./sheet
 import ./spacing
 
 const description_name = "format.txt"
@@ -32,6 +33,18 @@ fn read(folder: Path, name: Str) -> File {
 // Saves the open file. Unless it's told to `overwrite`, this fails with `changed` if the file on
 // disk is no longer the one that was opened.
 pub fn save(folder: Path, edit app: App, overwrite: Bool) {
+  spec seen = (old app).open_file().buffer.bytes()
+  claim before Snapshot.replace_if_unchanged(_, _, written, _) {
+    if (old app).open is none { written == seen } else { sheet.is_clean_copy(seen, written) }
+  }
+
+  // What's on the screen afterward is what was written.
+  claim if succeeds {
+    any Snapshot.replace_if_unchanged(_, _, written, _) returned _ {
+      written == app.open_file().buffer.bytes()
+    }
+  }
+
   app.clean_open_test()
   file = app.open_file()
   path: Path = "{folder}/{file.name}"

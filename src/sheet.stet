@@ -52,14 +52,23 @@ pub fn Sheet.redo(edit self) {
 
 const byte_order_mark = "\u{feff}"
 
+// The spacing is clean, and each value that was seen is still on its line.
+pub spec fn is_clean_copy(seen: [u8], text: [u8]) -> Bool {
+  spacing.is_clean(text)
+    and spacing.keeps_values(seen.strip_prefix([0xef, 0xbb, 0xbf]) else seen, text)
+}
+
 // Mends the spacing, and drops blank lines from after the end of the test. No value changes.
 pub fn Sheet.clean(edit self) {
+  claim is_clean_copy(old @buffer.bytes(), @buffer.bytes())
+
   var text = spacing.cleaned(@buffer.bytes().strip_prefix(byte_order_mark) else @buffer.bytes())
   roles: List<Role> = if @knows_roles { @reading.roles() } else { [] }
   reading = checker.check(@format.value, text, roles)
   for _, line in reverse reading.lines {
-    if line.role is :line(_) or line.span.end > line.span.start { break }
-    text.truncate(line.span.start)
+    invariant is_clean_copy(@buffer.bytes(), text)
+
+    if line.role is :line(_) or not spacing.drop_empty_line(edit text) { break }
   }
 
   var buffer = copy @buffer

@@ -109,3 +109,23 @@ pub fn cleaned(text: [u8]) -> List<u8> {
   if text.last() is some(last) and last != '\n' { out.push('\n') }
   out
 }
+
+// Each value is on the line that it was on. Only blank lines at the end may have gone.
+pub spec fn keeps_values(before: [u8], after: [u8]) -> Bool {
+  (was, now) = (words_by_line(before), words_by_line(after))
+  now.size <= was.size and every row in 0..was.size {
+    if row < now.size { now[row] == was[row] } else { was[row].is_empty() }
+  }
+}
+
+// Drops the last line if it's empty, and returns whether it did.
+pub fn drop_empty_line(edit text: List<u8>) -> Bool {
+  claim words_by_line(old text) == words_by_line(text) + if result { [[]] } else { [] }
+  claim if is_clean(old text) { is_clean(text) }
+
+  if text != "\n".bytes and not text.ends_with("\n\n") { return false }
+  proof empty_line_has_no_words(text[..text.size - 1])
+  prove text == text[..text.size - 1] + ['\n']
+  text.truncate(text.size - 1)
+  true
+}

@@ -137,3 +137,17 @@ proof fn rows_and_lines(text: [u8]) {
       rows(text)[..rows(text).size - 1]
     }
 }
+
+proof fn empty_line_has_no_words(above: [u8]) {
+  require above.is_empty() or above[above.size - 1] == '\n'
+  claim words_by_line(above + ['\n']) == words_by_line(above) + [[]]
+
+  rows_and_lines(above)
+  rows_and_lines(above + ['\n'])
+  rows_around_break(above, [])
+  prove rows([]) == [[]]
+  if not above.is_empty() {
+    prove above == above[..above.size - 1] + ['\n'] + []
+    rows_around_break(above[..above.size - 1], [])
+  }
+}
