@@ -23,7 +23,40 @@ pub table NoAnswer | reason: Str {
 
 pub const name_letters = ascii_set_where(c => c is 'a'..='z' | 'A'..='Z' | '0'..='9' | '_')
 
+spec fn Operator.exact(self, left: Int, right: Int) -> Int? {
+  match self {
+    :plus => left + right
+    :minus => left - right
+    :times => left * right
+    :divide => number.quotient(left, right)
+    :power => number.power(left, right)
+    :smaller => min(left, right)
+    :larger => max(left, right)
+  }
+}
+
+// The latest value of each field. It's none if the field has no number so far.
+pub spec data Latest { by_field: List<Int?> }
+
+pub spec fn Latest.get(self, field: Int) -> Int? { try @by_field.get(field) }
+
+// What a formula with no `sum` comes to, in whole numbers of any size, if it has an answer.
+pub spec fn Formula.exact(self, latest: Latest) -> Int? {
+  match @term {
+    :constant(n) => n.value()
+    :variable(variable) => latest.get(variable.field)
+    :operation(operator, left, right) =>
+      operator.exact(try left.exact(latest), try right.exact(latest))
+  }
+}
+
 fn apply(operator: Operator, left: Number, right: Number) -> Number {
+  claim if succeeds {
+    operator.exact(left.value(), right.value()) == result.value()
+  }
+
+  claim if fails { operator.exact(left.value(), right.value()) is none }
+
   match operator {
     :plus => left.plus(right)
     :minus => left.minus(right)
@@ -36,6 +69,14 @@ fn apply(operator: Operator, left: Number, right: Number) -> Number {
 }
 
 pub fn Formula.evaluate(self, look_up: fn(Variable) -> Number?) -> Number {
+  claim every latest: Latest {
+    if every variable: Variable {
+      look_up(variable) returns n and n?.value() == latest.get(variable.field)
+    } {
+      if succeeds { @exact(latest) == result.value() } else { @exact(latest) is none }
+    }
+  }
+
   match @term {
     :constant(n) => n
     :variable(variable) => look_up(variable) else fail NoAnswer.unread_value

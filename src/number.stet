@@ -17,6 +17,12 @@ pub spec fn Number.value(self) -> Int {
   }
 }
 
+pub proof fn Number.equals_by_value(self, other: Number) {
+  claim (self == other) == (@value() == other.value())
+
+  if self is :large(a) and other is :large(b) { a.equals_by_value(b) }
+}
+
 fn from_integer(take n: Integer) -> Number {
   claim result.value() == n.value()
 
@@ -112,19 +118,41 @@ pub fn Number.times(self, other: Number) -> Number {
   from_integer(@to_integer().mul(other.to_integer()))
 }
 
+pub spec fn quotient(dividend: Int, divisor: Int) -> Int? {
+  if divisor == 0 { none } else { dividend.floor_div(divisor) }
+}
+
 // Rounds down. Returns none if the divisor is zero.
 pub fn Number.divided_by(self, divisor: Number) -> Number? {
+  claim result?.value() == quotient(@value(), divisor.value())
+
   from_integer((try @to_integer().div_rem_floor(divisor.to_integer())).quotient)
+}
+
+pub spec fn power(base: Int, exponent: Int) -> Int? {
+  is_too_large = base.abs() > 1 and big.bit_size(base.abs()) * exponent > max_power_bits
+  if exponent < 0 or is_too_large { none } else { big.power(base, exponent) }
+}
+
+proof fn small_powers_repeat(base: Int, exponent: Int) {
+  require -1 <= base <= 1, exponent > 0
+  decreases exponent
+  claim big.power(base, exponent) == if exponent % 2 == 1 { base } else { base * base }
+
+  if exponent > 1 { small_powers_repeat(base, exponent - 1) }
 }
 
 // Returns none if the exponent is negative, or the result is too large to work out.
 pub fn Number.to_the(self, exponent: Number) -> Number? {
+  claim result?.value() == power(@value(), exponent.value())
+
   if exponent.compare(:small(0)) < 0 { return none }
   base = @to_integer()
   bits = base.magnitude.bit_length()
 
   // The powers of -1, 0 and 1 repeat, so no exponent is too large for them.
   if bits <= 1 and exponent != :small(0) {
+    proof small_powers_repeat(@value(), exponent.value())
     return if exponent.to_integer().magnitude.is_odd() { self } else { @times(self) }
   }
 
