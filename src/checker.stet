@@ -8,6 +8,7 @@ import ./reading {
   Content, Counted, Group, Line, Pass, Problem, Reading, Role, Span, Value, excerpt,
 }
 import ./spacing
+import ./splitting { split_lines, split_words }
 
 type Walk {
   text: [u8],
@@ -47,29 +48,6 @@ fn walk(format: Format, text: [u8], roles: [Role]) -> Reading {
   state.read_steps(format, format.steps)
   state.report_extra_lines()
   take state.reading
-}
-
-fn split_lines(text: [u8]) -> List<Line> {
-  var lines = List<Line>(), start = 0
-  while start < text.size {
-    end = start + text[start..].find_or_end('\n')
-    lines.push(Line { span: Span { start, end } })
-    start = end + 1
-  }
-
-  lines
-}
-
-// Any gap separates values here, so that a stray space doesn't hide what they mean.
-fn split_words(text: [u8], line: Span) -> List<Span> {
-  var words = List<Span>(), at = line.start
-  while at < line.end {
-    start = at
-    while at < line.end and not spacing.is_gap(text[at]) { at += 1 }
-    if at > start { words.push(Span { start, end: at }) } else { at += 1 }
-  }
-
-  words
 }
 
 fn plural(count: Number) -> Str {

@@ -6,6 +6,12 @@ import ./number { Number }
 // Byte offsets in the test. An empty span marks a place where something is missing.
 pub data Span { start: Size, end: Size }
 
+pub spec fn Span.is_inside(self, text: [u8]) -> Bool { @start <= @end <= text.size }
+
+pub spec fn Span.of(self, text: [u8]) -> List<u8> {
+  if @is_inside(text) { text[@start..@end] } else { [] }
+}
+
 // `span` is the offender, and `related` has the values that it conflicts with.
 pub data Problem { span: Span, message: Text, related: List<Span> = [] }
 

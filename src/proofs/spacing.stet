@@ -1,7 +1,7 @@
 // How a text's lines and words change as it's put together.
 part of spacing
 
-pub proof fn words_around_gap(left: [u8], gap: u8, right: [u8]) {
+proof fn words_around_gap(left: [u8], gap: u8, right: [u8]) {
   require is_gap(gap)
   claim words(left + [gap] + right) == words(left) + words(right)
 
@@ -24,9 +24,25 @@ proof fn pieces_around_gap(left: [u8], gap: u8, right: [u8]) {
   }
 }
 
-pub proof fn one_word(word: [u8]) {
+proof fn one_word(word: [u8]) {
   require every byte in word { not is_gap(byte) }
   claim words(word) == if word.is_empty() { [] } else { [word] }
+}
+
+// `end` is where the line's first gap is, or its end.
+pub proof fn first_word(line: [u8], end: Int) {
+  require 0 <= end <= line.size, line.size > 0
+  require end == line.size or is_gap(line[end]), every at in 0..end { not is_gap(line[at]) }
+  claim words(line) == if end == 0 { words(line[1..]) } else { [line[..end]] + words(line[end..]) }
+
+  one_word([])
+  one_word(line[..end])
+  if end < line.size {
+    prove line == line[..end] + [line[end]] + line[end + 1..]
+    prove line[end..] == [] + [line[end]] + line[end + 1..]
+    words_around_gap(line[..end], line[end], line[end + 1..])
+    words_around_gap([], line[end], line[end + 1..])
+  }
 }
 
 // The words between each two line breaks. Unlike `lines`, this keeps the row after the last one.
