@@ -1,6 +1,9 @@
 // Walks a test and its format side by side.
+part proofs/checker
+
 import ./format { Alphabet, Field, Format, Promise, Range, Repeat, Step }
-import ./formula { Formula, NoAnswer }
+import ./formula { Formula, Latest, NoAnswer }
+import ./judge { Progress }
 import ./limits { End }
 import ./number { Number }
 import ./promises
@@ -21,6 +24,11 @@ type Walk {
   // it needn't be.
   has_stopped: Bool = false,
 }
+  claim splitting.are_lines_of(@text, @reading.lines), @next_line <= @reading.lines.size
+  claim @reading.breaches + Int(@has_stopped) <= @reading.problems.size
+  claim every method {
+    @text == old @text and @roles.size == old @roles.size and ((old self).fits() or not @fits())
+  }
 
 // A range, worked out for one place in the test. A bound is none if it has no answer.
 data Bounds { low: Number?, high: Number? }
@@ -28,6 +36,11 @@ data Bounds { low: Number?, high: Number? }
 // With no roles, this reads the test as a judge would, by its counts alone.
 pub fn check(format: Format, text: [u8], roles: [Role] = []) -> Reading {
   claim if result.is_valid() { spacing.is_clean(text) }
+
+  // A test is valid just if its spacing, lines, counts and ranges fit, and no promise is broken.
+  // - Whether a promise is broken is left to promises.stet.
+  claim if roles.is_empty() { result.has_only_breaches() == judge.fits(format, text) }
+  claim result.is_valid() == (result.has_only_breaches() and result.breaches == 0)
 
   var reading = walk(format, text, roles)
   for (at, flaw) in spacing.flaws(text) {
@@ -40,10 +53,16 @@ pub fn check(format: Format, text: [u8], roles: [Role] = []) -> Reading {
 }
 
 fn walk(format: Format, text: [u8], roles: [Role]) -> Reading {
+  claim result.breaches <= result.problems.size
+  claim if roles.is_empty() {
+    result.has_only_breaches() == judge.lines_fit(format, spacing.words_by_line(text))
+  }
+
   lines = split_lines(text)
   whole = Pass { parent: 0, label: "", number: 1, first_line: 0, end_line: lines.size }
   columns = List.filled(format.fields.size, List<Value>())
   var state = Walk { text, roles, reading: Reading { lines, passes: [whole], columns } }
+  prove state.latest() == Latest { by_field: format.fields.map(_ => none) }
   state.skip_strays()
   state.read_steps(format, format.steps)
   state.report_extra_lines()
@@ -64,9 +83,24 @@ fn Walk.here(self) -> Span {
   Span { start, end: start }
 }
 
+// A count or a bound can't use `sum`, so it needs only the latest values.
+fn Walk.answer(self, formula: Formula) -> Number {
+  claim if succeeds {
+    formula.exact(@latest()) == result.value()
+  } else {
+    formula.exact(@latest()) is none
+  }
+
+  formula.evaluate(variable => @reading.latest_number(variable.field))
+}
+
 fn Walk.evaluate(edit self, formula: Formula, place: Span) -> Number? {
-  @reading.evaluate(formula, @pass) catch e {
-    if e is not :unread_value {
+  claim result?.value() == formula.exact(@latest())
+  claim @fits() == ((old self).fits() and result is not none)
+
+  @answer(formula) catch e {
+    // An unread value has a problem of its own. If it ever hadn't, the test still mustn't pass.
+    if e is not :unread_value or @reading.has_only_breaches() {
       @report(place, "{formula.text} {e.reason}", @reading.sources(formula, @pass))
     }
 
@@ -75,7 +109,15 @@ fn Walk.evaluate(edit self, formula: Formula, place: Span) -> Number? {
 }
 
 fn Walk.read_steps(edit self, format: Format, steps: [Step]) {
-  for step in steps {
+  spec start = (old self).progress()
+  claim if @roles.is_empty() { @progress() == judge.after_steps(format, steps, start) }
+
+  for done, step in steps {
+    invariant if @roles.is_empty() {
+      @progress() == judge.after_steps(format, steps[..done], start)
+    }
+
+    prove steps[..done + 1][..done] == steps[..done]
     match step {
       :line(rule) => @read_line(format, rule)
       :repeat(repeat) => @read_repeat(format, repeat)
@@ -85,7 +127,11 @@ fn Walk.read_steps(edit self, format: Format, steps: [Step]) {
 }
 
 fn Walk.check_promise(edit self, promise: Promise) {
-  @reading.problems.append(promises.breaches(promise, @reading, @text, @pass))
+  claim @progress() == (old self).progress()
+
+  breaches = promises.breaches(promise, @reading, @text, @pass)
+  @reading.breaches += breaches.size
+  @reading.problems.append(breaches)
   if promises.is_tight(promise, @reading, @pass) {
     _ = @reading.reached.add(:promise(promise.number))
   }
@@ -98,11 +144,30 @@ fn Walk.next_role(self) -> Role? {
 }
 
 fn Walk.read_repeat(edit self, format: Format, repeat: Repeat) {
+  spec start = (old self).progress()
+  claim if @roles.is_empty() and start is some(before) {
+    @progress()
+      == if repeat.count.exact(before.latest) is some(count) {
+        judge.after_passes(format, repeat.body, count, before)
+      } else {
+        none
+      }
+  }
+
   declared = @evaluate(repeat.count, @here())
   (parent, first_line) = (@pass, @next_line)
   var found = 0
   @depth += 1
   while @has_another_pass(repeat, declared, found) {
+    invariant declared is not none or not @fits()
+    invariant if @roles.is_empty() and declared is some(count) {
+      found <= count.value() or found == 0
+    }
+
+    invariant if @roles.is_empty() and start is some(before) and declared is not none {
+      @progress() == judge.after_passes(format, repeat.body, found, before)
+    }
+
     found += 1
     pass = @reading.passes.size
     @pass = pass
@@ -116,6 +181,10 @@ fn Walk.read_repeat(edit self, format: Format, repeat: Repeat) {
 
     @read_steps(format, repeat.body)
     @reading.passes[pass].end_line = @next_line
+  }
+
+  proof if start is some(before) and declared is some(count) {
+    judge.stuck_passes_fail(format, repeat.body, found, count.value(), before)
   }
 
   @depth -= 1
@@ -161,6 +230,8 @@ fn Walk.note_group(
 }
 
 fn Walk.note_gap(edit self) {
+  proved require not @fits()
+
   @reading.gaps.push(@next_line)
   if @next_line == @reading.lines.size { @has_stopped = true }
 }
@@ -171,6 +242,8 @@ fn Walk.report_misfit(edit self, span: Span, take message: Text, take related: L
 }
 
 fn Walk.skip_strays(edit self) {
+  claim if @roles.is_empty() { identical(self, old self) }
+
   while @next_role() is some(:stray) {
     @reading.lines[@next_line].role = :stray
     @report_misfit(@reading.lines[@next_line].span, "no line belongs here")
@@ -187,30 +260,63 @@ fn Walk.report_extra_lines(edit self) {
 }
 
 fn Walk.read_line(edit self, format: Format, rule: Size) {
+  claim if @roles.is_empty() and (old self).progress() is some(before) {
+    @progress() == judge.after_line(format, rule, before)
+  }
+
   role = @next_role() else return @miss_line(format, rule)
   if role is :line(other) and other != rule { return @miss_line(format, rule) }
 
   line = @reading.lines[@next_line].span
   @reading.lines[@next_line] = Line { span: line, role: :line(rule), pass: @pass }
-  words = split_words(@text, line)
+  var words = split_words(@text, line)
   line_end = Span { start: line.end, end: line.end }
+
+  // An empty line is an empty word.
+  if words.is_empty() and format.is_one_word(rule) { words.push(line_end) }
+  prove if format.rules.get(rule) is some(found) {
+    words.map(word => word.of(@text))
+      == judge.with_empty_word(format, found.fields, spacing.words(line.of(@text)))
+  }
+
+  @read_fields(format, rule, words, line_end)
+  @next_line += 1
+  @skip_strays()
+}
+
+fn Walk.read_fields(edit self, format: Format, rule: Size, words: [Span], line_end: Span) {
+  require rule < format.rules.size
+  spec written = words.map(word => word.of(old @text))
+  spec judged = judge.after_fields(format, format.rules[rule].fields, written, (old self).latest())
+  claim if (old self).fits() { @outcome() == judged }
+
   fields = format.rules[rule].fields
-  var used = 0
-  for position, index in fields {
+  var used = 0, has_run_out = false
+  for done, index in fields {
+    invariant used <= words.size, not (has_run_out and @fits())
+    invariant if (old self).fits() {
+      judged
+        == if @fits() {
+          judge.after_fields(format, fields[done..], written[used..], @latest())
+        } else {
+          none
+        }
+    }
+
+    prove fields[done..][1..] == fields[done + 1..]
     field = format.fields[index]
     if field.count is some(count) {
+      prove written[used..] == words[used..].map(word => word.of(@text))
       @read_list(field, index, count, words[used..], line_end)
       used = words.size
     } else if words.get(used) is some(word) {
-      @read_value(field, index, word, @bounds(field.range, word))
+      prove written[used..][1..] == written[used + 1..]
+      @read_values(field, index, [word])
       @note_letters(field, index, word.end - word.start)
       used += 1
-    } else if field.alphabet is not none and fields.size == 1 {
-      // An empty line is an empty word.
-      @read_value(field, index, line_end, @bounds(field.range, line_end))
-      @note_letters(field, index, 0)
     } else {
-      if used == position { @report_misfit(line_end, "{field.name} is missing") }
+      if not has_run_out { @report_misfit(line_end, "{field.name} is missing") }
+      has_run_out = true
       @miss_value(index, line_end)
       @note_letters(field, index, 0)
     }
@@ -220,20 +326,19 @@ fn Walk.read_line(edit self, format: Format, rule: Size) {
     span = Span { start: words[used].start, end: words[words.size - 1].end }
     @report_misfit(span, "this line should have only {format.rule_text(rule)}")
   }
-
-  @next_line += 1
-  @skip_strays()
 }
 
 // A word's letters are counted only if it has to have an exact length.
 fn Walk.note_letters(edit self, field: Field, index: Size, found: Size) {
   if field.alphabet is not none and field.range is :exactly(length) {
-    declared = @reading.evaluate(length, @pass) catch _ { return }
+    declared = @answer(length) catch _ { return }
     @note_group(:items(index), @next_line, found, length, declared)
   }
 }
 
 fn Walk.miss_line(edit self, format: Format, rule: Size) {
+  claim not @fits()
+
   if not @has_stopped {
     @report_misfit(@here(), "the line with {format.rule_text(rule)} is missing")
     @note_gap()
@@ -255,6 +360,15 @@ fn Walk.read_list(
   words: [Span],
   line_end: Span,
 ) {
+  claim if (old self).outcome() is some(latest) {
+    @outcome()
+      == if count.exact(latest) == words.size {
+        judge.after_values(field, index, words.map(word => word.of(@text)), latest)
+      } else {
+        none
+      }
+  }
+
   declared = @evaluate(count, line_end)
   @note_group(:items(index), @next_line, words.size, count, declared)
   if declared is some(wanted) and wanted != :small(words.size) {
@@ -269,11 +383,37 @@ fn Walk.read_list(
     @report_misfit(Span { start, end: line_end.end }, message, @reading.sources(count, @pass))
   }
 
+  @read_values(field, index, words)
+}
+
+fn Walk.read_values(edit self, field: Field, index: Size, words: [Span]) {
+  spec latest = (old self).latest()
+  spec written = words.map(word => word.of(old @text))
+  claim if (old self).fits() {
+    @outcome() == judge.after_values(field, index, written, latest)
+  }
+
   bounds = @bounds(field.range, words.first() else return)
-  for word in words { @read_value(field, index, word, bounds) }
+  prove bounds.are_known() or not bounds.allow(field, written[0])
+  for done, word in words {
+    invariant @fits()
+      == ((old self).fits()
+        and bounds.are_known()
+        and every at in 0..done { bounds.allow(field, written[at]) })
+    invariant if @fits() {
+      @latest()
+        == if done == 0 { latest } else { judge.remember(field, index, written[done - 1], latest) }
+    }
+
+    prove written[done] == word.of(@text)
+    @read_value(field, index, word, bounds)
+  }
 }
 
 fn Walk.bounds(edit self, range: Range, place: Span) -> Bounds {
+  claim result.exact() == judge.bounds(range, @latest())
+  claim @fits() == ((old self).fits() and result.are_known())
+
   match range {
     :exactly(formula) => {
       only = @evaluate(formula, place)
@@ -284,6 +424,14 @@ fn Walk.bounds(edit self, range: Range, place: Span) -> Bounds {
 }
 
 fn Walk.read_value(edit self, field: Field, index: Size, span: Span, bounds: Bounds) {
+  claim if (old self).fits() and bounds.are_known() {
+    @fits() == bounds.allow(field, span.of(@text))
+  }
+
+  claim if @fits() {
+    @latest() == judge.remember(field, index, span.of(@text), (old self).latest())
+  }
+
   content = if field.alphabet is some(alphabet) {
     @read_word(field, alphabet, span, bounds)
   } else {
@@ -307,7 +455,8 @@ fn Walk.read_value(edit self, field: Field, index: Size, span: Span, bounds: Bou
 
 fn Walk.note_reached(edit self, field: Size, end: End, bound: Formula, n: Number) {
   for part, formula in limits.parts(bound, end) {
-    if @evaluate(formula, @here()) == n { _ = @reading.reached.add(:bound(field, end, part)) }
+    answer = @answer(formula) catch _ { continue }
+    if answer == n { _ = @reading.reached.add(:bound(field, end, part)) }
   }
 }
 

@@ -75,6 +75,11 @@ pub fn Range.text(self) -> Text {
   }
 }
 
+pub fn Format.is_one_word(self, rule: Size) -> Bool {
+  [index] = @rules[rule].fields else return false
+  @fields[index].alphabet is not none and @fields[index].count is none
+}
+
 // Returns the names on a line, as in "n m" or "a[n]".
 pub fn Format.rule_text(self, rule: Size) -> Text {
   names = @rules[rule].fields.map(index => {

@@ -60,6 +60,8 @@ pub data Reading {
   groups: List<Group> = [],
   // These are in the order of the text.
   problems: List<Problem> = [],
+  // How many of them are broken promises.
+  breaches: Size = 0,
   reached: Set<Limit> = Set(),
   // The lines that something is missing above.
   gaps: List<Size> = [],
@@ -82,6 +84,8 @@ pub fn Span.joined(self, other: Span) -> Span {
 
 pub fn Reading.is_valid(self) -> Bool { @problems.is_empty() }
 
+pub fn Reading.has_only_breaches(self) -> Bool { @problems.size == @breaches }
+
 pub fn Reading.verdict(self) -> Verdict {
   Verdict { problem_count: @problems.size, reached: @reached }
 }
@@ -93,6 +97,11 @@ pub fn Value.number(self) -> Number? {
 // Returns the last value of a field that begins at or before an offset.
 pub fn Reading.value_before(self, field: Size, offset: Size) -> read Value? {
   @columns[field].get(@columns[field].partition_point(value => value.span.start <= offset) - 1)
+}
+
+// Returns the last value of a field that has been read, if it's a number.
+pub fn Reading.latest_number(self, field: Size) -> Number? {
+  (try (try @columns.get(field)).last()).number()
 }
 
 // Returns a field's values from a pass that's still being read.
