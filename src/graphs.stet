@@ -4,25 +4,81 @@ import ./number { Number }
 import ./sequences { Clash }
 
 // The vertices are renumbered from 0 as they appear, since a test's own numbers may be huge.
-pub type Edges { ids: Map<Number, Size> = Map(), ends: List<(Size, Size)> = [] }
+pub type Edges {
+  ids: Map<Number, Size> = Map(),
+  ends: List<(Size, Size)> = [],
+  // The edges in the test's own numbers, which are what the claims below are about.
+  pub readonly added: ProofOnly<List<(Number, Number)>> = proof_only([]),
+}
+  claim every _, id in @ids { id < @ids.size }
+  claim every a, id in @ids {
+    every b, other in @ids { a == b or id != other }
+  }
+  claim every vertex: Number { @ids.has(vertex) == has_vertex(@added, vertex) }
+  claim @ends.size == @added.size and every at, (from, to) in @added {
+    @ids.get(from) == @ends[at].0 and @ids.get(to) == @ends[at].1
+  }
+  claim if @ends.first() is some((first, _)) { first == 0 } else { @ids.size == 0 }
+
+pub spec fn has_vertex(edges: [(Number, Number)], vertex: Number) -> Bool {
+  any (from, to) in edges { from == vertex or to == vertex }
+}
+
+pub spec fn is_same_edge(a: (Number, Number), b: (Number, Number)) -> Bool {
+  a == b or a == (b.1, b.0)
+}
+
+// Some path leads from `a` to `b`. It either does without the last edge, or takes it one way.
+pub spec fn are_joined(edges: [(Number, Number)], a: Number, b: Number) -> Bool {
+  (from, to) = edges.last() else return a == b
+  rest = edges[..edges.size - 1]
+  are_joined(rest, a, b)
+    or (are_joined(rest, a, from) and are_joined(rest, to, b))
+    or (are_joined(rest, a, to) and are_joined(rest, from, b))
+}
+
+// The sets are the parts that the first `count` edges make.
+spec fn Edges.has_parts(self, parts: UnionFind, count: Int) -> Bool {
+  0 <= count <= @added.size and every a, id in @ids {
+    every b, other in @ids {
+      (parts.smallest_in_set(id) == parts.smallest_in_set(other))
+        == are_joined(@added[..count], a, b)
+    }
+  }
+}
 
 pub fn Edges.new() -> Edges { Edges {} }
 
 pub fn Edges.add(edit self, from: Number, to: Number) {
-  from_id = @id_of(from)
-  to_id = @id_of(to)
+  claim @added == old @added + [(from, to)]
+
+  from_id = id_of(edit @ids, from)
+  to_id = id_of(edit @ids, to)
   @ends.push((from_id, to_id))
+  @added = proof_only(@added + [(from, to)])
 }
 
-fn Edges.id_of(edit self, vertex: Number) -> Size {
-  next = @ids.size
-  @ids.get_or_insert(vertex, next)
+fn id_of(edit ids: Map<Number, Size>, vertex: Number) -> Size {
+  next = ids.size
+  ids.get_or_insert(vertex, next)
 }
 
 // Returns each edge whose ends are already joined by the edges before it.
 pub fn Edges.closing_edges(self) -> List<Size> {
+  claim every index in result { index < @added.size }
+  claim every index, (from, to) in @added {
+    result.has(index) == are_joined(@added[..index], from, to)
+  }
+
   var parts = UnionFind.new(), closing = List<Size>()
   for index, (from, to) in @ends {
+    invariant @has_parts(parts, index)
+    invariant every found in closing { found < index }
+    invariant every at in 0..index {
+      closing.has(at) == are_joined(@added[..at], @added[at].0, @added[at].1)
+    }
+
+    prove @added[..index + 1][..index] == @added[..index]
     if not parts.union(from, to) { closing.push(index) }
   }
 
@@ -67,19 +123,69 @@ fn arcs_along(arcs: [(Size, Size)], path: [Int]) -> List<Size> {
 
 // Returns the first vertex of a range that no edge has.
 pub fn Edges.untouched_vertex(self, low: Number, high: Number) -> Number? {
+  claim if result is some(found) {
+    low.value() <= found.value() <= high.value() and not has_vertex(@added, found)
+  }
+
+  claim every other: Number {
+    if result is none and low.value() <= other.value() <= high.value() { has_vertex(@added, other) }
+  }
+
   var vertex = low
-  while @ids.has(vertex) { vertex = vertex.plus(:small(1)) }
+  while @ids.has(vertex) {
+    invariant low.value() <= vertex.value()
+    invariant every other: Number {
+      if low.value() <= other.value() < vertex.value() { @ids.has(other) }
+    }
+
+    prove every other: Number {
+      if other.value() == vertex.value() { other == vertex }
+    } by {
+      other.equals_by_value(vertex)
+    }
+
+    vertex = vertex.plus(:small(1))
+  }
+
   if vertex.compare(high) <= 0 { vertex } else { none }
 }
 
 // Returns the first edge that no path joins to edge 0.
 pub fn Edges.detached_edge(self) -> Size? {
+  claim if result is some(index) {
+    index < @added.size and not are_joined(@added, @added[0].0, @added[index].0)
+  }
+
+  claim if result is none {
+    every (from, _) in @added { are_joined(@added, @added[0].0, from) }
+  }
+
   var parts = UnionFind.new()
-  for (from, to) in @ends { _ = parts.union(from, to) }
-  @ends.find_where(((from, _)) => parts.find(from) != 0)
+  for index, (from, to) in @ends {
+    invariant @has_parts(parts, index), parts.smallest_in_set(0) == 0
+
+    prove @added[..index + 1][..index] == @added[..index]
+    _ = parts.union(from, to)
+  }
+
+  prove @added[..@ends.size] == @added
+  for index, (from, _) in @ends {
+    invariant every at in 0..@ends.size {
+      (parts.smallest_in_set(@ends[at].0) == 0) == are_joined(@added, @added[0].0, @added[at].0)
+    }
+
+    invariant every at in 0..index { are_joined(@added, @added[0].0, @added[at].0) }
+
+    if parts.find(from) != 0 { return index }
+  }
+
+  none
 }
 
 pub fn Edges.loops(self) -> List<Size> {
+  claim every index in result { index < @added.size }
+  claim every index, (from, to) in @added { result.has(index) == (from == to) }
+
   var found = List<Size>()
   for index, (from, to) in @ends {
     if from == to { found.push(index) }
@@ -90,5 +196,16 @@ pub fn Edges.loops(self) -> List<Size> {
 
 // Returns the edges that repeat an earlier one, in either direction.
 pub fn Edges.parallel_edges(self) -> List<Clash> {
+  claim every clash in result {
+    clash.earlier < clash.later < @added.size
+      and is_same_edge(@added[clash.earlier], @added[clash.later])
+  }
+
+  claim if result.is_empty() {
+    every later in 0..@added.size {
+      every earlier in 0..later { not is_same_edge(@added[earlier], @added[later]) }
+    }
+  }
+
   sequences.duplicates(@ends.map(((from, to)) => (min(from, to), max(from, to))))
 }

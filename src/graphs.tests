@@ -52,3 +52,37 @@ test "a detached edge has no path to the first" (list: List<Edge>) {
   expect built(list).detached_edge()
     == list.find_where(((from, _)) => not has_path(list, list[0].0, from))
 }
+
+test "the untouched vertex is the first in its range that no edge has" (list: List<Edge>) {
+  edges = built(list)
+  for low in -1..=5 {
+    for high in low - 1..=6 {
+      vertices = List.filled_by(high - low + 1, at => low + at)
+      first = vertices.first_where(
+        vertex => list.all(((from, to)) => Int(from) != vertex and Int(to) != vertex)
+      )
+      expect edges.untouched_vertex(:small(low), :small(high))
+        == first.map(vertex => Number.small(vertex))
+    }
+  }
+}
+
+test "the search for an untouched vertex goes past a machine word" {
+  largest = Number.small(Int.max_value())
+  var edges = Edges.new()
+  edges.add(largest.plus(:small(1)), largest)
+  expect edges.untouched_vertex(largest, largest.plus(:small(1))) is none
+  expect edges.untouched_vertex(largest, largest.plus(:small(9))) == largest.plus(:small(2))
+}
+
+test "each loop is found, and each repeated edge with its first appearance" (list: List<Edge>) {
+  var loops = List<Size>(), repeats = List<Clash>()
+  for later, (from, to) in list {
+    if from == to { loops.push(later) }
+    if list[..later].find_where(edge => edge == (from, to) or edge == (to, from)) is some(earlier) {
+      repeats.push(Clash { earlier, later })
+    }
+  }
+
+  expect built(list).loops() == loops and built(list).parallel_edges() == repeats
+}
