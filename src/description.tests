@@ -1,3 +1,5 @@
+import ./samples
+
 // Returns the message, after the rest of the line that it points at.
 fn mistake(text: Str) -> Text {
   _ = parse(text) catch e { return "{text[e.at..].cut('\n').0} <- {e.message}" }
@@ -63,4 +65,11 @@ test "a promise has to be about values that it can cover" {
   expect mistake("a[2]: 1\npromise a < 2") == "a < 2 <- a has many values here"
   expect mistake("a[2]: 1\nb: sum(a)") == "sum(a) <- only a promise can use sum"
   expect mistake("n: 1\npromise n") == " <- expected <, <=, =, !=, >= or >"
+}
+
+test "a made-up description is read with the fields that it was written with" (seed: u64) {
+  items = samples.new_description(seed)
+  read = parse(samples.described(items))
+  expect read.rules.map(rule => rule.fields.map(index => read.fields[index].name))
+    == samples.lines_in(items).map(line => line.map(field => field.name))
 }

@@ -1,4 +1,6 @@
+import random
 import ./description
+import ./samples
 
 const cases = """
   t: 1..9
@@ -197,4 +199,21 @@ test "cleaning mends the spacing and the end of a test, and keeps a blank line t
 test "cleaning ends a last line that has only a gap, since it may be an empty list" {
   expect cleaned(list, each("|0\n ", "|0\r\n\r")) == "|0\n\n"
   expect cleaned(list, "|1\n5\n ") == "|1\n5\n"
+}
+
+test "cleaning restores a test whose spacing was spoiled, with its empty lists and words" (
+  seed: u64,
+) {
+  items = samples.new_description(seed)
+  described = samples.described(items)
+  var rng = random.new(seed)
+  for _ in 0..5 {
+    text = samples.new_test(items, edit rng)
+    if not opened(described, "|{text}").reading.has_only_breaches() { continue }
+    spoiled = text
+      .replace(" ", samples.pick(edit rng, [" ", "\t", "  "]))
+      .replace("\n", samples.pick(edit rng, ["\n", "\r\n", " \n "]))
+    ending = samples.pick(edit rng, ["", "\n", " \n\n\t"])
+    expect cleaned(described, "|{spoiled}{ending}") == "|{text}"
+  }
 }
