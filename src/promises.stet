@@ -100,14 +100,16 @@ fn blame_latest(
   broken(promise, span, detail, spans)
 }
 
-// For a limit on a sum, returns the value that first takes the total past it.
+// For a limit on a sum, returns the value that first takes the total past it. If the limit is
+// negative, the total begins past it, and that's no value's fault.
 fn tipping_value(comparison: Comparison, limit: Number, reading: Reading, pass: Size) -> Span? {
   :variable(variable) = comparison.left.term else return none
   if not variable.is_sum or comparison.relation is not :below | :at_most { return none }
   var total = Number.small(0)
   for value in reading.values_in(variable.field, pass) {
+    was_allowed = comparison.relation.holds(total, limit)
     total = total.plus(try value.number())
-    if not comparison.relation.holds(total, limit) { return value.span }
+    if was_allowed and not comparison.relation.holds(total, limit) { return value.span }
   }
 
   none

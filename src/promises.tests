@@ -65,6 +65,12 @@ test "a limit on a sum points at the value that passes it" {
   expect marked(total, "5\nx\n9\n") == "5\n<x>\n9\nn should be a plain whole number, not x"
 }
 
+test "a sum that has to be negative isn't blamed on a value that lowers it" {
+  total = "a[3]: -9..9\npromise sum(a) <= -5"
+  expect marked(total, "-4 -4 9\n") == "(-4) (-4) <9>\nsum(a) <= -5: 1 <= -5 is false"
+  expect marked(total, "-2 -2 0\n").starts_with("(-2) (-2) <0>\n")
+}
+
 fn graph_format(promise: Str) -> Text {
   "n: 1..10^30, m: 0..9\nrepeat m \{\nu: 0..10^30, v: 0..10^30\n}\npromise {promise}"
 }
