@@ -5,7 +5,7 @@ import ./checker
 import ./description { Mistake }
 import ./format { Format }
 import ./limits { StatedLimit, Verdict }
-import ./reading { Problem, Span }
+import ./reading { Problem, Reading, Span }
 import ./sheet { Sheet }
 
 pub const needs_description = "Write and save the description first."
@@ -52,13 +52,13 @@ pub type App {
   pub readonly open: OpenTest? = none,
   pub notice: Text = "",
 }
-  // The mark beside a test is never out of date.
+  // The mark beside a test is never out of date, and nor are the limits that it reaches.
   claim if @judged is some(judged) {
     judged.verdicts.size == @tests.size and every at in 0..@tests.size {
-      (judged.verdicts[at].problem_count == 0)
-        == checker.check(judged.format.value, @tests[at].buffer.bytes()).is_valid()
+      is_fresh(judged.verdicts[at], judged.format.value, @tests[at].buffer.bytes())
     }
   }
+  claim if @judged is some(judged) { judged.limits == limits.stated(judged.format.value) }
   // The open test's problems are about that same text, under that same format.
   claim if @open is some(open) {
     open.index < @tests.size
@@ -66,6 +66,12 @@ pub type App {
       and @judged is some(judged)
       and identical(open.sheet.format, judged.format)
   }
+
+spec fn is_fresh(verdict: Verdict, format: Format, text: [u8]) -> Bool {
+  checked = checker.check(format, text)
+  (verdict.problem_count == 0) == checked.is_valid()
+    and (verdict.problem_count > 0 or identical(verdict.reached, checked.reached))
+}
 
 pub type Command =
   | move(Motion)
@@ -231,8 +237,33 @@ pub fn App.changed_files(self) -> List<File> {
   ([@description] + @tests).filter(file => file.is_changed)
 }
 
+spec fn reaches(checked: Reading, limit: limits.Limit) -> Bool {
+  checked.problems.is_empty() and checked.reached.has(limit)
+}
+
 // Returns each stated limit, and the first test that reaches it.
 pub fn App.coverage(self) -> List<(Text, Size?)> {
+  // A limit is shown as reached just if a fresh check finds a valid test that reaches it.
+  claim if @judged is some(judged) {
+    result.size == judged.limits.size and every at, stated in judged.limits {
+      result[at].0 == stated.text
+        and if result[at].1 is some(test) {
+          test < @tests.size
+            and reaches(
+              checker.check(judged.format.value, @tests[test].buffer.bytes()),
+              stated.limit,
+            )
+        } else {
+          every test in 0..@tests.size {
+            not reaches(
+              checker.check(judged.format.value, @tests[test].buffer.bytes()),
+              stated.limit,
+            )
+          }
+        }
+    }
+  }
+
   judged = @judged else return []
   judged.limits.map(stated => (stated.text, limits.first_to_reach(stated.limit, judged.verdicts)))
 }

@@ -16,6 +16,11 @@ pub type Sheet {
 }
   // How a text was typed has no bearing on whether it's valid.
   claim @reading.is_valid() == checker.check(@format.value, @buffer.bytes()).is_valid()
+  // Nor on the limits that it reaches.
+  claim if @reading.is_valid() {
+    identical(@reading.reached, checker.check(@format.value, @buffer.bytes()).reached)
+  }
+  claim every method { identical(@format, old @format) }
 
 pub fn Sheet.new(format: Frozen<Format>, take buffer: Buffer) -> Sheet {
   reading = checker.check(format.value, buffer.bytes())
