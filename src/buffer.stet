@@ -229,7 +229,24 @@ pub fn Change.is_only_a_move(self) -> Bool {
   @splice.start == @splice.end and @splice.added.is_empty()
 }
 
+spec fn applied_last_first(splices: [Splice], text: [u8]) -> List<u8> {
+  last = splices.last() else return text
+  applied_last_first(splices[..splices.size - 1], last.on(text))
+}
+
+// The text that one undo would bring back.
+pub spec fn Buffer.undone(self) -> List<u8> {
+  if @past.last() is some(revert) {
+    applied_last_first(revert.splices, @text.value)
+  } else {
+    @text.value
+  }
+}
+
 pub fn Buffer.apply(edit self, change: Change) {
+  claim @bytes() == change.splice.on((old self).bytes())
+  claim change.is_only_a_move() or @undone() == (old self).bytes()
+
   if not change.is_only_a_move() {
     @past.push(Frozen.of(@run(Revert { splices: [change.splice], caret: change.caret })))
     @future.clear()
@@ -241,6 +258,7 @@ pub fn Buffer.apply(edit self, change: Change) {
 // Adds to the last change, so that one undo takes both back. The caret stays with its text.
 pub fn Buffer.amend(edit self, splice: Splice) {
   require splice.end <= @caret
+  claim @bytes() == splice.on((old self).bytes()), @undone() == (old self).undone()
 
   caret = @caret + splice.added.size - (splice.end - splice.start)
   revert = @run(Revert { splices: [splice], caret })
@@ -248,6 +266,8 @@ pub fn Buffer.amend(edit self, splice: Splice) {
 }
 
 pub fn Buffer.undo(edit self) {
+  claim @bytes() == (old self).undone()
+
   revert = @past.pop() else return
   @future.push(Frozen.of(@run(revert.value)))
 }
@@ -259,8 +279,20 @@ pub fn Buffer.redo(edit self) {
 
 // Returns what takes it back.
 fn Buffer.run(edit self, revert: Revert) -> Revert {
+  claim @bytes() == applied_last_first(revert.splices, (old self).bytes())
+  claim (old self).bytes() == applied_last_first(result.splices, @bytes())
+  claim result.splices.size == revert.splices.size
+
   var text = copy @bytes(), inverse = Revert { splices: [], caret: @caret }
-  for _, splice in reverse revert.splices { inverse.splices.push(splice.apply(edit text)) }
+  for left, splice in reverse revert.splices {
+    invariant applied_last_first(revert.splices[..left], text)
+      == applied_last_first(revert.splices, @bytes())
+    invariant applied_last_first(inverse.splices, text) == @bytes()
+
+    prove revert.splices[..left + 1][..left] == revert.splices[..left]
+    inverse.splices.push(splice.apply(edit text))
+  }
+
   @row_starts = Frozen.of(find_rows(text))
   @text = Frozen.of(text)
   @place_caret(revert.caret)

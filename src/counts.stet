@@ -1,6 +1,6 @@
 // Decides what a new line is, and which counts an edit should change.
 import ./number
-import ./reading { Group, Reading, Role }
+import ./reading { Group, Reading, Role, Span }
 import ./splice { Splice }
 
 // Returns what a line could be if it were inserted above line `at`, the likeliest first. That's a
@@ -45,8 +45,35 @@ fn is_touched(group: Group, place: Place) -> Bool {
   }
 }
 
+// The splice replaces just the group's count, and that count was right.
+pub spec fn replaces_right_count(splice: Splice, group: Group) -> Bool {
+  group.source == Span { start: splice.start, end: splice.end }
+    and group.declared?.value() == group.found
+}
+
+// The edit has made the count wrong, and the splice moves it by as much as the group has grown.
+spec fn restores_count(splice: Splice, was: Group, now: Group, text: [u8]) -> Bool {
+  now.counted == was.counted
+    and now.first_line == was.first_line
+    and now.declared?.value() != now.found
+    and now.source is some(span)
+    and now.source == was.source
+    and splice.added == signed_decimal(number.written_value(span.of(text)) + now.found - was.found)
+}
+
+spec fn is_correction(splice: Splice, before: Reading, after: Reading, text: [u8]) -> Bool {
+  any was in before.groups {
+    replaces_right_count(splice, was)
+      and any now in after.groups { restores_count(splice, was, now, text) }
+  }
+}
+
 // Returns the splices that bring counts back in step, last first. `text` is what `after` read.
 pub fn corrections(before: Reading, after: Reading, text: [u8], place: Place) -> List<Splice> {
+  claim every splice in result {
+    is_correction(splice, before, after, text) and splice.end <= place.start
+  }
+
   var splices = List<Splice>()
   for was in before.groups.filter(group => is_touched(group, place)) {
     now = after.groups.first_where(

@@ -161,7 +161,11 @@ pub fn Number.to_the(self, exponent: Number) -> Number? {
   from_integer(base.pow(n))
 }
 
-pub fn Number.decimal(self) -> Text { @to_integer().decimal() }
+pub fn Number.decimal(self) -> Text {
+  claim result == signed_decimal(@value())
+
+  @to_integer().decimal()
+}
 
 // Returns the number for a message, where there's no room for a very long one.
 pub fn Number.brief(self) -> Text {

@@ -5,6 +5,7 @@ import ./counts { Place }
 import ./format { Format }
 import ./reading { Reading, Role }
 import ./spacing
+import ./splice { Splice }
 
 pub type Sheet {
   pub readonly format: Frozen<Format>,
@@ -44,6 +45,8 @@ pub fn Sheet.move(edit self, motion: Motion) { @buffer.move(motion) }
 pub fn Sheet.place_caret(edit self, at: Size) { @buffer.place_caret(at) }
 
 pub fn Sheet.undo(edit self) {
+  claim @buffer.bytes() == (old self).buffer.undone()
+
   var buffer = @buffer
   buffer.undo()
   self = Sheet.new(@format, buffer)
@@ -85,17 +88,42 @@ pub fn Sheet.clean(edit self) {
   }
 }
 
+// `edited` has what was typed, and then perhaps new values for some counts before it that were
+// right. One undo takes it all back.
+spec fn Sheet.allows(self, typed: Change, edited: Buffer) -> Bool {
+  (typed.is_only_a_move() or edited.undone() == @buffer.bytes()) and any recounts: List<Splice> {
+    edited.bytes() == applied(recounts, typed.splice.on(@buffer.bytes()))
+      and every splice in recounts {
+        splice.end <= typed.splice.start
+          and any group in @reading.groups { counts.replaces_right_count(splice, group) }
+      }
+  }
+}
+
+spec fn applied(splices: [Splice], text: [u8]) -> List<u8> {
+  last = splices.last() else return text
+  last.on(applied(splices[..splices.size - 1], text))
+}
+
 // Like the edits below, this returns the lines on which it changed a count.
 pub fn Sheet.press(edit self, typing: Typing) -> List<Size> {
+  claim (old self).allows((old self).buffer.change_for(typing), @buffer)
+
   @apply(@buffer.change_for(typing), [])
 }
 
 pub fn Sheet.remove_line(edit self) -> List<Size> {
+  spec lines = (old self).caret_pass() else (old self).caret_line()
+  claim (old self).allows((old self).buffer.line_removal(lines.0, lines.1), @buffer)
+
   (first, end) = @caret_pass() else @caret_line()
   @apply(@buffer.line_removal(first, end), [])
 }
 
 pub fn Sheet.copy_line(edit self) -> List<Size> {
+  spec lines = (old self).caret_pass() else (old self).caret_line()
+  claim (old self).allows((old self).buffer.line_copy(lines.0, lines.1), @buffer)
+
   if @caret_pass() is some((first, end)) {
     return @apply(@buffer.line_copy(first, end), @reading.lines[first..end].map(line => line.role))
   }
@@ -120,6 +148,12 @@ fn Sheet.caret_pass(self) -> (Size, Size)? {
 
 // `new_roles` is for the lines that the change adds. If it's empty, their place decides.
 fn Sheet.apply(edit self, change: Change, new_roles: [Role]) -> List<Size> {
+  claim (old self).allows(change, @buffer)
+
+  // No count changes without a notice.
+  claim if result.is_empty() { @buffer.bytes() == change.splice.on(old @buffer.bytes()) }
+
+  prove applied([], change.splice.on(@buffer.bytes())) == change.splice.on(@buffer.bytes())
   if change.is_only_a_move() {
     @place_caret(change.caret)
     return []
@@ -143,7 +177,15 @@ fn Sheet.apply(edit self, change: Change, new_roles: [Role]) -> List<Size> {
     return []
   }
 
-  for correction in corrections { buffer.amend(correction) }
+  for done, correction in corrections {
+    invariant buffer.bytes() == applied(corrections[..done], change.splice.on(@buffer.bytes()))
+    invariant buffer.undone() == @buffer.bytes()
+
+    prove corrections[..done + 1][..done] == corrections[..done]
+    buffer.amend(correction)
+  }
+
+  prove buffer.bytes() == applied(corrections, change.splice.on(@buffer.bytes()))
   self = Sheet.with_roles(@format, buffer, guided.roles())
   corrections.map(correction => plain.buffer.row_at(correction.start))
 }

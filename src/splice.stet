@@ -3,6 +3,10 @@
 // Replaces the bytes from `start` up to `end`.
 pub data Splice { start: Size, end: Size, added: List<u8> = [] } where start <= end
 
+pub spec fn Splice.on(self, text: [u8]) -> List<u8> {
+  if @end <= text.size { text[..@start] + @added + text[@end..] } else { text }
+}
+
 // Returns the splice that takes this one back.
 pub fn Splice.apply(self, edit text: List<u8>) -> Splice {
   require @end <= text.size
