@@ -9,11 +9,17 @@ import ./samples { Field, Formula, Item, Promise, Value }
 // A promise at one place in a test. It covers the values from `first`, where its pass began.
 pub data Pledge { promise: Promise, values: List<Value>, first: Size }
 
+pub type Counted = passes | values | letters
+
+// `parts` says where each pass, value or letter is. `count` is the value that should follow them.
+pub data Group { counted: Counted, parts: List<(Size, Size)>, count: Value? }
+
 pub data Model {
   text: Text,
   at: Size = 0,
   values: List<Value> = [],
   pledges: List<Pledge> = [],
+  groups: List<Group> = [],
   has_bad_value: Bool = false,
   // These are worded as the editor lists them.
   reached: Set<Text> = Set(),
@@ -37,7 +43,15 @@ fn Model.read_items(edit self, items: [Item]) {
   for item in items {
     match item {
       :line(fields) => @read_line(fields)
-      :repeat(count, body) => for _ in 0..@count(count) { @read_items(body) }
+      :repeat(count, body) => {
+        parts = List.filled_by(@count(count), _ => {
+          start = @at
+          @read_items(body)
+          (start, @at)
+        })
+
+        @note_group(:passes, parts, count)
+      }
       :promise(promise) => {
         @pledges.push(Pledge { promise, values: @values, first })
         if promise is :comparison(left, symbol, right) {
@@ -54,6 +68,17 @@ fn Model.count(self, formula: Formula) -> Int {
   Int(count)
 }
 
+fn Model.note_group(edit self, counted: Counted, take parts: List<(Size, Size)>, formula: Formula) {
+  follows = match formula {
+    :value(_) | :pair(_, "+", _) => true
+    :pair(left, "-", _) => not left.values_used(@values, 0).is_empty()
+    else => false
+  }
+
+  count: Value? = if follows { formula.values_used(@values, 0)[0] } else { none }
+  @groups.push(Group { counted, parts, count })
+}
+
 fn Model.skip(edit self, byte: u8) {
   if @text.get(@at) != byte { fail Unreadable {} }
   @at += 1
@@ -63,12 +88,26 @@ fn Model.read_line(edit self, fields: [Field]) {
   first = @values.size
   may_be_empty = fields is [only] and only.letters is not none and only.count is none
   for field in fields {
+    var parts = List<(Size, Size)>()
     for _ in 0..@count(field.count else :number(1)) {
       if @values.size > first { @skip(' ') }
       start = @at
       while @text.get(@at) is some(byte) and byte != ' ' and byte != '\n' { @at += 1 }
       if @at == start and not may_be_empty { fail Unreadable {} }
       @note_value(field, start)
+      parts.push((start, @at))
+    }
+
+    if field.count is some(count) {
+      @note_group(:values, parts, count)
+    } else if field.letters is not none and field.high is none {
+      (start, end) = parts[0]
+      if @count(field.low) != end - start { fail Unreadable {} }
+      @note_group(
+        :letters,
+        List.filled_by(end - start, at => (Size(start + at), Size(start + at + 1))),
+        field.low,
+      )
     }
   }
 

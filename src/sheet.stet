@@ -30,14 +30,22 @@ pub fn Sheet.new(format: Frozen<Format>, take buffer: Buffer) -> Sheet {
 }
 
 // Both have read the same text: `plain` by its counts alone, and `guided` by the roles that its
-// lines had. The roles are kept unless the counts make more sense of it.
-fn Sheet.or_with_roles(take plain: Sheet, take guided: Reading) -> Sheet {
+// lines had. The roles are kept unless the counts make more sense of it. But if a count has just
+// been changed to suit the roles, then without them it could be shown as wrong.
+fn Sheet.or_with_roles(
+  take plain: Sheet,
+  take guided: Reading,
+  is_recounted: Bool = false,
+) -> Sheet {
   if plain.reading.is_valid() or guided.is_valid() { return plain }
-  if plain.reading.misfits < guided.misfits { return plain }
-
-  // Where lines look alike, a wrong count can line up by chance.
-  if plain.knows_roles and plain.reading.problems.size <= guided.problems.size { return plain }
+  if not is_recounted and plain.reads_better_than(guided) { return plain }
   Sheet { ..plain, reading: Frozen.of(guided), knows_roles: true }
+}
+
+// Where lines look alike, a wrong count can line up by chance, so lining up isn't enough.
+fn Sheet.reads_better_than(self, guided: Reading) -> Bool {
+  @reading.misfits < guided.misfits
+    or (@knows_roles and @reading.problems.size <= guided.problems.size)
 }
 
 pub fn Sheet.move(edit self, motion: Motion) { @buffer.move(motion) }
@@ -186,14 +194,19 @@ fn Sheet.apply(edit self, change: Change, new_roles: [Role]) -> List<Size> {
   }
 
   prove buffer.bytes() == applied(corrections, change.splice.on(@buffer.bytes()))
-  self = Sheet.with_roles(@format, buffer, guided.roles())
+  self = Sheet.with_roles(@format, buffer, guided.roles(), is_recounted: true)
   corrections.map(correction => plain.buffer.row_at(correction.start))
 }
 
-fn Sheet.with_roles(format: Frozen<Format>, buffer: Buffer, roles: [Role]) -> Sheet {
+fn Sheet.with_roles(
+  format: Frozen<Format>,
+  buffer: Buffer,
+  roles: [Role],
+  is_recounted: Bool = false,
+) -> Sheet {
   plain = Sheet.new(format, buffer)
   if plain.knows_roles and plain.reading.roles() == roles { return plain }
-  Sheet.or_with_roles(plain, checker.check(format.value, buffer.bytes(), roles))
+  Sheet.or_with_roles(plain, checker.check(format.value, buffer.bytes(), roles), is_recounted)
 }
 
 // Most keys leave every count right and every line in its role, and then one reading is enough.

@@ -91,6 +91,14 @@ test "the first line of a case stands for the whole case" {
   expect typed(cases, "2\n|2 0\n1 2\n1 5\n", "C") == "3\n2 0\n1 2\n|2 0\n1 2\n1 5\n"
 }
 
+test "a count that has just followed isn't then marked as wrong" {
+  var sheet = opened("t: 1..9\nrepeat t \{\nx: 1..9\ny: 1..9\n}", "1\n5\n|6\n")
+  sheet.type_keys("KBC")
+  expect sheet.marked() == "2\n5\n|5\n"
+  expect sheet.reading.problems.map(problem => problem.message)
+    == ["the line with y is missing", "the line with y is missing"]
+}
+
 test "between two repeats, a new line joins the one that the caret is in" {
   two = "n: 0..9, m: 0..9\nrepeat n \{\nx: 1..9\n}\nrepeat m \{\ny: 1..9\n}"
   expect typed(two, "1 1\n5|\n6\n", "\n") == "2 1\n5\n|\n6\n"

@@ -1,0 +1,176 @@
+// Edits tests under made-up descriptions, and checks what the editor changes by itself.
+import random { Rng }
+import ./buffer { Buffer, Typing }
+import ./description
+import ./model { Model }
+import ./samples { Item, pick }
+import ./sheet { Sheet }
+
+fn opened(items: [Item], text: Str) -> Sheet {
+  Sheet.new(Frozen.of(description.parse(samples.described(items))), Buffer.new(copy text.bytes))
+}
+
+fn text_of(sheet: Sheet) -> Text { sheet.buffer.bytes().utf8_lossy() }
+
+// Doubles a pass, a value or a letter. Returns the text as it would be if no count followed.
+fn double(edit sheet: Sheet, counted: model.Counted, start: Size, end: Size) -> Text {
+  text = text_of(sheet)
+  added = "{if counted is :values { " " } else { "" }}{text[start..end]}"
+  if counted is :passes {
+    sheet.place_caret(start)
+    _ = sheet.copy_line()
+  } else {
+    sheet.place_caret(end)
+    for byte in added.bytes { _ = sheet.press(:insert([byte])) }
+  }
+
+  "{text[..end]}{added}{text[end..]}"
+}
+
+// Removes one, and returns the text in the same way.
+fn remove(edit sheet: Sheet, counted: model.Counted, start: Size, end: Size) -> Text {
+  text = text_of(sheet)
+  has_space_before = counted is :values and text.get(start - 1) == ' '
+  from = start - Int(has_space_before)
+  to = end + Int(counted is :values and not has_space_before and text[end] == ' ')
+  if counted is :passes {
+    sheet.place_caret(start)
+    _ = sheet.remove_line()
+  } else {
+    sheet.place_caret(to)
+    for _ in from..to { _ = sheet.press(:backspace) }
+  }
+
+  text[..from] + text[to..]
+}
+
+test "a count follows each pass, value and letter that comes or goes, and nothing else moves" (
+  seed: u64,
+) {
+  items = samples.new_description(seed)
+  var rng = random.new(seed)
+  var sheet = opened(items, samples.new_test(items, edit rng))
+  for _ in 0..10 {
+    before = text_of(sheet)
+    groups =
+      (model.read(items, before) else return).groups.filter(group => not group.parts.is_empty())
+    group = rng.choice(groups) else return
+    (start, end) = pick(edit rng, group.parts)
+
+    // Without its only letter, a word would give its place to the next value.
+    is_added = rng.below(2) == 0 or (group.counted is :letters and group.parts.size == 1)
+    typed = if is_added {
+      double(edit sheet, group.counted, start, end)
+    } else {
+      remove(edit sheet, group.counted, start, end)
+    }
+
+    wanted = if group.count is some(count) and count.number is some(n) {
+      "{typed[..count.start]}{if is_added { n + 1 } else { n - 1 }}{typed[count.end..]}"
+    } else {
+      typed
+    }
+
+    expect text_of(sheet) == wanted
+
+    // If the count has another use, or can't follow, go back and try something else.
+    if model.read(items, wanted) is none {
+      for _ in 0..if group.counted is :passes { 1 } else { (typed.size - before.size).abs() } {
+        sheet.undo()
+      }
+
+      expect text_of(sheet) == before
+    }
+  }
+}
+
+// Presses any key that edits. Returns the text that a plain editor would have then.
+fn press_any(edit sheet: Sheet, edit rng: Rng) -> Text {
+  var plain = copy sheet.buffer
+  row = plain.row_at(plain.caret)
+  if rng.below(4) > 0 {
+    typed = pick(edit rng, ["0", "1", "2", "a", "-", " ", " 1", "\n1", "1 1\n", "1\n0\n"])
+    key = pick(edit rng, [
+      Typing.insert(copy typed.bytes),
+      :insert(copy typed.bytes),
+      :line_break,
+      :backspace,
+      :delete,
+    ])
+    plain.apply(plain.change_for(key))
+    _ = sheet.press(key)
+  } else if rng.below(2) == 0 {
+    _ = sheet.remove_line()
+    plain.apply(plain.line_removal(row, row + plain.line_count() - sheet.buffer.line_count()))
+  } else {
+    _ = sheet.copy_line()
+    plain.apply(plain.line_copy(row, row + sheet.buffer.line_count() - plain.line_count()))
+  }
+
+  plain.bytes().utf8_lossy()
+}
+
+// Returns the place in each text of the values that differ. Nothing else may.
+fn differences(typed: Str, shown: Str) -> List<(Span, Span)> {
+  blanks = ascii_set(" \n")
+  expect typed.bytes.filter(byte => blanks.has(byte))
+    == shown.bytes.filter(byte => blanks.has(byte))
+  var found = List<(Span, Span)>(), a = 0, b = 0
+  while a <= typed.size {
+    was = Span { start: a, end: a + typed.bytes[a..].find_in_or_end(blanks) }
+    now = Span { start: b, end: b + shown.bytes[b..].find_in_or_end(blanks) }
+    if typed[a..was.end] != shown[b..now.end] { found.push((was, now)) }
+    (a, b) = (was.end + 1, now.end + 1)
+  }
+
+  found
+}
+
+fn number_at(text: Str, span: Span) -> Int {
+  text[span.start..span.end].to_int() else panic("a count is a number")
+}
+
+// A repeat with no passes isn't listed once the checker has stopped.
+fn size_now(sheet: Sheet, was: Group) -> Size {
+  sheet.reading.groups.first_where(
+    now => now.counted == was.counted and now.first_line == was.first_line
+  )?.found else 0
+}
+
+test "whatever is pressed, the editor changes only a count that was right, and keeps it right" (
+  seed: u64,
+) {
+  items = samples.new_description(seed)
+  var rng = random.new(seed)
+  var sheet = opened(items, if rng.below(8) == 0 { "" } else { samples.new_test(items, edit rng) })
+  for _ in 0..15 {
+    if rng.below(2) == 0 { sheet.place_caret(rng.below(sheet.buffer.bytes().size + 1)) }
+    before = copy sheet
+    typed = press_any(edit sheet, edit rng)
+    for (was, now) in differences(typed, text_of(sheet)) {
+      expect text_of(before).starts_with(typed[..was.end])
+      change = number_at(text_of(sheet), now) - number_at(typed, was)
+      expect before.reading.groups.any(group => {
+        group.source == was
+          and group.is_in_step()
+          and group.found + change == size_now(sheet, group)
+      })
+
+      // Where the model can read the test, it has to agree that this was a count.
+      if before.reading.is_lined_up() and model.read(items, text_of(before)) is some(read) {
+        expect read.groups.any(group => group.count?.start == was.start)
+      }
+    }
+
+    if typed == text_of(before) { continue }
+    var undone = copy sheet
+    undone.undo()
+    expect text_of(undone) == text_of(before)
+    if rng.below(3) == 0 {
+      sheet = undone
+    } else {
+      undone.redo()
+      expect text_of(undone) == text_of(sheet)
+    }
+  }
+}
