@@ -18,6 +18,7 @@ pub type File {
   pub readonly is_on_disk: Bool,
   pub readonly is_changed: Bool = false,
 }
+  claim @is_changed == (@buffer.text.value != @original.value)
 
 pub fn File.new(name: Str, take text: List<u8>, is_on_disk: Bool) -> File {
   buffer = Buffer.new(text)
@@ -233,7 +234,13 @@ pub fn App.mark_saved(edit self) {
   @adopt_description()
 }
 
+pub spec fn App.is_all_saved(self) -> Bool {
+  every file in [@description] + @tests { file.buffer.text.value == file.original.value }
+}
+
 pub fn App.changed_files(self) -> List<File> {
+  claim result.is_empty() == @is_all_saved()
+
   ([@description] + @tests).filter(file => file.is_changed)
 }
 

@@ -18,6 +18,8 @@ const max_list_rows = 16
 const help_text: Str = embed "help.txt"
 
 pub fn save(edit app: App, path: Path) -> Dialog? {
+  claim before folder.save(_, _, overwrite) { not overwrite }
+
   if app.open is none and app.mistake is not none {
     app.run(:next_problem)
     app.notice = "Not saved: the description has a mistake."
@@ -42,6 +44,8 @@ fn write(edit app: App, path: Path, overwrite: Bool = false) -> Dialog? {
 }
 
 pub fn quit(app: App) -> Dialog? {
+  claim before ui.quit() { app.is_all_saved() }
+
   if not app.changed_files().is_empty() { return :confirm(:discard) }
   ui.quit()
   none
@@ -131,6 +135,11 @@ fn help() -> Dialog? {
 }
 
 fn confirm(question: Question, edit app: App, path: Path) -> Dialog? {
+  claim before ui.quit() { question is :discard and last ask returned some(true) }
+  claim before folder.save(_, _, overwrite) {
+    last ask returned some(true) and overwrite == (question is :overwrite)
+  }
+
   name = app.open_file().name
   text = match question {
     :save_invalid => "{name} isn't valid. Save it anyway?"

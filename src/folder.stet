@@ -38,6 +38,19 @@ pub fn save(folder: Path, edit app: App, overwrite: Bool) {
     if (old app).open is none { written == seen } else { sheet.is_clean_copy(seen, written) }
   }
 
+  // Only the file that was opened or last saved is replaced, unless it's told to overwrite.
+  claim before Snapshot.replace_if_unchanged(expected, _, _, _) {
+    opened = (old app).open_file()
+    overwrite
+      or if opened.is_on_disk {
+        expected.bytes == opened.original.value
+      } else {
+        expected.bytes is none
+      }
+  }
+
+  claim before App.mark_saved(_) { Snapshot.replace_if_unchanged returned _ }
+
   // What's on the screen afterward is what was written.
   claim if succeeds {
     any Snapshot.replace_if_unchanged(_, _, written, _) returned _ {

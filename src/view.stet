@@ -4,6 +4,7 @@ import extra/tui { Run, Style }
 import ./app { App }
 import ./buffer { Buffer }
 import ./dialogs { Dialog }
+import ./folder
 import ./keys
 import ./naming { Naming }
 import ./pane { Marks, Scroll }
@@ -21,6 +22,11 @@ const muted = Style { dim: true }
 
 // This runs again after every key, so the app is changed only inside a handler.
 pub fn show(edit state: State, path: Path) {
+  // The listed functions have claims on when they ask first.
+  claim never uses ui.quit except [dialogs.quit, dialogs.confirm]
+  claim never uses folder.save except [dialogs.save, dialogs.confirm]
+  claim never uses files except [folder.save]
+
   named = caret_value(state.app)
   ui.with_size((columns, rows) => ui.row(height: :fill, () => {
     ui.panel(title(state.app), width: :fill, height: :fill, () => editor(edit state, named))
