@@ -74,6 +74,9 @@ pub fn corrections(before: Reading, after: Reading, text: [u8], place: Place) ->
     is_correction(splice, before, after, text) and splice.end <= place.start
   }
 
+  // So no count is changed twice, or moved by the change to another.
+  claim every at in 1..result.size { result[at].start < result[at - 1].start }
+
   var splices = List<Splice>()
   for was in before.groups.filter(group => is_touched(group, place)) {
     now = after.groups.first_where(

@@ -21,6 +21,15 @@ test "lines, lists, words and repeats are read" {
   expect read.steps is [:line(0), :repeat(Repeat { first_rule: 1, end_rule: 3, .. })]
 }
 
+test "a range of letters has both of its ends, and all between them" {
+  for first in u8('!')..=u8('~') {
+    for last in first..=u8('~') {
+      letters = parse("s: word [\\{Char(first)}-\\{Char(last)}] 1").fields[0].alphabet?.letters
+      expect letters == Set.of(List.filled_by(Int(last - first) + 1, at => u8(first + at)))
+    }
+  }
+}
+
 test "a name has to stand for one earlier number" {
   expect mistake("n: 1..m") == "m <- m isn't the name of an earlier value"
   expect mistake("n: 1..n") == "n <- n isn't the name of an earlier value"

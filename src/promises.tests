@@ -96,6 +96,11 @@ test "a graph in pieces is blamed on a vertex or an edge that's cut off" {
   expect marked(connected, "{"9".repeat(25)} 1\n1 2\n").ends_with("vertex 3 has no edge")
 }
 
+test "vertices that can't be worked out are a problem" {
+  expect marked(graph_format("connected u v on 1..1/m"), "1 0\n")
+    == "1 <0>\nconnected u v on 1..1/m: it divides by zero"
+}
+
 test "a simple graph has no loop, and no edge twice in either direction" {
   simple = graph_format("simple u v")
   expect marked(simple, "3 3\n1 2\n2 3\n3 1\n") == "valid"

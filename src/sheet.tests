@@ -137,6 +137,24 @@ test "pasted lines are counted as what they fit" {
   expect pasted(nested, "1\n0\n|", "1\n1 1\n0\n") == "3\n0\n1\n1 1\n0\n|"
 }
 
+test "a count that's more than a value and a constant doesn't follow" {
+  count = each("n*2", "2*n", "n + n", "3 - n", "2/n", "2^n", "max(n, 2)")
+  expect typed("n: 1..9\na[{count}]: 1..9", "1\n5 6|\n", " 7") == "1\n5 6 7|\n"
+}
+
+test "a test that's pasted whole with a wrong count is left to be mended by hand" {
+  var sheet = opened(weighted, "|")
+  _ = sheet.press(:insert(copy "1\n5\n2\n7\n".bytes))
+  sheet.place_caret(3)
+  sheet.type_keys(" 6")
+  expect sheet.marked() == "1\n5 6|\n2\n7\n"
+}
+
+test "one key can change two counts, even if the first loses a digit" {
+  rest = "1 0\n".repeat(8)
+  expect typed(cases, "10\n1 0\n2 0|\n1 2\n{rest}", "BBBB") == "9\n2 0|\n1 2\n{rest}"
+}
+
 test "one undo takes back an edit and its count" {
   expect typed(list, "9\n1 2 3 4 5 6 7 8 9 |\n", "1U") == "9\n1 2 3 4 5 6 7 8 9 |\n"
   expect typed(list, "9\n1 2 3 4 5 6 7 8 9 |\n", "1UR") == "10\n1 2 3 4 5 6 7 8 9 1|\n"
