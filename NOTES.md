@@ -5,6 +5,7 @@ SPEC.md is a brief, so these were decided here.
 - **May a test that breaks the rules be saved?** Yes, but only after a question, so that half-done work can be kept. It stays marked as invalid.
 - **Which tests can reach a limit?** Only valid ones, as they stand in the editor, saved or not.
 - **Are fractions needed?** A value is a whole number or a word. There are no decimal fractions, and no lines whose shape depends on a value, such as queries of several kinds.
+- **Can an empty word share a line?** No. It would need a stray space, so a word can be empty only if it's alone on its line, and not in a list.
 
 ## Rules that must always hold
 1. A test is marked valid only if every value, space and line break in it fits the description, and a test that fits is marked valid.
@@ -18,11 +19,12 @@ SPEC.md is a brief, so these were decided here.
 ## Other rules
 - A number has no plus sign and no leading zero, and isn't `-0`. An empty list or word is an empty line.
 - A formula that divides by zero, or has a negative exponent or a power of millions of digits, is a problem in the test that leads to it.
+- A sum that's too large is blamed on the first value that takes the total past its limit, if it's written as `sum(a) < …` or `sum(a) <= …` and some value does. Any other comparison is blamed on the last value that it uses.
 - A new line fills a place where one is missing, or else joins the innermost repeat there. To add a whole case, duplicate one or raise its count.
 - When one count has two uses, it follows the one that was edited, and the other is marked until it catches up.
 - If a test's counts are wrong when it's opened, pasted whole or reached by undo or redo, no count follows until they're all right. Until then, what looks like a count may not be one.
 - Saving also drops a byte order mark, and blank lines after the end of the test. Other blank lines are marked, not removed.
-- Each end of a range is a limit, and so is each part of a `min` or a `max` there, and each promise with `<`, `<=`, `>=` or `>`. `|s|` is a word's length.
+- Each end of a range is a limit, and so is each part of a `min` or a `max` there that uses a value, and each promise with `<`, `<=`, `>=` or `>`. `|s|` is a word's length.
 - A description takes effect when it's saved, and can't be saved with a mistake.
 - Files are read once, at the start. Saving over one that has changed since asks first.
 - If the editor is stopped by a signal or loses its terminal, each file's unsaved changes go to NAME.unsaved, or NAME.unsaved2 and so on if that's taken.

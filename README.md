@@ -59,25 +59,39 @@ was right before the edit. So you can also type a count first, and then fill in 
 
 ## What's proved
 
-- A word is accepted as a number just if it's plainly spelled, and it's then placed below, inside or
-  above its bounds exactly, at any size. Adding, subtracting, multiplying and comparing are exact.
-  Division, powers and working out each value's bounds from its formulas are only tested.
-- A test that's marked valid has no tab, carriage return or stray space, and its last line is ended.
-- The mark beside each test always agrees with a fresh check of its text under the description in
-  force, however that text was typed.
-- The searches behind `distinct`, `sorted` and `increasing` blame only items that really clash, and
-  find a clash if there is one. Gathering those items from the test is only tested.
-- The function that saves a test writes only clean spacing, and cleaning keeps all the other bytes
-  in order. That it never joins or splits values is only tested.
-- A limit is credited only to a test that has no problems. Noticing that a value is at a limit is
+Each proof starts from the description as the program has read it, and covers the calls that return.
+
+- **Valid tests.** For every description and text, the checker finds nothing wrong, apart from
+  promises, just if the spacing, lines, counts, ranges, letters and spelling of numbers all fit.
+  src/judge.stet says what fitting means. Numbers, counts and bounds are exact at any size. Whether
+  each promise is kept is only tested, though the searches below are proved.
+- **Marks.** The verdict that's kept for each test always agrees with a fresh check of its text
+  under the description in force, however that text was typed.
+- **Promises.** The searches for repeated values, values out of order, loops, repeated edges, edges
+  that close a cycle in a tree, and vertices and edges that are cut off each find only real
+  offenders, and find one if there is any. Gathering their items from the test, and turning their
+  answers into marks, are only tested. So are `acyclic`, tracing a cycle, and comparisons and sums.
+- **Counts.** Besides what you typed, an edit replaces only earlier values that the checker had
+  taken for counts that were right. Each moves by as much as the checker finds that what it counts
+  has grown or shrunk. One undo takes it all back. That the checker picks the right value as the
+  count, which repeat a new line joins, and that a count does follow when it should, are only tested.
+- **Saving.** A saved test has clean spacing, and the values that were in the editor, each whole and
+  on the same line. Apart from spacing, only a byte order mark and blank lines at the end can go.
+  What's in the editor afterward is what was written. That a blank line at the end stays if it's an
+  empty list or word is only tested.
+- **Limits.** A limit is listed as reached just if a fresh check finds a valid test that reaches it.
+  Listing a description's limits, and noticing that a value is at one, are only tested.
+- **Your work.** The editor chooses to quit only if every file's text is as it was opened or last
+  saved, or after a yes. Unless you say yes, a save asks to replace a file only if it still has that
+  text. Files are only listed, read, created or replaced. Keeping unsaved work after a signal is
   only tested.
-- The program reaches files only through calls that list, read, create or replace them.
 
 ## What's only tested
 
-That the checker walks a test's lines and counts correctly is tested against a validator written by
-hand, on every one-byte slip in some sample tests. The graph promises are tested against slow
-searches. Reading descriptions, naming values, updating counts, undo, the screen, and saving through
-races and power cuts have tests too.
+Verdicts, the values that each promise marks, the limits that are reached and the counts that follow
+an edit are compared with a slow model, on made-up descriptions with every kind of value and promise.
+The checker is also compared with a validator written by hand, on every one-byte slip in some sample
+tests, and each graph search with a slow one. Reading descriptions, naming values, redo, the screen,
+and saving through races and power cuts have tests too. Nothing proves that the program can't panic.
 
 The whole test is checked at each key. With 200,000 lines that takes from 0.1 to about 1 second.
