@@ -284,14 +284,7 @@ fn Buffer.run(edit self, revert: Revert) -> Revert {
   claim result.splices.size == revert.splices.size
 
   var text = copy @bytes(), inverse = Revert { splices: [], caret: @caret }
-  for left, splice in reverse revert.splices {
-    invariant applied_last_first(revert.splices[..left], text)
-      == applied_last_first(revert.splices, @bytes())
-    invariant applied_last_first(inverse.splices, text) == @bytes()
-
-    prove revert.splices[..left + 1][..left] == revert.splices[..left]
-    inverse.splices.push(splice.apply(edit text))
-  }
+  for splice in reverse revert.splices { inverse.splices.push(splice.apply(edit text)) }
 
   @row_starts = Frozen.of(find_rows(text))
   @text = Frozen.of(text)

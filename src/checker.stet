@@ -117,7 +117,6 @@ fn Walk.read_steps(edit self, format: Format, steps: [Step]) {
       @progress() == judge.after_steps(format, steps[..done], start)
     }
 
-    prove steps[..done + 1][..done] == steps[..done]
     match step {
       :line(rule) => @read_line(format, rule)
       :repeat(repeat) => @read_repeat(format, repeat)
@@ -274,10 +273,6 @@ fn Walk.read_line(edit self, format: Format, rule: Size) {
 
   // An empty line is an empty word.
   if words.is_empty() and format.is_one_word(rule) { words.push(line_end) }
-  prove if format.rules.get(rule) is some(found) {
-    words.map(word => word.of(@text))
-      == judge.with_empty_word(format, found.fields, spacing.words(line.of(@text)))
-  }
 
   @read_fields(format, rule, words, line_end)
   @next_line += 1
@@ -394,7 +389,6 @@ fn Walk.read_values(edit self, field: Field, index: Size, words: [Span]) {
   }
 
   bounds = @bounds(field.range, words.first() else return)
-  prove bounds.are_known() or not bounds.allow(field, written[0])
   for done, word in words {
     invariant @fits()
       == ((old self).fits()
@@ -405,7 +399,6 @@ fn Walk.read_values(edit self, field: Field, index: Size, words: [Span]) {
         == if done == 0 { latest } else { judge.remember(field, index, written[done - 1], latest) }
     }
 
-    prove written[done] == word.of(@text)
     @read_value(field, index, word, bounds)
   }
 }

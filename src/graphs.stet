@@ -78,7 +78,6 @@ pub fn Edges.closing_edges(self) -> List<Size> {
       closing.has(at) == are_joined(@added[..at], @added[at].0, @added[at].1)
     }
 
-    prove @added[..index + 1][..index] == @added[..index]
     if not parts.union(from, to) { closing.push(index) }
   }
 
@@ -133,7 +132,6 @@ pub fn Edges.untouched_vertex(self, low: Number, high: Number) -> Number? {
 
   var vertex = low
   while @ids.has(vertex) {
-    invariant low.value() <= vertex.value()
     invariant every other: Number {
       if low.value() <= other.value() < vertex.value() { @ids.has(other) }
     }
@@ -164,17 +162,13 @@ pub fn Edges.detached_edge(self) -> Size? {
   for index, (from, to) in @ends {
     invariant @has_parts(parts, index), parts.smallest_in_set(0) == 0
 
-    prove @added[..index + 1][..index] == @added[..index]
     _ = parts.union(from, to)
   }
 
-  prove @added[..@ends.size] == @added
   for index, (from, _) in @ends {
     invariant every at in 0..@ends.size {
       (parts.smallest_in_set(@ends[at].0) == 0) == are_joined(@added, @added[0].0, @added[at].0)
     }
-
-    invariant every at in 0..index { are_joined(@added, @added[0].0, @added[at].0) }
 
     if parts.find(from) != 0 { return index }
   }

@@ -185,11 +185,9 @@ fn Sheet.apply(edit self, change: Change, new_roles: [Role]) -> List<Size> {
     return []
   }
 
-  for done, correction in corrections {
-    invariant buffer.bytes() == applied(corrections[..done], change.splice.on(@buffer.bytes()))
+  for correction in corrections {
     invariant buffer.undone() == @buffer.bytes()
 
-    prove corrections[..done + 1][..done] == corrections[..done]
     buffer.amend(correction)
   }
 

@@ -82,6 +82,7 @@ pub fn cleaned(text: [u8]) -> List<u8> {
 
   var out = List<u8>(), is_after_gap = false
   for at, byte in text {
+    // What's written, followed by what's left to read, always has the text's own words.
     invariant rows(out + pending(is_after_gap) + text[at..]) == rows(text)
     invariant is_after_gap == (at > 0 and is_gap(text[at - 1]))
     invariant if not is_after_gap { out.last() == text[..at].last() }
@@ -89,7 +90,6 @@ pub fn cleaned(text: [u8]) -> List<u8> {
 
     proof if is_gap(byte) or byte == '\n' { gap_before_blank(out, text[at..]) }
     proof if out.is_empty() or out[out.size - 1] == '\n' { gap_at_line_start(out, text[at..]) }
-    prove out + text[at..] == out + [byte] + text[at + 1..]
     prove out + [' '] + text[at..] == out + [' '] + [byte] + text[at + 1..]
     if is_gap(byte) {
       proof rows_around_gap(out, byte, text[at + 1..])
@@ -125,7 +125,6 @@ pub fn drop_empty_line(edit text: List<u8>) -> Bool {
 
   if text != "\n".bytes and not text.ends_with("\n\n") { return false }
   proof empty_line_has_no_words(text[..text.size - 1])
-  prove text == text[..text.size - 1] + ['\n']
   text.truncate(text.size - 1)
   true
 }

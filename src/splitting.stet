@@ -16,11 +16,6 @@ pub fn split_lines(text: [u8]) -> List<Line> {
   while start < text.size {
     spec parts = text.parts('\n')
 
-    invariant lines.size <= parts.size and start <= text.size + 1
-    invariant every row in 0..lines.size {
-      lines[row].span.is_inside(text) and lines[row].span.of(text) == parts[row]
-    }
-
     invariant if start <= text.size {
       parts[lines.size..] == text[start..].parts('\n') and (start == 0 or text[start - 1] == '\n')
     } else {
@@ -42,7 +37,6 @@ pub fn split_words(text: [u8], line: Span) -> List<Span> {
 
   var words = List<Span>(), at = line.start
   while at < line.end {
-    invariant line.start <= at <= line.end
     invariant words.map(word => word.of(text)) + spacing.words(text[at..line.end])
       == spacing.words(line.of(text))
 

@@ -16,10 +16,8 @@ proof fn pieces_around_gap(left: [u8], gap: u8, right: [u8]) {
   whole = left + [gap] + right
   if left.find_where(byte => is_gap(byte)) is some(at) {
     prove whole.find_where(byte => is_gap(byte)) == at
-    prove whole[at + 1..] == left[at + 1..] + [gap] + right
     pieces_around_gap(left[at + 1..], gap, right)
   } else {
-    prove whole.find_where(byte => is_gap(byte)) == left.size
     prove whole[left.size + 1..] == right
   }
 }
@@ -35,11 +33,8 @@ pub proof fn first_word(line: [u8], end: Int) {
   require end == line.size or is_gap(line[end]), every at in 0..end { not is_gap(line[at]) }
   claim words(line) == if end == 0 { words(line[1..]) } else { [line[..end]] + words(line[end..]) }
 
-  one_word([])
   one_word(line[..end])
   if end < line.size {
-    prove line == line[..end] + [line[end]] + line[end + 1..]
-    prove line[end..] == [] + [line[end]] + line[end + 1..]
     words_around_gap(line[..end], line[end], line[end + 1..])
     words_around_gap([], line[end], line[end + 1..])
   }
@@ -50,8 +45,6 @@ spec fn rows(text: [u8]) -> List<List<List<u8>>> { text.parts('\n').map(line => 
 
 proof fn rows_around_break(above: [u8], below: [u8]) {
   claim rows(above + ['\n'] + below) == rows(above) + rows(below)
-
-  parts_join(above, '\n', below)
 }
 
 // Cleaning may drop or change a gap, or add one beside another or at the end of a line.
@@ -78,10 +71,8 @@ proof fn parts_glued(left: [u8], right: [u8]) {
   end = left.find_or_end('\n')
   if end < left.size {
     prove left + right == left[..end] + ['\n'] + (left[end + 1..] + right)
-    parts_join(left[..end], '\n', left[end + 1..] + right)
     parts_glued(left[end + 1..], right)
   } else {
-    parts_one(left, '\n')
     prove (left + right).find_or_end('\n') == left.size + right.find_or_end('\n')
   }
 }
@@ -93,13 +84,9 @@ proof fn gap_at_line_start(left: [u8], right: [u8]) {
   prove rows([]) == [[]]
 
   rows_around_gap([], ' ', right)
-  prove rows([' '] + right) == rows(right)
   if not left.is_empty() {
     above = left[..left.size - 1]
-    prove left + [' '] + right == above + ['\n'] + ([' '] + right)
-    prove left + right == above + ['\n'] + right
     rows_around_break(above, [' '] + right)
-    rows_around_break(above, right)
   }
 }
 
@@ -112,11 +99,7 @@ proof fn gap_before_blank(left: [u8], right: [u8]) {
   rows_around_gap(left, ' ', right)
   if right.first() is some(next) {
     prove right == [] + [next] + right[1..]
-    prove left + right == left + [next] + right[1..]
-    if next == '\n' {
-      rows_around_break([], right[1..])
-      rows_around_break(left, right[1..])
-    } else {
+    if next != '\n' {
       rows_around_gap([], next, right[1..])
       rows_around_gap(left, next, right[1..])
     }
@@ -137,33 +120,11 @@ proof fn ending_keeps_words(text: [u8], out: [u8]) {
   } else {
     true
   }
-
-  rows_and_lines(text)
-  rows_and_lines(out)
-  rows_and_lines(out + ['\n'])
-  rows_around_break(out, [])
-  prove rows([]) == [[]]
-}
-
-proof fn rows_and_lines(text: [u8]) {
-  claim words_by_line(text)
-    == if text.last() is some(last) and last != '\n' {
-      rows(text)
-    } else {
-      rows(text)[..rows(text).size - 1]
-    }
 }
 
 proof fn empty_line_has_no_words(above: [u8]) {
   require above.is_empty() or above[above.size - 1] == '\n'
   claim words_by_line(above + ['\n']) == words_by_line(above) + [[]]
 
-  rows_and_lines(above)
-  rows_and_lines(above + ['\n'])
-  rows_around_break(above, [])
   prove rows([]) == [[]]
-  if not above.is_empty() {
-    prove above == above[..above.size - 1] + ['\n'] + []
-    rows_around_break(above[..above.size - 1], [])
-  }
 }
