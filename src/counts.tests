@@ -73,8 +73,9 @@ test "a count follows each pass, value and letter that comes or goes, and nothin
 
     expect text_of(sheet) == wanted
 
-    // If the count has another use, or can't follow, go back and try something else.
-    if model.read(items, wanted) is none {
+    // If the count has another use, or can't follow, go back and try something else. The model may
+    // be able to read such a test by chance, but with other roles than those on the screen.
+    if model.read(items, wanted) is none or not sheet.reading.is_lined_up() {
       for _ in 0..if group.counted is :passes { 1 } else { (typed.size - before.size).abs() } {
         sheet.undo()
       }

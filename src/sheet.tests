@@ -142,6 +142,14 @@ test "a count that's more than a value and a constant doesn't follow" {
   expect typed("n: 1..9\na[{count}]: 1..9", "1\n5 6|\n", " 7") == "1\n5 6 7|\n"
 }
 
+test "lines keep their roles when a count can't follow, though they'd line up another way" {
+  var sheet = opened("repeat 1 \{\nx: 1..9\n}\nn: 1\nrepeat n \{\ny: 7..9\n}", "|2\n1\n7\n")
+  sheet.type_keys("C")
+  expect checker.check(sheet.format.value, sheet.buffer.bytes()).is_lined_up()
+  expect sheet.reading.problems.map(problem => problem.message)
+    == ["item should appear 1 time, not 2"]
+}
+
 test "a test that's pasted whole with a wrong count is left to be mended by hand" {
   var sheet = opened(weighted, "|")
   _ = sheet.press(:insert(copy "1\n5\n2\n7\n".bytes))
