@@ -72,9 +72,10 @@ Each proof starts from the description as the program has read it, and covers th
   offenders, and find one if there is any. Gathering their items from the test, and turning their
   answers into marks, are only tested. So are `acyclic`, tracing a cycle, and comparisons and sums.
 - **Counts.** Besides what you typed, an edit replaces only earlier values that the checker had
-  taken for counts that were right. Each moves by as much as the checker finds that what it counts
-  has grown or shrunk. One undo takes it all back. That the checker picks the right value as the
-  count, which repeat a new line joins, and that a count does follow when it should, are only tested.
+  taken for counts that were right, and one undo takes it all back. The function that works out the
+  new counts moves each by just as much as the checker finds that its items have. What each key
+  types, that the checker picks the right value as the count, which repeat a new line joins, and
+  that a count does follow when it should, are only tested.
 - **Saving.** A saved test has clean spacing, and the values that were in the editor, each whole and
   on the same line. Apart from spacing, only a byte order mark and blank lines at the end can go.
   What's in the editor afterward is what was written. That a blank line at the end stays if it's an
