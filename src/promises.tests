@@ -113,3 +113,16 @@ test "an acyclic graph's edges have directions" {
   expect marked(acyclic, "3 3\n1 2\n2 3\n1 3\n") == "valid"
   expect marked(acyclic, "3 3\n2 3\n1 2\n3 1\n").starts_with("3 3\n(2 3)\n(1 2)\n<3 1>\n")
 }
+
+test "a misspelled count doesn't make the lines after it look missing" {
+  expect marked(graph_format("connected u v on 1..n"), "3 02\n1 2\n2 3\n")
+    == "3 <02>\n1 2\n2 3\nm should be a plain whole number, not 02"
+  expect marked(graph_format("sum(u) = n"), "3 x\n1 2\n2 3\n")
+    == "3 <x>\n1 2\n2 3\nm should be a plain whole number, not x"
+}
+
+test "a misspelled value isn't blamed for another's division by zero" {
+  promise = each("10/a <= b", "b >= 10/a", "connected a a on 1/a..b")
+  expect marked("a: 0..9, b: 0..9\npromise {promise}", "0 x\n")
+    == "0 <x>\nb should be a plain whole number, not x"
+}
