@@ -11,9 +11,13 @@ fn span_of(values: [Value]) -> Span {
   Span { start: in_order[0].start, end: in_order[in_order.size - 1].end }
 }
 
+fn is_about(problem: Problem, promise: samples.Promise) -> Bool {
+  problem.message.starts_with("{promise.text()}: ")
+}
+
 // Returns whether the problem points at values that break this promise, and at their partners.
 fn is_fair(problem: Problem, pledge: Pledge) -> Bool {
-  problem.message.starts_with("{pledge.promise.text()}: ") and match pledge.promise {
+  is_about(problem, pledge.promise) and match pledge.promise {
     :distinct(names) => is_clash(problem, pledge.rows(names), (earlier, later) => {
       earlier.map(value => value.text) == later.map(value => value.text)
     })
@@ -187,6 +191,29 @@ fn check_marks(items: [Item], texts: [Text]) {
 test "a promise marks only values that break it, and leaves no offender out" (seed: u64) {
   items = samples.new_description(seed)
   check_marks(items, model.trial_texts(items, seed))
+}
+
+// The model can't read on past a misspelled count, so it's asked about the test as it was.
+test "misspelling a number breaks no promise, and no promise is blamed on it" (seed: u64) {
+  items = samples.new_description(seed)
+  format = description.parse(samples.described(items))
+  var rng = random.new(seed)
+  text = samples.new_test(items, edit rng)
+  read = model.read(items, text) else return
+  if read.has_bad_value { return }
+  kept = read.pledges.map(pledge => pledge.promise).filter(promise => {
+    read.pledges.all(pledge => pledge.promise.text() != promise.text() or pledge.is_kept())
+  })
+
+  for value in read.values.filter(value => value.number is not none) {
+    misspelled = "{text[..value.start]}?{text[value.start + 1..]}"
+    for problem in checker.check(format, misspelled).problems {
+      expect not kept.any(promise => is_about(problem, promise))
+      if read.pledges.any(pledge => is_about(problem, pledge.promise)) {
+        expect problem.span != span_of([value])
+      }
+    }
+  }
 }
 
 // Misspelled values are skipped, which mustn't move the marks on those after them.
