@@ -26,6 +26,8 @@ type Walk {
 }
   claim splitting.are_lines_of(@text, @reading.lines), @next_line <= @reading.lines.size
   claim @reading.breaches + Int(@has_stopped) <= @reading.problems.size
+  // So a promise is skipped only in a test that has some other problem.
+  claim @has_stopped or not @reading.is_cut_short
   claim every method {
     @text == old @text and @roles.size == old @roles.size and ((old self).fits() or not @fits())
   }
@@ -128,6 +130,9 @@ fn Walk.read_steps(edit self, format: Format, steps: [Step]) {
 fn Walk.check_promise(edit self, promise: Promise) {
   claim @progress() == (old self).progress()
 
+  // The lines that weren't read may be the ones that keep it.
+  if @reading.is_cut_short { return }
+
   breaches = promises.breaches(promise, @reading, @text, @pass)
   @reading.breaches += breaches.size
   @reading.problems.append(breaches)
@@ -191,7 +196,11 @@ fn Walk.read_repeat(edit self, format: Format, repeat: Repeat) {
   if @has_stopped and found == 0 { return }
   @note_group(:passes(repeat.first_rule, @depth), first_line, found, repeat.count, declared)
   wanted = declared else {
-    if @next_role() is not some(:line(_)) { @has_stopped = true }
+    if @next_role() is not some(:line(_)) {
+      @has_stopped = true
+      @reading.is_cut_short = @next_line < @reading.lines.size
+    }
+
     return
   }
 

@@ -26,8 +26,10 @@ pub fn breaches(promise: Promise, reading: Reading, text: [u8], pass: Size) -> L
 // Returns whether the promise is an inequality that holds with nothing to spare.
 pub fn is_tight(promise: Promise, reading: Reading, pass: Size) -> Bool {
   :comparison(comparison) = promise.kind else return false
-  left = reading.evaluate(comparison.left, pass) catch _ { return false }
-  right = reading.evaluate(comparison.right, pass) catch _ { return false }
+  (left, right) = reading.evaluate_both(comparison.left, comparison.right, pass) catch _ {
+    return false
+  }
+
   limits.is_tight(comparison.relation, left, right)
 }
 
@@ -72,10 +74,7 @@ fn failed_comparison(
   reading: Reading,
   pass: Size,
 ) -> List<Problem> {
-  (left, right) = (
-    reading.evaluate(comparison.left, pass),
-    reading.evaluate(comparison.right, pass),
-  ) catch e {
+  (left, right) = reading.evaluate_both(comparison.left, comparison.right, pass) catch e {
     if e is :unread_value { return [] }
     return [blame_latest(promise, "it {e.reason}", comparison, reading, pass)]
   }
@@ -181,10 +180,7 @@ fn unconnected(
 ) -> List<Problem> {
   sources = reading.sources(vertices.low, pass) + reading.sources(vertices.high, pass)
   count_span = sources.last() else reading.start_of(pass)
-  (low, high) = (
-    reading.evaluate(vertices.low, pass),
-    reading.evaluate(vertices.high, pass),
-  ) catch e {
+  (low, high) = reading.evaluate_both(vertices.low, vertices.high, pass) catch e {
     return if e is :unread_value { [] } else { [broken(promise, count_span, "it {e.reason}", [])] }
   }
 

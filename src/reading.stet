@@ -1,5 +1,5 @@
 // What the checker found in a test: what each line and value is, and what's wrong.
-import ./formula { Formula, Variable }
+import ./formula { Formula, NoAnswer, Variable }
 import ./limits { Limit, Verdict }
 import ./number { Number }
 
@@ -67,6 +67,8 @@ pub data Reading {
   gaps: List<Size> = [],
   // How many lines are missing, have no place, or have the wrong number of values.
   misfits: Size = 0,
+  // A count couldn't be read, so nothing is known about the lines that were left.
+  is_cut_short: Bool = false,
 }
 
 pub fn Reading.roles(self) -> List<Role> { @lines.map(line => line.role) }
@@ -119,12 +121,28 @@ fn Reading.values_of(self, variable: Variable, pass: Size) -> [Value] {
 }
 
 // Works out a formula from what has been read so far.
-pub fn Reading.evaluate(self, formula: Formula, pass: Size) -> Number {
+fn Reading.evaluate(self, formula: Formula, pass: Size) -> Number {
   formula.evaluate(variable => {
     var total = Number.small(0)
     for value in @values_of(variable, pass) { total = total.plus(try value.number()) }
     total
   })
+}
+
+// Works out two formulas. If either uses an unread value, that's the failure, whatever else is
+// wrong with them.
+pub fn Reading.evaluate_both(
+  self,
+  first: Formula,
+  second: Formula,
+  pass: Size,
+) -> (Number, Number) {
+  (@evaluate(first, pass), @evaluate(second, pass)) catch e {
+    uses_unread = (first.variables() + second.variables()).any(
+      variable => @values_of(variable, pass).any(value => value.content is :unread)
+    )
+    fail if uses_unread { NoAnswer.unread_value } else { e }
+  }
 }
 
 // Returns where the values are that `evaluate` uses.
