@@ -235,6 +235,10 @@ test "cleaning ends a last line that has only a gap, since it may be an empty li
   expect cleaned(list, "|1\n5\n ") == "|1\n5\n"
 }
 
+test "cleaning keeps an empty list that comes after a misspelled count" {
+  expect cleaned("t: 1..9\nrepeat t \{\n{list}\n}", "|01\n0\n\n") == "|01\n0\n\n"
+}
+
 test "cleaning restores a test whose spacing was spoiled, with its empty lists and words" (
   seed: u64,
 ) {
