@@ -1,5 +1,6 @@
 import random
 import ./description
+import ./model
 import ./samples
 
 const cases = """
@@ -253,5 +254,22 @@ test "cleaning restores a test whose spacing was spoiled, with its empty lists a
       .replace("\n", samples.pick(edit rng, ["\n", "\r\n", " \n "]))
     ending = samples.pick(edit rng, ["", "\n", " \n\n\t"])
     expect cleaned(described, "|{spoiled}{ending}") == "|{text}"
+  }
+}
+
+test "cleaning takes nothing from a test whose only fault is a misspelled value" (seed: u64) {
+  var items = samples.new_description(seed), rng = random.new(seed)
+
+  // Few tests end in a blank line by chance.
+  items.push(:line([
+    samples.Field { name: "last", count: :number(0), low: :number(1), high: none },
+  ]))
+  described = samples.described(items)
+  text = samples.new_test(items, edit rng)
+  for value in (model.read(items, text) else return).values.filter(
+    value => value.number is not none
+  ) {
+    misspelled = "|{text[..value.start]}?{text[value.start + 1..]}"
+    expect cleaned(described, misspelled) == misspelled
   }
 }
