@@ -24,7 +24,7 @@ SPEC.md is a brief, so these were decided here.
 - A new line fills a place where one is missing, or else joins the innermost repeat there. To add a whole case, duplicate one or raise its count.
 - When one count has two uses, it follows the one that was edited, and the other is marked until it catches up.
 - If a test's counts are wrong when it's opened, pasted whole or reached by undo or redo, no count follows until they're all right. Until then, what looks like a count may not be one.
-- Saving also drops a byte order mark, and blank lines after the end of the test. Other blank lines are marked, not removed.
+- Saving also drops a byte order mark, and blank lines after the end of the test, if the counts can be read to say where that is. Other blank lines are marked, not removed.
 - Each end of a range is a limit, and so is each part of a `min` or a `max` there that uses a value, and each promise with `<`, `<=`, `>=` or `>`. `|s|` is a word's length.
 - A description takes effect when it's saved, and can't be saved with a mistake.
 - Files are read once, at the start. Saving over one that has changed since asks first.

@@ -84,7 +84,8 @@ pub fn Sheet.clean(edit self) {
   for _, line in reverse reading.lines {
     invariant is_clean_copy(@buffer.bytes(), text)
 
-    if line.role is :line(_) or not spacing.drop_empty_line(edit text) { break }
+    is_after_end = line.role is not :line(_) and not reading.is_cut_short
+    if not is_after_end or not spacing.drop_empty_line(edit text) { break }
   }
 
   var buffer = copy @buffer
