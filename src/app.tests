@@ -32,6 +32,27 @@ test "a test keeps its text and its undo history while another is open" {
   expect app.open_file().buffer.bytes() == "1\n5\n".bytes
 }
 
+const lines = "n: 0..9\nrepeat n \{\nx: 1..9, y: 1..9\n}\n"
+
+test "a count still follows after an undo, or a look at another file" {
+  var app = with_tests(lines, ["2\n1 2\n3 4\n"])
+  for command in [Command.click(1, 9), :press(:line_break), :press(:insert(['5']))] {
+    app.run(command)
+  }
+
+  match each("undo", "redo", "look") {
+    "undo" => app.run(:undo)
+    "redo" => app.run(:redo)
+    else => {
+      app.open_description()
+      app.open_test(0)
+    }
+  }
+
+  app.run(:remove_line)
+  expect app.open_file().buffer.bytes().utf8_lossy() == "2\n1 2\n3 4\n"
+}
+
 test "a limit is lost when the test that reached it becomes invalid" {
   var app = with_tests(list, ["1\n9\n", "1\n5\n"])
   expect app.coverage() == [("n = 1", 0), ("n = 3", none), ("a = 1", none), ("a = 9", 0)]
