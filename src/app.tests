@@ -1,3 +1,6 @@
+import random { Rng }
+import ./samples { pick }
+
 fn with_tests(described: Str, texts: [Str]) -> App {
   tests = List.filled_by(
     texts.size,
@@ -75,4 +78,57 @@ test "nothing is judged or opened under a description that has a mistake" {
   expect app.open_file().buffer.caret == 6
   for command in [Command.press(:delete), :press(:insert(['9']))] { app.run(command) }
   expect app.mistake is none and app.judged is none
+}
+
+fn any_edit(edit rng: Rng) -> Command {
+  typed =
+    Command.press(:insert(copy pick(edit rng, ["0", "1", "2", "a", " 1", "1 1\n", "1\n0\n"]).bytes))
+  pick(edit rng, [typed, typed, :press(:line_break), :press(:backspace), :remove_line, :copy_line])
+}
+
+// Does something that leaves the open test's text and caret as they were.
+fn App.take_detour(edit self, edit rng: Rng) {
+  before = @open_file().buffer
+  match rng.below(5) {
+    0 => @run(any_edit(edit rng))
+    1 => @clean_open_test()
+    2 => {
+      @run(:undo)
+      @run(:redo)
+    }
+    3 => {
+      @open_test(1)
+      @open_test(0)
+    }
+    else => {
+      @open_description()
+      @mark_saved()
+      @open_test(0)
+    }
+  }
+
+  if @open_file().buffer.bytes() != before.bytes() { @run(:undo) }
+  @run(:click(before.row_at(before.caret), before.column()))
+}
+
+fn App.shown(self) -> (Text, List<reading.Role>, List<Problem>) {
+  open = @open else panic("a test is open")
+  (open.sheet.buffer.bytes().utf8_lossy(), open.sheet.reading.roles(), open.sheet.reading.problems)
+}
+
+test "a detour changes neither what's shown, nor what the next keys do" (seed: u64) {
+  items = samples.new_description(seed)
+  var rng = random.new(seed)
+  text = pick(edit rng, [samples.new_test(items, edit rng), ""])
+  var direct = with_tests(samples.described(items), [text, ""]), wandering = copy direct
+  for _ in 0..12 {
+    place = Command.click(rng.below(direct.open_file().buffer.row_count()), rng.below(6))
+    for command in [place, any_edit(edit rng)] {
+      direct.run(command)
+      wandering.run(command)
+    }
+
+    wandering.take_detour(edit rng)
+    expect wandering.shown() == direct.shown()
+  }
 }
