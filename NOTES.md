@@ -23,7 +23,7 @@ SPEC.md is a brief, so these were decided here.
 - While a value is misspelled, a comparison that uses it isn't checked. If it's the count of a repeat, and the lines after it can't be placed, no later promise is.
 - A new line fills a place where one is missing, or else joins the innermost repeat there. To add a whole case, duplicate one or raise its count.
 - When one count has two uses, it follows the one that was edited, and the other is marked until it catches up.
-- If a test's counts are wrong when it's opened, pasted whole or reached by undo or redo, no count follows until they're all right. Until then, what looks like a count may not be one.
+- If a test has a wrong count, or a line with too few or too many values, when it's read from disk, when it's pasted whole or when the description changes, no count follows until those are all mended. Until then, what looks like a count may not be one. Undo, redo and opening another file lose nothing.
 - Saving also drops a byte order mark, and blank lines after the end of the test, if the counts can be read to say where that is. Other blank lines are marked, not removed.
 - Each end of a range is a limit, and so is each part of a `min` or a `max` there that uses a value, and each promise with `<`, `<=`, `>=` or `>`. `|s|` is a word's length.
 - A description takes effect when it's saved, and can't be saved with a mistake.

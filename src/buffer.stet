@@ -3,6 +3,7 @@
 //
 // The caret can rest after the last line break. That row isn't a line until something is typed on
 // it, and then it gets a line break of its own.
+import ./reading { Outline }
 import ./spacing
 import ./splice { Splice }
 
@@ -10,6 +11,8 @@ import ./splice { Splice }
 pub type Buffer {
   pub readonly text: Frozen<List<u8>>,
   pub readonly caret: Size = 0,
+  // This is about the text as it stands. A change drops it, and undo and redo bring it back.
+  pub outline: Frozen<Outline>? = none,
   // The start of the text, and the offset after each line break.
   row_starts: Frozen<List<Size>>,
   // The column that Up and Down aim for, while they pass through shorter lines.
@@ -19,7 +22,7 @@ pub type Buffer {
 }
 
 // The splices are applied last first.
-data Revert { splices: List<Splice>, caret: Size }
+data Revert { splices: List<Splice>, caret: Size, outline: Frozen<Outline>? = none }
 
 pub type Motion =
   | left
@@ -283,11 +286,12 @@ fn Buffer.run(edit self, revert: Revert) -> Revert {
   claim (old self).bytes() == applied_last_first(result.splices, @bytes())
   claim result.splices.size == revert.splices.size
 
-  var text = copy @bytes(), inverse = Revert { splices: [], caret: @caret }
+  var text = copy @bytes(), inverse = Revert { splices: [], caret: @caret, outline: @outline }
   for splice in reverse revert.splices { inverse.splices.push(splice.apply(edit text)) }
 
   @row_starts = Frozen.of(find_rows(text))
   @text = Frozen.of(text)
+  @outline = revert.outline
   @place_caret(revert.caret)
   inverse
 }

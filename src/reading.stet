@@ -1,4 +1,5 @@
 // What the checker found in a test: what each line and value is, and what's wrong.
+import ./format { Format }
 import ./formula { Formula, NoAnswer, Variable }
 import ./limits { Limit, Verdict }
 import ./number { Number }
@@ -30,6 +31,10 @@ pub type Role =
   | added(first_rule: Size)
   // It was put where the format has no place for a line.
   | stray
+
+// What the editor had worked out about a text's lines, where its counts alone don't show it. If
+// `roles` is empty, each line is what the counts call for, though some don't fit yet.
+pub data Outline { format: Frozen<Format>, roles: List<Role> }
 
 // The span leaves out the line break. The role stays `open` if the checker didn't get this far.
 pub data Line { span: Span, role: Role = :open, pass: Size = 0 }

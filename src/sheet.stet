@@ -3,7 +3,7 @@ import ./buffer { Buffer, Change, Motion, Typing }
 import ./checker
 import ./counts { Place }
 import ./format { Format }
-import ./reading { Reading, Role }
+import ./reading { Outline, Reading, Role }
 import ./spacing
 import ./splice { Splice }
 
@@ -23,23 +23,48 @@ pub type Sheet {
   }
   claim every method { identical(@format, old @format) }
 
-pub fn Sheet.new(format: Frozen<Format>, take buffer: Buffer) -> Sheet {
+// If the text has been edited under this format before, its lines are what they were then.
+pub fn Sheet.new(format: Frozen<Format>, buffer: Buffer) -> Sheet {
+  if buffer.outline is some(outline) and outline.format == format {
+    return Sheet.with_roles(format, buffer, outline.roles, prefers_roles: true)
+  }
+
+  Sheet.by_counts(format, buffer)
+}
+
+fn Sheet.by_counts(format: Frozen<Format>, take buffer: Buffer) -> Sheet {
   reading = checker.check(format.value, buffer.bytes())
   knows_roles = reading.is_lined_up() or buffer.bytes().is_empty()
   Sheet { format, buffer, reading: Frozen.of(reading), knows_roles }
 }
 
+// A reading, and the roles that it was given.
+data Guided { roles: List<Role>, reading: Reading }
+
+fn Guided.new(format: Format, text: [u8], take roles: List<Role>) -> Guided {
+  Guided { reading: checker.check(format, text, roles), roles }
+}
+
 // Both have read the same text: `plain` by its counts alone, and `guided` by the roles that its
-// lines had. The roles are kept unless the counts make more sense of it. But if a count has just
-// been changed to suit the roles, then without them it could be shown as wrong.
+// lines had. The roles are kept unless the counts make more sense of it. `prefers_roles` is for
+// roles that were chosen for this very text, as when a count has just been changed to suit them.
 fn Sheet.or_with_roles(
   take plain: Sheet,
-  take guided: Reading,
-  is_recounted: Bool = false,
+  take guided: Guided,
+  prefers_roles: Bool = false,
 ) -> Sheet {
-  if plain.reading.is_valid() or guided.is_valid() { return plain }
-  if not is_recounted and plain.reads_better_than(guided) { return plain }
-  Sheet { ..plain, reading: Frozen.of(guided), knows_roles: true }
+  Guided { roles, reading } = take guided
+  if plain.reading.is_valid() or reading.is_valid() { return plain }
+  if not prefers_roles and plain.reads_better_than(reading) { return plain }
+
+  // Each step of the history can have an outline, so one lists the roles only if they matter.
+  var buffer = copy plain.buffer
+  buffer.outline = Frozen.of(Outline {
+    format: plain.format,
+    roles: if reading == plain.reading.value { [] } else { roles },
+  })
+
+  Sheet { format: plain.format, buffer, reading: Frozen.of(reading), knows_roles: true }
 }
 
 // Where lines look alike, a wrong count can line up by chance, so lining up isn't enough.
@@ -88,12 +113,13 @@ pub fn Sheet.clean(edit self) {
     if not is_after_end or not spacing.drop_empty_line(edit text) { break }
   }
 
+  if text == @buffer.bytes() { return }
   var buffer = copy @buffer
   buffer.replace_text(text)
   self = if @knows_roles {
     Sheet.with_roles(@format, buffer, roles)
   } else {
-    Sheet.new(@format, buffer)
+    Sheet.by_counts(@format, buffer)
   }
 }
 
@@ -170,7 +196,7 @@ fn Sheet.apply(edit self, change: Change, new_roles: [Role]) -> List<Size> {
 
   var buffer = copy @buffer
   buffer.apply(change)
-  plain = Sheet.new(@format, buffer)
+  plain = Sheet.by_counts(@format, buffer)
   if not @knows_roles or @is_whole_paste(buffer) or @is_same_layout(plain) {
     self = plain
     return []
@@ -180,7 +206,7 @@ fn Sheet.apply(edit self, change: Change, new_roles: [Role]) -> List<Size> {
   changes_lines = buffer.line_count() != @buffer.line_count()
   line = if changes_lines { change.line } else { buffer.row_at(change.splice.start) }
   place = Place { start: change.splice.start, line, changes_lines }
-  corrections = counts.corrections(@reading.value, guided, buffer.bytes(), place)
+  corrections = counts.corrections(@reading.value, guided.reading, buffer.bytes(), place)
   if corrections.is_empty() {
     self = Sheet.or_with_roles(plain, guided)
     return []
@@ -193,7 +219,7 @@ fn Sheet.apply(edit self, change: Change, new_roles: [Role]) -> List<Size> {
   }
 
   prove buffer.bytes() == applied(corrections, change.splice.on(@buffer.bytes()))
-  self = Sheet.with_roles(@format, buffer, guided.roles(), is_recounted: true)
+  self = Sheet.with_roles(@format, buffer, guided.reading.roles(), prefers_roles: true)
   corrections.map(correction => plain.buffer.row_at(correction.start))
 }
 
@@ -201,11 +227,11 @@ fn Sheet.with_roles(
   format: Frozen<Format>,
   buffer: Buffer,
   roles: [Role],
-  is_recounted: Bool = false,
+  prefers_roles: Bool = false,
 ) -> Sheet {
-  plain = Sheet.new(format, buffer)
+  plain = Sheet.by_counts(format, buffer)
   if plain.knows_roles and plain.reading.roles() == roles { return plain }
-  Sheet.or_with_roles(plain, checker.check(format.value, buffer.bytes(), roles), is_recounted)
+  Sheet.or_with_roles(plain, Guided.new(format.value, buffer.bytes(), copy roles), prefers_roles)
 }
 
 // Most keys leave every count right and every line in its role, and then one reading is enough.
@@ -219,28 +245,20 @@ fn Sheet.is_whole_paste(self, changed: Buffer) -> Bool {
 }
 
 // Reads the changed text, with each line that was there before in its old role.
-fn Sheet.read_after(self, change: Change, changed: Buffer, new_roles: [Role]) -> Reading {
+fn Sheet.read_after(self, change: Change, changed: Buffer, new_roles: [Role]) -> Guided {
   roles = @reading.roles()
   added = changed.line_count() - @buffer.line_count()
   at = min(change.line, roles.size)
   if added <= 0 or not new_roles.is_empty() {
     kept_from = min(at + max(-added, 0), roles.size)
-    return checker.check(
-      @format.value,
-      changed.bytes(),
-      roles[..at] + new_roles + roles[kept_from..],
-    )
+    return Guided.new(@format.value, changed.bytes(), roles[..at] + new_roles + roles[kept_from..])
   }
 
   // One new line may be blank so far, but several can show which role fits them.
   choices = counts.roles_for_new_line(@reading.value, at, @buffer.row_at(@buffer.caret))
-  readings = choices.first_items(if added == 1 { 1 } else { choices.size }).map(role => {
-    checker.check(
-      @format.value,
-      changed.bytes(),
-      roles[..at] + List.filled(added, role) + roles[at..],
-    )
+  tries = choices.first_items(if added == 1 { 1 } else { choices.size }).map(role => {
+    Guided.new(@format.value, changed.bytes(), roles[..at] + List.filled(added, role) + roles[at..])
   })
 
-  readings.min_by(reading => reading.misfits) else panic("a new line has some role")
+  tries.min_by(guided => guided.reading.misfits) else panic("a new line has some role")
 }

@@ -169,6 +169,24 @@ test "one undo takes back an edit and its count" {
   expect typed(list, "9\n1 2 3 4 5 6 7 8 9 |\n", "1UR") == "10\n1 2 3 4 5 6 7 8 9 1|\n"
 }
 
+test "a line that a paste has pushed past the end is still marked after an undo and a redo" {
+  var sheet = opened("n: 0..9\nk: 1..9\nrepeat n \{\nx: 1..9\n}", "|0\n3\n")
+  sheet.type_keys("K")
+  _ = sheet.press(:insert(copy "?\n1\n".bytes))
+  sheet.type_keys(each("", "UR"))
+  expect sheet.reading.problems.map(problem => problem.message)
+    == ["n should be a plain whole number, not ?", "the test should end here, but has 1 line more"]
+}
+
+test "the roles from another description aren't used" {
+  var sheet = opened(cases, "2\n2 0\n1 2|\n1 0\n")
+  sheet.type_keys("BB")
+  other = Frozen.of(description.parse(list))
+  reopened = Sheet.new(other, sheet.buffer)
+  expect reopened.reading.value == checker.check(other.value, sheet.buffer.bytes())
+  expect sheet.knows_roles and not reopened.knows_roles
+}
+
 type Key = u8 where it < 16
 
 // The keys keep to few digits, so that counts and values often coincide.
