@@ -90,3 +90,9 @@ test "an added line makes a pass, and a stray or a missing one doesn't move the 
   expect problems(cases, "1\n2\n1 2\n", [:line(0), :line(1), :line(3)])
     == ["3: : the line with a[n] is missing"]
 }
+
+test "a mistyped exponent is marked without working out its power for every line" {
+  powers = "n: 1..10^5, k: 1..18\nrepeat n \{\nx: 0..10^k\n}"
+  expect problems(powers, "2000 2000000\n" + "5\n".repeat(2000))
+    == ["1: 2000000: k should be at most 18, not 2000000"]
+}
