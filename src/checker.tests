@@ -96,3 +96,22 @@ test "a mistyped exponent is marked without working out its power for every line
   expect problems(powers, "2000 2000000\n" + "5\n".repeat(2000))
     == ["1: 2000000: k should be at most 18, not 2000000"]
 }
+
+// Any try at this power would be refused, and add a problem. So none is made, however it's used.
+test "no power is worked out from a value that isn't known to be in its range" {
+  power = each("2^k", "10^(k - 1)", "2^2^k", "1 + (2^max(1, k))^2", "min(9, 2^-k)")
+  use = each(
+    "x: 0..P",
+    "x: -P..9",
+    "x: P",
+    "x: word [5] 1..P",
+    "x[P]: 5",
+    "repeat P \{\nx: 5\n}",
+    "x: 5\npromise x < P",
+    "x: 5\npromise 2^sum(k) > x",
+    "x: 5\npromise connected x x on 5..P",
+  ).replace("P", power)
+  (last, k) = each(("3", "1000000000"), ("3", "-1000000000"), ("?", "1000000000"))
+  found = problems("last: 1..3, k: 1..last\n{use}", "{last} {k}\n5\n")
+  expect found is [only] and only.starts_with("1: {if last == "?" { last } else { k }}: ")
+}
