@@ -19,6 +19,7 @@ SPEC.md is a brief, so these were decided here.
 ## Other rules
 - A number has no plus sign and no leading zero, and isn't `-0`. An empty list or word is an empty line.
 - A formula that divides by zero, or has a negative exponent or a power of millions of digits, is a problem in the test that leads to it.
+- A formula with a value in an exponent isn't worked out until that value is in its range.
 - A sum that's too large is blamed on the first value that takes the total past its limit, if it's written as `sum(a) < …` or `sum(a) <= …` and some value does. Any other comparison is blamed on the last value that it uses.
 - While a value is misspelled, a comparison that uses it isn't checked. If it's the count of a repeat, and the lines after it can't be placed, no later promise is.
 - A new line fills a place where one is missing, or else joins the innermost repeat there. To add a whole case, duplicate one or raise its count.

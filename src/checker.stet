@@ -28,6 +28,10 @@ type Walk {
   claim @reading.breaches + Int(@has_stopped) <= @reading.problems.size
   // So a promise is skipped only in a test that has some other problem.
   claim @has_stopped or not @reading.is_cut_short
+  // So a power is skipped only in such a test too.
+  claim if @fits() {
+    every column in @reading.columns { column.last()?.is_in_range else true }
+  }
   claim every method {
     @text == old @text and @roles.size == old @roles.size and ((old self).fits() or not @fits())
   }
@@ -87,17 +91,14 @@ fn Walk.here(self) -> Span {
 
 // A count or a bound can't use `sum`, so it needs only the latest values.
 fn Walk.answer(self, formula: Formula) -> Number {
-  claim if succeeds {
-    formula.exact(@latest()) == result.value()
-  } else {
-    formula.exact(@latest()) is none
-  }
+  claim if @fits() and succeeds { formula.exact(@latest()) == result.value() }
+  claim if @fits() and fails { formula.exact(@latest()) is none }
 
-  formula.evaluate(variable => @reading.latest_number(variable.field))
+  formula.evaluate(variable => @reading.latest_number(variable))
 }
 
 fn Walk.evaluate(edit self, formula: Formula, place: Span) -> Number? {
-  claim result?.value() == formula.exact(@latest())
+  claim if (old self).fits() { result?.value() == formula.exact(@latest()) }
   claim @fits() == ((old self).fits() and result is not none)
 
   @answer(formula) catch e {
@@ -353,6 +354,8 @@ fn Walk.miss_line(edit self, format: Format, rule: Size) {
 
 // This keeps a formula from using the value that the field had in an earlier pass.
 fn Walk.miss_value(edit self, index: Size, place: Span) {
+  proved require not @fits()
+
   @reading.columns[index].push(Value { span: place, pass: @pass, content: :unread })
 }
 
@@ -413,7 +416,7 @@ fn Walk.read_values(edit self, field: Field, index: Size, words: [Span]) {
 }
 
 fn Walk.bounds(edit self, range: Range, place: Span) -> Bounds {
-  claim result.exact() == judge.bounds(range, @latest())
+  claim if (old self).fits() { result.exact() == judge.bounds(range, @latest()) }
   claim @fits() == ((old self).fits() and result.are_known())
 
   match range {
@@ -426,6 +429,7 @@ fn Walk.bounds(edit self, range: Range, place: Span) -> Bounds {
 }
 
 fn Walk.read_value(edit self, field: Field, index: Size, span: Span, bounds: Bounds) {
+  proved require bounds.are_known() or not @fits()
   claim if (old self).fits() and bounds.are_known() {
     @fits() == bounds.allow(field, span.of(@text))
   }
@@ -434,13 +438,15 @@ fn Walk.read_value(edit self, field: Field, index: Size, span: Span, bounds: Bou
     @latest() == judge.remember(field, index, span.of(@text), (old self).latest())
   }
 
+  earlier_problems = @reading.problems.size
   content = if field.alphabet is some(alphabet) {
     @read_word(field, alphabet, span, bounds)
   } else {
     @read_number(field, span, bounds)
   }
 
-  value = Value { span, pass: @pass, content }
+  is_in_range = bounds.are_known() and @reading.problems.size == earlier_problems
+  value = Value { span, pass: @pass, content, is_in_range }
   if field.range is :between(low, high) {
     size: Number? = if content is :word {
       Number.small(span.end - span.start)
@@ -499,6 +505,8 @@ fn Walk.read_word(
 
   :word
 }
+
+fn Bounds.are_known(self) -> Bool { @low is not none and @high is not none }
 
 fn Bounds.starts_above(self, n: Number) -> Bool { @low is some(low) and n.compare(low) < 0 }
 

@@ -11,7 +11,7 @@ pub type Term =
   | operation(Operator, Box<Formula>, Box<Formula>)
 
 // The latest value of one of the format's fields, or the sum of its values.
-pub data Variable { field: Size, is_sum: Bool }
+pub data Variable { field: Size, is_sum: Bool, is_in_exponent: Bool = false }
 
 pub type Operator = plus | minus | times | divide | power | smaller | larger
 
@@ -224,7 +224,19 @@ fn combined(
     return Formula { text, term: :constant(answer) }
   }
 
-  Formula { text, term: :operation(operator, Box.of(left), Box.of(right)) }
+  second = if operator is :power { right.as_exponent() } else { right }
+  Formula { text, term: :operation(operator, Box.of(left), Box.of(second)) }
+}
+
+fn Formula.as_exponent(self) -> Formula {
+  term: Term = match @term {
+    :constant(n) => :constant(n)
+    :variable(variable) => :variable(Variable { ..variable, is_in_exponent: true })
+    :operation(operator, left, right) =>
+      :operation(operator, Box.of(left.as_exponent()), Box.of(right.as_exponent()))
+  }
+
+  Formula { text: @text, term }
 }
 
 // Looking for the next operator may have skipped a comment, which isn't part of the formula.

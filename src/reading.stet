@@ -19,7 +19,7 @@ pub data Problem { span: Span, message: Text, related: List<Span> = [] }
 // A value is `unread` if it's missing or misspelled, and then a problem says so.
 pub type Content = number(Number) | word | unread
 
-pub data Value { span: Span, pass: Size, content: Content }
+pub data Value { span: Span, pass: Size, content: Content, is_in_range: Bool = false }
 
 // What a line is. The editor carries these across an edit, so that one wrong count doesn't change
 // the meaning of every line after it.
@@ -101,14 +101,20 @@ pub fn Value.number(self) -> Number? {
   if @content is :number(n) { n } else { none }
 }
 
+// Returns the number, if a formula may use it there. An exponent has to be in its range, or one
+// mistyped value could make each line take seconds to check.
+pub fn Value.number_as(self, variable: Variable) -> Number? {
+  if variable.is_in_exponent and not @is_in_range { none } else { @number() }
+}
+
 // Returns the last value of a field that begins at or before an offset.
 pub fn Reading.value_before(self, field: Size, offset: Size) -> read Value? {
   @columns[field].get(@columns[field].partition_point(value => value.span.start <= offset) - 1)
 }
 
-// Returns the last value of a field that has been read, if it's a number.
-pub fn Reading.latest_number(self, field: Size) -> Number? {
-  (try (try @columns.get(field)).last()).number()
+// Returns the last value that has been read for a variable, if it's a number that can be used.
+pub fn Reading.latest_number(self, variable: Variable) -> Number? {
+  (try (try @columns.get(variable.field)).last()).number_as(variable)
 }
 
 // Returns a field's values from a pass that's still being read.
@@ -129,7 +135,7 @@ fn Reading.values_of(self, variable: Variable, pass: Size) -> [Value] {
 fn Reading.evaluate(self, formula: Formula, pass: Size) -> Number {
   formula.evaluate(variable => {
     var total = Number.small(0)
-    for value in @values_of(variable, pass) { total = total.plus(try value.number()) }
+    for value in @values_of(variable, pass) { total = total.plus(try value.number_as(variable)) }
     total
   })
 }
@@ -144,7 +150,7 @@ pub fn Reading.evaluate_both(
 ) -> (Number, Number) {
   (@evaluate(first, pass), @evaluate(second, pass)) catch e {
     uses_unread = (first.variables() + second.variables()).any(
-      variable => @values_of(variable, pass).any(value => value.content is :unread)
+      variable => @values_of(variable, pass).any(value => value.number_as(variable) is none)
     )
     fail if uses_unread { NoAnswer.unread_value } else { e }
   }

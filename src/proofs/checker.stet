@@ -30,8 +30,6 @@ spec fn Walk.progress(self) -> Progress? {
 
 spec fn Bounds.exact(self) -> (Int?, Int?) { (@low?.value(), @high?.value()) }
 
-spec fn Bounds.are_known(self) -> Bool { @low is not none and @high is not none }
-
 spec fn Bounds.allow(self, field: Field, word: [u8]) -> Bool {
   judge.is_allowed(field, word, @low?.value(), @high?.value())
 }
