@@ -1,4 +1,5 @@
 // These tests run the real main on a fake terminal. Time is simulated, so waiting takes no time.
+import file_details
 import sockets { FakeSignals }
 import system { FakeDisk, FakeEnv, FakeLog, FakeStdin, FakeStdout }
 import unix { FakeTerminal }
@@ -48,4 +49,12 @@ test "a test that can't be read isn't passed over" {
   Fs.read.answer_next(:failed(:denied))
   Stdin.after(1s, "\x11")
   expect main() == 1 and Log.lines.any(line => line.contains("1.in"))
+}
+
+test "another editor's lock on a test doesn't keep this one from starting" {
+  run_as_written()
+  Fs.files["p/1.in"] = []
+  file_details.make_symlink("p/setter@desk.4242", "p/.#1.in")  // It leads nowhere.
+  Stdin.after(1s, "\x11")
+  expect main() == 0
 }
