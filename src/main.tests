@@ -58,3 +58,16 @@ test "another editor's lock on a test doesn't keep this one from starting" {
   Stdin.after(1s, "\x11")
   expect main() == 0
 }
+
+test "what other programs leave beside a test is neither read nor listed" {
+  run_as_written()
+  name = each("._1.in", ".#1.in", ".in", ".1.in.swp", "#1.in#", "1.in~", "1.in.unsaved")
+  Fs.files["p/1.in"] = []
+  match each("file", "link", "folder") {
+    "file" => Fs.files["p/{name}"] = []
+    "link" => file_details.make_symlink("p/nowhere", "p/{name}")
+    else => io.make_folders("p/{name}")
+  }
+
+  expect folder.load("p").tests.map(file => file.name) == ["1.in"]
+}
