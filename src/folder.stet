@@ -21,7 +21,8 @@ pub fn load(folder: Path) -> App {
     File.new(description_name, copy sample_description, is_on_disk: false)
   }
 
-  names.retain(name => name.ends_with(test_ending))
+  // Hidden files are other programs' locks and the like.
+  names.retain(name => name.ends_with(test_ending) and not name.starts_with("."))
   names.sort_by(name => leading_number(name) else Int.max_value())
   App.new(description, names.map(name => read(folder, name)))
 }
