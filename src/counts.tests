@@ -85,6 +85,21 @@ test "a count follows each pass, value and letter that comes or goes, and nothin
   }
 }
 
+test "a test that's typed or pasted from the top comes out just as it was written" (seed: u64) {
+  items = samples.new_description(seed)
+  var rng = random.new(seed), sheet = opened(items, "")
+  text = samples.new_test(items, edit rng)
+  if model.read(items, text) is none { return }
+  lines = text.lines().map(line => "{line}\n")
+  typed = pick(edit rng, [lines.size, rng.below(lines.size + 1)])
+  for byte in lines[..typed].join("").bytes {
+    _ = sheet.press(if byte == '\n' { :line_break } else { :insert([byte]) })
+  }
+
+  _ = sheet.press(:insert(copy lines[typed..].join("").bytes))
+  expect text_of(sheet) == text
+}
+
 // Presses any key that edits. Returns the text that a plain editor would have then.
 fn press_any(edit sheet: Sheet, edit rng: Rng) -> Text {
   var plain = copy sheet.buffer

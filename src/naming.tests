@@ -1,5 +1,7 @@
 import ./checker
 import ./description
+import ./model
+import ./samples
 
 const cases = """
   repeat 2 as case \{
@@ -47,4 +49,32 @@ test "the margin names each line, and numbers each pass once" {
   checked = checker.check(read, "2 ab\n1 2\n1 2\n")
   expect [0, 1, 2, 3].map(row => line_note(read, checked, row))
     == ["n s · case 1", "a[n]", "u v · road 1", ""]
+}
+
+test "each value gets the name and the upper bound that the model gives it" (seed: u64) {
+  items = samples.new_description(seed)
+  described = description.parse(samples.described(items))
+  fields = samples.lines_in(items).flat_map(line => line)
+  for text in model.trial_texts(items, seed).first_items(10) {
+    read = model.read(items, text) else continue
+    checked = checker.check(described, text)
+    for at, value in read.values {
+      field = fields.first_where(one => one.name == value.name) else panic("it was read as a field")
+      earlier = read.values[..at]
+      place = 1 + earlier.count(
+        other => other.name == value.name and not text[other.start..value.start].has('\n')
+      )
+      high = field.high else field.low
+      for caret in value.start..=value.end {
+        naming = value_at(described, checked, text[..caret].count("\n"), caret)
+          else panic("it has no name")
+        expect naming.span == Span { start: value.start, end: value.end }
+        expect naming.name == if field.count is none { field.name } else { "{field.name}[{place}]" }
+        if not read.has_bad_value and not high.values_used(earlier, 0).is_empty() {
+          bound = high.answer(earlier) else panic("the values are good")
+          expect naming.allowed.ends_with("{if field.high is none { " = " } else { ".." }}{bound}")
+        }
+      }
+    }
+  }
 }
