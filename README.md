@@ -83,8 +83,10 @@ Each proof starts from the description as the program has read it, and covers th
 - **Limits.** A limit is listed as reached just if a fresh check finds a valid test that reaches it.
   Listing a description's limits, and noticing that a value is at one, are only tested.
 - **Your work.** The editor chooses to quit only if every file's text is as it was opened or last
-  saved, or after a yes. Unless you say yes, a save asks to replace a file only if it still has that
-  text. Files are only listed, read, created or replaced. Keeping unsaved work after a signal is
+  saved, or after a yes. A file counts as saved only once it has been written, and no edit or save
+  changes the text of a file that isn't open. Unless you say yes, a save goes ahead only if the disk
+  still has the text that was opened or last saved. Files are only listed, read, created or
+  replaced. Which path is written, which key means yes, and keeping unsaved work after a signal are
   only tested.
 
 ## What's only tested

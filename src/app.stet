@@ -67,6 +67,17 @@ pub type App {
       and @judged is some(judged)
       and identical(open.sheet.format, judged.format)
   }
+  // A file that isn't open is never changed, dropped or taken for saved.
+  claim every method {
+    @tests.size >= old @tests.size
+      and (old @open is none or identical(@description, old @description))
+      and every at, was in old @tests { old @open?.index == at or identical(@tests[at], was) }
+  }
+  // Nor is the open one taken for saved, until it has been written.
+  claim every method except [mark_saved] {
+    @description.original.value == old @description.original.value
+      and every at, was in old @tests { @tests[at].original.value == was.original.value }
+  }
 
 spec fn is_fresh(verdict: Verdict, format: Format, text: [u8]) -> Bool {
   checked = checker.check(format, text)
@@ -197,6 +208,8 @@ fn App.change_test(edit self, change: fn(edit Sheet) -> List<Size>) {
 }
 
 fn App.run_on_description(edit self, command: Command) {
+  proved require @open is none
+
   var buffer = @description.buffer
   row = buffer.row_at(buffer.caret)
   match command {

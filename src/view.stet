@@ -25,6 +25,7 @@ pub fn show(edit state: State, path: Path) {
   // The listed functions have claims on when they ask first.
   claim never uses ui.quit except [dialogs.quit, dialogs.confirm]
   claim never uses folder.save except [dialogs.save, dialogs.confirm]
+  claim never uses App.mark_saved except [folder.save]
   claim never uses files except [folder.save]
 
   named = caret_value(state.app)
