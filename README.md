@@ -55,7 +55,8 @@ and the names of earlier values. Division rounds down. Each name is declared onc
 repeat covers one time through it, and a promise after it covers them all. `#` begins a comment.
 
 A count follows your edits if it's one value give or take a constant, such as `n` or `n - 1`, and it
-was right before the edit. So you can also type a count first, and then fill in its values.
+was right before the edit. So you can also type a count first, and then fill in its values. A test
+that's loaded with a wrong count, or a line of the wrong length, has to be mended by hand first.
 
 ## What's proved
 
@@ -91,10 +92,13 @@ Each proof starts from the description as the program has read it, and covers th
 
 ## What's only tested
 
-Verdicts, the values that each promise marks, the limits that are reached and the counts that follow
-an edit are compared with a slow model, on made-up descriptions with every kind of value and promise.
-The checker is also compared with a validator written by hand, on every one-byte slip in some sample
-tests, and each graph search with a slow one. Reading descriptions, naming values, redo, the screen,
-and saving through races and power cuts have tests too. Nothing proves that the program can't panic.
+Verdicts, the values that each promise marks, the limits that are reached, the names of values and
+the counts that follow an edit are compared with a slow model, on made-up descriptions with every
+kind of value and promise. On those it's also tested that a misspelled value breaks no promise, and
+that undo, redo and opening another file don't change what the next keys do. The checker is compared
+with a validator written by hand, on every one-byte slip in some sample tests, and each graph search
+with a slow one. Reading descriptions, the screen, and saving through races and power cuts have
+tests too. Nothing proves that the program can't panic.
 
-The whole test is checked at each key. With 200,000 lines that takes from 0.1 to about 1 second.
+The whole test is checked at each key. With 200,000 lines that takes from 0.1 to about 1 second,
+and longer if each line has a bound of many thousands of digits.
