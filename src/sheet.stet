@@ -24,8 +24,9 @@ pub type Sheet {
   claim every method { identical(@format, old @format) }
 
 // If the text has been edited under this format before, its lines are what they were then.
-pub fn Sheet.new(format: Frozen<Format>, buffer: Buffer) -> Sheet {
-  if buffer.outline is some(outline) and outline.format == format {
+pub fn Sheet.new(format: Frozen<Format>, take buffer: Buffer) -> Sheet {
+  known = copy buffer.outline
+  if known is some(outline) and outline.format == format {
     return Sheet.with_roles(format, buffer, outline.roles, prefers_roles: true)
   }
 
@@ -58,12 +59,9 @@ fn Sheet.or_with_roles(
   if not prefers_roles and plain.reads_better_than(reading) { return plain }
 
   // Each step of the history can have an outline, so one lists the roles only if they matter.
-  var buffer = copy plain.buffer
-  buffer.outline = Frozen.of(Outline {
-    format: plain.format,
-    roles: if reading == plain.reading.value { [] } else { roles },
-  })
-
+  needed: List<Role> = if reading == plain.reading.value { [] } else { roles }
+  var buffer = take plain.buffer
+  buffer.outline = Frozen.of(Outline { format: plain.format, roles: needed })
   Sheet { format: plain.format, buffer, reading: Frozen.of(reading), knows_roles: true }
 }
 
@@ -225,13 +223,14 @@ fn Sheet.apply(edit self, change: Change, new_roles: [Role]) -> List<Size> {
 
 fn Sheet.with_roles(
   format: Frozen<Format>,
-  buffer: Buffer,
+  take buffer: Buffer,
   roles: [Role],
   prefers_roles: Bool = false,
 ) -> Sheet {
   plain = Sheet.by_counts(format, buffer)
   if plain.knows_roles and plain.reading.roles() == roles { return plain }
-  Sheet.or_with_roles(plain, Guided.new(format.value, buffer.bytes(), copy roles), prefers_roles)
+  guided = Guided.new(format.value, plain.buffer.bytes(), copy roles)
+  Sheet.or_with_roles(plain, guided, prefers_roles)
 }
 
 // Most keys leave every count right and every line in its role, and then one reading is enough.
