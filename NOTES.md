@@ -1,14 +1,7 @@
 # Notes
 
 ## Open questions
-SPEC.md is a brief, so these were decided here.
-- **May a test that breaks the rules be saved?** Yes, but only after a question, so that half-done work can be kept. It stays marked as invalid.
-- **Which tests can reach a limit?** Only valid ones, as they stand in the editor, saved or not.
-- **Are fractions needed?** A value is a whole number or a word. There are no decimal fractions, and no lines whose shape depends on a value, such as queries of several kinds.
-- **Can an empty word share a line?** No. It would need a stray space, so a word can be empty only if it's alone on its line, and not in a list. So `n: 0..3, s: word [a] n` has no valid test with n = 0. The alternative is to accept the line `0`.
-- **Are more kinds of promise needed?** A tree can't be given as a list of parents, a bound can't use a value's position, and word lengths can't be summed. A setter has to check those some other way.
-- **Should a file that changes on disk be read again?** It isn't, so a test that's generated anew keeps its old mark until the editor is restarted. The alternative is to reload files that have no unsaved changes.
-- **Should links be followed?** A test that's a link to a file in the folder can be read but not saved. A link that leads out of the folder, or nowhere, stops the editor from starting, with a message. Following them would let a folder from someone else choose which files are overwritten.
+None.
 
 ## Rules that must always hold
 1. A test is marked valid only if every value, space and line break in it fits the description, and a test that fits is marked valid.
@@ -21,6 +14,10 @@ SPEC.md is a brief, so these were decided here.
 
 ## Other rules
 - A number has no plus sign and no leading zero, and isn't `-0`. An empty list or word is an empty line.
+- A word can be empty only if it's alone on its line, and not in a list.
+- An invalid test may be saved, but only after a question. It stays marked as invalid.
+- Only valid tests reach limits, as they stand in the editor, saved or not.
+- No link is followed out of the folder, or saved through. A link to a file in the folder can be read.
 - In a word's letters, `a-z` is a range, and a backslash makes the next character a plain one. `^` is a plain letter.
 - A character that isn't one column wide is shown as `?`. So is a byte order mark, which is a mistake in a description.
 - A formula that divides by zero, or has a negative exponent or a power of millions of digits, is a problem in the test that leads to it.

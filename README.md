@@ -54,6 +54,10 @@ Formulas have `+ - * / ^`, parentheses, `min(a, b)`, `max(a, b)`, numbers such a
 and the names of earlier values. Division rounds down. Each name is declared once. A promise inside a
 repeat covers one time through it, and a promise after it covers them all. `#` begins a comment.
 
+A description can't have decimal fractions, or lines whose shape depends on a value, such as queries
+of several kinds. It can't give a tree as a list of parents, use a value's position in a bound, sum
+the lengths of words, or let an empty word share a line. You have to check those some other way.
+
 A count follows your edits if it's one value give or take a constant, such as `n` or `n - 1`, and it
 was right before the edit. So you can also type a count first, and then fill in its values. A test
 that's loaded with a wrong count, or a line of the wrong length, has to be mended by hand first.
