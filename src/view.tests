@@ -1,17 +1,9 @@
-// A Session runs the view with no terminal.
 import system { FakeDisk }
 import ./app { File }
 import ./checker
+import ./screens { Screen, down, end, new, open, quit, save, up }
 
 with Fs, Disk, FileInfo, FileControl = FakeDisk.new()
-
-const down = "\x1b[B"
-const end = "\x1b[F"
-const save = "\x13"
-const quit = "\x11"
-const new = "\x0e"
-const open = "\x0f"
-const up = "\x1b[A"
 
 const tree = """
   n "cities": 1..4
@@ -21,8 +13,6 @@ const tree = """
   promise tree u v on 1..n
   """
 
-type Screen { state: State, session: ui.Session }
-
 fn Screen.new(tests: [Str], size: (Int, Int) = (80, 24)) -> Screen {
   files = List.filled_by(
     tests.size,
@@ -30,19 +20,8 @@ fn Screen.new(tests: [Str], size: (Int, Int) = (80, 24)) -> Screen {
   )
   app = App.new(File.new("format.txt", copy tree.bytes, is_on_disk: true), files)
   for file in [app.description] + app.tests { Fs.files["p/{file.name}"] = file.original.value }
-  var screen = Screen { state: State { app }, session: ui.Session.new(size) }
-  _ = screen.after("")
-  screen
+  Screen.showing(app, size)
 }
-
-// Types the keys, and returns what's on the screen.
-fn Screen.after(edit self, keys: Str) -> Text {
-  @session.send_keys(keys)
-  edit state = @state
-  @session.render((edit provider) => with ui.View = edit provider { show(edit state, "p") }).text()
-}
-
-fn Screen.open_text(self) -> Text { @state.app.open_file().buffer.bytes().utf8_lossy() }
 
 test "the value under the caret is named, and so is each line" {
   var screen = Screen.new(["2\n1 2\n"])

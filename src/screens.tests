@@ -1,0 +1,32 @@
+// Runs the view with no terminal, for tests that press keys and read the screen.
+import extra/term_ui as ui
+import ./app { App }
+import ./view { State }
+
+pub const up = "\x1b[A"
+pub const down = "\x1b[B"
+pub const end = "\x1b[F"
+pub const save = "\x13"
+pub const quit = "\x11"
+pub const new = "\x0e"
+pub const open = "\x0f"
+
+pub data Screen { state: State, session: ui.Session }
+
+// The app's files are in the folder p.
+pub fn Screen.showing(take app: App, size: (Int, Int) = (80, 24)) -> Screen {
+  var screen = Screen { state: State { app }, session: ui.Session.new(size) }
+  _ = screen.after("")
+  screen
+}
+
+// Types the keys, and returns what's on the screen.
+pub fn Screen.after(edit self, keys: Str) -> Text {
+  @session.send_keys(keys)
+  edit state = @state
+  @session
+    .render((edit provider) => with ui.View = edit provider { view.show(edit state, "p") })
+    .text()
+}
+
+pub fn Screen.open_text(self) -> Text { @state.app.open_file().buffer.bytes().utf8_lossy() }
