@@ -1,0 +1,98 @@
+// What the editor shows of a folder that other programs fill.
+import file_details
+import io
+import system { FakeDisk }
+import ./folder
+import ./screens { Screen, down, new, open }
+
+with Fs, Disk, FileInfo, FileControl = FakeDisk.new()
+
+const list = "n: 1..5\na[n]: 0..9\n"
+
+// This replaces whatever had the name. Each file gets the same time.
+fn write(name: Str, text: Str) {
+  remove(name)
+  Fs.files["p/{name}"] = copy text.bytes
+}
+
+fn remove(name: Str) {
+  Fs.denied = Fs.denied.filter(path => path != "p/{name}")
+  io.remove("p/{name}")
+}
+
+type Obstacle =
+  | dangling_link
+  | link_outside
+  | link_to_folder
+  | link_loop
+  | no_permission
+  | no_lookup
+
+fn block(name: Str, obstacle: Obstacle) {
+  remove(name)
+  path: Path = "p/{name}"
+  match obstacle {
+    :dangling_link => file_details.make_symlink("nowhere", path)
+    :link_outside => {
+      io.save("elsewhere.in", "5\n0 9 1 1 1\n")
+      file_details.make_symlink("../elsewhere.in", path)
+    }
+    :link_to_folder => {
+      io.make_folders("p/old")
+      file_details.make_symlink("old", path)
+    }
+    :link_loop => {
+      if not io.exists("p/loop") { file_details.make_symlink("loop", "p/loop") }
+      file_details.make_symlink("loop", path)
+    }
+    :no_permission => {
+      write(name, "5\n0 9 1 1 1\n")
+      file_details.chmod(path, 0o200)
+    }
+    :no_lookup => {
+      write(name, "5\n0 9 1 1 1\n")
+      Fs.denied = Fs.denied + ["p/{name}"]
+    }
+  }
+}
+
+fn make_problem() {
+  write("format.txt", list)
+  write("1.in", "1\n1\n")
+}
+
+fn start() -> Screen { Screen.showing(folder.load("p")) }
+
+// Returns the rows of a panel in the sidebar.
+fn Screen.panel(edit self, title: Str) -> List<Text> {
+  shown = @after("")
+  var rows = List<Text>()
+  for line in (shown.cut_text("╭ {title}").1 else return []).lines()[1..] {
+    row = line.strip_suffix("│") else break
+    rows.push((row.split_text("│").last() else panic("a row has a left edge")).trim())
+  }
+
+  rows.filter(row => not row.is_empty())
+}
+
+fn Screen.listed(edit self) -> List<Text> { copy @panel("Files")[1..] }
+
+fn Screen.unreached(edit self) -> List<Text> { @panel("Not reached") }
+
+fn Screen.bottom_line(edit self, keys: Str) -> Text {
+  (@after(keys).lines().last() else panic("there's a line")).trim()
+}
+
+fn Screen.open_name(self) -> Text { @state.app.open_file().name }
+
+test "links that lead nowhere, or out of the folder, don't keep the other tests from opening" {
+  make_problem()
+  block("2.in", :dangling_link)
+  block("3.in", :link_outside)
+  var screen = start()
+  expect screen.listed() == ["✓ 1.in", "? 2.in", "? 3.in"]
+  expect screen.unreached() == ["n = 5", "a = 0", "a = 9"]
+  expect screen.bottom_line("{open}{down}\r") == "Can't read 2.in: no such file or folder."
+  expect screen.open_name() == "1.in"
+  expect screen.after("{new}\x7f\x7f2\r").contains("already a test")
+}
