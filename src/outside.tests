@@ -3,7 +3,7 @@ import file_details
 import io
 import system { FakeDisk }
 import ./folder
-import ./screens { Screen, down, new, open }
+import ./screens { Screen, down, new, open, up }
 
 with Fs, Disk, FileInfo, FileControl = FakeDisk.new()
 
@@ -95,4 +95,34 @@ test "links that lead nowhere, or out of the folder, don't keep the other tests 
   expect screen.bottom_line("{open}{down}\r") == "Can't read 2.in: no such file or folder."
   expect screen.open_name() == "1.in"
   expect screen.after("{new}\x7f\x7f2\r").contains("already a test")
+}
+
+test "whichever tests can't be read, for whatever reason, the first of the rest opens" {
+  make_problem()
+  write("2.in", "1\n1\n")
+  obstacle = each(Obstacle.all)
+  (is_first_blocked, is_second_blocked, opened) =
+    each((true, false, "2.in"), (false, true, "1.in"), (true, true, "format.txt"))
+  if is_first_blocked { block("1.in", obstacle) }
+  if is_second_blocked { block("2.in", obstacle) }
+  var screen = start()
+  expect screen.listed() == [
+    if is_first_blocked { "? 1.in" } else { "✓ 1.in" },
+    if is_second_blocked { "? 2.in" } else { "✓ 2.in" },
+  ]
+
+  expect screen.open_name() == opened and screen.unreached().has("n = 5")
+  toward_blocked = if opened == "2.in" { up } else { down }
+  expect screen.bottom_line("{open}{toward_blocked}\r").starts_with("Can't read ")
+  expect screen.open_name() == opened
+}
+
+test "a test that can't be read isn't taken for an empty one" {
+  write("format.txt", "repeat 0 \{\nx: 1\n}\npromise sum(x) <= 0\n")
+  block("1.in", :dangling_link)
+  var blocked = start()
+  expect blocked.listed() == ["? 1.in"] and blocked.unreached() == ["sum(x) = 0"]
+  write("1.in", "")
+  var empty = start()
+  expect empty.listed() == ["✓ 1.in"] and empty.after("").contains("Not reached: 0")
 }
