@@ -30,6 +30,7 @@ None.
 - Saving also drops a byte order mark, and blank lines after the end of the test, if the counts can be read to say where that is. Other blank lines are marked, not removed.
 - Each end of a range is a limit, and so is each part of a `min` or a `max` there that uses a value, and each promise with `<`, `<=`, `>=` or `>`. `|s|` is a word's length.
 - A description takes effect when it's saved, and can't be saved with a mistake.
+- A test that can't be read can't be opened, and its name is taken. A description that can't be read stops the start.
 - A file whose name begins with a dot isn't a test.
 - Files are read once, at the start. Saving over one that has changed since asks first.
 - If the editor is stopped by a signal or loses its terminal, each file's unsaved changes go to NAME.unsaved, or NAME.unsaved2 and so on if that's taken.

@@ -12,6 +12,9 @@ sample below. Press Ctrl-S to save it, Ctrl-N and Enter to add a test, and type 
 on three lines. The `n` on line 2 becomes 2, and the editor asks for a road. Type `1 2` on the next
 line, and the test is valid.
 
+A valid test is listed with ✓, and an invalid one with ✗. One that can't be read, such as a link that
+leads nowhere, has `?` and reaches no limit. Choose it with Ctrl-O to see why.
+
 | Key | |
 |-|-|
 | Ctrl-S | Clean the spacing and save |

@@ -17,6 +17,8 @@ pub type File {
   pub readonly original: Frozen<List<u8>>,
   pub readonly is_on_disk: Bool,
   pub readonly is_changed: Bool = false,
+  // A test that couldn't be read has no text, and can't be opened.
+  pub readonly read_error: Text? = none,
 }
   claim @is_changed == (@buffer.text.value != @original.value)
 
@@ -24,6 +26,18 @@ pub fn File.new(name: Str, take text: List<u8>, is_on_disk: Bool) -> File {
   buffer = Buffer.new(text)
   File { name, original: buffer.text, buffer, is_on_disk }
 }
+
+// What came of reading a file that exists.
+pub type Contents = text(List<u8>) | unreadable(reason: Text)
+
+pub fn File.from_disk(name: Str, take contents: Contents) -> File {
+  match take contents {
+    :text(text) => File.new(name, text, is_on_disk: true)
+    :unreadable(reason) => File { ..File.new(name, [], is_on_disk: true), read_error: reason }
+  }
+}
+
+pub fn File.is_readable(self) -> Bool { @read_error is none }
 
 fn File.set_buffer(edit self, take buffer: Buffer) {
   @is_changed = buffer.bytes() != @original.value
@@ -36,8 +50,8 @@ fn File.mark_saved(edit self) {
   @is_changed = false
 }
 
-// The format that's in force, and a verdict for each test.
-pub data Judged { format: Frozen<Format>, limits: List<StatedLimit>, verdicts: List<Verdict> }
+// The format that's in force, and a verdict for each test that could be read.
+pub data Judged { format: Frozen<Format>, limits: List<StatedLimit>, verdicts: List<Verdict?> }
 
 // A test's reading is many times its size, so only the open one has a Sheet.
 pub data OpenTest { index: Size, sheet: Sheet }
@@ -56,13 +70,14 @@ pub type App {
   // The mark beside a test is never out of date, and nor are the limits that it reaches.
   claim if @judged is some(judged) {
     judged.verdicts.size == @tests.size and every at in 0..@tests.size {
-      is_fresh(judged.verdicts[at], judged.format.value, @tests[at].buffer.bytes())
+      is_fresh(judged.verdicts[at], judged.format.value, @tests[at])
     }
   }
   claim if @judged is some(judged) { judged.limits == limits.stated(judged.format.value) }
   // The open test's problems are about that same text, under that same format.
   claim if @open is some(open) {
     open.index < @tests.size
+      and @tests[open.index].is_readable()
       and open.sheet.buffer.bytes() == @tests[open.index].buffer.bytes()
       and @judged is some(judged)
       and identical(open.sheet.format, judged.format)
@@ -79,10 +94,16 @@ pub type App {
       and every at, was in old @tests { @tests[at].original.value == was.original.value }
   }
 
-spec fn is_fresh(verdict: Verdict, format: Format, text: [u8]) -> Bool {
-  checked = checker.check(format, text)
-  (verdict.problem_count == 0) == checked.is_valid()
+spec fn is_fresh(kept: Verdict?, format: Format, test: File) -> Bool {
+  verdict = kept else return not test.is_readable()
+  checked = checker.check(format, test.buffer.bytes())
+  test.is_readable()
+    and (verdict.problem_count == 0) == checked.is_valid()
     and (verdict.problem_count > 0 or identical(verdict.reached, checked.reached))
+}
+
+fn verdict_of(test: File, format: Format) -> Verdict? {
+  if test.is_readable() { checker.check(format, test.buffer.bytes()).verdict() } else { none }
 }
 
 pub type Command =
@@ -99,7 +120,7 @@ pub fn App.new(take description_file: File, take tests: List<File>) -> App {
   var app = App { description: description_file, tests }
   app.find_mistake()
   if app.description.is_on_disk { app.adopt_description() }
-  if not app.tests.is_empty() { app.open_test(0) }
+  if app.tests.find_where(test => test.is_readable()) is some(first) { app.open_test(first) }
   app
 }
 
@@ -117,7 +138,7 @@ fn App.adopt_description(edit self) {
   @open = none
   @judged = Judged {
     limits: limits.stated(parsed),
-    verdicts: @tests.map(test => checker.check(parsed, test.buffer.bytes()).verdict()),
+    verdicts: @tests.map(test => verdict_of(test, parsed)),
     format: Frozen.of(parsed),
   }
 }
@@ -129,6 +150,11 @@ pub fn App.open_description(edit self) {
 
 pub fn App.open_test(edit self, index: Size) {
   require index < @tests.size
+
+  if @tests[index].read_error is some(reason) {
+    @notice = "Can't read {@tests[index].name}: {reason}."
+    return
+  }
 
   judged = @judged else {
     @notice = needs_description
@@ -269,16 +295,18 @@ pub fn App.coverage(self) -> List<(Text, Size?)> {
       result[at].0 == stated.text
         and if result[at].1 is some(test) {
           test < @tests.size
+            and @tests[test].is_readable()
             and reaches(
               checker.check(judged.format.value, @tests[test].buffer.bytes()),
               stated.limit,
             )
         } else {
           every test in 0..@tests.size {
-            not reaches(
-              checker.check(judged.format.value, @tests[test].buffer.bytes()),
-              stated.limit,
-            )
+            not @tests[test].is_readable()
+              or not reaches(
+                checker.check(judged.format.value, @tests[test].buffer.bytes()),
+                stated.limit,
+              )
           }
         }
     }

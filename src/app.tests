@@ -9,8 +9,8 @@ fn with_tests(described: Str, texts: [Str]) -> App {
   App.new(File.new("format.txt", copy described.bytes, is_on_disk: true), tests)
 }
 
-fn App.problem_counts(self) -> List<Size> {
-  if @judged is some(judged) { judged.verdicts.map(verdict => verdict.problem_count) } else { [] }
+fn App.problem_counts(self) -> List<Size?> {
+  if @judged is some(judged) { judged.verdicts.map(verdict => verdict?.problem_count) } else { [] }
 }
 
 const list = "n: 1..3\na[n]: 1..9\n"

@@ -1,7 +1,7 @@
 // A problem's folder, which has its description and a file for each test.
 import file_changes { Snapshot }
 import io
-import ./app { App, File }
+import ./app { App, Contents, File }
 import ./sheet
 import ./spacing
 
@@ -13,22 +13,33 @@ const sample_description: [u8] = embed "sample-format.txt"
 
 // A folder that doesn't exist yet is a new problem.
 pub fn load(folder: Path) -> App {
-  entries = io.list(folder) catch io.Error { reason: :missing, .. } { [] }
-  var names = entries.filter(entry => entry.stat.kind is not :folder).map(entry => entry.name)
-  description = if names.has(description_name) {
-    read(folder, description_name)
+  var names = test_names(folder)
+  names.sort_by(name => leading_number(name) else Int.max_value())
+  description = if read(folder, description_name) is some(text) {
+    File.new(description_name, text, is_on_disk: true)
   } else {
     File.new(description_name, copy sample_description, is_on_disk: false)
   }
 
-  // Hidden files are other programs' locks and the like.
-  names.retain(name => name.ends_with(test_ending) and not name.starts_with("."))
-  names.sort_by(name => leading_number(name) else Int.max_value())
-  App.new(description, names.map(name => read(folder, name)))
+  App.new(description, names.filter_map(name => File.from_disk(name, try contents(folder, name))))
 }
 
-fn read(folder: Path, name: Str) -> File {
-  File.new(name, io.read("{folder}/{name}"), is_on_disk: true)
+// Hidden files are other programs' locks and the like.
+fn test_names(folder: Path) -> List<Text> {
+  names = io.list_names(folder) catch io.Error { reason: :missing, .. } { [] }
+  names.filter(name => name.ends_with(test_ending) and not name.starts_with("."))
+}
+
+// Returns none if nothing has the name, or a folder does. A link that leads nowhere is a failure.
+fn read(folder: Path, name: Str) -> List<u8>? {
+  path: Path = "{folder}/{name}"
+  stat = try io.stat_no_follow(path)
+  if stat.kind is :folder { none } else { io.read(path) }
+}
+
+fn contents(folder: Path, name: Str) -> Contents? {
+  text = read(folder, name) catch e { return :unreadable("{e.reason}") }
+  :text(try text)
 }
 
 // Saves the open file. Unless it's told to `overwrite`, this fails with `changed` if the file on

@@ -65,15 +65,22 @@ pub fn is_tight(relation: format.Relation, left: Number, right: Number) -> Bool 
 // What's kept of a test's check, whether or not it's open.
 pub data Verdict { problem_count: Size, reached: Set<Limit> }
 
-// Returns the first test that reaches a limit. An invalid test reaches none.
-pub fn first_to_reach(limit: Limit, verdicts: [Verdict]) -> Size? {
+// Returns the first test that reaches a limit. One that's invalid, or has no verdict, reaches none.
+pub fn first_to_reach(limit: Limit, verdicts: [Verdict?]) -> Size? {
   claim if result is some(at) {
-    at < verdicts.size and verdicts[at].problem_count == 0 and verdicts[at].reached.has(limit)
+    at < verdicts.size
+      and verdicts[at] is some(verdict)
+      and verdict.problem_count == 0
+      and verdict.reached.has(limit)
   }
 
   claim if result is none {
-    every verdict in verdicts { verdict.problem_count > 0 or not verdict.reached.has(limit) }
+    every kept in verdicts {
+      if kept is some(verdict) { verdict.problem_count > 0 or not verdict.reached.has(limit) }
+    }
   }
 
-  verdicts.find_where(verdict => verdict.problem_count == 0 and verdict.reached.has(limit))
+  verdicts.find_where(kept => {
+    kept is some(verdict) and verdict.problem_count == 0 and verdict.reached.has(limit)
+  })
 }

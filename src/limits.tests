@@ -3,7 +3,7 @@ import ./description
 
 fn unreached(described: Str, tests: [Str]) -> List<Text> {
   read = description.parse(described)
-  verdicts = tests.map(text => checker.check(read, text).verdict())
+  verdicts = tests.map(text => some(checker.check(read, text).verdict()))
   stated(read).filter(one => first_to_reach(one.limit, verdicts) is none).map(one => one.text)
 }
 

@@ -18,7 +18,8 @@ Options is cli.Cli { folder as "FOLDER" }
 
 // Files are only listed, read, created or replaced.
 claim never uses files except [
-  io.list,
+  io.list_names,
+  io.stat_no_follow,
   io.read,
   io.exists,
   io.make_folders,

@@ -45,10 +45,27 @@ test "the tests are the folder's .in files, in the order of their numbers" {
 }
 
 test "a test that can't be read isn't passed over" {
+  run_as_written()
   Fs.files["p/1.in"] = []
   Fs.read.answer_next(:failed(:denied))
+  expect folder.load("p").tests.map(file => (file.name, file.is_readable())) == [("1.in", false)]
+  Fs.read.answer_next(:failed(:denied))
   Stdin.after(1s, "\x11")
-  expect main() == 1 and Log.lines.any(line => line.contains("1.in"))
+  expect main() == 0 and Stdout.out.contains("1.in")
+}
+
+test "a description that can't be read stops the start" {
+  run_as_written()
+  Fs.files["p/1.in"] = []
+  if each(true, false) {
+    file_details.make_symlink("nowhere", "p/format.txt")
+  } else {
+    Fs.files["p/format.txt"] = []
+    Fs.read.answer_next(:failed(:denied))
+  }
+
+  Stdin.after(1s, "\x11")
+  expect main() == 1 and Log.lines.any(line => line.contains("format.txt"))
 }
 
 test "another editor's lock on a test doesn't keep this one from starting" {

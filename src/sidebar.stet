@@ -22,7 +22,8 @@ pub fn entry(app: App, at: Size, is_highlighted: Bool = false) {
 
 fn verdict_mark(app: App, test: Size) -> Run {
   judged = app.judged else return Run { text: "? " }
-  if judged.verdicts[test].problem_count == 0 {
+  verdict = judged.verdicts[test] else return Run { text: "? " }
+  if verdict.problem_count == 0 {
     Run { text: "✓ ", style: Style { color: :green } }
   } else {
     Run { text: "✗ ", style: Style { color: :red } }

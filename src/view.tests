@@ -183,8 +183,9 @@ test "whatever keys are pressed, each verdict is that of its test as it stands" 
     judged = app.judged else panic("the description was valid")
     for at, file in app.tests {
       fresh = checker.check(judged.format.value, file.buffer.bytes())
-      expect (judged.verdicts[at].problem_count == 0) == fresh.is_valid()
-      if fresh.is_valid() { expect judged.verdicts[at].reached == fresh.reached }
+      verdict = judged.verdicts[at] else panic("every test could be read")
+      expect (verdict.problem_count == 0) == fresh.is_valid()
+      if fresh.is_valid() { expect verdict.reached == fresh.reached }
       if file.is_on_disk and not file.is_changed {
         expect Fs.files["p/{file.name}"] == file.buffer.bytes()
       }
