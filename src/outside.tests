@@ -3,7 +3,7 @@ import file_details
 import io
 import system { FakeDisk }
 import ./folder
-import ./screens { Screen, down, new, open, up }
+import ./screens { Screen, cancel, down, end, limits, new, open, quit, reread, save, undo, up }
 
 with Fs, Disk, FileInfo, FileControl = FakeDisk.new()
 
@@ -125,4 +125,56 @@ test "a test that can't be read isn't taken for an empty one" {
   write("1.in", "")
   var empty = start()
   expect empty.listed() == ["✓ 1.in"] and empty.after("").contains("Not reached: 0")
+}
+
+test "a test that's generated anew loses its old text, its mark and its limits" {
+  make_problem()
+  var screen = start()
+  write("1.in", "1\n77\n")
+  expect screen.after(limits).contains("0 of 4")
+  expect screen.after("\r").contains("77") and screen.listed() == ["✗ 1.in"]
+  _ = screen.after("{undo}{quit}")
+  expect screen.open_text() == "1\n77\n" and screen.session.has_quit()
+}
+
+test "if the open test has gone and another has come, that one opens" {
+  make_problem()
+  var screen = start()
+  remove("1.in")
+  write("2.in", "5\n0 9 1 1 1\n")
+  expect screen.bottom_line(reread) == "Read the folder again: 0 changed, 1 came, 1 went."
+  expect screen.listed() == ["✓ 2.in"] and screen.open_name() == "2.in"
+  expect screen.unreached() == ["n = 1"]
+}
+
+test "unsaved changes outlast a change on disk, and saving still asks" {
+  make_problem()
+  var screen = start()
+  _ = screen.after("{down}{end} 2")
+  write("1.in", "1\n5\n")
+  expect screen.bottom_line(reread) == "1.in changed on disk. Your unsaved text is kept."
+  expect screen.open_text() == "2\n1 2\n"
+  expect screen.after(save).contains("Overwrite it?")
+  _ = screen.after("n")
+  expect Fs.files["p/1.in"] == "1\n5\n"
+}
+
+test "a description from the disk takes effect, unless it has a mistake" {
+  make_problem()
+  var screen = start()
+  write("format.txt", "n: 1..5\na[n]: 2..9\n")
+  expect screen.bottom_line(reread) == "Read the folder again: 1 changed, 0 came, 0 went."
+  expect screen.listed() == ["✗ 1.in"]
+  write("format.txt", "n: 1..\n")
+  expect screen.bottom_line(reread) == "format.txt has a mistake. The old rules stay."
+  expect screen.listed() == ["✗ 1.in"] and screen.after("").contains("2..9")
+}
+
+test "an unchanged test keeps its caret and its history, and its count still follows" {
+  make_problem()
+  var screen = start()
+  _ = screen.after("{down}{end} 2{each("", save)}{reread} 3")
+  expect screen.open_text() == "3\n1 2 3\n"
+  _ = screen.after(undo.repeat(4))
+  expect screen.open_text() == "1\n1\n"
 }

@@ -10,6 +10,10 @@ pub const save = "\x13"
 pub const quit = "\x11"
 pub const new = "\x0e"
 pub const open = "\x0f"
+pub const limits = "\x14"
+pub const reread = "\x12"
+pub const undo = "\x1a"
+pub const cancel = "\x03"
 
 pub data Screen { state: State, session: ui.Session }
 
