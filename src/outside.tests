@@ -1,8 +1,14 @@
 // What the editor shows of a folder that other programs fill.
 import file_details
 import io
+import random { Rng }
 import system { FakeDisk }
+import ./app { App, File }
+import ./buffer { Buffer }
+import ./checker
+import ./description
 import ./folder
+import ./samples { pick }
 import ./screens { Screen, cancel, down, end, limits, new, open, quit, reread, save, undo, up }
 
 with Fs, Disk, FileInfo, FileControl = FakeDisk.new()
@@ -177,4 +183,139 @@ test "an unchanged test keeps its caret and its history, and its count still fol
   expect screen.open_text() == "3\n1 2 3\n"
   _ = screen.after(undo.repeat(4))
   expect screen.open_text() == "1\n1\n"
+}
+
+// These are in the order of a restart. Ctrl-N suggests the ones that begin with 0.
+const test_names: List<Text> = ["01.in", "1.in", "02.in", "03.in", "9.in", "10.in", "a.in"]
+const test_texts: List<Text> = ["1\n1\n", "1\n0\n", "1\nx\n", "2\n9 9\n", ""]
+const descriptions: List<Text> = [list, "# Same.\n{list}", "n: 1..5\na[n]: 2..9\n", "n: 1..\n"]
+
+// `seen` has the text that the editor last read from each file, or wrote to it. `rules` is the
+// description that should be in force.
+data Model { seen: Map<Text, Text>, rules: Text }
+
+fn on_disk(name: Str) -> Text? {
+  io.read_text("p/{name}") catch _ { return none }
+}
+
+fn file_named(app: App, name: Str) -> File? {
+  ([app.description] + app.tests).first_where(file => file.name == name)
+}
+
+fn text_of(file: File?) -> Text? {
+  found = try file
+  if found.is_readable() { found.buffer.bytes().utf8_lossy() } else { none }
+}
+
+fn has_mistake(text: Str) -> Bool {
+  _ = description.parse(text) catch _ { return true }
+  false
+}
+
+fn Model.see(edit self, name: Str, text: Str) {
+  @seen[name] = text
+  if name == "format.txt" and not has_mistake(text) { @rules = text }
+}
+
+// Checks what reading the folder again did to one file, and returns whether to warn of that file.
+fn Model.check_file(edit self, name: Str, was: File?, now: File?) -> Bool {
+  exists = io.list_names("p").has(name)
+  if text_of(was) is some(text) and @seen.get(name) != text {
+    expect now == was
+    return if @seen.get(name) is some(seen) { on_disk(name) != seen } else { exists }
+  }
+
+  if on_disk(name) is some(text) {
+    expect text_of(now) == text and now?.is_changed == false
+    expect if text_of(was) == text {
+      now == was
+    } else {
+      now?.buffer == Buffer.new(copy text.bytes)
+    }
+
+    @see(name, text)
+    return name == "format.txt" and has_mistake(text)
+  }
+
+  if name == "format.txt" {
+    expect now == was
+    return true
+  }
+
+  expect (now is not none) == exists and text_of(now) is none
+  _ = @seen.swap_remove(name)
+  false
+}
+
+fn Model.entry(self, test: File) -> Text {
+  text = text_of(test) else return "? {test.name}"
+  mark = if checker.check(description.parse(@rules), text).is_valid() { "✓" } else { "✗" }
+  "{mark} {test.name}{if @seen.get(test.name) == text { "" } else { " *" }}"
+}
+
+fn Model.read_again(edit self, edit screen: Screen, key: Str) {
+  (before, files) = (screen.state.app, Fs.files)
+  changes_tried = Disk.changes_tried
+  _ = screen.after(key)
+  after = screen.state.app
+  expect Fs.files == files and Disk.changes_tried == changes_tried
+  named = after.notice.replace(",", "")
+  for name in ["format.txt"] + test_names {
+    warns = @check_file(name, file_named(before, name), file_named(after, name))
+    expect named.words().has(name) == warns
+  }
+
+  readable = test_names.filter(name => text_of(file_named(after, name)) is not none)
+  was_open = before.open_file().name
+  stays_open = was_open == "format.txt" or readable.has(was_open)
+  expect screen.open_name()
+    == if stays_open { was_open } else { readable.first() else "format.txt" }
+  if key != reread { _ = screen.after(cancel) }
+  expect screen.listed() == test_names.filter_map(name => @entry(try file_named(after, name)))
+}
+
+fn Model.try_saving(edit self, edit screen: Screen, overwrites: Bool) {
+  name = screen.open_name()
+  theirs = on_disk(name)
+  if screen.after(save).contains("isn't valid") { _ = screen.after("y") }
+  if on_disk(name) != theirs { expect theirs == @seen.get(name) }
+  if screen.state.dialog is not none {
+    _ = screen.after(if overwrites { "y" } else { "n" })
+  }
+
+  if screen.bottom_line("") == "Saved {name}." { @see(name, screen.open_text()) }
+}
+
+fn change_from_outside(edit rng: Rng, name: Str) {
+  match rng.below(5) {
+    0 => remove(name)
+    1 => block(name, pick(edit rng, Obstacle.all))
+    else =>
+      write(name, pick(edit rng, if name == "format.txt" { descriptions } else { test_texts }))
+  }
+}
+
+test "whatever happens to the folder, reading it again shows that and loses nothing" (seed: u64) {
+  make_problem()
+  var rng = random.new(seed), screen = start()
+  var model = Model { seen: Map.of_pairs([("format.txt", list), ("1.in", "1\n1\n")]), rules: list }
+  for _ in 0..30 {
+    // This clears the bottom line.
+    _ = screen.after(end)
+    match rng.below(10) {
+      0 => change_from_outside(edit rng, "format.txt")
+      1 => change_from_outside(edit rng, screen.open_name())
+      2 => change_from_outside(edit rng, pick(edit rng, test_names))
+      3 | 4 => _ = screen.after(pick(edit rng, ["0", "{down}{end} 2", undo, undo.repeat(9)]))
+      5 => if test_names.has("{folder.suggested_name(screen.state.app)}.in") {
+        _ = screen.after("{new}\r")
+      }
+      6 => model.try_saving(edit screen, overwrites: rng.below(2) == 0)
+      7 => {
+        model.read_again(edit screen, open)
+        _ = screen.after("{open}{pick(edit rng, [up, down])}\r")
+      }
+      else => model.read_again(edit screen, pick(edit rng, [reread, limits]))
+    }
+  }
 }
