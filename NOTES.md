@@ -11,6 +11,8 @@ None.
 5. A saved test has clean spacing, and the same values that I saw.
 6. A limit is shown as reached only if a valid test reaches it.
 7. I don't lose work without being asked, whether it's in the editor or was saved by someone else.
+8. After the folder is read again, each test with no unsaved changes that was ever on disk has the disk's text and that text's mark, or `?` if it can't be read.
+9. Reading again never loses unsaved work, never writes a file, and never lets a later save overwrite, unasked, text that the editor hasn't taken in.
 
 ## Other rules
 - A number has no plus sign and no leading zero, and isn't `-0`. An empty list or word is an empty line.
@@ -29,8 +31,14 @@ None.
 - If a test has a wrong count, or a line with too few or too many values, when it's read from disk, when it's pasted whole or when the description changes, no count follows until those are all mended. Until then, what looks like a count may not be one. Undo, redo and opening another file lose nothing.
 - Saving also drops a byte order mark, and blank lines after the end of the test, if the counts can be read to say where that is. Other blank lines are marked, not removed.
 - Each end of a range is a limit, and so is each part of a `min` or a `max` there that uses a value, and each promise with `<`, `<=`, `>=` or `>`. `|s|` is a word's length.
-- A description takes effect when it's saved, and can't be saved with a mistake.
+- A description takes effect when it's saved or taken from the disk, and can't be saved with a mistake.
 - A test that can't be read can't be opened, and its name is taken. A description that can't be read stops the start.
 - A file whose name begins with a dot isn't a test.
-- Files are read once, at the start. Saving over one that has changed since asks first.
+- A description that has a mistake on disk is taken into the editor, to be mended there. One that's gone or can't be read keeps its text, and saving it where it's gone asks first.
+- Each reading repeats the warnings that still hold. They share the bottom line, with the description's first.
+- If the open test can no longer be read, another file opens as if it had gone.
+- In Ctrl-R's counts, the description is a file, and a test that becomes readable or unreadable has changed.
+- Reading again puts every test in order, even one that was never saved: by the number that its name begins with, and then by name.
+- If the folder is gone, so are its files. If it can't be listed, the bottom line says so, and only the files already known are read.
+- If I undo all my changes to a file that has changed on disk, it takes the disk's text at the next reading.
 - If the editor is stopped by a signal or loses its terminal, each file's unsaved changes go to NAME.unsaved, or NAME.unsaved2 and so on if that's taken.

@@ -21,10 +21,22 @@ leads nowhere, has `?` and reaches no limit. Choose it with Ctrl-O to see why.
 | Ctrl-N, Ctrl-O | Add a test; open a test or the description |
 | Ctrl-E | Go to the next problem |
 | Ctrl-T | Show which test reaches each limit |
+| Ctrl-R | Read the folder again |
 | Tab, Shift-Tab | Go to the next or the previous value |
 | Ctrl-K, Ctrl-D | Remove or duplicate the line. On the first line of a case, the whole case |
 | Ctrl-Z, Ctrl-Y | Undo, redo |
 | Ctrl-G, Ctrl-Q | Help, quit |
+
+## Files that change on disk
+
+The folder is read at the start, at Ctrl-R, and before Ctrl-O and Ctrl-T show their lists. **Nothing
+is read at other times,** so press Ctrl-R after you rerun a generator. A save only checks that it
+won't overwrite a text that the editor hasn't taken in, and asks first if it would.
+
+A changed file takes the disk's text, with a new undo history. New tests are listed, and those that
+are gone leave the list. A file that has unsaved changes, or was never saved, keeps its text, and
+the bottom line names it if the disk has changed under it. A changed description takes effect for
+every test. If it has a mistake, is gone or can't be read, the one in force stays.
 
 ## Describing a format
 

@@ -5,6 +5,7 @@ import ./checker
 import ./description { Mistake }
 import ./format { Format }
 import ./limits { StatedLimit, Verdict }
+import ./listing { Listing }
 import ./reading { Problem, Reading, Span }
 import ./sheet { Sheet }
 
@@ -13,7 +14,7 @@ pub const needs_description = "Write and save the description first."
 pub type File {
   pub readonly name: Text,
   pub readonly buffer: Buffer,
-  // The text as it was opened or last saved.
+  // The text as it was last read or saved.
   pub readonly original: Frozen<List<u8>>,
   pub readonly is_on_disk: Bool,
   pub readonly is_changed: Bool = false,
@@ -38,6 +39,22 @@ pub fn File.from_disk(name: Str, take contents: Contents) -> File {
 }
 
 pub fn File.is_readable(self) -> Bool { @read_error is none }
+
+pub fn File.is_unsaved(self) -> Bool { @is_changed or not @is_on_disk }
+
+// Returns whether the disk is as it was when this was last read or saved. `found` is none if
+// there's no such file.
+pub fn File.is_based_on(self, found: read Contents?) -> Bool {
+  match found {
+    none => not @is_on_disk
+    some(:text(text)) => @is_on_disk and @is_readable() and text == @original.value
+    some(:unreadable(reason)) => @read_error == reason
+  }
+}
+
+pub fn File.gives_way_to(self, found: read Contents?) -> Bool {
+  not @is_unsaved() and not @is_based_on(found)
+}
 
 fn File.set_buffer(edit self, take buffer: Buffer) {
   @is_changed = buffer.bytes() != @original.value
@@ -82,14 +99,14 @@ pub type App {
       and @judged is some(judged)
       and identical(open.sheet.format, judged.format)
   }
-  // A file that isn't open is never changed, dropped or taken for saved.
-  claim every method {
+  // A file that isn't open is never changed, dropped or taken for saved, except from the disk.
+  claim every method except [take_in, take_in_tests] {
     @tests.size >= old @tests.size
       and (old @open is none or identical(@description, old @description))
       and every at, was in old @tests { old @open?.index == at or identical(@tests[at], was) }
   }
   // Nor is the open one taken for saved, until it has been written.
-  claim every method except [mark_saved] {
+  claim every method except [mark_saved, take_in, take_in_tests] {
     @description.original.value == old @description.original.value
       and every at, was in old @tests { @tests[at].original.value == was.original.value }
   }
@@ -120,7 +137,7 @@ pub fn App.new(take description_file: File, take tests: List<File>) -> App {
   var app = App { description: description_file, tests }
   app.find_mistake()
   if app.description.is_on_disk { app.adopt_description() }
-  if app.tests.find_where(test => test.is_readable()) is some(first) { app.open_test(first) }
+  app.open_first_test()
   app
 }
 
@@ -135,12 +152,55 @@ fn App.find_mistake(edit self) {
 // Puts the description in force, unless it has a mistake.
 fn App.adopt_description(edit self) {
   parsed = description.parse(@description.buffer.bytes()) catch _ { return }
-  @open = none
-  @judged = Judged {
+  judged = Judged {
     limits: limits.stated(parsed),
     verdicts: @tests.map(test => verdict_of(test, parsed)),
     format: Frozen.of(parsed),
   }
+
+  if edit @open is some(open) { open.sheet = Sheet.new(judged.format, open.sheet.buffer) }
+  @judged = judged
+}
+
+// Brings every file that has nothing unsaved up to date with the disk.
+pub fn App.take_in(edit self, found: Listing) {
+  @take_in_tests(found)
+  if found.description is some(:text(text)) and @description.gives_way_to(found.description) {
+    @description = File.new(@description.name, text, is_on_disk: true)
+    @find_mistake()
+    @adopt_description()
+  }
+}
+
+// A check can take a second, so only the texts that have changed get one.
+fn App.take_in_tests(edit self, found: Listing) {
+  tests = found.merged_with(@tests)
+  known = replace(edit @tests, tests)
+  edit judged = @judged else return
+  places = Map.of_pairs(List.filled_by(known.size, at => (known[at].name, at)))
+  judged.verdicts = @tests.map(test => {
+    if places.get(test.name) is some(at) and known[at].has_text_of(test) {
+      judged.verdicts[at]
+    } else {
+      verdict_of(test, judged.format.value)
+    }
+  })
+
+  open = @open.take() else return
+  was = known[open.index]
+  match @tests.find_where(test => test.name == was.name and test.is_readable()) {
+    some(index) if was.has_text_of(@tests[index]) => @open = OpenTest { index, sheet: open.sheet }
+    some(index) => @open_test(index)
+    none => @open_first_test()
+  }
+}
+
+fn File.has_text_of(self, other: File) -> Bool {
+  @is_readable() and other.is_readable() and @buffer.bytes() == other.buffer.bytes()
+}
+
+fn App.open_first_test(edit self) {
+  if @tests.find_where(test => test.is_readable()) is some(first) { @open_test(first) }
 }
 
 pub fn App.open_description(edit self) {

@@ -2,6 +2,7 @@
 import file_changes { Snapshot }
 import io
 import ./app { App, Contents, File }
+import ./listing { Listing, leading_number }
 import ./sheet
 import ./spacing
 
@@ -13,15 +14,29 @@ const sample_description: [u8] = embed "sample-format.txt"
 
 // A folder that doesn't exist yet is a new problem.
 pub fn load(folder: Path) -> App {
-  var names = test_names(folder)
-  names.sort_by(name => leading_number(name) else Int.max_value())
+  names = test_names(folder)
   description = if read(folder, description_name) is some(text) {
     File.new(description_name, text, is_on_disk: true)
   } else {
     File.new(description_name, copy sample_description, is_on_disk: false)
   }
 
-  App.new(description, names.filter_map(name => File.from_disk(name, try contents(folder, name))))
+  tests = names.filter_map(name => File.from_disk(name, try contents(folder, name)))
+  App.new(description, listing.in_order(tests))
+}
+
+// Every file is read, since one can change and keep its size and time.
+pub fn read_again(folder: Path, known: [File]) -> Listing {
+  claim never uses files except [files.read]
+
+  var found = Listing { description: contents(folder, description_name), tests: Map() }
+  names = test_names(folder) catch e {
+    found.error = "{e.reason}"
+    known.map(test => test.name)
+  }
+
+  for name in names { found.tests[name] = contents(folder, name) else continue }
+  found
 }
 
 // Hidden files are other programs' locks and the like.
@@ -109,10 +124,6 @@ pub fn rescue(folder: Path, file: File) -> Text {
   io.save_new("{folder}/{name}", file.buffer.bytes())
   name
 }
-
-const digits = ascii_set("0123456789")
-
-fn leading_number(name: Str) -> Int? { name[..name.bytes.skip(0, digits)].parse_digits(10) }
 
 // Returns the lowest number that no test's name begins with, as in "03".
 pub fn suggested_name(app: App) -> Text {

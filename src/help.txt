@@ -2,6 +2,7 @@ KEYS
 Ctrl-S  save              Ctrl-N  new test        Ctrl-O  open a file
 Ctrl-E  next problem      Ctrl-T  limits          Ctrl-Q  quit
 Ctrl-Z  undo              Ctrl-Y  redo            Tab     next value
+Ctrl-R  read the folder again, as Ctrl-O and Ctrl-T also do
 Ctrl-K  remove the line   Ctrl-D  duplicate the line
 On the first line of a case, those two act on the whole case.
 

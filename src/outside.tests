@@ -67,7 +67,8 @@ fn make_problem() {
   write("1.in", "1\n1\n")
 }
 
-fn start() -> Screen { Screen.showing(folder.load("p")) }
+// The screen is tall enough for the sidebar to list every file.
+fn start() -> Screen { Screen.showing(folder.load("p"), (80, 28)) }
 
 // Returns the rows of a panel in the sidebar.
 fn Screen.panel(edit self, title: Str) -> List<Text> {
@@ -173,7 +174,7 @@ test "a description from the disk takes effect, unless it has a mistake" {
   expect screen.listed() == ["✗ 1.in"]
   write("format.txt", "n: 1..\n")
   expect screen.bottom_line(reread) == "format.txt has a mistake. The old rules stay."
-  expect screen.listed() == ["✗ 1.in"] and screen.after("").contains("2..9")
+  expect screen.listed() == ["✗ 1.in"] and screen.after("\t").contains("a[1]  2..9")
 }
 
 test "an unchanged test keeps its caret and its history, and its count still follows" {

@@ -16,7 +16,7 @@ pub fn entry(app: App, at: Size, is_highlighted: Bool = false) {
   file = if at == 0 { app.description } else { app.tests[at - 1] }
   mark = if at == 0 { Run { text: "  " } } else { verdict_mark(app, at - 1) }
   name = Run { text: file.name, style: Style { reverse: is_highlighted } }
-  unsaved = Run { text: if file.is_changed or not file.is_on_disk { " *" } else { "" } }
+  unsaved = Run { text: if file.is_unsaved() { " *" } else { "" } }
   ui.styled_text([mark, name, unsaved], wraps: false)
 }
 

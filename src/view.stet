@@ -26,7 +26,7 @@ pub fn show(edit state: State, path: Path) {
   claim never uses ui.quit except [dialogs.quit, dialogs.confirm]
   claim never uses folder.save except [dialogs.save, dialogs.confirm]
   claim never uses App.mark_saved except [folder.save]
-  claim never uses files except [folder.save]
+  claim never uses files except [folder.save, folder.read_again]
 
   named = caret_value(state.app)
   ui.with_size((columns, rows) => ui.row(height: :fill, () => {
@@ -39,11 +39,31 @@ pub fn show(edit state: State, path: Path) {
   status_line(state.app)
   if is_control('s') { state.dialog = dialogs.save(edit state.app, path) }
   if is_control('n') { state.dialog = dialogs.new_test(edit state.app) }
-  if is_control('o') { state.dialog = :choose_file(sidebar.open_entry(state.app)) }
-  if is_control('t') { state.dialog = :limits }
+  if is_control('r') { read_again(edit state.app, path, shows_summary: true) }
+  if is_control('o') {
+    read_again(edit state.app, path)
+    state.dialog = :choose_file(sidebar.open_entry(state.app))
+  }
+
+  if is_control('t') {
+    read_again(edit state.app, path)
+    state.dialog = :limits
+  }
+
   if is_control('g') or ui.is_pressed(:function(1)) { state.dialog = :help }
   if is_control('q') or is_control('c') { state.dialog = dialogs.quit(state.app) }
   if state.dialog is some(dialog) { state.dialog = dialogs.show(dialog, edit state.app, path) }
+}
+
+fn read_again(edit app: App, path: Path, shows_summary: Bool = false) {
+  found = folder.read_again(path, app.tests)
+  summary = if shows_summary { found.summary(app) } else { "" }
+  app.take_in(found)
+  warning = found.warning(app)
+  app.notice = if warning.is_empty() { summary } else { warning }
+
+  // When the runtime refuses a link that leaves the folder, it prints a message over the screen.
+  ui.repaint()
 }
 
 fn is_control(letter: Char) -> Bool { ui.is_pressed(:char(letter), mods: :ctrl) }
@@ -61,7 +81,7 @@ fn status_line(app: App) {
 
 fn title(app: App) -> Text {
   file = app.open_file()
-  if file.is_changed or not file.is_on_disk { "{file.name} (not saved)" } else { file.name }
+  if file.is_unsaved() { "{file.name} (not saved)" } else { file.name }
 }
 
 fn caret_value(app: App) -> Naming? {

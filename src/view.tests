@@ -145,6 +145,7 @@ test "a limit leaves the list as soon as a valid test reaches it" {
 test "the help fits a small terminal, and keys don't reach the text behind it" {
   var screen = Screen.new(["1\n"])
   expect screen.after("\x07").contains("A comment begins with #.")
+  expect screen.after("").contains("Ctrl-R  read the folder again")
   _ = screen.after("5\r")
   expect screen.state.dialog is none and screen.open_text() == "1\n"
 }
