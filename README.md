@@ -86,7 +86,14 @@ Each proof starts from the description as the program has read it, and covers th
   src/judge.stet says what fitting means. Numbers, counts and bounds are exact at any size. Whether
   each promise is kept is only tested, though the searches below are proved.
 - **Marks.** The verdict that's kept for each test always agrees with a fresh check of its text
-  under the description in force, however that text was typed.
+  under the description in force, however that text was typed. A test has no verdict under a
+  description just if it couldn't be read, and then it's never the open one.
+- **Reading again.** Every test that was found is listed. Each one with nothing unsaved has the text
+  that was read, or is known to be unreadable, and an unchanged one keeps its caret and history. A
+  file with unsaved work is kept whole, along with the text that its save will expect on disk.
+  Reading writes nothing. Finding and reading the files, which keys do it, that a description from
+  the disk takes effect, the order of the list, which file is open afterward and what the bottom
+  line says are only tested.
 - **Promises.** The searches for repeated values, values out of order, loops, repeated edges, edges
   that close a cycle in a tree, and vertices and edges that are cut off each find only real
   offenders, and find one if there is any. Gathering their items from the test, and turning their
@@ -102,10 +109,10 @@ Each proof starts from the description as the program has read it, and covers th
   empty list or word is only tested.
 - **Limits.** A limit is listed as reached just if a fresh check finds a valid test that reaches it.
   Listing a description's limits, and noticing that a value is at one, are only tested.
-- **Your work.** The editor chooses to quit only if every file's text is as it was opened or last
+- **Your work.** The editor chooses to quit only if every file's text is as it was last read or
   saved, or after a yes. A file counts as saved only once it has been written, and no edit or save
   changes the text of a file that isn't open. Unless you say yes, a save goes ahead only if the disk
-  still has the text that was opened or last saved. Files are only listed, read, created or
+  still has the text that was last read or saved. Files are only listed, read, created or
   replaced. Which path is written, which key means yes, and keeping unsaved work after a signal are
   only tested.
 

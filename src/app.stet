@@ -32,6 +32,8 @@ pub fn File.new(name: Str, take text: List<u8>, is_on_disk: Bool) -> File {
 pub type Contents = text(List<u8>) | unreadable(reason: Text)
 
 pub fn File.from_disk(name: Str, take contents: Contents) -> File {
+  claim result.name == name, shows(result, old contents), not has_work(result)
+
   match take contents {
     :text(text) => File.new(name, text, is_on_disk: true)
     :unreadable(reason) => File { ..File.new(name, [], is_on_disk: true), read_error: reason }
@@ -100,13 +102,13 @@ pub type App {
       and identical(open.sheet.format, judged.format)
   }
   // A file that isn't open is never changed, dropped or taken for saved, except from the disk.
-  claim every method except [take_in, take_in_tests] {
+  claim every method except [take_in, take_in_description, take_in_tests] {
     @tests.size >= old @tests.size
       and (old @open is none or identical(@description, old @description))
       and every at, was in old @tests { old @open?.index == at or identical(@tests[at], was) }
   }
   // Nor is the open one taken for saved, until it has been written.
-  claim every method except [mark_saved, take_in, take_in_tests] {
+  claim every method except [mark_saved, take_in, take_in_description, take_in_tests] {
     @description.original.value == old @description.original.value
       and every at, was in old @tests { @tests[at].original.value == was.original.value }
   }
@@ -162,14 +164,72 @@ fn App.adopt_description(edit self) {
   @judged = judged
 }
 
+spec fn has_work(file: File) -> Bool {
+  file.buffer.text.value != file.original.value or not file.is_on_disk
+}
+
+spec fn shows(file: File, contents: Contents) -> Bool {
+  match contents {
+    :text(text) => file.read_error is none and file.buffer.text.value == text
+    :unreadable(_) => file.read_error is not none
+  }
+}
+
 // Brings every file that has nothing unsaved up to date with the disk.
 pub fn App.take_in(edit self, found: Listing) {
-  @take_in_tests(found)
-  if found.description is some(:text(text)) and @description.gives_way_to(found.description) {
-    @description = File.new(@description.name, text, is_on_disk: true)
-    @find_mistake()
-    @adopt_description()
+  // Every test that was found is listed, and only unsaved work hides what the disk has.
+  claim every name, _ in found.tests {
+    any test in @tests { test.name == name }
   }
+
+  claim every test in @tests {
+    has_work(test) or (found.tests.has(test.name) and shows(test, found.tests[test.name]))
+  }
+
+  claim if found.description is some(:text(text)) and not has_work(@description) {
+    @description.buffer.text.value == text
+  }
+
+  // Unsaved work is kept whole, with the text that a save will expect to find on disk.
+  claim every was in old @tests {
+    if has_work(was) {
+      any test in @tests { identical(test, was) }
+    }
+  }
+
+  claim every test in @tests {
+    if has_work(test) {
+      any was in old @tests { identical(test, was) }
+    }
+  }
+
+  claim if has_work(old @description) or has_work(@description) {
+    identical(@description, old @description)
+  }
+
+  // An unchanged test keeps its caret and its history.
+  claim every was in old @tests {
+    if found.tests.get(was.name) is some(:text(_)) and shows(was, found.tests[was.name]) {
+      any test in @tests { identical(test, was) }
+    }
+  }
+
+  @take_in_tests(found)
+  if found.description is some(contents) { @take_in_description(contents) }
+}
+
+fn App.take_in_description(edit self, contents: Contents) {
+  claim identical(@tests, old @tests)
+  claim if contents is :text(_) and not has_work(old @description) {
+    shows(@description, contents) and not has_work(@description)
+  } else {
+    identical(@description, old @description)
+  }
+
+  if contents is not :text(_) or not @description.gives_way_to(contents) { return }
+  @description = File.from_disk(@description.name, contents)
+  @find_mistake()
+  @adopt_description()
 }
 
 // A check can take a second, so only the texts that have changed get one.
