@@ -89,7 +89,7 @@ fn any_edit(edit rng: Rng) -> Command {
 // Does something that leaves the open test's text and caret as they were.
 fn App.take_detour(edit self, edit rng: Rng) {
   before = @open_file().buffer
-  match rng.below(5) {
+  match rng.below(6) {
     0 => @run(any_edit(edit rng))
     1 => @clean_open_test()
     2 => {
@@ -100,6 +100,10 @@ fn App.take_detour(edit self, edit rng: Rng) {
       @open_test(1)
       @open_test(0)
     }
+    4 => @take_in(Listing {
+      description: :text(@description.original.value),
+      tests: Map.of(@tests, test => (test.name, Contents.text(test.original.value))),
+    })
     else => {
       @open_description()
       @mark_saved()

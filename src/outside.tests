@@ -186,6 +186,75 @@ test "an unchanged test keeps its caret and its history, and its count still fol
   expect screen.open_text() == "1\n1\n"
 }
 
+test "no other key reads the folder" {
+  make_problem()
+  var screen = start()
+  write("format.txt", "n: 2..5\n")
+  write("2.in", "")
+  _ = screen.after("{down}{end} 2{undo}{undo}\x05\x07\r{new}{cancel}{save}")
+  expect screen.listed() == ["✓ 1.in"]
+}
+
+test "Ctrl-R counts the files that changed, came and went, and only since the last reading" {
+  make_problem()
+  for name in ["2.in", "3.in", "4.in"] { write(name, "") }
+  for name in ["5.in", "6.in"] { block(name, :dangling_link) }
+  var screen = start()
+  for name in ["2.in", "5.in", "7.in"] { write(name, "1\n1\n") }
+  for name in ["3.in", "8.in"] { block(name, :no_permission) }
+  remove("4.in")
+  expect screen.bottom_line(reread) == "Read the folder again: 3 changed, 2 came, 1 went."
+  expect screen.bottom_line(reread) == "Read the folder again: 0 changed, 0 came, 0 went."
+}
+
+test "a description that's mended from outside takes effect, though none was in force" {
+  make_problem()
+  write("format.txt", "n: 1..\n")
+  var screen = start()
+  expect screen.bottom_line(reread) == "format.txt has a mistake."
+  write("format.txt", list)
+  expect screen.after(reread).contains("No mistakes") and screen.listed() == ["✓ 1.in"]
+}
+
+test "a new problem's sample is kept, and doesn't overwrite a description that has come" {
+  var screen = start()
+  sample = screen.open_text()
+  expect screen.bottom_line(reread) == "Read the folder again: 0 changed, 0 came, 0 went."
+  expect not io.exists("p")
+  make_problem()
+  expect screen.bottom_line(reread) == "format.txt changed on disk. Your unsaved text is kept."
+  expect screen.open_text() == sample and screen.listed() == ["? 1.in"]
+  expect screen.after(save).contains("Overwrite it?")
+}
+
+test "no mark outlasts a folder that's gone or can't be listed, but unsaved work does" {
+  make_problem()
+  write("2.in", "1\n1\n")
+  var screen = start()
+  _ = screen.after("{down}{end} 2")
+  io.remove_tree("p")
+  file_details.make_symlink("p", "p")
+  expect screen.bottom_line(reread).starts_with("Can't list the folder: ")
+  expect screen.listed() == ["✓ 1.in *", "? 2.in"]
+  io.remove("p")
+  expect screen.bottom_line(reread).starts_with("format.txt is gone. 1.in changed on disk.")
+  expect screen.listed() == ["✓ 1.in *"] and screen.open_text() == "2\n1 2\n"
+}
+
+test "nothing is saved through a link, even after a yes" {
+  make_problem()
+  var screen = start()
+  _ = screen.after("{down}{end} 2")
+  remove("1.in")
+  write("target", "1\n1\n")
+  Fs.files["target"] = copy "1\n1\n".bytes
+  target: Path = if each(true, false) { "target" } else { "../target" }
+  file_details.make_symlink(target, "p/1.in")
+  if screen.after("{reread}{save}").contains("Overwrite it?") { _ = screen.after("y") }
+  expect screen.bottom_line("").starts_with("Not saved: ")
+  expect Fs.files["p/target"] == "1\n1\n" and Fs.files["target"] == "1\n1\n"
+}
+
 // These are in the order of a restart. Ctrl-N suggests the ones that begin with 0.
 const test_names: List<Text> = ["01.in", "1.in", "02.in", "03.in", "9.in", "10.in", "a.in"]
 const test_texts: List<Text> = ["1\n1\n", "1\n0\n", "1\nx\n", "2\n9 9\n", ""]

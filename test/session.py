@@ -1,5 +1,5 @@
 #!/usr/bin/env python3
-"""Runs the built program, $PROGRAM, on a test of the largest size and on a terminal that hangs up."""
+"""Runs the built program, $PROGRAM, on the largest tests, real links and a terminal that hangs up."""
 import fcntl
 import os
 import pty
@@ -9,7 +9,7 @@ import subprocess
 import termios
 from pathlib import Path
 
-END, SAVE, NEW, UNDO, QUIT = "\x1b[F", "\x13", "\x0e", "\x1a", "\x11"
+END, SAVE, NEW, UNDO, REREAD, QUIT = "\x1b[F", "\x13", "\x0e", "\x1a", "\x12", "\x11"
 
 TREE = """n: 1..2*10^5
 repeat n - 1 {
@@ -57,6 +57,25 @@ def largest_test():
     assert Path("large/1.in").read_text() == "200000\n1 200000 0\n" + "".join(edges)
 
 
+def regenerated():
+    edges = "".join(f"{v - 1} {v} {v}\n" for v in range(2, 200_001))
+    editor = Editor("again", "200000\n" + edges)
+    editor.press("", "Valid")
+    test = Path("again/1.in")
+    before = test.stat()
+    test.write_text("200000\n2" + edges[1:])
+    os.utime(test, ns=(before.st_atime_ns, before.st_mtime_ns))
+    editor.press(REREAD, "edge 2 2")
+
+    Path("outside.in").write_text("1\n")
+    os.symlink("../outside.in", "again/2.in")
+    editor.press(REREAD, "? 2.in")
+    os.mkfifo("again/3.in")
+    editor.press(REREAD, "? 3.in")
+    editor.press(QUIT, "\x1b[?1049l")
+    assert editor.program.wait(60) == 0
+
+
 def hangup():
     editor = Editor("hangup", "1\n")
     editor.press("", "Valid")
@@ -70,4 +89,5 @@ def hangup():
 
 
 largest_test()
+regenerated()
 hangup()
