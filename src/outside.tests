@@ -134,6 +134,14 @@ test "a test that can't be read isn't taken for an empty one" {
   expect empty.listed() == ["✓ 1.in"] and empty.after("").contains("Not reached: 0")
 }
 
+test "a byte order mark may begin the description, but not a test" {
+  make_problem()
+  write("format.txt", "\u{feff}{list}")
+  write("2.in", "\u{feff}1\n1\n")
+  var screen = start()
+  expect screen.listed() == ["✓ 1.in", "✗ 2.in"]
+}
+
 test "a test that's generated anew loses its old text, its mark and its limits" {
   make_problem()
   var screen = start()
