@@ -1,3 +1,4 @@
+import random
 import ./samples
 
 // Returns the message, after the rest of the line that it points at.
@@ -81,4 +82,25 @@ test "a made-up description is read with the fields that it was written with" (s
   read = parse(samples.described(items))
   expect read.rules.map(rule => rule.fields.map(index => read.fields[index].name))
     == samples.lines_in(items).map(line => line.map(field => field.name))
+}
+
+type Outcome = parsed(Format) | refused(rest: Text, message: Text)
+
+fn outcome(text: Str) -> Outcome {
+  :parsed(parse(text) catch e { return :refused(text[e.at..], e.message) })
+}
+
+test "one byte order mark at the start changes no description, and moves no mistake" (seed: u64) {
+  var rng = random.new(seed)
+  sound = samples.described(samples.new_description(seed))
+  start = samples.pick(edit rng, ["", "\n", " ", "# A comment.\n"])
+  line_break = samples.pick(edit rng, ["\n", "\r\n"])
+  for body in [sound, samples.with_slip(sound, edit rng), ""] {
+    text = (start + body).replace("\n", line_break)
+    expect outcome("\u{feff}{text}") == outcome(text)
+  }
+
+  for before in ["\u{feff}", " ", "\n"] {
+    expect outcome("{before}\u{feff}{sound}") is :refused(_, _)
+  }
 }
