@@ -21,7 +21,8 @@ None.
 - Only valid tests reach limits, as they stand in the editor, saved or not.
 - No link is followed out of the folder, or saved through. A link to a file in the folder can be read.
 - In a word's letters, `a-z` is a range, and a backslash makes the next character a plain one. `^` is a plain letter.
-- A character that isn't one column wide is shown as `?`. So is a byte order mark, which is a mistake in a description.
+- A character that isn't one column wide is shown as `?`. So is a byte order mark.
+- One byte order mark may begin a description, and saving keeps it. In a test it's a problem.
 - A formula that divides by zero, or has a negative exponent or a power of millions of digits, is a problem in the test that leads to it.
 - A formula with a value in an exponent isn't worked out until that value is in its range.
 - A sum that's too large is blamed on the first value that takes the total past its limit, if it's written as `sum(a) < …` or `sum(a) <= …` and some value does. Any other comparison is blamed on the last value that it uses.

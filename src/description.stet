@@ -5,6 +5,7 @@ import ./format {
   Step, Vertices,
 }
 import ./formula { Formula, Lookup, name_letters }
+import ./spacing { byte_order_mark }
 
 // `at` is a byte offset in the description.
 pub data Mistake { at: Size, message: Text }
@@ -30,8 +31,11 @@ data Parser {
 
 pub fn parse(bytes: [u8]) -> Format {
   text = bytes.utf8() else fail Mistake { at: 0, message: "the description isn't UTF-8" }
-  var parser = Parser { blocks: [Block { repeat: none, at: 0, first_field: 0 }] }, start = 0
-  for line in text.split('\n') {
+  body = text.trim_prefix(byte_order_mark)
+  body_start = text.size - body.size
+  var parser = Parser { blocks: [Block { repeat: none, at: 0, first_field: 0 }] }
+  var start = body_start
+  for line in body.split('\n') {
     var input = scan.new(line, scan.Comments { line: "#" })
     parser.read_line(edit input, start) catch e {
       match e {
@@ -48,7 +52,10 @@ pub fn parse(bytes: [u8]) -> Format {
     fail Mistake { at: block.at, message: "this repeat has no }" }
   }
 
-  if parser.rules.is_empty() { fail Mistake { at: 0, message: "no line is described yet" } }
+  if parser.rules.is_empty() {
+    fail Mistake { at: body_start, message: "no line is described yet" }
+  }
+
   Format { fields: parser.fields, rules: parser.rules, steps: block.steps }
 }
 

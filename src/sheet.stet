@@ -4,7 +4,7 @@ import ./checker
 import ./counts { Place }
 import ./format { Format }
 import ./reading { Outline, Reading, Role }
-import ./spacing
+import ./spacing { byte_order_mark }
 import ./splice { Splice }
 
 pub type Sheet {
@@ -88,8 +88,6 @@ pub fn Sheet.redo(edit self) {
   buffer.redo()
   self = Sheet.new(@format, buffer)
 }
-
-const byte_order_mark = "\u{feff}"
 
 // The spacing is clean, and each value that was seen is still on its line.
 pub spec fn is_clean_copy(seen: [u8], text: [u8]) -> Bool {

@@ -1,6 +1,8 @@
 // The spaces and line breaks of a test file, whatever its values are.
 part proofs/spacing
 
+pub const byte_order_mark = "\u{feff}"
+
 // The bytes that people leave between the values of a line. Only the first belongs there.
 pub fn is_gap(byte: u8) -> Bool { byte == ' ' or byte == '\t' or byte == '\r' }
 
