@@ -123,6 +123,14 @@ test "a new test can't take another's name, or leave the folder" {
   expect screen.state.dialog is none and screen.state.app.tests.size == 1
 }
 
+test "a new name of 98 letters is refused in its dialog, and one of 97 can be saved" {
+  var screen = Screen.new(["1\n"])
+  expect screen.after("{new}\x7f\x7f{"a".repeat(98)}\r").contains("at most 100 characters")
+  expect screen.state.dialog is not none and screen.state.app.tests.size == 1
+  _ = screen.after("\x7f\r1{save}")
+  expect Fs.files["p/{"a".repeat(97)}.in"] == "1\n"
+}
+
 test "saving the description judges every test again" {
   var screen = Screen.new(["1\n", "5\n1 2\n1 3\n1 4\n1 5\n"])
   expect screen.after("").contains("✗ 2.in")
