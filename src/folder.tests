@@ -37,3 +37,31 @@ test "a power cut during a save leaves the old test or the new, and the new if i
   text = io.read_text("p/1.in")
   expect text == "15\n" or (text == "5\n" and app.open_file().is_changed)
 }
+
+test "a new name is accepted just if it has at most 100 characters, and then it can be saved" {
+  make_problem()
+  ending = each("", ".in")
+  for letters in 1..=300 {
+    var app = load("p")
+    name = new_test_name(app, "a".repeat(letters) + ending) catch _ {
+      expect letters > 97
+      continue
+    }
+
+    app.add_test(name)
+    app.run(:press(:insert(['7'])))
+    expect io.read_text("p/{rescue("p", app.open_file())}") == "7\n"
+    save("p", edit app, overwrite: false)
+    expect io.read_text("p/{name}") == "7\n" and name.size <= 100
+    io.remove("p/{name}")
+  }
+}
+
+test "a test that already has a longer name is opened and saved" {
+  make_problem()
+  name = "{"0".repeat(200)}.in"
+  io.save("p/{name}", "5\n")
+  var app = edited('1')
+  save("p", edit app, overwrite: false)
+  expect io.read_text("p/{name}") == "15\n"
+}
