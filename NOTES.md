@@ -34,6 +34,7 @@ None.
 - Each end of a range is a limit, and so is each part of a `min` or a `max` there that uses a value, and each promise with `<`, `<=`, `>=` or `>`. `|s|` is a word's length.
 - A description takes effect when it's saved or taken from the disk, and can't be saved with a mistake.
 - A test that can't be read can't be opened, and its name is taken. A description that can't be read stops the start.
+- A new test's name has at most 100 characters, counting `.in`. A test that's already on disk may have a longer one.
 - A file whose name begins with a dot isn't a test.
 - A description that has a mistake on disk is taken into the editor, to be mended there. One that's gone or can't be read keeps its text, and saving it where it's gone asks first.
 - Each reading repeats the warnings that still hold. They share the bottom line, with the description's first.

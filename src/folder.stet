@@ -133,8 +133,11 @@ pub fn suggested_name(app: App) -> Text {
   number.zero_pad(2)
 }
 
+const max_new_name_size = 100
+
 pub table BadName | message: Str {
   odd_characters  | "Use letters, digits, dots, - and _, with a letter or a digit first."
+  too_long        | "Use at most 100 characters, counting .in."
   taken           | "There's already a test with that name."
 }
 
@@ -149,6 +152,7 @@ pub fn new_test_name(app: App, typed: Str) -> Text {
   }
 
   name = typed.trim_suffix(test_ending) + test_ending
+  if name.size > max_new_name_size { fail BadName.too_long }
   if app.tests.any(file => file.name == name) { fail BadName.taken }
   name
 }
