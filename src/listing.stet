@@ -52,11 +52,11 @@ pub fn Listing.warning(self, app: App) -> Text {
 
   if not differing.is_empty() {
     sentences.push("{differing.map(file => file.name).join(", ")} changed on disk.")
-    sentences.push("Your unsaved text is kept.")
   }
 
-  // This comes last so that a narrow screen cuts it, and not a name.
+  // These come last so that a narrow screen cuts them, and not a name.
   if fault is not none and app.judged is not none { sentences.push("The old rules stay.") }
+  if not differing.is_empty() { sentences.push("Your unsaved text is kept.") }
   sentences.join(" ")
 }
 

@@ -194,6 +194,15 @@ test "an unchanged test keeps its caret and its history, and its count still fol
   expect screen.open_text() == "1\n1\n"
 }
 
+test "a warning about the description and one about a test fit on the bottom line together" {
+  make_problem()
+  var screen = start()
+  write("format.txt", "n: 1..\n")
+  write("1.in", "1\n5\n")
+  expect screen.bottom_line("0{reread}")
+    .starts_with("format.txt has a mistake. 1.in changed on disk. The old rules stay.")
+}
+
 test "no other key reads the folder" {
   make_problem()
   var screen = start()
