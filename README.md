@@ -110,9 +110,9 @@ Each proof starts from the description as the program has read it, and covers th
 - **Limits.** A limit is listed as reached just if a fresh check finds a valid test that reaches it.
   Listing a description's limits, and noticing that a value is at one, are only tested.
 - **Your work.** The editor chooses to quit only if every file's text is as it was last read or
-  saved, or after a yes. A file counts as saved only once it has been written, and no edit or save
-  changes the text of a file that isn't open. Unless you say yes, a save goes ahead only if the disk
-  still has the text that was last read or saved. Files are only listed, read, created or
+  saved, or after a yes. Your changes count as saved only once they've been written, and no edit or
+  save changes the text of a file that isn't open. Unless you say yes, a save goes ahead only if the
+  disk still has the text that was last read or saved. Files are only listed, read, created or
   replaced. Which path is written, which key means yes, and keeping unsaved work after a signal are
   only tested.
 
@@ -121,10 +121,14 @@ Each proof starts from the description as the program has read it, and covers th
 Verdicts, the values that each promise marks, the limits that are reached, the names of values and
 the counts that follow an edit are compared with a slow model, on made-up descriptions with every
 kind of value and promise. On those it's also tested that a misspelled value breaks no promise, and
-that undo, redo and opening another file don't change what the next keys do. The checker is compared
-with a validator written by hand, on every one-byte slip in some sample tests, and each graph search
-with a slow one. Reading descriptions, the screen, and saving through races and power cuts have
-tests too. Nothing proves that the program can't panic.
+that undo, redo, opening another file and reading the folder again don't change what the next keys
+do. The checker is compared with a validator written by hand, on every one-byte slip in some sample
+tests, and each graph search with a slow one. The editor is compared with the disk on made-up runs
+of keys and outside changes. Reading descriptions, new names, links, the screen, and saving through
+races and power cuts have tests too. Nothing proves that the program can't panic.
 
 The whole test is checked at each key. With 200,000 lines that takes from 0.1 to about 1 second,
 and longer if each line has a bound of many thousands of digits.
+
+Reading the folder again takes about 0.3 seconds for 30 such tests (270 MB), and holds a second copy
+of them meanwhile. Only the tests that changed are checked again, unless the description did.

@@ -58,14 +58,14 @@ fn contents(folder: Path, name: Str) -> Contents? {
 }
 
 // Saves the open file. Unless it's told to `overwrite`, this fails with `changed` if the file on
-// disk is no longer the one that was opened.
+// disk is no longer the one that was last read or saved.
 pub fn save(folder: Path, edit app: App, overwrite: Bool) {
   spec seen = (old app).open_file().buffer.bytes()
   claim before Snapshot.replace_if_unchanged(_, _, written, _) {
     if (old app).open is none { written == seen } else { sheet.is_clean_copy(seen, written) }
   }
 
-  // Only the file that was opened or last saved is replaced, unless it's told to overwrite.
+  // Only the file that was last read or saved is replaced, unless it's told to overwrite.
   claim before Snapshot.replace_if_unchanged(expected, _, _, _) {
     opened = (old app).open_file()
     overwrite
