@@ -4,7 +4,7 @@
 None.
 
 ## Rules that must always hold
-1. A test is marked valid only if every value, space and line break in it fits the description, and a test that fits is marked valid.
+1. A test is marked valid only if every tag, value, space and line break in it fits the description and every promise is kept, and such a test is marked valid.
 2. A number is checked against its range exactly, however many digits it has.
 3. A broken promise points at values that really break it.
 4. The editor changes no value that I typed, except a count that was right and that my edit would have made wrong. Undo takes both back.
@@ -13,10 +13,19 @@ None.
 7. I don't lose work without being asked, whether it's in the editor or was saved by someone else.
 8. After the folder is read again, each test with no unsaved changes that was ever on disk has the disk's text and that text's mark, or `?` if it can't be read.
 9. Reading again never loses unsaved work, never writes a file, and never lets a later save overwrite, unasked, text that the editor hasn't taken in.
+10. A line is judged, is named and reaches limits only by the kind that its own tag selects.
+11. A description with no `choose` block means what it did before there were any, even if it has a value named `choose` or `when`.
 
 ## Other rules
 - A number has no plus sign and no leading zero, and isn't `-0`. An empty list or word is an empty line.
-- A word can be empty only if it's alone on its line, and not in a list.
+- A word can be empty only if it's alone on its line, with no tag, and not in a list.
+- The name of a `choose` is declared once, like any other. Only the kinds of one `choose` can share a name.
+- A kind's formulas can use earlier values from outside it, but its promises and sums can't cover them. Neither can use a name that only another kind has.
+- An unknown or missing tag is one problem, which lists the allowed tags. The line counts as one query, and only its spacing is checked further. To a promise or a sum, it has a misspelled value for every name in its `choose`.
+- A line's tag is its first word, even after a stray space.
+- The margin shows the name of the `choose`, and then those of the line's kind. A value is named with its kind's quoted words, as in `r (ask)`, or else its tag, as in `x (op +)`.
+- The allowed tags are shown on a tag, on a blank line that needs one, and below the last line if a `choose` is missing there.
+- An edit in or before a line's tag moves no count of that line's values or letters.
 - An invalid test may be saved, but only after a question. It stays marked as invalid.
 - Only valid tests reach limits, as they stand in the editor, saved or not.
 - No link is followed out of the folder, or saved through. A link to a file in the folder can be read.
@@ -29,9 +38,9 @@ None.
 - While a value is misspelled, a comparison that uses it isn't checked. If it's the count of a repeat, and the lines after it can't be placed, no later promise is.
 - A new line fills a place where one is missing, or else joins the innermost repeat there. To add a whole case, duplicate one or raise its count.
 - When one count has two uses, it follows the one that was edited, and the other is marked until it catches up.
-- If a test has a wrong count, or a line with too few or too many values, when it's read from disk, when it's pasted whole or when the description changes, no count follows until those are all mended. Until then, what looks like a count may not be one. Undo, redo and opening another file lose nothing.
+- If a test has a wrong count, an unknown or missing tag, or a line with too few or too many values, when it's read from disk, when it's pasted whole or when the description changes, no count follows until those are all mended. Until then, what looks like a count may not be one. Undo, redo and opening another file lose nothing.
 - Saving also drops a byte order mark, and blank lines after the end of the test, if the counts can be read to say where that is. Other blank lines are marked, not removed.
-- Each end of a range is a limit, and so is each part of a `min` or a `max` there that uses a value, and each promise with `<`, `<=`, `>=` or `>`. `|s|` is a word's length.
+- Each end of a range is a limit, and so is each part of a `min` or a `max` there that uses a value, and each promise with `<`, `<=`, `>=` or `>`. `|s|` is a word's length. A `choose` lists its tags first, and then each kind's own limits.
 - A description takes effect when it's saved or taken from the disk, and can't be saved with a mistake.
 - A test that can't be read can't be opened, and its name is taken. A description that can't be read stops the start.
 - A new test's name has at most 100 characters, counting `.in`. A test that's already on disk may have a longer one.
