@@ -1,7 +1,7 @@
 // Walks a test and its format side by side.
 part proofs/checker
 
-import ./format { Alphabet, Field, Format, Promise, Range, Repeat, Step }
+import ./format { Alphabet, Choice, Field, Format, Promise, Range, Repeat, Step }
 import ./formula { Formula, Latest, NoAnswer }
 import ./judge { Progress }
 import ./limits { End }
@@ -43,7 +43,8 @@ data Bounds { low: Number?, high: Number? }
 pub fn check(format: Format, text: [u8], roles: [Role] = []) -> Reading {
   claim if result.is_valid() { spacing.is_clean(text) }
 
-  // A test is valid just if its spacing, lines, counts and ranges fit, and no promise is broken.
+  // A test is valid just if its spacing, lines, tags, counts and ranges fit, and no promise is
+  // broken.
   // - Whether a promise is broken is left to promises.stet.
   claim if roles.is_empty() { result.has_only_breaches() == judge.fits(format, text) }
   claim result.is_valid() == (result.has_only_breaches() and result.breaches == 0)
@@ -280,22 +281,75 @@ fn Walk.read_line(edit self, format: Format, rule: Size) {
   @reading.lines[@next_line] = Line { span: line, role: :line(rule), pass: @pass }
   var words = split_words(@text, line)
   line_end = Span { start: line.end, end: line.end }
+  match format.rules[rule] {
+    :plain(fields) => {
+      // An empty line is an empty word.
+      if words.is_empty() and format.is_one_word(fields) { words.push(line_end) }
+      @read_fields(format, rule, none, fields, words, line_end)
+    }
+    :choice(choice) => @read_choice(format, rule, choice, words, line_end)
+  }
 
-  // An empty line is an empty word.
-  if words.is_empty() and format.is_one_word(rule) { words.push(line_end) }
-
-  @read_fields(format, rule, words, line_end)
   @next_line += 1
   @skip_strays()
 }
 
-fn Walk.read_fields(edit self, format: Format, rule: Size, words: [Span], line_end: Span) {
-  require rule < format.rules.size
+fn Walk.read_choice(
+  edit self,
+  format: Format,
+  rule: Size,
+  choice: Choice,
+  words: [Span],
+  line_end: Span,
+) {
   spec written = words.map(word => word.of(old @text))
-  spec judged = judge.after_fields(format, format.rules[rule].fields, written, (old self).latest())
+  claim if (old self).fits() {
+    @outcome() == judge.after_choice(format, choice, written, (old self).latest())
+  }
+
+  tag = words.first() else return @miss_tag(choice, line_end)
+  at = choice.kinds.find_where(kind => kind.tag.bytes == @text[tag.start..tag.end])
+    else return @miss_tag(choice, tag)
+
+  @read_fields(format, rule, at, choice.kinds[at].fields, words[1..], line_end)
+}
+
+fn Walk.miss_tag(edit self, choice: Choice, span: Span) {
+  claim not @fits()
+
+  message = if span.start == span.end {
+    "{choice.name} is missing, and should be {choice.tags_text()}"
+  } else {
+    "{choice.name} should be {choice.tags_text()}, not {excerpt(@text, span)}"
+  }
+
+  @report_misfit(span, message)
+  @miss_kinds(choice, span)
+}
+
+// The line may have been meant as any kind, so no promise can tell that it lacks a value.
+fn Walk.miss_kinds(edit self, choice: Choice, place: Span) {
+  proved require not @fits()
+
+  for kind in choice.kinds {
+    for index in kind.fields { @miss_value(index, place) }
+  }
+}
+
+// `fields` are those of the rule, or of its `kind` if it's a choice.
+fn Walk.read_fields(
+  edit self,
+  format: Format,
+  rule: Size,
+  kind: Size?,
+  fields: [Size],
+  words: [Span],
+  line_end: Span,
+) {
+  spec written = words.map(word => word.of(old @text))
+  spec judged = judge.after_fields(format, fields, written, (old self).latest())
   claim if (old self).fits() { @outcome() == judged }
 
-  fields = format.rules[rule].fields
   var used = 0, has_run_out = false
   for done, index in fields {
     invariant used <= words.size, not (has_run_out and @fits())
@@ -329,7 +383,7 @@ fn Walk.read_fields(edit self, format: Format, rule: Size, words: [Span], line_e
 
   if used < words.size {
     span = Span { start: words[used].start, end: words[words.size - 1].end }
-    @report_misfit(span, "this line should have only {format.rule_text(rule)}")
+    @report_misfit(span, "this line should have only {format.rule_text(rule, kind)}")
   }
 }
 
@@ -345,11 +399,15 @@ fn Walk.miss_line(edit self, format: Format, rule: Size) {
   claim not @fits()
 
   if not @has_stopped {
-    @report_misfit(@here(), "the line with {format.rule_text(rule)} is missing")
+    tags = if format.rules[rule] is :choice(choice) { " ({choice.tags_text()})" } else { "" }
+    @report_misfit(@here(), "the line with {format.rule_text(rule)}{tags} is missing")
     @note_gap()
   }
 
-  for index in format.rules[rule].fields { @miss_value(index, @here()) }
+  match format.rules[rule] {
+    :plain(fields) => for index in fields { @miss_value(index, @here()) }
+    :choice(choice) => @miss_kinds(choice, @here())
+  }
 }
 
 // This keeps a formula from using the value that the field had in an earlier pass.

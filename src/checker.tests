@@ -1,4 +1,5 @@
 import ./description
+import ./queries { choose, set_ask_pop }
 
 const cases = """
   t: 1..3
@@ -114,4 +115,40 @@ test "no power is worked out from a value that isn't known to be in its range" {
   (last, k) = each(("3", "1000000000"), ("3", "-1000000000"), ("?", "1000000000"))
   found = problems("last: 1..3, k: 1..last\n{use}", "{last} {k}\n5\n")
   expect found is [only] and only.starts_with("1: {if last == "?" { last } else { k }}: ")
+}
+
+test "a line is judged by the kind that its tag selects" {
+  expect problems(set_ask_pop, each("3 3\n1 2 9\n? 1 3\npop\n", "3 1\n1 1 9\n")).is_empty()
+  (line, problem) = each(
+    ("? 3 1", "1: r should be at least l = 3, not 1"),
+    ("? 1 9", "9: r should be at most n = 3, not 9"),
+    ("1 2", ": x is missing"),
+    ("1 2 9 9", "9: this line should have only op i x"),
+    ("pop 1", "1: this line should have only op"),
+    ("pop ", " : a line can't end with a space"),
+    (" pop", " : a line can't begin with a space"),
+    ("POP", "POP: op should be 1, ? or pop, not POP"),
+    ("po", "po: op should be 1, ? or pop, not po"),
+    ("01 2 9", "01: op should be 1, ? or pop, not 01"),
+    ("", ": op is missing, and should be 1, ? or pop"),
+  )
+  expect problems(set_ask_pop, "3 1\n{line}\n") == ["2: {problem}"]
+}
+
+test "an unknown tag is one problem, and later lines are checked as usual" {
+  expect problems(set_ask_pop, "3 3\n7 99 99\npop\n1 4 0\n")
+    == ["2: 7: op should be 1, ? or pop, not 7", "4: 4: i should be at most n = 3, not 4"]
+}
+
+test "after a tag a list can be empty, but a word can't" {
+  described = choose([("w", "s: word [a] 0..2"), ("l", "a[0]: 1")])
+  expect problems(described, each("w aa\n", "l\n")).is_empty()
+  expect problems(described, "w\n") == ["1: : s is missing"]
+  expect problems(described, "w \n").size == 2
+  expect problems(described, "") == ["1: : the line with op (w or l) is missing"]
+}
+
+test "values named choose and when are checked like any others" {
+  expect problems("choose: 1..3\nwhen: 1..choose", "2\n2\n").is_empty()
+  expect problems("choose: 1..3\nwhen: 1..choose", "2\n3\n").size == 1
 }

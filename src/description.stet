@@ -1,8 +1,8 @@
 // Reads the text that describes a format. README.md has the language.
 import scan { Scanner }
 import ./format {
-  Alphabet, Comparison, Field, Format, LineRule, Promise, PromiseKind, Range, Relation, Repeat,
-  Step, Vertices,
+  Alphabet, Choice, Comparison, Field, Format, Kind, LineRule, Promise, PromiseKind, Range,
+  Relation, Repeat, Step, Vertices,
 }
 import ./formula { Formula, Lookup, name_letters }
 import ./spacing { byte_order_mark }
@@ -12,28 +12,46 @@ pub data Mistake { at: Size, message: Text }
 
 const max_nesting = 200
 
+const tag_letters = ascii_set_where(c => c is '!'..='~' and c is not '"' | '#' | '{' | '}')
+
+// `choose` and `when` aren't among these, since a value may have either name.
 const keywords: List<Text> = [
   "repeat", "as", "word", "min", "max", "sum", "promise", "distinct", "sorted", "increasing",
   "tree", "connected", "simple", "acyclic", "on",
 ]
 
-// The whole description, or a repeat whose closing brace hasn't been read yet.
-data Block { repeat: Repeat?, at: Size, first_field: Size, steps: List<Step> = [] }
+// The whole description, or a part whose closing brace hasn't been read yet. A kind has the
+// `first_field` of its choose.
+data Block { part: Part, at: Size, first_field: Size, steps: List<Step> = [] }
+
+type Part = whole | repeat(Repeat) | choice(Choice) | kind(Kind)
+
+fn Part.noun(self) -> Str {
+  match self {
+    :whole => "description"
+    :repeat(_) => "repeat"
+    :choice(_) => "choose"
+    :kind(_) => "kind"
+  }
+}
 
 data Parser {
   fields: List<Field> = [],
   rules: List<LineRule> = [],
   promise_count: Size = 0,
   blocks: List<Block>,
-  // The fields outside any repeat that has ended. Each has one current value, or one list.
+  // The fields outside any repeat or kind that has ended. Each has one current value, or one list.
   in_scope: List<Size> = [],
+  // The fields of each line of values, whether it's plain or in a kind.
+  value_lines: List<List<Size>> = [],
+  choice_names: List<Text> = [],
 }
 
 pub fn parse(bytes: [u8]) -> Format {
   text = bytes.utf8() else fail Mistake { at: 0, message: "the description isn't UTF-8" }
   body = text.trim_prefix(byte_order_mark)
   body_start = text.size - body.size
-  var parser = Parser { blocks: [Block { repeat: none, at: 0, first_field: 0 }] }
+  var parser = Parser { blocks: [Block { part: :whole, at: 0, first_field: 0 }] }
   var start = body_start
   for line in body.split('\n') {
     var input = scan.new(line, scan.Comments { line: "#" })
@@ -48,8 +66,8 @@ pub fn parse(bytes: [u8]) -> Format {
   }
 
   block = parser.block()
-  if block.repeat is not none {
-    fail Mistake { at: block.at, message: "this repeat has no }" }
+  if block.part is not :whole {
+    fail Mistake { at: block.at, message: "this {block.part.noun()} has no }" }
   }
 
   if parser.rules.is_empty() {
@@ -63,27 +81,43 @@ fn Parser.block(self) -> edit Block { @blocks[@blocks.size - 1] }
 
 fn Parser.read_line(edit self, edit input: Scanner, start: Size) {
   if input.skip_to_token() is none { return }
-  is_first_in_repeat = @block().repeat is not none and @block().steps.is_empty()
-  if is_first_in_repeat and not begins_with_field(input) {
+  is_first_in_repeat = @block().part is :repeat(_) and @block().steps.is_empty()
+  if is_first_in_repeat and not describes_line(input) {
     fail input.error("a repeat has to begin with a line of values")
   }
 
   if input.eat_token("}") {
-    @close_repeat(input)
+    @close_block(input)
+  } else if @block().part is :choice(choice) {
+    kind = read_kind_heading(edit input, choice)
+    @blocks.push(Block { part: :kind(kind), at: start, first_field: @block().first_field })
+  } else if @block().part is :kind(kind) {
+    extended = @read_in_kind(edit input, kind)
+    @block().part = :kind(extended)
+  } else if begins_block(input, "choose") {
+    @open_choice(edit input, start)
+  } else if begins_block(input, "when") {
+    fail input.error("a kind has to be inside a choose")
   } else if input.eat_keyword("repeat", name_letters) {
     @open_repeat(edit input, start)
   } else if input.eat_keyword("promise", name_letters) {
     @read_promise(edit input)
   } else {
-    @read_fields(edit input)
+    @add_rule(:plain(@read_fields(edit input)))
   }
 
   input.expect_end()
 }
 
-fn begins_with_field(take input: Scanner) -> Bool {
+// Returns whether a line of values or a choose begins here.
+fn describes_line(take input: Scanner) -> Bool {
   word = input.eat_word(name_letters)
   not word.is_empty() and not keywords.has(word)
+}
+
+// Returns whether the keyword is next, and isn't the name of a field.
+fn begins_block(take input: Scanner, keyword: Str) -> Bool {
+  input.eat_keyword(keyword, name_letters) and input.skip_to_token() is not some(':' | '[' | '"')
 }
 
 fn Parser.open_repeat(edit self, edit input: Scanner, start: Size) {
@@ -92,18 +126,69 @@ fn Parser.open_repeat(edit self, edit input: Scanner, start: Size) {
   label = if input.eat_keyword("as", name_letters) { read_name(edit input) } else { "item" }
   input.expect_token("\{")
   repeat = Repeat { count, label, first_rule: @rules.size, end_rule: @rules.size, body: [] }
-  @blocks.push(Block { repeat, at: start, first_field: @fields.size })
+  @blocks.push(Block { part: :repeat(repeat), at: start, first_field: @fields.size })
 }
 
-fn Parser.close_repeat(edit self, input: Scanner) {
-  some(Block { repeat: some(repeat), first_field, steps, .. }) =
-    @blocks.pop() else fail input.error_at(input.offset() - 1, "there's no repeat to end")
+fn Parser.open_choice(edit self, edit input: Scanner, start: Size) {
+  input.expect_token("choose")
+  name = @read_new_name(edit input)
+  input.expect_token("\{")
+  @choice_names.push(name)
+  @blocks.push(Block { part: :choice(Choice { name }), at: start, first_field: @fields.size })
+}
 
+// Reads `when tag "meaning" {`.
+fn read_kind_heading(edit input: Scanner, choice: Choice) -> Kind {
+  if not input.eat_keyword("when", name_letters) {
+    fail input.error("expected a kind, as in: when 1 \{")
+  }
+
+  tag = input.eat_word(tag_letters)
+  if tag.is_empty() { fail input.error("expected a tag") }
+  if choice.kinds.any(kind => kind.tag == tag) {
+    fail input.error_at(input.offset() - tag.size, "the tag {tag} is already used")
+  }
+
+  meaning = read_meaning(edit input)
+  input.expect_token("\{")
+  Kind { tag, meaning }
+}
+
+// Returns the kind with one more line of its description.
+fn Parser.read_in_kind(edit self, edit input: Scanner, take kind: Kind) -> Kind {
+  is_values =
+    describes_line(input) and not begins_block(input, "choose") and not begins_block(input, "when")
+  if is_values and kind.fields.is_empty() {
+    kind.fields = @read_fields(edit input)
+  } else {
+    fail input.error("a kind can have only one line of values")
+  }
+
+  kind
+}
+
+fn Parser.close_block(edit self, input: Scanner) {
+  brace = input.offset() - 1
+  Block { part, first_field, steps, .. } = @blocks.pop() else panic("the whole is a block")
   @in_scope.retain(field => field < first_field)
-  @block().steps.push(:repeat(Repeat { ..repeat, end_rule: @rules.size, body: steps }))
+  match part {
+    :whole => fail input.error_at(brace, "there's no repeat to end")
+    :repeat(repeat) =>
+      @block().steps.push(:repeat(Repeat { ..repeat, end_rule: @rules.size, body: steps }))
+    :choice(choice) => {
+      if choice.kinds.is_empty() { fail input.error_at(brace, "a choose has to have a kind") }
+      @add_rule(:choice(choice))
+    }
+    :kind(kind) => if edit @block().part is :choice(choice) { choice.kinds.push(kind) }
+  }
 }
 
-fn Parser.read_fields(edit self, edit input: Scanner) {
+fn Parser.add_rule(edit self, take rule: LineRule) {
+  @block().steps.push(:line(@rules.size))
+  @rules.push(rule)
+}
+
+fn Parser.read_fields(edit self, edit input: Scanner) -> List<Size> {
   var fields = List<Size>()
   loop {
     field = @read_field(edit input)
@@ -115,31 +200,40 @@ fn Parser.read_fields(edit self, edit input: Scanner) {
     if is_list { fail input.error("a list has to be last on its line") }
   }
 
-  @block().steps.push(:line(@rules.size))
-  @rules.push(LineRule { fields })
+  @value_lines.push(fields)
+  fields
 }
 
 // Reads `name[count] "meaning": word [letters] low..high`, of which most parts are optional.
 fn Parser.read_field(self, edit input: Scanner) -> Field {
-  name = read_name(edit input)
-  if @fields.any(field => field.name == name) {
-    fail input.error_at(input.offset() - name.size, "the name {name} is already used")
-  }
-
-  var count: Formula? = none, meaning = "", alphabet: Alphabet? = none
+  name = @read_new_name(edit input)
+  var count: Formula? = none, alphabet: Alphabet? = none
   if input.eat_token("[") {
     count = @read_formula(edit input)
     input.expect_token("]")
   }
 
-  if input.eat_token(`"`) {
-    meaning = input.eat_until('"')
-    input.expect_token(`"`)
-  }
-
+  meaning = read_meaning(edit input)
   input.expect_token(":")
   if input.eat_keyword("word", name_letters) { alphabet = read_alphabet(edit input) }
-  Field { name, meaning, rule: @rules.size, count, alphabet, range: @read_range(edit input) }
+  Field { name, meaning, count, alphabet, range: @read_range(edit input) }
+}
+
+fn Parser.read_new_name(self, edit input: Scanner) -> Text {
+  name = read_name(edit input)
+  if @choice_names.has(name) or @fields.any(field => field.name == name) {
+    fail input.error_at(input.offset() - name.size, "the name {name} is already used")
+  }
+
+  name
+}
+
+// Reads the words in quotes, if there are any.
+fn read_meaning(edit input: Scanner) -> Text {
+  if not input.eat_token(`"`) { return "" }
+  meaning = input.eat_until('"')
+  input.expect_token(`"`)
+  meaning
 }
 
 fn Parser.read_range(self, edit input: Scanner) -> Range {
@@ -196,6 +290,7 @@ fn Parser.read_formula(self, edit input: Scanner) -> Formula {
 }
 
 fn Parser.find_field(self, name: Str, needs_numbers: Bool) -> Lookup {
+  if @choice_names.has(name) { return :refused("{name} is a tag, not a value") }
   index = @fields.find_where(field => field.name == name)
     else return :refused("{name} isn't the name of an earlier value")
 
@@ -292,8 +387,8 @@ fn Parser.read_column(self, edit input: Scanner, needs_numbers: Bool) -> Size {
 }
 
 fn Parser.expect_one_line(self, input: Scanner, fields: [Size]) {
-  rule = @fields[fields[0]].rule
-  if fields.any(index => @fields[index].rule != rule or @fields[index].count is not none) {
+  share_line = @value_lines.any(line => fields.all(index => line.has(index)))
+  if not share_line or fields.any(index => @fields[index].count is not none) {
     fail input.error("these have to be single values on one line")
   }
 }

@@ -1,4 +1,5 @@
 import random
+import ./queries { choose, set_ask_pop }
 import ./samples
 
 // Returns the message, after the rest of the line that it points at.
@@ -80,7 +81,12 @@ test "a promise has to be about values that it can cover" {
 test "a made-up description is read with the fields that it was written with" (seed: u64) {
   items = samples.new_description(seed)
   read = parse(samples.described(items))
-  expect read.rules.map(rule => rule.fields.map(index => read.fields[index].name))
+  lines = read.rules.flat_map(rule => match rule {
+    :plain(fields) => [fields]
+    :choice(choice) => choice.kinds.map(kind => kind.fields)
+  })
+
+  expect lines.map(line => line.map(index => read.fields[index].name))
     == samples.lines_in(items).map(line => line.map(field => field.name))
 }
 
@@ -103,4 +109,68 @@ test "one byte order mark at the start changes no description, and moves no mist
   for before in ["\u{feff}", " ", "\n"] {
     expect outcome("{before}\u{feff}{sound}") is :refused(_, _)
   }
+}
+
+test "a choose is one line, with a kind for each tag" {
+  read = parse(set_ask_pop)
+  [:plain(_), :choice(choice)] = read.rules else panic("it has two lines")
+  expect choice.kinds.map(kind => "{kind.tag}:{kind.meaning}") == ["1:set", "?:ask", "pop:"]
+  expect [0, 1, 2].map(kind => read.rule_text(1, kind)) == ["op i x", "op l r", "op"]
+}
+
+test "a tag has any visible ASCII characters but four" {
+  for code in 0..256 {
+    letter = Char(u8(code))
+    is_allowed = 33 <= code <= 126 and not `"#{}`.contains("{letter}")
+    for tag in ["{letter}", "a{letter}1"] {
+      match outcome(choose([(tag, "")])) {
+        :parsed(read) =>
+          expect is_allowed and read.rules is [:choice(choice)] and choice.tags_text() == tag
+        :refused(_, _) => expect not is_allowed
+      }
+    }
+  }
+}
+
+test "a choose has kinds with different tags, and nothing else" {
+  expect mistake(choose([])) == "} <- a choose has to have a kind"
+  expect mistake(set_ask_pop.replace("when pop", "when 1")) == "1 \{ <- the tag 1 is already used"
+  inside = each("x: 1", "promise 1 < 2", "repeat 1 \{", "choose b \{")
+  expect mistake("choose op \{\n{inside}") == "{inside} <- expected a kind, as in: when 1 \{"
+  expect mistake("when 1 \{\n}") == "when 1 \{ <- a kind has to be inside a choose"
+  expect mistake("choose \{") == "\{ <- expected a name"
+  expect mistake("choose op \{\nwhen 1 \{") == "when 1 \{ <- this kind has no }"
+  expect mistake("choose op \{\nwhen 1 \{\n}") == "choose op \{ <- this choose has no }"
+}
+
+test "a kind has at most one line of values" {
+  (before, inside) =
+    each(("x: 1", "y: 1"), ("", "repeat 1 \{"), ("", "choose b \{"), ("", "when 2 \{"))
+  expect mistake(choose([("1", "{before}\n{inside}")]))
+    == "{inside} <- a kind can have only one line of values"
+}
+
+test "the name of a choose is taken, and no formula or promise can use it" {
+  expect mistake(set_ask_pop.replace("0..9", "0..op")) == "op <- op is a tag, not a value"
+  expect mistake("{set_ask_pop}\npromise {each("distinct op", "1 < op", "1 < sum(op)")}")
+    .ends_with("op is a tag, not a value")
+  one = choose([("1", "")])
+  expect mistake(each("op: 1\n{one}", "{one}\nop: 1", "{one}\n{one}", choose([("1", "op: 1")])))
+    .ends_with("the name op is already used")
+}
+
+test "outside its kind, a name is like one from a repeat" {
+  expect mistake("{each(set_ask_pop, choose([("1", "x: 1")]))}\nz: 1..x")
+    == "x <- x has many values here"
+  expect mistake("{set_ask_pop}\nx: 1") == "x: 1 <- the name x is already used"
+  expect mistake("{set_ask_pop}\npromise distinct i l")
+    == " <- these have to be single values on one line"
+  expect mistake("{set_ask_pop}\npromise distinct i x\npromise sum(l) < n") == "none"
+}
+
+test "a value can be named choose or when, wherever it is" {
+  name = each("choose", "when")
+  line = name + each(": 1", " : 1", "[2]: 1", " [2]: 1", ` "a {": 1`, "r: 1")
+  read = parse(each(line, "repeat 2 as {name} \{\n{line}\n}", choose([("1", line)])))
+  expect read.fields is [only] and only.name.starts_with(name) and read.rules.size == 1
 }

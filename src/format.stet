@@ -7,8 +7,14 @@ pub data Format { fields: List<Field>, rules: List<LineRule>, steps: List<Step> 
 
 pub type Step = line(rule: Size) | repeat(Repeat) | promise(Promise)
 
-// The fields of one line. Only the last can be a list.
-pub data LineRule { fields: List<Size> }
+// What one line of a test has. Only the last of a line's fields can be a list.
+pub type LineRule = plain(fields: List<Size>) | choice(Choice)
+
+// A line that begins with a tag, which selects its kind.
+pub data Choice { name: Text, kinds: List<Kind> = [] }
+
+// The fields follow the tag.
+pub data Kind { tag: Text, meaning: Text, fields: List<Size> = [] }
 
 // One time through the body is a *pass*. The body has the rules from `first_rule` up to
 // `end_rule`, and begins with a line, so `first_rule` identifies the repeat.
@@ -17,7 +23,6 @@ pub data Repeat { count: Formula, label: Text, first_rule: Size, end_rule: Size,
 pub data Field {
   name: Text,
   meaning: Text,
-  rule: Size,
   // It's a list of this many values, or else a single one.
   count: Formula?,
   // It's a word of these letters, or else a number.
@@ -75,17 +80,39 @@ pub fn Range.text(self) -> Text {
   }
 }
 
-pub fn Format.is_one_word(self, rule: Size) -> Bool {
-  [index] = @rules[rule].fields else return false
+// Returns the tags, as in "1, ? or pop".
+pub fn Choice.tags_text(self) -> Text {
+  var text = ""
+  for at, kind in @kinds {
+    if at > 0 {
+      text.add(if at == @kinds.size - 1 { " or " } else { ", " })
+    }
+
+    text.add(kind.tag)
+  }
+
+  text
+}
+
+pub fn Format.is_one_word(self, fields: [Size]) -> Bool {
+  [index] = fields else return false
   @fields[index].alphabet is not none and @fields[index].count is none
 }
 
-// Returns the names on a line, as in "n m" or "a[n]".
-pub fn Format.rule_text(self, rule: Size) -> Text {
-  names = @rules[rule].fields.map(index => {
+// Returns the names on a line, as in "n m", "a[n]" or "op l r". `kind` is what its tag selects.
+pub fn Format.rule_text(self, rule: Size, kind: Size? = none) -> Text {
+  names: List<Text> = match @rules[rule] {
+    :plain(fields) => @names(fields)
+    :choice(choice) if kind is some(at) => [choice.name] + @names(choice.kinds[at].fields)
+    :choice(choice) => [choice.name]
+  }
+
+  names.join(" ")
+}
+
+fn Format.names(self, fields: [Size]) -> List<Text> {
+  fields.map(index => {
     field = @fields[index]
     if field.count is some(count) { "{field.name}[{count.text}]" } else { field.name }
   })
-
-  names.join(" ")
 }

@@ -1,8 +1,9 @@
-// What it means for a test to fit a format's lines, counts and ranges. It leaves out the promises.
+// What it means for a test to fit a format's lines, tags, counts and ranges. It leaves out
+// promises.
 //
 // None of this runs. It reads a test as a judge would, and gives up at the first thing that's
 // wrong. The checker, which carries on and explains, is proved to reach the same verdict.
-import ./format { Field, Format, Step }
+import ./format { Choice, Field, Format, Step }
 import ./formula { Latest }
 import ./number
 import ./spacing
@@ -68,12 +69,26 @@ spec fn step_count(steps: [Step]) -> Int {
 }
 
 pub spec fn after_line(format: Format, rule: Int, progress: Progress) -> Progress? {
-  fields = (try format.rules.get(rule)).fields
-  words = with_empty_word(format, fields, try progress.lines.first())
-  Progress {
-    lines: progress.lines[1..],
-    latest: try after_fields(format, fields, words, progress.latest),
+  words = try progress.lines.first()
+  latest = match try format.rules.get(rule) {
+    :plain(fields) =>
+      after_fields(format, fields, with_empty_word(format, fields, words), progress.latest)
+    :choice(choice) => after_choice(format, choice, words, progress.latest)
   }
+
+  Progress { lines: progress.lines[1..], latest: try latest }
+}
+
+// The first word has to be a kind's tag, byte for byte, and the others have to fit that kind.
+pub spec fn after_choice(
+  format: Format,
+  choice: Choice,
+  words: List<List<u8>>,
+  latest: Latest,
+) -> Latest? {
+  tag = try words.first()
+  kind = try choice.kinds.first_where(one => one.tag.bytes == tag)
+  after_fields(format, kind.fields, words[1..], latest)
 }
 
 // Where a line should have just one word, an empty line is an empty word.

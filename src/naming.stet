@@ -10,7 +10,8 @@ pub data Naming { span: Span, name: Text, meaning: Text, allowed: Text, place: T
 pub fn value_at(format: Format, reading: Reading, row: Size, caret: Size) -> Naming? {
   line = try reading.lines.get(row)
   :line(rule) = line.role else return none
-  for index in format.rules[rule].fields {
+  :plain(fields) = format.rules[rule] else return none
+  for index in fields {
     field = format.fields[index]
     values = values_on_line(reading.columns[index], line.pass)
     at = values.partition_point(value => value.span.end < caret)

@@ -70,7 +70,7 @@ pub data Reading {
   reached: Set<Limit> = Set(),
   // The lines that something is missing above.
   gaps: List<Size> = [],
-  // How many lines are missing, have no place, or have the wrong number of values.
+  // How many lines are missing, have no place, or have a wrong tag or number of values.
   misfits: Size = 0,
   // A count couldn't be read, so nothing is known about the lines that were left.
   is_cut_short: Bool = false,

@@ -1,0 +1,22 @@
+// Descriptions with queries of several kinds, for the tests of several modules.
+
+pub const set_ask_pop = """
+  n: 1..5, q: 1..4
+  repeat q as query \{
+    choose op \{
+      when 1 "set" \{
+        i: 1..n, x: 0..9
+      }
+      when ? "ask" \{
+        l: 1..n, r: l..n
+      }
+      when pop \{
+      }
+    }
+  }
+  """
+
+// Returns a choose named op. Each kind is a tag, and what's between its braces.
+pub fn choose(kinds: [(Str, Str)]) -> Text {
+  "choose op \{\n{kinds.map(((tag, body)) => "when {tag} \{\n{body}\n}\n").join("")}}"
+}
