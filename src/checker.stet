@@ -124,18 +124,20 @@ fn Walk.read_steps(edit self, format: Format, steps: [Step]) {
     match step {
       :line(rule) => @read_line(format, rule)
       :repeat(repeat) => @read_repeat(format, repeat)
-      :promise(promise) => @check_promise(promise)
+      :promise(promise) => @check_promise(promise, @reading.passes[@pass].first_line)
     }
   }
 }
 
-fn Walk.check_promise(edit self, promise: Promise) {
+// The promise covers the lines from `first_line` on.
+fn Walk.check_promise(edit self, promise: Promise, first_line: Size) {
   claim @progress() == (old self).progress()
 
   // The lines that weren't read may be the ones that keep it.
   if @reading.is_cut_short { return }
 
-  breaches = promises.breaches(promise, @reading, @text, @pass)
+  scope = promises.Scope { pass: @pass, start: @reading.start_of(first_line) }
+  breaches = promises.breaches(promise, @reading, @text, scope)
   @reading.breaches += breaches.size
   @reading.problems.append(breaches)
   if promises.is_tight(promise, @reading, @pass) {
@@ -312,6 +314,7 @@ fn Walk.read_choice(
     else return @miss_tag(choice, tag)
 
   @read_fields(format, rule, at, choice.kinds[at].fields, words[1..], line_end)
+  for promise in choice.kinds[at].promises { @check_promise(promise, @next_line) }
 }
 
 fn Walk.miss_tag(edit self, choice: Choice, span: Span) {

@@ -101,7 +101,8 @@ fn Parser.read_line(edit self, edit input: Scanner, start: Size) {
   } else if input.eat_keyword("repeat", name_letters) {
     @open_repeat(edit input, start)
   } else if input.eat_keyword("promise", name_letters) {
-    @read_promise(edit input)
+    promise = @read_promise(edit input)
+    @block().steps.push(:promise(promise))
   } else {
     @add_rule(:plain(@read_fields(edit input)))
   }
@@ -158,10 +159,12 @@ fn read_kind_heading(edit input: Scanner, choice: Choice) -> Kind {
 fn Parser.read_in_kind(edit self, edit input: Scanner, take kind: Kind) -> Kind {
   is_values =
     describes_line(input) and not begins_block(input, "choose") and not begins_block(input, "when")
-  if is_values and kind.fields.is_empty() {
+  if input.eat_keyword("promise", name_letters) {
+    kind.promises.push(@read_promise(edit input))
+  } else if is_values and kind.fields.is_empty() and kind.promises.is_empty() {
     kind.fields = @read_fields(edit input)
   } else {
-    fail input.error("a kind can have only one line of values")
+    fail input.error("a kind can have only one line of values, and then promises")
   }
 
   kind
@@ -289,11 +292,17 @@ fn Parser.read_formula(self, edit input: Scanner) -> Formula {
   })
 }
 
+// Returns whether a kind is being read, and only earlier kinds of its choose have this name so far.
+fn Parser.is_of_other_kinds(self, field: Size) -> Bool {
+  @block().part is :kind(_) and field >= @block().first_field and not @in_scope.has(field)
+}
+
 fn Parser.find_field(self, name: Str, needs_numbers: Bool) -> Lookup {
   if @choice_names.has(name) { return :refused("{name} is a tag, not a value") }
   index = @fields.find_where(field => field.name == name)
     else return :refused("{name} isn't the name of an earlier value")
 
+  if @is_of_other_kinds(index) { return :refused("{name} belongs to another kind") }
   is_word = @fields[index].alphabet is not none
   if needs_numbers and is_word { :refused("{name} is a word, not a number") } else { :field(index) }
 }
@@ -311,19 +320,19 @@ fn Parser.current_number(self, name: Str) -> Lookup {
 fn Parser.covered_field(self, name: Str, needs_numbers: Bool) -> Lookup {
   found = @find_field(name, needs_numbers)
   if found is :field(index) and index < @block().first_field {
-    return :refused("{name} is outside this repeat")
+    return :refused("{name} is outside this {@block().part.noun()}")
   }
 
   found
 }
 
-fn Parser.read_promise(edit self, edit input: Scanner) {
+fn Parser.read_promise(edit self, edit input: Scanner) -> Promise {
   _ = input.skip_to_token()
   start = input.offset()
   kind = @read_promise_kind(edit input)
-  text = formula.text_since(input, start)
-  @block().steps.push(:promise(Promise { number: @promise_count, text, kind }))
+  promise = Promise { number: @promise_count, text: formula.text_since(input, start), kind }
   @promise_count += 1
+  promise
 }
 
 fn Parser.read_promise_kind(self, edit input: Scanner) -> PromiseKind {

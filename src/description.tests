@@ -143,11 +143,23 @@ test "a choose has kinds with different tags, and nothing else" {
   expect mistake("choose op \{\nwhen 1 \{\n}") == "choose op \{ <- this choose has no }"
 }
 
-test "a kind has at most one line of values" {
-  (before, inside) =
-    each(("x: 1", "y: 1"), ("", "repeat 1 \{"), ("", "choose b \{"), ("", "when 2 \{"))
+test "a kind has at most one line of values, and then only promises" {
+  (before, inside) = each(
+    ("x: 1", "y: 1"),
+    ("promise 1 < 2", "y: 1"),
+    ("", "repeat 1 \{"),
+    ("", "choose b \{"),
+    ("", "when 2 \{"),
+  )
   expect mistake(choose([("1", "{before}\n{inside}")]))
-    == "{inside} <- a kind can have only one line of values"
+    == "{inside} <- a kind can have only one line of values, and then promises"
+}
+
+test "a kind's promise covers only its own values, and no other kind's can be used" {
+  expect mistake("n: 1\n" + choose([("1", "x: 1\npromise x < n\npromise sum(x) < 5")])) == "none"
+  expect mistake("n: 1\n" + choose([("1", "promise distinct n")])) == "n <- n is outside this kind"
+  use = each("y: 1..x", "y[x]: 1", "promise 1 < x", "promise 1 < sum(x)", "promise sorted x")
+  expect mistake(choose([("1", "x: 1"), ("2", use)])).ends_with("x belongs to another kind")
 }
 
 test "the name of a choose is taken, and no formula or promise can use it" {

@@ -13,8 +13,8 @@ pub type LineRule = plain(fields: List<Size>) | choice(Choice)
 // A line that begins with a tag, which selects its kind.
 pub data Choice { name: Text, kinds: List<Kind> = [] }
 
-// The fields follow the tag.
-pub data Kind { tag: Text, meaning: Text, fields: List<Size> = [] }
+// The fields follow the tag, and the promises cover just this line.
+pub data Kind { tag: Text, meaning: Text, fields: List<Size> = [], promises: List<Promise> = [] }
 
 // One time through the body is a *pass*. The body has the rules from `first_rule` up to
 // `end_rule`, and begins with a line, so `first_rule` identifies the repeat.

@@ -1,4 +1,4 @@
-// Finds the values that break a promise. A promise covers what has been read so far in one pass.
+// Finds the values that break a promise.
 //
 // A value that couldn't be read is left out. It has a problem of its own, so the test is invalid
 // whatever is found here.
@@ -9,7 +9,13 @@ import ./number { Number }
 import ./reading { Problem, Reading, Span, Value, excerpt }
 import ./sequences
 
-pub fn breaches(promise: Promise, reading: Reading, text: [u8], pass: Size) -> List<Problem> {
+// A promise covers what has been read so far in one pass. For a kind's values that's one line,
+// since a pass reads each rule once. `start` is where to mark a breach that no value can be blamed
+// for.
+pub data Scope { pass: Size, start: Span }
+
+pub fn breaches(promise: Promise, reading: Reading, text: [u8], scope: Scope) -> List<Problem> {
+  pass = scope.pass
   match promise.kind {
     :distinct(fields) =>
       repeated_rows(promise, fields.map(field => reading.values_in(field, pass)), text)
@@ -17,9 +23,9 @@ pub fn breaches(promise: Promise, reading: Reading, text: [u8], pass: Size) -> L
       out_of_order(promise, reading.values_in(field, pass), is_strict, text)
     :graph(from, to, shape) => {
       written = WrittenGraph.new(reading.values_in(from, pass), reading.values_in(to, pass), text)
-      misshapen(promise, shape, written, reading, pass)
+      misshapen(promise, shape, written, reading, scope)
     }
-    :comparison(comparison) => failed_comparison(promise, comparison, reading, pass)
+    :comparison(comparison) => failed_comparison(promise, comparison, reading, scope)
   }
 }
 
@@ -72,17 +78,17 @@ fn failed_comparison(
   promise: Promise,
   comparison: Comparison,
   reading: Reading,
-  pass: Size,
+  scope: Scope,
 ) -> List<Problem> {
-  (left, right) = reading.evaluate_both(comparison.left, comparison.right, pass) catch e {
+  (left, right) = reading.evaluate_both(comparison.left, comparison.right, scope.pass) catch e {
     if e is :unread_value { return [] }
-    return [blame_latest(promise, "it {e.reason}", comparison, reading, pass)]
+    return [blame_latest(promise, "it {e.reason}", comparison, reading, scope)]
   }
 
   if comparison.relation.holds(left, right) { return [] }
   detail = "{left.brief()} {comparison.relation.symbol} {right.brief()} is false"
-  var problem = blame_latest(promise, detail, comparison, reading, pass)
-  if tipping_value(comparison, right, reading, pass) is some(span) { problem.span = span }
+  var problem = blame_latest(promise, detail, comparison, reading, scope)
+  if tipping_value(comparison, right, reading, scope.pass) is some(span) { problem.span = span }
   [problem]
 }
 
@@ -92,10 +98,11 @@ fn blame_latest(
   detail: Str,
   comparison: Comparison,
   reading: Reading,
-  pass: Size,
+  scope: Scope,
 ) -> Problem {
-  spans = reading.sources(comparison.left, pass) + reading.sources(comparison.right, pass)
-  span = spans.max_by(source => source.start) else reading.start_of(pass)
+  spans =
+    reading.sources(comparison.left, scope.pass) + reading.sources(comparison.right, scope.pass)
+  span = spans.max_by(source => source.start) else scope.start
   broken(promise, span, detail, spans)
 }
 
@@ -139,15 +146,15 @@ fn misshapen(
   shape: Shape,
   written: WrittenGraph,
   reading: Reading,
-  pass: Size,
+  scope: Scope,
 ) -> List<Problem> {
   match shape {
     // A misplaced edge also cuts something off, but the edge is what has to be mended.
     :tree(vertices) => {
       found = cycles(promise, written)
-      if found.is_empty() { unconnected(promise, vertices, written, reading, pass) } else { found }
+      if found.is_empty() { unconnected(promise, vertices, written, reading, scope) } else { found }
     }
-    :connected(vertices) => unconnected(promise, vertices, written, reading, pass)
+    :connected(vertices) => unconnected(promise, vertices, written, reading, scope)
     :simple => {
       loops = written.edges.loops().map(edge => written.blame(promise, edge, "is a loop", []))
       loops
@@ -176,11 +183,11 @@ fn unconnected(
   vertices: Vertices,
   written: WrittenGraph,
   reading: Reading,
-  pass: Size,
+  scope: Scope,
 ) -> List<Problem> {
-  sources = reading.sources(vertices.low, pass) + reading.sources(vertices.high, pass)
-  count_span = sources.last() else reading.start_of(pass)
-  (low, high) = reading.evaluate_both(vertices.low, vertices.high, pass) catch e {
+  sources = reading.sources(vertices.low, scope.pass) + reading.sources(vertices.high, scope.pass)
+  count_span = sources.last() else scope.start
+  (low, high) = reading.evaluate_both(vertices.low, vertices.high, scope.pass) catch e {
     return if e is :unread_value { [] } else { [broken(promise, count_span, "it {e.reason}", [])] }
   }
 

@@ -1,5 +1,6 @@
 import ./checker
 import ./description
+import ./queries { choose }
 
 // Returns the text with the offenders of the first problem in <>, those it's related to in (),
 // and then every message.
@@ -125,4 +126,36 @@ test "a misspelled value isn't blamed for another's division by zero" {
   promise = each("10/a <= b", "b >= 10/a", "connected a a on 1/a..b")
   expect marked("a: 0..9, b: 0..9\npromise {promise}", "0 x\n")
     == "0 <x>\nb should be a plain whole number, not x"
+}
+
+fn query_format(kinds: [(Str, Str)], after: Str = "") -> Text {
+  "q: 0..9\nrepeat q \{\n{choose(kinds)}\n}\n{after}"
+}
+
+test "a kind's promise covers one line, and only a line of that kind" {
+  lists = query_format([
+    ("up", "b[2]: 1..9\npromise increasing b\npromise sum(b) < 8"),
+    ("any", "c[2]: 1..9"),
+  ])
+  expect marked(lists, "3\nup 3 4\nany 9 8\nup 1 2\n") == "valid"
+  expect marked(lists, "2\nup 3 4\nup 2 2\n")
+    == "2\nup 3 4\nup (2) <2>\nincreasing b: 2 comes after 2"
+}
+
+test "a kind's promise that can blame no value is marked on its own line" {
+  edge = "n: 1\n" + choose([("e", "u: 1..3, v: 1..3\npromise tree u v on 1..3")])
+  expect marked(edge, "1\ne 1 2\n") == "1\n<e 1 2\ntree u v on 1..3: vertex 3 has no edge"
+}
+
+test "no promise is blamed for lacking the values of a line with no known tag" {
+  promise = each("tree u v on 1..3", "connected u v on 1..3", "sum(u) >= 2")
+  edges = query_format([("e", "u: 1..3, v: 1..3"), ("pop", "")], "promise {promise}")
+  expect marked(edges, "2\ne 1 2\npop\n").contains("{promise}: ")
+  expect marked(edges, "2\ne 1 2\nE 1 2\n") == "2\ne 1 2\n<E> 1 2\nop should be e or pop, not E"
+  expect marked(edges, "2\n\ne 1 2\n") == "2\n<\ne 1 2\nop is missing, and should be e or pop"
+}
+
+test "an unknown tag doesn't hide a clash between other lines" {
+  adds = query_format([("+", "x: 1..9")], "promise distinct x")
+  expect marked(adds, "3\n+ 4\n* 4\n+ 4\n").ends_with("not *\ndistinct x: 4 has appeared before")
 }

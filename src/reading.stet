@@ -161,9 +161,9 @@ pub fn Reading.sources(self, formula: Formula, pass: Size) -> List<Span> {
   formula.variables().flat_map(variable => @values_of(variable, pass).map(value => value.span))
 }
 
-// Returns the place where a pass begins.
-pub fn Reading.start_of(self, pass: Size) -> Span {
-  start = @lines.get(@passes[pass].first_line)?.span.start else 0
+// Returns the place where a line begins.
+pub fn Reading.start_of(self, line: Size) -> Span {
+  start = @lines.get(line)?.span.start else 0
   Span { start, end: start }
 }
 
