@@ -327,16 +327,9 @@ fn Walk.miss_tag(edit self, choice: Choice, span: Span) {
   }
 
   @report_misfit(span, message)
-  @miss_kinds(choice, span)
-}
 
-// The line may have been meant as any kind, so no promise can tell that it lacks a value.
-fn Walk.miss_kinds(edit self, choice: Choice, place: Span) {
-  proved require not @fits()
-
-  for kind in choice.kinds {
-    for index in kind.fields { @miss_value(index, place) }
-  }
+  // The line may have been meant as any kind, so no promise can tell that it lacks a value.
+  for column in choice.columns { @miss_value(column, span) }
 }
 
 // `fields` are those of the rule, or of its `kind` if it's a choice.
@@ -379,7 +372,7 @@ fn Walk.read_fields(
     } else {
       if not has_run_out { @report_misfit(line_end, "{field.name} is missing") }
       has_run_out = true
-      @miss_value(index, line_end)
+      @miss_value(field.column, line_end)
       @note_letters(field, index, 0)
     }
   }
@@ -409,15 +402,15 @@ fn Walk.miss_line(edit self, format: Format, rule: Size) {
 
   match format.rules[rule] {
     :plain(fields) => for index in fields { @miss_value(index, @here()) }
-    :choice(choice) => @miss_kinds(choice, @here())
+    :choice(choice) => for column in choice.columns { @miss_value(column, @here()) }
   }
 }
 
 // This keeps a formula from using the value that the field had in an earlier pass.
-fn Walk.miss_value(edit self, index: Size, place: Span) {
+fn Walk.miss_value(edit self, column: Size, place: Span) {
   proved require not @fits()
 
-  @reading.columns[index].push(Value { span: place, pass: @pass, content: :unread })
+  @reading.columns[column].push(Value { span: place, pass: @pass, content: :unread })
 }
 
 fn Walk.read_list(
@@ -431,7 +424,7 @@ fn Walk.read_list(
   claim if (old self).outcome() is some(latest) {
     @outcome()
       == if count.exact(latest) == words.size {
-        judge.after_values(field, index, words.map(word => word.of(@text)), latest)
+        judge.after_values(field, words.map(word => word.of(@text)), latest)
       } else {
         none
       }
@@ -457,9 +450,7 @@ fn Walk.read_list(
 fn Walk.read_values(edit self, field: Field, index: Size, words: [Span]) {
   spec latest = (old self).latest()
   spec written = words.map(word => word.of(old @text))
-  claim if (old self).fits() {
-    @outcome() == judge.after_values(field, index, written, latest)
-  }
+  claim if (old self).fits() { @outcome() == judge.after_values(field, written, latest) }
 
   bounds = @bounds(field.range, words.first() else return)
   for done, word in words {
@@ -468,8 +459,7 @@ fn Walk.read_values(edit self, field: Field, index: Size, words: [Span]) {
         and bounds.are_known()
         and every at in 0..done { bounds.allow(field, written[at]) })
     invariant if @fits() {
-      @latest()
-        == if done == 0 { latest } else { judge.remember(field, index, written[done - 1], latest) }
+      @latest() == if done == 0 { latest } else { judge.remember(field, written[done - 1], latest) }
     }
 
     @read_value(field, index, word, bounds)
@@ -496,7 +486,7 @@ fn Walk.read_value(edit self, field: Field, index: Size, span: Span, bounds: Bou
   }
 
   claim if @fits() {
-    @latest() == judge.remember(field, index, span.of(@text), (old self).latest())
+    @latest() == judge.remember(field, span.of(@text), (old self).latest())
   }
 
   earlier_problems = @reading.problems.size
@@ -519,7 +509,7 @@ fn Walk.read_value(edit self, field: Field, index: Size, span: Span, bounds: Bou
     if size is some(n) and size == bounds.high { @note_reached(index, :high, high, n) }
   }
 
-  @reading.columns[index].push(value)
+  @reading.columns[field.column].push(value)
 }
 
 fn Walk.note_reached(edit self, field: Size, end: End, bound: Formula, n: Number) {

@@ -140,6 +140,14 @@ test "an unknown tag is one problem, and later lines are checked as usual" {
     == ["2: 7: op should be 1, ? or pop, not 7", "4: 4: i should be at most n = 3, not 4"]
 }
 
+test "a shared name has its own kind's range, and its own line's value in a formula" {
+  described = "repeat 2 \{\n{choose([("a", "x: 5..9"), ("b", "x: 1..2, y: 0..x")])}\n}"
+  expect problems(described, "a 9\nb 2 2\n").is_empty()
+  expect problems(described, "a 9\nb 2 3\n") == ["2: 3: y should be at most x = 2, not 3"]
+  expect problems(described, "b 5 0\na 2\n")
+    == ["1: 5: x should be at most 2, not 5", "2: 2: x should be at least 5, not 2"]
+}
+
 test "after a tag a list can be empty, but a word can't" {
   described = choose([("w", "s: word [a] 0..2"), ("l", "a[0]: 1")])
   expect problems(described, each("w aa\n", "l\n")).is_empty()

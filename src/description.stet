@@ -40,9 +40,9 @@ data Parser {
   rules: List<LineRule> = [],
   promise_count: Size = 0,
   blocks: List<Block>,
-  // The fields outside any repeat or kind that has ended. Each has one current value, or one list.
+  // The columns outside any repeat or kind that has ended. Each has one current value, or one list.
   in_scope: List<Size> = [],
-  // The fields of each line of values, whether it's plain or in a kind.
+  // The columns of each line of values, whether it's plain or in a kind.
   value_lines: List<List<Size>> = [],
   choice_names: List<Text> = [],
 }
@@ -132,7 +132,7 @@ fn Parser.open_repeat(edit self, edit input: Scanner, start: Size) {
 
 fn Parser.open_choice(edit self, edit input: Scanner, start: Size) {
   input.expect_token("choose")
-  name = @read_new_name(edit input)
+  name = @read_declared_name(edit input)
   input.expect_token("\{")
   @choice_names.push(name)
   @blocks.push(Block { part: :choice(Choice { name }), at: start, first_field: @fields.size })
@@ -180,7 +180,8 @@ fn Parser.close_block(edit self, input: Scanner) {
       @block().steps.push(:repeat(Repeat { ..repeat, end_rule: @rules.size, body: steps }))
     :choice(choice) => {
       if choice.kinds.is_empty() { fail input.error_at(brace, "a choose has to have a kind") }
-      @add_rule(:choice(choice))
+      columns = Set.of(@fields[first_field..].map(field => field.column)).keys()
+      @add_rule(:choice(Choice { ..choice, columns }))
     }
     :kind(kind) => if edit @block().part is :choice(choice) { choice.kinds.push(kind) }
   }
@@ -197,19 +198,21 @@ fn Parser.read_fields(edit self, edit input: Scanner) -> List<Size> {
     field = @read_field(edit input)
     is_list = field.count is not none
     fields.push(@fields.size)
-    @in_scope.push(@fields.size)
+    @in_scope.push(field.column)
     @fields.push(field)
     if not input.eat_token(",") { break }
     if is_list { fail input.error("a list has to be last on its line") }
   }
 
-  @value_lines.push(fields)
+  @value_lines.push(fields.map(index => @fields[index].column))
   fields
 }
 
 // Reads `name[count] "meaning": word [letters] low..high`, of which most parts are optional.
 fn Parser.read_field(self, edit input: Scanner) -> Field {
-  name = @read_new_name(edit input)
+  name = @read_declared_name(edit input)
+  start = input.offset() - name.size
+  column = @fields.find_where(field => field.name == name) else @fields.size
   var count: Formula? = none, alphabet: Alphabet? = none
   if input.eat_token("[") {
     count = @read_formula(edit input)
@@ -219,12 +222,24 @@ fn Parser.read_field(self, edit input: Scanner) -> Field {
   meaning = read_meaning(edit input)
   input.expect_token(":")
   if input.eat_keyword("word", name_letters) { alphabet = read_alphabet(edit input) }
-  Field { name, meaning, count, alphabet, range: @read_range(edit input) }
+  field = Field { name, meaning, column, count, alphabet, range: @read_range(edit input) }
+  if @fields.get(column) is some(first) and sort_of(first) != sort_of(field) {
+    fail input.error_at(start, "{name} is {sort_of(first)} in another kind")
+  }
+
+  field
 }
 
-fn Parser.read_new_name(self, edit input: Scanner) -> Text {
+fn sort_of(field: Field) -> Text {
+  noun = if field.alphabet is none { "number" } else { "word" }
+  if field.count is none { "a {noun}" } else { "a list of {noun}s" }
+}
+
+// A name has to be new, unless it's shared by the kinds of one choose.
+fn Parser.read_declared_name(self, edit input: Scanner) -> Text {
   name = read_name(edit input)
-  if @choice_names.has(name) or @fields.any(field => field.name == name) {
+  is_taken = @fields.any(field => field.name == name and not @is_of_other_kinds(field.column))
+  if is_taken or @choice_names.has(name) {
     fail input.error_at(input.offset() - name.size, "the name {name} is already used")
   }
 
@@ -293,8 +308,8 @@ fn Parser.read_formula(self, edit input: Scanner) -> Formula {
 }
 
 // Returns whether a kind is being read, and only earlier kinds of its choose have this name so far.
-fn Parser.is_of_other_kinds(self, field: Size) -> Bool {
-  @block().part is :kind(_) and field >= @block().first_field and not @in_scope.has(field)
+fn Parser.is_of_other_kinds(self, column: Size) -> Bool {
+  @block().part is :kind(_) and column >= @block().first_field and not @in_scope.has(column)
 }
 
 fn Parser.find_field(self, name: Str, needs_numbers: Bool) -> Lookup {

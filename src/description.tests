@@ -180,6 +180,31 @@ test "outside its kind, a name is like one from a repeat" {
   expect mistake("{set_ask_pop}\npromise distinct i x\npromise sum(l) < n") == "none"
 }
 
+test "kinds can share a name just if it's the same sort in each" {
+  sorts = ["x: 1", "x[2]: 1", "x: word [a] 1", "x[2]: word [a] 1"]
+  (first, second) = (each(0..4), each(0..4))
+  found = mistake(choose([("1", sorts[first]), ("2", ""), ("3", "{sorts[second]}..2")]))
+  sort = ["a number", "a list of numbers", "a word", "a list of words"][first]
+  expect found
+    == if first == second { "none" } else { "{sorts[second]}..2 <- x is {sort} in another kind" }
+}
+
+test "a name can't be shared in any other way" {
+  one = choose([("1", "x: 1")])
+  expect mistake(each("x: 1\n{one}", "{one}\n{one.replace("op", "b")}", choose([
+    ("1", "x: 1"),
+    ("2", "x: 1, x: 1"),
+  ]))) == "x: 1 <- the name x is already used"
+  expect mistake(choose([("1", "x: 1"), ("2", "x: 1..x")])) == "x <- x belongs to another kind"
+}
+
+test "names that go together have to be in one kind, all of them" {
+  pairs = choose([("1", "a: 1, b: 1"), ("2", "b: 1, c: 1"), ("3", "c: 1, a: 1")])
+  expect mistake("{pairs}\npromise simple {each("a b", "b c", "a c")}") == "none"
+  expect mistake("{pairs}\npromise distinct a b c")
+    == " <- these have to be single values on one line"
+}
+
 test "a value can be named choose or when, wherever it is" {
   name = each("choose", "when")
   line = name + each(": 1", " : 1", "[2]: 1", " [2]: 1", ` "a {": 1`, "r: 1")

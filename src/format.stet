@@ -10,8 +10,8 @@ pub type Step = line(rule: Size) | repeat(Repeat) | promise(Promise)
 // What one line of a test has. Only the last of a line's fields can be a list.
 pub type LineRule = plain(fields: List<Size>) | choice(Choice)
 
-// A line that begins with a tag, which selects its kind.
-pub data Choice { name: Text, kinds: List<Kind> = [] }
+// A line that begins with a tag, which selects its kind. `columns` has one for each name in them.
+pub data Choice { name: Text, kinds: List<Kind> = [], columns: List<Size> = [] }
 
 // The fields follow the tag, and the promises cover just this line.
 pub data Kind { tag: Text, meaning: Text, fields: List<Size> = [], promises: List<Promise> = [] }
@@ -23,6 +23,9 @@ pub data Repeat { count: Formula, label: Text, first_rule: Size, end_rule: Size,
 pub data Field {
   name: Text,
   meaning: Text,
+  // The first field with this name, which is this one unless an earlier kind shares it. A name's
+  // values are all kept under that field, and formulas and promises refer to it.
+  column: Size,
   // It's a list of this many values, or else a single one.
   count: Formula?,
   // It's a word of these letters, or else a number.

@@ -114,28 +114,23 @@ pub spec fn after_fields(
   field = try format.fields.get(index)
   if field.count is some(count) {
     if count.exact(latest) != words.size { return none }
-    after_fields(format, fields[1..], [], try after_values(field, index, words, latest))
+    after_fields(format, fields[1..], [], try after_values(field, words, latest))
   } else {
     word = try words.first()
-    after_fields(format, fields[1..], words[1..], try after_values(field, index, [word], latest))
+    after_fields(format, fields[1..], words[1..], try after_values(field, [word], latest))
   }
 }
 
-pub spec fn after_values(
-  field: Field,
-  index: Int,
-  words: List<List<u8>>,
-  latest: Latest,
-) -> Latest? {
+pub spec fn after_values(field: Field, words: List<List<u8>>, latest: Latest) -> Latest? {
   (low, high) = bounds(field.range, latest)
   if any word in words { not is_allowed(field, word, low, high) } { return none }
-  if words.last() is some(last) { remember(field, index, last, latest) } else { latest }
+  if words.last() is some(last) { remember(field, last, latest) } else { latest }
 }
 
-pub spec fn remember(field: Field, index: Int, word: [u8], latest: Latest) -> Latest {
-  if index < 0 or index >= latest.by_field.size { return latest }
+pub spec fn remember(field: Field, word: [u8], latest: Latest) -> Latest {
+  if field.column >= latest.by_field.size { return latest }
   value: Int? = if field.alphabet is none { number.written_value(word) } else { none }
-  Latest { by_field: latest.by_field.with_item_at(index, value) }
+  Latest { by_field: latest.by_field.with_item_at(field.column, value) }
 }
 
 pub spec fn bounds(range: format.Range, latest: Latest) -> (Int?, Int?) {

@@ -17,12 +17,12 @@ pub data Scope { pass: Size, start: Span }
 pub fn breaches(promise: Promise, reading: Reading, text: [u8], scope: Scope) -> List<Problem> {
   pass = scope.pass
   match promise.kind {
-    :distinct(fields) =>
-      repeated_rows(promise, fields.map(field => reading.values_in(field, pass)), text)
+    :distinct(fields) => repeated_rows(promise, side_by_side(reading, fields, pass), text)
     :ordered(field, is_strict) =>
       out_of_order(promise, reading.values_in(field, pass), is_strict, text)
     :graph(from, to, shape) => {
-      written = WrittenGraph.new(reading.values_in(from, pass), reading.values_in(to, pass), text)
+      ends = side_by_side(reading, [from, to], pass)
+      written = WrittenGraph.new(ends[0], ends[1], text)
       misshapen(promise, shape, written, reading, scope)
     }
     :comparison(comparison) => failed_comparison(promise, comparison, reading, scope)
@@ -43,9 +43,29 @@ fn broken(promise: Promise, span: Span, detail: Str, take related: List<Span>) -
   Problem { span, message: "{promise.text}: {detail}", related }
 }
 
-// The columns are from one line, so each has a value for every row. A number has only one
-// spelling, so equal values have equal bytes.
-fn repeated_rows(promise: Promise, columns: [[Value]], text: [u8]) -> List<Problem> {
+// Returns each field's values from the lines that have all of the fields.
+fn side_by_side(reading: Reading, fields: [Size], pass: Size) -> List<List<read Value>> {
+  columns = fields.map(field => reading.values_in(field, pass))
+  var kept = columns.map(_ => List<read Value>()), rest = copy columns
+  for first in columns[0] {
+    // A pass reads each rule once, so values from the same pass are on the same line.
+    for edit column in rest {
+      while column.first() is some(value) and value.pass < first.pass { column = column[1..] }
+    }
+
+    if not rest.all(column => column.first()?.pass == first.pass) { continue }
+    for at, edit column in rest {
+      kept[at].push(column[0])
+      column = column[1..]
+    }
+  }
+
+  kept
+}
+
+// Each column has a value for every row. A number has only one spelling, so equal values have equal
+// bytes.
+fn repeated_rows(promise: Promise, columns: [List<read Value>], text: [u8]) -> List<Problem> {
   var spans = List<Span>(), keys = List<List<u8>>()
   for row in 0..columns[0].size {
     if columns.any(column => column[row].content is :unread) { continue }
@@ -122,9 +142,15 @@ fn tipping_value(comparison: Comparison, limit: Number, reading: Reading, pass: 
 }
 
 // `spans` says where each of the `edges` is.
-data WrittenGraph { edges: Edges, spans: List<Span>, from: [Value], to: [Value], text: [u8] }
+data WrittenGraph {
+  edges: Edges,
+  spans: List<Span>,
+  from: [read Value],
+  to: [read Value],
+  text: [u8],
+}
 
-fn WrittenGraph.new(from: [Value], to: [Value], text: [u8]) -> WrittenGraph {
+fn WrittenGraph.new(from: [read Value], to: [read Value], text: [u8]) -> WrittenGraph {
   var edges = Edges.new(), spans = List<Span>()
   for row, first in from {
     if first.content is :number(a) and to[row].content is :number(b) {

@@ -1,6 +1,6 @@
 import ./checker
 import ./description
-import ./queries { choose }
+import ./queries { add_remove_all, choose }
 
 // Returns the text with the offenders of the first problem in <>, those it's related to in (),
 // and then every message.
@@ -158,4 +158,29 @@ test "no promise is blamed for lacking the values of a line with no known tag" {
 test "an unknown tag doesn't hide a clash between other lines" {
   adds = query_format([("+", "x: 1..9")], "promise distinct x")
   expect marked(adds, "3\n+ 4\n* 4\n+ 4\n").ends_with("not *\ndistinct x: 4 has appeared before")
+}
+
+test "a promise after a choose covers every kind that has its name" {
+  expect marked(add_remove_all, each("3\n+ 4\nall 0\n- 5\n", "2\nall 2 3 4\nall 1 1\n")) == "valid"
+  expect marked(add_remove_all, "3\n+ 4\nall 0\n- 6\n")
+    == "3\n+ 4\nall 0\n- <6>\nx should be at most 5, not 6"
+  expect marked(add_remove_all, "3\n+ 4\nall 0\n- 4\n")
+    == "3\n+ (4)\nall 0\n- <4>\ndistinct x: 4 has appeared before"
+  expect marked(add_remove_all, "2\nall 2 3 4\nall 2 1 2\n")
+    == "2\nall (2) 3 4\nall <2> 1 2\nsum(k) <= 3: 4 <= 3 is false"
+}
+
+test "names that go together are taken only from lines that have them all" {
+  kinds = [
+    ("u", "u: 1..9"),
+    ("v", "v: 1..9"),
+    ("uv", "u: 1..3, v: 1..3"),
+    ("vu", "v: 1..3, u: 1..3"),
+  ]
+  tree = query_format(kinds, "promise tree u v on 1..3")
+  expect marked(tree, "5\nu 9\nuv 1 2\nv 9\nv 1\nvu 3 2\n") == "valid"
+  expect marked(tree, "3\nuv 1 2\nu 2\nv 3\n").ends_with("vertex 3 has no edge")
+  pairs = query_format(kinds, "promise distinct u v")
+  expect marked(pairs, "4\nuv 1 2\nu 1\nv 2\nvu 1 2\n") == "valid"
+  expect marked(pairs, "3\nv 7\nuv 1 2\nvu 2 1\n").starts_with("3\nv 7\nuv (1 2)\nvu <2 1>\n")
 }

@@ -60,7 +60,7 @@ pub data Group {
 pub data Reading {
   lines: List<Line>,
   passes: List<Pass>,
-  // The values of each field, in order.
+  // The values of each name, in order, at its fields' `column`.
   columns: List<List<Value>>,
   groups: List<Group> = [],
   // These are in the order of the text.
