@@ -313,6 +313,7 @@ fn Walk.read_choice(
   at = choice.kinds.find_where(kind => kind.tag.bytes == @text[tag.start..tag.end])
     else return @miss_tag(choice, tag)
 
+  _ = @reading.reached.add(:tag(rule, at))
   @read_fields(format, rule, at, choice.kinds[at].fields, words[1..], line_end)
   for promise in choice.kinds[at].promises { @check_promise(promise, @next_line) }
 }

@@ -1,5 +1,5 @@
 // The limits that a description states, and which tests reach them.
-import ./format { Format, Promise, Step }
+import ./format { Choice, Format, Promise, Step }
 import ./formula { Formula }
 import ./number { Number }
 
@@ -9,7 +9,10 @@ pub table End | joined_by: formula.Operator {
 }
 
 // A bound such as `min(10^5, n*n)` states a limit for each of its parts.
-pub type Limit = bound(field: Size, end: End, part: Size) | promise(number: Size)
+pub type Limit =
+  | bound(field: Size, end: End, part: Size)
+  | tag(rule: Size, kind: Size)
+  | promise(number: Size)
 
 // `text` says what a test would have to do to reach the limit, as in "n = 10^5".
 pub data StatedLimit { limit: Limit, text: Text }
@@ -18,7 +21,20 @@ pub fn parts(bound: Formula, end: End) -> List<Formula> { bound.split_at(end.joi
 
 pub fn stated(format: Format) -> List<StatedLimit> {
   var found = List<StatedLimit>()
-  for index, field in format.fields {
+  for rule, line in format.rules {
+    found.append(match line {
+      :plain(fields) => of_fields(format, fields)
+      :choice(choice) => of_choice(format, rule, choice)
+    })
+  }
+
+  found + promised(format.steps)
+}
+
+fn of_fields(format: Format, fields: [Size]) -> List<StatedLimit> {
+  var found = List<StatedLimit>()
+  for index in fields {
+    field = format.fields[index]
     :between(low, high) = field.range else continue
     name = if field.alphabet is none { field.name } else { "|{field.name}|" }
     for end in End.all {
@@ -28,7 +44,18 @@ pub fn stated(format: Format) -> List<StatedLimit> {
     }
   }
 
-  found + promised(format.steps)
+  found
+}
+
+fn of_choice(format: Format, rule: Size, choice: Choice) -> List<StatedLimit> {
+  tags = List.filled_by(choice.kinds.size, kind => {
+    StatedLimit { limit: :tag(rule, kind), text: "{choice.name} = {choice.kinds[kind].tag}" }
+  })
+
+  tags + choice.kinds.flat_map(kind => {
+    own = of_fields(format, kind.fields) + kind.promises.filter_map(promise => limit_of(promise))
+    own.map(limit => StatedLimit { ..limit, text: "{limit.text} ({choice.name} {kind.tag})" })
+  })
 }
 
 fn promised(steps: [Step]) -> List<StatedLimit> {

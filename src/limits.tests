@@ -1,5 +1,6 @@
 import ./checker
 import ./description
+import ./queries { add_remove_all, choose, set_ask_pop }
 
 fn unreached(described: Str, tests: [Str]) -> List<Text> {
   read = description.parse(described)
@@ -32,4 +33,26 @@ test "an inequality is reached with nothing to spare" {
   pairs = "repeat 2 \{\nl: 0..9, r: 0..9\npromise l < r\npromise l != 7\n}\npromise sum(r) <= 12"
   expect unreached(pairs, ["0 9\n0 2\n"]) == ["l = 9", "r = 0", "l + 1 = r", "sum(r) = 12"]
   expect unreached(pairs, ["0 9\n2 3\n"]) == ["l = 9", "r = 0"]
+}
+
+fn reached(described: Str, test: Str) -> List<Text> {
+  left = unreached(described, [test])
+  unreached(described, []).filter(limit => not left.has(limit))
+}
+
+test "each tag is a limit, and each kind has limits of its own" {
+  expect unreached(set_ask_pop, []).size == 15
+  expect reached(set_ask_pop, "3 3\n1 2 9\n? 1 3\npop\n")
+    == ["op = 1", "op = ?", "op = pop", "x = 9 (op 1)", "l = 1 (op ?)", "r = n (op ?)"]
+}
+
+test "a shared name reaches only the limits of its own line's kind" {
+  expect unreached(add_remove_all, []).size == 14
+  expect reached(add_remove_all, "1\n+ 1\n") == ["q = 1", "op = +", "x = 1 (op +)"]
+  expect reached(add_remove_all, "2\n- 1\n+ 5\n") == ["op = +", "op = -", "x = 1 (op -)"]
+}
+
+test "a kind's inequality is listed with that kind" {
+  both = "n: 1\n" + choose([("a", "promise n < 2"), ("b", "promise n < 2")])
+  expect unreached(both, ["1\nb\n"]) == ["op = a", "n + 1 = 2 (op a)"]
 }
