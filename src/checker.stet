@@ -8,7 +8,7 @@ import ./limits { End }
 import ./number { Number }
 import ./promises
 import ./reading {
-  Content, Counted, Group, Line, Pass, Problem, Reading, Role, Span, Value, excerpt,
+  Content, Counted, Group, Line, Pass, Problem, Reading, Role, Span, Tag, Value, excerpt,
 }
 import ./spacing
 import ./splitting { split_lines, split_words }
@@ -211,7 +211,7 @@ fn Walk.read_repeat(edit self, format: Format, repeat: Repeat) {
   if wanted != :small(found) and not @has_stopped {
     message = "{repeat.label} should appear {repeat.count.with_answer(wanted)} time{plural(wanted)}, not {found}"
     @report(@here(), message, @reading.sources(repeat.count, @pass))
-    if wanted.compare(:small(found)) > 0 { @note_gap() }
+    if wanted.compare(:small(found)) > 0 { @note_gap(repeat.first_rule) }
   }
 }
 
@@ -241,11 +241,14 @@ fn Walk.note_group(
   @reading.groups.push(Group { counted, first_line, end_line: @next_line, found, declared, source })
 }
 
-fn Walk.note_gap(edit self) {
+fn Walk.note_gap(edit self, rule: Size) {
   proved require not @fits()
 
   @reading.gaps.push(@next_line)
-  if @next_line == @reading.lines.size { @has_stopped = true }
+  if @next_line == @reading.lines.size {
+    @has_stopped = true
+    @reading.awaited_rule = rule
+  }
 }
 
 fn Walk.report_misfit(edit self, span: Span, take message: Text, take related: List<Span> = []) {
@@ -313,6 +316,7 @@ fn Walk.read_choice(
   at = choice.kinds.find_where(kind => kind.tag.bytes == @text[tag.start..tag.end])
     else return @miss_tag(choice, tag)
 
+  @reading.tags.push(Tag { line: @next_line, span: tag, kind: at })
   _ = @reading.reached.add(:tag(rule, at))
   @read_fields(format, rule, at, choice.kinds[at].fields, words[1..], line_end)
   for promise in choice.kinds[at].promises { @check_promise(promise, @next_line) }
@@ -328,6 +332,7 @@ fn Walk.miss_tag(edit self, choice: Choice, span: Span) {
   }
 
   @report_misfit(span, message)
+  @reading.tags.push(Tag { line: @next_line, span, kind: none })
 
   // The line may have been meant as any kind, so no promise can tell that it lacks a value.
   for column in choice.columns { @miss_value(column, span) }
@@ -398,7 +403,7 @@ fn Walk.miss_line(edit self, format: Format, rule: Size) {
   if not @has_stopped {
     tags = if format.rules[rule] is :choice(choice) { " ({choice.tags_text()})" } else { "" }
     @report_misfit(@here(), "the line with {format.rule_text(rule)}{tags} is missing")
-    @note_gap()
+    @note_gap(rule)
   }
 
   match format.rules[rule] {

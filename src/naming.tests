@@ -1,6 +1,7 @@
 import ./checker
 import ./description
 import ./model
+import ./queries { add_remove_all, choose, set_ask_pop }
 import ./samples
 
 const cases = """
@@ -14,13 +15,14 @@ const cases = """
   """
 
 // | is the caret.
-fn named(marked: Str) -> Text {
+fn named(marked: Str, described: Str = cases) -> Text {
   caret = marked.find('|') else panic("there's no caret")
-  read = description.parse(cases)
+  read = description.parse(described)
   found =
     value_at(read, checker.check(read, marked.replace("|", "")), marked[..caret].count("\n"), caret)
   naming = found else return "nothing"
-  "{naming.name}; {naming.meaning}; {naming.allowed}; {naming.place}"
+  kind = if naming.kind.is_empty() { "" } else { " ({naming.kind})" }
+  "{naming.name}{kind}; {naming.meaning}; {naming.allowed}; {naming.place}"
 }
 
 test "a value is named from either end of it" {
@@ -49,6 +51,33 @@ test "the margin names each line, and numbers each pass once" {
   checked = checker.check(read, "2 ab\n1 2\n1 2\n")
   expect [0, 1, 2, 3].map(row => line_note(read, checked, row))
     == ["n s · case 1", "a[n]", "u v · road 1", ""]
+}
+
+test "a value is named with its kind's words, or else its tag" {
+  expect named("3 3\n1 2 9\n? 1 3|\npop\n", set_ask_pop) == "r (ask); ; l..n = 1..3; query 2"
+  expect named("3 1\n1 |\n", set_ask_pop) == "i (set); ; 1..n = 1..3; query 1"
+  expect named("2\n+ |4\n- 5\n", add_remove_all) == "x (op +); ; 1..9; item 1"
+  expect named("2\n+ 4\n- |5\n", add_remove_all) == "x (op -); ; 1..5; item 2"
+  expect named("2\n* 4\nall 2 3 |4\n", add_remove_all) == "b[2] (op all); ; 1..9; item 2"
+}
+
+test "the allowed tags are given on a tag, and where one is missing" {
+  expect named("3 1\n{each("|? 1 3", "?| 1 3", "| ? 1 3")}\n", set_ask_pop)
+    == "op (ask); ; 1, ? or pop; query 1"
+  expect named("3 1\n{each("|", " |", "7| 1 3")}\n", set_ask_pop) == "op; ; 1, ? or pop; query 1"
+  expect named(each("3 1\n|", "3 2\npop\n|"), set_ask_pop) == "op; ; 1, ? or pop; "
+  expect named("|", choose([("a", "")])) == "op; ; a; "
+}
+
+test "no other kind lends a name to what a line's own kind has no place for" {
+  expect named("3 2\n1 2 9\n{each("7 |2 9\n", "pop |2\n", "pop\n|")}", set_ask_pop) == "nothing"
+}
+
+test "the margin has the names of each line's own kind" {
+  read = description.parse(set_ask_pop)
+  checked = checker.check(read, "3 4\n1 2 9\n7 1 3\n? 1 3\npop\n")
+  expect [0, 1, 2, 3, 4].map(row => line_note(read, checked, row))
+    == ["n q", "op i x · query 1", "op · query 2", "op l r · query 3", "op · query 4"]
 }
 
 test "each value gets the name and the upper bound that the model gives it" (seed: u64) {

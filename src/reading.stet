@@ -39,6 +39,9 @@ pub data Outline { format: Frozen<Format>, roles: List<Role> }
 // The span leaves out the line break. The role stays `open` if the checker didn't get this far.
 pub data Line { span: Span, role: Role = :open, pass: Size = 0 }
 
+// The first word of a choice's line, or the place for it. `kind` is none if it selects none.
+pub data Tag { line: Size, span: Span, kind: Size? }
+
 // One time through a repeat. Passes are kept in the order that they begin, so those inside a pass
 // come straight after it. Pass 0 is the whole file.
 pub data Pass { parent: Size, label: Text, number: Size, first_line: Size, end_line: Size }
@@ -62,6 +65,7 @@ pub data Reading {
   passes: List<Pass>,
   // The values of each name, in order, at its fields' `column`.
   columns: List<List<Value>>,
+  tags: List<Tag> = [],
   groups: List<Group> = [],
   // These are in the order of the text.
   problems: List<Problem> = [],
@@ -70,6 +74,8 @@ pub data Reading {
   reached: Set<Limit> = Set(),
   // The lines that something is missing above.
   gaps: List<Size> = [],
+  // If the text ends too soon, this is the rule of the line that should come next.
+  awaited_rule: Size? = none,
   // How many lines are missing, have no place, or have a wrong tag or number of values.
   misfits: Size = 0,
   // A count couldn't be read, so nothing is known about the lines that were left.
@@ -77,6 +83,11 @@ pub data Reading {
 }
 
 pub fn Reading.roles(self) -> List<Role> { @lines.map(line => line.role) }
+
+pub fn Reading.tag_on(self, line: Size) -> Tag? {
+  tag = try @tags.get(@tags.partition_point(one => one.line < line))
+  if tag.line == line { tag } else { none }
+}
 
 pub fn Group.is_in_step(self) -> Bool { @declared == :small(@found) }
 

@@ -144,6 +144,7 @@ fn caret_line(app: App, named: Naming?) {
     named else return ui.label(if app.open is none { "" } else { " no value here" }, style: muted)
   var runs: List<Run> = [Run { text: " {value.name}", style: Style { color: :cyan, bold: true } }]
   if not value.meaning.is_empty() { runs.push(Run { text: " {value.meaning}" }) }
+  if not value.kind.is_empty() { runs.push(Run { text: " ({value.kind})" }) }
   if not value.place.is_empty() { runs.push(Run { text: " in {value.place}" }) }
   runs.push(Run { text: "  {value.allowed}", style: muted })
   ui.styled_text(runs, wraps: false)

@@ -1,6 +1,7 @@
 import system { FakeDisk }
 import ./app { File }
 import ./checker
+import ./queries
 import ./screens { Screen, down, end, new, open, quit, save, up }
 
 with Fs, Disk, FileInfo, FileControl = FakeDisk.new()
@@ -13,12 +14,12 @@ const tree = """
   promise tree u v on 1..n
   """
 
-fn Screen.new(tests: [Str], size: (Int, Int) = (80, 24)) -> Screen {
+fn Screen.new(tests: [Str], size: (Int, Int) = (80, 24), described: Str = tree) -> Screen {
   files = List.filled_by(
     tests.size,
     at => File.new("{at + 1}.in", copy tests[at].bytes, is_on_disk: true),
   )
-  app = App.new(File.new("format.txt", copy tree.bytes, is_on_disk: true), files)
+  app = App.new(File.new("format.txt", copy described.bytes, is_on_disk: true), files)
   for file in [app.description] + app.tests { Fs.files["p/{file.name}"] = file.original.value }
   Screen.showing(app, size)
 }
@@ -28,6 +29,15 @@ test "the value under the caret is named, and so is each line" {
   expect screen.after("").contains("n cities  1..4") and screen.after("").contains("✓ Valid")
   expect screen.after("\t\t").contains("v where it leads in road 1  1..n = 1..2")
   expect screen.after("").contains("u v · road 1")
+}
+
+test "a query is shown with its kind, and its tag with those that are allowed" {
+  var screen = Screen.new(["3 3\n1 2 9\n? 1 3\npop\n"], described: queries.set_ask_pop)
+  expect screen.after("{down}{down}").contains("op (ask) in query 2  1, ? or pop")
+  shown = screen.after(end)
+  expect shown.contains("r (ask) in query 2  l..n = 1..3") and shown.contains("op l r · query 2")
+  expect shown.contains("✓ 1.in") and shown.contains("x = 0 (op 1)")
+  expect screen.after(screens.limits).contains("6 of 15")
 }
 
 test "a new line updates the count, and a cycle is reported at its edge" {
