@@ -38,10 +38,17 @@ fn follows(before: Group, after: Group, place: Place) -> Bool {
     and (after.source is some(span) and span.end <= place.start)
 }
 
-fn is_touched(group: Group, place: Place) -> Bool {
+// While a tag is being replaced, the first value may be read as the tag. That looks like one value
+// fewer, though none has gone.
+fn is_in_tag(place: Place, before: Reading) -> Bool {
+  before.tag_on(place.line) is some(tag) and place.start < tag.span.end
+}
+
+fn is_touched(group: Group, place: Place, before: Reading) -> Bool {
   match group.counted {
     :passes(_, _) => place.changes_lines and group.first_line <= place.line <= group.end_line
-    :items(_) => not place.changes_lines and group.first_line == place.line
+    :items(_) =>
+      not place.changes_lines and group.first_line == place.line and not is_in_tag(place, before)
   }
 }
 
@@ -78,7 +85,7 @@ pub fn corrections(before: Reading, after: Reading, text: [u8], place: Place) ->
   claim every at in 1..result.size { result[at].start < result[at - 1].start }
 
   var splices = List<Splice>()
-  for was in before.groups.filter(group => is_touched(group, place)) {
+  for was in before.groups.filter(group => is_touched(group, place, before)) {
     now = after.groups.first_where(
       group => group.counted == was.counted and group.first_line == was.first_line
     ) else continue

@@ -1,6 +1,7 @@
 import random
 import ./description
 import ./model
+import ./queries { add_remove_all, choose, set_ask_pop }
 import ./samples
 
 const cases = """
@@ -185,6 +186,49 @@ test "the roles from another description aren't used" {
   reopened = Sheet.new(other, sheet.buffer)
   expect reopened.reading.value == checker.check(other.value, sheet.buffer.bytes())
   expect sheet.knows_roles and not reopened.knows_roles
+}
+
+test "a query of any kind moves its count, and undo leads back" {
+  var sheet = opened(set_ask_pop, "3 3\n1 2 9\n? 1 3\n|pop\n")
+  sheet.type_keys("C")
+  expect sheet.marked() == "3 4\n1 2 9\n? 1 3\npop\n|pop\n"
+  sheet.move(:rows(-3))
+  sheet.type_keys("K")
+  expect sheet.marked() == "3 3\n|? 1 3\npop\npop\n"
+  sheet.type_keys("E\n1 1 0")
+  expect sheet.marked() == "3 4\n? 1 3\n1 1 0|\npop\npop\n" and sheet.reading.is_valid()
+  sheet.type_keys("U".repeat(8))
+  expect sheet.marked() == "3 3\n1 2 9\n? 1 3\n|pop\n"
+}
+
+test "a list's count follows inside a kind, but not when the tag changes" {
+  expect typed(add_remove_all, "1\nall 1 5|\n", " 7") == "1\nall 2 5 7|\n"
+  var sheet = opened(add_remove_all, "1\n|+ 2\n")
+  sheet.type_keys("Xall")
+  expect sheet.marked() == "1\nall| 2\n" and not sheet.reading.is_valid()
+  sheet.type_keys("E 5 7")
+  expect sheet.marked() == "1\nall 2 5 7|\n" and sheet.reading.is_valid()
+}
+
+test "changing a tag moves no count, even while a value stands in for the tag" {
+  lists = "n: 0..9\n" + choose([("1", "a[n]: 1..9"), ("2", "x: 1..9, y: 1..9")])
+  expect typed(lists, "2\n|1 1 5\n", "X2") == "2\n2| 1 5\n"
+  expect typed(lists, "1\n2| 1 5\n", "B1") == "1\n1| 1 5\n"
+  expect pasted(lists, "0\n1|\n", " 5") == "1\n1 5|\n"
+  words = "n: 1..9\n" + choose([("a", "s: word [ab] n, t: word [ab] 1..9"), ("b", "")])
+  expect typed(words, "1\n|a a bb\n", "Xb") == "1\nb| a bb\n"
+}
+
+test "a test that's loaded with an unknown tag holds counts back until that's mended" {
+  tag = each("7", "")
+  expect typed(set_ask_pop, "3 2\n{tag}\n|pop\n", "C") == "3 2\n{tag}\npop\n|pop\n"
+  expect typed(add_remove_all, "2\n{tag}\nall 0|\n", " 5") == "2\n{tag}\nall 0 5|\n"
+  expect typed(set_ask_pop, "3 2\npo|\npop\n", "pC") == "3 3\npop\n|pop\npop\n"
+}
+
+test "an unknown tag that was typed here holds nothing back, and counts as a query" {
+  expect typed(set_ask_pop, "3 1\npop|\n", "sC") == "3 2\npops\n|pops\n"
+  expect typed(set_ask_pop, "3 2\npop|\npop\n", "sK") == "3 1\n|pop\n"
 }
 
 type Key = u8 where it < 16
