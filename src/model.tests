@@ -4,9 +4,10 @@ import random
 import ./checker
 import ./description
 import ./limits
-import ./samples { Field, Formula, Item, Promise, Value }
+import ./samples { Field, Formula, Item, Kind, Promise, Value }
 
-// A promise at one place in a test. It covers the values from `first`, where its pass began.
+// A promise at one place in a test. It covers the values from `first`, where its pass began, or
+// its line if it's in a kind.
 pub data Pledge { promise: Promise, values: List<Value>, first: Size }
 
 pub type Counted = passes | values | letters
@@ -14,9 +15,13 @@ pub type Counted = passes | values | letters
 // `parts` says where each pass, value or letter is. `count` is the value that should follow them.
 pub data Group { counted: Counted, parts: List<(Size, Size)>, count: Value? }
 
+pub data Tag { line: Size, start: Size, end: Size, choice: Text, kind: Kind, allowed: List<Text> }
+
 pub data Model {
   text: Text,
   at: Size = 0,
+  line: Size = 0,
+  tags: List<Tag> = [],
   values: List<Value> = [],
   pledges: List<Pledge> = [],
   groups: List<Group> = [],
@@ -43,6 +48,7 @@ fn Model.read_items(edit self, items: [Item]) {
   for item in items {
     match item {
       :line(fields) => @read_line(fields)
+      :choice(name, kinds) => @read_choice(name, kinds)
       :repeat(count, body) => {
         parts = List.filled_by(@count(count), _ => {
           start = @at
@@ -52,14 +58,31 @@ fn Model.read_items(edit self, items: [Item]) {
 
         @note_group(:passes, parts, count)
       }
-      :promise(promise) => {
-        @pledges.push(Pledge { promise, values: @values, first })
-        if promise is :comparison(left, symbol, right) {
-          @note_if_tight(left, symbol, right, first)
-        }
-      }
+      :promise(promise) => @note_promise(promise, first)
     }
   }
+}
+
+fn Model.read_choice(edit self, choice: Str, kinds: [Kind]) {
+  (start, first) = (@at, @values.size)
+  kind = kinds.first_where(one => [" ", "\n"].any(gap => @text[start..].starts_with(one.tag + gap)))
+    else fail Unreadable {}
+
+  @at += kind.tag.size
+  @tags.push(Tag { line: @line, start, end: @at, choice, kind, allowed: kinds.map(one => one.tag) })
+  suffix = " ({choice} {kind.tag})"
+  _ = @reached.add("{choice} = {kind.tag}")
+  @read_line(kind.fields, suffix)
+  for promise in kind.promises { @note_promise(promise, first, suffix) }
+}
+
+// Here and below, `suffix` ends the limits of a kind, and is empty outside one.
+fn Model.note_promise(edit self, promise: Promise, first: Size, suffix: Str = "") {
+  @pledges.push(Pledge { promise, values: @values, first })
+  :comparison(left, symbol, right) = promise else return
+  (limit, difference) = tightest(left, symbol, right) else return
+  a = left.answer(@values, first) else return
+  if right.answer(@values, first) == a + difference { _ = @reached.add(limit + suffix) }
 }
 
 fn Model.count(self, formula: Formula) -> Int {
@@ -84,17 +107,18 @@ fn Model.skip(edit self, byte: u8) {
   @at += 1
 }
 
-fn Model.read_line(edit self, fields: [Field]) {
-  first = @values.size
-  may_be_empty = fields is [only] and only.letters is not none and only.count is none
+fn Model.read_line(edit self, fields: [Field], suffix: Str = "") {
+  (first, has_tag) = (@values.size, not suffix.is_empty())
+  may_be_empty =
+    not has_tag and fields is [only] and only.letters is not none and only.count is none
   for field in fields {
     var parts = List<(Size, Size)>()
     for _ in 0..@count(field.count else :number(1)) {
-      if @values.size > first { @skip(' ') }
+      if has_tag or @values.size > first { @skip(' ') }
       start = @at
       while @text.get(@at) is some(byte) and byte != ' ' and byte != '\n' { @at += 1 }
       if @at == start and not may_be_empty { fail Unreadable {} }
-      @note_value(field, start)
+      @note_value(field, start, suffix)
       parts.push((start, @at))
     }
 
@@ -112,6 +136,7 @@ fn Model.read_line(edit self, fields: [Field]) {
   }
 
   @skip('\n')
+  @line += 1
 }
 
 fn spelled_number(text: Str) -> i128? {
@@ -125,7 +150,7 @@ fn spelled_number(text: Str) -> i128? {
   if "{number}" == text { number } else { none }
 }
 
-fn Model.note_value(edit self, field: Field, start: Size) {
+fn Model.note_value(edit self, field: Field, start: Size, suffix: Str) {
   text = copy @text[start..@at]
   number = if field.letters is none { spelled_number(text) } else { none }
   size: i128? = if field.letters is none { number } else { i128(text.size) }
@@ -137,10 +162,10 @@ fn Model.note_value(edit self, field: Field, start: Size) {
     field.letters is some(letters) and text.bytes.any(byte => not letters.bytes.has(byte))
   if has_bad_letter or not is_in_range { @has_bad_value = true }
   for (limit, bound) in limits_of(field) {
-    if bound.answer(@values) == size { _ = @reached.add(limit) }
+    if bound.answer(@values) == size { _ = @reached.add(limit + suffix) }
   }
 
-  @values.push(Value { name: field.name, start, end: @at, text, number })
+  @values.push(Value { name: field.name, line: @line, start, end: @at, text, number })
 }
 
 fn parts(bound: Formula, joined_by: Str) -> List<Formula> {
@@ -167,15 +192,13 @@ fn tightest(left: Formula, symbol: Str, right: Formula) -> (Text, i128)? {
   }
 }
 
-fn Model.note_if_tight(edit self, left: Formula, symbol: Str, right: Formula, first: Size) {
-  (limit, difference) = tightest(left, symbol, right) else return
-  a = left.answer(@values, first) else return
-  if right.answer(@values, first) == a + difference { _ = @reached.add(limit) }
-}
-
 fn stated_limits(items: [Item]) -> List<Text> {
   items.flat_map(item => match item {
     :line(fields) => fields.flat_map(field => limits_of(field).map(limit => limit.0))
+    :choice(name, kinds) => kinds.flat_map(kind => {
+      inside = [Item.line(kind.fields)] + kind.promises.map(promise => Item.promise(promise))
+      ["{name} = {kind.tag}"] + stated_limits(inside).map(limit => "{limit} ({name} {kind.tag})")
+    })
     :repeat(_, body) => stated_limits(body)
     :promise(:comparison(left, symbol, right)) if tightest(left, symbol, right) is some(limit) => [
       limit.0,
@@ -202,7 +225,10 @@ pub fn Pledge.column(self, name: Str) -> List<Value> {
 // Returns these values from each line that has them.
 pub fn Pledge.rows(self, names: [Text]) -> List<List<Value>> {
   columns = names.map(name => @column(name))
-  List.filled_by(columns[0].size, row => columns.map(column => column[row]))
+  if columns is [only] { return only.map(value => List.filled(1, value)) }
+  columns[0]
+    .map(first => columns.flat_map(column => column.filter(value => value.line == first.line)))
+    .filter(row => row.size == names.size)
 }
 
 pub type Edge = (i128, i128)
@@ -309,4 +335,21 @@ test "among the samples, each kind of promise is kept by a valid test, and alone
   }
 
   expect kept.size == 13 and broken == kept
+}
+
+test "among the samples, promises are kept and broken by lines of different kinds" {
+  var outcomes = Set<Bool>()
+  for seed in 0..200 {
+    items = samples.new_description(u64(seed))
+    for model in trial_texts(items, u64(seed)).filter_map(text => read(items, text)) {
+      if model.has_bad_value { continue }
+      for pledge in model.pledges {
+        :distinct(names) = pledge.promise else continue
+        tags = model.tags.filter(tag => pledge.rows(names).any(row => row[0].line == tag.line))
+        if tags.any(tag => tag.kind != tags[0].kind) { _ = outcomes.add(pledge.is_kept()) }
+      }
+    }
+  }
+
+  expect outcomes.size == 2
 }

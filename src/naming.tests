@@ -80,7 +80,7 @@ test "the margin has the names of each line's own kind" {
     == ["n q", "op i x · query 1", "op · query 2", "op l r · query 3", "op · query 4"]
 }
 
-test "each value gets the name and the upper bound that the model gives it" (seed: u64) {
+test "each value gets the name, kind and upper bound that the model gives it" (seed: u64) {
   items = samples.new_description(seed)
   described = description.parse(samples.described(items))
   fields = samples.lines_in(items).flat_map(line => line)
@@ -88,7 +88,10 @@ test "each value gets the name and the upper bound that the model gives it" (see
     read = model.read(items, text) else continue
     checked = checker.check(described, text)
     for at, value in read.values {
-      field = fields.first_where(one => one.name == value.name) else panic("it was read as a field")
+      tag = read.tags.first_where(one => one.line == value.line)
+      field = (tag?.kind.fields else fields).first_where(one => one.name == value.name)
+        else panic("it was read as a field")
+      kind = tag.map(one => one.kind.meaning else "{one.choice} {one.kind.tag}") else ""
       earlier = read.values[..at]
       place = 1 + earlier.count(
         other => other.name == value.name and not text[other.start..value.start].has('\n')
@@ -97,7 +100,7 @@ test "each value gets the name and the upper bound that the model gives it" (see
       for caret in value.start..=value.end {
         naming = value_at(described, checked, text[..caret].count("\n"), caret)
           else panic("it has no name")
-        expect naming.span == Span { start: value.start, end: value.end }
+        expect naming.span == Span { start: value.start, end: value.end } and naming.kind == kind
         expect naming.name == if field.count is none { field.name } else { "{field.name}[{place}]" }
         if not read.has_bad_value and not high.values_used(earlier, 0).is_empty() {
           bound = high.answer(earlier) else panic("the values are good")

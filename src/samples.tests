@@ -20,7 +20,14 @@ pub type Promise =
   | graph(Shape, from: Text, to: Text, last_vertex: Formula)
 
 pub type Shape = tree | connected | simple | acyclic
-pub type Item = line(List<Field>) | repeat(Formula, List<Item>) | promise(Promise)
+
+pub type Item =
+  | line(List<Field>)
+  | choice(name: Text, kinds: List<Kind>)
+  | repeat(Formula, List<Item>)
+  | promise(Promise)
+
+pub data Kind { tag: Text, meaning: Text?, fields: List<Field>, promises: List<Promise> = [] }
 
 pub fn Formula.text(self) -> Text {
   match self {
@@ -49,9 +56,16 @@ fn Field.text(self) -> Text {
   "{@name}{count}: {word}{@low.text()}{@high.map(high => "..{high.text()}") else ""}"
 }
 
+fn Kind.text(self) -> Text {
+  meaning = @meaning.map(words => " \"{words}\"") else ""
+  promises = described(@promises.map(promise => Item.promise(promise)))
+  "when {@tag}{meaning} \{\n{described([:line(@fields)])}\n{promises}\n}\n"
+}
+
 pub fn described(items: [Item]) -> Text {
   lines = items.map(item => match item {
     :line(fields) => fields.map(field => field.text()).join(", ")
+    :choice(name, kinds) => "choose {name} \{\n{kinds.map(kind => kind.text()).join("")}}"
     :repeat(count, body) => "repeat {count.text()} \{\n{described(body)}\n}"
     :promise(promise) => "promise {promise.text()}"
   })
@@ -60,7 +74,7 @@ pub fn described(items: [Item]) -> Text {
 }
 
 // `number` is none for a word, or for a number that's misspelled.
-pub data Value { name: Text, start: Size, end: Size, text: Text, number: i128? }
+pub data Value { name: Text, line: Size, start: Size, end: Size, text: Text, number: i128? }
 
 // `values` has all that came before, and a sum covers those from `first`.
 pub fn Formula.values_used(self, values: [Value], first: Size) -> List<Value> {
@@ -104,8 +118,14 @@ fn pair(take left: Formula, symbol: Str, take right: Formula) -> Formula {
 
 pub fn pick<T: Copy>(edit rng: Rng, choices: [T]) -> T { choices[rng.below(choices.size)] }
 
-// `counts` has the names of the small numbers that a formula can use.
-type Author { rng: Rng, field_count: Size = 0, counts: List<Text> = [] }
+// `counts` has the names of the small numbers that a formula can use, and `shareable` has the
+// fields of earlier kinds whose names this one can still take.
+type Author {
+  rng: Rng,
+  field_count: Size = 0,
+  counts: List<Text> = [],
+  shareable: List<Field> = [],
+}
 
 pub fn new_description(seed: u64) -> List<Item> {
   var author = Author { rng: random.new(seed) }
@@ -114,16 +134,18 @@ pub fn new_description(seed: u64) -> List<Item> {
 
 fn Author.block(edit self, depth: Size) -> List<Item> {
   outer_counts = @counts.size
-  var items: List<Item> = [:line(@line())]
+  var items: List<Item> = [@line_or_choice()]
   for _ in 0..@rng.between(0, 2) + 2 - depth {
+    lines = lines_in(items).filter(line => not line.is_empty())
     items.push(match @rng.below(5) {
       0 | 1 if depth < 2 => :repeat(@count(), @block(depth + 1))
-      2 | 3 => :promise(@promise(pick(edit @rng, lines_in(items))))
-      else => :line(@line())
+      2 | 3 if not lines.is_empty() => :promise(@promise(pick(edit @rng, lines)))
+      else => @line_or_choice()
     })
   }
 
   if depth < 2 and @rng.below(4) == 0 { items.append(@graph()) }
+  if depth < 2 and @rng.below(4) == 0 { items.append(@queries()) }
   @counts.truncate(outer_counts)
   items
 }
@@ -131,9 +153,37 @@ fn Author.block(edit self, depth: Size) -> List<Item> {
 pub fn lines_in(items: [Item]) -> List<List<Field>> {
   items.flat_map(item => match item {
     :line(fields) => [fields]
+    :choice(_, kinds) => kinds.map(kind => kind.fields)
     :repeat(_, body) => lines_in(body)
     :promise(_) => []
   })
+}
+
+// One slip can turn some of these into others, and some look like values.
+const tags: List<Text> = ["1", "2", "01", "11", "a", "-"]
+
+fn Author.line_or_choice(edit self) -> Item {
+  if @rng.below(4) > 0 { return :line(@line()) }
+  var kinds = List<Kind>()
+  count = @rng.between(1, 3)
+  for tag in @rng.sample(tags, count) {
+    @shareable = kinds.flat_map(kind => kind.fields)
+    kinds.push(@kind(tag))
+  }
+
+  @shareable = []
+  @field_count += 1
+  :choice("op{@field_count}", kinds)
+}
+
+fn Author.kind(edit self, tag: Str) -> Kind {
+  outer_counts = @counts.size
+  meaning: Text? = if @rng.below(2) == 0 { "kind {tag}" } else { none }
+  if @rng.below(5) == 0 { return Kind { tag, meaning, fields: [] } }
+  fields = @line()
+  promises = List.filled_by(pick(edit @rng, [0, 0, 0, 1, 2]), _ => @promise(fields))
+  @counts.truncate(outer_counts)
+  Kind { tag, meaning, fields, promises }
 }
 
 fn Author.line(edit self) -> List<Field> {
@@ -145,11 +195,25 @@ const word_edges: List<i128> = [
   9_223_372_036_854_775_807, -9_223_372_036_854_775_809, 18_446_744_073_709_551_615,
 ]
 
+fn Author.name(edit self, is_list: Bool, is_word: Bool) -> Text {
+  alike = @shareable.filter(
+    field => (field.count is not none) == is_list and (field.letters is not none) == is_word
+  )
+  if alike.is_empty() or @rng.below(4) == 0 {
+    @field_count += 1
+    return "f{@field_count}"
+  }
+
+  name = pick(edit @rng, alike).name
+  @shareable.retain(field => field.name != name)
+  name
+}
+
 fn Author.field(edit self, is_list: Bool) -> Field {
-  @field_count += 1
-  name = "f{@field_count}"
+  style = @rng.below(10)
+  name = @name(is_list, is_word: style < 2)
   count: Formula? = if is_list { @count() } else { none }
-  match @rng.below(10) {
+  match style {
     0 => Field { name, count, letters: "a1", low: @count(), high: none }
     1 => Field { name, count, letters: "a1", low: :number(@rng.below(2)), high: :number(2) }
     2 => Field { name, count, low: :number(-3), high: @formula() }
@@ -223,6 +287,22 @@ fn Author.graph(edit self) -> List<Item> {
   ]
 }
 
+// Other kinds seldom share the names that a promise is about. These have both, one or neither.
+fn Author.queries(edit self) -> List<Item> {
+  @field_count += 2
+  (name, last) = ("op{@field_count}", @last_vertex())
+  u = Field { name: "u{@field_count}", low: :number(1), high: last }
+  v = Field { ..u, name: "v{@field_count}" }
+  others: List<List<Field>> = [[v, u], [Field { ..u, low: :number(0) }], [v], []]
+  var kinds: List<Kind> = [Kind { tag: "+", meaning: none, fields: [u, v] }]
+  for at, fields in @rng.sample(others, 2) {
+    kinds.push(Kind { tag: tags[at], meaning: none, fields })
+  }
+
+  @rng.shuffle(edit kinds)
+  [:repeat(last, [:choice(name, kinds)]), :promise(@promise([u, v]))]
+}
+
 fn Author.promise(edit self, line: [Field]) -> Promise {
   singles = line.filter(field => field.count is none)
   ends = singles.filter(field => field.letters is none).map(field => field.name)
@@ -255,6 +335,11 @@ fn write_items(items: [Item], edit values: List<Value>, edit rng: Rng) -> Text {
       :line(fields) => text.add(
         fields.flat_map(field => write_field(field, edit values, edit rng)).join(" ") + "\n"
       )
+      :choice(_, kinds) => {
+        kind = pick(edit rng, kinds)
+        words = kind.fields.flat_map(field => write_field(field, edit values, edit rng))
+        text.add(([kind.tag] + words).join(" ") + "\n")
+      }
       :repeat(count, body) => for _ in 0..Int(count.answer(values) else 0) {
         text.add(write_items(body, edit values, edit rng))
       }
@@ -277,7 +362,7 @@ fn write_field(field: Field, edit values: List<Value>, edit rng: Rng) -> List<Te
       "{number}"
     }
 
-    values.push(Value { name: field.name, start: 0, end: 0, text, number })
+    values.push(Value { name: field.name, line: 0, start: 0, end: 0, text, number })
     text
   })
 }
