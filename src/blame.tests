@@ -216,6 +216,27 @@ test "misspelling a number breaks no promise, and no promise is blamed on it" (s
   }
 }
 
+test "spoiling a tag marks that tag, and nothing else that wasn't wrong before" (seed: u64) {
+  items = samples.new_description(seed)
+  format = description.parse(samples.described(items))
+  var rng = random.new(seed)
+  text = samples.new_test(items, edit rng)
+  read = model.read(items, text) else return
+  if read.has_bad_value { return }
+  broken = read.pledges.filter(pledge => not pledge.is_kept())
+  for tag in read.tags {
+    spoiled = "{text[..tag.start]}?{text[tag.start + 1..]}"
+    line_end = tag.end + text[tag.end..].find_or_end('\n')
+    problems = checker.check(format, spoiled).problems.filter(problem => {
+      tag.start < problem.span.end <= line_end
+        or not broken.any(pledge => is_about(problem, pledge.promise))
+    })
+
+    expect problems.map(problem => problem.span) == [Span { start: tag.start, end: tag.end }]
+    expect tag.allowed.all(one => problems[0].message.replace(",", "").words().has(one))
+  }
+}
+
 // Misspelled values are skipped, which mustn't move the marks on those after them.
 test "so it does in a second case, among longer lists with misspelled values" (seed: u64) {
   var rng = random.new(seed), text = ""

@@ -100,6 +100,21 @@ test "a test that's typed or pasted from the top comes out just as it was writte
   expect text_of(sheet) == text
 }
 
+test "replacing a tag with any other changes nothing else" (seed: u64) {
+  items = samples.new_description(seed)
+  var rng = random.new(seed)
+  text = samples.new_test(items, edit rng)
+  for tag in (model.read(items, text) else return).tags {
+    var sheet = opened(items, text)
+    (caret, key) = pick(edit rng, [(tag.start, Typing.delete), (tag.end, Typing.backspace)])
+    sheet.place_caret(caret)
+    for _ in tag.start..tag.end { _ = sheet.press(key) }
+    other = pick(edit rng, tag.allowed)
+    for byte in other.bytes { _ = sheet.press(:insert([byte])) }
+    expect text_of(sheet) == "{text[..tag.start]}{other}{text[tag.end..]}"
+  }
+}
+
 // Presses any key that edits. Returns the text that a plain editor would have then.
 fn press_any(edit sheet: Sheet, edit rng: Rng) -> Text {
   var plain = copy sheet.buffer
