@@ -164,6 +164,7 @@ test "the help fits a small terminal, and keys don't reach the text behind it" {
   var screen = Screen.new(["1\n"])
   expect screen.after("\x07").contains("A comment begins with #.")
   expect screen.after("").contains("Ctrl-R  read the folder again")
+  expect screen.after("").contains("choose op") and screen.after("").contains("KEYS")
   _ = screen.after("5\r")
   expect screen.state.dialog is none and screen.open_text() == "1\n"
 }

@@ -19,11 +19,28 @@ promise tree u v on 1..n
 promise distinct w
 """
 
+QUERIES = """n: 1..2*10^5, q: 1..2*10^5
+repeat q as query {
+  choose op {
+    when + {
+      u: 1..n, v: 1..n
+    }
+    when ? {
+      u: 1..n, k: 0..3, b[k]: 1..10^30
+      promise increasing b
+    }
+    when pop {
+    }
+  }
+}
+promise tree u v on 1..n
+"""
+
 
 class Editor:
-    def __init__(self, folder, test):
+    def __init__(self, folder, test, description=TREE):
         os.mkdir(folder)
-        Path(folder, "format.txt").write_text(TREE)
+        Path(folder, "format.txt").write_text(description)
         Path(folder, "1.in").write_text(test)
         self.keyboard, terminal = pty.openpty()
         fcntl.ioctl(terminal, termios.TIOCSWINSZ, struct.pack("4H", 24, 100, 0, 0))
@@ -55,6 +72,18 @@ def largest_test():
     editor.press(SAVE + QUIT, "\x1b[?1049l")
     assert editor.program.wait(60) == 0
     assert Path("large/1.in").read_text() == "200000\n1 200000 0\n" + "".join(edges)
+
+
+def most_queries():
+    queries = "".join(f"+ {v - 1} {v}\n? {v} 2 1 {v}\n" for v in range(2, 100_001))
+    editor = Editor("queries", "100000 199999\n" + queries + "pop\n", QUERIES)
+    editor.press("", "Valid")
+    editor.press(END + "\r", "+, ? or pop")
+    editor.press(pasted("+ 1 100000"), "edge 99999 100000")
+    editor.press(UNDO + pasted("? 1 0") + pasted(" 7"), "Updated")
+    editor.press(SAVE + QUIT, "\x1b[?1049l")
+    assert editor.program.wait(60) == 0
+    assert Path("queries/1.in").read_text() == "100000 200000\n? 1 1 7\n" + queries + "pop\n"
 
 
 def regenerated():
@@ -89,5 +118,6 @@ def hangup():
 
 
 largest_test()
+most_queries()
 regenerated()
 hangup()
