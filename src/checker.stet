@@ -334,8 +334,13 @@ fn Walk.miss_tag(edit self, choice: Choice, span: Span) {
   @report_misfit(span, message)
   @reading.tags.push(Tag { line: @next_line, span, kind: none })
 
-  // The line may have been meant as any kind, so no promise can tell that it lacks a value.
-  for column in choice.columns { @miss_value(column, span) }
+  // The line may have been meant as any kind, so no promise can tell that it lacks a value. A
+  // later promise that covers an earlier such line covers this one too, so they can share an entry.
+  for index in choice.columns {
+    edit column = @reading.columns[index]
+    if column.last() is some(last) and last.content is :unknown { _ = column.pop() }
+    column.push(Value { span, pass: @pass, content: :unknown })
+  }
 }
 
 // `fields` are those of the rule, or of its `kind` if it's a choice.

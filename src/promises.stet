@@ -68,7 +68,7 @@ fn side_by_side(reading: Reading, fields: [Size], pass: Size) -> List<List<read 
 fn repeated_rows(promise: Promise, columns: [List<read Value>], text: [u8]) -> List<Problem> {
   var spans = List<Span>(), keys = List<List<u8>>()
   for row in 0..columns[0].size {
-    if columns.any(column => column[row].content is :unread) { continue }
+    if columns.any(column => column[row].content is :unread | :unknown) { continue }
     var key = List<u8>(), span = columns[0][row].span
     for column in columns {
       key.extend(text[column[row].span.start..column[row].span.end])

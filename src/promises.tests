@@ -155,9 +155,21 @@ test "no promise is blamed for lacking the values of a line with no known tag" {
   expect marked(edges, "2\n\ne 1 2\n") == "2\n<\ne 1 2\nop is missing, and should be e or pop"
 }
 
+test "unknown tags excuse only their own case, and many take no more room than one" {
+  case = query_format(
+    [("e", "u: 1..3, v: 1..3"), ("u", "u: 1..3")],
+    "promise {each("tree u v on 1..3", "sum(v) > 0")}",
+  )
+  cases = description.parse("repeat 3 \{\n{case}\n}")
+  checked = checker.check(cases, "3\nx\nu 1\nx\n1\nu 1\n9\n{"x\n".repeat(9)}")
+  expect checked.problems.size == 12 and checked.breaches == 1
+  expect checked.columns.map(column => column.size) == [3, 5, 1, 0]
+}
+
 test "an unknown tag doesn't hide a clash between other lines" {
   adds = query_format([("+", "x: 1..9")], "promise distinct x")
   expect marked(adds, "3\n+ 4\n* 4\n+ 4\n").ends_with("not *\ndistinct x: 4 has appeared before")
+  expect not marked(adds, "3\n* 4\n+ 4\n* 4\n").contains("distinct")
 }
 
 test "a promise after a choose covers every kind that has its name" {

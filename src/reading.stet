@@ -16,8 +16,9 @@ pub spec fn Span.of(self, text: [u8]) -> List<u8> {
 // `span` is the offender, and `related` has the values that it conflicts with.
 pub data Problem { span: Span, message: Text, related: List<Span> = [] }
 
-// A value is `unread` if it's missing or misspelled, and then a problem says so.
-pub type Content = number(Number) | word | unread
+// A value is `unread` if it's missing or misspelled, and then a problem says so. It's `unknown` if
+// it stands for whatever values were meant by lines whose tags select no kind.
+pub type Content = number(Number) | word | unread | unknown
 
 pub data Value { span: Span, pass: Size, content: Content, is_in_range: Bool = false }
 
