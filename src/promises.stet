@@ -17,12 +17,12 @@ pub data Scope { pass: Size, start: Span }
 pub fn breaches(promise: Promise, reading: Reading, text: [u8], scope: Scope) -> List<Problem> {
   pass = scope.pass
   match promise.kind {
-    :distinct(fields) => repeated_rows(promise, side_by_side(reading, fields, pass), text)
+    :distinct(fields) =>
+      repeated_rows(promise, fields.map(field => reading.values_in(field, pass)), text)
     :ordered(field, is_strict) =>
       out_of_order(promise, reading.values_in(field, pass), is_strict, text)
     :graph(from, to, shape) => {
-      ends = side_by_side(reading, [from, to], pass)
-      written = WrittenGraph.new(ends[0], ends[1], text)
+      written = WrittenGraph.new(reading.values_in(from, pass), reading.values_in(to, pass), text)
       misshapen(promise, shape, written, reading, scope)
     }
     :comparison(comparison) => failed_comparison(promise, comparison, reading, scope)
@@ -43,42 +43,34 @@ fn broken(promise: Promise, span: Span, detail: Str, take related: List<Span>) -
   Problem { span, message: "{promise.text}: {detail}", related }
 }
 
-// Returns each field's values from the lines that have all of the fields.
-fn side_by_side(reading: Reading, fields: [Size], pass: Size) -> List<List<read Value>> {
-  columns = fields.map(field => reading.values_in(field, pass))
-  var kept = columns.map(_ => List<read Value>()), rest = copy columns
-  for first in columns[0] {
+// Calls `visit` for each line that has a value in every column, with the columns from there on.
+fn each_row(edit columns: [[Value]], visit: fn([[Value]])) {
+  while columns[0].first()?.pass is some(pass) {
     // A pass reads each rule once, so values from the same pass are on the same line.
-    for edit column in rest {
-      while column.first() is some(value) and value.pass < first.pass { column = column[1..] }
+    for edit column in columns {
+      while column.first() is some(value) and value.pass < pass { column = column[1..] }
     }
 
-    if not rest.all(column => column.first()?.pass == first.pass) { continue }
-    for at, edit column in rest {
-      kept[at].push(column[0])
-      column = column[1..]
-    }
+    if columns.all(column => column.first()?.pass == pass) { visit(columns) }
+    columns[0] = columns[0][1..]
   }
-
-  kept
 }
 
-// Each column has a value for every row. A number has only one spelling, so equal values have equal
-// bytes.
-fn repeated_rows(promise: Promise, columns: [List<read Value>], text: [u8]) -> List<Problem> {
+// A number has only one spelling, so equal values have equal bytes.
+fn repeated_rows(promise: Promise, take columns: List<[Value]>, text: [u8]) -> List<Problem> {
   var spans = List<Span>(), keys = List<List<u8>>()
-  for row in 0..columns[0].size {
-    if columns.any(column => column[row].content is :unread | :unknown) { continue }
-    var key = List<u8>(), span = columns[0][row].span
-    for column in columns {
-      key.extend(text[column[row].span.start..column[row].span.end])
+  each_row(edit columns, rest => {
+    if rest.any(column => column[0].content is :unread | :unknown) { return }
+    var key = List<u8>(), span = rest[0][0].span
+    for column in rest {
+      key.extend(text[column[0].span.start..column[0].span.end])
       key.push(' ')
-      span = span.joined(column[row].span)
+      span = span.joined(column[0].span)
     }
 
     spans.push(span)
     keys.push(key)
-  }
+  })
 
   sequences.duplicates(keys).map(clash => {
     span = spans[clash.later]
@@ -141,23 +133,22 @@ fn tipping_value(comparison: Comparison, limit: Number, reading: Reading, pass: 
   none
 }
 
-// `spans` says where each of the `edges` is.
-data WrittenGraph {
-  edges: Edges,
-  spans: List<Span>,
-  from: [read Value],
-  to: [read Value],
-  text: [u8],
+fn each_edge(from: [Value], to: [Value], visit: fn(Value, Value)) {
+  var columns = [from, to]
+  each_row(edit columns, rest => visit(rest[0][0], rest[1][0]))
 }
 
-fn WrittenGraph.new(from: [read Value], to: [read Value], text: [u8]) -> WrittenGraph {
+// `spans` says where each of the `edges` is.
+data WrittenGraph { edges: Edges, spans: List<Span>, from: [Value], to: [Value], text: [u8] }
+
+fn WrittenGraph.new(from: [Value], to: [Value], text: [u8]) -> WrittenGraph {
   var edges = Edges.new(), spans = List<Span>()
-  for row, first in from {
-    if first.content is :number(a) and to[row].content is :number(b) {
+  each_edge(from, to, (first, second) => {
+    if first.content is :number(a) and second.content is :number(b) {
       edges.add(a, b)
-      spans.push(first.span.joined(to[row].span))
+      spans.push(first.span.joined(second.span))
     }
-  }
+  })
 
   WrittenGraph { edges, spans, from, to, text }
 }
@@ -204,6 +195,10 @@ fn cycles(promise: Promise, written: WrittenGraph) -> List<Problem> {
   })
 }
 
+fn is_outside(value: Value, low: Number, high: Number) -> Bool {
+  value.content is :number(n) and (n.compare(low) < 0 or n.compare(high) > 0)
+}
+
 fn unconnected(
   promise: Promise,
   vertices: Vertices,
@@ -217,19 +212,19 @@ fn unconnected(
     return if e is :unread_value { [] } else { [broken(promise, count_span, "it {e.reason}", [])] }
   }
 
-  var strangers = List<Problem>()
-  for column in [written.from, written.to] {
-    for value in column {
-      if value.content is :number(n) and (n.compare(low) < 0 or n.compare(high) > 0) {
-        strangers.push(
-          broken(promise, value.span, "{excerpt(written.text, value.span)} isn't a vertex", sources)
-        )
-      }
-    }
-  }
+  var outside = List<Span>(), line_count = 0
+  each_edge(written.from, written.to, (first, second) => {
+    line_count += 1
+    if is_outside(first, low, high) { outside.push(first.span) }
+    if is_outside(second, low, high) { outside.push(second.span) }
+  })
+
+  strangers = outside.map(
+    span => broken(promise, span, "{excerpt(written.text, span)} isn't a vertex", sources)
+  )
 
   // An edge that couldn't be read may be the one that joins the parts.
-  if not strangers.is_empty() or written.spans.size < written.from.size { return strangers }
+  if not strangers.is_empty() or written.spans.size < line_count { return strangers }
   if low != high and written.edges.untouched_vertex(low, high) is some(vertex) {
     return [broken(promise, count_span, "vertex {vertex.brief()} has no edge", [])]
   }
