@@ -57,7 +57,8 @@ every test. If it has a mistake, is gone or can't be read, the one in force stay
 | `n "cities": 1..10^5, k: 0..n` | A line with two numbers. The words in quotes are optional |
 | `a[n]: -10^30..10^30` | `n` numbers. A list is last on its line |
 | `s: word [a-z] 1..n` | A word, with its letters and its length. A grid's row is `row: word [.#] m` |
-| `repeat n - 1 as road {` | The lines up to `}`, that many times. It has to begin with a line of values |
+| `repeat n - 1 as road {` | The lines up to `}`, that many times. It has to begin with a line of values or a `choose` |
+| `choose op {` | One line, of one of several kinds. See below |
 | `promise distinct a` | No two are equal. `distinct x y` is about pairs from one line |
 | `promise sorted a` | None is below the one before. `increasing a` allows no tie |
 | `promise tree u v on 1..n` | The edges form a tree. `connected u v on 1..n` allows cycles |
@@ -69,20 +70,54 @@ Formulas have `+ - * / ^`, parentheses, `min(a, b)`, `max(a, b)`, numbers such a
 and the names of earlier values. Division rounds down. Each name is declared once. A promise inside a
 repeat covers one time through it, and a promise after it covers them all. `#` begins a comment.
 
-A description can't have decimal fractions, or lines whose shape depends on a value, such as queries
-of several kinds. It can't give a tree as a list of parents, use a value's position in a bound, sum
-the lengths of words, or let an empty word share a line. You have to check those some other way.
+A description can't have decimal fractions, or choose a line's kind by anything but its first word.
+It can't give a tree as a list of parents, use a value's position in a bound, sum the lengths of
+words, or let an empty word share a line. You have to check those some other way.
 
 A count follows your edits if it's one value give or take a constant, such as `n` or `n - 1`, and it
 was right before the edit. So you can also type a count first, and then fill in its values. A test
-that's loaded with a wrong count, or a line of the wrong length, has to be mended by hand first.
+that's loaded with a wrong count, an unknown tag or a line of the wrong length has to be mended by
+hand first.
+
+### Queries of several kinds
+
+    n: 1..5, q: 1..4
+    repeat q as query {
+      choose op {
+        when 1 "set" {
+          i: 1..n, x: 0..9
+        }
+        when ? "ask" {
+          l: 1..n, r: l..n
+        }
+        when pop {
+        }
+      }
+    }
+
+A `choose` is one line of a test, such as `1 2 9`, `? 1 3` or `pop`, and can stand wherever a line
+of values can. The line begins with a tag, which selects its kind.
+
+- A tag is any run of visible ASCII characters other than `"`, `#`, `{` and `}`. It's matched
+  exactly, so `01` isn't `1`. The words in quotes are optional, and are shown with the kind's values.
+- A kind has at most one line of values, and then any promises, which cover that one line. A word
+  there can't be empty.
+- Kinds of one `choose` can share a name, each with its own range, if it's the same sort in each:
+  number or word, list or not.
+- Outside its kind, a name is like one from inside a repeat. A promise or a sum there covers, in
+  order, the lines whose kind has all of its names, so `tree u v` needs a kind that has both. No
+  formula or promise can use `op`.
+- An unknown or missing tag is one problem. The line still counts as a query, and its values aren't
+  judged. Changing a tag changes no other value.
+- Each tag is a limit, such as `op = pop`, and each kind has its own, such as `x = 9 (op 1)`.
 
 ## What's proved
 
 Each proof starts from the description as the program has read it, and covers the calls that return.
 
 - **Valid tests.** For every description and text, the checker finds nothing wrong, apart from
-  promises, just if the spacing, lines, counts, ranges, letters and spelling of numbers all fit.
+  promises, just if the spacing, lines, tags, counts, ranges, letters and spelling of numbers all
+  fit. A `choose` line fits just if it begins with a kind's exact tag, and the rest fits that kind.
   src/judge.stet says what fitting means. Numbers, counts and bounds are exact at any size. Whether
   each promise is kept is only tested, though the searches below are proved.
 - **Marks.** The verdict that's kept for each test always agrees with a fresh check of its text
@@ -101,14 +136,14 @@ Each proof starts from the description as the program has read it, and covers th
 - **Counts.** Besides what you typed, an edit replaces only earlier values that the checker had
   taken for counts that were right, and one undo takes it all back. The function that works out the
   new counts moves each by just as much as the checker finds that its items have. What each key
-  types, that the checker picks the right value as the count, which repeat a new line joins, and
-  that a count does follow when it should, are only tested.
+  types, that the checker picks the right value as the count, which repeat a new line joins, that
+  a count does follow when it should, and that changing a tag moves none, are only tested.
 - **Saving.** A saved test has clean spacing, and the values that were in the editor, each whole and
   on the same line. Apart from spacing, only a byte order mark and blank lines at the end can go.
   What's in the editor afterward is what was written. That a blank line at the end stays if it's an
   empty list or word is only tested.
 - **Limits.** A limit is listed as reached just if a fresh check finds a valid test that reaches it.
-  Listing a description's limits, and noticing that a value is at one, are only tested.
+  Listing a description's limits, and noticing which ones a value or a tag reaches, are only tested.
 - **Your work.** The editor chooses to quit only if every file's text is as it was last read or
   saved, or after a yes. Your changes count as saved only once they've been written, and no edit or
   save changes the text of a file that isn't open. Unless you say yes, a save goes ahead only if the
@@ -120,7 +155,8 @@ Each proof starts from the description as the program has read it, and covers th
 
 Verdicts, the values that each promise marks, the limits that are reached, the names of values and
 the counts that follow an edit are compared with a slow model, on made-up descriptions with every
-kind of value and promise. On those it's also tested that a misspelled value breaks no promise, and
+sort of value, query and promise. On those it's also tested that a misspelled value breaks no
+promise, that an unknown tag adds just one problem, that changing a tag changes nothing else, and
 that undo, redo, opening another file and reading the folder again don't change what the next keys
 do. The checker is compared with a validator written by hand, on every one-byte slip in some sample
 tests, and each graph search with a slow one. The editor is compared with the disk on made-up runs
@@ -128,7 +164,8 @@ of keys and outside changes. Reading descriptions, new names, links, the screen,
 races and power cuts have tests too. Nothing proves that the program can't panic.
 
 The whole test is checked at each key. With 200,000 lines that takes from 0.1 to about 1 second,
-and longer if each line has a bound of many thousands of digits.
+whether they're plain lines or queries, and longer if each line has a bound of many thousands of
+digits.
 
 Reading the folder again takes about 0.3 seconds for 30 such tests (270 MB), and holds a second copy
 of them meanwhile. Only the tests that changed are checked again, unless the description did.

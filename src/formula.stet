@@ -10,7 +10,7 @@ pub type Term =
   | variable(Variable)
   | operation(Operator, Box<Formula>, Box<Formula>)
 
-// The latest value of one of the format's fields, or the sum of its values.
+// The latest value of a name, or the sum of its values. `field` is the first that has the name.
 pub data Variable { field: Size, is_sum: Bool, is_in_exponent: Bool = false }
 
 pub type Operator = plus | minus | times | divide | power | smaller | larger
