@@ -15,6 +15,8 @@ None.
 9. Reading again never loses unsaved work, never writes a file, and never lets a later save overwrite, unasked, text that the editor hasn't taken in.
 10. A line is judged, is named and reaches limits only by the kind that its own tag selects.
 11. A description with no `choose` block means what it did before there were any, even if it has a value named `choose` or `when`.
+12. Ctrl-A never writes an invalid test, or a file that has nothing unsaved.
+13. A file loses its `*` by Ctrl-A only if it was written.
 
 ## Other rules
 - A number has no plus sign and no leading zero, and isn't `-0`. An empty list or word is an empty line.
@@ -26,7 +28,10 @@ None.
 - The margin shows the name of the `choose`, and then those of the line's kind. A value is named with its kind's quoted words, as in `r (ask)`, or else its tag, as in `x (op +)`.
 - The allowed tags are shown on a tag, on a blank line that needs one, and below the last line if a `choose` is missing there.
 - An edit in or before a line's tag moves no count of that line's values or letters.
-- An invalid test may be saved, but only after a question. It stays marked as invalid.
+- An invalid test may be saved, but only by Ctrl-S and after a question. It stays marked as invalid.
+- Ctrl-A can't ask, so it doesn't save a file that has changed, come or gone on disk. Its reason is `changed on disk`. A write that fails has the system's reason.
+- A file that Ctrl-A doesn't save, for any reason, keeps even its spacing and its caret. If it's the description, it doesn't take effect.
+- Ctrl-A's report is cut at the edge of the screen, like any other on the bottom line.
 - Only valid tests reach limits, as they stand in the editor, saved or not.
 - No link is followed out of the folder, or saved through. A link to a file in the folder can be read.
 - In a word's letters, `a-z` is a range, and a backslash makes the next character a plain one. `^` is a plain letter.
@@ -45,7 +50,7 @@ None.
 - A test that can't be read can't be opened, and its name is taken. A description that can't be read stops the start.
 - A new test's name has at most 100 characters, counting `.in`. A test that's already on disk may have a longer one.
 - A file whose name begins with a dot isn't a test.
-- A description that has a mistake on disk is taken into the editor, to be mended there. One that's gone or can't be read keeps its text, and saving it where it's gone asks first.
+- A description that has a mistake on disk is taken into the editor, to be mended there. One that's gone or can't be read keeps its text, and Ctrl-S asks before saving it where it's gone.
 - Each reading repeats the warnings that still hold. They share the bottom line, with the description's first.
 - If the open test can no longer be read, another file opens as if it had gone.
 - In Ctrl-R's counts, the description is a file, and a test that becomes readable or unreadable has changed.
