@@ -70,28 +70,6 @@ fn make_problem() {
 // The screen is tall enough for the sidebar to list every file.
 fn start() -> Screen { Screen.showing(folder.load("p"), (80, 28)) }
 
-// Returns the rows of a panel in the sidebar.
-fn Screen.panel(edit self, title: Str) -> List<Text> {
-  shown = @after("")
-  var rows = List<Text>()
-  for line in (shown.cut_text("╭ {title}").1 else return []).lines()[1..] {
-    row = line.strip_suffix("│") else break
-    rows.push((row.split_text("│").last() else panic("a row has a left edge")).trim())
-  }
-
-  rows.filter(row => not row.is_empty())
-}
-
-fn Screen.listed(edit self) -> List<Text> { copy @panel("Files")[1..] }
-
-fn Screen.unreached(edit self) -> List<Text> { @panel("Not reached") }
-
-fn Screen.bottom_line(edit self, keys: Str) -> Text {
-  (@after(keys).lines().last() else panic("there's a line")).trim()
-}
-
-fn Screen.open_name(self) -> Text { @state.app.open_file().name }
-
 test "links that lead nowhere, or out of the folder, don't keep the other tests from opening" {
   make_problem()
   block("2.in", :dangling_link)

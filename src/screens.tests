@@ -34,3 +34,25 @@ pub fn Screen.after(edit self, keys: Str) -> Text {
 }
 
 pub fn Screen.open_text(self) -> Text { @state.app.open_file().buffer.bytes().utf8_lossy() }
+
+// Returns the rows of a panel in the sidebar.
+fn Screen.panel(edit self, title: Str) -> List<Text> {
+  shown = @after("")
+  var rows = List<Text>()
+  for line in (shown.cut_text("╭ {title}").1 else return []).lines()[1..] {
+    row = line.strip_suffix("│") else break
+    rows.push((row.split_text("│").last() else panic("a row has a left edge")).trim())
+  }
+
+  rows.filter(row => not row.is_empty())
+}
+
+pub fn Screen.listed(edit self) -> List<Text> { copy @panel("Files")[1..] }
+
+pub fn Screen.unreached(edit self) -> List<Text> { @panel("Not reached") }
+
+pub fn Screen.bottom_line(edit self, keys: Str) -> Text {
+  (@after(keys).lines().last() else panic("there's a line")).trim()
+}
+
+pub fn Screen.open_name(self) -> Text { @state.app.open_file().name }
