@@ -101,14 +101,28 @@ pub type App {
       and @judged is some(judged)
       and identical(open.sheet.format, judged.format)
   }
-  // A file that isn't open is never changed, dropped or taken for saved, except from the disk.
-  claim every method except [take_in, take_in_description, take_in_tests] {
+  // A file that isn't open is never changed, dropped or taken for saved, except from the disk or
+  // once it has been written.
+  claim every method except [
+    mark_description_saved,
+    mark_test_saved,
+    take_in,
+    take_in_description,
+    take_in_tests,
+  ] {
     @tests.size >= old @tests.size
       and (old @open is none or identical(@description, old @description))
       and every at, was in old @tests { old @open?.index == at or identical(@tests[at], was) }
   }
   // Nor is the open one taken for saved, until it has been written.
-  claim every method except [mark_saved, take_in, take_in_description, take_in_tests] {
+  claim every method except [
+    mark_saved,
+    mark_description_saved,
+    mark_test_saved,
+    take_in,
+    take_in_description,
+    take_in_tests,
+  ] {
     @description.original.value == old @description.original.value
       and every at, was in old @tests { @tests[at].original.value == was.original.value }
   }
@@ -385,12 +399,38 @@ pub fn App.clean_open_test(edit self) {
   })
 }
 
-// Records that the open file has been written. A description takes effect then.
+// Returns a test as it would be with clean spacing, and leaves it as it is.
+pub fn App.cleaned_test(self, index: Size) -> Sheet {
+  require index < @tests.size
+
+  judged = @judged else panic("a test is edited only under a format")
+  var cleaned = Sheet.new(judged.format, @tests[index].buffer)
+  cleaned.clean()
+  cleaned
+}
+
+// Records that the open file has been written.
 pub fn App.mark_saved(edit self) {
   @notice = "Saved {@open_file().name}."
   if @open is some(open) { return @tests[open.index].mark_saved() }
+  @mark_description_saved()
+}
+
+// A description takes effect once it has been written.
+pub fn App.mark_description_saved(edit self) {
   @description.mark_saved()
   @adopt_description()
+}
+
+// Records that `written`, which came from `cleaned_test`, is on disk, and shows it.
+pub fn App.mark_test_saved(edit self, index: Size, take written: Sheet) {
+  require index < @tests.size
+
+  edit judged = @judged else panic("a test is edited only under a format")
+  judged.verdicts[index] = written.reading.verdict()
+  @tests[index].set_buffer(written.buffer)
+  @tests[index].mark_saved()
+  if edit @open is some(open) and open.index == index { open.sheet = written }
 }
 
 pub spec fn App.is_all_saved(self) -> Bool {

@@ -89,12 +89,7 @@ pub fn save(folder: Path, edit app: App, overwrite: Bool) {
   file = app.open_file()
   path: Path = "{folder}/{file.name}"
   io.make_folders(folder)
-  known = if overwrite {
-    file_changes.snapshot(path)
-  } else {
-    Snapshot { bytes: if file.is_on_disk { file.original.value } else { none } }
-  }
-
+  known = if overwrite { file_changes.snapshot(path) } else { last_seen(file) }
   if app.open is none {
     known.replace_if_unchanged(path, file.buffer.bytes())
   } else {
@@ -104,12 +99,23 @@ pub fn save(folder: Path, edit app: App, overwrite: Bool) {
   app.mark_saved()
 }
 
+fn last_seen(file: File) -> Snapshot {
+  Snapshot { bytes: if file.is_on_disk { file.original.value } else { none } }
+}
+
 // The editor has cleaned the text already, where the user can see it. Cleaning is repeated here so
 // that no caller can write a test without it.
 fn write_test(path: Path, known: Snapshot, text: [u8]) {
   claim before Snapshot.replace_if_unchanged(_, _, written, _) { spacing.is_clean(written) }
 
   known.replace_if_unchanged(path, spacing.cleaned(text))
+}
+
+// Writes `text` as `file`. This fails with `changed` if the file on disk is no longer the one that
+// was last read or saved.
+pub fn write(folder: Path, file: File, text: [u8]) {
+  io.make_folders(folder)
+  last_seen(file).replace_if_unchanged("{folder}/{file.name}", text)
 }
 
 // Writes a file's unsaved text beside it, under a name that's free, and returns that name.

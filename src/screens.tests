@@ -7,6 +7,7 @@ pub const up = "\x1b[A"
 pub const down = "\x1b[B"
 pub const end = "\x1b[F"
 pub const save = "\x13"
+pub const save_all = "\x01"
 pub const quit = "\x11"
 pub const new = "\x0e"
 pub const open = "\x0f"

@@ -9,6 +9,7 @@ import ./keys
 import ./naming { Naming }
 import ./pane { Marks, Scroll }
 import ./reading { Problem }
+import ./saving
 import ./sidebar
 
 pub data State { app: App, scroll: Scroll = Scroll {}, dialog: Dialog? = none }
@@ -26,7 +27,9 @@ pub fn show(edit state: State, path: Path) {
   claim never uses ui.quit except [dialogs.quit, dialogs.confirm]
   claim never uses folder.save except [dialogs.save, dialogs.confirm]
   claim never uses App.mark_saved except [folder.save]
-  claim never uses files except [folder.save, folder.read_again]
+  claim never uses App.mark_description_saved except [folder.save, saving.save_all]
+  claim never uses App.mark_test_saved except [saving.save_all]
+  claim never uses files except [folder.save, saving.save_all, folder.read_again]
 
   named = caret_value(state.app)
   ui.with_size((columns, rows) => ui.row(height: :fill, () => {
@@ -38,6 +41,7 @@ pub fn show(edit state: State, path: Path) {
   state.app.with_problems(problems => problem_list(state.app, problems))
   status_line(state.app)
   if is_control('s') { state.dialog = dialogs.save(edit state.app, path) }
+  if is_control('a') { saving.save_all(path, edit state.app) }
   if is_control('n') { state.dialog = dialogs.new_test(edit state.app) }
   if is_control('r') { read_again(edit state.app, path, shows_summary: true) }
   if is_control('o') {

@@ -1,0 +1,135 @@
+import system { FakeDisk }
+import ./screens { Screen, down, end, new, open, quit, undo, up }
+
+with Fs, Disk, FileInfo, FileControl = FakeDisk.new()
+
+const ctrl_a = screens.save_all
+const list = "n: 1..3\na[n]: 0..9\n"
+
+// These are typed on line 2, and leave the caret at its end.
+const add_1_and_space = "{down}{end} 1 "
+const add_2 = "{down}{end} 2"
+const add_0 = "{down}{end}0"
+
+fn start(third: Str = "1\n7\n") -> Screen {
+  io.make_folders("p")
+  for (name, text) in [("format.txt", list), ("1.in", "1\n5\n"), ("2.in", "1\n6\n")] {
+    io.save("p/{name}", text)
+  }
+
+  io.save("p/3.in", third)
+  Screen.showing(folder.load("p"))
+}
+
+fn on_disk(name: Str) -> Text { io.read_text("p/{name}") }
+
+// A save puts a new file in place of the old one, so this changes even if the text doesn't.
+fn identity(name: Str) -> Int { (io.stat("p/{name}") else panic("it's there")).inode }
+
+fn Screen.type_in(edit self, name: Str, keys: Str) {
+  place = @state.app.tests.find_where(test => test.name == name).map(at => at + 1) else 0
+  _ = @after("{open}{up.repeat(9)}{down.repeat(place)}\r{keys}")
+}
+
+fn Screen.set_range(edit self, range: Str) {
+  @type_in("format.txt", "{down}{end}{"\x7f".repeat(4)}{range}")
+}
+
+fn after_saving_two() -> Screen {
+  var screen = start()
+  third = identity("3.in")
+  screen.type_in("1.in", add_1_and_space)
+  screen.type_in("2.in", add_2)
+  expect screen.bottom_line(ctrl_a) == "Saved 2 files." and identity("3.in") == third
+  screen
+}
+
+test "each changed test is cleaned and saved, and the open one stays open" {
+  var screen = after_saving_two()
+  expect on_disk("1.in") == "2\n5 1\n" and on_disk("2.in") == "2\n6 2\n"
+  expect screen.listed() == ["✓ 1.in", "✓ 2.in", "✓ 3.in"]
+  expect screen.open_name() == "2.in" and screen.state.app.open_file().buffer.caret == 5
+  _ = screen.after(quit)
+  expect screen.session.has_quit()
+}
+
+test "undo takes back the cleaning of a test that wasn't open" {
+  var screen = after_saving_two()
+  screen.type_in("1.in", "")
+  expect screen.open_text() == "2\n5 1\n"
+  _ = screen.after(undo)
+  expect screen.open_text() == "2\n5 1 \n" and screen.listed()[0] == "✗ 1.in *"
+}
+
+test "the open test is shown as it was written, and its count still follows" {
+  var screen = start()
+  expect screen.after("{add_1_and_space}{ctrl_a}").contains("✓ Valid")
+  _ = screen.after(" 2")
+  expect screen.open_text() == "3\n5 1 2\n" and on_disk("1.in") == "2\n5 1\n"
+}
+
+test "an invalid test stays as it is, and doesn't stop the others" {
+  var screen = start()
+  screen.type_in("1.in", "{add_0} ")
+  screen.type_in("2.in", add_2)
+  expect screen.bottom_line(ctrl_a) == "Saved 1 file. Not saved: 1.in (not valid)."
+  expect on_disk("1.in") == "1\n5\n" and screen.state.app.tests[0].buffer.bytes() == "1\n50 \n"
+  expect screen.after(quit).contains("lose the changes to 1.in?")
+  _ = screen.after("n")
+  screen.type_in("1.in", "{screens.save}y")
+  expect on_disk("1.in") == "1\n50\n"
+}
+
+test "the tests are judged under the description that's saved with them" {
+  var screen = start()
+  second = identity("2.in")
+  screen.type_in("1.in", add_0)
+  screen.set_range("7..99")
+  expect screen.bottom_line(ctrl_a) == "Saved 2 files." and screen.open_name() == "format.txt"
+  expect screen.listed() == ["✓ 1.in", "✗ 2.in", "✓ 3.in"]
+  expect on_disk("format.txt") == "n: 1..3\na[n]: 7..99\n" and on_disk("1.in") == "1\n50\n"
+  expect identity("2.in") == second
+}
+
+test "the description is saved and takes effect while a test is open" {
+  var screen = start()
+  screen.set_range("7..99")
+  screen.type_in("2.in", add_2)
+  expect screen.bottom_line(ctrl_a) == "Saved 1 file. Not saved: 2.in (not valid)."
+  expect screen.open_name() == "2.in" and screen.after("").contains("✗ 2 problems")
+}
+
+test "if the description has a mistake, the tests are judged under the one in force" {
+  var screen = start()
+  screen.type_in("1.in", add_0)
+  screen.type_in("2.in", "{down}{end}\x7f8")
+  screen.set_range("0..")
+  var files = copy Fs.files
+  files["p/2.in"] = copy "1\n8\n".bytes
+  expect screen.bottom_line(ctrl_a)
+    == "Saved 1 file. Not saved: format.txt (has a mistake), 1.in (not valid)."
+  expect Fs.files == files
+  expect screen.bottom_line(ctrl_a)
+    == "Saved 0 files. Not saved: format.txt (has a mistake), 1.in (not valid)."
+}
+
+test "a new test becomes a file if it's valid" {
+  var screen = start()
+  expect screen.bottom_line("{new}\r1\r9{new}\r{ctrl_a}")
+    == "Saved 1 file. Not saved: 05.in (not valid)."
+  expect on_disk("04.in") == "1\n9\n" and not io.exists("p/05.in")
+}
+
+test "a test with nothing unsaved isn't cleaned" {
+  var screen = start(third: "1\n7 \n")
+  expect screen.bottom_line(ctrl_a) == "Nothing to save." and screen.listed()[2] == "✗ 3.in"
+  expect on_disk("3.in") == "1\n7 \n" and screen.state.app.tests[2].buffer.bytes() == "1\n7 \n"
+}
+
+test "a new problem's sample is saved, and then a test can be added" {
+  var screen = Screen.showing(folder.load("p"))
+  expect screen.bottom_line(ctrl_a) == "Saved 1 file."
+    and on_disk("format.txt") == screen.open_text()
+  _ = screen.after("{new}\r")
+  expect screen.open_name() == "01.in"
+}
