@@ -1,4 +1,6 @@
+import file_details
 import system { FakeDisk }
+import tasks
 import ./screens { Screen, down, end, new, open, quit, undo, up }
 
 with Fs, Disk, FileInfo, FileControl = FakeDisk.new()
@@ -132,4 +134,115 @@ test "a new problem's sample is saved, and then a test can be added" {
     and on_disk("format.txt") == screen.open_text()
   _ = screen.after("{new}\r")
   expect screen.open_name() == "01.in"
+}
+
+test "a test that has changed or gone on disk isn't overwritten, and Ctrl-S still asks" {
+  var screen = start()
+  screen.type_in("2.in", add_2)
+  screen.type_in("1.in", add_1_and_space)
+  if each(true, false) { io.save("p/1.in", "theirs") } else { io.remove("p/1.in") }
+  theirs = copy Fs.files.get("p/1.in")
+  expect screen.bottom_line("{each("", screens.reread)}{ctrl_a}")
+    == "Saved 1 file. Not saved: 1.in (changed on disk)."
+  expect Fs.files.get("p/1.in") == theirs and screen.open_text() == "2\n5 1 \n"
+  expect screen.after(screens.save).contains("Overwrite it?")
+}
+
+test "a new test doesn't overwrite one that has come with its name" {
+  var screen = start()
+  _ = screen.after("{new}\r1\r9")
+  io.save("p/04.in", "theirs")
+  expect screen.bottom_line(ctrl_a) == "Saved 0 files. Not saved: 04.in (changed on disk)."
+  expect on_disk("04.in") == "theirs"
+}
+
+test "a description that isn't written doesn't take effect" {
+  var screen = start()
+  screen.type_in("1.in", add_0)
+  screen.type_in("2.in", add_2)
+  screen.set_range("7..99")
+  io.save("p/format.txt", "theirs")
+  expect screen.bottom_line(ctrl_a)
+    == "Saved 1 file. Not saved: format.txt (changed on disk), 1.in (not valid)."
+  expect on_disk("format.txt") == "theirs" and screen.panel("Files")[0] == "format.txt *"
+}
+
+test "a test whose only change is a space keeps that and its * until it's written" {
+  var screen = start()
+  screen.type_in("1.in", "{down}{end} ")
+  room = replace(edit Fs.free_bytes, 0)
+  expect screen.bottom_line(ctrl_a) == "Saved 0 files. Not saved: 1.in (the disk is full)."
+  expect screen.listed()[0] == "✗ 1.in *" and screen.open_text() == "1\n5 \n"
+  Fs.free_bytes = room
+  first = identity("1.in")
+  expect screen.bottom_line(ctrl_a) == "Saved 1 file." and identity("1.in") != first
+  expect screen.listed()[0] == "✓ 1.in"
+}
+
+test "nothing is saved through a link, and the next test is still saved" {
+  var screen = start()
+  screen.type_in("1.in", add_2)
+  screen.type_in("2.in", add_2)
+  io.rename("p/1.in", "p/target")
+  file_details.make_symlink("target", "p/1.in")
+  expect screen.bottom_line(ctrl_a).starts_with("Saved 1 file. Not saved: 1.in (")
+  expect on_disk("target") == "1\n5\n" and on_disk("2.in") == "2\n6 2\n"
+}
+
+test "a blank last line is dropped from a test that isn't open, unless it's an empty list" {
+  var screen = start()
+  screen.set_range("0..9\rk: 0..1\rb[k]: 0..9")
+  _ = screen.after(ctrl_a)
+  screen.type_in("1.in", "{down}{down}0\r\r\r")
+  screen.type_in("2.in", "{down}{down}1\r4\r\r")
+  screen.type_in("3.in", "")
+  expect screen.bottom_line(ctrl_a) == "Saved 2 files."
+  expect on_disk("1.in") == "1\n5\n0\n\n" and on_disk("2.in") == "1\n6\n1\n4\n"
+}
+
+test "wherever the disk fails, a file loses its * only if it was written, and else is untouched" {
+  var screen = start()
+  screen.type_in("1.in", add_1_and_space)
+  screen.type_in("2.in", "{add_2} ")
+  screen.set_range("0..99")
+  before = screen.state.app
+
+  // Saving three files takes 21 changes to the disk.
+  failing = each(0..=21)
+  if each(true, false) { Disk.power_loss_after = failing } else { Disk.failing_changes = [failing] }
+  _ = screen.after(ctrl_a)
+  Disk.restart(each(0..3))
+  after = screen.state.app
+  for (was, now, clean) in [
+    (before.description, after.description, "n: 1..3\na[n]: 0..99\n"),
+    (before.tests[0], after.tests[0], "2\n5 1\n"),
+    (before.tests[1], after.tests[1], "2\n6 2\n"),
+  ] {
+    text = on_disk(now.name)
+    expect after.notice.contains(now.name) == now.is_unsaved()
+    if now.is_unsaved() {
+      expect now == was and (text == clean or text.bytes == was.original.value)
+    } else {
+      expect text == clean and now.buffer.bytes() == clean.bytes
+    }
+  }
+}
+
+test "if two editors save everything at once, each test is saved by just one of them" {
+  editors = [" 1", " 2"].map(typed => {
+    var screen = start()
+    for name in ["1.in", "2.in"] { screen.type_in(name, "{down}{end}{typed}") }
+    screen.state.app
+  })
+
+  ended = tasks.map(editors, editor => {
+    var app = copy editor
+    save_all("p", edit app)
+    app
+  })
+
+  for at in 0..2 {
+    [winner] = ended.filter(app => not app.tests[at].is_unsaved()) else panic("one saved it")
+    expect on_disk(winner.tests[at].name).bytes == winner.tests[at].buffer.bytes()
+  }
 }

@@ -37,7 +37,7 @@ pub fn Screen.after(edit self, keys: Str) -> Text {
 pub fn Screen.open_text(self) -> Text { @state.app.open_file().buffer.bytes().utf8_lossy() }
 
 // Returns the rows of a panel in the sidebar.
-fn Screen.panel(edit self, title: Str) -> List<Text> {
+pub fn Screen.panel(edit self, title: Str) -> List<Text> {
   shown = @after("")
   var rows = List<Text>()
   for line in (shown.cut_text("╭ {title}").1 else return []).lines()[1..] {
