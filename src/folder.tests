@@ -31,7 +31,7 @@ test "if two editors save a test at once, one is told that it has changed" {
 test "a power cut during a save leaves the old test or the new, and the new if it said Saved" {
   make_problem()
   var app = edited('1')
-  Disk.power_loss_after = Disk.changes_tried + each(0..12)
+  Disk.power_loss_after = each(0..12)
   save("p", edit app, overwrite: false) catch _ {}
   Disk.restart(each(0..10))
   text = io.read_text("p/1.in")
