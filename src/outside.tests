@@ -351,6 +351,70 @@ fn Model.try_saving(edit self, edit screen: Screen, overwrites: Bool) {
   if screen.bottom_line("") == "Saved {name}." { @see(name, screen.open_text()) }
 }
 
+// Checks what Ctrl-A did to one file that was unsaved, and returns why it wasn't saved.
+fn Model.check_saved(edit self, was: File, now: File, theirs: Text?, existed: Bool) -> Text? {
+  typed = was.buffer.bytes().utf8_lossy()
+  is_test = was.name != "format.txt"
+  clean = if is_test { with_clean_spacing(typed) } else { typed }
+  refusal: Text? = if not is_test and has_mistake(typed) {
+    "has a mistake)"
+  } else if is_test and not checker.check(description.parse(@rules), clean).is_valid() {
+    "not valid)"
+  } else if existed and theirs is none {
+    ""  // The system words the reason.
+  } else if theirs != @seen.get(was.name) {
+    "changed on disk)"
+  } else {
+    none
+  }
+
+  if refusal is some(reason) {
+    expect now == was and on_disk(was.name) == theirs
+    return "{was.name} ({reason}"
+  }
+
+  expect on_disk(was.name) == clean and text_of(now) == clean and not now.is_unsaved()
+  @see(was.name, clean)
+  none
+}
+
+// No test here has a place for a blank line.
+fn with_clean_spacing(text: Str) -> Text {
+  text.trim_end().lines().map(line => line.words().list().join(" ") + "\n").join("")
+}
+
+fn Model.save_all(edit self, edit screen: Screen) {
+  (before, names) = (screen.state.app, io.list_names("p"))
+  files = [before.description] + before.tests
+  texts = files.map(file => on_disk(file.name))
+  _ = screen.after(screens.save_all)
+  after = screen.state.app
+  var saved = 0, refusals = List<Text>()
+  for at, now in [after.description] + after.tests {
+    was = files[at]
+    if not was.is_readable() or @seen.get(was.name) == text_of(was) {
+      expect now == was and on_disk(was.name) == texts[at]
+    } else if @check_saved(was, now, texts[at], names.has(was.name)) is some(refusal) {
+      refusals.push(refusal)
+    } else {
+      saved += 1
+    }
+  }
+
+  expect screen.open_name() == before.open_file().name and screen.state.dialog is none
+  expect screen.listed() == after.tests.map(test => @entry(test))
+  (count, not_saved) = after.notice.cut_text(" Not saved: ")
+  expect count == match saved {
+    0 if refusals.is_empty() => "Nothing to save."
+    1 => "Saved 1 file."
+    else => "Saved {saved} files."
+  }
+
+  named = not_saved.map(text => text.split_text(", ").map(one => "{one}")) else []
+  expect named.size == refusals.size
+  for at, refusal in refusals { expect named[at].starts_with(refusal) }
+}
+
 fn change_from_outside(edit rng: Rng, name: Str) {
   match rng.below(5) {
     0 => remove(name)
@@ -381,6 +445,33 @@ test "whatever happens to the folder, reading it again shows that and loses noth
         _ = screen.after("{open}{pick(edit rng, [up, down])}\r")
       }
       else => model.read_again(edit screen, pick(edit rng, [reread, limits]))
+    }
+  }
+}
+
+test "whatever was typed or has happened to the folder, Ctrl-A saves just what it may" (seed: u64) {
+  make_problem()
+  write("9.in", "1\n1 \n")
+  var rng = random.new(seed), screen = start()
+  seen: Map<Text, Text> =
+    Map.of_pairs([("format.txt", list), ("1.in", "1\n1\n"), ("9.in", "1\n1 \n")])
+  var model = Model { seen, rules: list }
+  for _ in 0..30 {
+    match rng.below(10) {
+      0 => change_from_outside(edit rng, pick(edit rng, [
+        screen.open_name(),
+        "format.txt",
+        "02.in",
+      ]))
+      1 => if test_names.has("{folder.suggested_name(screen.state.app)}.in") {
+        _ = screen.after("{new}\r{pick(edit rng, ["", "1\r3"])}")
+      }
+      2 | 3 => {
+        model.read_again(edit screen, open)
+        _ = screen.after("{open}{pick(edit rng, [up, down])}\r")
+      }
+      4..=7 => _ = screen.after(pick(edit rng, ["{end}0", "{down}{end} 2", " ", "\r", undo]))
+      else => model.save_all(edit screen)
     }
   }
 }

@@ -1,6 +1,9 @@
 import file_details
 import system { FakeDisk }
 import tasks
+import ./dialogs
+import ./model
+import ./samples
 import ./screens { Screen, down, end, new, open, quit, undo, up }
 
 with Fs, Disk, FileInfo, FileControl = FakeDisk.new()
@@ -244,5 +247,36 @@ test "if two editors save everything at once, each test is saved by just one of 
   for at in 0..2 {
     [winner] = ended.filter(app => not app.tests[at].is_unsaved()) else panic("one saved it")
     expect on_disk(winner.tests[at].name).bytes == winner.tests[at].buffer.bytes()
+  }
+}
+
+fn with_pasted(items: [samples.Item], texts: [Text]) -> App {
+  io.remove_tree("p")
+  io.make_folders("p")
+  io.save("p/format.txt", samples.described(items))
+  var app = folder.load("p")
+  for at, text in texts {
+    app.add_test("{at}.in")
+    app.run(:press(:insert(copy text.bytes)))
+  }
+
+  app
+}
+
+test "Ctrl-A saves what Ctrl-S would without a question, and the model finds it valid" (seed: u64) {
+  items = samples.new_description(seed)
+  texts = copy model.trial_texts(items, seed).first_items(10)
+  var one_by_one = with_pasted(items, texts)
+  for at in 0..texts.size {
+    one_by_one.open_test(at)
+    _ = dialogs.save(edit one_by_one, "p")
+  }
+
+  expected = copy Fs.files
+  var at_once = with_pasted(items, texts)
+  save_all("p", edit at_once)
+  expect Fs.files == expected
+  for test in at_once.tests.filter(test => not test.is_unsaved()) {
+    expect model.read(items, on_disk(test.name))?.is_valid() == true
   }
 }
