@@ -18,6 +18,7 @@ leads nowhere, has `?` and reaches no limit. Choose it with Ctrl-O to see why.
 | Key | |
 |-|-|
 | Ctrl-S | Clean the spacing and save |
+| Ctrl-A | Save every unsaved file, with no questions |
 | Ctrl-N, Ctrl-O | Add a test; open a test or the description |
 | Ctrl-E | Go to the next problem |
 | Ctrl-T | Show which test reaches each limit |
@@ -27,11 +28,23 @@ leads nowhere, has `?` and reaches no limit. Choose it with Ctrl-O to see why.
 | Ctrl-Z, Ctrl-Y | Undo, redo |
 | Ctrl-G, Ctrl-Q | Help, quit |
 
+## Saving everything
+
+Ctrl-A saves each file that has a `*`. The description goes first, so the tests are judged under it,
+and each test is written with clean spacing. A description with a mistake, a test that would still be
+invalid, and a file that has changed on disk or can't be written are left just as they are, and the
+bottom line names them:
+
+    Saved 1 file. Not saved: format.txt (has a mistake), 1.in (not valid).
+
+To save an invalid test, or to overwrite a change on disk, open the file and press Ctrl-S.
+
 ## Files that change on disk
 
 The folder is read at the start, at Ctrl-R, and before Ctrl-O and Ctrl-T show their lists. **Nothing
 is read at other times,** so press Ctrl-R after you rerun a generator. A save only checks that it
-won't overwrite a text that the editor hasn't taken in, and asks first if it would.
+won't overwrite a text that the editor hasn't taken in. If it would, Ctrl-S asks first, and Ctrl-A
+leaves the file unsaved.
 
 A changed file takes the disk's text, with a new undo history. New tests are listed, and those that
 are gone leave the list. A file that has unsaved changes, or was never saved, keeps its text, and

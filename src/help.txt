@@ -1,10 +1,10 @@
 KEYS
-Ctrl-S  save              Ctrl-N  new test        Ctrl-O  open a file
-Ctrl-E  next problem      Ctrl-T  limits          Ctrl-Q  quit
-Ctrl-Z  undo              Ctrl-Y  redo            Tab     next value
+Ctrl-S  save this file    Ctrl-A  save all files  Ctrl-Q  quit
+Ctrl-N  new test          Ctrl-O  open a file     Ctrl-T  limits
+Ctrl-Z  undo              Ctrl-Y  redo            Ctrl-E  next problem
 Ctrl-R  read the folder again, as Ctrl-O and Ctrl-T also do
-Ctrl-K  remove the line   Ctrl-D  duplicate the line
-On the first line of a case, those two act on the whole case.
+Ctrl-K  remove the line   Ctrl-D  duplicate it    Tab     next value
+On the first line of a case, Ctrl-K and Ctrl-D act on the whole case.
 A count that's right follows as you add or remove values and lines.
 
 THE DESCRIPTION (format.txt)

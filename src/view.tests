@@ -169,6 +169,14 @@ test "the help fits a small terminal, and keys don't reach the text behind it" {
   expect screen.state.dialog is none and screen.open_text() == "1\n"
 }
 
+const help_text: Str = embed "help.txt"
+
+test "every line of the help is shown whole on 24 rows, and Ctrl-A is among them" {
+  var screen = Screen.new(["1\n"], (80, 24))
+  shown = screen.after("\x07")
+  expect help_text.lines().all(line => shown.contains(line)) and shown.contains("Ctrl-A  save all")
+}
+
 const any_key: List<Text> = [
   "1",
   "2",
@@ -186,6 +194,7 @@ const any_key: List<Text> = [
   "\x1a",
   "\x03",
   save,
+  screens.save_all,
   new,
   open,
   up,

@@ -10,6 +10,7 @@ import termios
 from pathlib import Path
 
 END, SAVE, NEW, UNDO, REREAD, QUIT = "\x1b[F", "\x13", "\x0e", "\x1a", "\x12", "\x11"
+SAVE_ALL, OPEN, UP = "\x01", "\x0f", "\x1b[A"
 
 TREE = """n: 1..2*10^5
 repeat n - 1 {
@@ -86,6 +87,20 @@ def most_queries():
     assert Path("queries/1.in").read_text() == "100000 200000\n? 1 1 7\n" + queries + "pop\n"
 
 
+def everything_at_once():
+    edges = "".join(f"{v - 1} {v} {10**30 - v}\n" for v in range(2, 200_000))
+    editor = Editor("all", "199999\n" + edges)
+    editor.press("", "Valid")
+    editor.press(END + pasted("\n1 200000 0 "), "Updated")
+    editor.press(NEW + "\r" + pasted("1\n") + OPEN + UP + UP + "\r" + pasted("# New.\n"), "New.")
+    editor.press(SAVE_ALL, "Saved 3 files.")
+    editor.press(QUIT, "\x1b[?1049l")
+    assert editor.program.wait(60) == 0
+    assert Path("all/format.txt").read_text() == "# New.\n" + TREE
+    assert Path("all/1.in").read_text() == "200000\n1 200000 0\n" + edges
+    assert Path("all/02.in").read_text() == "1\n"
+
+
 def regenerated():
     edges = "".join(f"{v - 1} {v} {v}\n" for v in range(2, 200_001))
     editor = Editor("again", "200000\n" + edges)
@@ -119,5 +134,6 @@ def hangup():
 
 largest_test()
 most_queries()
+everything_at_once()
 regenerated()
 hangup()
