@@ -31,9 +31,9 @@ leads nowhere, has `?` and reaches no limit. Choose it with Ctrl-O to see why.
 ## Saving everything
 
 Ctrl-A saves each file that has a `*`. The description goes first, so the tests are judged under it,
-and each test is written with clean spacing. A description with a mistake, a test that would still be
-invalid, and a file that has changed on disk or can't be written are left just as they are, and the
-bottom line names them:
+and each test is written with clean spacing. A description with a mistake, a test that would still
+be invalid, and a file that has changed on disk or can't be written are left just as they are, and
+the bottom line names them:
 
     Saved 1 file. Not saved: format.txt (has a mistake), 1.in (not valid).
 
@@ -155,14 +155,19 @@ Each proof starts from the description as the program has read it, and covers th
   on the same line. Apart from spacing, only a byte order mark and blank lines at the end can go.
   What's in the editor afterward is what was written. That a blank line at the end stays if it's an
   empty list or word is only tested.
+- **Saving everything.** Ctrl-A writes only files that have something unsaved, and a test only if
+  it's valid under the description in force afterward. Each file either stays exactly as it was,
+  with its `*`, or has been written and shows what was written. The open file stays open. That it
+  does save every file that it may, that a description is refused for a mistake or else takes
+  effect, that a saved test keeps its history, and what the bottom line says are only tested.
 - **Limits.** A limit is listed as reached just if a fresh check finds a valid test that reaches it.
   Listing a description's limits, and noticing which ones a value or a tag reaches, are only tested.
 - **Your work.** The editor chooses to quit only if every file's text is as it was last read or
   saved, or after a yes. Your changes count as saved only once they've been written, and no edit or
-  save changes the text of a file that isn't open. Unless you say yes, a save goes ahead only if the
-  disk still has the text that was last read or saved. Files are only listed, read, created or
-  replaced. Which path is written, which key means yes, and keeping unsaved work after a signal are
-  only tested.
+  save changes the text of a file that isn't open, except that Ctrl-A cleans the tests that it
+  writes. Unless you say yes, a save goes ahead only if the disk still has the text that was last
+  read or saved. Files are only listed, read, created or replaced. Which path is written, which key
+  means yes, and keeping unsaved work after a signal are only tested.
 
 ## What's only tested
 
@@ -173,12 +178,13 @@ promise, that an unknown tag adds just one problem, that changing a tag changes 
 that undo, redo, opening another file and reading the folder again don't change what the next keys
 do. The checker is compared with a validator written by hand, on every one-byte slip in some sample
 tests, and each graph search with a slow one. The editor is compared with the disk on made-up runs
-of keys and outside changes. Reading descriptions, new names, links, the screen, and saving through
-races and power cuts have tests too. Nothing proves that the program can't panic.
+of keys and outside changes, and Ctrl-A with pressing Ctrl-S on each test. Reading descriptions, new
+names, links, the screen, and saving through races and power cuts have tests too. Nothing proves
+that the program can't panic.
 
 The whole test is checked at each key. With 200,000 lines that takes from 0.1 to about 1 second,
 whether they're plain lines or queries, and longer if each line has a bound of many thousands of
-digits.
+digits. Ctrl-A takes about a second for each such test that's unsaved, as Ctrl-S does for one.
 
 Reading the folder again takes about 0.3 seconds for 30 such tests (270 MB), and holds a second copy
 of them meanwhile. Only the tests that changed are checked again, unless the description did.

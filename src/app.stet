@@ -22,6 +22,8 @@ pub type File {
   pub readonly read_error: Text? = none,
 }
   claim @is_changed == (@buffer.text.value != @original.value)
+  // A test that couldn't be read has nothing to save.
+  claim @read_error is none or (@is_on_disk and not @is_changed)
 
 pub fn File.new(name: Str, take text: List<u8>, is_on_disk: Bool) -> File {
   buffer = Buffer.new(text)
@@ -59,6 +61,8 @@ pub fn File.gives_way_to(self, found: read Contents?) -> Bool {
 }
 
 fn File.set_buffer(edit self, take buffer: Buffer) {
+  require @is_readable()
+
   @is_changed = buffer.bytes() != @original.value
   @buffer = buffer
 }
@@ -178,7 +182,7 @@ fn App.adopt_description(edit self) {
   @judged = judged
 }
 
-spec fn has_work(file: File) -> Bool {
+pub spec fn has_work(file: File) -> Bool {
   file.buffer.text.value != file.original.value or not file.is_on_disk
 }
 
@@ -402,6 +406,8 @@ pub fn App.clean_open_test(edit self) {
 // Returns a test as it would be with clean spacing, and leaves it as it is.
 pub fn App.cleaned_test(self, index: Size) -> Sheet {
   require index < @tests.size
+  claim sheet.is_clean_copy(@tests[index].buffer.bytes(), result.buffer.bytes())
+  claim @judged is some(judged) and identical(result.format, judged.format)
 
   judged = @judged else panic("a test is edited only under a format")
   var cleaned = Sheet.new(judged.format, @tests[index].buffer)
@@ -418,6 +424,9 @@ pub fn App.mark_saved(edit self) {
 
 // A description takes effect once it has been written.
 pub fn App.mark_description_saved(edit self) {
+  claim identical(@tests, old @tests), identical(@description.buffer, old @description.buffer)
+  claim not has_work(@description), @open?.index == old @open?.index
+
   @description.mark_saved()
   @adopt_description()
 }
@@ -425,6 +434,12 @@ pub fn App.mark_description_saved(edit self) {
 // Records that `written`, which came from `cleaned_test`, is on disk, and shows it.
 pub fn App.mark_test_saved(edit self, index: Size, take written: Sheet) {
   require index < @tests.size
+  proved require @tests[index].is_readable()
+  proved require @judged is some(judged) and identical(written.format, judged.format)
+  claim @tests.size == old @tests.size, @open?.index == old @open?.index
+  claim @tests[index].buffer.bytes() == (old written).buffer.bytes(), not has_work(@tests[index])
+  claim identical(@description, old @description), identical(@judged?.format, old @judged?.format)
+  claim every at, was in old @tests { at == index or identical(@tests[at], was) }
 
   edit judged = @judged else panic("a test is edited only under a format")
   judged.verdicts[index] = written.reading.verdict()

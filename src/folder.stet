@@ -114,6 +114,17 @@ fn write_test(path: Path, known: Snapshot, text: [u8]) {
 // Writes `text` as `file`. This fails with `changed` if the file on disk is no longer the one that
 // was last read or saved.
 pub fn write(folder: Path, file: File, text: [u8]) {
+  claim before Snapshot.replace_if_unchanged(expected, _, written, _) {
+    written == text
+      and if file.is_on_disk {
+        expected.bytes == file.original.value
+      } else {
+        expected.bytes is none
+      }
+  }
+
+  claim if succeeds { Snapshot.replace_if_unchanged returned _ }
+
   io.make_folders(folder)
   last_seen(file).replace_if_unchanged("{folder}/{file.name}", text)
 }
