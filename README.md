@@ -126,48 +126,55 @@ of values can. The line begins with a tag, which selects its kind.
 
 ## What's proved
 
-Each proof starts from the description as the program has read it, and covers the calls that return.
+All of these proofs share three gaps. They start from the description in force, as the program has
+read it: reading it rightly, refusing one with a mistake, and putting the saved one in force are
+only tested. They stop short of the screen: showing each ✓, ✗, `*`, limit and message is only
+tested. And they don't cover a panic, or the editor being stopped partway.
 
-- **Valid tests.** For every description and text, the checker finds nothing wrong, apart from
-  promises, just if the spacing, lines, tags, counts, ranges, letters and spelling of numbers all
-  fit. A `choose` line fits just if it begins with a kind's exact tag, and the rest fits that kind.
-  src/judge.stet says what fitting means. Numbers, counts and bounds are exact at any size. Whether
-  each promise is kept is only tested, though the searches below are proved.
-- **Marks.** The verdict that's kept for each test always agrees with a fresh check of its text
-  under the description in force, however that text was typed. A test has no verdict under a
-  description just if it couldn't be read, and then it's never the open one.
+- **Valid tests.** Promises aside, a test passes the check if and only if its spacing, lines, tags,
+  counts, ranges, letters and spelling of numbers all fit the description. A `choose` line fits if
+  it begins with a kind's exact tag, and the rest fits that kind. src/judge.stet says what fitting
+  means. Numbers, counts and bounds are exact at any size, though a power of millions of digits is
+  refused.
+- **Promises.** That a test is valid only if it keeps every promise is only tested. What's proved
+  is the searches that most promises use: for repeated values, values out of order, loops, repeated
+  edges, edges that close a cycle in a tree, and vertices and edges that are cut off. Each finds
+  only real offenders, and finds one if there is any. Giving them the right values and marking what
+  they find are only tested. So are `acyclic`, tracing a cycle, and comparisons and sums.
+- **Marks.** A test's verdict, valid or not, always agrees with a fresh check of its text in the
+  editor, however that text was typed. Only a test that couldn't be read has no verdict, and it
+  can't be opened.
 - **Reading again.** Every test that was found is listed. Each one with nothing unsaved has the text
   that was read, or is known to be unreadable, and an unchanged one keeps its caret and history. A
-  file with unsaved work is kept whole, along with the text that its save will expect on disk.
-  Reading writes nothing. Finding and reading the files, which keys do it, that a description from
-  the disk takes effect, the order of the list, which file is open afterward and what the bottom
-  line says are only tested.
-- **Promises.** The searches for repeated values, values out of order, loops, repeated edges, edges
-  that close a cycle in a tree, and vertices and edges that are cut off each find only real
-  offenders, and find one if there is any. Gathering their items from the test, and turning their
-  answers into marks, are only tested. So are `acyclic`, tracing a cycle, and comparisons and sums.
-- **Counts.** Besides what you typed, an edit replaces only earlier values that the checker had
-  taken for counts that were right, and one undo takes it all back. The function that works out the
-  new counts moves each by just as much as the checker finds that its items have. What each key
-  types, that the checker picks the right value as the count, which repeat a new line joins, that
-  a count does follow when it should, and that changing a tag moves none, are only tested.
+  file with unsaved work is left exactly as it was. Reading writes nothing. Finding and reading the
+  files, which keys do it, the order of the list and which file is open afterward are only tested.
+- **Counts.** Besides what you typed, an edit changes only earlier values that the editor took for
+  counts and that were right, and one undo takes it all back. Each new count is worked out as the
+  old one, plus or minus the items that the editor finds have come or gone. Finding those items and
+  their count is only tested. So are what each key types, that a count does follow when it should,
+  and that changing a tag moves none.
 - **Saving.** A saved test has clean spacing, and the values that were in the editor, each whole and
   on the same line. Apart from spacing, only a byte order mark and blank lines at the end can go.
   What's in the editor afterward is what was written. That a blank line at the end stays if it's an
   empty list or word is only tested.
 - **Saving everything.** Ctrl-A writes only files that have something unsaved, and a test only if
-  it's valid under the description in force afterward. Each file either stays exactly as it was,
-  with its `*`, or has been written and shows what was written. The open file stays open. That it
-  does save every file that it may, that a description is refused for a mistake or else takes
-  effect, that a saved test keeps its history, and what the bottom line says are only tested.
-- **Limits.** A limit is listed as reached just if a fresh check finds a valid test that reaches it.
-  Listing a description's limits, and noticing which ones a value or a tag reaches, are only tested.
-- **Your work.** The editor chooses to quit only if every file's text is as it was last read or
-  saved, or after a yes. Your changes count as saved only once they've been written, and no edit or
-  save changes the text of a file that isn't open, except that Ctrl-A cleans the tests that it
-  writes. Unless you say yes, a save goes ahead only if the disk still has the text that was last
-  read or saved. Files are only listed, read, created or replaced. Which path is written, which key
-  means yes, and keeping unsaved work after a signal are only tested.
+  it's valid under the description in force afterward. In the editor, each file either stays
+  exactly as it was, or has been written and has the text that was written. The open file stays
+  open. That Ctrl-A does save every file that it may, and that a saved test keeps its undo history,
+  are only tested.
+- **Limits.** A limit counts as reached if and only if a fresh check finds a valid test in the
+  editor, saved or not, that reaches it. Listing a description's limits, and noticing which ones a
+  value or a tag reaches, are only tested.
+- **Your work.** The editor quits only after a yes if any file's text has changed since it was read,
+  saved or added. A new test that's still empty, or the untouched sample description, doesn't count
+  as changed. Your changes count as saved only once they've been written. No edit or save changes
+  the text of a file that isn't open, except that Ctrl-A cleans the tests that it writes. Which key
+  means yes is only tested. So is keeping unsaved work after a signal or a closed terminal, which
+  can fail while the editor is busy (see REVIEWS.md).
+- **Other people's work.** Unless you say yes, a save goes ahead only if the disk still has the text
+  that was last read or saved. It looks just before it writes, so another program's change in that
+  instant can still be lost. Files are only listed, read, created or replaced. That the right path
+  is written is only tested.
 
 ## What's only tested
 
