@@ -83,3 +83,97 @@ Each of these was tried, and none breaks a rule in README.md or NOTES.md.
   that it's there, and README.md doesn't name it.
 - **Two descriptions allow more than a setter may mean.** With n = 5, `x: -n/2..n/2` marks -3 as
   valid, since division rounds down. `word [*+-/]` allows a comma, since `+-/` is a range.
+
+## 2027-01-08, a second look, at 29b6dfe
+
+Read the code, and typed into the built program on a terminal, looking where the review above
+didn't. Its bugs weren't tried again. Tried:
+
+- Tests with several cases, under five descriptions: adding and removing the first, middle and last
+  case in six ways. Then 200 random edits whose right answer was known beforehand, such as retyping
+  a line, or joining two lines and parting them again.
+- The folder given as `.`, `..`, a link or a file, and removed, replaced or relinked while in use.
+  Names that aren't UTF-8, a read-only test with a hard link, a write that fails for its size,
+  SIGINT and SIGQUIT.
+- Ctrl-T with 30 limits and with none, Ctrl-O with 3,000 tests, the mouse, and control codes in a
+  test and a description.
+- A directed cycle and a star of 200,000 vertices, multiples of 2^32 and 2^64 as vertices, 100,000
+  cases, lines of a million values, huge bounds, and memory over a long edit.
+
+Found no wrong verdict, no panic and no lost file. Found five bugs, four of them in keeping counts.
+
+### Bugs, worst first
+
+`/` parts the lines. Bugs 1, 2 and 4 each start from the valid test `2` / `4 1` / `2 4` / `3 1` /
+`1 3`, which has two cases of one edge each, under this description:
+
+    t: 1..9
+    repeat t as case {
+      n: 1..9, m: 0..9
+      repeat m as edge {
+        u: 1..n, v: 1..n
+      }
+    }
+
+**1. Backspace and then Enter at the start of a case merges it into the case before, and the test
+can still have ✓.**
+
+- Input: at the start of line 4, press Backspace, and then Enter to put the line break back.
+- Right: the test as it was, since the two keys cancel out. Between two edges they do.
+- Seen: `1` / `4 3` / `2 4` / `3 1` / `1 3`, which is one case of three edges. It has ✓, and Ctrl-A
+  writes it over the handmade test. The bottom line says `Updated the count on line 2.` by then,
+  though line 1 has changed too. Two undos mend it, if the setter notices.
+
+**2. Raising the count of cases and pasting a case between two others spoils a count that was
+right.**
+
+- Input: change line 1 to `3`. At the start of line 4, paste `5 1` / `4 5`, with its last line break.
+- Right: `3` / `4 1` / `2 4` / `5 1` / `4 5` / `3 1` / `1 3`. That's just what was entered, and it's
+  valid, so rule 4 lets no count change. NOTES.md gives raising the count as the way to add a case,
+  and it works before the first case and after the last.
+- Seen: line 2 becomes `4 3`, and the test gets ✗ with three problems.
+- Typing the case goes wrong too, even under the sample description. In `2` / `1` / `5` / `1` / `6`,
+  change line 1 to `3`, and at the end of line 3 press Enter and type `1` / `7`. Line 2 becomes `3`.
+
+**3. Erasing a row of a grid with Backspace or Delete sets the grid's width to 0.**
+
+- Input: the description is `n: 1..9, m: 1..9` / `repeat n {` / `row: word [#.] m` / `}`, and the
+  test is `3 2` / `##` / `..` / `#.`. At the end of line 4, press Backspace three times.
+- Right: `2 2` / `##` / `..`, as Ctrl-K gives. Counts are to be kept in step (SPEC.md), and every
+  row that's left has two letters.
+- Seen: line 1 is `2 0`, and every row is marked. The same comes of typing a new row and erasing it
+  again, and of erasing a row of numbers, `a[m]`.
+
+**4. Erasing the first case with Delete doesn't lower the count of cases.**
+
+- Input: at the start of line 2, press Delete eight times.
+- Right: `1` / `3 1` / `1 3`, since README.md says that a count that was right follows. Erasing the
+  same text with Backspace gives that.
+- Seen: `2` / `3 1` / `1 3`, with ✗.
+
+**5. A long test name hides the limits that it reaches in Ctrl-T's list.**
+
+- Input: the sample description, and the test `1` / `1` / `1000000000000000000` under the name
+  07-single-city-with-the-largest-population-allowed.in. Press Ctrl-T.
+- Right: the list shows that it reaches `t = 1`, `n = 1` and `a = 10^18`. The name has 53
+  characters, and a new name may have 100.
+- Seen: those rows begin `t =…`, `n =…` and `a =…`, even at 200 columns. With a name of 66
+  characters, only `…` is left. The limits that aren't reached can still be read.
+
+### For the owner to decide
+
+Each of these was tried, and none breaks a rule in README.md or NOTES.md.
+
+- **A case that's pasted without raising the count can become edges, with ✓.** Pasting `2 1` / `1 2`
+  at the end of the test above leaves two cases, and gives the last one three edges. NOTES.md has new
+  lines join the innermost repeat. Should the editor warn when they'd also fit as a case?
+- **One blank line at the end of a loaded test turns counts off, and nothing says so.** Ctrl-K on a
+  case's first line then removes just that line. README.md's list of what has to be mended first
+  doesn't name a blank line.
+- **A huge bound on every line can take minutes.** README.md says only "longer". Under
+  `n: 1..10^5, q: 1..2*10^5` / `repeat q {` / `x: 0..10^n` / `}`, a test of 1.2 MB with n = 100,000
+  and 200,000 lines of `12345` took 4 minutes to open. With 10,000 lines, a key takes 3 seconds.
+- **Memory grows with each key in a large test whose count is wrong.** With 199,000 edges and the
+  count raised by 50 first, typing 49 edges took the editor from 60 MB to 1.3 GB.
+- **Backspace does nothing on a terminal that sends it as Ctrl-H.** Nor does a line break that's
+  sent as Ctrl-J.
