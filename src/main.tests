@@ -33,6 +33,23 @@ test "after a signal, the terminal is put back and unsaved work is kept beside i
   expect Fs.files["p/1.in.unsaved2"] == "45\n"
 }
 
+test "work is kept even if the test's name leaves no room for .unsaved" {
+  run_as_written()
+  test = "p/{"a".repeat(249)}.in"
+  Fs.files["p/format.txt"] = copy "m: 1..9\nrepeat m \{\nk: 0..20, b[k]: 0..99\n}\n".bytes
+  Fs.files[test] = copy "1\n2 5 6\n".bytes
+  for value in [7, 8] {
+    Stdin.after(1s, "\x1b[B\x1b[F {value}")
+    Signals.after(2s, :term)
+    _ = main()
+  }
+
+  kept = Fs.files.keys().filter(path => path.ends_with(".unsaved"))
+  expect kept.map(path => Fs.files[path].utf8_lossy()) == ["1\n3 5 6 7\n", "1\n3 5 6 8\n"]
+  expect kept.all(path => Log.lines.any(line => line.contains(path.trim_prefix("p/"))))
+  expect Fs.files[test] == "1\n2 5 6\n"
+}
+
 test "it says so if there's no terminal" {
   Terminal.attached = false
   expect main() == 1 and Log.lines.any(line => line.contains("can't use the terminal"))

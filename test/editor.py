@@ -1,4 +1,5 @@
 """Runs the built program, $PROGRAM, on a terminal of its own."""
+import contextlib
 import fcntl
 import os
 import pty
@@ -9,7 +10,7 @@ import termios
 from pathlib import Path
 
 END, SAVE, NEW, UNDO, REREAD, QUIT = "\x1b[F", "\x13", "\x0e", "\x1a", "\x12", "\x11"
-SAVE_ALL, OPEN, UP = "\x01", "\x0f", "\x1b[A"
+SAVE_ALL, OPEN, UP, DOWN, TEXT_END = "\x01", "\x0f", "\x1b[A", "\x1b[B", "\x1b[1;5F"
 
 TREE = """n: 1..2*10^5
 repeat n - 1 {
@@ -18,13 +19,15 @@ repeat n - 1 {
 promise tree u v on 1..n
 promise distinct w
 """
+LARGE_TREE = "199999\n" + "".join(f"{v - 1} {v} {10**30 - v}\n" for v in range(2, 200_000))
 
 
 class Editor:
-    def __init__(self, folder, test, description=TREE):
+    def __init__(self, folder, test, description=TREE, later_tests=()):
         os.mkdir(folder)
         Path(folder, "format.txt").write_text(description)
-        Path(folder, "1.in").write_text(test)
+        for number, text in enumerate([test, *later_tests], 1):
+            Path(folder, f"{number}.in").write_text(text)
         self.keyboard, terminal = pty.openpty()
         fcntl.ioctl(terminal, termios.TIOCSWINSZ, struct.pack("4H", 24, 100, 0, 0))
         self.program = subprocess.Popen(
@@ -38,6 +41,13 @@ class Editor:
         while expected.encode() not in drawn:
             assert select.select([self.keyboard], [], [], 60)[0], (expected, drawn)
             drawn += os.read(self.keyboard, 65536)
+
+    def rest_of_output(self):
+        drawn = b""
+        with contextlib.suppress(OSError):  # That's how a terminal ends.
+            while select.select([self.keyboard], [], [], 60)[0]:
+                drawn += os.read(self.keyboard, 65536)
+        return drawn.decode()
 
 
 def pasted(text):
