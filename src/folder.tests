@@ -1,3 +1,4 @@
+import file_details
 import system { FakeDisk }
 import tasks
 
@@ -64,4 +65,37 @@ test "a test that already has a longer name is opened and saved" {
   var app = edited('1')
   save("p", edit app, overwrite: false)
   expect io.read_text("p/{name}") == "15\n"
+}
+
+// The name has this many bytes, counting .in.
+fn name_of_size(size: Size, letter: Str) -> Text {
+  letters = letter.repeat((size - 3) / letter.size)
+  "{letters}{"a".repeat(size - 3 - letters.size)}.in"
+}
+
+test "work is kept under a new name, however long its own is and whatever is in the way" {
+  make_problem()
+  name = name_of_size(each(4, 246, 247, 248, 252, 255), each("a", "€"))
+  for attempt in 1..=12 {
+    before = io.list_names("p")
+    kept = rescue("p", File.new(name, copy "{attempt}".bytes, is_on_disk: true))
+    expect io.read_text("p/{kept}") == "{attempt}" and not before.has(kept)
+    expect io.list_names("p") == (before + [kept]).sorted()
+    expect kept.ends_with(".unsaved") or kept == "{name}.unsaved{attempt}"
+    expect kept.starts_with(name.first_bytes(240))
+
+    // Something other than a file may have the name next time.
+    if attempt <= 3 { io.remove("p/{kept}") }
+    if attempt == 1 { file_details.make_symlink("nowhere", "p/{kept}") }
+    if attempt == 2 { file_details.make_symlink("../outside", "p/{kept}") }
+    if attempt == 3 { io.make_folders("p/{kept}") }
+  }
+}
+
+test "if several editors are stopped at once, the work of each is kept" {
+  make_problem()
+  name = name_of_size(each(4, 255), "a")
+  texts: List<Text> = ["1", "2", "3"]
+  kept = tasks.map(texts, text => rescue("p", File.new(name, copy text.bytes, is_on_disk: true)))
+  expect kept.map(one => io.read_text("p/{one}")) == texts
 }

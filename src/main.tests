@@ -2,7 +2,7 @@
 import file_details
 import sockets { FakeSignals }
 import system { FakeDisk, FakeEnv, FakeLog, FakeStdin, FakeStdout }
-import unix { FakeTerminal }
+import unix { FakeTerminal, SignalKind }
 
 with Env = FakeEnv { vars: Map(), arguments: ["p"] },
   Fs, Disk, FileInfo, FileControl = FakeDisk.new(),
@@ -48,6 +48,24 @@ test "work is kept even if the test's name leaves no room for .unsaved" {
   expect kept.map(path => Fs.files[path].utf8_lossy()) == ["1\n3 5 6 7\n", "1\n3 5 6 8\n"]
   expect kept.all(path => Log.lines.any(line => line.contains(path.trim_prefix("p/"))))
   expect Fs.files[test] == "1\n2 5 6\n"
+}
+
+test "whenever a signal comes, the last text that was drawn is kept, or a later one" (
+  delay: u8,
+  saves: Bool,
+) {
+  run_as_written()
+  Fs.files["p/format.txt"] = copy "s: word [xz] 1..99\n".bytes
+  Fs.files["p/1.in"] = copy "z\n".bytes
+  for key in 0..12 {
+    Stdin.after(1s + 20ms * key, if saves and key % 4 == 3 { "\x01" } else { "x" })
+  }
+
+  Signals.after(1s + 1ms * Int(delay), each(SignalKind.term, :int, :hup))
+  _ = main()
+  kept = Fs.files.get("p/1.in.unsaved") else Fs.files["p/1.in"]
+  expect kept.ends_with("z\n")
+  expect not Stdout.out.contains("x".repeat(max(kept.size - 1, 2)))
 }
 
 test "it says so if there's no terminal" {

@@ -1,4 +1,5 @@
 """Runs the built program, $PROGRAM, on a terminal of its own."""
+import atexit
 import contextlib
 import fcntl
 import os
@@ -31,8 +32,15 @@ class Editor:
         self.keyboard, terminal = pty.openpty()
         fcntl.ioctl(terminal, termios.TIOCSWINSZ, struct.pack("4H", 24, 100, 0, 0))
         self.program = subprocess.Popen(
-            [os.environ["PROGRAM"], folder], stdin=terminal, stdout=terminal, stderr=terminal
+            [os.environ["PROGRAM"], folder],
+            stdin=terminal,
+            stdout=terminal,
+            stderr=terminal,
+            start_new_session=True,
+            # As under a shell, closing the terminal sends SIGHUP.
+            preexec_fn=lambda: fcntl.ioctl(0, termios.TIOCSCTTY, 0),
         )
+        atexit.register(self.program.kill)
         os.close(terminal)
 
     def press(self, keys, expected):

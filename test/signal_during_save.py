@@ -16,6 +16,10 @@ for number in range(1, 16):
 editor.press(SAVE_ALL, "")
 time.sleep(1)
 editor.program.terminate()
+
+# Keeping this much takes a while, and a second signal mustn't cut it short.
+time.sleep(0.25)
+editor.program.send_signal(signal.SIGINT)
 editor.rest_of_output()
 assert editor.program.wait(60) == -signal.SIGTERM
 
