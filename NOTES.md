@@ -17,6 +17,7 @@ None.
 11. A description with no `choose` block means what it did before there were any, even if it has a value named `choose` or `when`.
 12. Ctrl-A never writes an invalid test, or a file that has nothing unsaved.
 13. A file loses its `*` by Ctrl-A only if it was written.
+14. A signal or a closed terminal loses no change that I've seen on the screen, so long as the folder can be written.
 
 ## Other rules
 - A number has no plus sign and no leading zero, and isn't `-0`. An empty list or word is an empty line.
@@ -57,4 +58,5 @@ None.
 - Reading again puts every test in order, even one that was never saved: by the number that its name begins with, and then by name.
 - If the folder is gone, so are its files. If it can't be listed, the bottom line says so, and only the files already known are read.
 - If I undo all my changes to a file that has changed on disk, it takes the disk's text at the next reading.
-- If the editor is stopped by a signal or loses its terminal, each file's unsaved changes go to NAME.unsaved, or NAME.unsaved2 and so on if that's taken.
+- After a signal, the unsaved work is written first, however long that takes, and further signals are ignored meanwhile. The editor then has five seconds to end. A terminal is shown only the first 4 KB of the names that were used.
+- A test that Ctrl-A was saving when a signal came may be both saved and kept in NAME.unsaved.

@@ -51,6 +51,17 @@ are gone leave the list. A file that has unsaved changes, or was never saved, ke
 the bottom line names it if the disk has changed under it. A changed description takes effect for
 every test. If it has a mistake, is gone or can't be read, the one in force stays.
 
+## Unsaved work after a signal
+
+If a signal stops the editor or its terminal is closed, each file's unsaved text goes beside it, in
+`NAME.unsaved`, such as `1.in.unsaved`. That has every change that the screen had shown, however
+busy the editor was. Keys that it hadn't shown yet may be dropped. Rename the file to get the work
+back, since the next start doesn't look for it.
+
+Nothing is overwritten. If the name is taken, the work goes to `NAME.unsaved2`, and so on. If it
+would be too long, NAME is cut short and numbered, as in `NA~1.unsaved`. The editor prints the names
+that it used as it ends. No program can catch SIGKILL, so that still loses unsaved work.
+
 ## Describing a format
 
     t "test cases": 1..10^4
@@ -169,8 +180,7 @@ tested. And they don't cover a panic, or the editor being stopped partway.
   saved or added. A new test that's still empty, or the untouched sample description, doesn't count
   as changed. Your changes count as saved only once they've been written. No edit or save changes
   the text of a file that isn't open, except that Ctrl-A cleans the tests that it writes. Which key
-  means yes is only tested. So is keeping unsaved work after a signal or a closed terminal, which
-  can fail while the editor is busy (see REVIEWS.md).
+  means yes is only tested. So is keeping unsaved work after a signal or a closed terminal.
 - **Other people's work.** Unless you say yes, a save goes ahead only if the disk still has the text
   that was last read or saved. It looks just before it writes, so another program's change in that
   instant can still be lost. Files are only listed, read, created or replaced. That the right path
@@ -186,8 +196,9 @@ that undo, redo, opening another file and reading the folder again don't change 
 do. The checker is compared with a validator written by hand, on every one-byte slip in some sample
 tests, and each graph search with a slow one. The editor is compared with the disk on made-up runs
 of keys and outside changes, and Ctrl-A with pressing Ctrl-S on each test. Reading descriptions, new
-names, links, the screen, and saving through races and power cuts have tests too. Nothing proves
-that the program can't panic.
+names, links, the screen, and saving through races and power cuts have tests too. The built program
+is stopped by signals and a closed terminal while it's idle, lagging, in a long check, saving, or
+stuck on its terminal. Nothing proves that the program can't panic.
 
 The whole test is checked at each key. With 200,000 lines that takes from 0.1 to about 1 second,
 whether they're plain lines or queries, and longer if each line has a bound of many thousands of

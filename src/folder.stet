@@ -130,16 +130,31 @@ pub fn write(folder: Path, file: File, text: [u8]) {
 }
 
 // Writes a file's unsaved text beside it, under a name that's free, and returns that name.
-pub fn rescue(folder: Path, file: File) -> Text {
+pub fn rescue(folder: Path, name: Str, text: [u8]) -> Text {
   io.make_folders(folder)
-  var name = "{file.name}.unsaved", attempt = 1
-  while io.exists("{folder}/{name}") {
-    attempt += 1
-    name = "{file.name}.unsaved{attempt}"
-  }
+  var attempt = 1, stem = name
+  loop {
+    tried = if stem.size < name.size {
+      "{stem}~{attempt}.unsaved"
+    } else if attempt > 1 {
+      "{name}.unsaved{attempt}"
+    } else {
+      "{name}.unsaved"
+    }
 
-  io.save_new("{folder}/{name}", file.buffer.bytes())
-  name
+    io.save_new("{folder}/{tried}", text) catch e {
+      match e.reason {
+        :exists => attempt += 1
+        // The name is too long. Each disk has its own limit.
+        :invalid if not stem.is_empty() => stem = stem.first_bytes(stem.size - 1)
+        else => fail e
+      }
+
+      continue
+    }
+
+    return tried
+  }
 }
 
 // Returns the lowest number that no test's name begins with, as in "03".

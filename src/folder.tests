@@ -51,7 +51,7 @@ test "a new name is accepted just if it has at most 100 characters, and then it 
 
     app.add_test(name)
     app.run(:press(:insert(['7'])))
-    expect io.read_text("p/{rescue("p", app.open_file())}") == "7\n"
+    expect io.read_text("p/{rescue("p", name, app.open_file().buffer.bytes())}") == "7\n"
     save("p", edit app, overwrite: false)
     expect io.read_text("p/{name}") == "7\n" and name.size <= 100
     io.remove("p/{name}")
@@ -78,7 +78,7 @@ test "work is kept under a new name, however long its own is and whatever is in 
   name = name_of_size(each(4, 246, 247, 248, 252, 255), each("a", "€"))
   for attempt in 1..=12 {
     before = io.list_names("p")
-    kept = rescue("p", File.new(name, copy "{attempt}".bytes, is_on_disk: true))
+    kept = rescue("p", name, "{attempt}")
     expect io.read_text("p/{kept}") == "{attempt}" and not before.has(kept)
     expect io.list_names("p") == (before + [kept]).sorted()
     expect kept.ends_with(".unsaved") or kept == "{name}.unsaved{attempt}"
@@ -96,6 +96,6 @@ test "if several editors are stopped at once, the work of each is kept" {
   make_problem()
   name = name_of_size(each(4, 255), "a")
   texts: List<Text> = ["1", "2", "3"]
-  kept = tasks.map(texts, text => rescue("p", File.new(name, copy text.bytes, is_on_disk: true)))
+  kept = tasks.map(texts, text => rescue("p", name, text))
   expect kept.map(one => io.read_text("p/{one}")) == texts
 }

@@ -9,6 +9,7 @@ import terminal
 import extra/term_ui as ui
 import ./app { App }
 import ./folder
+import ./rescue
 import ./view { State }
 
 // Edits the tests (*.in) in FOLDER, and their description (format.txt). Ctrl-G lists the keys.
@@ -21,22 +22,33 @@ claim never uses files except [
   io.list_names,
   io.stat_no_follow,
   io.read,
-  io.exists,
   io.make_folders,
   io.save_new,
   file_changes.snapshot,
   file_changes.Snapshot.replace_if_unchanged,
 ]
 
-// How long the program has to finish after a signal such as SIGTERM.
+// How long the program has to end after a signal, not counting the time to keep unsaved work.
 const time_to_stop = 5s
 
-// Takes over the terminal, runs the view until it ends, and then puts the terminal back.
-fn run_on_screen(edit state: State, path: Path) -> ui.Ending {
-  (ending, received) = terminal.full_screen(time_to_stop, screen => with ScreenIo = screen.io() {
-    ui.run(edit state, (edit draft, edit provider) => with ui.View = edit provider {
-      view.show(edit draft, path)
+type Run { state: State, ending: ui.Ending = :interrupted }
+
+fn Run.on(edit self, screen: terminal.Screen, path: Path) {
+  @ending = with ScreenIo = screen.io() {
+    ui.run(edit @state, (edit draft, edit provider) => with ui.View = edit provider {
+      if rescue.may_show(draft.app) { view.show(edit draft, path) } else { ui.quit() }
     })
+  }
+
+  if @ending is :quit { rescue.discard_work() }
+}
+
+// Takes over the terminal, runs the view until it ends, and then puts the terminal back.
+fn run_on_screen(take app: App, path: Path) -> ui.Ending {
+  var run = Run { state: State { app } }
+  (ending, received) = terminal.full_screen(time_to_stop, screen => {
+    rescue.while_editing(path, edit run, (edit current) => current.on(screen, path))
+    run.ending
   })
 
   // If a signal stopped the program, it exits by that signal once main has returned.
@@ -44,29 +56,13 @@ fn run_on_screen(edit state: State, path: Path) -> ui.Ending {
   ending
 }
 
-// When the editor is stopped with no chance to ask, unsaved work goes beside the files, not over
-// them.
-fn rescue_changes(app: App, path: Path) {
-  for file in app.changed_files() {
-    name = folder.rescue(path, file) catch e {
-      Log.line("casepad: the changes to {file.name} are lost: {e}")
-      continue
-    }
-
-    Log.line("casepad: the changes to {file.name} are in {name}")
-  }
-}
-
 fn main() -> u8 {
   options = cli.read<Options>("casepad") catch e { return cli.report(e) }
   path = options.folder.path()
-  var state = State { app: folder.load(path) catch e { return io.report(1, "casepad: {e}") } }
-  ending = run_on_screen(edit state, path) catch e {
-    rescue_changes(state.app, path)
+  loaded = folder.load(path) catch e { return io.report(1, "casepad: {e}") }
+  ending = run_on_screen(loaded, path) catch e {
     return io.report(1, "casepad: can't use the terminal: {e}")
   }
 
-  if ending is :quit { return 0 }
-  rescue_changes(state.app, path)
-  1
+  if ending is :quit { 0 } else { 1 }
 }

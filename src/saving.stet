@@ -1,5 +1,6 @@
 // Saving every file that's unsaved, with no questions.
 import io
+import tasks
 import ./app { App, File, has_work }
 import ./checker
 import ./folder
@@ -40,6 +41,8 @@ pub fn save_all(path: Path, edit app: App) {
   }
 
   for at in 0..app.tests.size {
+    // After a signal nothing more can be saved, and a check can take a second.
+    if tasks.is_canceled() { break }
     if not app.tests[at].is_unsaved() { continue }
     outcome = save_test(path, edit app, at)
     report.add(app.tests[at].name, outcome)
