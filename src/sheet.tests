@@ -17,6 +17,16 @@ const cases = """
 const list = "n: 0..20\na[n]: 1..99"
 const weighted = "repeat 2 \{\nn: 1..9\na[n]: 1..9\nrepeat n - 1 \{\nu: 1..n, v: 1..n\n}\n}"
 
+const graphs = """
+  t: 1..9
+  repeat t as case \{
+    n: 1..9, m: 0..9
+    repeat m as edge \{
+      u: 1..n, v: 1..n
+    }
+  }
+  """
+
 // In these tests, | is the caret.
 fn opened(described: Str, marked: Str) -> Sheet {
   var sheet = Sheet.new(
@@ -229,6 +239,20 @@ test "a test that's loaded with an unknown tag holds counts back until that's me
 test "an unknown tag that was typed here holds nothing back, and counts as a query" {
   expect typed(set_ask_pop, "3 1\npop|\n", "sC") == "3 2\npops\n|pops\n"
   expect typed(set_ask_pop, "3 2\npop|\npop\n", "sK") == "3 1\n|pop\n"
+}
+
+// Returns the test after the keys, which has to be valid.
+fn valid_after(described: Str, marked: Str, keys: Str) -> Text {
+  var sheet = opened(described, marked)
+  sheet.type_keys(keys)
+  expect sheet.reading.is_valid()
+  sheet.buffer.bytes().utf8_lossy()
+}
+
+test "two cases that are joined and at once parted are still two cases" {
+  (start, keys) = each(("2\n4 1\n2 4\n|3 1\n1 3\n", "B\n"), ("2\n4 1\n2 4|\n3 1\n1 3\n", "X\n"))
+  expect valid_after(graphs, start, keys) == "2\n4 1\n2 4\n3 1\n1 3\n"
+  expect valid_after(graphs, start, "{keys}K") == "1\n4 1\n2 4\n"
 }
 
 type Key = u8 where it < 16
