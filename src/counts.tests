@@ -205,3 +205,39 @@ test "whatever is pressed, the editor changes only a count that was right, and k
     }
   }
 }
+
+// Returns a test with any number of faults, under a made-up description.
+fn edited_at_random(seed: u64, edit rng: Rng) -> Sheet {
+  items = samples.new_description(seed)
+  var sheet = opened(items, samples.new_test(items, edit rng))
+  for _ in 0..pick(edit rng, [0, 0, 1, 3]) {
+    sheet.place_caret(rng.below(sheet.buffer.bytes().size + 1))
+    _ = press_any(edit sheet, edit rng)
+  }
+
+  sheet
+}
+
+fn is_same_test(a: Sheet, b: Sheet) -> Bool {
+  text_of(a) == text_of(b) and a.reading.value == b.reading.value
+}
+
+test "any line break that's removed and at once put back leaves the test as it was" (seed: u64) {
+  var rng = random.new(seed)
+  start = edited_at_random(seed, edit rng)
+  for row in 0..start.buffer.row_count() - 1 {
+    end = start.buffer.row_end(row)
+    var sheet = copy start
+    (caret, key) = pick(edit rng, [(end, Typing.delete), (end + 1, Typing.backspace)])
+    sheet.place_caret(caret)
+    _ = sheet.press(key)
+    joined = copy sheet
+    if text_of(joined) == text_of(start) { continue }  // The last line keeps its break.
+
+    _ = sheet.press(:line_break)
+    expect text_of(sheet) == text_of(start)
+    expect is_same_test(sheet, start) and sheet.buffer.caret == end + 1
+    sheet.undo()
+    expect is_same_test(sheet, joined)
+  }
+}
