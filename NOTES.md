@@ -18,6 +18,7 @@ None.
 12. Ctrl-A never writes an invalid test, or a file that has nothing unsaved.
 13. A file loses its `*` by Ctrl-A only if it was written.
 14. A signal or a closed terminal loses no change that I've seen on the screen, so long as the folder can be written.
+15. Removing a line break and at once putting it back leaves the test as it was.
 
 ## Other rules
 - A number has no plus sign and no leading zero, and isn't `-0`. An empty list or word is an empty line.
@@ -43,6 +44,7 @@ None.
 - A sum that's too large is blamed on the first value that takes the total past its limit, if it's written as `sum(a) < …` or `sum(a) <= …` and some value does. Any other comparison is blamed on the last value that it uses.
 - While a value is misspelled, a comparison that uses it isn't checked. If it's the count of a repeat, and the lines after it can't be placed, no later promise is.
 - A new line fills a place where one is missing, or else joins the innermost repeat there. To add a whole case, duplicate one or raise its count.
+- A line break is put back at once if no other edit has come between, however the caret has moved meanwhile. The two keys are still two steps to undo.
 - When one count has two uses, it follows the one that was edited, and the other is marked until it catches up.
 - If a test has a wrong count, an unknown or missing tag, or a line with too few or too many values, when it's read from disk, when it's pasted whole or when the description changes, no count follows until those are all mended. Until then, what looks like a count may not be one. Undo, redo and opening another file lose nothing.
 - Saving also drops a byte order mark, and blank lines after the end of the test, if the counts can be read to say where that is. Other blank lines are marked, not removed.

@@ -24,6 +24,10 @@ pub type Buffer {
 // The splices are applied last first.
 data Revert { splices: List<Splice>, caret: Size, outline: Frozen<Outline>? = none }
 
+// A change in the history, as the splices that take it back: the one for what was typed, and those
+// for the counts that followed, in the order that they did.
+pub data Step { typed: Splice, recounts: [Splice] }
+
 pub type Motion =
   | left
   | right
@@ -162,7 +166,8 @@ fn Buffer.previous_value(self) -> Size {
 pub fn Buffer.change_for(self, typing: Typing) -> Change {
   match typing {
     :insert(bytes) => @insertion(bytes)
-    :line_break if @bytes()[@caret..] == "\n".bytes => @only_move(@caret + 1)
+    :line_break if @bytes()[@caret..] == "\n".bytes and not @is_at_removed_break() =>
+      @only_move(@caret + 1)
     :line_break => @insertion("\n")
     :backspace => @removal(@previous_char(@caret), @caret)
     :delete => @removal(@caret, @next_char(@caret))
@@ -263,7 +268,7 @@ pub fn Buffer.amend(edit self, splice: Splice) {
   require splice.end <= @caret
   claim @bytes() == splice.on((old self).bytes()), @undone() == (old self).undone()
 
-  caret = @caret + splice.added.size - (splice.end - splice.start)
+  caret = @caret + splice.growth()
   revert = @run(Revert { splices: [splice], caret })
   @past[@past.size - 1].edit_value(last => last.splices.extend(revert.splices))
 }
@@ -278,6 +283,33 @@ pub fn Buffer.undo(edit self) {
 pub fn Buffer.redo(edit self) {
   revert = @future.pop() else return
   @past.push(Frozen.of(@run(revert.value)))
+}
+
+// The latest change has age 0.
+pub fn Buffer.step(self, age: Size) -> Step? {
+  revert = try @past.get(@past.size - 1 - age)
+  Step { typed: revert.splices[0], recounts: revert.splices[1..] }
+}
+
+// The latest change removed just a line break, from where the caret is.
+pub fn Buffer.is_at_removed_break(self) -> Bool {
+  step = @step(0) else return false
+  step.typed == Splice { start: step.typed.start, end: step.typed.start, added: ['\n'] }
+    and step.typed.start == @caret + step.recounts.sum(recount => recount.growth())
+}
+
+// Returns the text, the caret and the outline as they were some changes ago, with no history.
+pub fn Buffer.rewound(self, steps: Size) -> Buffer {
+  require 1 <= steps <= @past.size
+
+  reverts = @past.last_items(steps)
+  var earlier = Buffer { text: @text, row_starts: @row_starts }
+  _ = earlier.run(Revert {
+    ..reverts[0].value,
+    splices: reverts.flat_map(revert => revert.splices),
+  })
+
+  earlier
 }
 
 // Returns what takes it back.

@@ -3,6 +3,7 @@ import ./buffer { Buffer, Change, Motion, Typing }
 import ./checker
 import ./counts { Place }
 import ./format { Format }
+import ./gestures { Gesture }
 import ./reading { Outline, Reading, Role }
 import ./spacing { byte_order_mark }
 import ./splice { Splice }
@@ -140,7 +141,20 @@ spec fn applied(splices: [Splice], text: [u8]) -> List<u8> {
 pub fn Sheet.press(edit self, typing: Typing) -> List<Size> {
   claim (old self).allows((old self).buffer.change_for(typing), @buffer)
 
-  @apply(@buffer.change_for(typing), [])
+  change = @buffer.change_for(typing)
+  gesture = gestures.ended_by(@buffer, change) else return @apply(change, [])
+  @end_gesture(change, gesture)
+}
+
+fn Sheet.end_gesture(edit self, change: Change, gesture: Gesture) -> List<Size> {
+  var buffer = copy @buffer
+  buffer.apply(change)
+  put_backs = gestures.put_backs(buffer, gesture.steps + 1)
+  lines = put_backs.map(count => buffer.row_at(count.start))
+  for count in put_backs { buffer.amend(count) }
+  buffer.outline = @buffer.rewound(gesture.steps).outline
+  self = Sheet.new(@format, buffer)
+  lines
 }
 
 pub fn Sheet.remove_line(edit self) -> List<Size> {

@@ -7,6 +7,9 @@ pub spec fn Splice.on(self, text: [u8]) -> List<u8> {
   if @end <= text.size { text[..@start] + @added + text[@end..] } else { text }
 }
 
+// How much longer it makes the text.
+pub fn Splice.growth(self) -> Int { @added.size - (@end - @start) }
+
 // Returns the splice that takes this one back.
 pub fn Splice.apply(self, edit text: List<u8>) -> Splice {
   require @end <= text.size
