@@ -255,6 +255,28 @@ test "two cases that are joined and at once parted are still two cases" {
   expect valid_after(graphs, start, "{keys}K") == "1\n4 1\n2 4\n"
 }
 
+const sample: Str = embed "sample-format.txt"
+
+test "a case that's pasted or typed between two others is the one that the count waits for" {
+  var sheet = opened(graphs, "|2\n4 1\n2 4\n3 1\n1 3\n")
+  if each(true, false) {
+    sheet.type_keys("X3DDE\n5 1\n4 5")
+  } else {
+    sheet.type_keys("X3")
+    sheet.place_caret(sheet.buffer.row_start(3))
+    _ = sheet.press(:insert(copy "5 1\n4 5\n".bytes))
+  }
+
+  expect sheet.buffer.bytes() == "3\n4 1\n2 4\n5 1\n4 5\n3 1\n1 3\n" and sheet.reading.is_valid()
+  expect valid_after(sample, "|2\n1\n5\n1\n6\n", "X3DDE\n1\n7") == "3\n1\n5\n1\n7\n1\n6\n"
+}
+
+test "a new line between two cases is an edge if one is missing there, or if no case is" {
+  start = "|2\n4 1\n2 4\n3 1\n1 3\n"
+  expect valid_after(graphs, start, "DDE\n1 2") == "2\n4 2\n2 4\n1 2\n3 1\n1 3\n"
+  expect valid_after(graphs, start, "X3DEB2DE\n1 2\n5 0") == "3\n4 2\n2 4\n1 2\n5 0\n3 1\n1 3\n"
+}
+
 type Key = u8 where it < 16
 
 // The keys keep to few digits, so that counts and values often coincide.
