@@ -241,3 +241,44 @@ test "any line break that's removed and at once put back leaves the test as it w
     expect is_same_test(sheet, joined)
   }
 }
+
+fn type_text(edit sheet: Sheet, text: Str) {
+  for byte in text.bytes {
+    _ = sheet.press(if byte == '\n' { :line_break } else { :insert([byte]) })
+  }
+}
+
+test "an item can be added after any other once its count is raised, and no count moves" (
+  seed: u64,
+) {
+  items = samples.new_description(seed)
+  var rng = random.new(seed)
+  wanted = samples.new_test(items, edit rng)
+  whole = model.read(items, wanted) else return
+  for group in whole.groups.filter(group => group.counted is :passes and group.parts.size > 1) {
+    count = group.count else continue
+    if whole.groups.count(other => other.count == count) > 1 { continue }
+    (start, end) = pick(edit rng, group.parts[1..])
+    lower = "{(count.number else panic("a count is a number")) - 1}"
+    without = wanted[..count.start] + lower + wanted[count.end..start] + wanted[end..]
+    if model.read(items, without) is none { continue }
+
+    var sheet = opened(items, without)
+    sheet.place_caret(count.start)
+    for _ in lower.bytes { _ = sheet.press(:delete) }
+    type_text(edit sheet, count.text)
+
+    sheet.place_caret(start)
+    if rng.below(2) == 0 {
+      _ = sheet.press(:insert(copy wanted[start..end].bytes))
+    } else if end == wanted.size {
+      type_text(edit sheet, wanted[start..end])
+    } else {
+      sheet.move(:left)
+      type_text(edit sheet, wanted[start - 1..end - 1])
+    }
+
+    expect text_of(sheet) == wanted
+    expect is_same_test(sheet, opened(items, wanted))
+  }
+}

@@ -277,6 +277,32 @@ test "a new line between two cases is an edge if one is missing there, or if no 
   expect valid_after(graphs, start, "X3DEB2DE\n1 2\n5 0") == "3\n4 2\n2 4\n1 2\n5 0\n3 1\n1 3\n"
 }
 
+fn new_graph(edit rng: random.Rng) -> List<Text> {
+  (n, m) = (rng.between(1, 5), rng.below(4))
+  edges = List.filled_by(m, _ => "{rng.between(1, n)} {rng.between(1, n)}\n")
+  ["{n} {m}\n"] + edges
+}
+
+// A case's first line looks like an edge, so the test is often valid by chance on the way.
+test "a case can be typed between any two, after any edges that are missing there" (seed: u64) {
+  var rng = random.new(seed)
+  for _ in 0..10 {
+    graphs_wanted = List.filled_by(rng.between(3, 4), _ => new_graph(edit rng))
+    at = rng.between(1, graphs_wanted.size - 2)
+    (previous, t) = (graphs_wanted[at - 1], graphs_wanted.size)
+    kept = rng.between(1, previous.size)
+    top = "{t - 1}\n{graphs_wanted[..at - 1].flatten().join("")}{previous[0][..2]}"
+    edges = previous[1..kept].join("")
+    var sheet =
+      opened(graphs, "|{top}{kept - 1}\n{edges}{graphs_wanted[at + 1..].flatten().join("")}")
+    sheet.type_keys("X{t}")
+    sheet.place_caret(top.size)
+    sheet.type_keys("X{previous.size - 1}{"D".repeat(kept - 1)}E")
+    for line in previous[kept..] + graphs_wanted[at] { sheet.type_keys("\n{line.trim()}") }
+    expect sheet.buffer.bytes().utf8_lossy() == "{t}\n{graphs_wanted.flatten().join("")}"
+  }
+}
+
 type Key = u8 where it < 16
 
 // The keys keep to few digits, so that counts and values often coincide.
