@@ -43,7 +43,8 @@ None.
 - A formula with a value in an exponent isn't worked out until that value is in its range.
 - A sum that's too large is blamed on the first value that takes the total past its limit, if it's written as `sum(a) < …` or `sum(a) <= …` and some value does. Any other comparison is blamed on the last value that it uses.
 - While a value is misspelled, a comparison that uses it isn't checked. If it's the count of a repeat, and the lines after it can't be placed, no later promise is.
-- A new line fills a place where one is missing, or else joins the innermost repeat there. To add a whole case, duplicate one or raise its count.
+- Several lines that are pasted at once are counted as what they fit best, except between two items of a repeat whose count is ahead.
+- A test that still lacks lines may fit its counts another way by chance, and is then shown that way, even with ✓. If I go on to add the lines where they're missing, no count moves.
 - A line break is put back at once if no other edit has come between, however the caret has moved meanwhile. The two keys are still two steps to undo.
 - When one count has two uses, it follows the one that was edited, and the other is marked until it catches up.
 - If a test has a wrong count, an unknown or missing tag, or a line with too few or too many values, when it's read from disk, when it's pasted whole or when the description changes, no count follows until those are all mended. Until then, what looks like a count may not be one. Undo, redo and opening another file lose nothing.

@@ -103,6 +103,12 @@ was right before the edit. So you can also type a count first, and then fill in 
 that's loaded with a wrong count, an unknown tag or a line of the wrong length has to be mended by
 hand first.
 
+A new line first fills a place where one is missing. While a repeat's count is ahead of its items,
+a new line between two of them, or after the last, begins a missing one. With no count ahead, a new
+line joins the innermost repeat there. So to add a case, raise the count of cases first, or
+duplicate one with Ctrl-D. **A case that's added without raising the count may be taken for edges**
+of the case before, with no warning, and the test may keep its ✓.
+
 ### Queries of several kinds
 
     n: 1..5, q: 1..4

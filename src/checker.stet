@@ -200,7 +200,7 @@ fn Walk.read_repeat(edit self, format: Format, repeat: Repeat) {
   if @has_stopped and found == 0 { return }
   @note_group(:passes(repeat.first_rule, @depth), first_line, found, repeat.count, declared)
   wanted = declared else {
-    if @next_role() is not some(:line(_)) {
+    if @next_role() is not some(:line(_) | :added(_)) {
       @has_stopped = true
       @reading.is_cut_short = @next_line < @reading.lines.size
     }

@@ -4,17 +4,19 @@ import ./reading { Group, Reading, Role, Span }
 import ./splice { Splice }
 
 // Returns what a line could be if it were inserted above line `at`, the likeliest first. That's a
-// line which is missing there, or else a new pass of the innermost repeat. Between two repeats, it
-// joins the one that the caret was in.
+// line which is missing there, or else a pass that a count is waiting for, or else a new pass of
+// the innermost repeat. Between two repeats, it joins the one that the caret was in.
 pub fn roles_for_new_line(reading: Reading, at: Size, caret_line: Size) -> List<Role> {
-  var repeats = List<((Int, Bool), Role)>()
+  // As in any pass that's added, a line that the one before it lacks is filled first.
+  if awaited_between(reading, at) is some(first_rule) { return [:added(first_rule)] }
+
+  var repeats = List<((Bool, Int, Bool), Role)>()
   for group in reading.groups {
     :passes(first_rule, depth) = group.counted else continue
-    begins_pass =
-      group.first_line <= at < group.end_line and reading.lines[at].role == :line(first_rule)
-    if begins_pass or at == group.end_line {
+    if begins_pass(reading, group, at) or at == group.end_line {
+      is_awaited = group.is_ahead() and at > group.first_line
       has_caret = group.first_line <= caret_line < group.end_line
-      repeats.push(((-depth, not has_caret), :added(first_rule)))
+      repeats.push(((not is_awaited, -depth, not has_caret), :added(first_rule)))
     }
   }
 
@@ -22,6 +24,22 @@ pub fn roles_for_new_line(reading: Reading, at: Size, caret_line: Size) -> List<
   if reading.gaps.has(at) { roles.insert(0, :open) }
   if not roles.is_empty() { return roles }
   if reading.lines.get(at) is some(line) and line.role is not :open { [:stray] } else { [:open] }
+}
+
+// Returns the first rule of a repeat whose count is ahead, if line `at` is between two of its
+// passes.
+pub fn awaited_between(reading: Reading, at: Size) -> Size? {
+  group = try reading.groups.first_where(
+    one => one.is_ahead() and at > one.first_line and begins_pass(reading, one, at)
+  )
+
+  if group.counted is :passes(first_rule, _) { first_rule } else { none }
+}
+
+fn begins_pass(reading: Reading, group: Group, line: Size) -> Bool {
+  group.counted is :passes(first_rule, _)
+    and group.first_line <= line < group.end_line
+    and reading.lines[line].role == :line(first_rule)
 }
 
 // Where an edit was: its first byte, and the line that it changed or the first that it added or

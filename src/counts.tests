@@ -257,25 +257,32 @@ test "an item can be added after any other once its count is raised, and no coun
   whole = model.read(items, wanted) else return
   for group in whole.groups.filter(group => group.counted is :passes and group.parts.size > 1) {
     count = group.count else continue
-    if whole.groups.count(other => other.count == count) > 1 { continue }
     (start, end) = pick(edit rng, group.parts[1..])
     lower = "{(count.number else panic("a count is a number")) - 1}"
     without = wanted[..count.start] + lower + wanted[count.end..start] + wanted[end..]
-    if model.read(items, without) is none { continue }
+
+    // If the count has another use, this isn't a test with one item fewer.
+    others = whole.values.filter(value => not (start <= value.start < end))
+    fewer = model.read(items, without) else continue
+    if fewer.values.map(value => value.name) != others.map(value => value.name) { continue }
 
     var sheet = opened(items, without)
     sheet.place_caret(count.start)
-    for _ in lower.bytes { _ = sheet.press(:delete) }
-    type_text(edit sheet, count.text)
 
-    sheet.place_caret(start)
-    if rng.below(2) == 0 {
-      _ = sheet.press(:insert(copy wanted[start..end].bytes))
-    } else if end == wanted.size {
-      type_text(edit sheet, wanted[start..end])
+    // The old count goes last, since a line that lacks it may fit the description another way.
+    type_text(edit sheet, count.text)
+    for _ in lower.bytes { _ = sheet.press(:delete) }
+
+    // The item follows a new line break, or is pasted before the next line. A blank one would take
+    // the pasted text as its own.
+    is_pasted = rng.below(2) == 0
+    back = Int(end < wanted.size and (not is_pasted or wanted[end] == '\n'))
+    added = wanted[start - back..end - back]
+    sheet.place_caret(start - back)
+    if is_pasted {
+      _ = sheet.press(:insert(copy added.bytes))
     } else {
-      sheet.move(:left)
-      type_text(edit sheet, wanted[start - 1..end - 1])
+      type_text(edit sheet, added)
     }
 
     expect text_of(sheet) == wanted

@@ -35,7 +35,10 @@ pub type Role =
 
 // What the editor had worked out about a text's lines, where its counts alone don't show it. If
 // `roles` is empty, each line is what the counts call for, though some don't fit yet.
-pub data Outline { format: Frozen<Format>, roles: List<Role> }
+//
+// Roles are set aside if lines are still to come, but the counts happen to fit without them. The
+// text is then shown by its counts, and the roles only tell where the missing lines go.
+pub data Outline { format: Frozen<Format>, roles: List<Role>, is_set_aside: Bool = false }
 
 // The span leaves out the line break. The role stays `open` if the checker didn't get this far.
 pub data Line { span: Span, role: Role = :open, pass: Size = 0 }
@@ -92,9 +95,21 @@ pub fn Reading.tag_on(self, line: Size) -> Tag? {
 
 pub fn Group.is_in_step(self) -> Bool { @declared == :small(@found) }
 
+// The count is waiting for more items.
+pub fn Group.is_ahead(self) -> Bool {
+  @declared is some(count) and count.compare(:small(@found)) > 0
+}
+
 // Returns whether every line and value has a place, and every count is right.
 pub fn Reading.is_lined_up(self) -> Bool {
   @misfits == 0 and @groups.all(group => group.is_in_step())
+}
+
+// Returns whether lines are missing, and none is left over.
+pub fn Reading.awaits_lines(self) -> Bool {
+  not @gaps.is_empty()
+    and @lines.all(line => line.role is :line(_))
+    and @groups.all(group => group.counted is :items(_) or group.is_in_step() or group.is_ahead())
 }
 
 pub fn Span.joined(self, other: Span) -> Span {

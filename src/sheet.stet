@@ -27,7 +27,7 @@ pub type Sheet {
 // If the text has been edited under this format before, its lines are what they were then.
 pub fn Sheet.new(format: Frozen<Format>, take buffer: Buffer) -> Sheet {
   known = copy buffer.outline
-  if known is some(outline) and outline.format == format {
+  if known is some(outline) and outline.format == format and not outline.is_set_aside {
     return Sheet.with_roles(format, buffer, outline.roles, prefers_roles: true)
   }
 
@@ -56,8 +56,14 @@ fn Sheet.or_with_roles(
   prefers_roles: Bool = false,
 ) -> Sheet {
   Guided { roles, reading } = take guided
-  if plain.reading.is_valid() or reading.is_valid() { return plain }
-  if not prefers_roles and plain.reads_better_than(reading) { return plain }
+  if reading.is_valid() { return plain }
+  if plain.reading.is_valid() or (not prefers_roles and plain.reads_better_than(reading)) {
+    if reading.awaits_lines() {
+      plain.buffer.outline = Frozen.of(Outline { format: plain.format, roles, is_set_aside: true })
+    }
+
+    return plain
+  }
 
   // Each step of the history can have an outline, so one lists the roles only if they matter.
   needed: List<Role> = if reading == plain.reading.value { [] } else { roles }
@@ -207,12 +213,17 @@ fn Sheet.apply(edit self, change: Change, new_roles: [Role]) -> List<Size> {
   var buffer = copy @buffer
   buffer.apply(change)
   plain = Sheet.by_counts(@format, buffer)
+  if new_roles.is_empty() and @reading_at_gap(change, buffer) is some(awaiting) {
+    self = Sheet.or_with_roles(plain, @read_after(awaiting, change, buffer, []))
+    return []
+  }
+
   if not @knows_roles or @is_whole_paste(buffer) or @is_same_layout(plain) {
     self = plain
     return []
   }
 
-  guided = @read_after(change, buffer, new_roles)
+  guided = @read_after(@reading.value, change, buffer, new_roles)
   changes_lines = buffer.line_count() != @buffer.line_count()
   line = if changes_lines { change.line } else { buffer.row_at(change.splice.start) }
   place = Place { start: change.splice.start, line, changes_lines }
@@ -255,9 +266,31 @@ fn Sheet.is_whole_paste(self, changed: Buffer) -> Bool {
   @buffer.bytes().is_empty() and changed.line_count() > 1
 }
 
-// Reads the changed text, with each line that was there before in its old role.
-fn Sheet.read_after(self, change: Change, changed: Buffer, new_roles: [Role]) -> Guided {
-  roles = @reading.roles()
+// Returns the reading by the roles that were set aside, if the change adds a line where they lack
+// one, or goes on with the line above.
+fn Sheet.reading_at_gap(self, change: Change, changed: Buffer) -> Reading? {
+  outline = try @buffer.outline
+  added = changed.line_count() - @buffer.line_count()
+  if not outline.is_set_aside or outline.format != @format or added < 0 { return none }
+  reading = checker.check(@format.value, @buffer.bytes(), outline.roles)
+  is_at_gap = if added > 0 {
+    reading.gaps.has(change.line) or counts.awaited_between(reading, change.line) is not none
+  } else {
+    reading.gaps.has(Size(changed.row_at(change.splice.start) + 1))
+  }
+
+  if is_at_gap { reading } else { none }
+}
+
+// Reads the changed text, with each line in the role that it had `before`.
+fn Sheet.read_after(
+  self,
+  before: Reading,
+  change: Change,
+  changed: Buffer,
+  new_roles: [Role],
+) -> Guided {
+  roles = before.roles()
   added = changed.line_count() - @buffer.line_count()
   at = min(change.line, roles.size)
   if added <= 0 or not new_roles.is_empty() {
@@ -266,7 +299,7 @@ fn Sheet.read_after(self, change: Change, changed: Buffer, new_roles: [Role]) ->
   }
 
   // One new line may be blank so far, but several can show which role fits them.
-  choices = counts.roles_for_new_line(@reading.value, at, @buffer.row_at(@buffer.caret))
+  choices = counts.roles_for_new_line(before, at, @buffer.row_at(@buffer.caret))
   tries = choices.first_items(if added == 1 { 1 } else { choices.size }).map(role => {
     Guided.new(@format.value, changed.bytes(), roles[..at] + List.filled(added, role) + roles[at..])
   })

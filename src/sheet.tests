@@ -277,6 +277,19 @@ test "a new line between two cases is an edge if one is missing there, or if no 
   expect valid_after(graphs, start, "X3DEB2DE\n1 2\n5 0") == "3\n4 2\n2 4\n1 2\n5 0\n3 1\n1 3\n"
 }
 
+test "a case can be added after one whose count can't be read, and keeps those after it" {
+  expect typed(graphs, "|2\n4 1\n2 4\n3 1\n1 3\n", "X3DE?DE\n5 0DDE\n1 2")
+    == "3\n4 1?\n2 4\n5 0\n3 2\n1 3\n1 2|\n"
+}
+
+test "more cases than the count waits for are still cases, and it's left to be raised" {
+  var sheet = opened(graphs, "|2\n4 1\n2 4\n3 1\n1 3\n")
+  sheet.type_keys("X3{each("DD", "DDDD")}E")
+  expect sheet.press(:insert(copy "\n5 0\n6 0".bytes)).is_empty()
+  expect sheet.reading.problems.map(problem => problem.message)
+    == ["case should appear t = 3 times, not 4"]
+}
+
 fn new_graph(edit rng: random.Rng) -> List<Text> {
   (n, m) = (rng.between(1, 5), rng.below(4))
   edges = List.filled_by(m, _ => "{rng.between(1, n)} {rng.between(1, n)}\n")
