@@ -221,10 +221,10 @@ test "a list's count follows inside a kind, but not when the tag changes" {
 }
 
 test "changing a tag moves no count, even while a value stands in for the tag" {
-  lists = "n: 0..9\n" + choose([("1", "a[n]: 1..9"), ("2", "x: 1..9, y: 1..9")])
-  expect typed(lists, "2\n|1 1 5\n", "X2") == "2\n2| 1 5\n"
-  expect typed(lists, "1\n2| 1 5\n", "B1") == "1\n1| 1 5\n"
-  expect pasted(lists, "0\n1|\n", " 5") == "1\n1 5|\n"
+  tagged = "n: 0..9\n" + choose([("1", "a[n]: 1..9"), ("2", "x: 1..9, y: 1..9")])
+  expect typed(tagged, "2\n|1 1 5\n", "X2") == "2\n2| 1 5\n"
+  expect typed(tagged, "1\n2| 1 5\n", "B1") == "1\n1| 1 5\n"
+  expect pasted(tagged, "0\n1|\n", " 5") == "1\n1 5|\n"
   words = "n: 1..9\n" + choose([("a", "s: word [ab] n, t: word [ab] 1..9"), ("b", "")])
   expect typed(words, "1\n|a a bb\n", "Xb") == "1\nb| a bb\n"
 }
@@ -314,6 +314,16 @@ test "a case can be typed between any two, after any edges that are missing ther
     for line in previous[kept..] + graphs_wanted[at] { sheet.type_keys("\n{line.trim()}") }
     expect sheet.buffer.bytes().utf8_lossy() == "{t}\n{graphs_wanted.flatten().join("")}"
   }
+}
+
+const lists = "m: 1..9\nrepeat m \{\nk: 0..20, b[k]: 0..99\n}"
+const grid = "n: 1..9, m: 1..9\nrepeat n \{\nrow: word [#.] m\n}"
+const matrix = "n: 1..9, m: 1..9\nrepeat n \{\na[m]: 0..99\n}"
+
+test "a line that's typed in front of another is counted as itself" {
+  expect valid_after(lists, "1\n|2 5 6\n", "3 7 8 9\n") == "2\n3 7 8 9\n2 5 6\n"
+  expect valid_after(grid, "3 2\n|##\n..\n#.\n", "#.\n") == "4 2\n#.\n##\n..\n#.\n"
+  expect valid_after(matrix, "2 2\n|1 2\n3 4\n", "5 6\n") == "3 2\n5 6\n1 2\n3 4\n"
 }
 
 type Key = u8 where it < 16
