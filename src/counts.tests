@@ -289,3 +289,41 @@ test "an item can be added after any other once its count is raised, and no coun
     expect is_same_test(sheet, opened(items, wanted))
   }
 }
+
+// Types a line, with slips that are taken back on the way.
+fn type_with_slips(edit sheet: Sheet, line: Str, edit rng: Rng) {
+  for byte in line.bytes {
+    type_text(edit sheet, "{Char(byte)}")
+    if rng.below(6) > 0 { continue }
+    slip = pick(edit rng, ["1", " 1", "a a "])
+    type_text(edit sheet, slip)
+    is_undone = rng.below(2) == 0
+    for _ in slip.bytes {
+      if is_undone { sheet.undo() } else { _ = sheet.press(:backspace) }
+    }
+  }
+}
+
+test "a line that's typed in front of any other, and ended, gives what pasting it does" (
+  seed: u64,
+) {
+  var rng = random.new(seed)
+  start = edited_at_random(seed, edit rng)
+  lines = text_of(start).split('\n').map(line => copy line)
+  for _ in 0..6 {
+    row = rng.below(lines.size)
+    if lines[row].is_empty() { continue }
+    line = pick(edit rng, [lines[row], pick(edit rng, lines)])
+    var typed = copy start
+    typed.place_caret(start.buffer.row_start(row))
+    var pasted = copy typed
+    _ = pasted.press(:insert(concat([line, "\n"])))
+    type_with_slips(edit typed, line, edit rng)
+    unended = copy typed
+    _ = typed.press(:line_break)
+    expect text_of(typed) == text_of(pasted)
+    expect is_same_test(typed, pasted) and typed.buffer.caret == pasted.buffer.caret
+    typed.undo()
+    expect is_same_test(typed, unended)
+  }
+}
