@@ -46,6 +46,7 @@ None.
 - Several lines that are pasted at once are counted as what they fit best, except between two items of a repeat whose count is ahead.
 - A test that still lacks lines may fit its counts another way by chance, and is then shown that way, even with ✓. If I go on to add the lines where they're missing, no count moves.
 - A line break is put back at once if no other edit has come between, however the caret has moved meanwhile. The two keys are still two steps to undo.
+- While a line is typed in front of another, counts follow as if that one were growing. Enter puts them back, and counts the new line as if it had been pasted. A count that I've edited meanwhile stays.
 - When one count has two uses, it follows the one that was edited, and the other is marked until it catches up.
 - If a test has a wrong count, an unknown or missing tag, or a line with too few or too many values, when it's read from disk, when it's pasted whole or when the description changes, no count follows until those are all mended. Until then, what looks like a count may not be one. Undo, redo and opening another file lose nothing.
 - Saving also drops a byte order mark, and blank lines after the end of the test, if the counts can be read to say where that is. Other blank lines are marked, not removed.

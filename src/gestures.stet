@@ -1,23 +1,56 @@
 // Some keys make one edit between them, and the texts on the way mean nothing. The counts follow
 // each key all the same, since nothing shows where it's leading. This finds such a run of keys when
 // it ends, so that the counts can go back and follow the edit as a whole.
-import ./buffer { Buffer, Change }
+import ./buffer { Buffer, Change, Step }
+import ./reading { Span }
 import ./spacing
 import ./splice { Splice }
 
 // What the keys have done. A line break that's removed and put back does nothing.
-pub type Effect = nothing
+pub type Effect = nothing | line_added(row: Size)
 
 // `steps` is how many changes came before the key that ends it.
 pub data Gesture { steps: Size, effect: Effect }
 
 pub fn ended_by(buffer: Buffer, change: Change) -> Gesture? {
-  is_line_break = change.splice.added == "\n".bytes
-  if is_line_break and buffer.is_at_removed_break() {
-    return Gesture { steps: 1, effect: :nothing }
+  if change.splice.added != "\n".bytes { return none }
+  if buffer.is_at_removed_break() { return Gesture { steps: 1, effect: :nothing } }
+  line_typed_in_front(buffer)
+}
+
+// Finds the changes that typed all that's before the caret, in front of a line that was there.
+fn line_typed_in_front(buffer: Buffer) -> Gesture? {
+  row = buffer.row_at(buffer.caret)
+  if buffer.caret == buffer.row_end(row) { return none }
+  var typed = Span { start: buffer.row_start(row), end: buffer.caret }
+  var found: Gesture? = none, steps = 0
+  while buffer.step(steps) is some(step) and not step.typed.added.has('\n') {
+    typed = before_change(before_recounts(typed, step) else break, step.typed) else break
+    steps += 1
+    if typed.start == typed.end { found = Gesture { steps, effect: :line_added(row) } }
   }
 
-  none
+  found
+}
+
+// Returns where a part of the text was before a change, if that change was inside it.
+fn before_change(part: Span, undoing: Splice) -> Span? {
+  if undoing.start < part.start or undoing.end > part.end { return none }
+  Span { start: part.start, end: part.end + undoing.growth() }
+}
+
+// The same for the counts that followed a change, which may also be above the part.
+fn before_recounts(part: Span, step: Step) -> Span? {
+  var earlier = part
+  for _, recount in reverse step.recounts {
+    earlier = if recount.end <= earlier.start {
+      Span { start: earlier.start + recount.growth(), end: earlier.end + recount.growth() }
+    } else {
+      try before_change(earlier, recount)
+    }
+  }
+
+  earlier
 }
 
 // Returns the splices that put back the counts which followed the last few changes, last first. A

@@ -152,14 +152,30 @@ pub fn Sheet.press(edit self, typing: Typing) -> List<Size> {
   @end_gesture(change, gesture)
 }
 
+// Puts back the counts that followed the gesture's keys, and has them follow its effect instead.
 fn Sheet.end_gesture(edit self, change: Change, gesture: Gesture) -> List<Size> {
   var buffer = copy @buffer
   buffer.apply(change)
   put_backs = gestures.put_backs(buffer, gesture.steps + 1)
-  lines = put_backs.map(count => buffer.row_at(count.start))
+  var lines = put_backs.map(count => buffer.row_at(count.start))
   for count in put_backs { buffer.amend(count) }
-  buffer.outline = @buffer.rewound(gesture.steps).outline
-  self = Sheet.new(@format, buffer)
+
+  earlier = @buffer.rewound(gesture.steps)
+  match gesture.effect {
+    :nothing => {
+      buffer.outline = earlier.outline
+      self = Sheet.new(@format, buffer)
+    }
+    :line_added(row) => {
+      self = Sheet.new(@format, earlier)
+      @place_caret(@buffer.row_start(row))
+      line = copy buffer.bytes()[buffer.row_start(row)..buffer.caret]
+      lines.append(@follow(@buffer.change_for(:insert(line)), buffer, []))
+    }
+  }
+
+  lines.sort_by(line => -line)
+  lines.dedup()
   lines
 }
 
@@ -212,6 +228,11 @@ fn Sheet.apply(edit self, change: Change, new_roles: [Role]) -> List<Size> {
 
   var buffer = copy @buffer
   buffer.apply(change)
+  @follow(change, buffer, new_roles)
+}
+
+// Takes on `buffer`, which has this text with the change made, and brings its counts in step.
+fn Sheet.follow(edit self, change: Change, take buffer: Buffer, new_roles: [Role]) -> List<Size> {
   plain = Sheet.by_counts(@format, buffer)
   if new_roles.is_empty() and @reading_at_gap(change, buffer) is some(awaiting) {
     self = Sheet.or_with_roles(plain, @read_after(awaiting, change, buffer, []))

@@ -326,6 +326,28 @@ test "a line that's typed in front of another is counted as itself" {
   expect valid_after(matrix, "2 2\n|1 2\n3 4\n", "5 6\n") == "3 2\n5 6\n1 2\n3 4\n"
 }
 
+test "a count that's retyped in such a line is the user's, even if it's wrong" {
+  var sheet = opened(lists, "1\n|2 5 6\n")
+  sheet.type_keys("3 7 8 9")
+  sheet.place_caret(2)
+  sheet.type_keys(each("X4", "4X"))
+  sheet.place_caret(9)
+  sheet.type_keys("\n")
+  expect sheet.marked() == "2\n4 7 8 9\n|2 5 6\n"
+}
+
+test "a value that's typed in front of others, with no Enter, still moves its count" {
+  expect valid_after(list, "1\n|5\n", "7 ") == "2\n7 5\n"
+}
+
+test "a case can be typed in front of another once its count is raised" {
+  var sheet = opened(graphs, "|2\n4 1\n2 4\n3 2\n1 1\n1 1\n")
+  sheet.type_keys("X3")
+  sheet.place_caret(sheet.buffer.row_start(3))
+  sheet.type_keys("5 1\n4 5\n")
+  expect sheet.marked() == "3\n4 1\n2 4\n5 1\n4 5\n|3 2\n1 1\n1 1\n"
+}
+
 type Key = u8 where it < 16
 
 // The keys keep to few digits, so that counts and values often coincide.
