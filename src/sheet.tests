@@ -348,6 +348,24 @@ test "a case can be typed in front of another once its count is raised" {
   expect sheet.marked() == "3\n4 1\n2 4\n5 1\n4 5\n|3 2\n1 1\n1 1\n"
 }
 
+test "erasing a row and its line break leaves the width as it was" {
+  expect valid_after(grid, "3 2\n##\n..\n#.|\n", "BBB") == "2 2\n##\n..\n"
+  expect valid_after(grid, "3 2\n|##\n..\n#.\n", "XXX") == "2 2\n..\n#.\n"
+  expect valid_after(matrix, "2 2\n1 2\n3 4|\n", "BBBB") == "1 2\n1 2\n"
+  expect valid_after(grid, "2 2\n##|\n..\n", "\n#.BBB") == "2 2\n##\n..\n"
+}
+
+test "a width that's typed ahead stays when a row is erased, even if the row has it on the way" {
+  width = each("5", "1")
+  expect typed(grid, "3 2|\n##\n..\n#.\n", "B{width}DDDEBBB") == "2 {width}\n##\n..|\n"
+  expect typed(grid, "3 2|\n##\n..\n#.\n", "B3DEXXX") == "2 3\n##|\n#.\n"
+}
+
+test "a grid can be widened or narrowed row by row" {
+  expect valid_after(grid, "2 2\n##|\n..\n", "#DE.") == "2 3\n###\n...\n"
+  expect valid_after(grid, "2 2\n##|\n..\n", "BDEB") == "2 1\n#\n.\n"
+}
+
 type Key = u8 where it < 16
 
 // The keys keep to few digits, so that counts and values often coincide.
