@@ -3,6 +3,7 @@ import random { Rng }
 import ./buffer { Buffer, Typing }
 import ./description
 import ./model { Model }
+import ./reading { Reading }
 import ./samples { Item, pick }
 import ./sheet { Sheet }
 
@@ -325,5 +326,47 @@ test "a line that's typed in front of any other, and ended, gives what pasting i
     expect is_same_test(typed, pasted) and typed.buffer.caret == pasted.buffer.caret
     typed.undo()
     expect is_same_test(typed, unended)
+  }
+}
+
+// Erases a line and the line break on one side of it, from any place, by Backspace and Delete.
+fn erase(edit sheet: Sheet, row: Size, edit rng: Rng) {
+  size = sheet.buffer.row_end(row) - sheet.buffer.row_start(row) + 1
+  is_last = row == sheet.buffer.line_count() - 1
+  start = sheet.buffer.row_start(row) - Int(is_last or rng.below(2) == 0)
+  before_caret = pick(edit rng, [0, size, rng.below(size + 1)])
+  var keys =
+    List.filled(before_caret, Typing.backspace) + List.filled(size - before_caret, Typing.delete)
+  rng.shuffle(edit keys)
+  sheet.place_caret(start + before_caret)
+  for key in keys { _ = sheet.press(key) }
+}
+
+// Returns the lines that are each a whole pass, in a repeat that has several.
+fn rows_of(reading: Reading) -> List<Size> {
+  var rows = List<Size>()
+  for group in reading.groups.filter(group => group.found > 1) {
+    :passes(first_rule, _) = group.counted else continue
+    for row in group.first_line..group.end_line {
+      line = reading.lines[row]
+      if line.role == :line(first_rule) and reading.passes[line.pass].end_line == row + 1 {
+        rows.push(row)
+      }
+    }
+  }
+
+  rows
+}
+
+test "erasing any one of several rows, in any order, gives what Ctrl-K does" (seed: u64) {
+  var rng = random.new(seed)
+  start = edited_at_random(seed, edit rng)
+  for row in rng.sample(rows_of(start.reading.value), 6) {
+    var erased = copy start, removed = copy start
+    removed.place_caret(start.buffer.row_start(row))
+    _ = removed.remove_line()
+    erase(edit erased, row, edit rng)
+    expect text_of(erased) == text_of(removed)
+    expect is_same_test(erased, removed)
   }
 }
