@@ -47,6 +47,7 @@ None.
 - A test that still lacks lines may fit its counts another way by chance, and is then shown that way, even with ✓. If I go on to add the lines where they're missing, no count moves.
 - A line break is put back at once if no other edit has come between, however the caret has moved meanwhile. The two keys are still two steps to undo.
 - While a line is typed in front of another, counts follow as if that one were growing. Enter puts them back, and counts the new line as if it had been pasted. A count that I've edited meanwhile stays.
+- While a row is erased, its count follows. Once its line break has gone too, by Backspace or Delete, the test is what Ctrl-K would have given before the erasing began. A row is a line that's a whole item of a repeat with several, or whose length has the same count as another line's. Erasing any other line, or ending with Ctrl-K, leaves the count where it had got to.
 - When one count has two uses, it follows the one that was edited, and the other is marked until it catches up.
 - If a test has a wrong count, an unknown or missing tag, or a line with too few or too many values, when it's read from disk, when it's pasted whole or when the description changes, no count follows until those are all mended. Until then, what looks like a count may not be one. Undo, redo and opening another file lose nothing.
 - Saving also drops a byte order mark, and blank lines after the end of the test, if the counts can be read to say where that is. Other blank lines are marked, not removed.

@@ -42,6 +42,22 @@ fn begins_pass(reading: Reading, group: Group, line: Size) -> Bool {
     and reading.lines[line].role == :line(first_rule)
 }
 
+// A row is a line that's a whole pass of a repeat, or whose length has the same count as another's.
+pub fn is_one_of_several_rows(reading: Reading, row: Size) -> Bool {
+  line = reading.lines[row]
+  is_whole_pass = reading.passes[line.pass].end_line == row + 1
+  reading.groups.any(group => match group.counted {
+    :passes(_, _) => is_whole_pass and group.found > 1 and begins_pass(reading, group, row)
+    :items(_) => group.first_line == row
+      and group.source is not none
+      and reading.groups.any(
+        other => other.counted is :items(_)
+          and other.first_line != row
+          and other.source == group.source
+      )
+  })
+}
+
 // Where an edit was: its first byte, and the line that it changed or the first that it added or
 // removed.
 pub data Place { start: Size, line: Size, changes_lines: Bool }

@@ -169,17 +169,41 @@ fn size_now(sheet: Sheet, was: Group) -> Size {
   )?.found else 0
 }
 
+// Several keys may add up to nothing, or to one line that's pasted or removed beside the caret.
+fn is_one_edit_from(earlier: Sheet, sheet: Sheet) -> Bool {
+  row = sheet.buffer.row_at(sheet.buffer.caret)
+  var pasted = copy earlier
+  above = max(row - 1, 0)
+  pasted.place_caret(earlier.buffer.row_start(above))
+  line = sheet.buffer.bytes()[sheet.buffer.row_start(above)..sheet.buffer.row_start(row)]
+  _ = pasted.press(:insert(copy line))
+  var texts: List<Text> = [text_of(earlier), text_of(pasted)]
+  for at in [row, row + 1] {
+    var removed = copy earlier, plain = copy earlier.buffer
+    removed.place_caret(plain.row_start(at))
+    _ = removed.remove_line()
+
+    // Ctrl-K can't remove just the first line of a case.
+    plain.apply(plain.line_removal(at, at + 1))
+    texts.extend([text_of(removed), plain.bytes().utf8_lossy()])
+  }
+
+  texts.has(text_of(sheet))
+}
+
 test "whatever is pressed, the editor changes only a count that was right, and keeps it right" (
   seed: u64,
 ) {
   items = samples.new_description(seed)
   var rng = random.new(seed)
   var sheet = opened(items, if rng.below(8) == 0 { "" } else { samples.new_test(items, edit rng) })
+  var history = List<Sheet>()
   for _ in 0..15 {
     if rng.below(2) == 0 { sheet.place_caret(rng.below(sheet.buffer.bytes().size + 1)) }
     before = copy sheet
     typed = press_any(edit sheet, edit rng)
     for (was, now) in differences(typed, text_of(sheet)) {
+      if history.any(earlier => is_one_edit_from(earlier, sheet)) { break }
       expect text_of(before).starts_with(typed[..was.end])
       change = number_at(text_of(sheet), now) - number_at(typed, was)
       expect before.reading.groups.any(group => {
@@ -195,11 +219,13 @@ test "whatever is pressed, the editor changes only a count that was right, and k
     }
 
     if typed == text_of(before) { continue }
+    history.push(before)
     var undone = copy sheet
     undone.undo()
     expect text_of(undone) == text_of(before)
     if rng.below(3) == 0 {
       sheet = undone
+      _ = history.pop()
     } else {
       undone.redo()
       expect text_of(undone) == text_of(sheet)
@@ -332,14 +358,27 @@ test "a line that's typed in front of any other, and ended, gives what pasting i
 // Erases a line and the line break on one side of it, from any place, by Backspace and Delete.
 fn erase(edit sheet: Sheet, row: Size, edit rng: Rng) {
   size = sheet.buffer.row_end(row) - sheet.buffer.row_start(row) + 1
-  is_last = row == sheet.buffer.line_count() - 1
-  start = sheet.buffer.row_start(row) - Int(is_last or rng.below(2) == 0)
-  before_caret = pick(edit rng, [0, size, rng.below(size + 1)])
-  var keys =
-    List.filled(before_caret, Typing.backspace) + List.filled(size - before_caret, Typing.delete)
-  rng.shuffle(edit keys)
-  sheet.place_caret(start + before_caret)
-  for key in keys { _ = sheet.press(key) }
+  takes_break_above = row == sheet.buffer.line_count() - 1 or (row > 0 and rng.below(2) == 0)
+  var after_caret = pick(edit rng, [0, size, rng.below(size + 1)])
+  sheet.place_caret(sheet.buffer.row_start(row + 1) - Int(takes_break_above) - after_caret)
+  loop {
+    // A count before the caret may gain or lose a digit, so that part isn't counted beforehand.
+    (buffer, caret) = (sheet.buffer, sheet.buffer.caret)
+    has_more = if takes_break_above {
+      buffer.row_at(caret) == row
+    } else {
+      caret > buffer.row_start(row)
+    }
+
+    if has_more and (after_caret == 0 or rng.below(2) == 0) {
+      _ = sheet.press(:backspace)
+    } else if after_caret > 0 {
+      _ = sheet.press(:delete)
+      after_caret -= 1
+    } else {
+      return
+    }
+  }
 }
 
 // Returns the lines that are each a whole pass, in a repeat that has several.
@@ -361,7 +400,14 @@ fn rows_of(reading: Reading) -> List<Size> {
 test "erasing any one of several rows, in any order, gives what Ctrl-K does" (seed: u64) {
   var rng = random.new(seed)
   start = edited_at_random(seed, edit rng)
+
+  // If the last edit erased a part of the row, Ctrl-K would have had to come before that.
+  if start.buffer.step(0) is some(step) and step.typed.start == step.typed.end { return }
+  text = text_of(start)
+  lines = text.lines()
   for row in rng.sample(rows_of(start.reading.value), 6) {
+    // Of two blank lines, the one that goes is the caret's, whichever was meant.
+    if [row - 1, row + 1].any(at => lines.get(at) == "") and lines[row] == "" { continue }
     var erased = copy start, removed = copy start
     removed.place_caret(start.buffer.row_start(row))
     _ = removed.remove_line()

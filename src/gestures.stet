@@ -7,12 +7,14 @@ import ./spacing
 import ./splice { Splice }
 
 // What the keys have done. A line break that's removed and put back does nothing.
-pub type Effect = nothing | line_added(row: Size)
+pub type Effect = nothing | line_added(row: Size) | line_erased(row: Size)
 
 // `steps` is how many changes came before the key that ends it.
 pub data Gesture { steps: Size, effect: Effect }
 
 pub fn ended_by(buffer: Buffer, change: Change) -> Gesture? {
+  if change.is_only_a_move() { return none }
+  if change.splice.added.is_empty() { return line_erased(buffer, change.splice) }
   if change.splice.added != "\n".bytes { return none }
   if buffer.is_at_removed_break() { return Gesture { steps: 1, effect: :nothing } }
   line_typed_in_front(buffer)
@@ -28,6 +30,71 @@ fn line_typed_in_front(buffer: Buffer) -> Gesture? {
     typed = before_change(before_recounts(typed, step) else break, step.typed) else break
     steps += 1
     if typed.start == typed.end { found = Gesture { steps, effect: :line_added(row) } }
+  }
+
+  found
+}
+
+// What has been erased from one place. It was `part` of the text, before the first of the changes.
+data Erased {
+  part: Span,
+  breaks: Size = 0,
+  starts_with_break: Bool = false,
+  ends_with_break: Bool = false,
+}
+
+fn Erased.nothing_at(place: Size) -> Erased { Erased { part: Span { start: place, end: place } } }
+
+// Returns what has been erased if the change before is counted too, unless that one was elsewhere.
+fn Erased.including(self, undoing: Splice) -> Erased? {
+  part = try before_change(@part, undoing)
+
+  // Typing ends the run, except for a line break that has only been erased again.
+  if undoing.start < undoing.end {
+    is_break = part.start == part.end and undoing.growth() == -1 and @breaks == 1
+    return if is_break { Erased.nothing_at(part.start) } else { none }
+  }
+
+  bytes = undoing.added
+  Erased {
+    part,
+    breaks: @breaks + bytes.count(byte => byte == '\n'),
+    starts_with_break: if undoing.start == @part.start {
+      bytes.starts_with("\n")
+    } else {
+      @starts_with_break
+    },
+    ends_with_break: if undoing.start == @part.end {
+      bytes.ends_with("\n")
+    } else {
+      @ends_with_break
+    },
+  }
+}
+
+// Finds the changes that, with this removal, erase a line and the line break on one side of it.
+fn line_erased(buffer: Buffer, removal: Splice) -> Gesture? {
+  (start, end, text) = (removal.start, removal.end, buffer.bytes())
+  row = buffer.row_at(start)
+  is_at_start = start == buffer.row_start(row)
+  is_at_end = end == buffer.row_end(buffer.row_at(end))
+
+  undoing = Splice { start, end: start, added: copy text[start..end] }
+  var erased = try Erased.nothing_at(start).including(undoing)
+  var found: Gesture? = none, steps = 0
+  while buffer.step(steps) is some(step) {
+    erased.part = before_recounts(erased.part, step) else break
+    erased = erased.including(step.typed) else break
+    steps += 1
+    if erased.breaks > 1 { break }
+
+    // A text that was loaded may lack its last line break.
+    is_unended = end == text.size and erased.breaks == 0 and erased.part.start < erased.part.end
+    if is_at_start and (erased.ends_with_break or is_unended) {
+      found = Gesture { steps, effect: :line_erased(row) }
+    } else if is_at_end and erased.starts_with_break {
+      found = Gesture { steps, effect: :line_erased(row + 1) }
+    }
   }
 
   found

@@ -149,29 +149,40 @@ pub fn Sheet.press(edit self, typing: Typing) -> List<Size> {
 
   change = @buffer.change_for(typing)
   gesture = gestures.ended_by(@buffer, change) else return @apply(change, [])
-  @end_gesture(change, gesture)
+  earlier = Sheet.new(@format, @buffer.rewound(gesture.steps))
+  if gesture.effect is :line_erased(row)
+      and not counts.is_one_of_several_rows(earlier.reading.value, row) {
+    return @apply(change, [])
+  }
+
+  @end_gesture(change, gesture, earlier)
 }
 
 // Puts back the counts that followed the gesture's keys, and has them follow its effect instead.
-fn Sheet.end_gesture(edit self, change: Change, gesture: Gesture) -> List<Size> {
+fn Sheet.end_gesture(
+  edit self,
+  change: Change,
+  gesture: Gesture,
+  take earlier: Sheet,
+) -> List<Size> {
   var buffer = copy @buffer
   buffer.apply(change)
   put_backs = gestures.put_backs(buffer, gesture.steps + 1)
   var lines = put_backs.map(count => buffer.row_at(count.start))
   for count in put_backs { buffer.amend(count) }
 
-  earlier = @buffer.rewound(gesture.steps)
+  self = earlier
   match gesture.effect {
     :nothing => {
-      buffer.outline = earlier.outline
+      buffer.outline = @buffer.outline
       self = Sheet.new(@format, buffer)
     }
     :line_added(row) => {
-      self = Sheet.new(@format, earlier)
       @place_caret(@buffer.row_start(row))
       line = copy buffer.bytes()[buffer.row_start(row)..buffer.caret]
       lines.append(@follow(@buffer.change_for(:insert(line)), buffer, []))
     }
+    :line_erased(row) => lines.append(@follow(@buffer.line_removal(row, row + 1), buffer, []))
   }
 
   lines.sort_by(line => -line)

@@ -366,6 +366,17 @@ test "a grid can be widened or narrowed row by row" {
   expect valid_after(grid, "2 2\n##|\n..\n", "BDEB") == "2 1\n#\n.\n"
 }
 
+test "a row is erased whole even if it lacks a line break, or has that put back on the way" {
+  expect valid_after(grid, "2 2\n##\n..|", "BB") == "1 2\n##\n"
+  expect valid_after(grid, "2 2\n##\n..|\n", "BBB\nB") == "1 2\n##\n"
+  expect valid_after(grid, "4 2\n##\n..\n|#.\n.#\n", each("BBBXXX", "XXXBBB")) == "2 2\n##\n.#\n"
+}
+
+test "a line that shares its count with another is a row too, but one that's alone isn't" {
+  expect typed("{list}\nb[n]: 1..9", "2\n5 6\n7 8|\n", "BBBB") == "2\n5 6|\n"
+  expect typed(list, "2\n5 6|\n", "BBBB") == "0|\n"
+}
+
 type Key = u8 where it < 16
 
 // The keys keep to few digits, so that counts and values often coincide.
