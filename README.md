@@ -103,6 +103,10 @@ was right before the edit. So you can also type a count first, and then fill in 
 that's loaded with a wrong count, an unknown tag or a line of the wrong length has to be mended by
 hand first.
 
+Some keys count as one edit, once the last of them is pressed. Removing a line break and at once
+pressing Enter leaves the test as it was. Typing a line in front of another, and then Enter, is like
+pasting it there. Erasing one of several rows and its line break is like Ctrl-K.
+
 A new line first fills a place where one is missing. While a repeat's count is ahead of its items,
 a new line between two of them, or after the last, begins a missing one. With no count ahead, a new
 line joins the innermost repeat there. So to add a case, raise the count of cases first, or
@@ -167,9 +171,12 @@ tested. And they don't cover a panic, or the editor being stopped partway.
   files, which keys do it, the order of the list and which file is open afterward are only tested.
 - **Counts.** Besides what you typed, an edit changes only earlier values that the editor took for
   counts and that were right, and one undo takes it all back. Each new count is worked out as the
-  old one, plus or minus the items that the editor finds have come or gone. Finding those items and
-  their count is only tested. So are what each key types, that a count does follow when it should,
-  and that changing a tag moves none.
+  old one, plus or minus the items that the editor finds have come or gone. A key that ends several
+  which count as one edit is the exception. It may also write back values that the editor replaced
+  during those keys, and any other count that it changes was right before the first of them.
+  Finding such keys, and where those values go back, are only tested. So are finding the items and
+  their count, what each key types, what a new line is taken for, that a count does follow when it
+  should, and that changing a tag moves none.
 - **Saving.** A saved test has clean spacing, and the values that were in the editor, each whole and
   on the same line. Apart from spacing, only a byte order mark and blank lines at the end can go.
   What's in the editor afterward is what was written. That a blank line at the end stays if it's an
@@ -186,7 +193,8 @@ tested. And they don't cover a panic, or the editor being stopped partway.
   saved or added. A new test that's still empty, or the untouched sample description, doesn't count
   as changed. Your changes count as saved only once they've been written. No edit or save changes
   the text of a file that isn't open, except that Ctrl-A cleans the tests that it writes. Which key
-  means yes is only tested. So is keeping unsaved work after a signal or a closed terminal.
+  means yes is only tested. So is keeping unsaved work after a signal or a closed terminal, except
+  that it's proved to overwrite nothing.
 - **Other people's work.** Unless you say yes, a save goes ahead only if the disk still has the text
   that was last read or saved. It looks just before it writes, so another program's change in that
   instant can still be lost. Files are only listed, read, created or replaced. That the right path
@@ -199,7 +207,8 @@ the counts that follow an edit are compared with a slow model, on made-up descri
 sort of value, query and promise. On those it's also tested that a misspelled value breaks no
 promise, that an unknown tag adds just one problem, that changing a tag changes nothing else, and
 that undo, redo, opening another file and reading the folder again don't change what the next keys
-do. The checker is compared with a validator written by hand, on every one-byte slip in some sample
+do. So are putting a line break back, typing in front of a line, erasing a row, and adding an item
+once its count is raised. The checker is compared with a validator written by hand, on every one-byte slip in some sample
 tests, and each graph search with a slow one. The editor is compared with the disk on made-up runs
 of keys and outside changes, and Ctrl-A with pressing Ctrl-S on each test. Reading descriptions, new
 names, links, the screen, and saving through races and power cuts have tests too. The built program

@@ -291,6 +291,14 @@ pub fn Buffer.step(self, age: Size) -> Step? {
   Step { typed: revert.splices[0], recounts: revert.splices[1..] }
 }
 
+// A count had this value until it followed one of the last few changes.
+pub spec fn Buffer.has_recounted(self, value: [u8], steps: Size) -> Bool {
+  any at, revert in @past {
+    at >= @past.size - steps
+      and any i in 1..revert.splices.size { revert.splices[i].added == value }
+  }
+}
+
 // The latest change removed just a line break, from where the caret is.
 pub fn Buffer.is_at_removed_break(self) -> Bool {
   step = @step(0) else return false

@@ -131,6 +131,12 @@ pub fn write(folder: Path, file: File, text: [u8]) {
 
 // Writes a file's unsaved text beside it, under a name that's free, and returns that name.
 pub fn rescue(folder: Path, name: Str, text: [u8]) -> Text {
+  // So it overwrites nothing.
+  claim never uses files except [io.make_folders, io.save_new]
+  claim if succeeds {
+    any io.save_new(_, written, _) returned _ { written == text }
+  }
+
   io.make_folders(folder)
   var attempt = 1, stem = name
   loop {

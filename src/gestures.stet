@@ -79,8 +79,7 @@ fn line_erased(buffer: Buffer, removal: Splice) -> Gesture? {
   is_at_start = start == buffer.row_start(row)
   is_at_end = end == buffer.row_end(buffer.row_at(end))
 
-  undoing = Splice { start, end: start, added: copy text[start..end] }
-  var erased = try Erased.nothing_at(start).including(undoing)
+  var erased = try Erased.nothing_at(start).including(removal.undoing(text))
   var found: Gesture? = none, steps = 0
   while buffer.step(steps) is some(step) {
     erased.part = before_recounts(erased.part, step) else break
@@ -121,8 +120,11 @@ fn before_recounts(part: Span, step: Step) -> Span? {
 }
 
 // Returns the splices that put back the counts which followed the last few changes, last first. A
-// count that has been edited since is the user's, and is left alone.
-pub fn put_backs(buffer: Buffer, steps: Size) -> List<Splice> {
+// count that has been edited since is the user's, and is left alone. The splices are for `text`,
+// which is the buffer's after one more key.
+pub fn put_backs(buffer: Buffer, steps: Size, key: Splice, text: [u8]) -> List<Splice> {
+  claim every count in result { buffer.has_recounted(count.added, steps) }
+
   var found = List<Splice>()
   for age in reverse 0..steps {
     step = buffer.step(age) else panic("a gesture is in the history")
@@ -137,7 +139,8 @@ pub fn put_backs(buffer: Buffer, steps: Size) -> List<Splice> {
     }
   }
 
-  found.retain(count => is_another_value(count, buffer.bytes()))
+  found = found.filter_map(count => carried_over(count, key.undoing(buffer.bytes())))
+  found.retain(count => is_another_value(count, text))
   found.sorted_by(count => -count.start)
 }
 

@@ -31,12 +31,18 @@ claim never uses files except [
 // How long the program has to end after a signal, not counting the time to keep unsaved work.
 const time_to_stop = 5s
 
+fn show_until_stopped(edit state: State, path: Path) {
+  claim before view.show(shown, _) { last rescue.may_show(shown.app) returned true }
+
+  if rescue.may_show(state.app) { view.show(edit state, path) } else { ui.quit() }
+}
+
 type Run { state: State, ending: ui.Ending = :interrupted }
 
 fn Run.on(edit self, screen: terminal.Screen, path: Path) {
   @ending = with ScreenIo = screen.io() {
     ui.run(edit @state, (edit draft, edit provider) => with ui.View = edit provider {
-      if rescue.may_show(draft.app) { view.show(edit draft, path) } else { ui.quit() }
+      show_until_stopped(edit draft, path)
     })
   }
 

@@ -129,12 +129,42 @@ pub fn Sheet.clean(edit self) {
 // `edited` has what was typed, and then perhaps new values for some counts before it that were
 // right. One undo takes it all back.
 spec fn Sheet.allows(self, typed: Change, edited: Buffer) -> Bool {
-  (typed.is_only_a_move() or edited.undone() == @buffer.bytes()) and any recounts: List<Splice> {
-    edited.bytes() == applied(recounts, typed.splice.on(@buffer.bytes()))
-      and every splice in recounts {
-        splice.end <= typed.splice.start
-          and any group in @reading.groups { counts.replaces_right_count(splice, group) }
-      }
+  (typed.is_only_a_move() or edited.undone() == @buffer.bytes())
+    and is_recounted(
+      typed.splice.on(@buffer.bytes()),
+      edited.bytes(),
+      @reading.value,
+      typed.splice.start,
+    )
+}
+
+// The two differ at most in counts that end by `limit`, and that were right in `reading`.
+spec fn is_recounted(typed: [u8], edited: [u8], reading: Reading, limit: Size) -> Bool {
+  any recounts: List<Splice> {
+    edited == applied(recounts, typed) and every splice in recounts {
+      splice.end <= limit
+        and any group in reading.groups { counts.replaces_right_count(splice, group) }
+    }
+  }
+}
+
+// The same for a key that ends a gesture of `steps` earlier changes. First some counts get back
+// values that the editor took from them in those. Any other was right in the `earlier` reading.
+spec fn Sheet.allows_ending(
+  self,
+  typed: Change,
+  steps: Size,
+  earlier: Reading,
+  edited: Buffer,
+) -> Bool {
+  edited.undone() == @buffer.bytes() and any put_backs: List<Splice>, limit: Size {
+    (every count in put_backs { @buffer.has_recounted(count.added, steps) })
+      and is_recounted(
+        applied(put_backs, typed.splice.on(@buffer.bytes())),
+        edited.bytes(),
+        earlier,
+        limit,
+      )
   }
 }
 
@@ -145,7 +175,15 @@ spec fn applied(splices: [Splice], text: [u8]) -> List<u8> {
 
 // Like the edits below, this returns the lines on which it changed a count.
 pub fn Sheet.press(edit self, typing: Typing) -> List<Size> {
-  claim (old self).allows((old self).buffer.change_for(typing), @buffer)
+  spec typed = (old self).buffer.change_for(typing)
+  claim (old self).allows(typed, @buffer)
+    or (gestures.ended_by((old self).buffer, typed) is some(ended)
+      and (old self).allows_ending(
+        typed,
+        ended.steps,
+        Sheet.new(old @format, (old self).buffer.rewound(ended.steps)).reading.value,
+        @buffer,
+      ))
 
   change = @buffer.change_for(typing)
   gesture = gestures.ended_by(@buffer, change) else return @apply(change, [])
@@ -165,11 +203,22 @@ fn Sheet.end_gesture(
   gesture: Gesture,
   take earlier: Sheet,
 ) -> List<Size> {
+  proved require not change.is_only_a_move()
+  proved require identical(earlier.format, @format)
+  claim (old self).allows_ending(change, gesture.steps, (old earlier).reading.value, @buffer)
+  claim if result.is_empty() { @buffer.bytes() == change.splice.on(old @buffer.bytes()) }
+
   var buffer = copy @buffer
   buffer.apply(change)
-  put_backs = gestures.put_backs(buffer, gesture.steps + 1)
+  put_backs = gestures.put_backs(@buffer, gesture.steps, change.splice, buffer.bytes())
   var lines = put_backs.map(count => buffer.row_at(count.start))
-  for count in put_backs { buffer.amend(count) }
+  for count in put_backs {
+    invariant buffer.undone() == @buffer.bytes()
+
+    buffer.amend(count)
+  }
+
+  prove buffer.bytes() == applied(put_backs, change.splice.on(@buffer.bytes()))
 
   self = earlier
   match gesture.effect {
@@ -244,6 +293,12 @@ fn Sheet.apply(edit self, change: Change, new_roles: [Role]) -> List<Size> {
 
 // Takes on `buffer`, which has this text with the change made, and brings its counts in step.
 fn Sheet.follow(edit self, change: Change, take buffer: Buffer, new_roles: [Role]) -> List<Size> {
+  spec typed = (old buffer).bytes()
+  claim is_recounted(typed, @buffer.bytes(), old @reading.value, change.splice.start)
+  claim @buffer.undone() == (old buffer).undone()
+  claim if result.is_empty() { @buffer.bytes() == typed }
+
+  prove applied([], typed) == typed
   plain = Sheet.by_counts(@format, buffer)
   if new_roles.is_empty() and @reading_at_gap(change, buffer) is some(awaiting) {
     self = Sheet.or_with_roles(plain, @read_after(awaiting, change, buffer, []))
@@ -266,12 +321,12 @@ fn Sheet.follow(edit self, change: Change, take buffer: Buffer, new_roles: [Role
   }
 
   for correction in corrections {
-    invariant buffer.undone() == @buffer.bytes()
+    invariant buffer.undone() == (old buffer).undone()
 
     buffer.amend(correction)
   }
 
-  prove buffer.bytes() == applied(corrections, change.splice.on(@buffer.bytes()))
+  prove buffer.bytes() == applied(corrections, typed)
   self = Sheet.with_roles(@format, buffer, guided.reading.roles(), prefers_roles: true)
   corrections.map(correction => plain.buffer.row_at(correction.start))
 }

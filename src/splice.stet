@@ -10,6 +10,11 @@ pub spec fn Splice.on(self, text: [u8]) -> List<u8> {
 // How much longer it makes the text.
 pub fn Splice.growth(self) -> Int { @added.size - (@end - @start) }
 
+// Returns the splice that would take this one back, once it had been applied to `text`.
+pub fn Splice.undoing(self, text: [u8]) -> Splice {
+  Splice { start: @start, end: @start + @added.size, added: copy text[@start..@end] }
+}
+
 // Returns the splice that takes this one back.
 pub fn Splice.apply(self, edit text: List<u8>) -> Splice {
   require @end <= text.size
@@ -17,7 +22,7 @@ pub fn Splice.apply(self, edit text: List<u8>) -> Splice {
   claim result.end <= text.size
   claim old text == text[..result.start] + result.added + text[result.end..]
 
-  inverse = Splice { start: @start, end: @start + @added.size, added: copy text[@start..@end] }
+  inverse = @undoing(text)
   tail = text.split_off(@end)
   text.truncate(@start)
   text.extend(@added)
