@@ -23,9 +23,6 @@ pub fn Splice.apply(self, edit text: List<u8>) -> Splice {
   claim old text == text[..result.start] + result.added + text[result.end..]
 
   inverse = @undoing(text)
-  tail = text.split_off(@end)
-  text.truncate(@start)
-  text.extend(@added)
-  text.extend(tail)
+  text.replace_range(@start, @end, @added)
   inverse
 }

@@ -3,7 +3,16 @@
 import os
 from pathlib import Path
 
-from editor import END, NEW, OPEN, QUIT, REREAD, SAVE, SAVE_ALL, TREE, UNDO, UP, Editor, pasted
+from editor import DOWN, END, NEW, OPEN, QUIT, REREAD, SAVE, SAVE_ALL, TREE, UNDO, UP
+from editor import Editor, pasted
+
+BACKSPACE = "\x7f"
+
+GRID = """n: 1..2*10^5, m: 1..3000
+repeat n {
+  row: word [#.] m
+}
+"""
 
 QUERIES = """n: 1..2*10^5, q: 1..2*10^5
 repeat q as query {
@@ -34,6 +43,25 @@ def largest_test():
     editor.press(SAVE + QUIT, "\x1b[?1049l")
     assert editor.program.wait(60) == 0
     assert Path("large/1.in").read_text() == "200000\n1 200000 0\n" + "".join(edges)
+
+
+def keys_that_count_as_one():
+    rows = ("#." * 1500 + "\n") * 3000
+    editor = Editor("grid", "2999 3000\n" + rows[3001:], GRID)
+    editor.press("", "Valid")
+    editor.press(DOWN + pasted("#." * 1500), "Updated")
+    editor.press("\r", "Valid")
+    editor.press(BACKSPACE, "problem")
+    editor.press("\r", "Valid")
+    editor.press(SAVE + QUIT, "\x1b[?1049l")
+    assert editor.program.wait(60) == 0
+    assert Path("grid/1.in").read_text() == "3000 3000\n" + rows
+
+    editor = Editor("narrow", "200000 2\n" + "#.\n" * 200_000, GRID)
+    editor.press("", "Valid")
+    editor.press(DOWN + END + BACKSPACE * 3 + SAVE + QUIT, "\x1b[?1049l")
+    assert editor.program.wait(60) == 0
+    assert Path("narrow/1.in").read_text() == "199999 2\n" + "#.\n" * 199_999
 
 
 def most_queries():
@@ -94,6 +122,7 @@ def hangup():
 
 
 largest_test()
+keys_that_count_as_one()
 most_queries()
 everything_at_once()
 regenerated()
