@@ -29,8 +29,8 @@ fn ShownWork.take_work(edit self) -> List<Work> {
 
 // Call this before showing the app. If it returns false, a change that's shown now would be lost.
 pub fn may_show(app: App) -> Bool {
-  Shown.replace_work(app.changed_files()
-    .map(file => Work { name: file.name, text: file.buffer.text }))
+  files = app.changed_files().map(file => Work { name: file.name, text: file.buffer.text })
+  Shown.replace_work(files)
 }
 
 // The user has chosen to quit without it.
@@ -63,6 +63,8 @@ fn on_other_thread(signals: SignalQueue, path: Path) {
 
 // The work goes beside the files, not over them.
 fn keep_work(path: Path) {
+  claim never uses files except [folder.rescue]
+
   for work in Shown.take_work() {
     name = folder.rescue(path, work.name, work.text.value) catch e {
       Log.line("casepad: the changes to {work.name} are lost: {e}")
