@@ -369,14 +369,12 @@ fn Walk.read_fields(
         }
     }
 
-    prove fields[done..][1..] == fields[done + 1..]
     field = format.fields[index]
     if field.count is some(count) {
       prove written[used..] == words[used..].map(word => word.of(@text))
       @read_list(field, index, count, words[used..], line_end)
       used = words.size
     } else if words.get(used) is some(word) {
-      prove written[used..][1..] == written[used + 1..]
       @read_values(field, index, [word])
       @note_letters(field, index, word.end - word.start)
       used += 1

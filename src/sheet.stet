@@ -320,11 +320,7 @@ fn Sheet.follow(edit self, change: Change, take buffer: Buffer, new_roles: [Role
     return []
   }
 
-  for correction in corrections {
-    invariant buffer.undone() == (old buffer).undone()
-
-    buffer.amend(correction)
-  }
+  for correction in corrections { buffer.amend(correction) }
 
   prove buffer.bytes() == applied(corrections, typed)
   self = Sheet.with_roles(@format, buffer, guided.reading.roles(), prefers_roles: true)

@@ -17,8 +17,6 @@ proof fn pieces_around_gap(left: [u8], gap: u8, right: [u8]) {
   if left.find_where(byte => is_gap(byte)) is some(at) {
     prove whole.find_where(byte => is_gap(byte)) == at
     pieces_around_gap(left[at + 1..], gap, right)
-  } else {
-    prove whole[left.size + 1..] == right
   }
 }
 
@@ -125,6 +123,4 @@ proof fn ending_keeps_words(text: [u8], out: [u8]) {
 proof fn empty_line_has_no_words(above: [u8]) {
   require above.is_empty() or above[above.size - 1] == '\n'
   claim words_by_line(above + ['\n']) == words_by_line(above) + [[]]
-
-  prove rows([]) == [[]]
 }
