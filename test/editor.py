@@ -5,6 +5,7 @@ import fcntl
 import os
 import pty
 import select
+import signal
 import struct
 import subprocess
 import termios
@@ -23,6 +24,13 @@ promise distinct w
 LARGE_TREE = "199999\n" + "".join(f"{v - 1} {v} {10**30 - v}\n" for v in range(2, 200_000))
 
 
+def as_under_a_shell():
+    """Closing the terminal sends SIGHUP, and no signal is ignored as it would be under nohup."""
+    fcntl.ioctl(0, termios.TIOCSCTTY, 0)
+    for number in signal.SIGHUP, signal.SIGINT, signal.SIGQUIT:
+        signal.signal(number, signal.SIG_DFL)
+
+
 class Editor:
     def __init__(self, folder, test, description=TREE, later_tests=()):
         os.mkdir(folder)
@@ -37,8 +45,7 @@ class Editor:
             stdout=terminal,
             stderr=terminal,
             start_new_session=True,
-            # As under a shell, closing the terminal sends SIGHUP.
-            preexec_fn=lambda: fcntl.ioctl(0, termios.TIOCSCTTY, 0),
+            preexec_fn=as_under_a_shell,
         )
         atexit.register(self.program.kill)
         os.close(terminal)
