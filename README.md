@@ -171,12 +171,12 @@ tested. And they don't cover a panic, or the editor being stopped partway.
   files, which keys do it, the order of the list and which file is open afterward are only tested.
 - **Counts.** Besides what you typed, an edit changes only earlier values that the editor took for
   counts and that were right, and one undo takes it all back. Each new count is worked out as the
-  old one, plus or minus the items that the editor finds have come or gone. A key that ends several
-  which count as one edit is the exception. It may also write back values that the editor replaced
-  during those keys, and any other count that it changes was right before the first of them.
-  Finding such keys, and where those values go back, are only tested. So are finding the items and
-  their count, what each key types, what a new line is taken for, that a count does follow when it
-  should, and that changing a tag moves none.
+  old one, plus or minus the items that the editor finds have come or gone. Where several keys count
+  as one edit, the last may also write back values that the editor replaced during the others, and
+  any other count that it changes was right before the first. Finding such keys, and where those
+  values go back, are only tested. So are finding the items and their count, what each key types,
+  what a new line is taken for, that a count does follow when it should, and that changing a tag
+  moves none.
 - **Saving.** A saved test has clean spacing, and the values that were in the editor, each whole and
   on the same line. Apart from spacing, only a byte order mark and blank lines at the end can go.
   What's in the editor afterward is what was written. That a blank line at the end stays if it's an
@@ -207,13 +207,14 @@ the counts that follow an edit are compared with a slow model, on made-up descri
 sort of value, query and promise. On those it's also tested that a misspelled value breaks no
 promise, that an unknown tag adds just one problem, that changing a tag changes nothing else, and
 that undo, redo, opening another file and reading the folder again don't change what the next keys
-do. So are putting a line break back, typing in front of a line, erasing a row, and adding an item
-once its count is raised. The checker is compared with a validator written by hand, on every one-byte slip in some sample
-tests, and each graph search with a slow one. The editor is compared with the disk on made-up runs
-of keys and outside changes, and Ctrl-A with pressing Ctrl-S on each test. Reading descriptions, new
-names, links, the screen, and saving through races and power cuts have tests too. The built program
-is stopped by signals and a closed terminal while it's idle, lagging, in a long check, saving, or
-stuck on its terminal. Nothing proves that the program can't panic.
+do. There it's tested too that a line break can be put back, that typing in front of a line is like
+a paste, that erasing a row is like Ctrl-K, and that an item can be added anywhere once its count is
+raised. The checker is compared with a validator written by hand, on every one-byte slip in some
+sample tests, and each graph search with a slow one. The editor is compared with the disk on made-up
+runs of keys and outside changes, and Ctrl-A with pressing Ctrl-S on each test. Reading
+descriptions, new names, links, the screen, and saving through races and power cuts have tests too.
+The built program is stopped by signals and a closed terminal while it's idle, lagging, in a long
+check, saving, or stuck on its terminal. Nothing proves that the program can't panic.
 
 The whole test is checked at each key. With 200,000 lines that takes from 0.1 to about 1 second,
 whether they're plain lines or queries, and longer if each line has a bound of many thousands of
