@@ -4,25 +4,20 @@
 None.
 
 ## Rules that must always hold
-1. A test is marked valid only if every tag, value, space and line break in it fits the description and every promise is kept, and such a test is marked valid.
-2. A number is checked against its range exactly, however many digits it has.
+1. A test is marked valid if and only if every tag, value, space and line break in it fits the description and every promise is kept. A number is checked against its range exactly, however many digits it has.
+2. A line is judged, is named and reaches limits only by the kind that its own tag selects.
 3. A broken promise points at values that really break it.
-4. The editor changes no value that I typed, except a count that was right and that my edit would have made wrong. Undo takes both back.
-5. A saved test has clean spacing, and the same values that I saw.
-6. A limit is shown as reached only if a valid test reaches it.
-7. I don't lose work without being asked, whether it's in the editor or was saved by someone else.
+4. A limit is shown as reached only if a valid test reaches it.
+5. The editor changes no value that I typed, except a count that was right and that my edit would have made wrong. Undo takes both back. Removing a line break and at once putting it back leaves the test as it was.
+6. A saved test has clean spacing, and the same values that I saw.
+7. I don't lose work without being asked, whether it's in the editor or was saved by someone else. So reading the folder again keeps unsaved work and writes no file, and no save overwrites, unasked, text that the editor hasn't taken in. A signal or a closed terminal loses no change that I've seen on the screen, so long as the folder can be written.
 8. After the folder is read again, each test with no unsaved changes that was ever on disk has the disk's text and that text's mark, or `?` if it can't be read.
-9. Reading again never loses unsaved work, never writes a file, and never lets a later save overwrite, unasked, text that the editor hasn't taken in.
-10. A line is judged, is named and reaches limits only by the kind that its own tag selects.
-11. A description with no `choose` block means what it did before there were any, even if it has a value named `choose` or `when`.
-12. Ctrl-A never writes an invalid test, or a file that has nothing unsaved.
-13. A file loses its `*` by Ctrl-A only if it was written.
-14. A signal or a closed terminal loses no change that I've seen on the screen, so long as the folder can be written.
-15. Removing a line break and at once putting it back leaves the test as it was.
+9. Ctrl-A never writes an invalid test, or a file that has nothing unsaved, and a file loses its `*` by Ctrl-A only if it was written.
 
 ## Other rules
 - A number has no plus sign and no leading zero, and isn't `-0`. An empty list or word is an empty line.
 - A word can be empty only if it's alone on its line, with no tag, and not in a list.
+- A value may be named `choose` or `when`.
 - The name of a `choose` is declared once, like any other. Only the kinds of one `choose` can share a name.
 - A kind's formulas can use earlier values from outside it, but its promises and sums can't cover them. Neither can use a name that only another kind has.
 - An unknown or missing tag is one problem, which lists the allowed tags. The line counts as one query, and only its spacing is checked further. To a promise or a sum, it has a misspelled value for every name in its `choose`.
