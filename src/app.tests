@@ -1,13 +1,9 @@
 import random { Rng }
+import system { FakeDisk }
+import ./problems { open_problem }
 import ./samples { pick }
 
-fn with_tests(described: Str, texts: [Str]) -> App {
-  tests = List.filled_by(
-    texts.size,
-    at => File.new("{at + 1}.in", copy texts[at].bytes, is_on_disk: true),
-  )
-  App.new(File.new("format.txt", copy described.bytes, is_on_disk: true), tests)
-}
+with Fs, Disk, FileInfo, FileControl = FakeDisk.new()
 
 fn App.problem_counts(self) -> List<Size?> {
   if @judged is some(judged) { judged.verdicts.map(verdict => verdict?.problem_count) } else { [] }
@@ -16,7 +12,7 @@ fn App.problem_counts(self) -> List<Size?> {
 const list = "n: 1..3\na[n]: 1..9\n"
 
 test "every test is judged at the start, and the open one after each key" {
-  var app = with_tests(list, ["1\n5\n", "2\n0 10\n"])
+  var app = open_problem(list, ["1\n5\n", "2\n0 10\n"])
   expect app.problem_counts() == [0, 2] and app.open_file().name == "1.in"
   app.run(:press(:insert(['x'])))
   expect app.problem_counts() == [1, 2] and app.open_file().is_changed
@@ -25,7 +21,7 @@ test "every test is judged at the start, and the open one after each key" {
 }
 
 test "a test keeps its text and its undo history while another is open" {
-  var app = with_tests(list, ["1\n5\n", "1\n6\n"])
+  var app = open_problem(list, ["1\n5\n", "1\n6\n"])
   for command in [Command.click(1, 9), :press(:insert([' ', '9']))] { app.run(command) }
   expect app.notice == "Updated the count on line 1."
   app.open_test(1)
@@ -38,7 +34,7 @@ test "a test keeps its text and its undo history while another is open" {
 const lines = "n: 0..9\nrepeat n \{\nx: 1..9, y: 1..9\n}\n"
 
 test "a count still follows after an undo, or a look at another file" {
-  var app = with_tests(lines, ["2\n1 2\n3 4\n"])
+  var app = open_problem(lines, ["2\n1 2\n3 4\n"])
   for command in [Command.click(1, 9), :press(:line_break), :press(:insert(['5']))] {
     app.run(command)
   }
@@ -57,14 +53,14 @@ test "a count still follows after an undo, or a look at another file" {
 }
 
 test "a limit is lost when the test that reached it becomes invalid" {
-  var app = with_tests(list, ["1\n9\n", "1\n5\n"])
+  var app = open_problem(list, ["1\n9\n", "1\n5\n"])
   expect app.coverage() == [("n = 1", 0), ("n = 3", none), ("a = 1", none), ("a = 9", 0)]
   app.run(:press(:insert([' '])))
   expect app.coverage() == [("n = 1", 1), ("n = 3", none), ("a = 1", none), ("a = 9", none)]
 }
 
 test "the caret goes from problem to problem, and round again" {
-  var app = with_tests(list, ["3\n0 5 10\n"])
+  var app = open_problem(list, ["3\n0 5 10\n"])
   for wanted in [2, 6, 2] {
     app.run(:next_problem)
     expect app.open_file().buffer.caret == wanted
@@ -72,7 +68,7 @@ test "the caret goes from problem to problem, and round again" {
 }
 
 test "nothing is judged or opened under a description that has a mistake" {
-  var app = with_tests("n: 1..m\n", ["1\n"])
+  var app = open_problem("n: 1..m\n", ["1\n"])
   expect app.judged is none and app.open is none
   app.run(:next_problem)
   expect app.open_file().buffer.caret == 6
@@ -124,7 +120,7 @@ test "a detour changes neither what's shown, nor what the next keys do" (seed: u
   items = samples.new_description(seed)
   var rng = random.new(seed)
   text = pick(edit rng, [samples.new_test(items, edit rng), ""])
-  var direct = with_tests(samples.described(items), [text, ""]), wandering = copy direct
+  var direct = open_problem(samples.described(items), [text, ""]), wandering = copy direct
   for _ in 0..12 {
     place = Command.click(rng.below(direct.open_file().buffer.row_count()), rng.below(6))
     for command in [place, any_edit(edit rng)] {

@@ -1,14 +1,11 @@
 import file_details
 import system { FakeDisk }
 import tasks
+import ./problems { make_problem, on_disk, write_file }
 
 with Fs, Disk, FileInfo, FileControl = FakeDisk.new()
 
-fn make_problem() {
-  io.make_folders("p")
-  io.save("p/format.txt", "n: 1..99\n")
-  io.save("p/1.in", "5\n")
-}
+const one_number = "n: 1..99\n"
 
 fn edited(digit: u8) -> App {
   var app = load("p")
@@ -17,7 +14,7 @@ fn edited(digit: u8) -> App {
 }
 
 test "if two editors save a test at once, one is told that it has changed" {
-  make_problem()
+  make_problem(one_number, ["5\n"])
   editors = [edited('1'), edited('2')]
   saved = tasks.map(editors, editor => {
     var app = copy editor
@@ -26,21 +23,21 @@ test "if two editors save a test at once, one is told that it has changed" {
   })
 
   expect saved.count(is_saved => is_saved) == 1
-  expect io.read_text("p/1.in") == if saved[0] { "15\n" } else { "25\n" }
+  expect on_disk("1.in") == if saved[0] { "15\n" } else { "25\n" }
 }
 
 test "a power cut during a save leaves the old test or the new, and the new if it said Saved" {
-  make_problem()
+  make_problem(one_number, ["5\n"])
   var app = edited('1')
   Disk.power_loss_after = each(0..12)
   save("p", edit app, overwrite: false) catch _ {}
   Disk.restart(each(0..10))
-  text = io.read_text("p/1.in")
+  text = on_disk("1.in")
   expect text == "15\n" or (text == "5\n" and app.open_file().is_changed)
 }
 
 test "a new name is accepted just if it has at most 100 characters, and then it can be saved" {
-  make_problem()
+  make_problem(one_number, ["5\n"])
   ending = each("", ".in")
   for letters in 1..=300 {
     var app = load("p")
@@ -51,20 +48,20 @@ test "a new name is accepted just if it has at most 100 characters, and then it 
 
     app.add_test(name)
     app.run(:press(:insert(['7'])))
-    expect io.read_text("p/{rescue("p", name, app.open_file().buffer.bytes())}") == "7\n"
+    expect on_disk(rescue("p", name, app.open_file().buffer.bytes())) == "7\n"
     save("p", edit app, overwrite: false)
-    expect io.read_text("p/{name}") == "7\n" and name.size <= 100
+    expect on_disk(name) == "7\n" and name.size <= 100
     io.remove("p/{name}")
   }
 }
 
 test "a test that already has a longer name is opened and saved" {
-  make_problem()
+  make_problem(one_number, ["5\n"])
   name = "{"0".repeat(200)}.in"
-  io.save("p/{name}", "5\n")
+  write_file(name, "5\n")
   var app = edited('1')
   save("p", edit app, overwrite: false)
-  expect io.read_text("p/{name}") == "15\n"
+  expect on_disk(name) == "15\n"
 }
 
 // The name has this many bytes, counting .in.
@@ -74,12 +71,12 @@ fn name_of_size(size: Size, letter: Str) -> Text {
 }
 
 test "work is kept under a new name, however long its own is and whatever is in the way" {
-  make_problem()
+  make_problem(one_number, ["5\n"])
   name = name_of_size(each(4, 246, 247, 248, 252, 255), each("a", "€"))
   for attempt in 1..=12 {
     before = io.list_names("p")
     kept = rescue("p", name, "{attempt}")
-    expect io.read_text("p/{kept}") == "{attempt}" and not before.has(kept)
+    expect on_disk(kept) == "{attempt}" and not before.has(kept)
     expect io.list_names("p") == (before + [kept]).sorted()
     expect kept.ends_with(".unsaved") or kept == "{name}.unsaved{attempt}"
     expect kept.starts_with(name.first_bytes(240))
@@ -93,9 +90,9 @@ test "work is kept under a new name, however long its own is and whatever is in 
 }
 
 test "if several editors are stopped at once, the work of each is kept" {
-  make_problem()
+  make_problem(one_number, ["5\n"])
   name = name_of_size(each(4, 255), "a")
   texts: List<Text> = ["1", "2", "3"]
   kept = tasks.map(texts, text => rescue("p", name, text))
-  expect kept.map(one => io.read_text("p/{one}")) == texts
+  expect kept.filter_map(one => on_disk(one)) == texts
 }

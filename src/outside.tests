@@ -8,23 +8,13 @@ import ./buffer { Buffer }
 import ./checker
 import ./description
 import ./folder
+import ./problems { make_problem, on_disk, remove_file, write_file }
 import ./samples { pick }
 import ./screens { Screen, cancel, down, end, limits, new, open, quit, reread, save, undo, up }
 
 with Fs, Disk, FileInfo, FileControl = FakeDisk.new()
 
 const list = "n: 1..5\na[n]: 0..9\n"
-
-// This replaces whatever had the name. Each file gets the same time.
-fn write(name: Str, text: Str) {
-  remove(name)
-  Fs.files["p/{name}"] = copy text.bytes
-}
-
-fn remove(name: Str) {
-  Fs.denied = Fs.denied.filter(path => path != "p/{name}")
-  io.remove("p/{name}")
-}
 
 type Obstacle =
   | dangling_link
@@ -35,7 +25,7 @@ type Obstacle =
   | no_lookup
 
 fn block(name: Str, obstacle: Obstacle) {
-  remove(name)
+  remove_file(name)
   path: Path = "p/{name}"
   match obstacle {
     :dangling_link => file_details.make_symlink("nowhere", path)
@@ -52,29 +42,21 @@ fn block(name: Str, obstacle: Obstacle) {
       file_details.make_symlink("loop", path)
     }
     :no_permission => {
-      write(name, "5\n0 9 1 1 1\n")
+      write_file(name, "5\n0 9 1 1 1\n")
       file_details.chmod(path, 0o200)
     }
     :no_lookup => {
-      write(name, "5\n0 9 1 1 1\n")
+      write_file(name, "5\n0 9 1 1 1\n")
       Fs.denied = Fs.denied + ["p/{name}"]
     }
   }
 }
 
-fn make_problem() {
-  write("format.txt", list)
-  write("1.in", "1\n1\n")
-}
-
-// The screen is tall enough for the sidebar to list every file.
-fn start() -> Screen { Screen.showing(folder.load("p"), (80, 28)) }
-
 test "links that lead nowhere, or out of the folder, don't keep the other tests from opening" {
-  make_problem()
+  make_problem(list, ["1\n1\n"])
   block("2.in", :dangling_link)
   block("3.in", :link_outside)
-  var screen = start()
+  var screen = Screen.start()
   expect screen.listed() == ["✓ 1.in", "? 2.in", "? 3.in"]
   expect screen.unreached() == ["n = 5", "a = 0", "a = 9"]
   expect screen.bottom_line("{open}{down}\r") == "Can't read 2.in: no such file or folder."
@@ -83,14 +65,13 @@ test "links that lead nowhere, or out of the folder, don't keep the other tests 
 }
 
 test "whichever tests can't be read, for whatever reason, the first of the rest opens" {
-  make_problem()
-  write("2.in", "1\n1\n")
+  make_problem(list, ["1\n1\n", "1\n1\n"])
   obstacle = each(Obstacle.all)
   (is_first_blocked, is_second_blocked, opened) =
     each((true, false, "2.in"), (false, true, "1.in"), (true, true, "format.txt"))
   if is_first_blocked { block("1.in", obstacle) }
   if is_second_blocked { block("2.in", obstacle) }
-  var screen = start()
+  var screen = Screen.start()
   expect screen.listed() == [
     if is_first_blocked { "? 1.in" } else { "✓ 1.in" },
     if is_second_blocked { "? 2.in" } else { "✓ 2.in" },
@@ -103,27 +84,23 @@ test "whichever tests can't be read, for whatever reason, the first of the rest 
 }
 
 test "a test that can't be read isn't taken for an empty one" {
-  write("format.txt", "repeat 0 \{\nx: 1\n}\npromise sum(x) <= 0\n")
+  write_file("format.txt", "repeat 0 \{\nx: 1\n}\npromise sum(x) <= 0\n")
   block("1.in", :dangling_link)
-  var blocked = start()
+  var blocked = Screen.start()
   expect blocked.listed() == ["? 1.in"] and blocked.unreached() == ["sum(x) = 0"]
-  write("1.in", "")
-  var empty = start()
+  write_file("1.in", "")
+  var empty = Screen.start()
   expect empty.listed() == ["✓ 1.in"] and empty.after("").contains("Not reached: 0")
 }
 
 test "a byte order mark may begin the description, but not a test" {
-  make_problem()
-  write("format.txt", "\u{feff}{list}")
-  write("2.in", "\u{feff}1\n1\n")
-  var screen = start()
+  var screen = Screen.new("\u{feff}{list}", ["1\n1\n", "\u{feff}1\n1\n"])
   expect screen.listed() == ["✓ 1.in", "✗ 2.in"]
 }
 
 test "a test that's generated anew loses its old text, its mark and its limits" {
-  make_problem()
-  var screen = start()
-  write("1.in", "1\n77\n")
+  var screen = Screen.new(list, ["1\n1\n"])
+  write_file("1.in", "1\n77\n")
   expect screen.after(limits).contains("0 of 4")
   expect screen.after("\r").contains("77") and screen.listed() == ["✗ 1.in"]
   _ = screen.after("{undo}{quit}")
@@ -131,41 +108,37 @@ test "a test that's generated anew loses its old text, its mark and its limits" 
 }
 
 test "if the open test has gone and another has come, that one opens" {
-  make_problem()
-  var screen = start()
-  remove("1.in")
-  write("2.in", "5\n0 9 1 1 1\n")
+  var screen = Screen.new(list, ["1\n1\n"])
+  remove_file("1.in")
+  write_file("2.in", "5\n0 9 1 1 1\n")
   expect screen.bottom_line(reread) == "Read the folder again: 0 changed, 1 came, 1 went."
   expect screen.listed() == ["✓ 2.in"] and screen.open_name() == "2.in"
   expect screen.unreached() == ["n = 1"]
 }
 
 test "unsaved changes outlast a change on disk, and saving still asks" {
-  make_problem()
-  var screen = start()
+  var screen = Screen.new(list, ["1\n1\n"])
   _ = screen.after("{down}{end} 2")
-  write("1.in", "1\n5\n")
+  write_file("1.in", "1\n5\n")
   expect screen.bottom_line(reread) == "1.in changed on disk. Your unsaved text is kept."
   expect screen.open_text() == "2\n1 2\n"
   expect screen.after(save).contains("Overwrite it?")
   _ = screen.after("n")
-  expect Fs.files["p/1.in"] == "1\n5\n"
+  expect on_disk("1.in") == "1\n5\n"
 }
 
 test "a description from the disk takes effect, unless it has a mistake" {
-  make_problem()
-  var screen = start()
-  write("format.txt", "n: 1..5\na[n]: 2..9\n")
+  var screen = Screen.new(list, ["1\n1\n"])
+  write_file("format.txt", "n: 1..5\na[n]: 2..9\n")
   expect screen.bottom_line(reread) == "Read the folder again: 1 changed, 0 came, 0 went."
   expect screen.listed() == ["✗ 1.in"]
-  write("format.txt", "n: 1..\n")
+  write_file("format.txt", "n: 1..\n")
   expect screen.bottom_line(reread) == "format.txt has a mistake. The old rules stay."
   expect screen.listed() == ["✗ 1.in"] and screen.after("\t").contains("a[1]  2..9")
 }
 
 test "an unchanged test keeps its caret and its history, and its count still follows" {
-  make_problem()
-  var screen = start()
+  var screen = Screen.new(list, ["1\n1\n"])
   _ = screen.after("{down}{end} 2{each("", save)}{reread} 3")
   expect screen.open_text() == "3\n1 2 3\n"
   _ = screen.after(undo.repeat(4))
@@ -173,59 +146,53 @@ test "an unchanged test keeps its caret and its history, and its count still fol
 }
 
 test "a warning about the description and one about a test fit on the bottom line together" {
-  make_problem()
-  var screen = start()
-  write("format.txt", "n: 1..\n")
-  write("1.in", "1\n5\n")
+  var screen = Screen.new(list, ["1\n1\n"])
+  write_file("format.txt", "n: 1..\n")
+  write_file("1.in", "1\n5\n")
   expect screen.bottom_line("0{reread}")
     .starts_with("format.txt has a mistake. 1.in changed on disk. The old rules stay.")
 }
 
 test "no other key reads the folder" {
-  make_problem()
-  var screen = start()
-  write("format.txt", "n: 2..5\n")
-  write("2.in", "")
+  var screen = Screen.new(list, ["1\n1\n"])
+  write_file("format.txt", "n: 2..5\n")
+  write_file("2.in", "")
   _ = screen.after("{down}{end} 2{undo}{undo}\x05\x07\r{new}{cancel}{save}")
   expect screen.listed() == ["✓ 1.in"]
 }
 
 test "Ctrl-R counts the files that changed, came and went, and only since the last reading" {
-  make_problem()
-  for name in ["2.in", "3.in", "4.in"] { write(name, "") }
+  make_problem(list, ["1\n1\n"])
+  for name in ["2.in", "3.in", "4.in"] { write_file(name, "") }
   for name in ["5.in", "6.in"] { block(name, :dangling_link) }
-  var screen = start()
-  for name in ["2.in", "5.in", "7.in"] { write(name, "1\n1\n") }
+  var screen = Screen.start()
+  for name in ["2.in", "5.in", "7.in"] { write_file(name, "1\n1\n") }
   for name in ["3.in", "8.in"] { block(name, :no_permission) }
-  remove("4.in")
+  remove_file("4.in")
   expect screen.bottom_line(reread) == "Read the folder again: 3 changed, 2 came, 1 went."
   expect screen.bottom_line(reread) == "Read the folder again: 0 changed, 0 came, 0 went."
 }
 
 test "a description that's mended from outside takes effect, though none was in force" {
-  make_problem()
-  write("format.txt", "n: 1..\n")
-  var screen = start()
+  var screen = Screen.new("n: 1..\n", ["1\n1\n"])
   expect screen.bottom_line(reread) == "format.txt has a mistake."
-  write("format.txt", list)
+  write_file("format.txt", list)
   expect screen.after(reread).contains("No mistakes") and screen.listed() == ["✓ 1.in"]
 }
 
 test "a new problem's sample is kept, and doesn't overwrite a description that has come" {
-  var screen = start()
+  var screen = Screen.start()
   sample = screen.open_text()
   expect screen.bottom_line(reread) == "Read the folder again: 0 changed, 0 came, 0 went."
   expect not io.exists("p")
-  make_problem()
+  make_problem(list, ["1\n1\n"])
   expect screen.bottom_line(reread) == "format.txt changed on disk. Your unsaved text is kept."
   expect screen.open_text() == sample and screen.listed() == ["? 1.in"]
   expect screen.after(save).contains("Overwrite it?")
 }
 
 test "no mark outlasts a folder that's gone or can't be listed, but unsaved work does" {
-  make_problem()
-  write("2.in", "1\n1\n")
-  var screen = start()
+  var screen = Screen.new(list, ["1\n1\n", "1\n1\n"])
   _ = screen.after("{down}{end} 2")
   io.remove_tree("p")
   file_details.make_symlink("p", "p")
@@ -237,11 +204,10 @@ test "no mark outlasts a folder that's gone or can't be listed, but unsaved work
 }
 
 test "nothing is saved through a link, even after a yes" {
-  make_problem()
-  var screen = start()
+  var screen = Screen.new(list, ["1\n1\n"])
   _ = screen.after("{down}{end} 2")
-  remove("1.in")
-  write("target", "1\n1\n")
+  remove_file("1.in")
+  write_file("target", "1\n1\n")
   Fs.files["target"] = copy "1\n1\n".bytes
   target: Path = if each(true, false) { "target" } else { "../target" }
   file_details.make_symlink(target, "p/1.in")
@@ -255,13 +221,12 @@ const test_names: List<Text> = ["01.in", "1.in", "02.in", "03.in", "9.in", "10.i
 const test_texts: List<Text> = ["1\n1\n", "1\n0\n", "1\nx\n", "2\n9 9\n", ""]
 const descriptions: List<Text> = [list, "# Same.\n{list}", "n: 1..5\na[n]: 2..9\n", "n: 1..\n"]
 
+// The sidebar has room to list all of those tests.
+const tall = (80, 28)
+
 // `seen` has the text that the editor last read from each file, or wrote to it. `rules` is the
 // description that should be in force.
 data Model { seen: Map<Text, Text>, rules: Text }
-
-fn on_disk(name: Str) -> Text? {
-  io.read_text("p/{name}") catch _ { return none }
-}
 
 fn file_named(app: App, name: Str) -> File? {
   ([app.description] + app.tests).first_where(file => file.name == name)
@@ -417,16 +382,16 @@ fn Model.save_all(edit self, edit screen: Screen) {
 
 fn change_from_outside(edit rng: Rng, name: Str) {
   match rng.below(5) {
-    0 => remove(name)
+    0 => remove_file(name)
     1 => block(name, pick(edit rng, Obstacle.all))
     else =>
-      write(name, pick(edit rng, if name == "format.txt" { descriptions } else { test_texts }))
+      write_file(name, pick(edit rng, if name == "format.txt" { descriptions } else { test_texts }))
   }
 }
 
 test "whatever happens to the folder, reading it again shows that and loses nothing" (seed: u64) {
-  make_problem()
-  var rng = random.new(seed), screen = start()
+  make_problem(list, ["1\n1\n"])
+  var rng = random.new(seed), screen = Screen.start(tall)
   var model = Model { seen: Map.of_pairs([("format.txt", list), ("1.in", "1\n1\n")]), rules: list }
   for _ in 0..30 {
     // This clears the bottom line.
@@ -450,9 +415,9 @@ test "whatever happens to the folder, reading it again shows that and loses noth
 }
 
 test "whatever was typed or has happened to the folder, Ctrl-A saves just what it may" (seed: u64) {
-  make_problem()
-  write("9.in", "1\n1 \n")
-  var rng = random.new(seed), screen = start()
+  make_problem(list, ["1\n1\n"])
+  write_file("9.in", "1\n1 \n")
+  var rng = random.new(seed), screen = Screen.start(tall)
   seen: Map<Text, Text> =
     Map.of_pairs([("format.txt", list), ("1.in", "1\n1\n"), ("9.in", "1\n1 \n")])
   var model = Model { seen, rules: list }

@@ -3,6 +3,7 @@ import system { FakeDisk }
 import tasks
 import ./dialogs
 import ./model
+import ./problems { on_disk, open_problem }
 import ./samples
 import ./screens { Screen, down, end, new, open, quit, undo, up }
 
@@ -10,23 +11,12 @@ with Fs, Disk, FileInfo, FileControl = FakeDisk.new()
 
 const ctrl_a = screens.save_all
 const list = "n: 1..3\na[n]: 0..9\n"
+const three_tests: [Str] = ["1\n5\n", "1\n6\n", "1\n7\n"]
 
 // These are typed on line 2, and leave the caret at its end.
 const add_1_and_space = "{down}{end} 1 "
 const add_2 = "{down}{end} 2"
 const add_0 = "{down}{end}0"
-
-fn start(third: Str = "1\n7\n") -> Screen {
-  io.make_folders("p")
-  for (name, text) in [("format.txt", list), ("1.in", "1\n5\n"), ("2.in", "1\n6\n")] {
-    io.save("p/{name}", text)
-  }
-
-  io.save("p/3.in", third)
-  Screen.showing(folder.load("p"))
-}
-
-fn on_disk(name: Str) -> Text { io.read_text("p/{name}") }
 
 // A save puts a new file in place of the old one, so this changes even if the text doesn't.
 fn identity(name: Str) -> Int { (io.stat("p/{name}") else panic("it's there")).inode }
@@ -41,7 +31,7 @@ fn Screen.set_range(edit self, range: Str) {
 }
 
 fn after_saving_two() -> Screen {
-  var screen = start()
+  var screen = Screen.new(list, three_tests)
   third = identity("3.in")
   screen.type_in("1.in", add_1_and_space)
   screen.type_in("2.in", add_2)
@@ -67,14 +57,14 @@ test "undo takes back the cleaning of a test that wasn't open" {
 }
 
 test "the open test is shown as it was written, and its count still follows" {
-  var screen = start()
+  var screen = Screen.new(list, three_tests)
   expect screen.after("{add_1_and_space}{ctrl_a}").contains("✓ Valid")
   _ = screen.after(" 2")
   expect screen.open_text() == "3\n5 1 2\n" and on_disk("1.in") == "2\n5 1\n"
 }
 
 test "an invalid test stays as it is, and doesn't stop the others" {
-  var screen = start()
+  var screen = Screen.new(list, three_tests)
   screen.type_in("1.in", "{add_0} ")
   screen.type_in("2.in", add_2)
   expect screen.bottom_line(ctrl_a) == "Saved 1 file. Not saved: 1.in (not valid)."
@@ -86,7 +76,7 @@ test "an invalid test stays as it is, and doesn't stop the others" {
 }
 
 test "the tests are judged under the description that's saved with them" {
-  var screen = start()
+  var screen = Screen.new(list, three_tests)
   second = identity("2.in")
   screen.type_in("1.in", add_0)
   screen.set_range("7..99")
@@ -97,7 +87,7 @@ test "the tests are judged under the description that's saved with them" {
 }
 
 test "the description is saved and takes effect while a test is open" {
-  var screen = start()
+  var screen = Screen.new(list, three_tests)
   screen.set_range("7..99")
   screen.type_in("2.in", add_2)
   expect screen.bottom_line(ctrl_a) == "Saved 1 file. Not saved: 2.in (not valid)."
@@ -105,7 +95,7 @@ test "the description is saved and takes effect while a test is open" {
 }
 
 test "if the description has a mistake, the tests are judged under the one in force" {
-  var screen = start()
+  var screen = Screen.new(list, three_tests)
   screen.type_in("1.in", add_0)
   screen.type_in("2.in", "{down}{end}\x7f8")
   screen.set_range("0..")
@@ -119,20 +109,20 @@ test "if the description has a mistake, the tests are judged under the one in fo
 }
 
 test "a new test becomes a file if it's valid" {
-  var screen = start()
+  var screen = Screen.new(list, three_tests)
   expect screen.bottom_line("{new}\r1\r9{new}\r{ctrl_a}")
     == "Saved 1 file. Not saved: 05.in (not valid)."
   expect on_disk("04.in") == "1\n9\n" and not io.exists("p/05.in")
 }
 
 test "a test with nothing unsaved isn't cleaned" {
-  var screen = start(third: "1\n7 \n")
+  var screen = Screen.new(list, ["1\n5\n", "1\n6\n", "1\n7 \n"])
   expect screen.bottom_line(ctrl_a) == "Nothing to save." and screen.listed()[2] == "✗ 3.in"
   expect on_disk("3.in") == "1\n7 \n" and screen.state.app.tests[2].buffer.bytes() == "1\n7 \n"
 }
 
 test "a new problem's sample is saved, and then a test can be added" {
-  var screen = Screen.showing(folder.load("p"))
+  var screen = Screen.start()
   expect screen.bottom_line(ctrl_a) == "Saved 1 file."
     and on_disk("format.txt") == screen.open_text()
   _ = screen.after("{new}\r")
@@ -140,7 +130,7 @@ test "a new problem's sample is saved, and then a test can be added" {
 }
 
 test "a test that has changed or gone on disk isn't overwritten, and Ctrl-S still asks" {
-  var screen = start()
+  var screen = Screen.new(list, three_tests)
   screen.type_in("2.in", add_2)
   screen.type_in("1.in", add_1_and_space)
   if each(true, false) { io.save("p/1.in", "theirs") } else { io.remove("p/1.in") }
@@ -152,7 +142,7 @@ test "a test that has changed or gone on disk isn't overwritten, and Ctrl-S stil
 }
 
 test "a new test doesn't overwrite one that has come with its name" {
-  var screen = start()
+  var screen = Screen.new(list, three_tests)
   _ = screen.after("{new}\r1\r9")
   io.save("p/04.in", "theirs")
   expect screen.bottom_line(ctrl_a) == "Saved 0 files. Not saved: 04.in (changed on disk)."
@@ -160,7 +150,7 @@ test "a new test doesn't overwrite one that has come with its name" {
 }
 
 test "a description that isn't written doesn't take effect" {
-  var screen = start()
+  var screen = Screen.new(list, three_tests)
   screen.type_in("1.in", add_0)
   screen.type_in("2.in", add_2)
   screen.set_range("7..99")
@@ -171,7 +161,7 @@ test "a description that isn't written doesn't take effect" {
 }
 
 test "a test whose only change is a space keeps that and its * until it's written" {
-  var screen = start()
+  var screen = Screen.new(list, three_tests)
   screen.type_in("1.in", "{down}{end} ")
   room = replace(edit Fs.free_bytes, 0)
   expect screen.bottom_line(ctrl_a) == "Saved 0 files. Not saved: 1.in (the disk is full)."
@@ -183,7 +173,7 @@ test "a test whose only change is a space keeps that and its * until it's writte
 }
 
 test "nothing is saved through a link, and the next test is still saved" {
-  var screen = start()
+  var screen = Screen.new(list, three_tests)
   screen.type_in("1.in", add_2)
   screen.type_in("2.in", add_2)
   io.rename("p/1.in", "p/target")
@@ -193,7 +183,7 @@ test "nothing is saved through a link, and the next test is still saved" {
 }
 
 test "a blank last line is dropped from a test that isn't open, unless it's an empty list" {
-  var screen = start()
+  var screen = Screen.new(list, three_tests)
   screen.set_range("0..9\rk: 0..1\rb[k]: 0..9")
   _ = screen.after(ctrl_a)
   screen.type_in("1.in", "{down}{down}0\r\r\r")
@@ -204,7 +194,7 @@ test "a blank last line is dropped from a test that isn't open, unless it's an e
 }
 
 test "wherever the disk fails, a file loses its * only if it was written, and else is untouched" {
-  var screen = start()
+  var screen = Screen.new(list, three_tests)
   screen.type_in("1.in", add_1_and_space)
   screen.type_in("2.in", "{add_2} ")
   screen.set_range("0..99")
@@ -221,7 +211,7 @@ test "wherever the disk fails, a file loses its * only if it was written, and el
     (before.tests[0], after.tests[0], "2\n5 1\n"),
     (before.tests[1], after.tests[1], "2\n6 2\n"),
   ] {
-    text = on_disk(now.name)
+    text = on_disk(now.name) else panic("it's there")
     expect after.notice.contains(now.name) == now.is_unsaved()
     if now.is_unsaved() {
       expect now == was and (text == clean or text.bytes == was.original.value)
@@ -233,7 +223,7 @@ test "wherever the disk fails, a file loses its * only if it was written, and el
 
 test "if two editors save everything at once, each test is saved by just one of them" {
   editors = [" 1", " 2"].map(typed => {
-    var screen = start()
+    var screen = Screen.new(list, three_tests)
     for name in ["1.in", "2.in"] { screen.type_in(name, "{down}{end}{typed}") }
     screen.state.app
   })
@@ -246,15 +236,13 @@ test "if two editors save everything at once, each test is saved by just one of 
 
   for at in 0..2 {
     [winner] = ended.filter(app => not app.tests[at].is_unsaved()) else panic("one saved it")
-    expect on_disk(winner.tests[at].name).bytes == winner.tests[at].buffer.bytes()
+    expect on_disk(winner.tests[at].name) == winner.tests[at].buffer.bytes().utf8_lossy()
   }
 }
 
 fn with_pasted(items: [samples.Item], texts: [Text]) -> App {
   io.remove_tree("p")
-  io.make_folders("p")
-  io.save("p/format.txt", samples.described(items))
-  var app = folder.load("p")
+  var app = open_problem(samples.described(items), [])
   for at, text in texts {
     app.add_test("{at}.in")
     app.run(:press(:insert(copy text.bytes)))
@@ -277,6 +265,7 @@ test "Ctrl-A saves what Ctrl-S would without a question, and the model finds it 
   save_all("p", edit at_once)
   expect Fs.files == expected
   for test in at_once.tests.filter(test => not test.is_unsaved()) {
-    expect model.read(items, on_disk(test.name))?.is_valid() == true
+    saved = on_disk(test.name) else panic("it's there")
+    expect model.read(items, saved)?.is_valid() == true
   }
 }

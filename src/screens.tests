@@ -1,6 +1,7 @@
 // Runs the view with no terminal, for tests that press keys and read the screen.
 import extra/term_ui as ui
-import ./app { App }
+import ./folder
+import ./problems
 import ./view { State }
 
 pub const up = "\x1b[A"
@@ -18,11 +19,17 @@ pub const cancel = "\x03"
 
 pub data Screen { state: State, session: ui.Session }
 
-// The app's files are in the folder p.
-pub fn Screen.showing(take app: App, size: (Int, Int) = (80, 24)) -> Screen {
-  var screen = Screen { state: State { app }, session: ui.Session.new(size) }
+// Starts the editor on whatever the folder has.
+pub fn Screen.start(size: (Int, Int) = (80, 24)) -> Screen {
+  var screen = Screen { state: State { app: folder.load("p") }, session: ui.Session.new(size) }
   _ = screen.after("")
   screen
+}
+
+// Makes a problem, and starts the editor on it.
+pub fn Screen.new(described: Str, tests: [Str], size: (Int, Int) = (80, 24)) -> Screen {
+  problems.make_problem(described, tests)
+  Screen.start(size)
 }
 
 // Types the keys, and returns what's on the screen.
