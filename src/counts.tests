@@ -1,17 +1,11 @@
 // Edits tests under made-up descriptions, and checks what the editor changes by itself.
 import random { Rng }
-import ./buffer { Buffer, Typing }
-import ./description
+import ./buffer { Typing }
 import ./model { Model }
 import ./reading { Reading }
-import ./samples { Item, pick }
+import ./samples { described, pick }
 import ./sheet { Sheet }
-
-fn opened(items: [Item], text: Str) -> Sheet {
-  Sheet.new(Frozen.of(description.parse(samples.described(items))), Buffer.new(copy text.bytes))
-}
-
-fn text_of(sheet: Sheet) -> Text { sheet.buffer.bytes().utf8_lossy() }
+import ./typing { opened, paste, text_of, type_keys }
 
 // Doubles a pass, a value or a letter. Returns the text as it would be if no count followed.
 fn double(edit sheet: Sheet, counted: model.Counted, start: Size, end: Size) -> Text {
@@ -22,7 +16,7 @@ fn double(edit sheet: Sheet, counted: model.Counted, start: Size, end: Size) -> 
     _ = sheet.copy_line()
   } else {
     sheet.place_caret(end)
-    for byte in added.bytes { _ = sheet.press(:insert([byte])) }
+    type_keys(edit sheet, added)
   }
 
   "{text[..end]}{added}{text[end..]}"
@@ -50,7 +44,7 @@ test "a count follows each pass, value and letter that comes or goes, and nothin
 ) {
   items = samples.new_description(seed)
   var rng = random.new(seed)
-  var sheet = opened(items, samples.new_test(items, edit rng))
+  var sheet = opened(described(items), samples.new_test(items, edit rng))
   for _ in 0..10 {
     before = text_of(sheet)
     groups =
@@ -88,16 +82,13 @@ test "a count follows each pass, value and letter that comes or goes, and nothin
 
 test "a test that's typed or pasted from the top comes out just as it was written" (seed: u64) {
   items = samples.new_description(seed)
-  var rng = random.new(seed), sheet = opened(items, "")
+  var rng = random.new(seed), sheet = opened(described(items), "")
   text = samples.new_test(items, edit rng)
   if model.read(items, text) is none { return }
   lines = text.lines().map(line => "{line}\n")
   typed = pick(edit rng, [lines.size, rng.below(lines.size + 1)])
-  for byte in lines[..typed].join("").bytes {
-    _ = sheet.press(if byte == '\n' { :line_break } else { :insert([byte]) })
-  }
-
-  _ = sheet.press(:insert(copy lines[typed..].join("").bytes))
+  type_keys(edit sheet, lines[..typed].join(""))
+  paste(edit sheet, lines[typed..].join(""))
   expect text_of(sheet) == text
 }
 
@@ -106,12 +97,12 @@ test "replacing a tag with any other changes nothing else" (seed: u64) {
   var rng = random.new(seed)
   text = samples.new_test(items, edit rng)
   for tag in (model.read(items, text) else return).tags {
-    var sheet = opened(items, text)
+    var sheet = opened(described(items), text)
     (caret, key) = pick(edit rng, [(tag.start, Typing.delete), (tag.end, Typing.backspace)])
     sheet.place_caret(caret)
     for _ in tag.start..tag.end { _ = sheet.press(key) }
     other = pick(edit rng, tag.allowed)
-    for byte in other.bytes { _ = sheet.press(:insert([byte])) }
+    type_keys(edit sheet, other)
     expect text_of(sheet) == "{text[..tag.start]}{other}{text[tag.end..]}"
   }
 }
@@ -196,7 +187,8 @@ test "whatever is pressed, the editor changes only a count that was right, and k
 ) {
   items = samples.new_description(seed)
   var rng = random.new(seed)
-  var sheet = opened(items, if rng.below(8) == 0 { "" } else { samples.new_test(items, edit rng) })
+  var sheet =
+    opened(described(items), if rng.below(8) == 0 { "" } else { samples.new_test(items, edit rng) })
   var history = List<Sheet>()
   for _ in 0..15 {
     if rng.below(2) == 0 { sheet.place_caret(rng.below(sheet.buffer.bytes().size + 1)) }
@@ -236,7 +228,7 @@ test "whatever is pressed, the editor changes only a count that was right, and k
 // Returns a test with any number of faults, under a made-up description.
 fn edited_at_random(seed: u64, edit rng: Rng) -> Sheet {
   items = samples.new_description(seed)
-  var sheet = opened(items, samples.new_test(items, edit rng))
+  var sheet = opened(described(items), samples.new_test(items, edit rng))
   for _ in 0..pick(edit rng, [0, 0, 1, 3]) {
     sheet.place_caret(rng.below(sheet.buffer.bytes().size + 1))
     _ = press_any(edit sheet, edit rng)
@@ -269,12 +261,6 @@ test "any line break that's removed and at once put back leaves the test as it w
   }
 }
 
-fn type_text(edit sheet: Sheet, text: Str) {
-  for byte in text.bytes {
-    _ = sheet.press(if byte == '\n' { :line_break } else { :insert([byte]) })
-  }
-}
-
 test "an item can be added after any other once its count is raised, and no count moves" (
   seed: u64,
 ) {
@@ -293,11 +279,11 @@ test "an item can be added after any other once its count is raised, and no coun
     fewer = model.read(items, without) else continue
     if fewer.values.map(value => value.name) != others.map(value => value.name) { continue }
 
-    var sheet = opened(items, without)
+    var sheet = opened(described(items), without)
     sheet.place_caret(count.start)
 
     // The old count goes last, since a line that lacks it may fit the description another way.
-    type_text(edit sheet, count.text)
+    type_keys(edit sheet, count.text)
     for _ in lower.bytes { _ = sheet.press(:delete) }
 
     // The item follows a new line break, or is pasted before the next line. A blank one would take
@@ -306,24 +292,20 @@ test "an item can be added after any other once its count is raised, and no coun
     back = Int(end < wanted.size and (not is_pasted or wanted[end] == '\n'))
     added = wanted[start - back..end - back]
     sheet.place_caret(start - back)
-    if is_pasted {
-      _ = sheet.press(:insert(copy added.bytes))
-    } else {
-      type_text(edit sheet, added)
-    }
+    if is_pasted { paste(edit sheet, added) } else { type_keys(edit sheet, added) }
 
     expect text_of(sheet) == wanted
-    expect is_same_test(sheet, opened(items, wanted))
+    expect is_same_test(sheet, opened(described(items), wanted))
   }
 }
 
 // Types a line, with slips that are taken back on the way.
 fn type_with_slips(edit sheet: Sheet, line: Str, edit rng: Rng) {
   for byte in line.bytes {
-    type_text(edit sheet, "{Char(byte)}")
+    type_keys(edit sheet, "{Char(byte)}")
     if rng.below(6) > 0 { continue }
     slip = pick(edit rng, ["1", " 1", "a a "])
-    type_text(edit sheet, slip)
+    type_keys(edit sheet, slip)
     is_undone = rng.below(2) == 0
     for _ in slip.bytes {
       if is_undone { sheet.undo() } else { _ = sheet.press(:backspace) }
@@ -344,7 +326,7 @@ test "a line that's typed in front of any other, and ended, gives what pasting i
     var typed = copy start
     typed.place_caret(start.buffer.row_start(row))
     var pasted = copy typed
-    _ = pasted.press(:insert(concat([line, "\n"])))
+    paste(edit pasted, "{line}\n")
     type_with_slips(edit typed, line, edit rng)
     unended = copy typed
     _ = typed.press(:line_break)

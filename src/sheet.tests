@@ -3,73 +3,9 @@ import ./description
 import ./model
 import ./queries { add_remove_all, choose, set_ask_pop }
 import ./samples
-
-const cases = """
-  t: 1..9
-  repeat t \{
-    n: 1..20, k: 0..9
-    repeat n - 1 \{
-      u: 1..n, v: 1..n
-    }
-  }
-  """
-
-const list = "n: 0..20\na[n]: 1..99"
-const weighted = "repeat 2 \{\nn: 1..9\na[n]: 1..9\nrepeat n - 1 \{\nu: 1..n, v: 1..n\n}\n}"
-
-const graphs = """
-  t: 1..9
-  repeat t as case \{
-    n: 1..9, m: 0..9
-    repeat m as edge \{
-      u: 1..n, v: 1..n
-    }
-  }
-  """
-
-// In these tests, | is the caret.
-fn opened(described: Str, marked: Str) -> Sheet {
-  var sheet = Sheet.new(
-    Frozen.of(description.parse(described)),
-    Buffer.new(copy marked.replace("|", "").bytes),
-  )
-  sheet.place_caret(marked.find('|') else panic("there's no caret"))
-  sheet
-}
-
-// Capitals stand for keys: Backspace, X for Delete, Kill a line, Copy it, Undo, Redo, Down and End.
-fn Sheet.type_keys(edit self, keys: Str) {
-  for key in keys.bytes {
-    match key {
-      'B' => _ = @press(:backspace)
-      'X' => _ = @press(:delete)
-      'K' => _ = @remove_line()
-      'C' => _ = @copy_line()
-      'U' => @undo()
-      'R' => @redo()
-      'D' => @move(:rows(1))
-      'E' => @move(:line_end)
-      '\n' => _ = @press(:line_break)
-      else => _ = @press(:insert([key]))
-    }
-  }
-}
-
-fn Sheet.marked(self) -> Text {
-  (text, caret) = (@buffer.bytes(), @buffer.caret)
-  "{text[..caret].utf8_lossy()}|{text[caret..].utf8_lossy()}"
-}
-
-fn typed(described: Str, marked: Str, keys: Str) -> Text {
-  var sheet = opened(described, marked)
-  sheet.type_keys(keys)
-  sheet.marked()
-}
-
-fn pasted(described: Str, marked: Str, text: Str) -> Text {
-  var sheet = opened(described, marked)
-  _ = sheet.press(:insert(copy text.bytes))
-  sheet.marked()
+import ./typing {
+  cases, graphs, grid, list, lists, matrix, messages, opened, paste, pasted, sample, text_of,
+  type_keys, typed, valid_after, weighted, with_caret,
 }
 
 test "a list's count follows its values, and the caret stays with its text" {
@@ -105,10 +41,9 @@ test "the first line of a case stands for the whole case" {
 
 test "a count that has just followed isn't then marked as wrong" {
   var sheet = opened("t: 1..9\nrepeat t \{\nx: 1..9\ny: 1..9\n}", "1\n5\n|6\n")
-  sheet.type_keys("KBC")
-  expect sheet.marked() == "2\n5\n|5\n"
-  expect sheet.reading.problems.map(problem => problem.message)
-    == ["the line with y is missing", "the line with y is missing"]
+  type_keys(edit sheet, "KBC")
+  expect with_caret(sheet) == "2\n5\n|5\n"
+  expect messages(sheet) == ["the line with y is missing", "the line with y is missing"]
 }
 
 test "between two repeats, a new line joins the one that the caret is in" {
@@ -125,11 +60,10 @@ test "a count that's typed first waits for its values" {
 
 test "a count of two things changes once, and the other is marked until it catches up" {
   var sheet = opened(weighted, "2\n5 5|\n1 2\n1\n7\n")
-  sheet.type_keys(" 5")
-  expect sheet.reading.problems.map(problem => problem.message)
-    == ["item should appear n - 1 = 2 times, not 1"]
-  sheet.type_keys("DE\n1 3")
-  expect sheet.marked() == "3\n5 5 5\n1 2\n1 3|\n1\n7\n" and sheet.reading.is_valid()
+  type_keys(edit sheet, " 5")
+  expect messages(sheet) == ["item should appear n - 1 = 2 times, not 1"]
+  type_keys(edit sheet, "DE\n1 3")
+  expect with_caret(sheet) == "3\n5 5 5\n1 2\n1 3|\n1\n7\n" and sheet.reading.is_valid()
 }
 
 test "splitting a list's line or editing a count changes no count" {
@@ -156,18 +90,17 @@ test "a count that's more than a value and a constant doesn't follow" {
 
 test "lines keep their roles when a count can't follow, though they'd line up another way" {
   var sheet = opened("repeat 1 \{\nx: 1..9\n}\nn: 1\nrepeat n \{\ny: 7..9\n}", "|2\n1\n7\n")
-  sheet.type_keys("C")
+  type_keys(edit sheet, "C")
   expect checker.check(sheet.format.value, sheet.buffer.bytes()).is_lined_up()
-  expect sheet.reading.problems.map(problem => problem.message)
-    == ["item should appear 1 time, not 2"]
+  expect messages(sheet) == ["item should appear 1 time, not 2"]
 }
 
 test "a test that's pasted whole with a wrong count is left to be mended by hand" {
   var sheet = opened(weighted, "|")
-  _ = sheet.press(:insert(copy "1\n5\n2\n7\n".bytes))
+  paste(edit sheet, "1\n5\n2\n7\n")
   sheet.place_caret(3)
-  sheet.type_keys(" 6")
-  expect sheet.marked() == "1\n5 6|\n2\n7\n"
+  type_keys(edit sheet, " 6")
+  expect with_caret(sheet) == "1\n5 6|\n2\n7\n"
 }
 
 test "one key can change two counts, even if the first loses a digit" {
@@ -182,16 +115,16 @@ test "one undo takes back an edit and its count" {
 
 test "a line that a paste has pushed past the end is still marked after an undo and a redo" {
   var sheet = opened("n: 0..9\nk: 1..9\nrepeat n \{\nx: 1..9\n}", "|0\n3\n")
-  sheet.type_keys("K")
-  _ = sheet.press(:insert(copy "?\n1\n".bytes))
-  sheet.type_keys(each("", "UR"))
-  expect sheet.reading.problems.map(problem => problem.message)
+  type_keys(edit sheet, "K")
+  paste(edit sheet, "?\n1\n")
+  type_keys(edit sheet, each("", "UR"))
+  expect messages(sheet)
     == ["n should be a plain whole number, not ?", "the test should end here, but has 1 line more"]
 }
 
 test "the roles from another description aren't used" {
   var sheet = opened(cases, "2\n2 0\n1 2|\n1 0\n")
-  sheet.type_keys("BB")
+  type_keys(edit sheet, "BB")
   other = Frozen.of(description.parse(list))
   reopened = Sheet.new(other, sheet.buffer)
   expect reopened.reading.value == checker.check(other.value, sheet.buffer.bytes())
@@ -200,24 +133,24 @@ test "the roles from another description aren't used" {
 
 test "a query of any kind moves its count, and undo leads back" {
   var sheet = opened(set_ask_pop, "3 3\n1 2 9\n? 1 3\n|pop\n")
-  sheet.type_keys("C")
-  expect sheet.marked() == "3 4\n1 2 9\n? 1 3\npop\n|pop\n"
+  type_keys(edit sheet, "C")
+  expect with_caret(sheet) == "3 4\n1 2 9\n? 1 3\npop\n|pop\n"
   sheet.move(:rows(-3))
-  sheet.type_keys("K")
-  expect sheet.marked() == "3 3\n|? 1 3\npop\npop\n"
-  sheet.type_keys("E\n1 1 0")
-  expect sheet.marked() == "3 4\n? 1 3\n1 1 0|\npop\npop\n" and sheet.reading.is_valid()
-  sheet.type_keys("U".repeat(8))
-  expect sheet.marked() == "3 3\n1 2 9\n? 1 3\n|pop\n"
+  type_keys(edit sheet, "K")
+  expect with_caret(sheet) == "3 3\n|? 1 3\npop\npop\n"
+  type_keys(edit sheet, "E\n1 1 0")
+  expect with_caret(sheet) == "3 4\n? 1 3\n1 1 0|\npop\npop\n" and sheet.reading.is_valid()
+  type_keys(edit sheet, "U".repeat(8))
+  expect with_caret(sheet) == "3 3\n1 2 9\n? 1 3\n|pop\n"
 }
 
 test "a list's count follows inside a kind, but not when the tag changes" {
   expect typed(add_remove_all, "1\nall 1 5|\n", " 7") == "1\nall 2 5 7|\n"
   var sheet = opened(add_remove_all, "1\n|+ 2\n")
-  sheet.type_keys("Xall")
-  expect sheet.marked() == "1\nall| 2\n" and not sheet.reading.is_valid()
-  sheet.type_keys("E 5 7")
-  expect sheet.marked() == "1\nall 2 5 7|\n" and sheet.reading.is_valid()
+  type_keys(edit sheet, "Xall")
+  expect with_caret(sheet) == "1\nall| 2\n" and not sheet.reading.is_valid()
+  type_keys(edit sheet, "E 5 7")
+  expect with_caret(sheet) == "1\nall 2 5 7|\n" and sheet.reading.is_valid()
 }
 
 test "changing a tag moves no count, even while a value stands in for the tag" {
@@ -241,30 +174,20 @@ test "an unknown tag that was typed here holds nothing back, and counts as a que
   expect typed(set_ask_pop, "3 2\npop|\npop\n", "sK") == "3 1\n|pop\n"
 }
 
-// Returns the test after the keys, which has to be valid.
-fn valid_after(described: Str, marked: Str, keys: Str) -> Text {
-  var sheet = opened(described, marked)
-  sheet.type_keys(keys)
-  expect sheet.reading.is_valid()
-  sheet.buffer.bytes().utf8_lossy()
-}
-
 test "two cases that are joined and at once parted are still two cases" {
   (start, keys) = each(("2\n4 1\n2 4\n|3 1\n1 3\n", "B\n"), ("2\n4 1\n2 4|\n3 1\n1 3\n", "X\n"))
   expect valid_after(graphs, start, keys) == "2\n4 1\n2 4\n3 1\n1 3\n"
   expect valid_after(graphs, start, "{keys}K") == "1\n4 1\n2 4\n"
 }
 
-const sample: Str = embed "sample-format.txt"
-
 test "a case that's pasted or typed between two others is the one that the count waits for" {
   var sheet = opened(graphs, "|2\n4 1\n2 4\n3 1\n1 3\n")
   if each(true, false) {
-    sheet.type_keys("X3DDE\n5 1\n4 5")
+    type_keys(edit sheet, "X3DDE\n5 1\n4 5")
   } else {
-    sheet.type_keys("X3")
+    type_keys(edit sheet, "X3")
     sheet.place_caret(sheet.buffer.row_start(3))
-    _ = sheet.press(:insert(copy "5 1\n4 5\n".bytes))
+    paste(edit sheet, "5 1\n4 5\n")
   }
 
   expect sheet.buffer.bytes() == "3\n4 1\n2 4\n5 1\n4 5\n3 1\n1 3\n" and sheet.reading.is_valid()
@@ -284,10 +207,9 @@ test "a case can be added after one whose count can't be read, and keeps those a
 
 test "more cases than the count waits for are still cases, and it's left to be raised" {
   var sheet = opened(graphs, "|2\n4 1\n2 4\n3 1\n1 3\n")
-  sheet.type_keys("X3{each("DD", "DDDD")}E")
+  type_keys(edit sheet, "X3{each("DD", "DDDD")}E")
   expect sheet.press(:insert(copy "\n5 0\n6 0".bytes)).is_empty()
-  expect sheet.reading.problems.map(problem => problem.message)
-    == ["case should appear t = 3 times, not 4"]
+  expect messages(sheet) == ["case should appear t = 3 times, not 4"]
 }
 
 fn new_graph(edit rng: random.Rng) -> List<Text> {
@@ -308,17 +230,13 @@ test "a case can be typed between any two, after any edges that are missing ther
     edges = previous[1..kept].join("")
     var sheet =
       opened(graphs, "|{top}{kept - 1}\n{edges}{graphs_wanted[at + 1..].flatten().join("")}")
-    sheet.type_keys("X{t}")
+    type_keys(edit sheet, "X{t}")
     sheet.place_caret(top.size)
-    sheet.type_keys("X{previous.size - 1}{"D".repeat(kept - 1)}E")
-    for line in previous[kept..] + graphs_wanted[at] { sheet.type_keys("\n{line.trim()}") }
-    expect sheet.buffer.bytes().utf8_lossy() == "{t}\n{graphs_wanted.flatten().join("")}"
+    type_keys(edit sheet, "X{previous.size - 1}{"D".repeat(kept - 1)}E")
+    for line in previous[kept..] + graphs_wanted[at] { type_keys(edit sheet, "\n{line.trim()}") }
+    expect text_of(sheet) == "{t}\n{graphs_wanted.flatten().join("")}"
   }
 }
-
-const lists = "m: 1..9\nrepeat m \{\nk: 0..20, b[k]: 0..99\n}"
-const grid = "n: 1..9, m: 1..9\nrepeat n \{\nrow: word [#.] m\n}"
-const matrix = "n: 1..9, m: 1..9\nrepeat n \{\na[m]: 0..99\n}"
 
 test "a line that's typed in front of another is counted as itself" {
   expect valid_after(lists, "1\n|2 5 6\n", "3 7 8 9\n") == "2\n3 7 8 9\n2 5 6\n"
@@ -328,12 +246,12 @@ test "a line that's typed in front of another is counted as itself" {
 
 test "a count that's retyped in such a line is the user's, even if it's wrong" {
   var sheet = opened(lists, "1\n|2 5 6\n")
-  sheet.type_keys("3 7 8 9")
+  type_keys(edit sheet, "3 7 8 9")
   sheet.place_caret(2)
-  sheet.type_keys(each("X4", "4X"))
+  type_keys(edit sheet, each("X4", "4X"))
   sheet.place_caret(9)
-  sheet.type_keys("\n")
-  expect sheet.marked() == "2\n4 7 8 9\n|2 5 6\n"
+  type_keys(edit sheet, "\n")
+  expect with_caret(sheet) == "2\n4 7 8 9\n|2 5 6\n"
 }
 
 test "a value that's typed in front of others, with no Enter, still moves its count" {
@@ -342,10 +260,10 @@ test "a value that's typed in front of others, with no Enter, still moves its co
 
 test "a case can be typed in front of another once its count is raised" {
   var sheet = opened(graphs, "|2\n4 1\n2 4\n3 2\n1 1\n1 1\n")
-  sheet.type_keys("X3")
+  type_keys(edit sheet, "X3")
   sheet.place_caret(sheet.buffer.row_start(3))
-  sheet.type_keys("5 1\n4 5\n")
-  expect sheet.marked() == "3\n4 1\n2 4\n5 1\n4 5\n|3 2\n1 1\n1 1\n"
+  type_keys(edit sheet, "5 1\n4 5\n")
+  expect with_caret(sheet) == "3\n4 1\n2 4\n5 1\n4 5\n|3 2\n1 1\n1 1\n"
 }
 
 test "erasing a row and its line break leaves the width as it was" {
@@ -393,13 +311,13 @@ test "no keys make a test valid unless its text is, and undo brings it all back"
 
   var sheet = opened(described, start)
   for key in keys {
-    sheet.type_keys("0112 \n\nBBXKCUDER"[key..key + 1])
+    type_keys(edit sheet, "0112 \n\nBBXKCUDER"[key..key + 1])
     expect sheet.reading.is_valid()
       == checker.check(sheet.format.value, sheet.buffer.bytes()).is_valid()
     expect sheet.reading.lines.size == sheet.buffer.line_count()
   }
 
-  sheet.type_keys("U".repeat(keys.size))
+  type_keys(edit sheet, "U".repeat(keys.size))
   expect sheet.buffer.bytes() == start.replace("|", "").bytes
 }
 
@@ -413,24 +331,24 @@ test "adding and removing edges anywhere changes only their own case's count" (
     if is_added {
       at = Int(place) % (model[case].size + 1)
       sheet.place_caret(sheet.buffer.row_end(header + at))
-      sheet.type_keys("\n{place} 1")
+      type_keys(edit sheet, "\n{place} 1")
       model[case].insert(at, "{place} 1")
     } else if not model[case].is_empty() {
       at = Int(place) % model[case].size
       sheet.place_caret(sheet.buffer.row_start(header + 1 + at))
-      sheet.type_keys("K")
+      type_keys(edit sheet, "K")
       _ = model[case].remove(at)
     }
 
     wanted = model.map(edges => "{edges.size + 1} 0\n" + edges.map(edge => "{edge}\n").join(""))
-    expect sheet.buffer.bytes().utf8_lossy() == "3\n" + wanted.join("")
+    expect text_of(sheet) == "3\n" + wanted.join("")
   }
 }
 
 fn cleaned(described: Str, marked: Str) -> Text {
   var sheet = opened(described, marked)
   sheet.clean()
-  sheet.marked()
+  with_caret(sheet)
 }
 
 test "cleaning mends the spacing and the end of a test, and keeps a blank line that's a list" {
