@@ -107,9 +107,13 @@ test "replacing a tag with any other changes nothing else" (seed: u64) {
   }
 }
 
-// Presses any key that edits. Returns the text that a plain editor would have then.
-fn press_any(edit sheet: Sheet, edit rng: Rng) -> Text {
-  var plain = copy sheet.buffer
+// `typed` is the text that a plain editor would have after the key. Only Enter, Backspace and
+// Delete can end a gesture.
+data Pressed { typed: Text, can_end_gesture: Bool }
+
+// Presses any key that edits.
+fn press_any(edit sheet: Sheet, edit rng: Rng) -> Pressed {
+  var plain = copy sheet.buffer, can_end_gesture = false
   row = plain.row_at(plain.caret)
   if rng.below(4) > 0 {
     typed = pick(edit rng, ["0", "1", "2", "a", "-", " ", " 1", "\n1", "1 1\n", "1\n0\n"])
@@ -120,6 +124,7 @@ fn press_any(edit sheet: Sheet, edit rng: Rng) -> Text {
       :backspace,
       :delete,
     ])
+    can_end_gesture = key is :line_break | :backspace | :delete
     plain.apply(plain.change_for(key))
     _ = sheet.press(key)
   } else if rng.below(2) == 0 {
@@ -130,7 +135,7 @@ fn press_any(edit sheet: Sheet, edit rng: Rng) -> Text {
     plain.apply(plain.line_copy(row, row + sheet.buffer.line_count() - plain.line_count()))
   }
 
-  plain.bytes().utf8_lossy()
+  Pressed { typed: plain.bytes().utf8_lossy(), can_end_gesture }
 }
 
 // Returns the place in each text of the values that differ. Nothing else may.
@@ -193,9 +198,9 @@ test "whatever is pressed, the editor changes only a count that was right, and k
   for _ in 0..15 {
     if rng.below(2) == 0 { sheet.place_caret(rng.below(sheet.buffer.bytes().size + 1)) }
     before = copy sheet
-    typed = press_any(edit sheet, edit rng)
+    Pressed { typed, can_end_gesture } = press_any(edit sheet, edit rng)
     for (was, now) in differences(typed, text_of(sheet)) {
-      if history.any(earlier => is_one_edit_from(earlier, sheet)) { break }
+      if can_end_gesture and history.any(earlier => is_one_edit_from(earlier, sheet)) { break }
       expect text_of(before).starts_with(typed[..was.end])
       change = number_at(text_of(sheet), now) - number_at(typed, was)
       expect before.reading.groups.any(group => {
