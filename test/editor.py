@@ -11,8 +11,12 @@ import subprocess
 import termios
 from pathlib import Path
 
-END, SAVE, NEW, UNDO, REREAD, QUIT = "\x1b[F", "\x13", "\x0e", "\x1a", "\x12", "\x11"
-SAVE_ALL, OPEN, UP, DOWN, TEXT_END = "\x01", "\x0f", "\x1b[A", "\x1b[B", "\x1b[1;5F"
+UP, DOWN, RIGHT, END, TEXT_END = "\x1b[A", "\x1b[B", "\x1b[C", "\x1b[F", "\x1b[1;5F"
+ENTER, BACKSPACE, UNDO, REDRAW = "\r", "\x7f", "\x1a", "\x0c"
+NEW, OPEN, REREAD, SAVE, SAVE_ALL, QUIT = "\x0e", "\x0f", "\x12", "\x13", "\x01", "\x11"
+
+# The program prints this as it gives the terminal back.
+LEAVE_SCREEN = "\x1b[?1049l"
 
 TREE = """n: 1..2*10^5
 repeat n - 1 {
@@ -21,7 +25,8 @@ repeat n - 1 {
 promise tree u v on 1..n
 promise distinct w
 """
-LARGE_TREE = "199999\n" + "".join(f"{v - 1} {v} {10**30 - v}\n" for v in range(2, 200_000))
+LARGE_EDGES = "".join(f"{v - 1} {v} {10**30 - v}\n" for v in range(2, 200_000))
+LARGE_TREE = "199999\n" + LARGE_EDGES
 
 
 def as_under_a_shell():
@@ -56,6 +61,10 @@ class Editor:
         while expected.encode() not in drawn:
             assert select.select([self.keyboard], [], [], 60)[0], (expected, drawn)
             drawn += os.read(self.keyboard, 65536)
+
+    def quit_after(self, keys=""):
+        self.press(keys + QUIT, LEAVE_SCREEN)
+        assert self.program.wait(60) == 0
 
     def rest_of_output(self):
         drawn = b""

@@ -3,10 +3,8 @@
 import os
 from pathlib import Path
 
-from editor import DOWN, END, NEW, OPEN, QUIT, REREAD, SAVE, SAVE_ALL, TREE, UNDO, UP
-from editor import Editor, pasted
-
-BACKSPACE = "\x7f"
+from editor import BACKSPACE, DOWN, END, ENTER, NEW, OPEN, QUIT, REREAD, SAVE, SAVE_ALL, UNDO, UP
+from editor import LARGE_EDGES, LARGE_TREE, TREE, Editor, pasted
 
 GRID = """n: 1..2*10^5, m: 1..3000
 repeat n {
@@ -33,16 +31,14 @@ promise tree u v on 1..n
 
 
 def largest_test():
-    edges = [f"{v - 1} {v} {10**30 - v}\n" for v in range(2, 200_000)]
-    editor = Editor("large", "199999\n" + "".join(edges))
+    editor = Editor("large", LARGE_TREE)
     editor.press("", "Valid")
 
     # This edge makes the last one close a cycle through every vertex.
     editor.press(END + pasted("\n1 199999 0"), "edge 199998 199999 closes a cycle")
     editor.press(UNDO + pasted("\n1 200000 0"), "Valid")
-    editor.press(SAVE + QUIT, "\x1b[?1049l")
-    assert editor.program.wait(60) == 0
-    assert Path("large/1.in").read_text() == "200000\n1 200000 0\n" + "".join(edges)
+    editor.quit_after(SAVE)
+    assert Path("large/1.in").read_text() == "200000\n1 200000 0\n" + LARGE_EDGES
 
 
 def keys_that_count_as_one():
@@ -50,17 +46,15 @@ def keys_that_count_as_one():
     editor = Editor("grid", "2999 3000\n" + rows[3001:], GRID)
     editor.press("", "Valid")
     editor.press(DOWN + pasted("#." * 1500), "Updated")
-    editor.press("\r", "Valid")
+    editor.press(ENTER, "Valid")
     editor.press(BACKSPACE, "problem")
-    editor.press("\r", "Valid")
-    editor.press(SAVE + QUIT, "\x1b[?1049l")
-    assert editor.program.wait(60) == 0
+    editor.press(ENTER, "Valid")
+    editor.quit_after(SAVE)
     assert Path("grid/1.in").read_text() == "3000 3000\n" + rows
 
     editor = Editor("narrow", "200000 2\n" + "#.\n" * 200_000, GRID)
     editor.press("", "Valid")
-    editor.press(DOWN + END + BACKSPACE * 3 + SAVE + QUIT, "\x1b[?1049l")
-    assert editor.program.wait(60) == 0
+    editor.quit_after(DOWN + END + BACKSPACE * 3 + SAVE)
     assert Path("narrow/1.in").read_text() == "199999 2\n" + "#.\n" * 199_999
 
 
@@ -68,25 +62,22 @@ def most_queries():
     queries = "".join(f"+ {v - 1} {v}\n? {v} 2 1 {v}\n" for v in range(2, 100_001))
     editor = Editor("queries", "100000 199999\n" + queries + "pop\n", QUERIES)
     editor.press("", "Valid")
-    editor.press(END + "\r", "+, ? or pop")
+    editor.press(END + ENTER, "+, ? or pop")
     editor.press(pasted("+ 1 100000"), "edge 99999 100000")
     editor.press(UNDO + pasted("? 1 0") + pasted(" 7"), "Updated")
-    editor.press(SAVE + QUIT, "\x1b[?1049l")
-    assert editor.program.wait(60) == 0
+    editor.quit_after(SAVE)
     assert Path("queries/1.in").read_text() == "100000 200000\n? 1 1 7\n" + queries + "pop\n"
 
 
 def everything_at_once():
-    edges = "".join(f"{v - 1} {v} {10**30 - v}\n" for v in range(2, 200_000))
-    editor = Editor("all", "199999\n" + edges)
+    editor = Editor("all", LARGE_TREE)
     editor.press("", "Valid")
     editor.press(END + pasted("\n1 200000 0 "), "Updated")
-    editor.press(NEW + "\r" + pasted("1\n") + OPEN + UP + UP + "\r" + pasted("# New.\n"), "New.")
+    editor.press(NEW + ENTER + pasted("1\n") + OPEN + UP + UP + ENTER + pasted("# New.\n"), "New.")
     editor.press(SAVE_ALL, "Saved 3 files.")
-    editor.press(QUIT, "\x1b[?1049l")
-    assert editor.program.wait(60) == 0
+    editor.quit_after()
     assert Path("all/format.txt").read_text() == "# New.\n" + TREE
-    assert Path("all/1.in").read_text() == "200000\n1 200000 0\n" + edges
+    assert Path("all/1.in").read_text() == "200000\n1 200000 0\n" + LARGE_EDGES
     assert Path("all/02.in").read_text() == "1\n"
 
 
@@ -105,14 +96,13 @@ def regenerated():
     editor.press(REREAD, "? 2.in")
     os.mkfifo("again/3.in")
     editor.press(REREAD, "? 3.in")
-    editor.press(QUIT, "\x1b[?1049l")
-    assert editor.program.wait(60) == 0
+    editor.quit_after()
 
 
 def hangup():
     editor = Editor("hangup", "1\n")
     editor.press("", "Valid")
-    editor.press(f"{END}\r1 2 3{NEW}\r1", "02.in")
+    editor.press(f"{END}{ENTER}1 2 3{NEW}{ENTER}1", "02.in")
     editor.press(QUIT, "lose the changes")
     os.close(editor.keyboard)
     assert editor.program.wait(60) != 0

@@ -4,13 +4,13 @@ import signal
 import time
 from pathlib import Path
 
-from editor import DOWN, LARGE_TREE, OPEN, SAVE_ALL, TEXT_END, Editor, pasted
+from editor import DOWN, ENTER, LARGE_TREE, OPEN, SAVE_ALL, TEXT_END, Editor, pasted
 
 editor = Editor("all", LARGE_TREE, later_tests=[LARGE_TREE] * 14)
 editor.press("", "Valid")
 for number in range(1, 16):
     if number > 1:
-        editor.press(OPEN + DOWN + "\r", "^G help")
+        editor.press(OPEN + DOWN + ENTER, "^G help")
     editor.press(TEXT_END + pasted("1 200000 0"), "Updated")
 
 editor.press(SAVE_ALL, "")

@@ -5,16 +5,15 @@ import signal
 import time
 from pathlib import Path
 
-from editor import DOWN, END, LARGE_TREE, OPEN, TEXT_END, Editor, pasted
-
-RIGHT, REDRAW = "\x1b[C", "\x0c"
+from editor import BACKSPACE, DOWN, END, ENTER, OPEN, REDRAW, RIGHT, TEXT_END
+from editor import LARGE_TREE, Editor, pasted
 
 
 def while_the_screen_lags():
     editor = Editor("lag", "1\n", later_tests=[LARGE_TREE])
     editor.press("", "Valid")
     editor.press(END + pasted("\n1 2 3"), "Updated")
-    editor.press(OPEN + DOWN + "\r" + TEXT_END + "1", "Updated")
+    editor.press(OPEN + DOWN + ENTER + TEXT_END + "1", "Updated")
     rest = " 200000 " + "1" * 30
     editor.press(rest, "")
     time.sleep(1)
@@ -33,7 +32,7 @@ def idle(editor):
 
 
 def with_keys_waiting(editor):
-    editor.press("0" + "\x7f0" * 500, "")
+    editor.press("0" + (BACKSPACE + "0") * 500, "")
 
 
 def in_a_check_that_takes_minutes(editor):
@@ -65,7 +64,7 @@ def whatever_it_is_doing(folder, be_busy, stop):
     editor = Editor(folder, "1 0\n", description, ["1 100000\n" + "5\n" * 100_000])
     editor.press("", "Valid")
     editor.press(END + pasted("\n7"), "Updated")
-    editor.press(OPEN + DOWN + "\r" + RIGHT, "^G help")
+    editor.press(OPEN + DOWN + ENTER + RIGHT, "^G help")
     be_busy(editor)
     time.sleep(0.2)
     stop(editor)
