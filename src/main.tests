@@ -3,6 +3,8 @@ import file_details
 import sockets { FakeSignals }
 import system { FakeDisk, FakeEnv, FakeLog, FakeStdin, FakeStdout }
 import unix { FakeTerminal, SignalKind }
+import ./problems { make_problem, on_disk, one_list }
+import ./screens { down, end, new, open, quit, undo, up }
 
 with Env = FakeEnv { vars: Map(), arguments: ["p"] },
   Fs, Disk, FileInfo, FileControl = FakeDisk.new(),
@@ -31,6 +33,41 @@ test "after a signal, the terminal is put back and unsaved work is kept beside i
   expect Terminal.mode is :normal and Signals.exit_signal == :term
   expect Fs.files["p/1.in"] == "5\n" and Fs.files["p/1.in.unsaved"] == "older"
   expect Fs.files["p/1.in.unsaved2"] == "45\n"
+}
+
+test "nothing is kept of changes that I chose to lose, or took back" {
+  run_as_written()
+  make_problem(one_list, ["1\n5\n"])
+  Stdin.after(1s, "{down}{end} 7")
+  if each(true, false) {
+    Stdin.after(2s, "{quit}y")
+    expect main() == 0
+  } else {
+    Stdin.after(2s, "{undo}{undo}")
+    Signals.after(3s, :term)
+    _ = main()
+  }
+
+  expect on_disk("1.in") == "1\n5\n" and io.list_names("p") == ["1.in", "format.txt"]
+}
+
+test "the description's changes are kept after a signal, and no other file is touched" {
+  run_as_written()
+  make_problem(one_list, ["1\n5\n"])
+  Stdin.after(1s, "{open}{up}\r# x\r")
+  Signals.after(2s, :term)
+  _ = main()
+  expect on_disk("format.txt.unsaved") == "# x\n{one_list}"
+  expect on_disk("format.txt") == one_list and on_disk("1.in") == "1\n5\n"
+  expect io.list_names("p") == ["1.in", "format.txt", "format.txt.unsaved"]
+}
+
+test "a new test that's still empty is dropped at Ctrl-Q with no question" {
+  run_as_written()
+  make_problem(one_list, ["1\n5\n"])
+  Stdin.after(1s, "{new}\r")
+  Stdin.after(2s, quit)
+  expect main() == 0 and io.list_names("p") == ["1.in", "format.txt"]
 }
 
 test "work is kept even if the test's name leaves no room for .unsaved" {

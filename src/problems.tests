@@ -7,6 +7,8 @@ import ./folder
 // This only tells the compiler which fake is meant. Each test uses the disk of its own file.
 with Fs, Disk, FileInfo, FileControl = FakeDisk.new()
 
+pub const one_list = "n: 1..9\na[n]: 0..99\n"
+
 // The tests are named 1.in, 2.in and so on.
 pub fn make_problem(described: Str, tests: [Str]) {
   write_file("format.txt", described)

@@ -3,7 +3,7 @@ import system { FakeDisk }
 import tasks
 import ./dialogs
 import ./model
-import ./problems { on_disk, open_problem }
+import ./problems { on_disk, one_list, open_problem, write_file }
 import ./samples
 import ./screens { Screen, down, end, new, open, quit, undo, up }
 
@@ -139,6 +139,16 @@ test "a test that has changed or gone on disk isn't overwritten, and Ctrl-S stil
     == "Saved 1 file. Not saved: 1.in (changed on disk)."
   expect Fs.files.get("p/1.in") == theirs and screen.open_text() == "2\n5 1 \n"
   expect screen.after(screens.save).contains("Overwrite it?")
+}
+
+test "Ctrl-S shows the cleaning even if nothing is written, and Ctrl-A doesn't" {
+  var screen = Screen.new(one_list, ["1\n5\n"])
+  _ = screen.after("{down}{end} 7 ")
+  write_file("1.in", "1\n6\n")
+  _ = screen.after(ctrl_a)
+  expect screen.listed() == ["✗ 1.in *"]
+  _ = screen.after("{screens.save}n")
+  expect screen.listed() == ["✓ 1.in *"] and on_disk("1.in") == "1\n6\n"
 }
 
 test "a new test doesn't overwrite one that has come with its name" {

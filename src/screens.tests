@@ -15,6 +15,9 @@ pub const open = "\x0f"
 pub const limits = "\x14"
 pub const reread = "\x12"
 pub const undo = "\x1a"
+pub const redo = "\x19"
+pub const remove_line = "\x0b"
+pub const copy_line = "\x04"
 pub const cancel = "\x03"
 
 pub data Screen { state: State, session: ui.Session }

@@ -180,6 +180,19 @@ test "two cases that are joined and at once parted are still two cases" {
   expect valid_after(graphs, start, "{keys}K") == "1\n4 1\n2 4\n"
 }
 
+test "a line break is put back even if the caret has moved, and that's two steps to undo" {
+  start = "2\n4 1\n2 4\n3 1\n1 3\n"
+  var sheet = opened(graphs, "2\n4 1\n2 4\n|3 1\n1 3\n")
+  type_keys(edit sheet, "B")
+  joined = text_of(sheet)
+  sheet.move(:left)
+  sheet.move(:right)
+  for (key, wanted) in [("\n", start), ("U", joined[..]), ("U", start)] {
+    type_keys(edit sheet, key)
+    expect text_of(sheet) == wanted
+  }
+}
+
 test "a case that's pasted or typed between two others is the one that the count waits for" {
   var sheet = opened(graphs, "|2\n4 1\n2 4\n3 1\n1 3\n")
   if each(true, false) {

@@ -1,6 +1,6 @@
 import system { FakeDisk }
 import ./checker
-import ./problems { on_disk, write_file }
+import ./problems { on_disk, one_list, write_file }
 import ./queries
 import ./screens { Screen, down, end, new, open, quit, save, up }
 
@@ -19,6 +19,17 @@ test "the value under the caret is named, and so is each line" {
   expect screen.after("").contains("n cities  1..4") and screen.after("").contains("✓ Valid")
   expect screen.after("\t\t").contains("v where it leads in road 1  1..n = 1..2")
   expect screen.after("").contains("u v · road 1")
+}
+
+test "the caret goes to either end and from value to value, and F1 opens the help" {
+  (ctrl_end, ctrl_home, shift_tab) = ("\x1b[1;5F", "\x1b[1;5H", "\x1b[Z")
+  (ctrl_left, ctrl_right, f1) = ("\x1b[1;5D", "\x1b[1;5C", "\x1bOP")
+  var screen = Screen.new(one_list, ["3\n5 6 7\n"])
+  expect screen.after("{ctrl_end}{shift_tab}").contains(" a[3]  0..99")
+  expect screen.after(ctrl_left).contains(" a[2]  0..99")
+  expect screen.after(ctrl_home).contains(" n  1..9")
+  expect screen.after(ctrl_right).contains(" a[1]  0..99")
+  expect screen.after(f1).contains("KEYS")
 }
 
 test "a query is shown with its kind, and its tag with those that are allowed" {
@@ -58,6 +69,14 @@ test "a screen of any size can be drawn" (columns: u8, rows: u8) {
   _ = screen.after("{down}{end}")
 }
 
+test "the sidebar needs 60 columns" {
+  columns = each(59, 60)
+  var screen = Screen.new(one_list, ["1\n5\n"], (columns, 24))
+  shown = screen.after("")
+  expect shown.contains("Files") == (columns == 60) and shown.contains("✓ Valid")
+  expect shown.contains("Not reached") == (columns == 60)
+}
+
 test "saving cleans a test, on the screen as on the disk" {
   var screen = Screen.new(tree, ["2 \r\n1\t2\r\n\r\n"])
   expect not screen.after("").contains("Valid")
@@ -73,6 +92,12 @@ test "an invalid test is saved only after a yes" {
   expect screen.after("9{save}").contains("1.in isn't valid")
   expect screen.after("7n").contains("(not saved)") and on_disk("1.in") == "1\n"
   expect not screen.after("{save}y").contains("Valid") and on_disk("1.in") == "91\n"
+}
+
+test "a test is cleaned again after a yes, which drops a mark that a space had hidden" {
+  var screen = Screen.new(tree, [" \u{feff}1\n"])
+  expect screen.after(save).contains("isn't valid") and screen.open_text() == "\u{feff}1\n"
+  expect screen.after("y").contains("✓ Valid") and on_disk("1.in") == "1\n"
 }
 
 test "someone else's change is overwritten only after a yes" {
@@ -105,6 +130,24 @@ test "a description is saved only without a mistake" {
   expect screen.after("?{save}").contains("Not saved: the description has a mistake.")
   expect on_disk("format.txt") == tree
   expect screen.after("\x1a#\r{save}").contains("Saved format.txt.")
+}
+
+test "a description's mistake comes and goes as lines are copied, removed and brought back" {
+  mistake = "line 3: the name a is already used"
+  var screen = Screen.new(one_list, ["1\n5\n"])
+  expect screen.after("{open}{up}\r{down}{screens.copy_line}").contains(mistake)
+  expect screen.after(screens.remove_line).contains("No mistakes")
+  expect screen.panel("Files")[0] == "format.txt"
+  expect screen.after(screens.undo).contains(mistake)
+  expect screen.after(screens.redo).contains("No mistakes")
+}
+
+test "a new test that's still empty has a *, but Ctrl-Q doesn't ask about it" {
+  var screen = Screen.new(one_list, ["1\n5\n"])
+  _ = screen.after("{new}\r")
+  expect screen.listed() == ["✓ 1.in", "✗ 02.in *"]
+  _ = screen.after(quit)
+  expect screen.session.has_quit()
 }
 
 test "a new test gets the next free number, and is a file once it's saved" {
@@ -173,13 +216,13 @@ const any_key: List<Text> = [
   "\r",
   "\x7f",
   "\t",
-  "\x04",
+  screens.copy_line,
   "\x05",
   "\x07",
-  "\x0b",
-  "\x14",
-  "\x19",
-  "\x1a",
+  screens.remove_line,
+  screens.limits,
+  screens.redo,
+  screens.undo,
   "\x03",
   save,
   screens.save_all,
