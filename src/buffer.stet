@@ -5,7 +5,7 @@
 // it, and then it gets a line break of its own.
 import ./reading { Outline }
 import ./spacing
-import ./splice { Splice }
+import ./splice { Replacement, Splice }
 
 // The large parts are frozen, because the interface copies its state for each key.
 pub type Buffer {
@@ -17,16 +17,13 @@ pub type Buffer {
   row_starts: Frozen<List<Size>>,
   // The column that Up and Down aim for, while they pass through shorter lines.
   goal_column: Size? = none,
-  past: List<Frozen<Revert>> = [],
-  future: List<Frozen<Revert>> = [],
+  past: List<Frozen<Step<Replacement>>> = [],
+  future: List<Frozen<Step<Splice>>> = [],
 }
 
-// The splices are applied last first.
-data Revert { splices: List<Splice>, caret: Size, outline: Frozen<Outline>? = none }
-
-// A change in the history, as the splices that take it back: the one for what was typed, and those
-// for the counts that followed, in the order that they did.
-pub data Step { typed: Splice, recounts: [Splice] }
+// One step of the history: what was typed, and then the counts that followed, in the order that
+// they did. The caret and the outline are those that undoing or redoing the step brings back.
+pub data Step<T> { typed: T, recounts: List<T>, caret: Size, outline: Frozen<Outline>? }
 
 pub type Motion =
   | left
@@ -237,101 +234,124 @@ pub fn Change.is_only_a_move(self) -> Bool {
   @splice.start == @splice.end and @splice.added.is_empty()
 }
 
-spec fn applied_last_first(splices: [Splice], text: [u8]) -> List<u8> {
-  last = splices.last() else return text
-  applied_last_first(splices[..splices.size - 1], last.on(text))
+spec fn all_undone(made: [Replacement], text: [u8]) -> List<u8> {
+  last = made.last() else return text
+  all_undone(made[..made.size - 1], last.undone(text))
+}
+
+spec fn all_applied(splices: [Splice], text: [u8]) -> List<u8> {
+  first = splices.first() else return text
+  all_applied(splices[1..], first.on(text))
+}
+
+spec fn text_before(step: Step<Replacement>, text: [u8]) -> List<u8> {
+  step.typed.undone(all_undone(step.recounts, text))
+}
+
+spec fn text_after(step: Step<Splice>, text: [u8]) -> List<u8> {
+  all_applied(step.recounts, step.typed.on(text))
 }
 
 // The text that one undo would bring back.
 pub spec fn Buffer.undone(self) -> List<u8> {
-  if @past.last() is some(revert) {
-    applied_last_first(revert.splices, @text.value)
-  } else {
-    @text.value
-  }
+  if @past.last() is some(step) { text_before(step.value, @text.value) } else { @text.value }
 }
 
 pub fn Buffer.apply(edit self, change: Change) {
   claim @bytes() == change.splice.on((old self).bytes())
   claim change.is_only_a_move() or @undone() == (old self).bytes()
 
-  if not change.is_only_a_move() {
-    @past.push(Frozen.of(@run(Revert { splices: [change.splice], caret: change.caret })))
-    @future.clear()
-  }
-
-  @place_caret(change.caret)
+  if change.is_only_a_move() { return @place_caret(change.caret) }
+  @take_step(Step { typed: change.splice, recounts: [], caret: change.caret, outline: none })
+  @future.clear()
 }
 
-// Adds to the last change, so that one undo takes both back. The caret stays with its text.
+// Adds a count's change to the last step, so that one undo takes both back. The caret stays with
+// its text.
 pub fn Buffer.amend(edit self, splice: Splice) {
   require splice.end <= @caret
   claim @bytes() == splice.on((old self).bytes()), @undone() == (old self).undone()
 
-  caret = @caret + splice.growth()
-  revert = @run(Revert { splices: [splice], caret })
-  @past[@past.size - 1].edit_value(last => last.splices.extend(revert.splices))
+  var text = copy @bytes()
+  recount = splice.apply(edit text)
+  @past[@past.size - 1].edit_value(last => last.recounts.push(recount))
+  @show(text, @caret + splice.growth(), none)
 }
 
 pub fn Buffer.undo(edit self) {
   claim @bytes() == (old self).undone()
+  claim if not (old @past).is_empty() {
+    @future.last() is some(step) and text_after(step.value, @bytes()) == (old self).bytes()
+  }
 
-  revert = @past.pop() else return
-  @future.push(Frozen.of(@run(revert.value)))
+  step = @past.pop() else return
+  var text = copy @bytes()
+  (typed, recounts) = take_back(step.value, edit text)
+  @future.push(Frozen.of(Step { typed, recounts, caret: @caret, outline: @outline }))
+  @show(text, step.caret, step.outline)
 }
 
 pub fn Buffer.redo(edit self) {
-  revert = @future.pop() else return
-  @past.push(Frozen.of(@run(revert.value)))
+  step = @future.pop() else return
+  @take_step(step.value)
 }
 
-// The latest change has age 0.
-pub fn Buffer.step(self, age: Size) -> Step? {
-  revert = try @past.get(@past.size - 1 - age)
-  Step { typed: revert.splices[0], recounts: revert.splices[1..] }
+fn Buffer.take_step(edit self, step: Step<Splice>) {
+  claim @bytes() == text_after(step, (old self).bytes()), @undone() == (old self).bytes()
+
+  var text = copy @bytes(), recounts = List<Replacement>()
+  typed = step.typed.apply(edit text)
+  for recount in step.recounts { recounts.push(recount.apply(edit text)) }
+
+  @past.push(Frozen.of(Step { typed, recounts, caret: @caret, outline: @outline }))
+  @show(text, step.caret, step.outline)
 }
 
-// A count had this value until it followed one of the last few changes.
+// Returns the splices that would take the step again: the one that was typed, and the recounts.
+fn take_back(step: Step<Replacement>, edit text: List<u8>) -> (Splice, List<Splice>) {
+  claim text == text_before(step, old text)
+  claim all_applied(result.1, result.0.on(text)) == old text
+
+  var recounts = List<Splice>()
+  for _, recount in reverse step.recounts { recounts.insert(0, recount.take_back(edit text)) }
+
+  (step.typed.take_back(edit text), recounts)
+}
+
+fn Buffer.show(edit self, take text: List<u8>, caret: Size, take outline: Frozen<Outline>?) {
+  @row_starts = Frozen.of(find_rows(text))
+  @text = Frozen.of(text)
+  @outline = outline
+  @place_caret(caret)
+}
+
+// The latest step has age 0.
+pub fn Buffer.step(self, age: Size) -> read Step<Replacement>? {
+  (try @past.get(@past.size - 1 - age)).value
+}
+
+// A count had this value until it followed one of the last few steps.
 pub spec fn Buffer.has_recounted(self, value: [u8], steps: Size) -> Bool {
-  any at, revert in @past {
-    at >= @past.size - steps
-      and any i in 1..revert.splices.size { revert.splices[i].added == value }
+  any at, step in @past {
+    at >= @past.size - steps and any recount in step.recounts { recount.removed == value }
   }
 }
 
-// The latest change removed just a line break, from where the caret is.
+// The latest step removed just a line break, from where the caret is.
 pub fn Buffer.is_at_removed_break(self) -> Bool {
   step = @step(0) else return false
-  step.typed == Splice { start: step.typed.start, end: step.typed.start, added: ['\n'] }
-    and step.typed.start == @caret + step.recounts.sum(recount => recount.growth())
+  step.typed.removed == "\n".bytes
+    and step.typed.added_size == 0
+    and @caret == step.typed.start + step.recounts.sum(recount => recount.growth())
 }
 
-// Returns the text, the caret and the outline as they were some changes ago, with no history.
+// Returns the text, the caret and the outline as they were some steps ago, with no history.
 pub fn Buffer.rewound(self, steps: Size) -> Buffer {
   require 1 <= steps <= @past.size
 
-  reverts = @past.last_items(steps)
-  var earlier = Buffer { text: @text, row_starts: @row_starts }
-  _ = earlier.run(Revert {
-    ..reverts[0].value,
-    splices: reverts.flat_map(revert => revert.splices),
-  })
+  latest = @past.last_items(steps)
+  var text = copy @bytes()
+  for _, step in reverse latest { _ = take_back(step.value, edit text) }
 
-  earlier
-}
-
-// Returns what takes it back.
-fn Buffer.run(edit self, revert: Revert) -> Revert {
-  claim @bytes() == applied_last_first(revert.splices, (old self).bytes())
-  claim (old self).bytes() == applied_last_first(result.splices, @bytes())
-  claim result.splices.size == revert.splices.size
-
-  var text = copy @bytes(), inverse = Revert { splices: [], caret: @caret, outline: @outline }
-  for splice in reverse revert.splices { inverse.splices.push(splice.apply(edit text)) }
-
-  @row_starts = Frozen.of(find_rows(text))
-  @text = Frozen.of(text)
-  @outline = revert.outline
-  @place_caret(revert.caret)
-  inverse
+  Buffer { ..Buffer.new(text), caret: latest[0].caret, outline: latest[0].outline }
 }

@@ -389,7 +389,7 @@ test "erasing any one of several rows, in any order, gives what Ctrl-K does" (se
   start = edited_at_random(seed, edit rng)
 
   // If the last edit erased a part of the row, Ctrl-K would have had to come before that.
-  if start.buffer.step(0) is some(step) and step.typed.start == step.typed.end { return }
+  if start.buffer.step(0) is some(step) and step.typed.added_size == 0 { return }
   text = text_of(start)
   lines = text.lines()
   for row in rng.sample(rows_of(start.reading.value), 6) {

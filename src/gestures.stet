@@ -1,10 +1,10 @@
 // Some keys make one edit between them, and the texts on the way mean nothing. The counts follow
 // each key all the same, since nothing shows where it's leading. This finds such a run of keys when
 // it ends, so that the counts can go back and follow the edit as a whole.
-import ./buffer { Buffer, Change, Step }
+import ./buffer { Buffer, Change }
 import ./reading { Span }
 import ./spacing
-import ./splice { Splice }
+import ./splice { Replacement, Splice }
 
 // What the keys have done. A line break that's removed and put back does nothing.
 pub type Effect = nothing | line_added(row: Size) | line_erased(row: Size)
@@ -26,8 +26,8 @@ fn line_typed_in_front(buffer: Buffer) -> Gesture? {
   if buffer.caret == buffer.row_end(row) { return none }
   var typed = Span { start: buffer.row_start(row), end: buffer.caret }
   var found: Gesture? = none, steps = 0
-  while buffer.step(steps) is some(step) and not step.typed.added.has('\n') {
-    typed = before_change(before_recounts(typed, step) else break, step.typed) else break
+  while buffer.step(steps) is some(step) and not step.typed.removed.has('\n') {
+    typed = before_change(before_recounts(typed, step.recounts) else break, step.typed) else break
     steps += 1
     if typed.start == typed.end { found = Gesture { steps, effect: :line_added(row) } }
   }
@@ -46,29 +46,22 @@ data Erased {
 fn Erased.nothing_at(place: Size) -> Erased { Erased { part: Span { start: place, end: place } } }
 
 // Returns what has been erased if the change before is counted too, unless that one was elsewhere.
-fn Erased.including(self, undoing: Splice) -> Erased? {
-  part = try before_change(@part, undoing)
+fn Erased.including(self, earlier: Replacement) -> Erased? {
+  part = try before_change(@part, earlier)
 
   // Typing ends the run, except for a line break that has only been erased again.
-  if undoing.start < undoing.end {
-    is_break = part.start == part.end and undoing.growth() == -1 and @breaks == 1
+  if earlier.added_size > 0 {
+    is_break = part.start == part.end and earlier.growth() == 1 and @breaks == 1
     return if is_break { Erased.nothing_at(part.start) } else { none }
   }
 
-  bytes = undoing.added
+  removed = earlier.removed
+  (is_first, is_last) = (earlier.start == @part.start, earlier.start == @part.end)
   Erased {
     part,
-    breaks: @breaks + bytes.count(byte => byte == '\n'),
-    starts_with_break: if undoing.start == @part.start {
-      bytes.starts_with("\n")
-    } else {
-      @starts_with_break
-    },
-    ends_with_break: if undoing.start == @part.end {
-      bytes.ends_with("\n")
-    } else {
-      @ends_with_break
-    },
+    breaks: @breaks + removed.count(byte => byte == '\n'),
+    starts_with_break: if is_first { removed.starts_with("\n") } else { @starts_with_break },
+    ends_with_break: if is_last { removed.ends_with("\n") } else { @ends_with_break },
   }
 }
 
@@ -79,10 +72,10 @@ fn line_erased(buffer: Buffer, removal: Splice) -> Gesture? {
   is_at_start = start == buffer.row_start(row)
   is_at_end = end == buffer.row_end(buffer.row_at(end))
 
-  var erased = try Erased.nothing_at(start).including(removal.undoing(text))
+  var erased = try Erased.nothing_at(start).including(removal.replacement_in(text))
   var found: Gesture? = none, steps = 0
   while buffer.step(steps) is some(step) {
-    erased.part = before_recounts(erased.part, step) else break
+    erased.part = before_recounts(erased.part, step.recounts) else break
     erased = erased.including(step.typed) else break
     steps += 1
     if erased.breaks > 1 { break }
@@ -100,17 +93,17 @@ fn line_erased(buffer: Buffer, removal: Splice) -> Gesture? {
 }
 
 // Returns where a part of the text was before a change, if that change was inside it.
-fn before_change(part: Span, undoing: Splice) -> Span? {
-  if undoing.start < part.start or undoing.end > part.end { return none }
-  Span { start: part.start, end: part.end + undoing.growth() }
+fn before_change(part: Span, made: Replacement) -> Span? {
+  if made.start < part.start or made.new_end() > part.end { return none }
+  Span { start: part.start, end: part.end - made.growth() }
 }
 
 // The same for the counts that followed a change, which may also be above the part.
-fn before_recounts(part: Span, step: Step) -> Span? {
+fn before_recounts(part: Span, recounts: [Replacement]) -> Span? {
   var earlier = part
-  for _, recount in reverse step.recounts {
-    earlier = if recount.end <= earlier.start {
-      Span { start: earlier.start + recount.growth(), end: earlier.end + recount.growth() }
+  for _, recount in reverse recounts {
+    earlier = if recount.new_end() <= earlier.start {
+      Span { start: earlier.start - recount.growth(), end: earlier.end - recount.growth() }
     } else {
       try before_change(earlier, recount)
     }
@@ -128,18 +121,18 @@ pub fn put_backs(buffer: Buffer, steps: Size, key: Splice, text: [u8]) -> List<S
   var found = List<Splice>()
   for age in reverse 0..steps {
     step = buffer.step(age) else panic("a gesture is in the history")
-    found = found.filter_map(count => carried_over(count, step.typed))
+    found = carried_over(found, step.typed)
     for recount in step.recounts {
       // A count that has followed several changes goes back to its first value.
-      first =
-        found.find_where(count => count.start == recount.start and count.end == old_end(recount))
-      added = if first is some(at) { found.remove(at).added } else { recount.added }
-      found = found.filter_map(count => carried_over(count, recount))
-      found.push(Splice { ..recount, added })
+      known =
+        found.find_where(count => count.start == recount.start and count.end == recount.old_end())
+      first_value = if known is some(at) { found.remove(at).added } else { recount.removed }
+      found = carried_over(found, recount)
+      found.push(Splice { start: recount.start, end: recount.new_end(), added: first_value })
     }
   }
 
-  found = found.filter_map(count => carried_over(count, key.undoing(buffer.bytes())))
+  found = carried_over(found, key.replacement_in(buffer.bytes()))
   found.retain(count => is_another_value(count, text))
   found.sorted_by(count => -count.start)
 }
@@ -152,12 +145,11 @@ fn is_another_value(splice: Splice, text: [u8]) -> Bool {
   })
 }
 
-// `undoing` takes a change back. Returns where the bytes that it changed had ended.
-fn old_end(undoing: Splice) -> Size { undoing.start + undoing.added.size }
-
-// Returns a splice as it is after the change that `undoing` takes back, unless the two overlap.
-fn carried_over(splice: Splice, undoing: Splice) -> Splice? {
-  if splice.end <= undoing.start { return splice }
-  if splice.start < old_end(undoing) { return none }
-  Splice { ..splice, start: splice.start - undoing.growth(), end: splice.end - undoing.growth() }
+// Moves the splices along with their text, and drops any that the replacement overlaps.
+fn carried_over(splices: [Splice], made: Replacement) -> List<Splice> {
+  splices.filter_map(splice => {
+    if splice.end <= made.start { return splice }
+    if splice.start < made.old_end() { return none }
+    Splice { ..splice, start: splice.start + made.growth(), end: splice.end + made.growth() }
+  })
 }
