@@ -103,7 +103,7 @@ pub type App {
       and @tests[open.index].is_readable()
       and open.sheet.buffer.bytes() == @tests[open.index].buffer.bytes()
       and @judged is some(judged)
-      and identical(open.sheet.format, judged.format)
+      and identical(open.sheet.layout.format, judged.format)
   }
   // A file that isn't open is never changed, dropped or taken for saved, except from the disk or
   // once it has been written.
@@ -322,7 +322,7 @@ pub fn App.open_file(self) -> read File {
 
 // Calls `look` with the problems of the open file, in the order of its text.
 pub fn App.with_problems<T: Owned>(self, look: fn([Problem]) -> T) -> T {
-  if @open is some(open) { return look(open.sheet.reading.problems) }
+  if @open is some(open) { return look(open.sheet.reading().problems) }
   found = @mistake else return look([])
   look([Problem { span: Span { start: found.at, end: found.at }, message: found.message }])
 }
@@ -364,7 +364,7 @@ fn App.change_test(edit self, change: fn(edit Sheet) -> List<Size>) {
   edit judged = @judged else panic("a test is open only under a format")
   recounted = change(edit open.sheet)
   @tests[open.index].set_buffer(open.sheet.buffer)
-  judged.verdicts[open.index] = open.sheet.reading.verdict()
+  judged.verdicts[open.index] = open.sheet.reading().verdict()
   if not recounted.is_empty() {
     lines = recounted.reversed().map(line => "{line + 1}")
     @notice = "Updated the count on line {lines.join(" and ")}."
@@ -407,7 +407,7 @@ pub fn App.clean_open_test(edit self) {
 pub fn App.cleaned_test(self, index: Size) -> Sheet {
   require index < @tests.size
   claim sheet.is_clean_copy(@tests[index].buffer.bytes(), result.buffer.bytes())
-  claim @judged is some(judged) and identical(result.format, judged.format)
+  claim @judged is some(judged) and identical(result.layout.format, judged.format)
 
   judged = @judged else panic("a test is edited only under a format")
   var cleaned = Sheet.new(judged.format, @tests[index].buffer)
@@ -435,14 +435,14 @@ pub fn App.mark_description_saved(edit self) {
 pub fn App.mark_test_saved(edit self, index: Size, take written: Sheet) {
   require index < @tests.size
   proved require @tests[index].is_readable()
-  proved require @judged is some(judged) and identical(written.format, judged.format)
+  proved require @judged is some(judged) and identical(written.layout.format, judged.format)
   claim @tests.size == old @tests.size, @open?.index == old @open?.index
   claim @tests[index].buffer.bytes() == (old written).buffer.bytes(), not has_work(@tests[index])
   claim identical(@description, old @description), identical(@judged?.format, old @judged?.format)
   claim every at, was in old @tests { at == index or identical(@tests[at], was) }
 
   edit judged = @judged else panic("a test is edited only under a format")
-  judged.verdicts[index] = written.reading.verdict()
+  judged.verdicts[index] = written.reading().verdict()
   @tests[index].set_buffer(written.buffer)
   @tests[index].mark_saved()
   if edit @open is some(open) and open.index == index { open.sheet = written }

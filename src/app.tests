@@ -113,7 +113,11 @@ fn App.take_detour(edit self, edit rng: Rng) {
 
 fn App.shown(self) -> (Text, List<reading.Role>, List<Problem>) {
   open = @open else panic("a test is open")
-  (open.sheet.buffer.bytes().utf8_lossy(), open.sheet.reading.roles(), open.sheet.reading.problems)
+  (
+    open.sheet.buffer.bytes().utf8_lossy(),
+    open.sheet.reading().roles(),
+    open.sheet.reading().problems,
+  )
 }
 
 test "a detour changes neither what's shown, nor what the next keys do" (seed: u64) {

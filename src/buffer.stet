@@ -41,6 +41,10 @@ pub type Typing = insert(List<u8>) | line_break | backspace | delete
 // If the change adds or removes lines, `line` is the first of them. The others keep their meaning.
 pub data Change { splice: Splice, caret: Size, line: Size }
 
+// Where a change was: its first byte, and the line that it changed or the first that it added or
+// removed. `added_lines` is negative if it removed some. The caret had been on `caret_line`.
+pub data Place { start: Size, line: Size, added_lines: Int, caret_line: Size }
+
 pub fn Buffer.new(take text: List<u8>) -> Buffer {
   Buffer { row_starts: Frozen.of(find_rows(text)), text: Frozen.of(text) }
 }
@@ -232,6 +236,13 @@ pub fn Buffer.replace_text(edit self, text: [u8]) {
 
 pub fn Change.is_only_a_move(self) -> Bool {
   @splice.start == @splice.end and @splice.added.is_empty()
+}
+
+// `edited` is this buffer with the change made.
+pub fn Buffer.place_of(self, change: Change, edited: Buffer) -> Place {
+  (start, added_lines) = (change.splice.start, edited.line_count() - @line_count())
+  line = if added_lines == 0 { edited.row_at(start) } else { change.line }
+  Place { start, line, added_lines, caret_line: @row_at(@caret) }
 }
 
 spec fn all_undone(made: [Replacement], text: [u8]) -> List<u8> {

@@ -1,53 +1,15 @@
-// Decides what a new line is, and which counts an edit should change.
+// Decides which counts an edit should change.
+import ./buffer { Place }
 import ./number
-import ./reading { Group, Reading, Role, Span }
+import ./reading { Group, Reading, Span }
 import ./splice { Splice }
-
-// Returns what a line could be if it were inserted above line `at`, the likeliest first. That's a
-// line which is missing there, or else a pass that a count is waiting for, or else a new pass of
-// the innermost repeat. Between two repeats, it joins the one that the caret was in.
-pub fn roles_for_new_line(reading: Reading, at: Size, caret_line: Size) -> List<Role> {
-  // As in any pass that's added, a line that the one before it lacks is filled first.
-  if awaited_between(reading, at) is some(first_rule) { return [:added(first_rule)] }
-
-  var repeats = List<((Bool, Int, Bool), Role)>()
-  for group in reading.groups {
-    :passes(first_rule, depth) = group.counted else continue
-    if begins_pass(reading, group, at) or at == group.end_line {
-      is_awaited = group.is_ahead() and at > group.first_line
-      has_caret = group.first_line <= caret_line < group.end_line
-      repeats.push(((not is_awaited, -depth, not has_caret), :added(first_rule)))
-    }
-  }
-
-  var roles = repeats.sorted_by(repeat => repeat.0).map(repeat => repeat.1)
-  if reading.gaps.has(at) { roles.insert(0, :open) }
-  if not roles.is_empty() { return roles }
-  if reading.lines.get(at) is some(line) and line.role is not :open { [:stray] } else { [:open] }
-}
-
-// Returns the first rule of a repeat whose count is ahead, if line `at` is between two of its
-// passes.
-pub fn awaited_between(reading: Reading, at: Size) -> Size? {
-  group = try reading.groups.first_where(
-    one => one.is_ahead() and at > one.first_line and begins_pass(reading, one, at)
-  )
-
-  if group.counted is :passes(first_rule, _) { first_rule } else { none }
-}
-
-fn begins_pass(reading: Reading, group: Group, line: Size) -> Bool {
-  group.counted is :passes(first_rule, _)
-    and group.first_line <= line < group.end_line
-    and reading.lines[line].role == :line(first_rule)
-}
 
 // A row is a line that's a whole pass of a repeat, or whose length has the same count as another's.
 pub fn is_one_of_several_rows(reading: Reading, row: Size) -> Bool {
   line = reading.lines[row]
   is_whole_pass = reading.passes[line.pass].end_line == row + 1
   reading.groups.any(group => match group.counted {
-    :passes(_, _) => is_whole_pass and group.found > 1 and begins_pass(reading, group, row)
+    :passes(_, _) => is_whole_pass and group.found > 1 and reading.begins_pass(group, row)
     :items(_) => group.first_line == row
       and group.source is not none
       and reading.groups.any(
@@ -57,10 +19,6 @@ pub fn is_one_of_several_rows(reading: Reading, row: Size) -> Bool {
       )
   })
 }
-
-// Where an edit was: its first byte, and the line that it changed or the first that it added or
-// removed.
-pub data Place { start: Size, line: Size, changes_lines: Bool }
 
 // A count follows only if it was right before the edit, and wasn't itself edited. So one that was
 // typed ahead of its values is left for them to catch up with.
@@ -80,9 +38,9 @@ fn is_in_tag(place: Place, before: Reading) -> Bool {
 
 fn is_touched(group: Group, place: Place, before: Reading) -> Bool {
   match group.counted {
-    :passes(_, _) => place.changes_lines and group.first_line <= place.line <= group.end_line
+    :passes(_, _) => place.added_lines != 0 and group.first_line <= place.line <= group.end_line
     :items(_) =>
-      not place.changes_lines and group.first_line == place.line and not is_in_tag(place, before)
+      place.added_lines == 0 and group.first_line == place.line and not is_in_tag(place, before)
   }
 }
 

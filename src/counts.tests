@@ -70,7 +70,7 @@ test "a count follows each pass, value and letter that comes or goes, and nothin
 
     // If the count has another use, or can't follow, go back and try something else. The model may
     // be able to read such a test by chance, but with other roles than those on the screen.
-    if model.read(items, wanted) is none or not sheet.reading.is_lined_up() {
+    if model.read(items, wanted) is none or not sheet.reading().is_lined_up() {
       for _ in 0..if group.counted is :passes { 1 } else { (typed.size - before.size).abs() } {
         sheet.undo()
       }
@@ -160,9 +160,9 @@ fn number_at(text: Str, span: Span) -> Int {
 
 // A repeat with no passes isn't listed once the checker has stopped.
 fn size_now(sheet: Sheet, was: Group) -> Size {
-  sheet.reading.groups.first_where(
-    now => now.counted == was.counted and now.first_line == was.first_line
-  )?.found else 0
+  sheet.reading().groups
+      .first_where(now => now.counted == was.counted and now.first_line == was.first_line)?.found
+    else 0
 }
 
 // Several keys may add up to nothing, or to one line that's pasted or removed beside the caret.
@@ -203,14 +203,14 @@ test "whatever is pressed, the editor changes only a count that was right, and k
       if can_end_gesture and history.any(earlier => is_one_edit_from(earlier, sheet)) { break }
       expect text_of(before).starts_with(typed[..was.end])
       change = number_at(text_of(sheet), now) - number_at(typed, was)
-      expect before.reading.groups.any(group => {
+      expect before.reading().groups.any(group => {
         group.source == was
           and group.is_in_step()
           and group.found + change == size_now(sheet, group)
       })
 
       // Where the model can read the test, it has to agree that this was a count.
-      if before.reading.is_lined_up() and model.read(items, text_of(before)) is some(read) {
+      if before.reading().is_lined_up() and model.read(items, text_of(before)) is some(read) {
         expect read.groups.any(group => group.count?.start == was.start)
       }
     }
@@ -243,7 +243,7 @@ fn edited_at_random(seed: u64, edit rng: Rng) -> Sheet {
 }
 
 fn is_same_test(a: Sheet, b: Sheet) -> Bool {
-  text_of(a) == text_of(b) and a.reading.value == b.reading.value
+  text_of(a) == text_of(b) and a.reading() == b.reading()
 }
 
 test "any line break that's removed and at once put back leaves the test as it was" (seed: u64) {
@@ -392,7 +392,7 @@ test "erasing any one of several rows, in any order, gives what Ctrl-K does" (se
   if start.buffer.step(0) is some(step) and step.typed.added_size == 0 { return }
   text = text_of(start)
   lines = text.lines()
-  for row in rng.sample(rows_of(start.reading.value), 6) {
+  for row in rng.sample(rows_of(start.reading()), 6) {
     // Of two blank lines, the one that goes is the caret's, whichever was meant.
     if [row - 1, row + 1].any(at => lines.get(at) == "") and lines[row] == "" { continue }
     var erased = copy start, removed = copy start

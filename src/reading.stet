@@ -33,12 +33,18 @@ pub type Role =
   // It was put where the format has no place for a line.
   | stray
 
-// What the editor had worked out about a text's lines, where its counts alone don't show it. If
-// `roles` is empty, each line is what the counts call for, though some don't fit yet.
-//
-// Roles are set aside if lines are still to come, but the counts happen to fit without them. The
-// text is then shown by its counts, and the roles only tell where the missing lines go.
-pub data Outline { format: Frozen<Format>, roles: List<Role>, is_set_aside: Bool = false }
+// What the editor had worked out about a text's lines. A text has no outline if its counts alone
+// show all that's known. Only layout.stet looks inside one.
+pub data Outline { format: Frozen<Format>, lines: KnownLines }
+
+pub type KnownLines =
+  // Each line is what the counts call for, and they're trusted, though some don't fit yet.
+  | by_counts
+  // The counts would give the lines other roles than these.
+  | by_roles(List<Role>)
+  // Lines are still to come, but the counts happen to fit without them. The text is shown by its
+  // counts, and these roles only tell where the missing lines go.
+  | set_aside(List<Role>)
 
 // The span leaves out the line break. The role stays `open` if the checker didn't get this far.
 pub data Line { span: Span, role: Role = :open, pass: Size = 0 }
@@ -91,6 +97,12 @@ pub fn Reading.roles(self) -> List<Role> { @lines.map(line => line.role) }
 pub fn Reading.tag_on(self, line: Size) -> Tag? {
   tag = try @tags.get(@tags.partition_point(one => one.line < line))
   if tag.line == line { tag } else { none }
+}
+
+pub fn Reading.begins_pass(self, group: Group, line: Size) -> Bool {
+  group.counted is :passes(first_rule, _)
+    and group.first_line <= line < group.end_line
+    and @lines[line].role == :line(first_rule)
 }
 
 pub fn Group.is_in_step(self) -> Bool { @declared == :small(@found) }

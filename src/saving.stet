@@ -65,7 +65,7 @@ fn save_test(path: Path, edit app: App, index: Size) -> Outcome {
   claim before folder.write(_, _, text) { is_valid_in(old app, text) }
 
   cleaned = app.cleaned_test(index)
-  if not cleaned.reading.is_valid() { return :not_saved("not valid") }
+  if not cleaned.reading().is_valid() { return :not_saved("not valid") }
   folder.write(path, app.tests[index], cleaned.buffer.bytes()) catch e { return failure(e) }
   app.mark_test_saved(index, cleaned)
   :saved

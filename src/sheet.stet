@@ -1,82 +1,35 @@
 // A test that's being edited. It's checked after each change, and its counts follow its values.
 import ./buffer { Buffer, Change, Motion, Typing }
 import ./checker
-import ./counts { Place }
+import ./counts
 import ./format { Format }
 import ./gestures { Gesture }
-import ./reading { Outline, Reading, Role }
+import ./layout { Layout }
+import ./reading { Reading, Role }
 import ./spacing { byte_order_mark }
 import ./splice { Splice }
 
-pub type Sheet {
-  pub readonly format: Frozen<Format>,
-  pub readonly buffer: Buffer,
-  pub readonly reading: Frozen<Reading>,
-  // The text has been empty or lined up, and its lines have been followed since. Otherwise what
-  // looks like a count may not be one, so none is changed.
-  knows_roles: Bool,
-}
+pub type Sheet { pub readonly buffer: Buffer, pub readonly layout: Layout }
   // How a text was typed has no bearing on whether it's valid.
-  claim @reading.is_valid() == checker.check(@format.value, @buffer.bytes()).is_valid()
+  claim @layout.reading.is_valid()
+    == checker.check(@layout.format.value, @buffer.bytes()).is_valid()
   // Nor on the limits that it reaches.
-  claim if @reading.is_valid() {
-    identical(@reading.reached, checker.check(@format.value, @buffer.bytes()).reached)
+  claim if @layout.reading.is_valid() {
+    identical(@layout.reading.reached, checker.check(@layout.format.value, @buffer.bytes()).reached)
   }
-  claim every method { identical(@format, old @format) }
+  claim every method { identical(@layout.format, old @layout.format) }
 
-// If the text has been edited under this format before, its lines are what they were then.
 pub fn Sheet.new(format: Frozen<Format>, take buffer: Buffer) -> Sheet {
-  known = copy buffer.outline
-  if known is some(outline) and outline.format == format and not outline.is_set_aside {
-    return Sheet.with_roles(format, buffer, outline.roles, prefers_roles: true)
-  }
-
-  Sheet.by_counts(format, buffer)
+  Sheet.laid_out(Layout.recall(format, buffer.bytes(), buffer.outline), buffer)
 }
 
-fn Sheet.by_counts(format: Frozen<Format>, take buffer: Buffer) -> Sheet {
-  reading = checker.check(format.value, buffer.bytes())
-  knows_roles = reading.is_lined_up() or buffer.bytes().is_empty()
-  Sheet { format, buffer, reading: Frozen.of(reading), knows_roles }
+// The buffer keeps the outline, so that it outlasts an undo or a look at another file.
+fn Sheet.laid_out(take layout: Layout, take buffer: Buffer) -> Sheet {
+  buffer.outline = layout.outline
+  Sheet { buffer, layout }
 }
 
-// A reading, and the roles that it was given.
-data Guided { roles: List<Role>, reading: Reading }
-
-fn Guided.new(format: Format, text: [u8], take roles: List<Role>) -> Guided {
-  Guided { reading: checker.check(format, text, roles), roles }
-}
-
-// Both have read the same text: `plain` by its counts alone, and `guided` by the roles that its
-// lines had. The roles are kept unless the counts make more sense of it. `prefers_roles` is for
-// roles that were chosen for this very text, as when a count has just been changed to suit them.
-fn Sheet.or_with_roles(
-  take plain: Sheet,
-  take guided: Guided,
-  prefers_roles: Bool = false,
-) -> Sheet {
-  Guided { roles, reading } = take guided
-  if reading.is_valid() { return plain }
-  if plain.reading.is_valid() or (not prefers_roles and plain.reads_better_than(reading)) {
-    if reading.awaits_lines() {
-      plain.buffer.outline = Frozen.of(Outline { format: plain.format, roles, is_set_aside: true })
-    }
-
-    return plain
-  }
-
-  // Each step of the history can have an outline, so one lists the roles only if they matter.
-  needed: List<Role> = if reading == plain.reading.value { [] } else { roles }
-  var buffer = take plain.buffer
-  buffer.outline = Frozen.of(Outline { format: plain.format, roles: needed })
-  Sheet { format: plain.format, buffer, reading: Frozen.of(reading), knows_roles: true }
-}
-
-// Where lines look alike, a wrong count can line up by chance, so lining up isn't enough.
-fn Sheet.reads_better_than(self, guided: Reading) -> Bool {
-  @reading.misfits < guided.misfits
-    or (@knows_roles and @reading.problems.size <= guided.problems.size)
-}
+pub fn Sheet.reading(self) -> read Reading { @layout.reading.value }
 
 pub fn Sheet.move(edit self, motion: Motion) { @buffer.move(motion) }
 
@@ -87,13 +40,13 @@ pub fn Sheet.undo(edit self) {
 
   var buffer = @buffer
   buffer.undo()
-  self = Sheet.new(@format, buffer)
+  self = Sheet.new(@layout.format, buffer)
 }
 
 pub fn Sheet.redo(edit self) {
   var buffer = @buffer
   buffer.redo()
-  self = Sheet.new(@format, buffer)
+  self = Sheet.new(@layout.format, buffer)
 }
 
 // The spacing is clean, and each value that was seen is still on its line.
@@ -107,8 +60,8 @@ pub fn Sheet.clean(edit self) {
   claim is_clean_copy(old @buffer.bytes(), @buffer.bytes())
 
   var text = spacing.cleaned(@buffer.bytes().strip_prefix(byte_order_mark) else @buffer.bytes())
-  roles: List<Role> = if @knows_roles { @reading.roles() } else { [] }
-  reading = checker.check(@format.value, text, roles)
+  roles: List<Role> = if @layout.is_trusted { @reading().roles() } else { [] }
+  reading = checker.check(@layout.format.value, text, roles)
   for _, line in reverse reading.lines {
     invariant is_clean_copy(@buffer.bytes(), text)
 
@@ -119,11 +72,7 @@ pub fn Sheet.clean(edit self) {
   if text == @buffer.bytes() { return }
   var buffer = copy @buffer
   buffer.replace_text(text)
-  self = if @knows_roles {
-    Sheet.with_roles(@format, buffer, roles)
-  } else {
-    Sheet.by_counts(@format, buffer)
-  }
+  self = Sheet.laid_out(@layout.after_cleaning(text), buffer)
 }
 
 // `edited` has what was typed, and then perhaps new values for some counts before it that were
@@ -133,7 +82,7 @@ spec fn Sheet.allows(self, typed: Change, edited: Buffer) -> Bool {
     and is_recounted(
       typed.splice.on(@buffer.bytes()),
       edited.bytes(),
-      @reading.value,
+      @reading(),
       typed.splice.start,
     )
 }
@@ -181,15 +130,15 @@ pub fn Sheet.press(edit self, typing: Typing) -> List<Size> {
       and (old self).allows_ending(
         typed,
         ended.steps,
-        Sheet.new(old @format, (old self).buffer.rewound(ended.steps)).reading.value,
+        Sheet.new(old @layout.format, (old self).buffer.rewound(ended.steps)).reading(),
         @buffer,
       ))
 
   change = @buffer.change_for(typing)
   gesture = gestures.ended_by(@buffer, change) else return @apply(change, [])
-  earlier = Sheet.new(@format, @buffer.rewound(gesture.steps))
+  earlier = Sheet.new(@layout.format, @buffer.rewound(gesture.steps))
   if gesture.effect is :line_erased(row)
-      and not counts.is_one_of_several_rows(earlier.reading.value, row) {
+      and not counts.is_one_of_several_rows(earlier.reading(), row) {
     return @apply(change, [])
   }
 
@@ -204,8 +153,8 @@ fn Sheet.end_gesture(
   take earlier: Sheet,
 ) -> List<Size> {
   proved require not change.is_only_a_move()
-  proved require identical(earlier.format, @format)
-  claim (old self).allows_ending(change, gesture.steps, (old earlier).reading.value, @buffer)
+  proved require identical(earlier.layout.format, @layout.format)
+  claim (old self).allows_ending(change, gesture.steps, (old earlier).reading(), @buffer)
   claim if result.is_empty() { @buffer.bytes() == change.splice.on(old @buffer.bytes()) }
 
   var buffer = copy @buffer
@@ -220,20 +169,22 @@ fn Sheet.end_gesture(
 
   prove buffer.bytes() == applied(put_backs, change.splice.on(@buffer.bytes()))
 
-  self = earlier
-  match gesture.effect {
+  // The keys amount to one change, which the counts follow from where the gesture began.
+  (ended, recounted) = match gesture.effect {
     :nothing => {
-      buffer.outline = @buffer.outline
-      self = Sheet.new(@format, buffer)
+      buffer.outline = earlier.buffer.outline
+      (Sheet.new(@layout.format, buffer), List<Size>())
     }
     :line_added(row) => {
-      @place_caret(@buffer.row_start(row))
+      earlier.place_caret(earlier.buffer.row_start(row))
       line = copy buffer.bytes()[buffer.row_start(row)..buffer.caret]
-      lines.append(@follow(@buffer.change_for(:insert(line)), buffer, []))
+      earlier.followed(earlier.buffer.change_for(:insert(line)), buffer, [])
     }
-    :line_erased(row) => lines.append(@follow(@buffer.line_removal(row, row + 1), buffer, []))
+    :line_erased(row) => earlier.followed(earlier.buffer.line_removal(row, row + 1), buffer, [])
   }
 
+  self = ended
+  lines.append(recounted)
   lines.sort_by(line => -line)
   lines.dedup()
   lines
@@ -252,7 +203,10 @@ pub fn Sheet.copy_line(edit self) -> List<Size> {
   claim (old self).allows((old self).buffer.line_copy(lines.0, lines.1), @buffer)
 
   if @caret_pass() is some((first, end)) {
-    return @apply(@buffer.line_copy(first, end), @reading.lines[first..end].map(line => line.role))
+    return @apply(
+      @buffer.line_copy(first, end),
+      @reading().lines[first..end].map(line => line.role),
+    )
   }
 
   (first, end) = @caret_line()
@@ -267,9 +221,9 @@ fn Sheet.caret_line(self) -> (Size, Size) {
 // Returns the lines of the pass that the caret's line begins, such as a whole test case.
 fn Sheet.caret_pass(self) -> (Size, Size)? {
   row = @buffer.row_at(@buffer.caret)
-  line = try @reading.lines.get(row)
-  pass = @reading.passes[line.pass]
-  if not @knows_roles or line.pass == 0 or pass.first_line != row { return none }
+  line = try @reading().lines.get(row)
+  pass = @reading().passes[line.pass]
+  if not @layout.is_trusted or line.pass == 0 or pass.first_line != row { return none }
   (row, pass.end_line)
 }
 
@@ -288,104 +242,37 @@ fn Sheet.apply(edit self, change: Change, new_roles: [Role]) -> List<Size> {
 
   var buffer = copy @buffer
   buffer.apply(change)
-  @follow(change, buffer, new_roles)
+  (edited, recounted) = @followed(change, buffer, new_roles)
+  self = edited
+  recounted
 }
 
-// Takes on `buffer`, which has this text with the change made, and brings its counts in step.
-fn Sheet.follow(edit self, change: Change, take buffer: Buffer, new_roles: [Role]) -> List<Size> {
+// `buffer` has this text with the change made. Returns its sheet, with the counts brought in step,
+// and the lines on which one changed.
+fn Sheet.followed(
+  self,
+  change: Change,
+  take buffer: Buffer,
+  new_roles: [Role],
+) -> (Sheet, List<Size>) {
   spec typed = (old buffer).bytes()
-  claim is_recounted(typed, @buffer.bytes(), old @reading.value, change.splice.start)
-  claim @buffer.undone() == (old buffer).undone()
-  claim if result.is_empty() { @buffer.bytes() == typed }
+  claim is_recounted(typed, result.0.buffer.bytes(), @reading(), change.splice.start)
+  claim result.0.buffer.undone() == (old buffer).undone()
+  claim if result.1.is_empty() { result.0.buffer.bytes() == typed }
 
   prove applied([], typed) == typed
-  plain = Sheet.by_counts(@format, buffer)
-  if new_roles.is_empty() and @reading_at_gap(change, buffer) is some(awaiting) {
-    self = Sheet.or_with_roles(plain, @read_after(awaiting, change, buffer, []))
-    return []
+  place = @buffer.place_of(change, buffer)
+  readings = @layout.readings_after(place, @buffer.bytes(), buffer.bytes(), new_roles)
+  if readings.followed() is some(after) {
+    corrections = counts.corrections(@reading(), after, buffer.bytes(), place)
+    if not corrections.is_empty() {
+      lines = corrections.map(correction => buffer.row_at(correction.start))
+      for correction in corrections { buffer.amend(correction) }
+
+      prove buffer.bytes() == applied(corrections, typed)
+      return (Sheet.laid_out(@layout.after_recount(buffer.bytes(), after), buffer), lines)
+    }
   }
 
-  if not @knows_roles or @is_whole_paste(buffer) or @is_same_layout(plain) {
-    self = plain
-    return []
-  }
-
-  guided = @read_after(@reading.value, change, buffer, new_roles)
-  changes_lines = buffer.line_count() != @buffer.line_count()
-  line = if changes_lines { change.line } else { buffer.row_at(change.splice.start) }
-  place = Place { start: change.splice.start, line, changes_lines }
-  corrections = counts.corrections(@reading.value, guided.reading, buffer.bytes(), place)
-  if corrections.is_empty() {
-    self = Sheet.or_with_roles(plain, guided)
-    return []
-  }
-
-  for correction in corrections { buffer.amend(correction) }
-
-  prove buffer.bytes() == applied(corrections, typed)
-  self = Sheet.with_roles(@format, buffer, guided.reading.roles(), prefers_roles: true)
-  corrections.map(correction => plain.buffer.row_at(correction.start))
-}
-
-fn Sheet.with_roles(
-  format: Frozen<Format>,
-  take buffer: Buffer,
-  roles: [Role],
-  prefers_roles: Bool = false,
-) -> Sheet {
-  plain = Sheet.by_counts(format, buffer)
-  if plain.knows_roles and plain.reading.roles() == roles { return plain }
-  guided = Guided.new(format.value, plain.buffer.bytes(), copy roles)
-  Sheet.or_with_roles(plain, guided, prefers_roles)
-}
-
-// Most keys leave every count right and every line in its role, and then one reading is enough.
-fn Sheet.is_same_layout(self, plain: Sheet) -> Bool {
-  plain.knows_roles and plain.reading.roles() == @reading.roles()
-}
-
-// Lines that are pasted into an empty test are no better known than those of a file just opened.
-fn Sheet.is_whole_paste(self, changed: Buffer) -> Bool {
-  @buffer.bytes().is_empty() and changed.line_count() > 1
-}
-
-// Returns the reading by the roles that were set aside, if the change adds a line where they lack
-// one, or goes on with the line above.
-fn Sheet.reading_at_gap(self, change: Change, changed: Buffer) -> Reading? {
-  outline = try @buffer.outline
-  added = changed.line_count() - @buffer.line_count()
-  if not outline.is_set_aside or outline.format != @format or added < 0 { return none }
-  reading = checker.check(@format.value, @buffer.bytes(), outline.roles)
-  is_at_gap = if added > 0 {
-    reading.gaps.has(change.line) or counts.awaited_between(reading, change.line) is not none
-  } else {
-    reading.gaps.has(Size(changed.row_at(change.splice.start) + 1))
-  }
-
-  if is_at_gap { reading } else { none }
-}
-
-// Reads the changed text, with each line in the role that it had `before`.
-fn Sheet.read_after(
-  self,
-  before: Reading,
-  change: Change,
-  changed: Buffer,
-  new_roles: [Role],
-) -> Guided {
-  roles = before.roles()
-  added = changed.line_count() - @buffer.line_count()
-  at = min(change.line, roles.size)
-  if added <= 0 or not new_roles.is_empty() {
-    kept_from = min(at + max(-added, 0), roles.size)
-    return Guided.new(@format.value, changed.bytes(), roles[..at] + new_roles + roles[kept_from..])
-  }
-
-  // One new line may be blank so far, but several can show which role fits them.
-  choices = counts.roles_for_new_line(before, at, @buffer.row_at(@buffer.caret))
-  tries = choices.first_items(if added == 1 { 1 } else { choices.size }).map(role => {
-    Guided.new(@format.value, changed.bytes(), roles[..at] + List.filled(added, role) + roles[at..])
-  })
-
-  tries.min_by(guided => guided.reading.misfits) else panic("a new line has some role")
+  (Sheet.laid_out(readings.best(), buffer), [])
 }

@@ -63,7 +63,7 @@ test "a count of two things changes once, and the other is marked until it catch
   type_keys(edit sheet, " 5")
   expect messages(sheet) == ["item should appear n - 1 = 2 times, not 1"]
   type_keys(edit sheet, "DE\n1 3")
-  expect with_caret(sheet) == "3\n5 5 5\n1 2\n1 3|\n1\n7\n" and sheet.reading.is_valid()
+  expect with_caret(sheet) == "3\n5 5 5\n1 2\n1 3|\n1\n7\n" and sheet.reading().is_valid()
 }
 
 test "splitting a list's line or editing a count changes no count" {
@@ -91,7 +91,7 @@ test "a count that's more than a value and a constant doesn't follow" {
 test "lines keep their roles when a count can't follow, though they'd line up another way" {
   var sheet = opened("repeat 1 \{\nx: 1..9\n}\nn: 1\nrepeat n \{\ny: 7..9\n}", "|2\n1\n7\n")
   type_keys(edit sheet, "C")
-  expect checker.check(sheet.format.value, sheet.buffer.bytes()).is_lined_up()
+  expect checker.check(sheet.layout.format.value, sheet.buffer.bytes()).is_lined_up()
   expect messages(sheet) == ["item should appear 1 time, not 2"]
 }
 
@@ -127,8 +127,8 @@ test "the roles from another description aren't used" {
   type_keys(edit sheet, "BB")
   other = Frozen.of(description.parse(list))
   reopened = Sheet.new(other, sheet.buffer)
-  expect reopened.reading.value == checker.check(other.value, sheet.buffer.bytes())
-  expect sheet.knows_roles and not reopened.knows_roles
+  expect reopened.reading() == checker.check(other.value, sheet.buffer.bytes())
+  expect sheet.layout.is_trusted and not reopened.layout.is_trusted
 }
 
 test "a query of any kind moves its count, and undo leads back" {
@@ -139,7 +139,7 @@ test "a query of any kind moves its count, and undo leads back" {
   type_keys(edit sheet, "K")
   expect with_caret(sheet) == "3 3\n|? 1 3\npop\npop\n"
   type_keys(edit sheet, "E\n1 1 0")
-  expect with_caret(sheet) == "3 4\n? 1 3\n1 1 0|\npop\npop\n" and sheet.reading.is_valid()
+  expect with_caret(sheet) == "3 4\n? 1 3\n1 1 0|\npop\npop\n" and sheet.reading().is_valid()
   type_keys(edit sheet, "U".repeat(8))
   expect with_caret(sheet) == "3 3\n1 2 9\n? 1 3\n|pop\n"
 }
@@ -148,9 +148,9 @@ test "a list's count follows inside a kind, but not when the tag changes" {
   expect typed(add_remove_all, "1\nall 1 5|\n", " 7") == "1\nall 2 5 7|\n"
   var sheet = opened(add_remove_all, "1\n|+ 2\n")
   type_keys(edit sheet, "Xall")
-  expect with_caret(sheet) == "1\nall| 2\n" and not sheet.reading.is_valid()
+  expect with_caret(sheet) == "1\nall| 2\n" and not sheet.reading().is_valid()
   type_keys(edit sheet, "E 5 7")
-  expect with_caret(sheet) == "1\nall 2 5 7|\n" and sheet.reading.is_valid()
+  expect with_caret(sheet) == "1\nall 2 5 7|\n" and sheet.reading().is_valid()
 }
 
 test "changing a tag moves no count, even while a value stands in for the tag" {
@@ -203,7 +203,7 @@ test "a case that's pasted or typed between two others is the one that the count
     paste(edit sheet, "5 1\n4 5\n")
   }
 
-  expect sheet.buffer.bytes() == "3\n4 1\n2 4\n5 1\n4 5\n3 1\n1 3\n" and sheet.reading.is_valid()
+  expect sheet.buffer.bytes() == "3\n4 1\n2 4\n5 1\n4 5\n3 1\n1 3\n" and sheet.reading().is_valid()
   expect valid_after(sample, "|2\n1\n5\n1\n6\n", "X3DDE\n1\n7") == "3\n1\n5\n1\n7\n1\n6\n"
 }
 
@@ -325,9 +325,9 @@ test "no keys make a test valid unless its text is, and undo brings it all back"
   var sheet = opened(described, start)
   for key in keys {
     type_keys(edit sheet, "0112 \n\nBBXKCUDER"[key..key + 1])
-    expect sheet.reading.is_valid()
-      == checker.check(sheet.format.value, sheet.buffer.bytes()).is_valid()
-    expect sheet.reading.lines.size == sheet.buffer.line_count()
+    expect sheet.reading().is_valid()
+      == checker.check(sheet.layout.format.value, sheet.buffer.bytes()).is_valid()
+    expect sheet.reading().lines.size == sheet.buffer.line_count()
   }
 
   type_keys(edit sheet, "U".repeat(keys.size))
@@ -387,7 +387,7 @@ test "cleaning restores a test whose spacing was spoiled, with its empty lists a
   var rng = random.new(seed)
   for _ in 0..5 {
     text = samples.new_test(items, edit rng)
-    if not opened(described, "|{text}").reading.has_only_breaches() { continue }
+    if not opened(described, "|{text}").reading().has_only_breaches() { continue }
     spoiled = text
       .replace(" ", samples.pick(edit rng, [" ", "\t", "  "]))
       .replace("\n", samples.pick(edit rng, ["\n", "\r\n", " \n "]))

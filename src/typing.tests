@@ -68,7 +68,7 @@ pub fn with_caret(sheet: Sheet) -> Text {
 }
 
 pub fn messages(sheet: Sheet) -> List<Text> {
-  sheet.reading.problems.map(problem => problem.message)
+  sheet.reading().problems.map(problem => problem.message)
 }
 
 pub fn typed(described: Str, marked: Str, keys: Str) -> Text {
@@ -87,6 +87,6 @@ pub fn pasted(described: Str, marked: Str, text: Str) -> Text {
 pub fn valid_after(described: Str, marked: Str, keys: Str) -> Text {
   var sheet = opened(described, marked)
   type_keys(edit sheet, keys)
-  expect sheet.reading.is_valid()
+  expect sheet.reading().is_valid()
   text_of(sheet)
 }

@@ -91,7 +91,7 @@ fn title(app: App) -> Text {
 fn caret_value(app: App) -> Naming? {
   open = try app.open
   (sheet, caret) = (open.sheet, open.sheet.buffer.caret)
-  naming.value_at(sheet.format.value, sheet.reading.value, sheet.buffer.row_at(caret), caret)
+  naming.value_at(sheet.layout.format.value, sheet.reading(), sheet.buffer.row_at(caret), caret)
 }
 
 fn editor(edit state: State, named: Naming?) {
@@ -129,7 +129,7 @@ fn draw_text(edit frame: tui.Frame, state: State, named: Naming?) {
       Marks { problems, related, named: named?.span },
       row => {
         open = state.app.open else return ""
-        naming.line_note(open.sheet.format.value, open.sheet.reading.value, row)
+        naming.line_note(open.sheet.layout.format.value, open.sheet.reading(), row)
       },
     )
   })
