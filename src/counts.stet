@@ -4,22 +4,6 @@ import ./number
 import ./reading { Group, Reading, Span }
 import ./splice { Splice }
 
-// A row is a line that's a whole pass of a repeat, or whose length has the same count as another's.
-pub fn is_one_of_several_rows(reading: Reading, row: Size) -> Bool {
-  line = reading.lines[row]
-  is_whole_pass = reading.passes[line.pass].end_line == row + 1
-  reading.groups.any(group => match group.counted {
-    :passes(_, _) => is_whole_pass and group.found > 1 and reading.begins_pass(group, row)
-    :items(_) => group.first_line == row
-      and group.source is not none
-      and reading.groups.any(
-        other => other.counted is :items(_)
-          and other.first_line != row
-          and other.source == group.source
-      )
-  })
-}
-
 // A count follows only if it was right before the edit, and wasn't itself edited. So one that was
 // typed ahead of its values is left for them to catch up with.
 fn follows(before: Group, after: Group, place: Place) -> Bool {

@@ -2,34 +2,69 @@
 // each key all the same, since nothing shows where it's leading. This finds such a run of keys when
 // it ends, so that the counts can go back and follow the edit as a whole.
 import ./buffer { Buffer, Change }
-import ./reading { Span }
+import ./format { Format }
+import ./layout { Layout }
+import ./reading { Reading, Span }
 import ./spacing
 import ./splice { Replacement, Splice }
 
 // What the keys have done. A line break that's removed and put back does nothing.
 pub type Effect = nothing | line_added(row: Size) | line_erased(row: Size)
 
-// `steps` is how many changes came before the key that ends it.
-pub data Gesture { steps: Size, effect: Effect }
+// `steps` is how many changes came before the key that ends the run.
+data Run { steps: Size, effect: Effect }
 
-pub fn ended_by(buffer: Buffer, change: Change) -> Gesture? {
+// A run of keys that counts as one edit, with the text and its layout from before the first of
+// them.
+pub data Gesture { steps: Size, effect: Effect, buffer: Buffer, layout: Layout }
+
+// Returns the gesture that `change` would end, if any.
+pub fn ended_by(format: Frozen<Format>, buffer: Buffer, change: Change) -> Gesture? {
+  Run { steps, effect } = try run_ended_by(buffer, change)
+  earlier = buffer.rewound(steps)
+  layout = Layout.recall(format, earlier.bytes(), earlier.outline)
+  if effect is :line_erased(row) and not is_one_of_several_rows(layout.reading.value, row) {
+    return none
+  }
+
+  Gesture { steps, effect, buffer: earlier, layout }
+}
+
+// A row is a line that's a whole pass of a repeat, or whose length has the same count as another's.
+fn is_one_of_several_rows(reading: Reading, row: Size) -> Bool {
+  line = reading.lines[row]
+  is_whole_pass = reading.passes[line.pass].end_line == row + 1
+  reading.groups.any(group => match group.counted {
+    :passes(_, _) => is_whole_pass and group.found > 1 and reading.begins_pass(group, row)
+    :items(_) => group.first_line == row
+      and group.source is not none
+      and reading.groups.any(
+        other => other.counted is :items(_)
+          and other.first_line != row
+          and other.source == group.source
+      )
+  })
+}
+
+// This goes by the keys alone, whatever the lines are.
+fn run_ended_by(buffer: Buffer, change: Change) -> Run? {
   if change.is_only_a_move() { return none }
   if change.splice.added.is_empty() { return line_erased(buffer, change.splice) }
   if change.splice.added != "\n".bytes { return none }
-  if buffer.is_at_removed_break() { return Gesture { steps: 1, effect: :nothing } }
+  if buffer.is_at_removed_break() { return Run { steps: 1, effect: :nothing } }
   line_typed_in_front(buffer)
 }
 
 // Finds the changes that typed all that's before the caret, in front of a line that was there.
-fn line_typed_in_front(buffer: Buffer) -> Gesture? {
+fn line_typed_in_front(buffer: Buffer) -> Run? {
   row = buffer.row_at(buffer.caret)
   if buffer.caret == buffer.row_end(row) { return none }
   var typed = Span { start: buffer.row_start(row), end: buffer.caret }
-  var found: Gesture? = none, steps = 0
+  var found: Run? = none, steps = 0
   while buffer.step(steps) is some(step) and not step.typed.removed.has('\n') {
     typed = before_change(before_recounts(typed, step.recounts) else break, step.typed) else break
     steps += 1
-    if typed.start == typed.end { found = Gesture { steps, effect: :line_added(row) } }
+    if typed.start == typed.end { found = Run { steps, effect: :line_added(row) } }
   }
 
   found
@@ -66,14 +101,14 @@ fn Erased.including(self, earlier: Replacement) -> Erased? {
 }
 
 // Finds the changes that, with this removal, erase a line and the line break on one side of it.
-fn line_erased(buffer: Buffer, removal: Splice) -> Gesture? {
+fn line_erased(buffer: Buffer, removal: Splice) -> Run? {
   (start, end, text) = (removal.start, removal.end, buffer.bytes())
   row = buffer.row_at(start)
   is_at_start = start == buffer.row_start(row)
   is_at_end = end == buffer.row_end(buffer.row_at(end))
 
   var erased = try Erased.nothing_at(start).including(removal.replacement_in(text))
-  var found: Gesture? = none, steps = 0
+  var found: Run? = none, steps = 0
   while buffer.step(steps) is some(step) {
     erased.part = before_recounts(erased.part, step.recounts) else break
     erased = erased.including(step.typed) else break
@@ -83,9 +118,9 @@ fn line_erased(buffer: Buffer, removal: Splice) -> Gesture? {
     // A text that was loaded may lack its last line break.
     is_unended = end == text.size and erased.breaks == 0 and erased.part.start < erased.part.end
     if is_at_start and (erased.ends_with_break or is_unended) {
-      found = Gesture { steps, effect: :line_erased(row) }
+      found = Run { steps, effect: :line_erased(row) }
     } else if is_at_end and erased.starts_with_break {
-      found = Gesture { steps, effect: :line_erased(row + 1) }
+      found = Run { steps, effect: :line_erased(row + 1) }
     }
   }
 

@@ -126,7 +126,7 @@ spec fn applied(splices: [Splice], text: [u8]) -> List<u8> {
 pub fn Sheet.press(edit self, typing: Typing) -> List<Size> {
   spec typed = (old self).buffer.change_for(typing)
   claim (old self).allows(typed, @buffer)
-    or (gestures.ended_by((old self).buffer, typed) is some(ended)
+    or (gestures.ended_by(old @layout.format, (old self).buffer, typed) is some(ended)
       and (old self).allows_ending(
         typed,
         ended.steps,
@@ -135,26 +135,22 @@ pub fn Sheet.press(edit self, typing: Typing) -> List<Size> {
       ))
 
   change = @buffer.change_for(typing)
-  gesture = gestures.ended_by(@buffer, change) else return @apply(change, [])
-  earlier = Sheet.new(@layout.format, @buffer.rewound(gesture.steps))
-  if gesture.effect is :line_erased(row)
-      and not counts.is_one_of_several_rows(earlier.reading(), row) {
-    return @apply(change, [])
+  match take gestures.ended_by(@layout.format, @buffer, change) {
+    some(gesture) => @end_gesture(change, gesture)
+    none => @apply(change, [])
   }
-
-  @end_gesture(change, gesture, earlier)
 }
 
 // Puts back the counts that followed the gesture's keys, and has them follow its effect instead.
-fn Sheet.end_gesture(
-  edit self,
-  change: Change,
-  gesture: Gesture,
-  take earlier: Sheet,
-) -> List<Size> {
+fn Sheet.end_gesture(edit self, change: Change, take gesture: Gesture) -> List<Size> {
   proved require not change.is_only_a_move()
-  proved require identical(earlier.layout.format, @layout.format)
-  claim (old self).allows_ending(change, gesture.steps, (old earlier).reading(), @buffer)
+  proved require identical(gesture.layout.format, @layout.format)
+  claim (old self).allows_ending(
+    change,
+    (old gesture).steps,
+    (old gesture).layout.reading.value,
+    @buffer,
+  )
   claim if result.is_empty() { @buffer.bytes() == change.splice.on(old @buffer.bytes()) }
 
   var buffer = copy @buffer
@@ -169,18 +165,19 @@ fn Sheet.end_gesture(
 
   prove buffer.bytes() == applied(put_backs, change.splice.on(@buffer.bytes()))
 
-  // The keys amount to one change, which the counts follow from where the gesture began.
+  // The keys amount to one change to the earlier text, so that's what the counts follow.
+  var earlier = take gesture.buffer
   (ended, recounted) = match gesture.effect {
     :nothing => {
-      buffer.outline = earlier.buffer.outline
+      buffer.outline = gesture.layout.outline
       (Sheet.new(@layout.format, buffer), List<Size>())
     }
     :line_added(row) => {
-      earlier.place_caret(earlier.buffer.row_start(row))
+      earlier.place_caret(earlier.row_start(row))
       line = copy buffer.bytes()[buffer.row_start(row)..buffer.caret]
-      earlier.followed(earlier.buffer.change_for(:insert(line)), buffer, [])
+      follow(gesture.layout, earlier, earlier.change_for(:insert(line)), buffer)
     }
-    :line_erased(row) => earlier.followed(earlier.buffer.line_removal(row, row + 1), buffer, [])
+    :line_erased(row) => follow(gesture.layout, earlier, earlier.line_removal(row, row + 1), buffer)
   }
 
   self = ended
@@ -242,37 +239,38 @@ fn Sheet.apply(edit self, change: Change, new_roles: [Role]) -> List<Size> {
 
   var buffer = copy @buffer
   buffer.apply(change)
-  (edited, recounted) = @followed(change, buffer, new_roles)
+  (edited, recounted) = follow(@layout, @buffer, change, buffer, new_roles)
   self = edited
   recounted
 }
 
-// `buffer` has this text with the change made. Returns its sheet, with the counts brought in step,
-// and the lines on which one changed.
-fn Sheet.followed(
-  self,
+// Brings the counts in step with a change, and returns the lines on which one changed. `layout` is
+// that of `before`, and `edited` has the same text with the change made.
+fn follow(
+  layout: Layout,
+  before: Buffer,
   change: Change,
-  take buffer: Buffer,
-  new_roles: [Role],
+  take edited: Buffer,
+  new_roles: [Role] = [],
 ) -> (Sheet, List<Size>) {
-  spec typed = (old buffer).bytes()
-  claim is_recounted(typed, result.0.buffer.bytes(), @reading(), change.splice.start)
-  claim result.0.buffer.undone() == (old buffer).undone()
+  spec typed = (old edited).bytes()
+  claim is_recounted(typed, result.0.buffer.bytes(), layout.reading.value, change.splice.start)
+  claim result.0.buffer.undone() == (old edited).undone()
   claim if result.1.is_empty() { result.0.buffer.bytes() == typed }
 
   prove applied([], typed) == typed
-  place = @buffer.place_of(change, buffer)
-  readings = @layout.readings_after(place, @buffer.bytes(), buffer.bytes(), new_roles)
-  if readings.followed() is some(after) {
-    corrections = counts.corrections(@reading(), after, buffer.bytes(), place)
+  place = before.place_of(change, edited)
+  readings = layout.readings_after(place, before.bytes(), edited.bytes(), new_roles)
+  if readings.followed() is some(followed) {
+    corrections = counts.corrections(layout.reading.value, followed, edited.bytes(), place)
     if not corrections.is_empty() {
-      lines = corrections.map(correction => buffer.row_at(correction.start))
-      for correction in corrections { buffer.amend(correction) }
+      lines = corrections.map(correction => edited.row_at(correction.start))
+      for correction in corrections { edited.amend(correction) }
 
-      prove buffer.bytes() == applied(corrections, typed)
-      return (Sheet.laid_out(@layout.after_recount(buffer.bytes(), after), buffer), lines)
+      prove edited.bytes() == applied(corrections, typed)
+      return (Sheet.laid_out(layout.after_recount(edited.bytes(), followed), edited), lines)
     }
   }
 
-  (Sheet.laid_out(readings.best(), buffer), [])
+  (Sheet.laid_out(readings.best(), edited), [])
 }
