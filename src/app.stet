@@ -11,19 +11,24 @@ import ./sheet { Sheet }
 
 pub const needs_description = "Write and save the description first."
 
+// A file is *edited* if its text isn't what it was when it was last read, saved or added. Only
+// edits are worth a question at Ctrl-Q, or keeping after a signal.
+//
+// It's *unsaved* if it's edited, or has never been on disk, as with a new test that's still empty.
+// An unsaved file has a *, Ctrl-A saves it, and reading the folder again leaves it alone.
 pub type File {
   pub readonly name: Text,
   pub readonly buffer: Buffer,
-  // The text as it was last read or saved.
+  // The text as it was last read, saved or added.
   pub readonly original: Frozen<List<u8>>,
   pub readonly is_on_disk: Bool,
-  pub readonly is_changed: Bool = false,
+  pub readonly is_edited: Bool = false,
   // A test that couldn't be read has no text, and can't be opened.
   pub readonly read_error: Text? = none,
 }
-  claim @is_changed == (@buffer.text.value != @original.value)
+  claim @is_edited == (@buffer.text.value != @original.value)
   // A test that couldn't be read has nothing to save.
-  claim @read_error is none or (@is_on_disk and not @is_changed)
+  claim @read_error is none or (@is_on_disk and not @is_edited)
 
 pub fn File.new(name: Str, take text: List<u8>, is_on_disk: Bool) -> File {
   buffer = Buffer.new(text)
@@ -34,7 +39,7 @@ pub fn File.new(name: Str, take text: List<u8>, is_on_disk: Bool) -> File {
 pub type Contents = text(List<u8>) | unreadable(reason: Text)
 
 pub fn File.from_disk(name: Str, take contents: Contents) -> File {
-  claim result.name == name, shows(result, old contents), not has_work(result)
+  claim result.name == name, shows(result, old contents), not needs_saving(result)
 
   match take contents {
     :text(text) => File.new(name, text, is_on_disk: true)
@@ -44,7 +49,7 @@ pub fn File.from_disk(name: Str, take contents: Contents) -> File {
 
 pub fn File.is_readable(self) -> Bool { @read_error is none }
 
-pub fn File.is_unsaved(self) -> Bool { @is_changed or not @is_on_disk }
+pub fn File.is_unsaved(self) -> Bool { @is_edited or not @is_on_disk }
 
 // Returns whether the disk is as it was when this was last read or saved. `found` is none if
 // there's no such file.
@@ -63,14 +68,14 @@ pub fn File.gives_way_to(self, found: read Contents?) -> Bool {
 fn File.set_buffer(edit self, take buffer: Buffer) {
   require @is_readable()
 
-  @is_changed = buffer.bytes() != @original.value
+  @is_edited = buffer.bytes() != @original.value
   @buffer = buffer
 }
 
 fn File.mark_saved(edit self) {
   @original = @buffer.text
   @is_on_disk = true
-  @is_changed = false
+  @is_edited = false
 }
 
 // The format that's in force, and a verdict for each test that could be read.
@@ -182,7 +187,8 @@ fn App.adopt_description(edit self) {
   @judged = judged
 }
 
-pub spec fn has_work(file: File) -> Bool {
+// What `is_unsaved` means, in terms of the texts alone.
+pub spec fn needs_saving(file: File) -> Bool {
   file.buffer.text.value != file.original.value or not file.is_on_disk
 }
 
@@ -201,27 +207,27 @@ pub fn App.take_in(edit self, found: Listing) {
   }
 
   claim every test in @tests {
-    has_work(test) or (found.tests.has(test.name) and shows(test, found.tests[test.name]))
+    needs_saving(test) or (found.tests.has(test.name) and shows(test, found.tests[test.name]))
   }
 
-  claim if found.description is some(:text(text)) and not has_work(@description) {
+  claim if found.description is some(:text(text)) and not needs_saving(@description) {
     @description.buffer.text.value == text
   }
 
   // Unsaved work is kept whole, with the text that a save will expect to find on disk.
   claim every was in old @tests {
-    if has_work(was) {
+    if needs_saving(was) {
       any test in @tests { identical(test, was) }
     }
   }
 
   claim every test in @tests {
-    if has_work(test) {
+    if needs_saving(test) {
       any was in old @tests { identical(test, was) }
     }
   }
 
-  claim if has_work(old @description) or has_work(@description) {
+  claim if needs_saving(old @description) or needs_saving(@description) {
     identical(@description, old @description)
   }
 
@@ -238,8 +244,8 @@ pub fn App.take_in(edit self, found: Listing) {
 
 fn App.take_in_description(edit self, contents: Contents) {
   claim identical(@tests, old @tests)
-  claim if contents is :text(_) and not has_work(old @description) {
-    shows(@description, contents) and not has_work(@description)
+  claim if contents is :text(_) and not needs_saving(old @description) {
+    shows(@description, contents) and not needs_saving(@description)
   } else {
     identical(@description, old @description)
   }
@@ -299,7 +305,7 @@ pub fn App.open_test(edit self, index: Size) {
     return
   }
 
-  @notice = if @description.is_changed {
+  @notice = if @description.is_edited {
     "Tests are checked against the saved description."
   } else {
     ""
@@ -425,7 +431,7 @@ pub fn App.mark_saved(edit self) {
 // A description takes effect once it has been written.
 pub fn App.mark_description_saved(edit self) {
   claim identical(@tests, old @tests), identical(@description.buffer, old @description.buffer)
-  claim not has_work(@description), @open?.index == old @open?.index
+  claim not needs_saving(@description), @open?.index == old @open?.index
 
   @description.mark_saved()
   @adopt_description()
@@ -437,7 +443,8 @@ pub fn App.mark_test_saved(edit self, index: Size, take written: Sheet) {
   proved require @tests[index].is_readable()
   proved require @judged is some(judged) and identical(written.layout.format, judged.format)
   claim @tests.size == old @tests.size, @open?.index == old @open?.index
-  claim @tests[index].buffer.bytes() == (old written).buffer.bytes(), not has_work(@tests[index])
+  claim @tests[index].buffer.bytes() == (old written).buffer.bytes(),
+    not needs_saving(@tests[index])
   claim identical(@description, old @description), identical(@judged?.format, old @judged?.format)
   claim every at, was in old @tests { at == index or identical(@tests[at], was) }
 
@@ -448,14 +455,14 @@ pub fn App.mark_test_saved(edit self, index: Size, take written: Sheet) {
   if edit @open is some(open) and open.index == index { open.sheet = written }
 }
 
-pub spec fn App.is_all_saved(self) -> Bool {
+pub spec fn App.has_no_edits(self) -> Bool {
   every file in [@description] + @tests { file.buffer.text.value == file.original.value }
 }
 
-pub fn App.changed_files(self) -> List<File> {
-  claim result.is_empty() == @is_all_saved()
+pub fn App.edited_files(self) -> List<File> {
+  claim result.is_empty() == @has_no_edits()
 
-  ([@description] + @tests).filter(file => file.is_changed)
+  ([@description] + @tests).filter(file => file.is_edited)
 }
 
 spec fn reaches(checked: Reading, limit: limits.Limit) -> Bool {

@@ -15,9 +15,9 @@ test "every test is judged at the start, and the open one after each key" {
   var app = open_problem(list, ["1\n5\n", "2\n0 10\n"])
   expect app.problem_counts() == [0, 2] and app.open_file().name == "1.in"
   app.run(:press(:insert(['x'])))
-  expect app.problem_counts() == [1, 2] and app.open_file().is_changed
+  expect app.problem_counts() == [1, 2] and app.open_file().is_edited
   app.run(:undo)
-  expect app.problem_counts() == [0, 2] and not app.open_file().is_changed
+  expect app.problem_counts() == [0, 2] and not app.open_file().is_edited
 }
 
 test "a test keeps its text and its undo history while another is open" {

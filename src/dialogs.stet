@@ -44,9 +44,9 @@ fn write(edit app: App, path: Path, overwrite: Bool = false) -> Dialog? {
 }
 
 pub fn quit(app: App) -> Dialog? {
-  claim before ui.quit() { app.is_all_saved() }
+  claim before ui.quit() { app.has_no_edits() }
 
-  if not app.changed_files().is_empty() { return :confirm(:discard) }
+  if not app.edited_files().is_empty() { return :confirm(:discard) }
   ui.quit()
   none
 }
@@ -145,7 +145,7 @@ fn confirm(question: Question, edit app: App, path: Path) -> Dialog? {
     :save_invalid => "{name} isn't valid. Save it anyway?"
     :overwrite => "{name} has changed on disk since it was opened. Overwrite it?"
     :discard =>
-      "Quit, and lose the changes to {app.changed_files().map(file => file.name).join(", ")}?"
+      "Quit, and lose the changes to {app.edited_files().map(file => file.name).join(", ")}?"
   }
 
   if not (ask(question.name, text) else return :confirm(question)) { return none }

@@ -129,7 +129,7 @@ pub fn write(folder: Path, file: File, text: [u8]) {
   last_seen(file).replace_if_unchanged("{folder}/{file.name}", text)
 }
 
-// Writes a file's unsaved text beside it, under a name that's free, and returns that name.
+// Writes a file's edited text beside it, under a name that's free, and returns that name.
 pub fn rescue(folder: Path, name: Str, text: [u8]) -> Text {
   // So it overwrites nothing.
   claim never uses files except [io.make_folders, io.save_new]

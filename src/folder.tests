@@ -33,7 +33,7 @@ test "a power cut during a save leaves the old test or the new, and the new if i
   save("p", edit app, overwrite: false) catch _ {}
   Disk.restart(each(0..10))
   text = on_disk("1.in")
-  expect text == "15\n" or (text == "5\n" and app.open_file().is_changed)
+  expect text == "15\n" or (text == "5\n" and app.open_file().is_edited)
 }
 
 test "a new name is accepted just if it has at most 100 characters, and then it can be saved" {

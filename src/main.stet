@@ -28,7 +28,7 @@ claim never uses files except [
   file_changes.Snapshot.replace_if_unchanged,
 ]
 
-// How long the program has to end after a signal, not counting the time to keep unsaved work.
+// How long the program has to end after a signal, not counting the time to keep the edits.
 const time_to_stop = 5s
 
 fn show_until_stopped(edit state: State, path: Path) {
@@ -46,7 +46,7 @@ fn Run.on(edit self, screen: terminal.Screen, path: Path) {
     })
   }
 
-  if @ending is :quit { rescue.discard_work() }
+  if @ending is :quit { rescue.discard_edits() }
 }
 
 // Takes over the terminal, runs the view until it ends, and then puts the terminal back.

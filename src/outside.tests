@@ -256,7 +256,7 @@ fn Model.check_file(edit self, name: Str, was: File?, now: File?) -> Bool {
   }
 
   if on_disk(name) is some(text) {
-    expect text_of(now) == text and now?.is_changed == false
+    expect text_of(now) == text and now?.is_edited == false
     expect if text_of(was) == text {
       now == was
     } else {

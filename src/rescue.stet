@@ -1,7 +1,7 @@
-// Keeps unsaved work when the editor is stopped with no chance to ask.
+// Keeps the text of each edited file when the editor is stopped with no chance to ask.
 //
-// The editor may then be minutes into a check, or stuck on its terminal. So the work is written by
-// another thread, which needs nothing from the editor but what it was last about to show.
+// The editor may then be minutes into a check, or stuck on its terminal. So the edits are written
+// by another thread, which needs nothing from the editor but what it was last about to show.
 import cores
 import sockets { SignalQueue }
 import tasks
@@ -9,32 +9,32 @@ import unix { SignalKind }
 import ./app { App }
 import ./folder
 
-data Work { name: Text, text: Frozen<List<u8>> }
+data EditedFile { name: Text, text: Frozen<List<u8>> }
 
-type ShownWork { files: List<Work> = [], is_taken: Bool = false }
+type ShownEdits { files: List<EditedFile> = [], is_taken: Bool = false }
 
-locked port Shown = ShownWork { replace_work, take_work }
-default Shown = ShownWork {}
+locked port Shown = ShownEdits { replace_edits, take_edits }
+default Shown = ShownEdits {}
 
 // Returns false if it's too late for these to be kept.
-fn ShownWork.replace_work(edit self, take files: List<Work>) -> Bool {
+fn ShownEdits.replace_edits(edit self, take files: List<EditedFile>) -> Bool {
   @files = files
   not @is_taken
 }
 
-fn ShownWork.take_work(edit self) -> List<Work> {
+fn ShownEdits.take_edits(edit self) -> List<EditedFile> {
   @is_taken = true
   @files
 }
 
 // Call this before showing the app. If it returns false, a change that's shown now would be lost.
 pub fn may_show(app: App) -> Bool {
-  files = app.changed_files().map(file => Work { name: file.name, text: file.buffer.text })
-  Shown.replace_work(files)
+  files = app.edited_files().map(file => EditedFile { name: file.name, text: file.buffer.text })
+  Shown.replace_edits(files)
 }
 
-// The user has chosen to quit without it.
-pub fn discard_work() { _ = Shown.replace_work([]) }
+// The user has chosen to quit without them.
+pub fn discard_edits() { _ = Shown.replace_edits([]) }
 
 // These are all the signals that would end the program, and that it can catch.
 const fatal_signals = SignalKind.all.filter(
@@ -44,7 +44,7 @@ const fatal_signals = SignalKind.all.filter(
 // These would also start the screen's time limit, or end the program when they're repeated.
 const stop_requests: List<SignalKind> = [:term, :int, :hup, :quit, :xcpu]
 
-// Runs `editor`, and keeps the work that it has shown as soon as it ends or a signal comes. Only
+// Runs `editor`, and keeps the edits that it has shown as soon as it ends or a signal comes. Only
 // then does a signal cancel it, and start the time that's left for the program to end.
 pub fn while_editing<T>(path: Path, edit state: T, editor: concurrent fn(edit T)) {
   sockets.ignore_signals(stop_requests, () => sockets.receive_signals(fatal_signals, signals => {
@@ -56,21 +56,21 @@ pub fn while_editing<T>(path: Path, edit state: T, editor: concurrent fn(edit T)
 fn on_other_thread(signals: SignalQueue, path: Path) {
   cores.each(2, core => if core == 1 {
     received = signals.next()
-    tasks.uncanceled(forever, () => keep_work(path))
+    tasks.uncanceled(forever, () => keep_edits(path))
     if received is some(signal) { Signals.exit_with_signal(signal) }
   })
 }
 
-// The work goes beside the files, not over them.
-fn keep_work(path: Path) {
+// The edits go beside the files, not over them.
+fn keep_edits(path: Path) {
   claim never uses files except [folder.rescue]
 
-  for work in Shown.take_work() {
-    name = folder.rescue(path, work.name, work.text.value) catch e {
-      Log.line("casepad: the changes to {work.name} are lost: {e}")
+  for file in Shown.take_edits() {
+    name = folder.rescue(path, file.name, file.text.value) catch e {
+      Log.line("casepad: the changes to {file.name} are lost: {e}")
       continue
     }
 
-    Log.line("casepad: the changes to {work.name} are in {name}")
+    Log.line("casepad: the changes to {file.name} are in {name}")
   }
 }

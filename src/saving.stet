@@ -1,7 +1,7 @@
 // Saving every file that's unsaved, with no questions.
 import io
 import tasks
-import ./app { App, File, has_work }
+import ./app { App, File, needs_saving }
 import ./checker
 import ./folder
 import ./sheet
@@ -15,14 +15,14 @@ spec fn is_valid_in(app: App, text: [u8]) -> Bool {
 // A file is just as it was, or else what it now shows has been written.
 spec fn is_kept_or_written(was: File, now: File) -> Bool {
   identical(now, was) or any folder.write(_, file, text) returned _ {
-    identical(file, was) and text == now.buffer.bytes() and not has_work(now)
+    identical(file, was) and text == now.buffer.bytes() and not needs_saving(now)
   }
 }
 
 // The description goes first, so that the tests are judged under it.
 pub fn save_all(path: Path, edit app: App) {
   claim never uses files except [folder.write]
-  claim before folder.write(_, file, _) { has_work(file) }
+  claim before folder.write(_, file, _) { needs_saving(file) }
 
   // A test is written only if it's valid under the description that's in force afterward.
   claim every folder.write(_, file, text) returned _ {
@@ -61,7 +61,7 @@ fn save_description(path: Path, edit app: App) -> Outcome {
 // The editor gets the clean text only once it's on disk. Cleaning alone could bring back the text
 // that was last saved, and the test would lose its * though the write had failed.
 fn save_test(path: Path, edit app: App, index: Size) -> Outcome {
-  proved require index < app.tests.size and has_work(app.tests[index])
+  proved require index < app.tests.size and needs_saving(app.tests[index])
   claim before folder.write(_, _, text) { is_valid_in(old app, text) }
 
   cleaned = app.cleaned_test(index)

@@ -246,7 +246,7 @@ test "whatever keys are pressed, each verdict is that of its test as it stands" 
       verdict = judged.verdicts[at] else panic("every test could be read")
       expect (verdict.problem_count == 0) == fresh.is_valid()
       if fresh.is_valid() { expect verdict.reached == fresh.reached }
-      if file.is_on_disk and not file.is_changed {
+      if file.is_on_disk and not file.is_edited {
         expect on_disk(file.name) == file.buffer.bytes().utf8_lossy()
       }
     }
