@@ -1,7 +1,8 @@
 // A problem's folder, which has its description and a file for each test.
 import file_changes { Snapshot }
 import io
-import ./app { App, Contents, File }
+import ./app { App }
+import ./file { Contents, File }
 import ./listing { Listing, leading_number }
 import ./sheet
 import ./spacing

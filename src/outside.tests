@@ -3,10 +3,11 @@ import file_details
 import io
 import random { Rng }
 import system { FakeDisk }
-import ./app { App, File }
+import ./app { App }
 import ./buffer { Buffer }
 import ./checker
 import ./description
+import ./file { File }
 import ./folder
 import ./problems { make_problem, on_disk, remove_file, write_file }
 import ./samples { pick }

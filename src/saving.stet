@@ -1,8 +1,9 @@
 // Saving every file that's unsaved, with no questions.
 import io
 import tasks
-import ./app { App, File, needs_saving }
+import ./app { App }
 import ./checker
+import ./file { File, needs_saving }
 import ./folder
 import ./sheet
 

@@ -4,6 +4,7 @@ import extra/tui { Run, Style }
 import ./app { App }
 import ./buffer { Buffer }
 import ./dialogs { Dialog }
+import ./differences
 import ./folder
 import ./keys
 import ./naming { Naming }
@@ -61,9 +62,9 @@ pub fn show(edit state: State, path: Path) {
 
 fn read_again(edit app: App, path: Path, shows_summary: Bool = false) {
   found = folder.read_again(path, app.tests)
-  summary = if shows_summary { found.summary(app) } else { "" }
+  summary = if shows_summary { differences.summary(found, app) } else { "" }
   app.take_in(found)
-  warning = found.warning(app)
+  warning = differences.warning(found, app)
   app.notice = if warning.is_empty() { summary } else { warning }
 
   // When the runtime refuses a link that leaves the folder, it prints a message over the screen.
