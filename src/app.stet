@@ -1,5 +1,7 @@
 // A problem's files as they stand in the editor: its description and its tests. This module knows
 // nothing about the screen or the disk.
+part app/editing, app/taking_in
+
 import ./buffer { Motion, Typing }
 import ./checker
 import ./description { Mistake }
@@ -82,16 +84,6 @@ fn verdict_of(test: File, format: Format) -> Verdict? {
   if test.is_readable() { checker.check(format, test.buffer.bytes()).verdict() } else { none }
 }
 
-pub type Command =
-  | move(Motion)
-  | click(row: Size, column: Size)
-  | next_problem
-  | press(Typing)
-  | remove_line
-  | copy_line
-  | undo
-  | redo
-
 pub fn App.new(take description_file: File, take tests: List<File>) -> App {
   var app = App { description: description_file, tests }
   app.find_mistake()
@@ -119,86 +111,6 @@ fn App.adopt_description(edit self) {
 
   if edit @open is some(open) { open.sheet = Sheet.new(judged.format, open.sheet.buffer) }
   @judged = judged
-}
-
-// Brings every file that has nothing unsaved up to date with the disk.
-pub fn App.take_in(edit self, found: Listing) {
-  // Every test that was found is listed, and only unsaved work hides what the disk has.
-  claim every name, _ in found.tests {
-    any test in @tests { test.name == name }
-  }
-
-  claim every test in @tests {
-    needs_saving(test) or (found.tests.has(test.name) and shows(test, found.tests[test.name]))
-  }
-
-  claim if found.description is some(:text(text)) and not needs_saving(@description) {
-    @description.buffer.text.value == text
-  }
-
-  // Unsaved work is kept whole, with the text that a save will expect to find on disk.
-  claim every was in old @tests {
-    if needs_saving(was) {
-      any test in @tests { identical(test, was) }
-    }
-  }
-
-  claim every test in @tests {
-    if needs_saving(test) {
-      any was in old @tests { identical(test, was) }
-    }
-  }
-
-  claim if needs_saving(old @description) or needs_saving(@description) {
-    identical(@description, old @description)
-  }
-
-  // An unchanged test keeps its caret and its history.
-  claim every was in old @tests {
-    if found.tests.get(was.name) is some(:text(_)) and shows(was, found.tests[was.name]) {
-      any test in @tests { identical(test, was) }
-    }
-  }
-
-  @take_in_tests(found)
-  if found.description is some(contents) { @take_in_description(contents) }
-}
-
-fn App.take_in_description(edit self, contents: Contents) {
-  claim identical(@tests, old @tests)
-  claim if contents is :text(_) and not needs_saving(old @description) {
-    shows(@description, contents) and not needs_saving(@description)
-  } else {
-    identical(@description, old @description)
-  }
-
-  if contents is not :text(_) or not @description.gives_way_to(contents) { return }
-  @description = File.from_disk(@description.name, contents)
-  @find_mistake()
-  @adopt_description()
-}
-
-// A check can take a second, so only the texts that have changed get one.
-fn App.take_in_tests(edit self, found: Listing) {
-  tests = found.merged_with(@tests)
-  known = replace(edit @tests, tests)
-  edit judged = @judged else return
-  places = Map.of_pairs(List.filled_by(known.size, at => (known[at].name, at)))
-  judged.verdicts = @tests.map(test => {
-    if places.get(test.name) is some(at) and known[at].has_text_of(test) {
-      judged.verdicts[at]
-    } else {
-      verdict_of(test, judged.format.value)
-    }
-  })
-
-  open = @open.take() else return
-  was = known[open.index]
-  match @tests.find_where(test => test.name == was.name and test.is_readable()) {
-    some(index) if was.has_text_of(@tests[index]) => @open = OpenTest { index, sheet: open.sheet }
-    some(index) => @open_test(index)
-    none => @open_first_test()
-  }
 }
 
 fn App.open_first_test(edit self) {
@@ -249,70 +161,6 @@ pub fn App.with_problems<T: Owned>(self, look: fn([Problem]) -> T) -> T {
   if @open is some(open) { return look(open.sheet.reading().problems) }
   found = @mistake else return look([])
   look([Problem { span: Span { start: found.at, end: found.at }, message: found.message }])
-}
-
-// Returns the place of the first problem after the caret, or else of the first of all.
-fn App.next_problem(self) -> Size {
-  caret = @open_file().buffer.caret
-  @with_problems(problems => {
-    problems.first_where(problem => problem.span.start > caret)?.span.start
-      else problems.first()?.span.start
-      else caret
-  })
-}
-
-pub fn App.run(edit self, command: Command) {
-  @notice = ""
-  if @open is none { return @run_on_description(command) }
-
-  problem = @next_problem()
-  @change_test(sheet => {
-    match command {
-      :move(motion) => sheet.move(motion)
-      :click(row, column) => sheet.place_caret(sheet.buffer.offset_of(row, column))
-      :next_problem => sheet.place_caret(problem)
-      :press(typing) => return sheet.press(typing)
-      :remove_line => return sheet.remove_line()
-      :copy_line => return sheet.copy_line()
-      :undo => sheet.undo()
-      :redo => sheet.redo()
-    }
-
-    []
-  })
-}
-
-// `change` returns the lines on which it changed a count.
-fn App.change_test(edit self, change: fn(edit Sheet) -> List<Size>) {
-  edit open = @open else return
-  edit judged = @judged else panic("a test is open only under a format")
-  recounted = change(edit open.sheet)
-  @tests[open.index].set_buffer(open.sheet.buffer)
-  judged.verdicts[open.index] = open.sheet.reading().verdict()
-  if not recounted.is_empty() {
-    lines = recounted.reversed().map(line => "{line + 1}")
-    @notice = "Updated the count on line {lines.join(" and ")}."
-  }
-}
-
-fn App.run_on_description(edit self, command: Command) {
-  proved require @open is none
-
-  var buffer = @description.buffer
-  row = buffer.row_at(buffer.caret)
-  match command {
-    :move(motion) => buffer.move(motion)
-    :click(clicked, column) => buffer.place_caret(buffer.offset_of(clicked, column))
-    :next_problem => buffer.place_caret(@next_problem())
-    :press(typing) => buffer.apply(buffer.change_for(typing))
-    :remove_line => buffer.apply(buffer.line_removal(row, row + 1))
-    :copy_line => buffer.apply(buffer.line_copy(row, row + 1))
-    :undo => buffer.undo()
-    :redo => buffer.redo()
-  }
-
-  @description.set_buffer(buffer)
-  @find_mistake()
 }
 
 pub fn App.clean_open_test(edit self) {
