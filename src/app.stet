@@ -20,6 +20,8 @@ pub data Judged { format: Frozen<Format>, limits: List<StatedLimit>, verdicts: L
 // A test's reading is many times its size, so only the open one has a Sheet.
 pub data OpenTest { index: Size, sheet: Sheet }
 
+pub type FileId = description | test(index: Size)
+
 pub type App {
   pub readonly description: File,
   // This is about the description as it's being typed.
@@ -47,10 +49,10 @@ pub type App {
       and identical(open.sheet.layout.format, judged.format)
   }
   // A file that isn't open is never changed, dropped or taken for saved, except from the disk or
-  // once it has been written.
+  // by a save. saving.stet claims what a save does.
   claim every method except [
-    mark_description_saved,
-    mark_test_saved,
+    show_cleaned,
+    mark_saved,
     take_in,
     take_in_description,
     take_in_tests,
@@ -60,14 +62,7 @@ pub type App {
       and every at, was in old @tests { old @open?.index == at or identical(@tests[at], was) }
   }
   // Nor is the open one taken for saved, until it has been written.
-  claim every method except [
-    mark_saved,
-    mark_description_saved,
-    mark_test_saved,
-    take_in,
-    take_in_description,
-    take_in_tests,
-  ] {
+  claim every method except [mark_saved, take_in, take_in_description, take_in_tests] {
     @description.original.value == old @description.original.value
       and every at, was in old @tests { @tests[at].original.value == was.original.value }
   }
@@ -152,27 +147,24 @@ pub fn App.add_test(edit self, name: Str) {
   @open_test(@tests.size - 1)
 }
 
-pub fn App.open_file(self) -> read File {
-  if @open is some(open) { @tests[open.index] } else { @description }
+pub fn App.file(self, id: FileId) -> read File {
+  match id {
+    :description => @description
+    :test(index) => @tests[index]
+  }
 }
+
+pub fn App.open_id(self) -> FileId {
+  if @open is some(open) { :test(open.index) } else { :description }
+}
+
+pub fn App.open_file(self) -> read File { @file(@open_id()) }
 
 // Calls `look` with the problems of the open file, in the order of its text.
 pub fn App.with_problems<T: Owned>(self, look: fn([Problem]) -> T) -> T {
   if @open is some(open) { return look(open.sheet.reading().problems) }
   found = @mistake else return look([])
   look([Problem { span: Span { start: found.at, end: found.at }, message: found.message }])
-}
-
-pub fn App.clean_open_test(edit self) {
-  claim if old @open is not none {
-    @open is not none
-      and sheet.is_clean_copy((old self).open_file().buffer.bytes(), @open_file().buffer.bytes())
-  }
-
-  @change_test(sheet => {
-    sheet.clean()
-    []
-  })
 }
 
 // Returns a test as it would be with clean spacing, and leaves it as it is.
@@ -182,43 +174,52 @@ pub fn App.cleaned_test(self, index: Size) -> Sheet {
   claim @judged is some(judged) and identical(result.layout.format, judged.format)
 
   judged = @judged else panic("a test is edited only under a format")
-  var cleaned = Sheet.new(judged.format, @tests[index].buffer)
+  var cleaned = if @open is some(open) and open.index == index {
+    copy open.sheet
+  } else {
+    Sheet.new(judged.format, @tests[index].buffer)
+  }
+
   cleaned.clean()
   cleaned
 }
 
-// Records that the open file has been written.
-pub fn App.mark_saved(edit self) {
-  @notice = "Saved {@open_file().name}."
-  if @open is some(open) { return @tests[open.index].mark_saved() }
-  @mark_description_saved()
-}
-
-// A description takes effect once it has been written.
-pub fn App.mark_description_saved(edit self) {
-  claim identical(@tests, old @tests), identical(@description.buffer, old @description.buffer)
-  claim not needs_saving(@description), @open?.index == old @open?.index
-
-  @description.mark_saved()
-  @adopt_description()
-}
-
-// Records that `written`, which came from `cleaned_test`, is on disk, and shows it.
-pub fn App.mark_test_saved(edit self, index: Size, take written: Sheet) {
+// Gives a test the text that came from `cleaned_test`.
+pub fn App.show_cleaned(edit self, index: Size, take cleaned: Sheet) {
   require index < @tests.size
   proved require @tests[index].is_readable()
-  proved require @judged is some(judged) and identical(written.layout.format, judged.format)
-  claim @tests.size == old @tests.size, @open?.index == old @open?.index
-  claim @tests[index].buffer.bytes() == (old written).buffer.bytes(),
-    not needs_saving(@tests[index])
-  claim identical(@description, old @description), identical(@judged?.format, old @judged?.format)
-  claim every at, was in old @tests { at == index or identical(@tests[at], was) }
+  proved require @judged is some(judged) and identical(cleaned.layout.format, judged.format)
+  claim @tests[index].buffer.bytes() == (old cleaned).buffer.bytes()
+  claim @differs_only_in(:test(index), old self), identical(@judged?.format, old @judged?.format)
 
   edit judged = @judged else panic("a test is edited only under a format")
-  judged.verdicts[index] = written.reading().verdict()
-  @tests[index].set_buffer(written.buffer)
-  @tests[index].mark_saved()
-  if edit @open is some(open) and open.index == index { open.sheet = written }
+  judged.verdicts[index] = cleaned.reading().verdict()
+  @tests[index].set_buffer(cleaned.buffer)
+  if edit @open is some(open) and open.index == index { open.sheet = cleaned }
+}
+
+// Records that a file's text has been written. A description takes effect then.
+pub fn App.mark_saved(edit self, id: FileId) {
+  require if id is :test(index) { index < @tests.size }
+  claim identical(@file(id).buffer, (old self).file(id).buffer), not needs_saving(@file(id))
+  claim @differs_only_in(id, old self)
+  claim id is :description or identical(@judged?.format, old @judged?.format)
+
+  match id {
+    :description => {
+      @description.mark_saved()
+      @adopt_description()
+    }
+    :test(index) => @tests[index].mark_saved()
+  }
+}
+
+// Every other file is just as it was, and the same one is open.
+pub spec fn App.differs_only_in(self, id: FileId, was: App) -> Bool {
+  @tests.size == was.tests.size
+    and @open?.index == was.open?.index
+    and (id is :description or identical(@description, was.description))
+    and every at, test in was.tests { id == :test(at) or identical(@tests[at], test) }
 }
 
 pub spec fn App.has_no_edits(self) -> Bool {

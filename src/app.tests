@@ -87,7 +87,7 @@ fn App.take_detour(edit self, edit rng: Rng) {
   before = @open_file().buffer
   match rng.below(6) {
     0 => @run(any_edit(edit rng))
-    1 => @clean_open_test()
+    1 => @show_cleaned(0, @cleaned_test(0))
     2 => {
       @run(:undo)
       @run(:redo)
@@ -102,7 +102,7 @@ fn App.take_detour(edit self, edit rng: Rng) {
     })
     else => {
       @open_description()
-      @mark_saved()
+      @mark_saved(:description)
       @open_test(0)
     }
   }

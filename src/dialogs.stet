@@ -3,6 +3,7 @@ import extra/term_ui as ui
 import extra/tui { Style }
 import ./app { App, needs_description }
 import ./folder
+import ./saving { Consent }
 import ./sidebar
 
 pub type Dialog =
@@ -18,26 +19,21 @@ const max_list_rows = 16
 const help_text: Str = embed "help.txt"
 
 pub fn save(edit app: App, path: Path) -> Dialog? {
-  claim before folder.save(_, _, overwrite) { not overwrite }
+  claim before saving.save_open(_, _, consent) { consent is :nothing }
 
-  if app.open is none and app.mistake is not none {
-    app.run(:next_problem)
-    app.notice = "Not saved: the description has a mistake."
-    return none
-  }
-
-  app.clean_open_test()
-  if app.with_problems(problems => problems.is_empty()) {
-    write(edit app, path)
-  } else {
-    :confirm(:save_invalid)
-  }
+  save_with(:nothing, edit app, path)
 }
 
-fn write(edit app: App, path: Path, overwrite: Bool = false) -> Dialog? {
-  folder.save(path, edit app, overwrite) catch e {
-    if e.reason is :changed { return :confirm(:overwrite) }
-    app.notice = "Not saved: {e}"
+fn save_with(consent: Consent, edit app: App, path: Path) -> Dialog? {
+  match saving.save_open(path, edit app, consent) {
+    :saved => app.notice = "Saved {app.open_file().name}."
+    :has_mistake => {
+      app.run(:next_problem)
+      app.notice = "Not saved: the description has a mistake."
+    }
+    :not_valid => return :confirm(:save_invalid)
+    :changed_on_disk => return :confirm(:overwrite)
+    :failed(error) => app.notice = "Not saved: {error}"
   }
 
   none
@@ -136,8 +132,8 @@ fn help() -> Dialog? {
 
 fn confirm(question: Question, edit app: App, path: Path) -> Dialog? {
   claim before ui.quit() { question is :discard and last ask returned some(true) }
-  claim before folder.save(_, _, overwrite) {
-    last ask returned some(true) and overwrite == (question is :overwrite)
+  claim before saving.save_open(_, _, consent) {
+    last ask returned some(true) and (consent is :overwriting) == (question is :overwrite)
   }
 
   name = app.open_file().name
@@ -150,8 +146,8 @@ fn confirm(question: Question, edit app: App, path: Path) -> Dialog? {
 
   if not (ask(question.name, text) else return :confirm(question)) { return none }
   match question {
-    :save_invalid => write(edit app, path)
-    :overwrite => write(edit app, path, overwrite: true)
+    :save_invalid => save_with(:invalid_test, edit app, path)
+    :overwrite => save_with(:overwriting, edit app, path)
     :discard => {
       ui.quit()
       none

@@ -4,8 +4,6 @@ import io
 import ./app { App }
 import ./file { Contents, File }
 import ./listing { Listing, leading_number }
-import ./sheet
-import ./spacing
 
 const description_name = "format.txt"
 const test_ending = ".in"
@@ -58,66 +56,13 @@ fn contents(folder: Path, name: Str) -> Contents? {
   :text(try text)
 }
 
-// Saves the open file. Unless it's told to `overwrite`, this fails with `changed` if the file on
-// disk is no longer the one that was last read or saved.
-pub fn save(folder: Path, edit app: App, overwrite: Bool) {
-  spec seen = (old app).open_file().buffer.bytes()
-  claim before Snapshot.replace_if_unchanged(_, _, written, _) {
-    if (old app).open is none { written == seen } else { sheet.is_clean_copy(seen, written) }
-  }
-
-  // Only the file that was last read or saved is replaced, unless it's told to overwrite.
+// Writes `text` as `file`. Unless it's told to `overwrite`, this fails with `changed` if the file
+// on disk is no longer the one that was last read or saved.
+pub fn write(folder: Path, file: File, text: [u8], overwrite: Bool = false) {
+  claim before Snapshot.replace_if_unchanged(_, _, written, _) { written == text }
   claim before Snapshot.replace_if_unchanged(expected, _, _, _) {
-    opened = (old app).open_file()
     overwrite
-      or if opened.is_on_disk {
-        expected.bytes == opened.original.value
-      } else {
-        expected.bytes is none
-      }
-  }
-
-  claim before App.mark_saved(_) { Snapshot.replace_if_unchanged returned _ }
-
-  // What's on the screen afterward is what was written.
-  claim if succeeds {
-    any Snapshot.replace_if_unchanged(_, _, written, _) returned _ {
-      written == app.open_file().buffer.bytes()
-    }
-  }
-
-  app.clean_open_test()
-  file = app.open_file()
-  path: Path = "{folder}/{file.name}"
-  io.make_folders(folder)
-  known = if overwrite { file_changes.snapshot(path) } else { last_seen(file) }
-  if app.open is none {
-    known.replace_if_unchanged(path, file.buffer.bytes())
-  } else {
-    write_test(path, known, file.buffer.bytes())
-  }
-
-  app.mark_saved()
-}
-
-fn last_seen(file: File) -> Snapshot {
-  Snapshot { bytes: if file.is_on_disk { file.original.value } else { none } }
-}
-
-// The editor has cleaned the text already, where the user can see it. Cleaning is repeated here so
-// that no caller can write a test without it.
-fn write_test(path: Path, known: Snapshot, text: [u8]) {
-  claim before Snapshot.replace_if_unchanged(_, _, written, _) { spacing.is_clean(written) }
-
-  known.replace_if_unchanged(path, spacing.cleaned(text))
-}
-
-// Writes `text` as `file`. This fails with `changed` if the file on disk is no longer the one that
-// was last read or saved.
-pub fn write(folder: Path, file: File, text: [u8]) {
-  claim before Snapshot.replace_if_unchanged(expected, _, written, _) {
-    written == text
-      and if file.is_on_disk {
+      or if file.is_on_disk {
         expected.bytes == file.original.value
       } else {
         expected.bytes is none
@@ -126,8 +71,14 @@ pub fn write(folder: Path, file: File, text: [u8]) {
 
   claim if succeeds { Snapshot.replace_if_unchanged returned _ }
 
+  path: Path = "{folder}/{file.name}"
   io.make_folders(folder)
-  last_seen(file).replace_if_unchanged("{folder}/{file.name}", text)
+  known = if overwrite { file_changes.snapshot(path) } else { last_seen(file) }
+  known.replace_if_unchanged(path, text)
+}
+
+fn last_seen(file: File) -> Snapshot {
+  Snapshot { bytes: if file.is_on_disk { file.original.value } else { none } }
 }
 
 // Writes a file's edited text beside it, under a name that's free, and returns that name.

@@ -2,6 +2,7 @@ import file_details
 import system { FakeDisk }
 import tasks
 import ./problems { make_problem, on_disk, write_file }
+import ./saving { save_open }
 
 with Fs, Disk, FileInfo, FileControl = FakeDisk.new()
 
@@ -16,21 +17,20 @@ fn edited(digit: u8) -> App {
 test "if two editors save a test at once, one is told that it has changed" {
   make_problem(one_number, ["5\n"])
   editors = [edited('1'), edited('2')]
-  saved = tasks.map(editors, editor => {
+  outcomes = tasks.map(editors, editor => {
     var app = copy editor
-    save("p", edit app, overwrite: false) catch io.Error { reason: :changed, .. } { return false }
-    true
+    save_open("p", edit app, :nothing)
   })
 
-  expect saved.count(is_saved => is_saved) == 1
-  expect on_disk("1.in") == if saved[0] { "15\n" } else { "25\n" }
+  expect outcomes is [:saved, :changed_on_disk] | [:changed_on_disk, :saved]
+  expect on_disk("1.in") == if outcomes[0] is :saved { "15\n" } else { "25\n" }
 }
 
 test "a power cut during a save leaves the old test or the new, and the new if it said Saved" {
   make_problem(one_number, ["5\n"])
   var app = edited('1')
   Disk.power_loss_after = each(0..12)
-  save("p", edit app, overwrite: false) catch _ {}
+  _ = save_open("p", edit app, :nothing)
   Disk.restart(each(0..10))
   text = on_disk("1.in")
   expect text == "15\n" or (text == "5\n" and app.open_file().is_edited)
@@ -49,7 +49,7 @@ test "a new name is accepted just if it has at most 100 characters, and then it 
     app.add_test(name)
     app.run(:press(:insert(['7'])))
     expect on_disk(rescue("p", name, app.open_file().buffer.bytes())) == "7\n"
-    save("p", edit app, overwrite: false)
+    expect save_open("p", edit app, :nothing) is :saved
     expect on_disk(name) == "7\n" and name.size <= 100
     io.remove("p/{name}")
   }
@@ -60,7 +60,7 @@ test "a test that already has a longer name is opened and saved" {
   name = "{"0".repeat(200)}.in"
   write_file(name, "5\n")
   var app = edited('1')
-  save("p", edit app, overwrite: false)
+  expect save_open("p", edit app, :nothing) is :saved
   expect on_disk(name) == "15\n"
 }
 

@@ -26,11 +26,10 @@ const muted = Style { dim: true }
 pub fn show(edit state: State, path: Path) {
   // The listed functions have claims on when they ask first.
   claim never uses ui.quit except [dialogs.quit, dialogs.confirm]
-  claim never uses folder.save except [dialogs.save, dialogs.confirm]
-  claim never uses App.mark_saved except [folder.save]
-  claim never uses App.mark_description_saved except [folder.save, saving.save_all]
-  claim never uses App.mark_test_saved except [saving.save_all]
-  claim never uses files except [folder.save, saving.save_all, folder.read_again]
+  claim never uses saving.save_open except [dialogs.save, dialogs.confirm]
+  claim never uses App.show_cleaned except [saving.save_open, saving.save_all]
+  claim never uses App.mark_saved except [saving.save_open, saving.save_all]
+  claim never uses files except [saving.save_open, saving.save_all, folder.read_again]
 
   named = caret_value(state.app)
   ui.with_size((columns, rows) => ui.row(height: :fill, () => {
