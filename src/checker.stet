@@ -69,7 +69,7 @@ fn walk(format: Format, text: [u8], roles: [Role]) -> Reading {
   whole = Pass { parent: 0, label: "", number: 1, first_line: 0, end_line: lines.size }
   columns = List.filled(format.fields.size, List<Value>())
   var state = Walk { text, roles, reading: Reading { lines, passes: [whole], columns } }
-  prove state.latest() == Latest { by_field: format.fields.map(_ => none) }
+  prove state.latest() == Latest { by_column: format.fields.map(_ => none) }
   state.skip_strays()
   state.read_steps(format, format.steps)
   state.report_extra_lines()
@@ -232,8 +232,8 @@ fn Walk.note_group(
   count: Formula,
   declared: Number?,
 ) {
-  source = if count.offset_field() is some(field) {
-    @reading.columns[field].last()?.span
+  source = if count.offset_column() is some(column) {
+    @reading.columns[column].last()?.span
   } else {
     none
   }
@@ -336,10 +336,10 @@ fn Walk.miss_tag(edit self, choice: Choice, span: Span) {
 
   // The line may have been meant as any kind, so no promise can tell that it lacks a value. A
   // later promise that covers an earlier such line covers this one too, so they can share an entry.
-  for index in choice.columns {
-    edit column = @reading.columns[index]
-    if column.last() is some(last) and last.content is :unknown { _ = column.pop() }
-    column.push(Value { span, pass: @pass, content: :unknown })
+  for column in choice.columns {
+    edit values = @reading.columns[column]
+    if values.last() is some(last) and last.content is :unknown { _ = values.pop() }
+    values.push(Value { span, pass: @pass, content: :unknown })
   }
 }
 
@@ -358,7 +358,7 @@ fn Walk.read_fields(
   claim if (old self).fits() { @outcome() == judged }
 
   var used = 0, has_run_out = false
-  for done, index in fields {
+  for done, field_index in fields {
     invariant used <= words.size, not (has_run_out and @fits())
     invariant if (old self).fits() {
       judged
@@ -369,20 +369,20 @@ fn Walk.read_fields(
         }
     }
 
-    field = format.fields[index]
+    field = format.fields[field_index]
     if field.count is some(count) {
       prove written[used..] == words[used..].map(word => word.of(@text))
-      @read_list(field, index, count, words[used..], line_end)
+      @read_list(field, field_index, count, words[used..], line_end)
       used = words.size
     } else if words.get(used) is some(word) {
-      @read_values(field, index, [word])
-      @note_letters(field, index, word.end - word.start)
+      @read_values(field, field_index, [word])
+      @note_letters(field, field_index, word.end - word.start)
       used += 1
     } else {
       if not has_run_out { @report_misfit(line_end, "{field.name} is missing") }
       has_run_out = true
       @miss_value(field.column, line_end)
-      @note_letters(field, index, 0)
+      @note_letters(field, field_index, 0)
     }
   }
 
@@ -393,10 +393,10 @@ fn Walk.read_fields(
 }
 
 // A word's letters are counted only if it has to have an exact length.
-fn Walk.note_letters(edit self, field: Field, index: Size, found: Size) {
+fn Walk.note_letters(edit self, field: Field, field_index: Size, found: Size) {
   if field.alphabet is not none and field.range is :exactly(length) {
     declared = @answer(length) catch _ { return }
-    @note_group(:items(index), @next_line, found, length, declared)
+    @note_group(:items(field_index), @next_line, found, length, declared)
   }
 }
 
@@ -410,12 +410,14 @@ fn Walk.miss_line(edit self, format: Format, rule: Size) {
   }
 
   match format.rules[rule] {
-    :plain(fields) => for index in fields { @miss_value(index, @here()) }
+    :plain(fields) => for field_index in fields {
+      @miss_value(format.fields[field_index].column, @here())
+    }
     :choice(choice) => for column in choice.columns { @miss_value(column, @here()) }
   }
 }
 
-// This keeps a formula from using the value that the field had in an earlier pass.
+// This keeps a formula from using the value that the column had in an earlier pass.
 fn Walk.miss_value(edit self, column: Size, place: Span) {
   proved require not @fits()
 
@@ -425,7 +427,7 @@ fn Walk.miss_value(edit self, column: Size, place: Span) {
 fn Walk.read_list(
   edit self,
   field: Field,
-  index: Size,
+  field_index: Size,
   count: Formula,
   words: [Span],
   line_end: Span,
@@ -440,7 +442,7 @@ fn Walk.read_list(
   }
 
   declared = @evaluate(count, line_end)
-  @note_group(:items(index), @next_line, words.size, count, declared)
+  @note_group(:items(field_index), @next_line, words.size, count, declared)
   if declared is some(wanted) and wanted != :small(words.size) {
     start = if wanted is :small(n) and words.get(n) is some(extra) {
       extra.start
@@ -453,10 +455,10 @@ fn Walk.read_list(
     @report_misfit(Span { start, end: line_end.end }, message, @reading.sources(count, @pass))
   }
 
-  @read_values(field, index, words)
+  @read_values(field, field_index, words)
 }
 
-fn Walk.read_values(edit self, field: Field, index: Size, words: [Span]) {
+fn Walk.read_values(edit self, field: Field, field_index: Size, words: [Span]) {
   spec latest = (old self).latest()
   spec written = words.map(word => word.of(old @text))
   claim if (old self).fits() { @outcome() == judge.after_values(field, written, latest) }
@@ -471,7 +473,7 @@ fn Walk.read_values(edit self, field: Field, index: Size, words: [Span]) {
       @latest() == if done == 0 { latest } else { judge.remember(field, written[done - 1], latest) }
     }
 
-    @read_value(field, index, word, bounds)
+    @read_value(field, field_index, word, bounds)
   }
 }
 
@@ -488,7 +490,7 @@ fn Walk.bounds(edit self, range: Range, place: Span) -> Bounds {
   }
 }
 
-fn Walk.read_value(edit self, field: Field, index: Size, span: Span, bounds: Bounds) {
+fn Walk.read_value(edit self, field: Field, field_index: Size, span: Span, bounds: Bounds) {
   proved require bounds.are_known() or not @fits()
   claim if (old self).fits() and bounds.are_known() {
     @fits() == bounds.allow(field, span.of(@text))
@@ -514,17 +516,17 @@ fn Walk.read_value(edit self, field: Field, index: Size, span: Span, bounds: Bou
       value.number()
     }
 
-    if size is some(n) and size == bounds.low { @note_reached(index, :low, low, n) }
-    if size is some(n) and size == bounds.high { @note_reached(index, :high, high, n) }
+    if size is some(n) and size == bounds.low { @note_reached(field_index, :low, low, n) }
+    if size is some(n) and size == bounds.high { @note_reached(field_index, :high, high, n) }
   }
 
   @reading.columns[field.column].push(value)
 }
 
-fn Walk.note_reached(edit self, field: Size, end: End, bound: Formula, n: Number) {
+fn Walk.note_reached(edit self, field_index: Size, end: End, bound: Formula, n: Number) {
   for part, formula in limits.parts(bound, end) {
     answer = @answer(formula) catch _ { continue }
-    if answer == n { _ = @reading.reached.add(:bound(field, end, part)) }
+    if answer == n { _ = @reading.reached.add(:bound(field_index, end, part)) }
   }
 }
 

@@ -21,7 +21,8 @@ const keywords: List<Text> = [
 ]
 
 // The whole description, or a part whose closing brace hasn't been read yet. A kind has the
-// `first_field` of its choose.
+// `first_field` of its choose. A column has the number of its first field, so the block's own
+// columns begin there too.
 data Block { part: Part, at: Size, first_field: Size, steps: List<Step> = [] }
 
 type Part = whole | repeat(Repeat) | choice(Choice) | kind(Kind)
@@ -173,7 +174,7 @@ fn Parser.read_in_kind(edit self, edit input: Scanner, take kind: Kind) -> Kind 
 fn Parser.close_block(edit self, input: Scanner) {
   brace = input.offset() - 1
   Block { part, first_field, steps, .. } = @blocks.pop() else panic("the whole is a block")
-  @in_scope.retain(field => field < first_field)
+  @in_scope.retain(column => column < first_field)
   match part {
     :whole => fail input.error_at(brace, "there's no repeat to end")
     :repeat(repeat) =>
@@ -312,29 +313,34 @@ fn Parser.is_of_other_kinds(self, column: Size) -> Bool {
   @block().part is :kind(_) and column >= @block().first_field and not @in_scope.has(column)
 }
 
-fn Parser.find_field(self, name: Str, needs_numbers: Bool) -> Lookup {
+// The fields of a column are all of one sort, so its first can answer for the others.
+fn Parser.find_column(self, name: Str, needs_numbers: Bool) -> Lookup {
   if @choice_names.has(name) { return :refused("{name} is a tag, not a value") }
-  index = @fields.find_where(field => field.name == name)
+  column = @fields.find_where(field => field.name == name)
     else return :refused("{name} isn't the name of an earlier value")
 
-  if @is_of_other_kinds(index) { return :refused("{name} belongs to another kind") }
-  is_word = @fields[index].alphabet is not none
-  if needs_numbers and is_word { :refused("{name} is a word, not a number") } else { :field(index) }
+  if @is_of_other_kinds(column) { return :refused("{name} belongs to another kind") }
+  is_word = @fields[column].alphabet is not none
+  if needs_numbers and is_word {
+    :refused("{name} is a word, not a number")
+  } else {
+    :column(column)
+  }
 }
 
 fn Parser.current_number(self, name: Str) -> Lookup {
-  found = @find_field(name, needs_numbers: true)
-  if found is :field(index) and (@fields[index].count is not none or not @in_scope.has(index)) {
+  found = @find_column(name, needs_numbers: true)
+  if found is :column(column) and (@fields[column].count is not none or not @in_scope.has(column)) {
     return :refused("{name} has many values here")
   }
 
   found
 }
 
-// Finds a field whose values a promise can cover, which is one from the promise's own block.
-fn Parser.covered_field(self, name: Str, needs_numbers: Bool) -> Lookup {
-  found = @find_field(name, needs_numbers)
-  if found is :field(index) and index < @block().first_field {
+// Finds a column whose values a promise can cover, which is one from the promise's own block.
+fn Parser.covered_column(self, name: Str, needs_numbers: Bool) -> Lookup {
+  found = @find_column(name, needs_numbers)
+  if found is :column(column) and column < @block().first_field {
     return :refused("{name} is outside this {@block().part.noun()}")
   }
 
@@ -352,13 +358,13 @@ fn Parser.read_promise(edit self, edit input: Scanner) -> Promise {
 
 fn Parser.read_promise_kind(self, edit input: Scanner) -> PromiseKind {
   if input.eat_keyword("distinct", name_letters) {
-    var fields: List<Size> = [@read_column(edit input, needs_numbers: false)]
+    var columns: List<Size> = [@read_column(edit input, needs_numbers: false)]
     while input.skip_to_token() is not none {
-      fields.push(@read_column(edit input, needs_numbers: false))
+      columns.push(@read_column(edit input, needs_numbers: false))
     }
 
-    if fields.size > 1 { @expect_one_line(input, fields) }
-    return :distinct(fields)
+    if columns.size > 1 { @expect_one_line(input, columns) }
+    return :distinct(columns)
   }
 
   is_strict = input.eat_keyword("increasing", name_letters)
@@ -398,21 +404,21 @@ fn Parser.read_graph(self, edit input: Scanner, shape: Str) -> PromiseKind {
 
 fn Parser.read_side(self, edit input: Scanner) -> Formula {
   formula.parse(edit input, (name, is_sum) => {
-    if is_sum { @covered_field(name, needs_numbers: true) } else { @current_number(name) }
+    if is_sum { @covered_column(name, needs_numbers: true) } else { @current_number(name) }
   })
 }
 
 fn Parser.read_column(self, edit input: Scanner, needs_numbers: Bool) -> Size {
   name = read_name(edit input)
-  match @covered_field(name, needs_numbers) {
-    :field(index) => index
+  match @covered_column(name, needs_numbers) {
+    :column(column) => column
     :refused(reason) => fail input.error_at(input.offset() - name.size, reason)
   }
 }
 
-fn Parser.expect_one_line(self, input: Scanner, fields: [Size]) {
-  share_line = @value_lines.any(line => fields.all(index => line.has(index)))
-  if not share_line or fields.any(index => @fields[index].count is not none) {
+fn Parser.expect_one_line(self, input: Scanner, columns: [Size]) {
+  share_line = @value_lines.any(line => columns.all(column => line.has(column)))
+  if not share_line or columns.any(column => @fields[column].count is not none) {
     fail input.error("these have to be single values on one line")
   }
 }

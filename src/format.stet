@@ -3,6 +3,9 @@ import ./formula { Formula }
 import ./number { Number }
 
 // Fields and line rules are numbered in the order that they're written.
+//
+// A *field* is one declaration of a name, with its range. A *column* is all the values of one name.
+// They differ where kinds of a choice share a name, since their fields then share a column.
 pub data Format { fields: List<Field>, rules: List<LineRule>, steps: List<Step> }
 
 pub type Step = line(rule: Size) | repeat(Repeat) | promise(Promise)
@@ -23,8 +26,7 @@ pub data Repeat { count: Formula, label: Text, first_rule: Size, end_rule: Size,
 pub data Field {
   name: Text,
   meaning: Text,
-  // The first field with this name, which is this one unless an earlier kind shares it. A name's
-  // values are all kept under that field, and formulas and promises refer to it.
+  // A column has the number of the first field with its name. Formulas and promises refer to it.
   column: Size,
   // It's a list of this many values, or else a single one.
   count: Formula?,
@@ -42,10 +44,10 @@ pub type Range = exactly(Formula) | between(low: Formula, high: Formula)
 pub data Promise { number: Size, text: Text, kind: PromiseKind }
 
 pub type PromiseKind =
-  | distinct(fields: List<Size>)
-  | ordered(field: Size, is_strict: Bool)
+  | distinct(columns: List<Size>)
+  | ordered(column: Size, is_strict: Bool)
   | comparison(Comparison)
-  | graph(from: Size, to: Size, shape: Shape)
+  | graph(from_column: Size, to_column: Size, shape: Shape)
 
 pub type Shape = tree(Vertices) | connected(Vertices) | simple | acyclic
 pub data Vertices { low: Formula, high: Formula }

@@ -10,8 +10,8 @@ pub type Term =
   | variable(Variable)
   | operation(Operator, Box<Formula>, Box<Formula>)
 
-// The latest value of a name, or the sum of its values. `field` is the first that has the name.
-pub data Variable { field: Size, is_sum: Bool, is_in_exponent: Bool = false }
+// The latest value of a name, or the sum of its values.
+pub data Variable { column: Size, is_sum: Bool, is_in_exponent: Bool = false }
 
 pub type Operator = plus | minus | times | divide | power | smaller | larger
 
@@ -35,16 +35,16 @@ spec fn Operator.exact(self, left: Int, right: Int) -> Int? {
   }
 }
 
-// The latest value of each field. It's none if the field has no number so far.
-pub spec data Latest { by_field: List<Int?> }
+// The latest value of each column. It's none if the column has no number so far.
+pub spec data Latest { by_column: List<Int?> }
 
-pub spec fn Latest.get(self, field: Int) -> Int? { try @by_field.get(field) }
+pub spec fn Latest.get(self, column: Int) -> Int? { try @by_column.get(column) }
 
 // What a formula with no `sum` comes to, in whole numbers of any size, if it has an answer.
 pub spec fn Formula.exact(self, latest: Latest) -> Int? {
   match @term {
     :constant(n) => n.value()
-    :variable(variable) => latest.get(variable.field)
+    :variable(variable) => latest.get(variable.column)
     :operation(operator, left, right) =>
       operator.exact(try left.exact(latest), try right.exact(latest))
   }
@@ -71,7 +71,7 @@ fn apply(operator: Operator, left: Number, right: Number) -> Number {
 pub fn Formula.evaluate(self, look_up: fn(Variable) -> Number?) -> Number {
   claim every latest: Latest {
     if every variable: Variable {
-      look_up(variable) returns n and n?.value() == latest.get(variable.field)
+      look_up(variable) returns n and n?.value() == latest.get(variable.column)
     } {
       if succeeds { @exact(latest) == result.value() } else { @exact(latest) is none }
     }
@@ -93,12 +93,12 @@ pub fn Formula.variables(self) -> List<Variable> {
   }
 }
 
-// Returns the field, if the formula is one value give or take a constant, as `n - 1` is.
-pub fn Formula.offset_field(self) -> Size? {
+// Returns the column, if the formula is one value give or take a constant, as `n - 1` is.
+pub fn Formula.offset_column(self) -> Size? {
   match @term {
-    :variable(variable) => variable.field
-    :operation(:plus | :minus, left, right) if right.term is :constant(_) => left.offset_field()
-    :operation(:plus, left, right) if left.term is :constant(_) => right.offset_field()
+    :variable(variable) => variable.column
+    :operation(:plus | :minus, left, right) if right.term is :constant(_) => left.offset_column()
+    :operation(:plus, left, right) if left.term is :constant(_) => right.offset_column()
     else => none
   }
 }
@@ -117,13 +117,13 @@ pub fn Formula.with_answer(self, answer: Number) -> Text {
   if @term is :constant(_) { @text } else { "{@text} = {answer.brief()}" }
 }
 
-// Reads a formula. `find_field` is given each name, and whether it's inside `sum`. It returns the
-// field, or why that name can't be used.
-pub fn parse(edit input: Scanner, find_field: fn(Str, Bool) -> Lookup) -> Formula {
-  parse_above(edit input, 0, find_field)
+// Reads a formula. `find_column` is given each name, and whether it's inside `sum`. It returns the
+// column, or why that name can't be used.
+pub fn parse(edit input: Scanner, find_column: fn(Str, Bool) -> Lookup) -> Formula {
+  parse_above(edit input, 0, find_column)
 }
 
-pub type Lookup = field(Size) | refused(Text)
+pub type Lookup = column(Size) | refused(Text)
 
 table binary_operator(symbol: u8) -> (Operator, Int)? {
   '+'  => (:plus, 1)
@@ -140,35 +140,35 @@ const below_power = 2
 fn parse_above(
   edit input: Scanner,
   precedence: Int,
-  find_field: fn(Str, Bool) -> Lookup,
+  find_column: fn(Str, Bool) -> Lookup,
 ) -> Formula {
   max_depth 200
 
   _ = input.skip_to_token()
   start = input.offset()
-  var left = parse_operand(edit input, find_field)
+  var left = parse_operand(edit input, find_column)
   while input.skip_to_token() is some(symbol) {
     some((operator, binding)) = binary_operator(symbol) else break
     if binding <= precedence { break }
     _ = input.next()
 
     // Powers group to the right, and the others to the left.
-    right = parse_above(edit input, min(binding, below_power), find_field)
+    right = parse_above(edit input, min(binding, below_power), find_column)
     left = combined(input, start, operator, left, right)
   }
 
   left
 }
 
-fn parse_operand(edit input: Scanner, find_field: fn(Str, Bool) -> Lookup) -> Formula {
+fn parse_operand(edit input: Scanner, find_column: fn(Str, Bool) -> Lookup) -> Formula {
   start = input.offset()
   if input.eat("-") {
-    operand = parse_above(edit input, below_power, find_field)
+    operand = parse_above(edit input, below_power, find_column)
     return combined(input, start, :minus, constant(:small(0)), operand)
   }
 
   if input.eat("(") {
-    inner = parse(edit input, find_field)
+    inner = parse(edit input, find_column)
     input.expect_token(")")
     return Formula { text: text_since(input, start), term: inner.term }
   }
@@ -181,9 +181,9 @@ fn parse_operand(edit input: Scanner, find_field: fn(Str, Bool) -> Lookup) -> Fo
   }
 
   if (word == "min" or word == "max") and input.eat_token("(") {
-    left = parse(edit input, find_field)
+    left = parse(edit input, find_column)
     input.expect_token(",")
-    right = parse(edit input, find_field)
+    right = parse(edit input, find_column)
     input.expect_token(")")
     return combined(input, start, if word == "min" { :smaller } else { :larger }, left, right)
   }
@@ -191,10 +191,10 @@ fn parse_operand(edit input: Scanner, find_field: fn(Str, Bool) -> Lookup) -> Fo
   is_sum = word == "sum" and input.eat_token("(")
   name = if is_sum { input.eat_word(name_letters) } else { word }
   if is_sum { input.expect_token(")") }
-  match find_field(name, is_sum) {
-    :field(field) => Formula {
+  match find_column(name, is_sum) {
+    :column(column) => Formula {
       text: text_since(input, start),
-      term: :variable(Variable { field, is_sum }),
+      term: :variable(Variable { column, is_sum }),
     }
     :refused(reason) => fail input.error_at(start, reason)
   }

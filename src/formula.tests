@@ -1,7 +1,8 @@
 // The only name is n.
 fn parsed(text: Str) -> Formula {
   var input = scan.new(text, scan.Comments { line: "#" })
-  result = parse(edit input, (name, _) => if name == "n" { :field(0) } else { :refused("unknown") })
+  result =
+    parse(edit input, (name, _) => if name == "n" { :column(0) } else { :refused("unknown") })
   input.expect_end()
   result
 }

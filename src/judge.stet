@@ -16,7 +16,7 @@ pub spec fn fits(format: Format, text: [u8]) -> Bool {
 }
 
 pub spec fn lines_fit(format: Format, lines: List<List<List<u8>>>) -> Bool {
-  latest = Latest { by_field: format.fields.map(_ => none) }
+  latest = Latest { by_column: format.fields.map(_ => none) }
   after_steps(format, format.steps, Progress { lines, latest }) is some(end)
     and end.lines.is_empty()
 }
@@ -128,9 +128,9 @@ pub spec fn after_values(field: Field, words: List<List<u8>>, latest: Latest) ->
 }
 
 pub spec fn remember(field: Field, word: [u8], latest: Latest) -> Latest {
-  if field.column >= latest.by_field.size { return latest }
+  if field.column >= latest.by_column.size { return latest }
   value: Int? = if field.alphabet is none { number.written_value(word) } else { none }
-  Latest { by_field: latest.by_field.with_item_at(field.column, value) }
+  Latest { by_column: latest.by_column.with_item_at(field.column, value) }
 }
 
 pub spec fn bounds(range: format.Range, latest: Latest) -> (Int?, Int?) {

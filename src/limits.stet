@@ -8,7 +8,8 @@ pub table End | joined_by: formula.Operator {
   high        | :smaller
 }
 
-// A bound such as `min(10^5, n*n)` states a limit for each of its parts.
+// A bound such as `min(10^5, n*n)` states a limit for each of its parts. Kinds that share a name
+// each have their own range, so a bound goes by its field and not its column.
 pub type Limit =
   | bound(field: Size, end: End, part: Size)
   | tag(rule: Size, kind: Size)

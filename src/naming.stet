@@ -106,7 +106,7 @@ fn allowed(field: Field, reading: Reading, offset: Size) -> Text {
 fn answer(formula: Formula, reading: Reading, offset: Size) -> Text {
   if formula.term is :constant(_) { return formula.text }
   n = formula.evaluate(
-    variable => (try reading.value_before(variable.field, offset)).number_as(variable)
+    variable => (try reading.value_before(variable.column, offset)).number_as(variable)
   ) catch _ {
     return formula.text
   }

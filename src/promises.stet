@@ -17,12 +17,13 @@ pub data Scope { pass: Size, start: Span }
 pub fn breaches(promise: Promise, reading: Reading, text: [u8], scope: Scope) -> List<Problem> {
   pass = scope.pass
   match promise.kind {
-    :distinct(fields) =>
-      repeated_rows(promise, fields.map(field => reading.values_in(field, pass)), text)
-    :ordered(field, is_strict) =>
-      out_of_order(promise, reading.values_in(field, pass), is_strict, text)
-    :graph(from, to, shape) => {
-      written = WrittenGraph.new(reading.values_in(from, pass), reading.values_in(to, pass), text)
+    :distinct(columns) =>
+      repeated_rows(promise, columns.map(column => reading.values_in(column, pass)), text)
+    :ordered(column, is_strict) =>
+      out_of_order(promise, reading.values_in(column, pass), is_strict, text)
+    :graph(from_column, to_column, shape) => {
+      (from, to) = (reading.values_in(from_column, pass), reading.values_in(to_column, pass))
+      written = WrittenGraph.new(from, to, text)
       misshapen(promise, shape, written, reading, scope)
     }
     :comparison(comparison) => failed_comparison(promise, comparison, reading, scope)
@@ -124,7 +125,7 @@ fn tipping_value(comparison: Comparison, limit: Number, reading: Reading, pass: 
   :variable(variable) = comparison.left.term else return none
   if not variable.is_sum or comparison.relation is not :below | :at_most { return none }
   var total = Number.small(0)
-  for value in reading.values_in(variable.field, pass) {
+  for value in reading.values_in(variable.column, pass) {
     was_allowed = comparison.relation.holds(total, limit)
     total = total.plus(try value.number())
     if was_allowed and not comparison.relation.holds(total, limit) { return value.span }

@@ -56,7 +56,8 @@ pub data Tag { line: Size, span: Span, kind: Size? }
 // come straight after it. Pass 0 is the whole file.
 pub data Pass { parent: Size, label: Text, number: Size, first_line: Size, end_line: Size }
 
-// The passes of a repeat, or the values of a list or the letters of a word.
+// The passes of a repeat, or the values of a list or the letters of a word. Kinds that share a
+// name each have their own count, so items go by their field and not its column.
 pub type Counted = passes(first_rule: Size, depth: Size) | items(field: Size)
 
 // Some things whose number is declared. If the count is a value of the test, give or take a
@@ -73,7 +74,7 @@ pub data Group {
 pub data Reading {
   lines: List<Line>,
   passes: List<Pass>,
-  // The values of each name, in order, at its fields' `column`.
+  // The values of each name, in order.
   columns: List<List<Value>>,
   tags: List<Tag> = [],
   groups: List<Group> = [],
@@ -146,27 +147,27 @@ pub fn Value.number_as(self, variable: Variable) -> Number? {
   if variable.is_in_exponent and not @is_in_range { none } else { @number() }
 }
 
-// Returns the last value of a field that begins at or before an offset.
-pub fn Reading.value_before(self, field: Size, offset: Size) -> read Value? {
-  @columns[field].get(@columns[field].partition_point(value => value.span.start <= offset) - 1)
+// Returns the last value in a column that begins at or before an offset.
+pub fn Reading.value_before(self, column: Size, offset: Size) -> read Value? {
+  @columns[column].get(@columns[column].partition_point(value => value.span.start <= offset) - 1)
 }
 
 // Returns the last value that has been read for a variable, if it's a number that can be used.
 pub fn Reading.latest_number(self, variable: Variable) -> Number? {
-  (try (try @columns.get(variable.field)).last()).number_as(variable)
+  (try (try @columns.get(variable.column)).last()).number_as(variable)
 }
 
-// Returns a field's values from a pass that's still being read.
-pub fn Reading.values_in(self, field: Size, pass: Size) -> [Value] {
-  @columns[field][@columns[field].partition_point(value => value.pass < pass)..]
+// Returns a column's values from a pass that's still being read.
+pub fn Reading.values_in(self, column: Size, pass: Size) -> [Value] {
+  @columns[column][@columns[column].partition_point(value => value.pass < pass)..]
 }
 
 // Returns the values that a variable stands for, in a pass that's still being read.
 fn Reading.values_of(self, variable: Variable, pass: Size) -> [Value] {
   if variable.is_sum {
-    @values_in(variable.field, pass)
+    @values_in(variable.column, pass)
   } else {
-    @columns[variable.field].last_items(1)
+    @columns[variable.column].last_items(1)
   }
 }
 

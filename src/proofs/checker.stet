@@ -8,7 +8,7 @@ spec fn Walk.latest(self) -> Latest { latest_in(@reading.columns) }
 
 spec fn latest_in(columns: [List<Value>]) -> Latest {
   Latest {
-    by_field: columns.map(
+    by_column: columns.map(
       column => if column.last() is some(value) and value.content is :number(n) {
         n.value()
       } else {
