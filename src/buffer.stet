@@ -324,7 +324,12 @@ fn take_back(step: Step<Replacement>, edit text: List<u8>) -> (Splice, List<Spli
   claim all_applied(result.1, result.0.on(text)) == old text
 
   var recounts = List<Splice>()
-  for _, recount in reverse step.recounts { recounts.insert(0, recount.take_back(edit text)) }
+  for at, recount in reverse step.recounts {
+    invariant all_undone(step.recounts[..at], text) == all_undone(step.recounts, old text)
+    invariant all_applied(recounts, text) == old text
+
+    recounts.insert(0, recount.take_back(edit text))
+  }
 
   (step.typed.take_back(edit text), recounts)
 }

@@ -19,6 +19,13 @@ pub type Layout {
   pub readonly outline: Frozen<Outline>? = none,
 }
 
+// Its verdict, and the limits that it reaches, are those of the text's counts alone.
+pub spec fn Layout.has_verdict_of(self, text: [u8]) -> Bool {
+  checked = checker.check(@format.value, text)
+  @reading.is_valid() == checked.is_valid()
+    and (not checked.is_valid() or identical(@reading.reached, checked.reached))
+}
+
 // The ways to read one text.
 pub type Readings { by_counts: Layout, by_roles: ByRoles? = none }
 

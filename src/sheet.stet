@@ -25,6 +25,8 @@ pub fn Sheet.new(format: Frozen<Format>, take buffer: Buffer) -> Sheet {
 
 // The buffer keeps the outline, so that it outlasts an undo or a look at another file.
 fn Sheet.laid_out(take layout: Layout, take buffer: Buffer) -> Sheet {
+  proved require layout.has_verdict_of(buffer.bytes())
+
   buffer.outline = layout.outline
   Sheet { buffer, layout }
 }
@@ -255,6 +257,7 @@ fn follow(
 ) -> (Sheet, List<Size>) {
   spec typed = (old edited).bytes()
   claim is_recounted(typed, result.0.buffer.bytes(), layout.reading.value, change.splice.start)
+  claim identical(result.0.layout.format, layout.format)
   claim result.0.buffer.undone() == (old edited).undone()
   claim if result.1.is_empty() { result.0.buffer.bytes() == typed }
 
