@@ -41,6 +41,11 @@ pub fn save_open(path: Path, edit app: App, consent: Consent) -> Outcome {
     any folder.write(_, _, text, _) returned _ { text == app.open_file().buffer.bytes() }
   }
 
+  // A test is cleaned whatever comes of the save, and no other file is touched.
+  claim if (old app).open is not none {
+    sheet.is_clean_copy(was.buffer.bytes(), app.open_file().buffer.bytes())
+  }
+
   claim app.differs_only_in((old app).open_id(), old app)
 
   id = app.open_id()

@@ -36,6 +36,7 @@ pub fn Splice.replacement_in(self, text: [u8]) -> Replacement {
 pub fn Splice.apply(self, edit text: List<u8>) -> Replacement {
   require @end <= text.size
   claim text == @on(old text), result.undone(text) == old text
+  claim result.new_end() <= text.size
 
   made = @replacement_in(text)
   text.replace_range(@start, @end, @added)
@@ -46,6 +47,7 @@ pub fn Splice.apply(self, edit text: List<u8>) -> Replacement {
 pub fn Replacement.take_back(self, edit text: List<u8>) -> Splice {
   require @new_end() <= text.size
   claim text == @undone(old text), result.on(text) == old text
+  claim result.end <= text.size
 
   again = Splice { start: @start, end: @old_end(), added: copy text[@start..@new_end()] }
   text.replace_range(@start, @new_end(), @removed)
