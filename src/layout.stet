@@ -108,9 +108,9 @@ pub fn Layout.recall(format: Frozen<Format>, text: [u8], outline: Frozen<Outline
   }
 }
 
-// For a text whose counts have just been changed to suit the lines of `followed`.
-pub fn Layout.after_recount(self, text: [u8], followed: Reading) -> Layout {
-  Layout.by_counts(@format, text).or_by_roles(:chosen, text, followed.roles())
+// For a text whose counts have just been changed to suit these roles.
+pub fn Layout.after_recount(self, text: [u8], roles: [Role]) -> Layout {
+  Layout.by_counts(@format, text).or_by_roles(:chosen, text, roles)
 }
 
 // For a text that has only had its spacing mended, or lost lines from its end.
@@ -147,6 +147,12 @@ pub fn Layout.readings_after(
 // have been followed through the edit.
 pub fn Readings.followed(self) -> read Reading? {
   if @by_roles is some(rival) and rival.origin is :shown { rival.reading } else { none }
+}
+
+// Returns the roles in that reading. This frees both readings, which are many times the text's
+// size.
+pub fn Readings.into_followed_roles(take self) -> List<Role> {
+  (@followed() else panic("the lines were followed")).roles()
 }
 
 // Returns the reading by the roles that were set aside, if the edit adds a line where they lack

@@ -264,16 +264,17 @@ fn follow(
   prove applied([], typed) == typed
   place = before.place_of(change, edited)
   readings = layout.readings_after(place, before.bytes(), edited.bytes(), new_roles)
-  if readings.followed() is some(followed) {
-    corrections = counts.corrections(layout.reading.value, followed, edited.bytes(), place)
-    if not corrections.is_empty() {
-      lines = corrections.map(correction => edited.row_at(correction.start))
-      for correction in corrections { edited.amend(correction) }
-
-      prove edited.bytes() == applied(corrections, typed)
-      return (Sheet.laid_out(layout.after_recount(edited.bytes(), followed), edited), lines)
-    }
+  corrections: List<Splice> = if readings.followed() is some(followed) {
+    counts.corrections(layout.reading.value, followed, edited.bytes(), place)
+  } else {
+    []
   }
 
-  (Sheet.laid_out(readings.best(), edited), [])
+  if corrections.is_empty() { return (Sheet.laid_out(readings.best(), edited), []) }
+  lines = corrections.map(correction => edited.row_at(correction.start))
+  for correction in corrections { edited.amend(correction) }
+
+  prove edited.bytes() == applied(corrections, typed)
+  recounted = layout.after_recount(edited.bytes(), readings.into_followed_roles())
+  (Sheet.laid_out(recounted, edited), lines)
 }
