@@ -1,5 +1,5 @@
 // Types into the built program, PROGRAM, on a terminal of its own, and checks what it draws.
-// It starts a new problem from the sample description, and writes its first test.
+// It follows "A first test" in README.md.
 import exec
 import io
 import net
@@ -31,9 +31,14 @@ fn main() {
   wait_for(terminal, edit screen, "No mistakes")
   terminal.add("\x13".bytes)
   wait_for(terminal, edit screen, "Not reached: 11")
-  terminal.add("\x0e\r1\r1\r0 7\r1 2\x13".bytes)
+  terminal.add("\x0e\r1\r1\r0 7".bytes)
+  wait_for(terminal, edit screen, "road should appear n - 1 = 1 time, not 0")
+  terminal.add("\r1 2\x13".bytes)
   wait_for(terminal, edit screen, "Saved 01.in.")
-  terminal.add("\x11".bytes)
+  wait_for(terminal, edit screen, "Not reached: 7")
+  terminal.add("\x14".bytes)
+  wait_for(terminal, edit screen, "Limits that a valid test reaches: 4 of 11")
+  terminal.add("\r\x11".bytes)
 
   // Read to the end, since it can't end while the terminal's buffer is full.
   while tasks.limit_waits(10s, () => terminal.next()) is not none {}
