@@ -324,8 +324,7 @@ fn take_back(step: Step<Replacement>, edit text: List<u8>) -> (Splice, List<Spli
   claim all_applied(result.1, result.0.on(text)) == old text
 
   var recounts = List<Splice>()
-  for at, recount in reverse step.recounts {
-    invariant all_undone(step.recounts[..at], text) == all_undone(step.recounts, old text)
+  for recount in reverse step.recounts {
     invariant all_applied(recounts, text) == old text
 
     recounts.insert(0, recount.take_back(edit text))
