@@ -2,7 +2,7 @@
 //
 // A text can be read by its counts alone, as a judge would. But one wrong count then changes the
 // meaning of every line after it, so it can also be read by the roles that its lines had before.
-// Each function here that returns a Layout finds the readings, and `Readings.best` picks one.
+// `Readings.best` picks between the two, and the rest of this module finds them.
 import ./buffer { Place }
 import ./checker
 import ./format { Format }
@@ -37,6 +37,7 @@ type Origin =
   | set_aside  // They had been set aside, and the text has changed where they lack a line.
   | chosen     // They were chosen for this very text.
 
+// Picks the reading to show. Roles that lose are set aside if they know of lines still to come.
 pub fn Readings.best(take self) -> Layout {
   Readings { by_counts, by_roles } = take self
   rival = take by_roles else return by_counts
